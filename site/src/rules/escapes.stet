@@ -1,0 +1,157 @@
+// Escapes write a character in plain ASCII, as "&eacute;", "%C3%A9" or "\u00e9". There are many
+// ways to spell each one, so reading them keeps a note of the spelling, and they can be written
+// back exactly.
+import html
+
+pub table Scheme | label: Str          | opener: u8 {
+  html           | "HTML escapes"      | '&'
+  percent        | "Percent codes"     | '%'
+  backslash      | "Backslash escapes" | '\\'
+}
+
+// How a character was written. Apart from a name, this doesn't say which character it was.
+pub type Spelling =
+  | plain
+  | named(Text)
+  | decimal(digits: Int)
+  | hexadecimal(marker: Char, digits: Int, is_upper: Bool)
+  | percent(is_upper: Bool)
+  | backslash(is_upper: Bool)
+
+pub fn Spelling.write(self, char: Char) -> Text {
+  (text, code) = ("{char}", Int(u32(char)))
+  match self {
+    :plain => text
+    :named(name) => if html.entity(name) == text { "&{name};" } else { text }
+    :decimal(digits) => "&#{code.zero_pad(digits)};"
+    :hexadecimal(marker, digits, is_upper) => "&#{marker}{hex(code, digits, is_upper)};"
+    :percent(is_upper) => text.bytes.map(byte => "%{hex(byte, 2, is_upper)}").join("")
+    :backslash(is_upper) => text.to_utf16().map(unit => "\\u{hex(unit, 4, is_upper)}").join("")
+  }
+}
+
+fn hex(number: Int, digits: Int, is_upper: Bool) -> Text {
+  if is_upper { number.hex(digits).upper_ascii() } else { number.hex(digits) }
+}
+
+fn has_capitals(digits: [u8]) -> Bool { digits.any(digit => digit is 'A'..='F') }
+
+// There's one spelling for each character of the text.
+pub data Unescaped { text: Text, spellings: List<Spelling> }
+
+// Takes off one layer of escapes. Whatever isn't a whole, well-formed escape stays as it is.
+pub fn Scheme.unescape(self, text: Str) -> Unescaped {
+  var found = Unescaped { text: "", spellings: [] }, rest = text
+  while rest.bytes.decode_char(0) is some((first, size)) {
+    escape = @escape_at_start(rest) else Escape { char: first, spelling: :plain, size }
+    found.text.push_char(escape.char)
+    found.spellings.push(escape.spelling)
+    rest = rest[escape.size..]
+  }
+
+  found
+}
+
+// Counts the escapes that look like damage. Percent codes belong in a link, HTML escapes in markup
+// and backslashes in JSON or a Windows path, so those have none.
+pub fn Scheme.count_strays(self, text: Str) -> Size {
+  if not text.has(@opener) or @belongs_in(text) { return 0 }
+  @unescape(text).spellings.count(spelling => spelling != :plain)
+}
+
+fn Scheme.belongs_in(self, text: Str) -> Bool {
+  match self {
+    :html => ["</", "/>", "<br>"].any(tag => text.contains(tag))
+    :percent => has_link(text)
+    :backslash => [`{"`, `["`, `:\`].any(part => text.contains(part))
+  }
+}
+
+pub fn has_link(text: Str) -> Bool {
+  text.words().list().any(word => {
+    (host, path) = word.cut('/')
+    word.contains("://")
+      or word.starts_with("mailto:")
+      or (path is not none and word.size > 1 and (host.is_empty() or is_host(host)))
+  })
+}
+
+fn is_host(text: Str) -> Bool {
+  text.has('.') and text.bytes.all(byte => byte is 'a'..='z' | '0'..='9' | '.' | '-')
+}
+
+type Escape { char: Char, spelling: Spelling, size: Size }
+
+// An escape counts only if writing its character back gives the same bytes.
+fn Scheme.escape_at_start(self, text: Str) -> Escape? {
+  if text.get(0) != @opener { return none }
+  (char, spelling) = try match self {
+    :html => read_html(text)
+    :percent => read_percent(text)
+    :backslash => read_backslash(text)
+  }
+
+  written = spelling.write(char)
+  if not text.starts_with(written) or is_unwanted(char) { return none }
+  Escape { char, spelling, size: written.size }
+}
+
+// A NUL or a bell would do more harm in a list than its escape does.
+fn is_unwanted(char: Char) -> Bool {
+  (char < ' ' and char is not '\t' | '\n' | '\r') or char == '\u{7f}'
+}
+
+// The longest is "&CounterClockwiseContourIntegral;".
+const max_html_escape_size = 33
+
+fn read_html(text: Str) -> (Char, Spelling)? {
+  (name, some(_)) =
+    text.first_bytes(max_html_escape_size).trim_prefix("&").cut(';') else return none
+  number = name.strip_prefix("#") else {
+    [char] = (try html.entity(name)).char_list() else return none
+    return (char, :named(name))
+  }
+
+  if number.get(0) is some(marker) and marker is 'x' | 'X' {
+    digits = number[1..]
+    return (
+      try char_numbered(digits, 16),
+      :hexadecimal(Char(marker), digits.size, has_capitals(digits)),
+    )
+  }
+
+  // A browser shows "&#146;" as a curly quote. Here it stays character 146, which is either half of
+  // a garbled letter or a misread quote, and the next layer finds out which.
+  (try char_numbered(number, 10), :decimal(number.size))
+}
+
+fn char_numbered(digits: Str, radix: Int) -> Char? {
+  Char.of(try u32.of(try digits.parse_digits(radix)))
+}
+
+// Reads up to `limit` codes in a row, each of which is `opener` and then some hexadecimal digits.
+fn read_codes(text: [u8], opener: Str, digits: Size, limit: Size) -> List<Int> {
+  var codes = List<Int>(), rest = text
+  while codes.size < limit and rest.strip_prefix(opener) is some(after) {
+    code = after.slice(0, digits)?.parse_digits(16) else break
+    codes.push(code)
+    rest = after[digits..]
+  }
+
+  codes
+}
+
+fn read_percent(text: Str) -> (Char, Spelling)? {
+  bytes = read_codes(text, "%", 2, 4).map(code => u8(code))
+  (char, size) = try bytes.decode_char(0)
+
+  // No encoder escapes a letter or a digit, so "20%50" is only a pair of figures.
+  if char is 'a'..='z' | 'A'..='Z' | '0'..='9' { return none }
+  (char, :percent(has_capitals(text.bytes[..size * 3])))
+}
+
+fn read_backslash(text: Str) -> (Char, Spelling)? {
+  units = read_codes(text, `\u`, 4, 2).map(code => u16(code))
+  char = try Text.from_utf16(units).char_list().first()
+  (char, :backslash(has_capitals(text.bytes[.."{char}".utf16_size() * 6])))
+}
