@@ -1,0 +1,65 @@
+// What's usual in people's writing, a character at a time.
+import unicode
+
+pub type Kind =
+  | upper
+  | lower
+  | caseless  // A letter or a mark that has no case, as in Chinese or Arabic.
+  | joiner    // An apostrophe, a dash or a space, which may stand between any two letters.
+  | quote     // Punctuation or a sign that may touch either end of a word.
+  | symbol    // Anything else outside ASCII, which seldom touches a letter.
+  | other     // The rest of ASCII, and other scripts' own punctuation and digits.
+
+pub fn Kind.is_letter(self) -> Bool { self is :upper | :lower | :caseless }
+
+const joiners =
+  "’‘´–—‐‑·…\u{a0}\u{ad}\u{202f}\u{2009}\u{200b}\u{200c}\u{200d}\u{200e}\u{200f}".char_list()
+
+const quotes = "“”„‚«»‹›¿¡®™°²³ºª".char_list()
+
+// The mark that a program leaves where it couldn't read a character.
+pub const replacement: Char = '\u{fffd}'
+
+pub fn is_ascii(char: Char) -> Bool { u32(char) < 128 }
+
+pub fn kind_of(char: Char) -> Kind {
+  if char is 'a'..='z' { return :lower }
+  if char is 'A'..='Z' { return :upper }
+  if is_ascii(char) { return :other }
+  if joiners.has(char) { return :joiner }
+  if quotes.has(char) { return :quote }
+  match unicode.category(char) {
+    :uppercase_letter => :upper
+    :lowercase_letter => :lower
+    :other_letter | :nonspacing_mark | :spacing_mark => :caseless
+    else => if u32(char) is 0x80..=0x2FF | 0x2000..=0x25FF { :symbol } else { :other }
+  }
+}
+
+// The letters that living languages use, from blocks that are otherwise for phonetics and history.
+const everyday_letters = "ȘșȚțƠơƯưƏəƐɛƆɔƁɓƊɗƘƙʻʼǎǐǒǔҐґҒғҚқҢңҮүҰұҲҳҶҷҺһӘәӨөӢӣӮӯҖҗ".char_list()
+const seldom_used = "¤¦¨¬¯¸¶ƒŸ†‡‰√∂∫∏∑≈∆◊∞ﬁﬂĲĳĸĿŀŉſЀЍѐѝ\u{2044}\u{ad}".char_list()
+
+// How surprising the character is wherever it stands, from 0 to 8.
+pub fn rarity(char: Char) -> Size {
+  if is_ascii(char) or everyday_letters.has(char) { return 0 }
+  if seldom_used.has(char) { return 2 }
+  match unicode.category(char) {
+    :control => 6
+    :unassigned | :private_use => 8
+    else => block_rarity(u32(char))
+  }
+}
+
+table block_rarity(code: u32) -> Size {
+  0x0180..=0x02FF                        => 4  // Phonetics, and accents with no letter.
+  0x0300..=0x036F                        => 1  // Combining accents.
+  0x0370..=0x0385 or 0x03CF..=0x03FF     => 4  // Old Greek.
+  0x0460..=0x052F                        => 4  // Old Cyrillic.
+  0x0590..=0x05CF                        => 2  // Hebrew points.
+  0x0700..=0x08FF                        => 3  // Syriac and its neighbors.
+  0x2300..=0x259F                        => 3  // Technical signs and box drawing.
+  0x3400..=0x4DFF or 0xA000..=0xABFF     => 4  // Rare Chinese characters, and small scripts.
+  0x10000..=0x1EFFF or 0x20000..=0xDFFFF => 4  // Ancient scripts, and rarer Chinese characters.
+  else                                   => 0
+}

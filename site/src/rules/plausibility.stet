@@ -1,0 +1,87 @@
+// Scores how much a text looks like something that a person wrote. This is a judgment and not a
+// proof, so it only ever chooses among repairs that are known to be exact.
+import unicode
+import ./characters { Kind, is_ascii, kind_of, rarity }
+import ./code_page { CodePage }
+import ./escapes { Scheme }
+
+const points_per_escape = 5
+const points_per_footprint = 3
+const points_per_accent_run = 4
+
+// Returns 0 for a text with no sign of damage, and more for each sign.
+pub fn oddness(text: Str) -> Int {
+  escapes = Scheme.all.sum(scheme => scheme.count_strays(text)) * points_per_escape
+  if text.bytes.is_ascii() { return escapes }
+  chars = text.char_list()
+  kinds = chars.map(kind_of)
+  var total = escapes
+    + chars.sum(rarity)
+    + count_footprints(chars, :windows_1252) * points_per_footprint
+    + count_accent_runs(chars) * points_per_accent_run
+  for at in 1..chars.size {
+    total += clash(chars[at - 1], kinds[at - 1], chars[at], kinds[at])
+  }
+
+  total
+}
+
+// The same judgment as people see it, from 0 for gibberish to 100 for no sign of damage.
+pub fn plausibility(text: Str) -> Int { 1000 / (10 + oddness(text)) }
+
+// How odd it is for two characters to stand side by side.
+fn clash(first: Char, first_kind: Kind, second: Char, second_kind: Kind) -> Size {
+  if is_ascii(first) and is_ascii(second) { return 0 }
+  if first_kind.is_letter() and second_kind.is_letter() and mixes_scripts(first, second) {
+    return 5
+  }
+
+  kind_clash(first_kind, second_kind, is_ascii(first) or is_ascii(second))
+}
+
+table kind_clash(first: Kind, second: Kind, has_ascii: Bool) -> Size {
+  :lower            | :upper                       | _     => 3
+  :upper or :lower  | :symbol                      | false => 3
+  :symbol           | :upper or :lower             | false => 3
+  :upper or :lower  | :symbol                      | true  => 1
+  :symbol           | :upper or :lower             | true  => 1
+  :symbol           | :symbol or :quote or :joiner | _     => 2
+  :quote or :joiner | :symbol                      | _     => 2
+  :upper            | :quote or :joiner            | false => 1
+  :quote or :joiner | :upper or :lower             | false => 1
+  _                 | _                            | _     => 0
+}
+
+// Chinese, Japanese and Korean run on into other scripts with no space, so they never clash.
+fn mixes_scripts(first: Char, second: Char) -> Bool {
+  scripts = [unicode.script(first), unicode.script(second)]
+  scripts[0] != scripts[1]
+    and not scripts.any(
+      script => script is :han | :hiragana | :katakana | :hangul | :inherited | :common
+    )
+}
+
+// A footprint is a run such as "Ã©", whose bytes in `page` are the UTF-8 of an everyday character.
+pub fn count_footprints(chars: [Char], page: CodePage) -> Size {
+  bytes = chars.map(char => page.byte_of(char) else ' ')
+  var count = 0
+  for at in 0..bytes.size {
+    if bytes.decode_char(at) is some((hidden, size)) and size > 1 and rarity(hidden) <= 1 {
+      count += 1
+    }
+  }
+
+  count
+}
+
+// Cyrillic that's read as Windows-1252 comes out as whole words of accents, such as "Èâàí". This
+// counts each accented letter that follows three others.
+fn count_accent_runs(chars: [Char]) -> Size {
+  var count = 0, run = 0
+  for char in chars {
+    run = if char is 'À'..='ÿ' { run + 1 } else { 0 }
+    if run >= 4 { count += 1 }
+  }
+
+  count
+}

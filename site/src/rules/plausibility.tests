@@ -1,0 +1,16 @@
+test "ordinary writing has no sign of damage" {
+  expect plausibility(
+    each("", "McDonald", "José Muñoz", "SÃO PAULO", "“it’s”", "Иван", "山田さんPC", "€5", "Ștefan")
+  ) == 100
+}
+
+test "each sign of damage adds its points" {
+  expect oddness("a&amp;b%20c") == 10  // Two escapes.
+  expect oddness("it\u{92}s") == 8  // A control character, which touches two letters.
+  expect oddness("JosÃ©") == 9  // A capital inside a word, a symbol after it, and a footprint.
+  expect oddness("Ãœber") == 3  // Only a footprint.
+  expect oddness("Èâàí") == 4  // A run of accents.
+  expect oddness("Ivaн") == 5  // Two scripts in one word.
+}
+
+expect plausibility("a&amp;b%20c") == 50
