@@ -1,0 +1,76 @@
+// The kinds of damage that the page knows, and how to take off or put back one layer of it.
+import ./escapes { Scheme, Spelling }
+import ./misreading { Misreading }
+
+pub type Damage = misread(Misreading) | escaped(Scheme)
+
+// The commonest come first, since a tie goes to the earlier one.
+pub const known: List<Damage> = [
+  :escaped(:html),
+  :escaped(:percent),
+  :escaped(:backslash),
+  :misread(Misreading { saved_as: :utf8, read_as: :windows_1252 }),
+  :misread(Misreading { saved_as: :utf8, read_as: :latin_1 }),
+  :misread(Misreading { saved_as: :utf8, read_as: :mac_roman }),
+  :misread(Misreading { saved_as: :utf8, read_as: :windows_1250 }),
+  :misread(Misreading { saved_as: :utf8, read_as: :windows_1251 }),
+  :misread(Misreading { saved_as: :utf8, read_as: :dos_437 }),
+  :misread(Misreading { saved_as: :utf8, read_as: :dos_850 }),
+  :misread(Misreading { saved_as: :legacy(:windows_1252), read_as: :latin_1 }),
+  :misread(Misreading { saved_as: :legacy(:windows_1251), read_as: :windows_1252 }),
+]
+
+pub fn Damage.label(self) -> Text {
+  match self {
+    :misread(how) => "{how.saved_as.label()} read as {how.read_as.label}"
+    :escaped(scheme) => scheme.label
+  }
+}
+
+// One layer of damage on one cell, with all that's needed to do it again.
+pub type Layer = misread(Misreading) | escaped(Scheme, List<Spelling>)
+
+pub fn Layer.damage(self) -> Damage {
+  match self {
+    :misread(how) => :misread(how)
+    :escaped(scheme, _) => :escaped(scheme)
+  }
+}
+
+// Returns the layer and the text under it, or none if this damage can't be the text's top layer.
+pub fn Damage.peel(self, text: Str) -> (Layer, Text)? {
+  match self {
+    :misread(how) => {
+      if text.bytes.is_ascii() { return none }
+      under = try how.undo(text)
+      if under == text { none } else { (:misread(how), under) }
+    }
+    :escaped(scheme) => {
+      if scheme.count_strays(text) == 0 { return none }
+      under = scheme.unescape(text)
+      (:escaped(scheme, under.spellings), under.text)
+    }
+  }
+}
+
+// Damages `clean`, which may be a part of a cell that starts `offset` characters into it.
+pub fn Layer.apply(self, clean: Str, offset: Size = 0) -> Text? {
+  match self {
+    :misread(how) => how.apply(clean)
+    :escaped(_, spellings) => {
+      var written = ""
+      for at, char in clean.char_list() {
+        written.add((try spellings.get(offset + at)).write(char))
+      }
+
+      written
+    }
+  }
+}
+
+// Does all the damage again. The layers are in the order that they came off, so the last goes
+// first.
+pub fn replay(layers: [Layer], clean: Str) -> Text? {
+  inner = layers.last() else return clean
+  replay(layers[..layers.size - 1], try inner.apply(clean))
+}

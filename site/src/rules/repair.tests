@@ -1,0 +1,25 @@
+import ./misreading { Misreading }
+
+const as_windows = Layer.misread(Misreading { saved_as: :utf8, read_as: :windows_1252 })
+const as_mac = Layer.misread(Misreading { saved_as: :utf8, read_as: :mac_roman })
+
+test "an exact repair is let through" {
+  expect Repair.checked("JosÃ©", [as_windows], "José")?.text == "José"
+  expect Repair.checked("Jos√É¬©", [as_mac, as_windows], "José")?.text == "José"
+}
+
+test "a repair that is only nearly right is refused" {
+  expect Repair.checked("JosÃ©", [as_windows], each("Josè", "José ", "josé")) is none
+  expect Repair.checked("Jos√É¬©", [as_windows, as_mac], "José") is none
+  expect Repair.checked("José MuÃ±oz", [as_windows], "José Muñoz") is none
+}
+
+test "a guess at a lost character is refused" {
+  expect Repair.checked(each("M?ller", "M\u{fffd}ller", "MÃ?ller"), [as_windows], "Müller") is none
+}
+
+test "an escape's name can't vouch for another character" {
+  layer = Layer.escaped(:html, [:named("eacute")])
+  expect Repair.checked("&eacute;", [layer], "é") is not none
+  expect Repair.checked("&eacute;", [layer], "è") is none
+}
