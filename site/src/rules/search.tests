@@ -1,0 +1,85 @@
+import ./damage { Damage }
+
+fn repaired(pasted: Str) -> Text { best_repairs(pasted).first()?.text else pasted }
+
+fn chain_of(pasted: Str) -> Text { repair.chain_label(best_repairs(pasted)[0].chain()) }
+
+test "one layer is found" {
+  expect repaired(
+    each(
+      "RenÃ©e",
+      "Ren√©e",
+      "RenĂ©e",
+      "RenГ©e",
+      "Ren├⌐e",
+      "Ren├®e",
+      "Ren&eacute;e",
+      "Ren%C3%A9e",
+      `Ren\u00e9e`,
+    )
+  ) == "Renée"
+  expect repaired(each("itâ€™s", "it\u{92}s", "it&#146;s")) == "it’s"
+  expect repaired("Èâàí Ïåòðîâ") == "Иван Петров"
+}
+
+test "layers come off from the outside in" {
+  expect chain_of("Ren&Atilde;&copy;e") == "HTML escapes, then UTF-8 read as Windows-1252"
+  expect chain_of("Ren%26eacute%3Be") == "Percent codes, then HTML escapes"
+  expect chain_of("Ren√É¬©e") == "UTF-8 read as Mac Roman, then UTF-8 read as Windows-1252"
+}
+
+test "a chain has at most four layers" {
+  expect repaired("&amp;amp;amp;eacute;") == "é"
+  expect repaired("&amp;amp;amp;amp;eacute;") == "&amp;amp;amp;amp;eacute;"
+}
+
+test "healthy text is left alone, even where its bytes happen to fit a misreading" {
+  text = each(
+    "",
+    "Renée",
+    "SÃO PAULO",
+    "CAFÉ’S",
+    "NESTLÉ®",
+    "d’école",
+    "SPÓŁKA",
+    "Gauß…",
+    "Ні",
+    "Её",
+    "Åå",
+    "Þórður",
+    "é",
+    "½",
+    "AT&T",
+    "50% off",
+    "https://example.com/caf%C3%A9",
+    "<b>a &amp; b</b>",
+  )
+  expect best_repairs(text).is_empty()
+}
+
+const names = [
+  "José Muñoz", "Zoë O’Brien", "Łukasz Żółć", "Ørsted", "Dvořák", "Şebnem Yıldız", "Nguyễn Thị Hà",
+  "Γιώργος", "Наталья", "山田太郎", "김민준", "محمد", "“Thanks” 👍", "€25 – paid",
+]
+
+// This does the damage with the standard library where it can, and not with the page's own layers.
+fn garble(kind: Damage, text: Str) -> Text {
+  match kind {
+    :misread(how) => if how.saved_as == :utf8 { how.read_as.decode(text) } else { text }
+    :escaped(:percent) => text.percent_encode()
+    :escaped(:html) => text.char_list()
+      .map(char => if char > '~' or char == '&' { "&#{u32(char)};" } else { "{char}" })
+      .join("")
+    :escaped(:backslash) => text.to_utf16()
+      .map(unit => if unit > 126 { "\\u{Int(unit).hex(4)}" } else { "{Char(u8(unit))}" })
+      .join("")
+  }
+}
+
+test "names come back from any two migrations" {
+  set_time_limit(120s)
+  name = names[each(0..14)]
+  for first in damage.known {
+    for second in damage.known { expect repaired(garble(second, garble(first, name))) == name }
+  }
+}
