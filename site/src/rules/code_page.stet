@@ -1,6 +1,6 @@
 // The old encodings that give each character one byte. They all agree with ASCII below 128.
 import unicode
-import ./code_page_tables
+import ./code_page_tables { UpperHalf }
 
 pub table CodePage | label: Str {
   windows_1252     | "Windows-1252"
@@ -12,7 +12,7 @@ pub table CodePage | label: Str {
   dos_850          | "DOS 850"
 }
 
-fn CodePage.upper_half(self) -> [Char] {
+fn CodePage.upper_half(self) -> read UpperHalf {
   match self {
     :windows_1252 => code_page_tables.windows_1252
     :latin_1 => code_page_tables.latin_1
@@ -61,28 +61,10 @@ pub fn CodePage.encode(self, text: Str) -> List<u8>? {
   bytes
 }
 
-fn CodePage.keeps_every_byte(self) -> Bool {
-  claim if result {
-    every byte: u8 { @byte_of(@char_of(byte)) == byte }
-  }
-
-  for code in 0..256 {
-    invariant every byte: u8 { byte >= code or @byte_of(@char_of(byte)) == byte }
-
-    if @byte_of(@char_of(u8(code))) != u8(code) { return false }
-  }
-
-  true
-}
-
-// The build works this out from the tables.
-const lossless_pages = CodePage.all.filter(page => page.keeps_every_byte())
-
 // No code page gives two bytes the same character, so bytes that were misread can be had back.
 pub proof fn encode_undoes_decode(page: CodePage, bytes: [u8]) {
   claim page.encode(page.decode(bytes)) is some(found) and found == bytes
 
-  prove lossless_pages.has(page)
-  prove page.keeps_every_byte()
+  prove every byte: u8 { page.byte_of(page.char_of(byte)) == byte }
   prove page.decode(bytes).char_list() == bytes.map(byte => page.char_of(byte))
 }
