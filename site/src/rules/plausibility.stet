@@ -17,7 +17,7 @@ pub fn oddness(text: Str) -> Int {
   kinds = chars.map(kind_of)
   var total = escapes
     + chars.sum(rarity)
-    + count_footprints(chars, :windows_1252) * points_per_footprint
+    + footprints(chars, :windows_1252).size * points_per_footprint
     + count_accent_runs(chars) * points_per_accent_run
   for at in 1..chars.size {
     total += clash(chars[at - 1], kinds[at - 1], chars[at], kinds[at])
@@ -62,16 +62,16 @@ fn mixes_scripts(first: Char, second: Char) -> Bool {
 }
 
 // A footprint is a run such as "Ã©", whose bytes in `page` are the UTF-8 of an everyday character.
-pub fn count_footprints(chars: [Char], page: CodePage) -> Size {
+// Returns where each one starts and ends.
+pub fn footprints(chars: [Char], page: CodePage) -> List<(Size, Size)> {
   bytes = chars.map(char => page.byte_of(char) else ' ')
-  var count = 0
+  var found = List<(Size, Size)>()
   for at in 0..bytes.size {
-    if bytes.decode_char(at) is some((hidden, size)) and size > 1 and rarity(hidden) <= 1 {
-      count += 1
-    }
+    (hidden, size) = bytes.decode_char(at) else continue
+    if size > 1 and rarity(hidden) <= 1 { found.push((at, at + size)) }
   }
 
-  count
+  found
 }
 
 // Cyrillic that's read as Windows-1252 comes out as whole words of accents, such as "Èâàí". This
