@@ -1,6 +1,7 @@
 // The kinds of damage that the page knows, and how to take off or put back one layer of it.
 import ./escapes { Scheme, Spelling }
 import ./misreading { Misreading }
+import ./plausibility
 
 pub type Damage = misread(Misreading) | escaped(Scheme)
 
@@ -42,6 +43,10 @@ pub fn Damage.peel(self, text: Str) -> (Layer, Text)? {
   match self {
     :misread(how) => {
       if text.bytes.is_ascii() { return none }
+
+      // Any accent at all can be read as Cyrillic, so that's only tried on whole words of them.
+      is_cyrillic = how.saved_as == :legacy(:windows_1251)
+      if is_cyrillic and plausibility.count_accent_runs(text.char_list()) == 0 { return none }
       under = try how.undo(text)
       if under == text { none } else { (:misread(how), under) }
     }

@@ -17,7 +17,7 @@ pub fn oddness(text: Str) -> Int {
   kinds = chars.map(kind_of)
   var total = escapes
     + chars.sum(rarity)
-    + footprints(chars, :windows_1252).size * points_per_footprint
+    + count_footprints(text, chars) * points_per_footprint
     + count_accent_runs(chars) * points_per_accent_run
   for at in 1..chars.size {
     total += clash(chars[at - 1], kinds[at - 1], chars[at], kinds[at])
@@ -61,6 +61,21 @@ fn mixes_scripts(first: Char, second: Char) -> Bool {
     )
 }
 
+// Windows-1252's footprints are so common that each one counts. Another code page's turn up by
+// chance, so they count only if the whole text fits that page, and is more than the footprint.
+fn count_footprints(text: Str, chars: [Char]) -> Size {
+  var most = footprints(chars, :windows_1252).size
+  for page in CodePage.all {
+    if page.encode(text) is some(bytes)
+        and bytes.utf8() is some(hidden)
+        and hidden.char_count() > 1 {
+      most = max(most, footprints(chars, page).size)
+    }
+  }
+
+  most
+}
+
 // A footprint is a run such as "Ã©", whose bytes in `page` are the UTF-8 of an everyday character.
 // Returns where each one starts and ends.
 pub fn footprints(chars: [Char], page: CodePage) -> List<(Size, Size)> {
@@ -68,7 +83,12 @@ pub fn footprints(chars: [Char], page: CodePage) -> List<(Size, Size)> {
   var found = List<(Size, Size)>()
   for at in 0..bytes.size {
     (hidden, size) = bytes.decode_char(at) else continue
-    if size > 1 and rarity(hidden) <= 1 { found.push((at, at + size)) }
+    if size == 1 or rarity(hidden) > 1 { continue }
+
+    // In Mac Roman, the "’à" of "jusqu’à" is an Armenian letter, which wouldn't follow a Latin one.
+    follows_latin = at > 0 and chars[at - 1] is 'a'..='z' | 'A'..='Z'
+    if follows_latin and unicode.script(hidden) is not :latin | :common | :inherited { continue }
+    found.push((at, at + size))
   }
 
   found
@@ -76,7 +96,7 @@ pub fn footprints(chars: [Char], page: CodePage) -> List<(Size, Size)> {
 
 // Cyrillic that's read as Windows-1252 comes out as whole words of accents, such as "Èâàí". This
 // counts each accented letter that follows three others.
-fn count_accent_runs(chars: [Char]) -> Size {
+pub fn count_accent_runs(chars: [Char]) -> Size {
   var count = 0, run = 0
   for char in chars {
     run = if char is 'À'..='ÿ' { run + 1 } else { 0 }

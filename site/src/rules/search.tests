@@ -41,6 +41,8 @@ test "healthy text is left alone, even where its bytes happen to fit a misreadin
     "CAFÉ’S",
     "NESTLÉ®",
     "d’école",
+    "jusqu’à",
+    "atěžština",
     "SPÓŁKA",
     "Gauß…",
     "Ні",
@@ -82,4 +84,13 @@ test "names come back from any two migrations" {
   for first in damage.known {
     for second in damage.known { expect repaired(garble(second, garble(first, name))) == name }
   }
+}
+
+test "a word whose only sign is another code page's footprint is repaired" {
+  expect repaired("TĂşnez") == "Túnez"
+  expect repaired("Mehedin»õi") == "Mehedinți"
+}
+
+test "a cell that's only half garbled has no exact repair" {
+  expect best_repairs(each("José MuÃ±oz", "à Ã©", "RenÃ©e M\u{fffd}ller", "â€œhiâ€?")).is_empty()
 }
