@@ -1,0 +1,98 @@
+// A pasted list, cut into cells with nothing dropped. Stet's own CSV reader isn't used, since a
+// damaged list is often not valid CSV, and it still has to be written back byte for byte.
+import ./cell { Cell, Separator }
+
+pub const byte_order_mark = "\u{feff}"
+
+pub type Sheet {
+  pub readonly pasted: Text,
+  pub readonly separator: Separator,
+  pub readonly mark: Text,  // The byte order mark, if the list starts with one.
+  pub readonly cells: List<Cell>,
+  row_starts: List<Size>,
+}
+  // The cells add up to the very text that was pasted.
+  claim @mark.bytes + @cells.flat_map(item => item.as_written().bytes) == @pasted.bytes
+
+pub fn Sheet.new(pasted: Str, separator: Separator) -> Sheet {
+  claim result.pasted == pasted
+
+  mark = if pasted.starts_with(byte_order_mark) { byte_order_mark } else { "" }
+  cells = read_cells(pasted[mark.size..], separator)
+  Sheet { pasted, separator, mark, row_starts: find_row_starts(cells), cells }
+}
+
+fn read_cells(text: Str, separator: Separator) -> List<Cell> {
+  claim result.flat_map(item => item.as_written().bytes) == text.bytes
+
+  var cells = List<Cell>(), at = 0
+  while at < text.size {
+    invariant 0 <= at <= text.size
+      and cells.flat_map(item => item.as_written().bytes) == text.bytes[..at]
+
+    next = cell.read_cell(text[at..], separator)
+    at += next.raw.size + next.ending.size
+    cells.push(next)
+  }
+
+  cells
+}
+
+fn find_row_starts(cells: [Cell]) -> List<Size> {
+  var starts = List<Size>()
+  for index in 0..cells.size {
+    if index == 0 or cells[index - 1].ends_row() { starts.push(index) }
+  }
+
+  starts
+}
+
+// Rows and columns count from 0.
+pub data Place { row: Int, column: Int }
+
+pub fn Sheet.row_count(self) -> Size { @row_starts.size }
+
+pub fn Sheet.place_of(self, index: Size) -> Place {
+  row = @row_starts.partition_point(start => start <= index) - 1
+  Place { row, column: index - @row_starts[row] }
+}
+
+// Returns the indexes of the row's cells.
+pub fn Sheet.cells_in_row(self, row: Size) -> List<Size> {
+  start = @row_starts[row]
+  List.filled_by((@row_starts.get(row + 1) else @cells.size) - start, column => start + column)
+}
+
+pub fn Sheet.column_count(self) -> Size {
+  List.filled_by(@row_count(), row => @cells_in_row(row).size).max() else 0
+}
+
+const guessing_sample_size = 20_000
+
+// Picks the separator that splits the most rows as it does the first. If none does that for more
+// than half of them, each line is a cell.
+pub fn guess_separator(pasted: Str) -> Separator {
+  sample = pasted.first_bytes(guessing_sample_size)
+  var best = Separator.line, best_share = 50
+  for separator in Separator.all {
+    if separator == :line { continue }
+    share = Sheet(sample, separator).percent_of_even_rows()
+    if share > best_share { (best, best_share) = (separator, share) }
+  }
+
+  // Nobody types a tab inside a cell, so it's a separator however ragged the rows are.
+  if best == :line and sample.has('\t') { :tab } else { best }
+}
+
+fn Sheet.percent_of_even_rows(self) -> Int {
+  var counts = List<Int>()
+  for row in 0..@row_count() {
+    indexes = @cells_in_row(row)
+    if indexes.size == 1 and @cells[indexes[0]].raw.is_blank() { continue }
+    counts.push(indexes.count(index => @cells[index].ending == @separator.text))
+  }
+
+  // A title may come before the first row that's split.
+  usual = counts.first_where(count => count > 0) else return 0
+  counts.count(count => count == usual) * 100 / counts.size
+}

@@ -1,0 +1,60 @@
+import csv
+
+fn rows_of(text: Str, separator: Separator) -> List<List<Text>> {
+  sheet = Sheet(text, separator)
+  List.filled_by(
+    sheet.row_count(),
+    row => sheet.cells_in_row(row).map(index => sheet.cells[index].value()),
+  )
+}
+
+test "quotes, line endings and a byte order mark are understood" {
+  expect rows_of("\u{feff}\"a,\"\"b\"\"\",c\r\n\"d\ne\",\n\nf\rg", :comma)
+    == [[`a,"b"`, "c"], ["d\ne", ""], [""], ["f"], ["g"]]
+  expect rows_of("", :comma).is_empty()
+}
+
+test "a stray quote doesn't swallow its neighbors" {
+  expect rows_of("\"a,b\n5\" nail,\"c\"d", :comma) == [[`"a`, "b"], [`5" nail`, `"c"d`]]
+}
+
+test "an HTML escape's semicolon isn't a separator" {
+  expect rows_of("Ren&eacute;e;Jos&amp;#233;;AT&T;x", :semicolon)
+    == [["Ren&eacute;e", "Jos&amp;#233;", "AT&T", "x"]]
+}
+
+test "a single column keeps its quotes, unless they hold several lines" {
+  expect rows_of("\"a\"\n\"b\nc\"", :line) == [[`"a"`], ["b\nc"]]
+}
+
+test "a cell knows its place among ragged rows" {
+  sheet = Sheet("a\nb,c,d\ne,f", :comma)
+  expect sheet.place_of(3) == Place { row: 1, column: 2 }
+  expect sheet.place_of(4) == Place { row: 2, column: 0 }
+  expect sheet.column_count() == 3
+}
+
+test "the separator is guessed" {
+  expect guess_separator("a,b\nc,d\n\n") == :comma
+  expect guess_separator("Customers\na,b\nc,d") == :comma
+  expect guess_separator("name;paid\nLee, Al;1,5") == :semicolon
+  expect guess_separator(each("Lee, Al\t1\nLi, Bo\t2", "a\nb\nc\td")) == :tab
+  expect guess_separator(each("", "Ren&eacute;e\nJos&eacute;", "Al\nLi, Bo\nCy")) == :line
+}
+
+const scraps = ["a", "é", ",", ";", "\"", "\n", "\r\n", " "]
+
+fn text_from(picks: [u8]) -> Text { picks.map(pick => scraps[pick % 8]).join("") }
+
+test "it reads what Stet's CSV writer wrote" (picks: List<(List<u8>, List<u8>)>) {
+  rows: List<List<Text>> = picks.map(((left, right)) => [text_from(left), text_from(right)])
+  var writer = csv.Writer.for_programs(',')
+  for row in rows { writer.write_row(row) }
+  expect rows_of(writer.take_text(), :comma) == rows
+}
+
+test "a rewritten cell stays one cell" (picks: List<u8>, separator: Separator) {
+  value = text_from(picks)
+  written = cell.read_cell("old\n", separator).rewritten(value, separator)
+  expect rows_of("{written}next", separator) == [[value], ["next"]]
+}
