@@ -1,0 +1,57 @@
+// What the page has to say about one cell that isn't healthy.
+import ./flags { Flag }
+import ./plausibility { oddness }
+import ./repair { Repair }
+import ./search
+
+// A reason to look twice at a repair, although it's exact.
+pub table Doubt | label: Str {
+  rival         | "Another reading fits too"
+  formula       | "May run as a formula"
+  still_odd     | "Still looks odd"
+}
+
+// `flag` is about what's left after the repair, if there is one.
+pub type Finding {
+  pub readonly pasted: Text,
+  pub readonly repair: Repair?,
+  pub readonly flag: Flag?,
+  pub readonly doubt: Doubt?,
+}
+  claim if @repair is some(found) {
+    found.pasted == @pasted and oddness(found.text) < oddness(@pasted)
+  }
+  // The mark of a lost character is flagged, whether it was pasted or a repair uncovered it.
+  claim if @pasted.contains("\u{fffd}") { @flag == :replaced }
+  claim if @repair is some(found) and found.text.contains("\u{fffd}") { @flag == :replaced }
+
+// The text that the cell would have if its repair were approved.
+pub fn Finding.best_text(self) -> Text { @repair?.text else @pasted }
+
+// Returns a finding for each repair that ties for best, or else one with just a flag. For a healthy
+// cell, the list is empty.
+pub fn diagnose(pasted: Str) -> List<Finding> {
+  claim every found in result { found.pasted == pasted }
+  claim if pasted.contains("\u{fffd}") { not result.is_empty() }
+
+  repairs = search.best_repairs(pasted)
+  if repairs.is_empty() {
+    flag = flags.flag_of(pasted) else return []
+    return [Finding { pasted, repair: none, flag, doubt: none }]
+  }
+
+  repairs.map(found => {
+    flag: Flag? = if pasted.contains("\u{fffd}") { :replaced } else { flags.flag_of(found.text) }
+    Finding { pasted, repair: found, flag, doubt: doubt_about(found, repairs) }
+  })
+}
+
+fn doubt_about(found: Repair, rivals: [Repair]) -> Doubt? {
+  if rivals.any(rival => rival.text != found.text) { return :rival }
+  if is_like_a_formula(found.text) and not is_like_a_formula(found.pasted) { return :formula }
+  if oddness(found.text) >= 5 { :still_odd } else { none }
+}
+
+fn is_like_a_formula(text: Str) -> Bool {
+  text.trim_start().get(0) is some(first) and first is '=' | '+' | '-' | '@'
+}

@@ -1,0 +1,28 @@
+expect diagnose("José").is_empty()
+
+test "a repair can uncover a loss, which is flagged and left as it is" {
+  found = diagnose("Mï¿½ller")[0]
+  expect found.best_text() == "M\u{fffd}ller" and found.flag == :replaced
+}
+
+test "the rest of a cell is repaired around a question mark" {
+  found = diagnose("RenÃ©e M?ller")[0]
+  expect found.best_text() == "Renée M?ller" and found.flag == :question_mark
+}
+
+test "a cell with no exact repair only gets a flag" {
+  expect diagnose("José MuÃ±oz").map(found => (found.repair is none, found.flag))
+    == [(true, some(Flag.unexplained))]
+}
+
+test "doubtful repairs say why" {
+  expect diagnose("RenÃ©e")[0].doubt is none
+  expect diagnose("Dr┼¥ava")[0].doubt == :rival
+  expect diagnose("%3D1%2B1")[0].doubt == :formula
+  expect diagnose("Iva&#1085;&amp;&amp;")[0].doubt == :still_odd
+}
+
+test "plain ASCII with no escapes is never repaired" (bytes: List<Ascii>) {
+  text = Text.of(bytes.filter(byte => byte is not '&' | '%' | '\\'))
+  expect diagnose(text).all(found => found.repair is none)
+}

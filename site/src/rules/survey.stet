@@ -1,0 +1,88 @@
+// Diagnoses a whole list, and groups its cells by the chain that cures them.
+import ./finding { Finding }
+import ./repair { Chain }
+import ./sheet { Sheet }
+
+// A survey that's under way. It goes a few cells at a time, so that the page can keep drawing.
+pub type Scan {
+  pub readonly sheet: Sheet,
+  pub readonly cells_done: Size = 0,
+  options: Map<Size, List<Finding>> = Map(),
+}
+  claim every index, tied in @options {
+    index < @sheet.cells.size
+      and every found in tied { found.pasted == @sheet.cells[index].value() }
+  }
+
+pub fn Scan.new(take sheet: Sheet) -> Scan { Scan { sheet } }
+
+pub fn Scan.is_done(self) -> Bool { @cells_done >= @sheet.cells.size }
+
+pub fn Scan.advance(edit self, count: Size) {
+  end = min(@cells_done + count, @sheet.cells.size)
+  for index in @cells_done..end {
+    tied = finding.diagnose(@sheet.cells[index].value())
+    if not tied.is_empty() { @options[index] = tied }
+  }
+
+  @cells_done = end
+}
+
+// `findings` is keyed by the cell's index, and has nothing for a healthy cell.
+pub type Survey { pub readonly sheet: Sheet, pub readonly findings: Map<Size, Finding> }
+  claim every index, found in @findings {
+    index < @sheet.cells.size and found.pasted == @sheet.cells[index].value()
+  }
+
+pub fn Survey.new(take sheet: Sheet) -> Survey { Scan(sheet).finish() }
+
+// One migration garbles many cells. So where chains tie for a cell, it gets the one that fits the
+// most cells in the list.
+pub fn Scan.finish(take self) -> Survey {
+  @advance(@sheet.cells.size)
+  votes = @count_votes()
+  var findings = Map<Size, Finding>()
+  for index, tied in @options {
+    if tied.min_by(found => -(votes.get(chain_of(found)) else 0)) is some(best) {
+      findings[index] = best
+    }
+  }
+
+  Survey { sheet: @sheet, findings }
+}
+
+fn Scan.count_votes(self) -> Map<Chain, Int> {
+  var votes = Map<Chain, Int>()
+  for _, tied in @options {
+    for found in tied { votes.get_or_insert(chain_of(found), 0) += 1 }
+  }
+
+  votes
+}
+
+fn chain_of(found: Finding) -> Chain { found.repair?.chain() else [] }
+
+pub data Group { chain: Chain, cells: List<Size> }
+
+// The largest group comes first.
+pub fn Survey.groups(self) -> List<Group> {
+  var by_chain = Map<Chain, List<Size>>()
+  for index, found in @findings {
+    if found.repair is some(cure) { by_chain.get_or_insert(cure.chain(), []).push(index) }
+  }
+
+  by_chain.map((chain, cells) => Group { chain, cells }).sorted_by(group => -group.cells.size)
+}
+
+// Each cell that isn't empty is counted once, as healthy, repairable or beyond repair. `flagged` is
+// all those beyond repair, and the repairable ones that would still be damaged.
+pub data Tally { healthy: Int, repairable: Int, beyond_repair: Int, flagged: Int }
+
+pub fn Survey.tally(self) -> Tally {
+  Tally {
+    healthy: @sheet.cells.count(item => not item.value().is_empty()) - @findings.size,
+    repairable: @findings.count((_, found) => found.repair is not none),
+    beyond_repair: @findings.count((_, found) => found.repair is none),
+    flagged: @findings.count((_, found) => found.flag is not none),
+  }
+}

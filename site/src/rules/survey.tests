@@ -1,0 +1,38 @@
+fn groups_of(text: Str) -> List<Text> {
+  Survey(Sheet(text, :comma))
+    .groups()
+    .map(
+      group => "{repair.chain_label(group.chain)}: {group.cells.map(index => "{index}").join(" ")}"
+    )
+}
+
+test "cells are grouped by their chain, with the largest group first" {
+  expect groups_of("a&amp;b,ZoÃ«\nZoë,M?ller\nitâ€™s,Zo&Atilde;&laquo;") == [
+    "UTF-8 read as Windows-1252: 1 4",
+    "HTML escapes: 0",
+    "HTML escapes, then UTF-8 read as Windows-1252: 5",
+  ]
+  expect groups_of(each("", "Zoë,Al")).is_empty()
+}
+
+test "a cell that two chains cure goes with the rest of the list" {
+  expect groups_of("ZoÃ«,itâ€™s") == ["UTF-8 read as Windows-1252: 0 1"]
+  expect groups_of("ZoÃ«,itâ\u{80}\u{99}s") == ["UTF-8 read as Latin-1: 0 1"]
+}
+
+test "the rest of the list can settle which letter was meant" {
+  expect Survey(Sheet("Dr┼¥ava,Ren├®e", :comma)).findings.get(0)?.best_text() == "Država"
+}
+
+test "the tally leaves out empty cells" {
+  expect Survey(Sheet("a,b,c,,\"\"\nZoÃ«,Mï¿½ller,M?ller,d\n", :comma)).tally()
+    == Tally { healthy: 4, repairable: 2, beyond_repair: 1, flagged: 2 }
+}
+
+test "scanning in steps finds the same as scanning at once" {
+  sheet = Sheet("ZoÃ«,a,M?ller\nb,a%20b,ZoÃ«,&lt;", :comma)
+  step = each(1..9)
+  var scan = Scan(sheet)
+  while not scan.is_done() { scan.advance(step) }
+  expect scan.finish() == Survey(sheet)
+}
