@@ -24,7 +24,9 @@ fn has_line_break(text: Str) -> Bool { text.has('\n') or text.has('\r') }
 
 // Writes a new value in this cell's place, with quotes if it had them or now needs them.
 pub fn Cell.rewritten(self, value: Str, separator: Separator) -> Text {
-  gains_quote = separator != :line and value.count(`"`) > @raw.count(`"`)
+  // In a single column, only a quote at the start could be taken to open a quoted cell.
+  gains_quote =
+    value.count(`"`) > @raw.count(`"`) and (separator != :line or value.starts_with(`"`))
   if @is_quoted or gains_quote or has_line_break(value) or value.contains(separator.text) {
     "\"{value.replace(`"`, `""`)}\"{@ending}"
   } else {
@@ -59,11 +61,9 @@ fn quoted_size(text: [u8], separator: Separator) -> Size? {
   var size = 0
   while text.get(size) == '"' { size += 2 + try text[size + 1..].find('"') }
 
-  // In a single column, a spreadsheet only quotes a cell that has several lines.
-  if separator == :line and not text[..size].has('\n') and not text[..size].has('\r') {
-    return none
-  }
-
+  // In a single column, quotes are part of the text unless what's inside needed them.
+  needs_quotes = text[1..size - 1].any(byte => byte is '\n' | '\r' | '"')
+  if separator == :line and not needs_quotes { return none }
   if is_at_ending(text[size..], separator) { size } else { none }
 }
 
