@@ -11,6 +11,11 @@ pub fn Choices.repair_for(self, survey: Survey, index: Size) -> Repair? {
   if @approved.has(cure.chain()) and not @skipped.has(index) { cure } else { none }
 }
 
+// Returns what the cell will say in the export.
+pub fn Choices.value_of(self, survey: Survey, index: Size) -> Text {
+  @repair_for(survey, index)?.text else survey.sheet.cells[index].value()
+}
+
 pub fn Choices.count_repairs(self, survey: Survey) -> Int {
   survey.findings.count((index, _) => @repair_for(survey, index) is not none)
 }

@@ -1,0 +1,77 @@
+// The page's state. Nothing here is saved or sent, since a list may hold people's details.
+import ./rules/cell { Separator }
+import ./rules/choices { Choices }
+import ./rules/repair { Chain }
+import ./rules/sheet { Sheet }
+import ./rules/survey { Scan, Survey }
+
+pub type Stage = pasting | scanning(percent: Int) | reviewing
+
+pub var stage = Stage.pasting
+pub var draft = ""
+pub var surveyed = Survey(Sheet("", :line))
+pub var chosen = Choices {}
+pub var has_header = false
+
+pub live groups = @surveyed.groups()
+pub live tally = @surveyed.tally()
+pub live repair_count = @chosen.count_repairs(@surveyed)
+
+pub live column_names = List.filled_by(@surveyed.sheet.column_count(), column => {
+  is_named = @has_header and column < @surveyed.sheet.cells_in_row(0).size
+  name = if is_named { @chosen.value_of(@surveyed, column) } else { "" }
+  if name.is_blank() { "Column {column + 1}" } else { name }
+})
+
+const cells_per_step = 2000
+
+// Choices are about one survey's cells, so a new survey always starts with none.
+action scan(list: Sheet) {
+  restart if running
+
+  var progress = Scan(list)
+  progress.advance(cells_per_step)
+  while not progress.is_done() {
+    @stage = :scanning(progress.cells_done * 100 / progress.sheet.cells.size)
+    await sleep(1ms)
+    progress.advance(cells_per_step)
+  }
+
+  @surveyed = progress.finish()
+  @chosen = Choices {}
+  @has_header = @surveyed.sheet.separator != :line and @surveyed.sheet.row_count() > 1
+  @stage = :reviewing
+}
+
+pub fn set_draft(text: Str) { @draft = text }
+
+// Coming back to the list that's already under review keeps its approvals.
+pub fn examine(text: Str) {
+  if text == @surveyed.sheet.pasted {
+    resume()
+  } else {
+    scan(Sheet(text, sheet.guess_separator(text)))
+  }
+}
+
+pub fn resume() {
+  scan.stop()
+  @stage = :reviewing
+}
+
+pub fn go_back() {
+  scan.stop()
+  @stage = :pasting
+}
+
+pub fn split_at(separator: Separator) { scan(Sheet(@surveyed.sheet.pasted, separator)) }
+
+pub fn set_has_header(is_header: Bool) { @has_header = is_header }
+
+pub fn set_approved(chain: Chain, is_approved: Bool) {
+  if is_approved { @chosen.approved.add(chain) } else { @chosen.approved.swap_remove(chain) }
+}
+
+pub fn set_included(index: Size, is_included: Bool) {
+  if is_included { @chosen.skipped.swap_remove(index) } else { @chosen.skipped.add(index) }
+}

@@ -1,0 +1,39 @@
+// Draws cells with their damage marked, and with names for the characters that can't be seen.
+import ../rules/repair { Repair }
+import ../rules/tracing { Span }
+
+pub type Tone = garbled | mended | flagged
+
+pub view MarkedText(spans: List<Span>, tone: Tone) {
+  <bdi class="cell-text tone-{tone.name}">
+    for at, span in spans key at {
+      if span.is_marked { <mark><Visible text={span.text}/></mark> } else { {span.text} }
+    }
+  </bdi>
+}
+
+pub view Visible(text: Str) {
+  for at, span in tracing.with_hidden_named(text) key at {
+    if span.is_marked { <span class="hidden-char">{span.text}</span> } else { {span.text} }
+  }
+}
+
+// One character of a repair, as each layer comes off it.
+pub view Specimen(cure: Repair) {
+  <ol class="specimen" aria-label="One character, layer by layer">
+    for depth, form in tracing.specimen(cure) key depth {
+      <li>
+        if cure.layers.get(depth - 1) is some(layer) {
+          <span class="step">{layer.damage().label()}</span>
+        }
+        <bdi class="tile" class.mended={depth == cure.layers.size}>
+          if form == " " {
+            <span class="hidden-char">"SPACE"</span>
+          } else {
+            <Visible text={form}/>
+          }
+        </bdi>
+      </li>
+    }
+  </ol>
+}

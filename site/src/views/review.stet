@@ -1,0 +1,76 @@
+import icons { Icon }
+import ../rules/cell { Separator }
+import ../session
+
+pub view Review() {
+  <main class="review">
+    <Summary/>
+  </main>
+}
+
+view Summary() {
+  live tally = session.tally
+  live total = @tally.healthy + @tally.repairable + @tally.beyond_repair
+  live shares: List<(Share, Int)> = [
+    (:healthy, @tally.healthy),
+    (:approved, session.repair_count),
+    (:waiting, @tally.repairable - session.repair_count),
+    (:beyond, @tally.beyond_repair),
+  ]
+
+  <header class="summary stack">
+    <Settings/>
+    <h1 tabindex="-1" autofocus>
+      if @tally.repairable > 0 {
+        "{@tally.repairable.with_commas()} of {@total.with_noun("cell", "cells")} can be repaired"
+      } else if @tally.flagged > 0 {
+        "Nothing here can be repaired exactly"
+      } else {
+        "No damage found in {@total.with_noun("cell", "cells")}"
+      }
+    </h1>
+    <div class="shares" aria-hidden="true">
+      for (share, count) in @shares key share {
+        if count > 0 {
+          <span class="share-{share.name}" style.flex-grow="{count}"></span>
+        }
+      }
+    </div>
+    <ul class="legend">
+      for (share, count) in @shares key share {
+        <li class="share-{share.name}"><b>{count.with_commas()}</b> " {share.label}"</li>
+      }
+    </ul>
+  </header>
+}
+
+table Share | label: Str {
+  healthy   | "healthy"
+  approved  | "approved"
+  waiting   | "not approved"
+  beyond    | "beyond repair"
+}
+
+view Settings() {
+  <div class="row settings">
+    <button class="ghost small" on.click={session.go_back()}>
+      <Icon name={icons.arrow_left}/>"Change the list"
+    </button>
+    <label class="end">
+      "Split at"
+      <select value={session.surveyed.sheet.separator} on.change={session.split_at(value)}>
+        for separator in Separator.all {
+          <option value={separator.name}>{separator.label}</option>
+        }
+      </select>
+    </label>
+    <label>
+      <input
+        type="checkbox"
+        checked={session.has_header}
+        on.change={session.set_has_header(checked)}
+      />
+      "Row 1 names the columns"
+    </label>
+  </div>
+}
