@@ -260,6 +260,47 @@ h1 { font-weight: 600; letter-spacing: -0.02em; line-height: 1.1; outline: none;
 .share-waiting { --share: #de6650; }
 .share-beyond { --share: #e9b534; }
 
+/* Groups */
+.groups { display: grid; grid-template-columns: minmax(0, 1fr); gap: 1.1rem; }
+
+.group, .panel {
+  display: grid;
+  grid-template-columns: minmax(0, 1fr);
+  gap: 0.8rem;
+  padding: clamp(0.9rem, 2vw, 1.3rem);
+  border: 1px solid var(--border);
+  border-radius: 0.9rem;
+  background: var(--sheet);
+  --background: var(--sheet);
+}
+
+.group.is-approved { border-color: var(--mended); box-shadow: 0 0 0 3px var(--mended-wash); }
+.group > header { display: flex; align-items: start; justify-content: space-between; gap: 1rem; }
+.group h2 { font-size: 1.3rem; }
+.counts { color: var(--muted-foreground); }
+
+.approve {
+  flex: none;
+  min-width: 7.2rem;
+  border: 1px solid var(--mended);
+  background: none;
+  color: var(--mended);
+  font-weight: 600;
+}
+
+.approve:hover { background: var(--mended-wash); }
+.approve[aria-pressed="true"] { background: var(--mended); color: var(--sheet); }
+.review td { white-space: normal; }
+.review td .badge { margin-left: 0.5rem; }
+.place { color: var(--muted-foreground); font-size: 0.85rem; text-align: start; }
+
+/* Every group's columns line up with the others'. */
+@media (min-width: 56rem) {
+  .samples table { table-layout: fixed; }
+  .samples th:first-child { width: 11rem; }
+  .samples th:last-child { width: 5rem; }
+}
+
 @media (max-width: 56rem) {
   .start { grid-template-columns: minmax(0, 1fr); gap: 2rem; padding-top: 1rem; }
 }

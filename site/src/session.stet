@@ -23,6 +23,16 @@ pub live column_names = List.filled_by(@surveyed.sheet.column_count(), column =>
   if name.is_blank() { "Column {column + 1}" } else { name }
 })
 
+pub fn place_name(index: Size) -> Text {
+  place = @surveyed.sheet.place_of(index)
+  row = "Row {place.row + 1}"
+  if @column_names.size > 1 and @column_names.get(place.column) is some(name) {
+    "{row}, {name}"
+  } else {
+    row
+  }
+}
+
 const cells_per_step = 2000
 
 // Choices are about one survey's cells, so a new survey always starts with none.

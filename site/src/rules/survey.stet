@@ -74,6 +74,23 @@ pub fn Survey.groups(self) -> List<Group> {
   by_chain.map((chain, cells) => Group { chain, cells }).sorted_by(group => -group.cells.size)
 }
 
+pub fn Survey.needs_a_look(self, index: Size) -> Bool {
+  @findings.get(index) is some(found) and (found.doubt is not none or found.flag is not none)
+}
+
+// A group is approved from its first few samples, so the riskiest come first and repeats last.
+pub fn Survey.in_sample_order(self, cells: [Size]) -> List<Size> {
+  claim is_permutation(result, cells)
+
+  var seen = Set<Text>(), repeats = Set<Size>()
+  for index in cells {
+    found = @findings.get(index) else continue
+    if seen.has(found.pasted) { repeats.add(index) } else { seen.add(found.pasted) }
+  }
+
+  cells.sorted_by(index => (repeats.has(index), not @needs_a_look(index)))
+}
+
 // Each cell that isn't empty is counted once, as healthy, repairable or beyond repair. `flagged` is
 // all those beyond repair, and the repairable ones that would still be damaged.
 pub data Tally { healthy: Int, repairable: Int, beyond_repair: Int, flagged: Int }

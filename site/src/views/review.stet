@@ -1,10 +1,12 @@
 import icons { Icon }
 import ../rules/cell { Separator }
 import ../session
+import ./groups { Groups }
 
 pub view Review() {
   <main class="review">
     <Summary/>
+    <Groups/>
   </main>
 }
 

@@ -1,0 +1,60 @@
+import test_tabs { css }
+import ../helpers { customers, legend, review }
+
+with test_tabs
+
+const approve_windows = "Approve UTF-8 read as Windows-1252"
+
+test "each group shows its cells before and after, with the riskiest first" {
+  tab = review(customers)
+  expect tab.texts(css(".group h2")) == ["UTF-8 read as Windows-1252", "HTML escapes"]
+  expect tab.texts(css(".counts")) == ["3 cells · 1 to look at closely", "1 cell"]
+  expect tab.texts(css(".tile")) == ["Ã©", "é", "&amp;", "&"]
+  expect tab.texts(css(".place")) == ["Row 4, Name", "Row 2, Name", "Row 2, City", "Row 3, Name"]
+  expect tab.texts(css(".tone-garbled")) == ["Mï¿½ller", "RenÃ©e", "MalmÃ¶", "Al &amp; Jo"]
+  expect tab.texts(css(".tone-mended")) == ["M\u{fffd}ller", "Renée", "Malmö", "Al & Jo"]
+  expect tab.texts(css(".group .badge")) == ["Lost character"]
+}
+
+test "approving twice takes the approval back" {
+  tab = review(customers)
+  tab.click(approve_windows)
+  expect legend(tab) == "5 healthy, 3 approved, 1 not approved, 2 beyond repair"
+  tab.click(approve_windows)
+  expect legend(tab) == "5 healthy, 0 approved, 4 not approved, 2 beyond repair"
+}
+
+test "a cell can be left out of its group, and put back" {
+  tab = review(customers)
+  tab.click("Include Row 2, City")
+  tab.click(approve_windows)
+  expect tab.is_visible("3 cells · 1 to look at closely · 1 left out")
+  expect legend(tab) == "5 healthy, 2 approved, 2 not approved, 2 beyond repair"
+  tab.click("Include Row 2, City")
+  expect legend(tab) == "5 healthy, 3 approved, 1 not approved, 2 beyond repair"
+}
+
+test "approvals last as long as their list does, and no longer" {
+  tab = review(customers)
+  tab.click(approve_windows)
+  tab.click("Change the list")
+  tab.click(each("Find the damage", "Back to my review"))
+  expect legend(tab) == "5 healthy, 3 approved, 1 not approved, 2 beyond repair"
+  tab.click("Change the list")
+  tab.type("Your list", "ZoÃ«")
+  tab.click("Find the damage")
+  expect legend(tab) == "0 healthy, 0 approved, 1 not approved, 0 beyond repair"
+}
+
+test "repeats wait on a later page" {
+  tab = review("ZoÃ«\n".repeat(6) + "RenÃ©e")
+  expect tab.texts(css(".place")) == ["Row 1", "Row 7", "Row 2", "Row 3", "Row 4"]
+  tab.click("Next page")
+  expect tab.texts(css(".place")) == ["Row 5", "Row 6"]
+}
+
+test "columns are numbered when there's no header" {
+  tab = review("a,b\nc,ZoÃ«")
+  tab.click("Row 1 names the columns")
+  expect tab.texts(css(".place")) == ["Row 2, Column 2"]
+}
