@@ -301,6 +301,35 @@ h1 { font-weight: 600; letter-spacing: -0.02em; line-height: 1.1; outline: none;
   .samples th:last-child { width: 5rem; }
 }
 
+/* Exporting */
+.export {
+  position: sticky;
+  bottom: 0.75rem;
+  z-index: 5;
+  margin: auto 0 0.75rem;
+  padding: 0.7rem 1rem;
+  border: 1px solid var(--border);
+  border-radius: 0.9rem;
+  background: var(--sheet);
+  box-shadow: 0 6px 28px #0003;
+  column-gap: 1rem;
+}
+
+.export p { font-weight: 600; }
+
+.export label, .settings label {
+  display: flex;
+  align-items: center;
+  align-self: center;
+  margin-block: 0;
+}
+
+.export input, .settings input { margin-block: 0; }
+
+@media (max-width: 36rem) {
+  .export .row, .export button { flex: auto; }
+}
+
 @media (max-width: 56rem) {
   .start { grid-template-columns: minmax(0, 1fr); gap: 2rem; padding-top: 1rem; }
 }

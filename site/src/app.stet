@@ -1,4 +1,5 @@
 import widgets/toasts
+import widgets/tooltips
 import ./session
 import ./views/review { Review }
 import ./views/start { Start }
@@ -16,6 +17,7 @@ view Page() {
       :reviewing => <Review/>
     }
     <toasts.ToastList/>
+    <tooltips.Tooltips/>
   </div>
 }
 

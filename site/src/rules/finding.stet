@@ -1,7 +1,7 @@
 // What the page has to say about one cell that isn't healthy.
 import ./flags { Flag }
 import ./plausibility { oddness }
-import ./repair { Repair }
+import ./repair { Chain, Repair }
 import ./search
 
 // A reason to look twice at a repair, although it's exact.
@@ -24,6 +24,9 @@ pub type Finding {
   // The mark of a lost character is flagged, whether it was pasted or a repair uncovered it.
   claim if @pasted.contains("\u{fffd}") { @flag == :replaced }
   claim if @repair is some(found) and found.text.contains("\u{fffd}") { @flag == :replaced }
+
+// This is empty if there's no repair.
+pub fn Finding.chain(self) -> Chain { @repair?.chain() else [] }
 
 // The text that the cell would have if its repair were approved.
 pub fn Finding.best_text(self) -> Text { @repair?.text else @pasted }

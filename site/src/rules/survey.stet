@@ -43,7 +43,7 @@ pub fn Scan.finish(take self) -> Survey {
   votes = @count_votes()
   var findings = Map<Size, Finding>()
   for index, tied in @options {
-    if tied.min_by(found => -(votes.get(chain_of(found)) else 0)) is some(best) {
+    if tied.min_by(found => -(votes.get(found.chain()) else 0)) is some(best) {
       findings[index] = best
     }
   }
@@ -54,13 +54,11 @@ pub fn Scan.finish(take self) -> Survey {
 fn Scan.count_votes(self) -> Map<Chain, Int> {
   var votes = Map<Chain, Int>()
   for _, tied in @options {
-    for found in tied { votes.get_or_insert(chain_of(found), 0) += 1 }
+    for found in tied { votes.get_or_insert(found.chain(), 0) += 1 }
   }
 
   votes
 }
-
-fn chain_of(found: Finding) -> Chain { found.repair?.chain() else [] }
 
 pub data Group { chain: Chain, cells: List<Size> }
 

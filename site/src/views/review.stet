@@ -1,12 +1,14 @@
 import icons { Icon }
 import ../rules/cell { Separator }
 import ../session
+import ./export_bar { ExportBar }
 import ./groups { Groups }
 
 pub view Review() {
   <main class="review">
     <Summary/>
     <Groups/>
+    <ExportBar/>
   </main>
 }
 

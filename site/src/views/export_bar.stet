@@ -1,0 +1,65 @@
+import icons { Icon }
+import widgets/toasts
+import ../rules/report
+import ../rules/sheet { byte_order_mark }
+import ../session
+
+// Without a byte order mark, Excel misreads a UTF-8 file and garbles it all over again.
+var is_for_excel = false
+
+fn download_list() {
+  list = session.chosen.write_list(session.surveyed)
+  needs_mark = @is_for_excel and not list.starts_with(byte_order_mark)
+  mark = if needs_mark { byte_order_mark } else { "" }
+  download("repaired.{session.surveyed.sheet.separator.extension}", "{mark}{list}")
+}
+
+fn download_report() {
+  download("repair-report.csv", "{byte_order_mark}{report.write(session.surveyed, session.chosen)}")
+}
+
+fn download(name: Str, text: Str) {
+  Files.download(Files.from_bytes(name, "application/octet-stream", text))
+}
+
+action copy_list() {
+  skip if running
+
+  repairs = session.repair_count.with_noun("repair", "repairs")
+  if await Clipboard.write(session.chosen.write_list(session.surveyed)) {
+    toasts.show("Copied the list, with {repairs}.", kind: :success)
+  } else {
+    toasts.show("This browser wouldn't copy it. Download it instead.", kind: :error)
+  }
+}
+
+pub view ExportBar() {
+  <footer class="export row">
+    <p role="status">
+      if session.repair_count == 0 {
+        "No cells will change."
+      } else {
+        "{session.repair_count.with_noun("cell", "cells")} will be repaired."
+      }
+    </p>
+    <label
+      class="end"
+      data-tip="Adds a byte order mark to the download, so that Excel doesn't garble it again."
+    >
+      <input type="checkbox" checked={edit @is_for_excel}/>
+      "For Excel"
+    </label>
+    <div class="row">
+      <button
+        data-tip="Downloads a CSV of every repaired or flagged cell."
+        on.click={download_report()}
+      >
+        "Report"
+      </button>
+      <button on.click={copy_list()}><Icon name={icons.clipboard}/>"Copy"</button>
+      <button class="primary" on.click={download_list()}>
+        <Icon name={icons.download}/>"Download"
+      </button>
+    </div>
+  </footer>
+}

@@ -1,0 +1,50 @@
+import test_tabs { BrowserTab }
+import ../helpers { customers, review }
+
+with test_tabs
+
+fn downloaded(tab: BrowserTab) -> List<(Text, Text)> {
+  tab.downloads().map(file => (file.name, file.body.utf8_lossy()))
+}
+
+test "with nothing approved, the export is what was pasted" {
+  tab = review(customers)
+  expect tab.is_visible("No cells will change.")
+  tab.click("Download")
+  expect downloaded(tab) == [("repaired.csv", customers)]
+}
+
+test "the copy and the download have just the approved repairs" {
+  tab = review(customers)
+  tab.click("Approve UTF-8 read as Windows-1252")
+  tab.click("Include Row 2, City")
+  expect tab.is_visible("2 cells will be repaired.")
+  tab.click("Copy")
+  tab.click("Download")
+  repaired =
+    "Name,City\nRenée,MalmÃ¶\nAl &amp; Jo,K?ln\nM\u{fffd}ller,Århus\nJosé MuÃ±oz,\nZoë,Leeds\n"
+  expect tab.copied() == repaired
+  expect tab.is_visible("Copied the list, with 2 repairs.")
+  expect downloaded(tab) == [("repaired.csv", repaired)]
+}
+
+test "a download for Excel has one byte order mark" {
+  tab = review(each("a\tZoÃ«", "\u{feff}a\tZoÃ«", "ï»¿a\tZoÃ«"))
+  tab.click("Approve UTF-8 read as Windows-1252")
+  tab.click("For Excel")
+  tab.click("Download")
+  expect downloaded(tab) == [("repaired.tsv", "\u{feff}a\tZoë")]
+}
+
+test "the report says what became of each damaged cell" {
+  tab = review("Al,ZoÃ«\na&amp;b,K?ln")
+  tab.click("Approve HTML escapes")
+  tab.click("Report")
+  expect downloaded(tab)[0].1.lines() == [
+    "Row,Column,Pasted,Exported,Outcome,Damage,Flag",
+    "1,2,ZoÃ«,ZoÃ«,Untouched,UTF-8 read as Windows-1252,",
+    // Stet's writer quotes all of a row that has a semicolon.
+    `"2","1","a&amp;b","a&b","Repaired","HTML escapes",""`,
+    `2,2,K?ln,K?ln,Untouched,,"Probably lost, now a ?"`,
+  ]
+}
