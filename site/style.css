@@ -301,6 +301,10 @@ h1 { font-weight: 600; letter-spacing: -0.02em; line-height: 1.1; outline: none;
   .samples th:last-child { width: 5rem; }
 }
 
+/* The whole list */
+.whole-list td:not(:first-child) { min-width: 9rem; }
+.flag { margin-left: 0.4rem; color: var(--flagged); }
+
 /* Exporting */
 .export {
   position: sticky;

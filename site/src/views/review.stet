@@ -1,13 +1,42 @@
 import icons { Icon }
+import widgets/tabs
 import ../rules/cell { Separator }
 import ../session
 import ./export_bar { ExportBar }
+import ./flagged { Flagged }
 import ./groups { Groups }
+import ./whole_list { WholeList }
+
+type Section = groups | flagged | whole_list
 
 pub view Review() {
+  var section = Section.groups
+
   <main class="review">
     <Summary/>
-    <Groups/>
+    <tabs.Tabs
+      id="sections"
+      aria-label="Sections"
+      items={Section.all}
+      selected={@section}
+      on.select={@section = value}
+    >
+      view label(item) {
+        match item {
+          :groups => "Groups ({session.groups.size})"
+          :flagged => "Flagged ({session.tally.flagged.with_commas()})"
+          :whole_list => "Whole list"
+        }
+      }
+    </tabs.Tabs>
+    // Another separator makes other cells, so the tables start over.
+    <tabs.Panel id="sections" key={session.surveyed.sheet.separator}>
+      match @section {
+        :groups => <Groups/>
+        :flagged => <Flagged/>
+        :whole_list => <WholeList/>
+      }
+    </tabs.Panel>
     <ExportBar/>
   </main>
 }

@@ -1,0 +1,50 @@
+// The cells that need a person, since no repair can make them whole.
+import fields
+import extra/data_table
+import ../rules/tracing
+import ../session
+import ./cell_parts { CellPlace }
+import ./marked_text { MarkedText }
+
+data FlaggedCell { index: Size, text: Text, problem: Text, has_repair: Bool }
+FlaggedCell is fields.Fields
+
+const columns: List<data_table.Column> = [
+  data_table.column("index", "Cell", searchable: false),
+  data_table.column("text", "Text"),
+  data_table.column("problem", "Problem", filter: true),
+]
+
+live flagged_cells = session.surveyed.findings.keys().filter_map(index => {
+  found = try session.surveyed.findings.get(index)
+  flag = try found.flag
+  FlaggedCell {
+    index,
+    text: found.best_text(),
+    problem: flag.label,
+    has_repair: found.repair is not none,
+  }
+})
+
+pub view Flagged() {
+  live table = data_table.table(@flagged_cells, flagged => "{flagged.index}", columns)
+
+  <div class="panel">
+    <p class="muted">
+      "A flagged cell can’t be made whole from what was pasted, and this page won’t guess. "
+      "Look it up in the old system, or ask the customer."
+    </p>
+    <data_table.DataTable table={@table} label="Flagged cells" empty="No cells were flagged.">
+      view cell(flagged, field) {
+        match field {
+          "index" => <CellPlace index={flagged.index}/>
+          "text" => <div>
+            <MarkedText spans={tracing.marked_flags(flagged.text)} tone={:flagged}/>
+            if flagged.has_repair { <span class="muted">" (after its repair)"</span> }
+          </div>
+          else => <span class="problem">{flagged.problem}</span>
+        }
+      }
+    </data_table.DataTable>
+  </div>
+}
