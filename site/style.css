@@ -305,6 +305,30 @@ h1 { font-weight: 600; letter-spacing: -0.02em; line-height: 1.1; outline: none;
 .whole-list td:not(:first-child) { min-width: 9rem; }
 .flag { margin-left: 0.4rem; color: var(--flagged); }
 
+/* One cell's working */
+.inspector { width: 42rem; max-width: calc(100vw - 1.5rem); }
+.inspector h3 { font-size: 0.9rem; }
+
+.verdict {
+  padding: 0.65rem 0.9rem;
+  border-radius: 0.65rem;
+  background: var(--wash);
+  color: var(--ink);
+  overflow-wrap: anywhere;
+}
+
+.others { display: grid; gap: 0.6rem; margin: 0; padding: 0 0.9rem 0 0; list-style: none; }
+
+.others li {
+  display: flex;
+  align-items: center;
+  justify-content: space-between;
+  gap: 1rem;
+  margin: 0;
+}
+
+.others small { display: block; }
+
 /* Exporting */
 .export {
   position: sticky;

@@ -12,6 +12,7 @@ pub var draft = ""
 pub var surveyed = Survey(Sheet("", :line))
 pub var chosen = Choices {}
 pub var has_header = false
+pub var inspected: Size? = none
 
 pub live groups = @surveyed.groups()
 pub live tally = @surveyed.tally()
@@ -75,6 +76,8 @@ pub fn go_back() {
 }
 
 pub fn split_at(separator: Separator) { scan(Sheet(@surveyed.sheet.pasted, separator)) }
+
+pub fn inspect(index: Size?) { @inspected = index }
 
 pub fn set_has_header(is_header: Bool) { @has_header = is_header }
 

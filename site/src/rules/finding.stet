@@ -31,6 +31,21 @@ pub fn Finding.chain(self) -> Chain { @repair?.chain() else [] }
 // The text that the cell would have if its repair were approved.
 pub fn Finding.best_text(self) -> Text { @repair?.text else @pasted }
 
+// Returns one exact repair for each other text that the cell could be read as, with the best first.
+pub fn Finding.other_readings(self) -> List<Repair> {
+  var others = List<Repair>()
+  for reading in search.readings(@pasted) {
+    text = reading.repair.text
+    if text == @best_text() or text == @pasted or others.any(other => other.text == text) {
+      continue
+    }
+
+    others.push(reading.repair)
+  }
+
+  others
+}
+
 // Returns a finding for each repair that ties for best, or else one with just a flag. For a healthy
 // cell, the list is empty.
 pub fn diagnose(pasted: Str) -> List<Finding> {

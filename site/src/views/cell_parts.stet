@@ -3,7 +3,13 @@ import ../rules/finding { Finding }
 import ../session
 
 pub view CellPlace(index: Size) {
-  <span class="place">{session.place_name(index)}</span>
+  <button
+    class="link place"
+    data-tip="Show the working for this cell"
+    on.click={session.inspect(index)}
+  >
+    {session.place_name(index)}
+  </button>
 }
 
 pub view Warnings(found: Finding) {

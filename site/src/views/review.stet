@@ -5,6 +5,7 @@ import ../session
 import ./export_bar { ExportBar }
 import ./flagged { Flagged }
 import ./groups { Groups }
+import ./inspector { Inspector }
 import ./whole_list { WholeList }
 
 type Section = groups | flagged | whole_list
@@ -38,6 +39,9 @@ pub view Review() {
       }
     </tabs.Panel>
     <ExportBar/>
+    if session.inspected is some(index) and session.surveyed.findings.get(index) is some(found) {
+      <Inspector index={index} found={found}/>
+    }
   </main>
 }
 

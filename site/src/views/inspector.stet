@@ -1,0 +1,77 @@
+// Shows the working for one cell: its layers, the check that was made, and the readings that lost.
+import icons { Icon }
+import widgets/dialog
+import ../rules/damage
+import ../rules/finding { Finding }
+import ../rules/flags { Flag }
+import ../rules/repair { Repair }
+import ../rules/tracing
+import ../session
+import ./layers { Layers, Score }
+import ./marked_text { MarkedText, Visible }
+
+pub view Inspector(index: Size, found: Finding) {
+  <dialog.Dialog
+    class="inspector"
+    aria-label={session.place_name(index)}
+    on.close={session.inspect(none)}
+  >
+    <div class="stack">
+      <div class="row">
+        <h2>{session.place_name(index)}</h2>
+        <button class="ghost icon end" aria-label="Close" on.click={session.inspect(none)}>
+          <Icon name={icons.x}/>
+        </button>
+      </div>
+      if found.repair is some(cure) {
+        <Layers cure={cure}/>
+        <Replay cure={cure}/>
+      } else {
+        <div class="stage">
+          <MarkedText spans={tracing.marked_flags(found.pasted)} tone={:flagged}/>
+        </div>
+      }
+      if found.doubt is some(doubt) { <p class="verdict tone-flagged"><b>"{doubt.label}."</b></p> }
+      if found.flag is some(flag) { <p class="verdict tone-flagged">{explain(flag)}</p> }
+      <OtherReadings found={found}/>
+    </div>
+  </dialog.Dialog>
+}
+
+view Replay(cure: Repair) {
+  again = damage.replay(cure.layers, cure.text) else return
+
+  <p class="verdict tone-mended">
+    <b>"Exact. "</b>
+    "Doing the damage again gives what you pasted: "
+    <bdi class="replayed"><Visible text={again}/></bdi>
+  </p>
+}
+
+table explain(flag: Flag) -> Str {
+  :replaced      => "A program couldn’t read a character, and wrote \u{fffd} in its place. Nothing says what it was."
+  :question_mark => "A program that can’t store a character often writes ? instead. If so, nothing says what it was."
+  :cut_short     => "This has the start of a garbled character, but the byte that says which one is gone."
+  :unexplained   => "This looks garbled, but no chain of up to four layers accounts for it exactly. Often only a part of the cell was damaged."
+}
+
+const max_other_readings = 3
+
+view OtherReadings(found: Finding) {
+  live others = found.other_readings()
+
+  if not @others.is_empty() {
+    <h3>"Other exact readings that weren’t chosen"</h3>
+    <ul class="others">
+      for rank, other in @others[..min(@others.size, max_other_readings)] key rank {
+        <li>
+          <div>
+            <bdi class="cell-text"><Visible text={other.text}/></bdi>
+            <small class="muted">{repair.chain_label(other.chain())}</small>
+          </div>
+          <Score text={other.text}/>
+        </li>
+      }
+    </ul>
+  }
+}
