@@ -14,6 +14,9 @@ pub var chosen = Choices {}
 pub var has_header = false
 pub var inspected: Size? = none
 
+// The encoding of the file under review, if that wasn't UTF-8.
+pub var file_encoding: Text? = none
+
 pub live groups = @surveyed.groups()
 pub live tally = @surveyed.tally()
 pub live repair_count = @chosen.count_repairs(@surveyed)
@@ -37,7 +40,7 @@ pub fn place_name(index: Size) -> Text {
 const cells_per_step = 2000
 
 // Choices are about one survey's cells, so a new survey always starts with none.
-action scan(list: Sheet) {
+action scan(list: Sheet, read_as: Text?) {
   restart if running
 
   var progress = Scan(list)
@@ -50,6 +53,7 @@ action scan(list: Sheet) {
 
   @surveyed = progress.finish()
   @chosen = Choices {}
+  @file_encoding = read_as
   @has_header = @surveyed.sheet.separator != :line and @surveyed.sheet.row_count() > 1
   @stage = :reviewing
 }
@@ -57,11 +61,11 @@ action scan(list: Sheet) {
 pub fn set_draft(text: Str) { @draft = text }
 
 // Coming back to the list that's already under review keeps its approvals.
-pub fn examine(text: Str) {
+pub fn examine(text: Str, read_as: Text? = none) {
   if text == @surveyed.sheet.pasted {
     resume()
   } else {
-    scan(Sheet(text, sheet.guess_separator(text)))
+    scan(Sheet(text, sheet.guess_separator(text)), read_as)
   }
 }
 
@@ -75,7 +79,9 @@ pub fn go_back() {
   @stage = :pasting
 }
 
-pub fn split_at(separator: Separator) { scan(Sheet(@surveyed.sheet.pasted, separator)) }
+pub fn split_at(separator: Separator) {
+  scan(Sheet(@surveyed.sheet.pasted, separator), @file_encoding)
+}
 
 pub fn inspect(index: Size?) { @inspected = index }
 

@@ -78,6 +78,11 @@ view Summary() {
         <li class="share-{share.name}"><b>{count.with_commas()}</b> " {share.label}"</li>
       }
     </ul>
+    if session.file_encoding is some(encoding) {
+      <p class="verdict tone-flagged">
+        "This file isn’t UTF-8, so it was read as {encoding}. The export will be UTF-8."
+      </p>
+    }
   </header>
 }
 

@@ -1,4 +1,6 @@
 import icons { Icon }
+import uploads
+import ../rules/file_text
 import ../rules/search
 import ../sample
 import ../session
@@ -26,17 +28,43 @@ pub view Start() {
 }
 
 view PasteForm() {
+  var problem: Text? = none
+
+  action open_file(files: List<File>) {
+    restart if running
+
+    file = files.first() else return
+    name = Files.name(file)
+    bytes = await Files.read_bytes(file) else {
+      @problem = "{name} couldn’t be read."
+      return
+    }
+
+    match file_text.decode(bytes) {
+      none => @problem = "{name} isn’t a text file. Save it as CSV, or paste its cells."
+      some(opened) if opened.text.is_blank() => @problem = "{name} is empty."
+      some(opened) => session.examine(opened.text, read_as: opened.read_as)
+    }
+  }
+
   <form class="stack" on.submit={session.examine(session.draft)}>
+    // This isn't a DropZone, which takes pasted files too, since a spreadsheet puts a picture of
+    // the copied cells on the clipboard beside their text.
     <textarea
       aria-label="Your list"
-      placeholder="Paste cells from a spreadsheet, CSV, or one entry on each line"
+      placeholder="Paste spreadsheet cells, CSV or plain lines here, or drop a file"
       spellcheck="false"
       autofocus
       value={session.draft}
       on.input={session.set_draft(value)}
+      on.drop={open_file(event.files)}
     ></textarea>
+    if @problem is some(problem) { <p class="verdict tone-garbled" role="alert">{problem}</p> }
     <div class="row">
       <button class="primary" disabled={session.draft.is_blank()}>"Find the damage"</button>
+      <uploads.FileButton multiple={false} on.files={open_file(value)}>
+        "Open a file"
+      </uploads.FileButton>
       <button type="button" on.click={session.examine(sample.list)}>"Try a sample list"</button>
       if not session.surveyed.sheet.pasted.is_empty() {
         <button type="button" class="link" on.click={session.resume()}>"Back to my review"</button>

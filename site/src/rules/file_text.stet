@@ -1,0 +1,26 @@
+// Turns an opened file into text, without losing any of its characters on the way in.
+import ./code_page { CodePage }
+
+// `read_as` names the file's encoding if that isn't UTF-8.
+pub data FileText { text: Text, read_as: Text? }
+
+// Returns none for a file that isn't text, such as a workbook.
+pub fn decode(bytes: [u8]) -> FileText? {
+  if bytes is [0xFF, 0xFE, ..] {
+    return FileText { text: try decode_utf16(bytes), read_as: "UTF-16" }
+  }
+
+  if bytes.has(0) { return none }
+  if bytes.utf8() is some(text) { return FileText { text, read_as: none } }
+
+  // This keeps every byte, so any rows that are really UTF-8 turn up as a group to repair.
+  FileText { text: CodePage.windows_1252.decode(bytes), read_as: CodePage.windows_1252.label }
+}
+
+// This is what Excel saves as "Unicode text".
+fn decode_utf16(bytes: [u8]) -> Text? {
+  if bytes.size % 2 != 0 { return none }
+  units = bytes.load_le16s(unit => unit)
+  text = Text.from_utf16(units)
+  if text.to_utf16() == units { text } else { none }
+}

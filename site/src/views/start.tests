@@ -1,0 +1,42 @@
+import test_tabs { css, open_tab }
+
+with test_tabs
+
+test "a file keeps its line endings and quotes, whether it's chosen or dropped" {
+  tab = open_tab("/")
+  tab.add_file("list.csv", "text/csv", "\"Al\";ZoÃ«\r\nBo;Cy\r\n".bytes)
+  if each(true, false) {
+    tab.type(css("input[type=file]"), "list.csv")
+  } else {
+    tab.drop_files("Your list", ["list.csv"])
+  }
+
+  tab.click("Approve UTF-8 read as Windows-1252")
+  tab.click("Download")
+  expect tab.downloads()[0].body == "\"Al\";Zoë\r\nBo;Cy\r\n".bytes
+}
+
+test "a file in two encodings is mended, with a note that goes when the list does" {
+  note = "This file isn’t UTF-8, so it was read as Windows-1252. The export will be UTF-8."
+  tab = open_tab("/")
+  tab.add_file("old.txt", "text/plain", ['Z', 'o', 0xEB, '\n', 'J', 'o', 's', 0xC3, 0xA9])
+  tab.drop_files("Your list", ["old.txt"])
+  expect tab.is_visible(note)
+  tab.click("Approve UTF-8 read as Windows-1252")
+  tab.click("Copy")
+  expect tab.copied() == "Zoë\nJosé"
+  tab.click("Change the list")
+  tab.click("Try a sample list")
+  expect not tab.is_visible(note)
+}
+
+test "a file that's empty or isn't text is turned away" {
+  tab = open_tab("/")
+  tab.add_file("list.xlsx", "application/zip", [0x50, 0x4B, 0])
+  tab.add_file("empty.csv", "text/csv", [])
+  tab.drop_files("Your list", ["list.xlsx"])
+  expect tab.texts(css(".start [role=alert]"))
+    == ["list.xlsx isn’t a text file. Save it as CSV, or paste its cells."]
+  tab.drop_files("Your list", ["empty.csv"])
+  expect tab.texts(css(".start [role=alert]")) == ["empty.csv is empty."]
+}
