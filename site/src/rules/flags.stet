@@ -38,6 +38,7 @@ pub fn marks(text: Str) -> List<Flag?> {
     '\u{fffd}' => :replaced
     '?' if not is_link and stands_for_a_letter(chars, at, is_name) => :question_mark
     'Ã' | 'Â' | 'â' if bytes.decode_char(at) is none and is_stump(chars, at) => :cut_short
+    '€' if char_at(chars, at - 1) == 'â' and bytes.decode_char(at - 1) is none => :cut_short
     '%' if not is_link and is_lone_percent_code(chars, at) => :unexplained
     '\u{80}'..='\u{9f}' => :unexplained
     else => none
@@ -45,7 +46,7 @@ pub fn marks(text: Str) -> List<Flag?> {
 
   for page in CodePage.all {
     for (start, end) in plausibility.footprints(chars, page) {
-      if is_glaring(chars, start, end) { found[start..end].fill(:unexplained) }
+      if is_glaring(chars, start, end, page) { found[start..end].fill(:unexplained) }
     }
   }
 
@@ -81,8 +82,10 @@ fn is_lone_percent_code(chars: [Char], at: Size) -> Bool {
     and char_at(chars, at + 2) is '0'..='9' | 'A'..='F'
 }
 
-// Healthy words have footprints by chance, so one counts only if it looks odd among its neighbors.
-fn is_glaring(chars: [Char], start: Size, end: Size) -> Bool {
+// Healthy words have footprints by chance. So one counts only if it starts with the "Ã" of a
+// garbled accent, or looks odd among its neighbors.
+fn is_glaring(chars: [Char], start: Size, end: Size, page: CodePage) -> Bool {
+  if page == :windows_1252 and chars[start] == 'Ã' { return true }
   around = chars[max(start - 1, 0)..min(end + 1, chars.size)]
   plausibility.oddness(Text.from_chars(around)) >= 6
 }

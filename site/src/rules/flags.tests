@@ -6,8 +6,17 @@ test "lost characters are flagged" {
 }
 
 test "what is garbled past an exact repair is flagged" {
-  expect flag_of(each("José MuÃ±oz", "José Mu√±oz", "a\u{81}b", "Jos%E9", "&eacute;"))
-    == :unexplained
+  expect flag_of(
+    each(
+      "José MuÃ±oz",
+      "José Ãœber",
+      "Peña NÃºmero",
+      "José Mu√±oz",
+      "a\u{81}b",
+      "Jos%E9",
+      "&eacute;",
+    )
+  ) == :unexplained
 }
 
 test "real questions, links and accents aren't flagged" {
