@@ -26,7 +26,23 @@ pub fn Repair.checked(pasted: Str, take layers: List<Layer>, take text: Text) ->
 
 pub fn Repair.chain(self) -> Chain { @layers.map(layer => layer.damage()) }
 
-pub fn chain_label(chain: [Damage]) -> Text { chain.map(link => link.label()).join(", then ") }
+// Names the layers from the top down, as in "Percent codes over HTML escapes (twice)".
+pub fn chain_label(chain: [Damage]) -> Text {
+  var parts = List<Text>(), times = 0
+  for depth, link in chain {
+    times += 1
+    if chain.get(depth + 1) == link { continue }
+    parts.push(match times {
+      1 => link.label()
+      2 => "{link.label()} (twice)"
+      else => "{link.label()} ({times} times)"
+    })
+
+    times = 0
+  }
+
+  parts.join(" over ")
+}
 
 fn count_loss_marks(text: Str) -> Int {
   text.char_list().count(char => char == '?' or char == characters.replacement)

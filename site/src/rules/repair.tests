@@ -23,3 +23,9 @@ test "an escape's name can't vouch for another character" {
   expect Repair.checked("&eacute;", [layer], "é") is not none
   expect Repair.checked("&eacute;", [layer], "è") is none
 }
+
+test "a chain's label counts a layer that repeats" {
+  (html, percent) = (Damage.escaped(:html), Damage.escaped(:percent))
+  expect chain_label([percent, html, html]) == "Percent codes over HTML escapes (twice)"
+  expect chain_label([html, html, html, percent]) == "HTML escapes (3 times) over Percent codes"
+}

@@ -23,9 +23,9 @@ test "one layer is found" {
 }
 
 test "layers come off from the outside in" {
-  expect chain_of("Ren&Atilde;&copy;e") == "HTML escapes, then UTF-8 read as Windows-1252"
-  expect chain_of("Ren%26eacute%3Be") == "Percent codes, then HTML escapes"
-  expect chain_of("Ren√É¬©e") == "UTF-8 read as Mac Roman, then UTF-8 read as Windows-1252"
+  expect chain_of("Ren&Atilde;&copy;e") == "HTML escapes over UTF-8 read as Windows-1252"
+  expect chain_of("Ren%26eacute%3Be") == "Percent codes over HTML escapes"
+  expect chain_of("Ren√É¬©e") == "UTF-8 read as Mac Roman over UTF-8 read as Windows-1252"
 }
 
 test "a chain has at most four layers" {

@@ -10,7 +10,7 @@ test "cells are grouped by their chain, with the largest group first" {
   expect groups_of("a&amp;b,ZoÃ«\nZoë,M?ller\nitâ€™s,Zo&Atilde;&laquo;") == [
     "UTF-8 read as Windows-1252: 1 4",
     "HTML escapes: 0",
-    "HTML escapes, then UTF-8 read as Windows-1252: 5",
+    "HTML escapes over UTF-8 read as Windows-1252: 5",
   ]
   expect groups_of(each("", "Zoë,Al")).is_empty()
 }
