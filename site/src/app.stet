@@ -1,3 +1,4 @@
+import widgets/dialog
 import widgets/toasts
 import widgets/tooltips
 import ./session
@@ -16,6 +17,7 @@ view Page() {
       :scanning(percent) => <Scanning percent={percent}/>
       :reviewing => <Review/>
     }
+    <dialog.ConfirmDialog/>
     <toasts.ToastList/>
     <tooltips.Tooltips/>
   </div>

@@ -1,4 +1,5 @@
 // The page's state. Nothing here is saved or sent, since a list may hold people's details.
+import widgets/dialog
 import ./rules/cell { Separator }
 import ./rules/choices { Choices }
 import ./rules/repair { Chain }
@@ -43,6 +44,7 @@ const cells_per_step = 2000
 action scan(list: Sheet, read_as: Text?) {
   restart if running
 
+  if not @chosen.approved.is_empty() and not await may_drop_approvals() { return }
   var progress = Scan(list)
   progress.advance(cells_per_step)
   while not progress.is_done() {
@@ -56,6 +58,14 @@ action scan(list: Sheet, read_as: Text?) {
   @file_encoding = read_as
   @has_header = @surveyed.sheet.separator != :line and @surveyed.sheet.row_count() > 1
   @stage = :reviewing
+}
+
+fn may_drop_approvals() -> Bool {
+  await dialog.confirm(
+    "Start the review again?",
+    detail: "The groups that you’ve approved so far will be forgotten.",
+    accept: "Start again",
+  )
 }
 
 pub fn set_draft(text: Str) { @draft = text }

@@ -43,7 +43,17 @@ test "approvals last as long as their list does, and no longer" {
   tab.click("Change the list")
   tab.type("Your list", "ZoÃ«")
   tab.click("Find the damage")
+  tab.click("Start again")
   expect legend(tab) == "0 healthy, 0 approved, 1 not approved, 0 beyond repair"
+}
+
+test "changing the separator asks first, and declining changes nothing" {
+  tab = review(customers)
+  tab.click(approve_windows)
+  tab.type(css(".settings select"), "Tabs")
+  tab.click("Cancel")
+  expect tab.value(css(".settings select")) == "comma"
+  expect legend(tab) == "5 healthy, 3 approved, 1 not approved, 2 beyond repair"
 }
 
 test "repeats wait on a later page" {
