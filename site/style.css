@@ -224,6 +224,8 @@ h1 { font-weight: 600; letter-spacing: -0.02em; line-height: 1.1; outline: none;
   white-space: nowrap;
 }
 
+.settings { column-gap: 1.25rem; }
+.settings > button { align-self: center; margin-left: -0.6rem; }
 .settings select { width: auto; }
 .shares { display: flex; gap: 3px; height: 0.8rem; }
 
@@ -263,6 +265,8 @@ h1 { font-weight: 600; letter-spacing: -0.02em; line-height: 1.1; outline: none;
 /* Groups */
 .groups { display: grid; grid-template-columns: minmax(0, 1fr); gap: 1.1rem; }
 
+.groups > p, .panel > p { margin: 0; }
+
 .group, .panel {
   display: grid;
   grid-template-columns: minmax(0, 1fr);
@@ -271,13 +275,12 @@ h1 { font-weight: 600; letter-spacing: -0.02em; line-height: 1.1; outline: none;
   border: 1px solid var(--border);
   border-radius: 0.9rem;
   background: var(--sheet);
-  --background: var(--sheet);
 }
 
 .group.is-approved { border-color: var(--mended); box-shadow: 0 0 0 3px var(--mended-wash); }
 .group > header { display: flex; align-items: start; justify-content: space-between; gap: 1rem; }
-.group h2 { font-size: 1.3rem; }
-.counts { color: var(--muted-foreground); }
+.group h2 { margin: 0; font-size: 1.3rem; }
+.counts { margin: 0.1rem 0 0; color: var(--muted-foreground); }
 
 .approve {
   flex: none;
@@ -291,6 +294,7 @@ h1 { font-weight: 600; letter-spacing: -0.02em; line-height: 1.1; outline: none;
 .approve:hover { background: var(--mended-wash); }
 .approve[aria-pressed="true"] { background: var(--mended); color: var(--sheet); }
 .review td { white-space: normal; }
+.review :is(table, thead, tr, th, td) { background: var(--sheet); }
 .review td .badge { margin-left: 0.5rem; }
 .place { color: var(--muted-foreground); font-size: 0.85rem; text-align: start; }
 
@@ -302,7 +306,9 @@ h1 { font-weight: 600; letter-spacing: -0.02em; line-height: 1.1; outline: none;
 }
 
 /* The whole list */
+.whole-list { overflow-x: auto; }
 .whole-list td:not(:first-child) { min-width: 9rem; }
+.whole-list .cell-text { display: inline-block; width: max-content; max-width: 20rem; }
 .flag { margin-left: 0.4rem; color: var(--flagged); }
 
 /* One cell's working */

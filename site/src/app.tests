@@ -51,3 +51,17 @@ test "a scan that's canceled doesn't come back" {
   wait(1s)
   expect tab.is_visible("Find the damage")
 }
+
+test "every screen fits a phone" {
+  tab = open_tab("/")
+  tab.resize(360, 740)
+  for next in ["Try a sample list", "Flagged (5)", "Whole list", "Change the list"] {
+    tab.click(next)
+    expect not tab.overflows_horizontally(css("html"))
+  }
+}
+
+test "clicking about at random never breaks the page" {
+  set_time_limit(120s)
+  review(customers).run_random_steps(each(20, 80))
+}

@@ -10,7 +10,7 @@ data FlaggedCell { index: Size, text: Text, problem: Text, has_repair: Bool }
 FlaggedCell is fields.Fields
 
 const columns: List<data_table.Column> = [
-  data_table.column("index", "Cell", searchable: false),
+  data_table.column("place", "Cell", sortable: false, has_data: false),
   data_table.column("text", "Text"),
   data_table.column("problem", "Problem", filter: true),
 ]
@@ -37,7 +37,7 @@ pub view Flagged() {
     <data_table.DataTable table={@table} label="Flagged cells" empty="No cells were flagged.">
       view cell(flagged, field) {
         match field {
-          "index" => <CellPlace index={flagged.index}/>
+          "place" => <CellPlace index={flagged.index}/>
           "text" => <div>
             <MarkedText spans={tracing.marked_flags(flagged.text)} tone={:flagged}/>
             if flagged.has_repair { <span class="muted">" (after its repair)"</span> }

@@ -13,6 +13,10 @@ pub view Groups() {
   <div class="groups">
     if session.groups.is_empty() {
       <p class="empty">"There are no repairs to approve."</p>
+    } else {
+      <p class="muted">
+        "The cells in a group were all damaged in the same way. Approve it if its samples look right."
+      </p>
     }
     for group in session.groups key repair.chain_label(group.chain) { <GroupCard group={group}/> }
   </div>

@@ -7,7 +7,11 @@ pub type Tone = garbled | mended | flagged
 pub view MarkedText(spans: List<Span>, tone: Tone) {
   <bdi class="cell-text tone-{tone.name}">
     for at, span in spans key at {
-      if span.is_marked { <mark><Visible text={span.text}/></mark> } else { {span.text} }
+      if span.is_marked {
+        <mark class.tone-flagged={span.text.contains("\u{fffd}")}><Visible text={span.text}/></mark>
+      } else {
+        {span.text}
+      }
     }
   </bdi>
 }
@@ -24,7 +28,7 @@ pub view Specimen(cure: Repair) {
     for depth, form in tracing.specimen(cure) key depth {
       <li>
         if cure.layers.get(depth - 1) is some(layer) {
-          <span class="step">{layer.damage().label()}</span>
+          <span class="step">"Undo: {layer.damage().label()}"</span>
         }
         <bdi class="tile" class.mended={depth == cure.layers.size}>
           if form == " " {

@@ -40,3 +40,9 @@ test "the table follows a change of separator" {
   tab.type(css(".settings select"), "Commas")
   expect tab.texts(css(".cell-text")) == ["d", "e"]
 }
+
+test "a wide list scrolls inside its own box" {
+  tab = review("a long enough cell,".repeat(20) + "\n" + "b,".repeat(20))
+  tab.click("Whole list")
+  expect not tab.overflows_horizontally(css("html"))
+}
