@@ -48,3 +48,11 @@ test "the report says what became of each damaged cell" {
     `2,2,K?ln,K?ln,Untouched,,"Probably lost, now a ?"`,
   ]
 }
+
+test "a cell that's too long to show is still exported whole" {
+  tab = review("ZoÃ« ".repeat(150))
+  expect tab.is_visible("… (too long to show in full)")
+  tab.click("Approve UTF-8 read as Windows-1252")
+  tab.click("Copy")
+  expect tab.copied() == "Zoë ".repeat(150)
+}

@@ -4,15 +4,19 @@ import ../rules/tracing { Span }
 
 pub type Tone = garbled | mended | flagged
 
+// A whole document pasted as one line could have enough marks to freeze the page.
+const max_spans = 200
+
 pub view MarkedText(spans: List<Span>, tone: Tone) {
   <bdi class="cell-text tone-{tone.name}">
-    for at, span in spans key at {
+    for at, span in spans[..min(spans.size, max_spans)] key at {
       if span.is_marked {
         <mark class.tone-flagged={span.text.contains("\u{fffd}")}><Visible text={span.text}/></mark>
       } else {
         {span.text}
       }
     }
+    if spans.size > max_spans { <span class="muted">"… (too long to show in full)"</span> }
   </bdi>
 }
 
