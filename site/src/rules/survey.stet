@@ -13,6 +13,14 @@ pub type Scan {
     index < @sheet.cells.size
       and every found in tied { found.pasted == @sheet.cells[index].value() }
   }
+  claim @cells_done <= @sheet.cells.size
+  claim every index in 0..@cells_done {
+    if has_loss_mark(@sheet, index) { @options.get(index) is some(tied) and not tied.is_empty() }
+  }
+
+spec fn has_loss_mark(list: Sheet, index: Int) -> Bool {
+  list.cells[index].value().contains("\u{fffd}")
+}
 
 pub fn Scan.new(take sheet: Sheet) -> Scan { Scan { sheet } }
 
@@ -21,6 +29,12 @@ pub fn Scan.is_done(self) -> Bool { @cells_done >= @sheet.cells.size }
 pub fn Scan.advance(edit self, count: Size) {
   end = min(@cells_done + count, @sheet.cells.size)
   for index in @cells_done..end {
+    invariant every earlier in 0..index {
+      if has_loss_mark(@sheet, earlier) {
+        @options.get(earlier) is some(tied) and not tied.is_empty()
+      }
+    }
+
     tied = finding.diagnose(@sheet.cells[index].value())
     if not tied.is_empty() { @options[index] = tied }
   }
@@ -33,6 +47,10 @@ pub type Survey { pub readonly sheet: Sheet, pub readonly findings: Map<Size, Fi
   claim every index, found in @findings {
     index < @sheet.cells.size and found.pasted == @sheet.cells[index].value()
   }
+  // No cell with the mark of a lost character goes without a finding, and so without its flag.
+  claim every index in 0..@sheet.cells.size {
+    if has_loss_mark(@sheet, index) { @findings.has(index) }
+  }
 
 pub fn Survey.new(take sheet: Sheet) -> Survey { Scan(sheet).finish() }
 
@@ -43,6 +61,10 @@ pub fn Scan.finish(take self) -> Survey {
   votes = @count_votes()
   var findings = Map<Size, Finding>()
   for index, tied in @options {
+    invariant every done, options in @options {
+      _rest.has(done) or options.is_empty() or findings.has(done)
+    }
+
     if tied.min_by(found => -(votes.get(found.chain()) else 0)) is some(best) {
       findings[index] = best
     }
@@ -64,8 +86,20 @@ pub data Group { chain: Chain, cells: List<Size> }
 
 // The largest group comes first.
 pub fn Survey.groups(self) -> List<Group> {
+  claim every group in result {
+    every index in group.cells {
+      @findings.get(index)?.repair is some(cure) and cure.chain() == group.chain
+    }
+  }
+
   var by_chain = Map<Chain, List<Size>>()
   for index, found in @findings {
+    invariant every chain, cells in by_chain {
+      every member in cells {
+        @findings.get(member)?.repair is some(cure) and cure.chain() == chain
+      }
+    }
+
     if found.repair is some(cure) { by_chain.get_or_insert(cure.chain(), []).push(index) }
   }
 
