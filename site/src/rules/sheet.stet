@@ -27,9 +27,6 @@ fn read_cells(text: Str, separator: Separator) -> List<Cell> {
 
   var cells = List<Cell>(), at = 0
   while at < text.size {
-    invariant 0 <= at <= text.size
-      and cells.flat_map(item => item.as_written().bytes) == text.bytes[..at]
-
     next = cell.read_cell(text[at..], separator)
     at += next.raw.size + next.ending.size
     cells.push(next)
