@@ -47,6 +47,7 @@ test "a long list is scanned to its last cell" {
 
 test "a scan that's canceled doesn't come back" {
   tab = review("a,b\n".repeat(2500))
+  expect tab.attribute(css("progress"), "value") == "40"
   tab.click("Cancel")
   wait(1s)
   expect tab.is_visible("Find the damage")

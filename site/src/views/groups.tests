@@ -68,3 +68,22 @@ test "columns are numbered when there's no header" {
   tab.click("Row 1 names the columns")
   expect tab.texts(css(".place")) == ["Row 2, Column 2"]
 }
+
+test "the buttons and the bar show what's approved" {
+  tab = review(customers)
+  tab.click(approve_windows)
+  expect tab.texts(css(".approve")) == ["Approved", "Approve"]
+  expect tab.attribute(approve_windows, "aria-pressed") == "true"
+  (share, cells) = each(("healthy", 5), ("approved", 3), ("waiting", 1), ("beyond", 2))
+  expect tab.attribute(css(".shares .share-{share}"), "style") == "flex-grow: {cells};"
+}
+
+test "a cell that was left out of one list isn't left out of the next" {
+  tab = review("ZoÃ«")
+  tab.click("Include Row 1")
+  expect not tab.is_checked("Include Row 1")
+  tab.click("Change the list")
+  tab.type("Your list", "JosÃ©")
+  tab.click("Find the damage")
+  expect tab.is_checked("Include Row 1")
+}

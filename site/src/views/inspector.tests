@@ -21,6 +21,7 @@ test "a tie is owned up to, with the rival reading first" {
   tab.click("Row 1")
   expect tab.texts(css("dialog .verdict.tone-flagged")) == ["Another reading fits too."]
   expect tab.texts(css(".others .cell-text"))[0] == "Država"
+  expect tab.texts(css(".others .score b"))[0] == "100"
 }
 
 test "a lost character is explained, with no guess" {
