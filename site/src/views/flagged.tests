@@ -19,3 +19,25 @@ test "a list with no flags says so" {
   tab.click("Flagged (0)")
   expect tab.is_visible("No cells were flagged.")
 }
+
+test "a name whose last letter became a ? is flagged, and exported as it was" {
+  names: List<Text> = [
+    "Andr?", "Chlo??", "Jos? de la Cruz", "Citt? di Castello", "Ana Jos?", "Paid?",
+  ]
+  tab = review(names.join("\n"))
+  expect tab.is_visible("Groups (0)")
+  tab.click("Flagged (6)")
+  expect tab.texts(css(".cell-text")) == names
+  expect tab.texts(css("mark")) == ["?", "??", "?", "?", "?", "?"]
+  expect tab.texts(css(".problem")) == ["Probably lost, now a ?"; 6]
+  tab.click("Copy")
+  expect tab.copied() == names.join("\n")
+}
+
+test "questions, links and real capitals aren't flagged" {
+  cells = [
+    "Has she paid?", "Has she paid? Call her", "¿Qué tal?", "Ça va ?",
+    "https://example.com/find?q=a", "SÃO PAULO", "IRMÃ", "Åsa Öberg", "Ângela", "NESTLÉ®", "CAFÉ’S",
+  ]
+  expect review(cells.join("\n")).texts(css("h1")) == ["No damage found in 11 cells"]
+}
