@@ -47,3 +47,51 @@ test "the marks point at the damage" {
 test "a question in capitalized words can't be told from a name, so it's flagged to be safe" {
   expect flag_of(each("Jos?? Garcia", "Really?? No")) == :question_mark
 }
+
+table Word | text: Str                      | has_letter: Bool | is_capitalized: Bool {
+  name     | "Andr"                         | true             | true
+  accented | "École"                        | true             | true
+  small    | "de"                           | true             | false
+  caseless | "山田"                         | true             | false
+  link     | "https://example.com/find?q=a" | true             | false
+  figure   | "12"                           | false            | false
+}
+
+table Gap  | text: Str {
+  space    | " "
+  no_break | "\u{a0}"
+  wide     | " \n"
+}
+
+type MarkCount = Size where it <= 2
+data Part { word: Word, question_marks: MarkCount, gap: Gap }
+type Parts = List<Part> where it.size <= 5
+
+test "a ? after a letter is flagged, unless it's in a link or ends a question" (parts: Parts) {
+  is_name = parts.all(part => part.word.is_capitalized)
+  var text = "", expected = List<Flag?>()
+  for index, part in parts {
+    next = parts.get(index + 1)
+    is_question = part.question_marks == 1
+      and parts[..index + 1].count(earlier => earlier.word.has_letter) >= 2
+      and (next?.word.is_capitalized else true)
+      and not is_name
+    is_lost = part.word.has_letter and part.word != :link and not is_question
+    gap = if next is none { "" } else { part.gap.text }
+    text.add(part.word.text + "?".repeat(part.question_marks) + gap)
+    expected.grow_by(part.word.text.char_count(), none)
+    expected.grow_by(part.question_marks, if is_lost { :question_mark } else { none })
+    expected.grow_by(gap.char_count(), none)
+  }
+
+  expect marks(text) == expected
+  expect flag_of(text) == expected.filter_map(mark => mark).first()
+}
+
+test "a word with a ? in place of any of its letters is flagged" {
+  letters = each("Andrée", "MÜLLER", "Иванов").char_list()
+  lost = each(1..63)  // A bit for each letter, with at least one kept.
+  damaged = List.filled_by(6, at => if ((lost >> at) & 1) == 1 { '?' } else { letters[at] })
+  expect flag_of(Text.from_chars(damaged) + each("", " de la Cruz", " example.com/a"))
+    == :question_mark
+}
