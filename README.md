@@ -27,7 +27,7 @@ stet test --thorough --scripts    # some tests need Chromium
 **Lost characters are flagged, and never invented.**
 - Every repair is checked to keep at least as many `?` and `�` marks as were pasted.
 - It's proved that a cell pasted with a `�` is flagged, and so is one whose repair uncovers a `�`.
-- Spotting a `?` that stands for a letter, or a character that was cut short, is a judgment and is only tested. A lone `Jos?` can't be told from a question, and isn't flagged.
+- Spotting a `?` that stands for a letter, or a character that was cut short, goes by the rules under "What's flagged as lost", and is only tested.
 
 **Cells outside approved groups stay untouched.**
 - It's proved that the cells add up to the pasted text, and that the export has each of them byte for byte, in order, unless its chain is approved and it wasn't left out. With nothing approved, the export is the pasted text.
@@ -46,6 +46,15 @@ A chain has up to four of these layers, in any order:
 - HTML escapes, percent codes and `\u` escapes
 
 Other damage, such as Shift JIS, may go unnoticed, and so may a garbled cell of a letter or two.
+
+## What's flagged as lost
+
+The text can't always settle it, so the rules are simple and lean toward a flag. Each is about what's left after the cell's repair, if it has one. A cell shows the first of these flags that fits.
+
+**Probably lost, now a ?** is a `?` outside a link that comes straight after a letter (`Andr?`), comes before a small or capital letter (`?ukasz`), or starts a word with `??`.
+- A single `?` is taken for a question if it has two or more words before it, and either ends the cell or has white space and then a capital after it. It's still flagged if every word in the cell starts with a capital, as in `Ana Jos?`.
+- Words and links run from one white space to the next. A word has a letter in it, and the one that the `?` touches counts.
+- So `Paid?` is flagged needlessly, and `Maria de Jos?` is missed, since it can't be told from `Has she paid?`.
 
 ## Where the brief was silent
 

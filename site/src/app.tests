@@ -56,7 +56,7 @@ test "a scan that's canceled doesn't come back" {
 test "every screen fits a phone" {
   tab = open_tab("/")
   tab.resize(360, 740)
-  for next in ["Try a sample list", "Flagged (5)", "Whole list", "Change the list"] {
+  for next in ["Try a sample list", "Flagged (6)", "Whole list", "Change the list"] {
     tab.click(next)
     expect not tab.overflows_horizontally(css("html"))
   }

@@ -5,6 +5,11 @@ test "a repair can uncover a loss, which is flagged and left as it is" {
   expect found.best_text() == "M\u{fffd}ller" and found.flag == :replaced
 }
 
+test "a repair can uncover a ? that stands for a letter" {
+  found = diagnose("Andr%3F")[0]
+  expect found.best_text() == "Andr?" and found.flag == :question_mark
+}
+
 test "the rest of a cell is repaired around a question mark" {
   found = diagnose("RenÃ©e M?ller")[0]
   expect found.best_text() == "Renée M?ller" and found.flag == :question_mark

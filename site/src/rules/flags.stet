@@ -33,16 +33,22 @@ fn worst_mark(text: Str) -> Flag? {
 pub fn marks(text: Str) -> List<Flag?> {
   chars = text.char_list()
   bytes = chars.map(char => CodePage.windows_1252.byte_of(char) else ' ')
-  (is_link, is_name) = (escapes.has_link(text), is_like_a_name(text))
+  (has_link, is_name) = (escapes.has_link(text), is_like_a_name(text))
+  places = places_of(chars, has_link)
   var found: List<Flag?> = List.filled_by(chars.size, at => match chars[at] {
     '\u{fffd}' => :replaced
-    '?' if not is_link and stands_for_a_letter(chars, at, is_name) => :question_mark
+    '?' if stands_for_a_letter(chars, at, places[at], is_name) => :question_mark
     'Ã' | 'Â' | 'â' if bytes.decode_char(at) is none and is_stump(chars, at) => :cut_short
     '€' if char_at(chars, at - 1) == 'â' and bytes.decode_char(at - 1) is none => :cut_short
-    '%' if not is_link and is_lone_percent_code(chars, at) => :unexplained
+    '%' if not has_link and is_lone_percent_code(chars, at) => :unexplained
     '\u{80}'..='\u{9f}' => :unexplained
     else => none
   })
+
+  // "Chlo??" has lost as much at its second mark as at its first.
+  for at in 1..chars.size {
+    if chars[at] == '?' and found[at - 1] == :question_mark { found[at] = :question_mark }
+  }
 
   for page in CodePage.all {
     for (start, end) in plausibility.footprints(chars, page) {
@@ -61,12 +67,37 @@ fn is_like_a_name(text: Str) -> Bool {
   words.size >= 2 and words.all(word => kind_of(char_at(word.char_list(), 0)) == :upper)
 }
 
-// A real question mark ends a word. One that's inside a word, or a word made of them, is a loss.
-fn stands_for_a_letter(chars: [Char], at: Size, is_name: Bool) -> Bool {
+// Where a character stands in its cell. Words are parted by white space, and each has a letter.
+type Place { words_so_far: Size, is_in_link: Bool }
+
+fn places_of(chars: [Char], has_link: Bool) -> List<Place> {
+  var places = List<Place>(), words_so_far = 0
+  for end in 0..=chars.size {
+    if not char_at(chars, end).is_space() { continue }
+    word = chars[places.size..end]
+    if word.any(char => kind_of(char).is_letter()) { words_so_far += 1 }
+    is_in_link = has_link and escapes.has_link(Text.from_chars(word))
+    places.grow_by(word.size + 1, Place { words_so_far, is_in_link })
+  }
+
+  places
+}
+
+// A question mark that touches a letter is a loss, unless it ends a question. A word made of them
+// is a loss too.
+fn stands_for_a_letter(chars: [Char], at: Size, place: Place, is_name: Bool) -> Bool {
+  if place.is_in_link { return false }
   (before, after) = (char_at(chars, at - 1), char_at(chars, at + 1))
+  is_question = not is_name and place.words_so_far >= 2 and ends_a_sentence(chars, at)
   kind_of(after) is :upper | :lower
-    or (is_name and kind_of(before).is_letter())
+    or (kind_of(before).is_letter() and not is_question)
     or (before == ' ' and after == '?')
+}
+
+fn ends_a_sentence(chars: [Char], at: Size) -> Bool {
+  rest = chars[at + 1..]
+  next = rest.find_where(char => not char.is_space()) else return rest.is_empty()
+  next > 0 and kind_of(rest[next]) == :upper
 }
 
 // A garbled character that has lost its last byte, as in "voilÃ " or "saidâ€".

@@ -23,8 +23,8 @@ test "real questions, links and accents aren't flagged" {
   text = each(
     "",
     "?",
-    "Paid?",
-    "Really?? I doubt it",
+    "Has she paid?",
+    "Oh really? I doubt it",
     "¿Qué tal?",
     "Ça va ?",
     "https://example.com/?q=a",
@@ -46,6 +46,12 @@ test "the marks point at the damage" {
 
 test "a question in capitalized words can't be told from a name, so it's flagged to be safe" {
   expect flag_of(each("Jos?? Garcia", "Really?? No")) == :question_mark
+}
+
+test "a question is only spared if it has two words, one ?, and then a capital or nothing" {
+  expect flag_of(
+    each("Paid?", "Really?? I doubt it", "Has she paid? no", "Has she paid? ", "(has she paid?)")
+  ) == :question_mark
 }
 
 table Word | text: Str                      | has_letter: Bool | is_capitalized: Bool {
