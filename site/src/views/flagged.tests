@@ -41,3 +41,12 @@ test "questions, links and real capitals aren't flagged" {
   ]
   expect review(cells.join("\n")).texts(css("h1")) == ["No damage found in 11 cells"]
 }
+
+test "a name that lost the invisible half of a garbled letter is flagged" {
+  tab = review("Ãlvaro DÃaz\nÃmile Zola\nRÃos\nApaÄe\nPeña y NÃºÃ±ez")
+  expect tab.is_visible("Groups (0)")
+  tab.click("Flagged (5)")
+  expect tab.texts(css("mark")) == ["Ã", "Ã", "Ã", "Ã", "Ä", "ÃºÃ±"]
+  problems = tab.texts(css(".problem"))
+  expect problems[..4] == ["Part of a character lost"; 4] and problems[4] == "No exact repair"
+}
