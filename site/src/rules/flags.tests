@@ -101,3 +101,22 @@ test "a word with a ? in place of any of its letters is flagged" {
   expect flag_of(Text.from_chars(damaged) + each("", " de la Cruz", " example.com/a"))
     == :question_mark
 }
+
+test "a garbled letter is flagged as cut short just if its second half was dropped" {
+  page = each(CodePage.windows_1252, CodePage.latin_1)
+  for code in 0xA0..0x180 {
+    garbled = page.decode("{Char.of(u32(code)) else panic("these are all characters")}").char_list()
+    expect flag_of("Apa{garbled[0]}{garbled[1]}e") != :cut_short
+    expect ["Apa{garbled[0]}e", "Apa{garbled[0]}", "Apé{garbled[0]} Li"].all(
+      text => flag_of(text) == :cut_short
+    )
+
+    // "Ângela", "Änne" and "Åsa" are names, so only an "Ã" gives itself away here.
+    expected: Flag? = if garbled[0] == 'Ã' { :cut_short } else { none }
+    expect flag_of("{garbled[0]}az") == expected and flag_of("D{garbled[0]}za") == expected
+  }
+}
+
+test "the start of a garbled letter is an ordinary letter among capitals" {
+  expect flag_of(each("MÃLLER", "CÂMARA", "HÄKKINEN", "UMEÅ", "Is it in UMEÅ?")) is none
+}
