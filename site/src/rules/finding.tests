@@ -10,6 +10,11 @@ test "a repair can uncover a ? that stands for a letter" {
   expect found.best_text() == "Andr?" and found.flag == :question_mark
 }
 
+test "a repair can uncover half of a garbled letter" {
+  found = diagnose("D&Atilde;az")[0]
+  expect found.best_text() == "DÃaz" and found.flag == :cut_short
+}
+
 test "the rest of a cell is repaired around a question mark" {
   found = diagnose("RenÃ©e M?ller")[0]
   expect found.best_text() == "Renée M?ller" and found.flag == :question_mark

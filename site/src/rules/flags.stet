@@ -32,13 +32,13 @@ fn worst_mark(text: Str) -> Flag? {
 // Says of each character what's wrong with it, if anything.
 pub fn marks(text: Str) -> List<Flag?> {
   chars = text.char_list()
-  bytes = chars.map(char => CodePage.windows_1252.byte_of(char) else ' ')
+  bytes = chars.map(char => CodePage.windows_1252.byte_of(char) else CodePage.latin_1.byte_of(char) else ' ')
   (has_link, is_name) = (escapes.has_link(text), is_like_a_name(text))
   places = places_of(chars, has_link)
   var found: List<Flag?> = List.filled_by(chars.size, at => match chars[at] {
     '\u{fffd}' => :replaced
     '?' if stands_for_a_letter(chars, at, places[at], is_name) => :question_mark
-    'Ã' | 'Â' | 'â' if bytes.decode_char(at) is none and is_stump(chars, at) => :cut_short
+    'Ã' | 'Â' | 'Ä' | 'Å' | 'â' if bytes.decode_char(at) is none and is_stump(chars, at) => :cut_short
     '€' if char_at(chars, at - 1) == 'â' and bytes.decode_char(at - 1) is none => :cut_short
     '%' if not has_link and is_lone_percent_code(chars, at) => :unexplained
     '\u{80}'..='\u{9f}' => :unexplained
@@ -100,10 +100,13 @@ fn ends_a_sentence(chars: [Char], at: Size) -> Bool {
   next > 0 and kind_of(rest[next]) == :upper
 }
 
-// A garbled character that has lost its last byte, as in "voilÃ " or "saidâ€".
+// A garbled character that has lost its last byte, as in "voilÃ ", "DÃaz" or "saidâ€".
 fn is_stump(chars: [Char], at: Size) -> Bool {
-  if chars[at] == 'â' { return char_at(chars, at + 1) == '€' }
-  kind_of(char_at(chars, at - 1)) == :lower or char_at(chars, at + 1) == '?'
+  match (chars[at], char_at(chars, at + 1)) {
+    ('â', after) => after == '€'
+    ('Ã', 'a'..='z') | ('Ã' | 'Â', '?') => true
+    else => kind_of(char_at(chars, at - 1)) == :lower
+  }
 }
 
 // Such as the "%E9" in "Jos%E9", which isn't UTF-8 and could be from any code page.
