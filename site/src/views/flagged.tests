@@ -50,3 +50,28 @@ test "a name that lost the invisible half of a garbled letter is flagged" {
   problems = tab.texts(css(".problem"))
   expect problems[..4] == ["Part of a character lost"; 4] and problems[4] == "No exact repair"
 }
+
+test "the substitute character is flagged as lost, with or without a repair" {
+  tab = review("M\u{1a}ller\nJos\u{1a} MuÃ±oz")
+  expect tab.texts(css("h1")) == ["1 of 2 cells can be repaired"]
+  tab.click("Flagged (2)")
+  expect tab.texts(css(".cell-text")) == ["MSUBller", "JosSUB Muñoz"]
+  expect tab.texts(css("mark .hidden-char")) == ["SUB", "SUB"]
+  expect tab.texts(css(".problem")) == ["Lost character"; 2]
+  tab.click("Approve UTF-8 read as Windows-1252")
+  tab.click("Copy")
+  expect tab.copied() == "M\u{1a}ller\nJos\u{1a} Muñoz"
+}
+
+test "the substitute character can be seen wherever its cell is shown" {
+  tab = review("Pr\u{1a}nom,Nom\nJos\u{1a} MuÃ±oz,M\u{1a}ller")
+  expect tab.texts(css(".cell-text")) == ["JosSUB MuÃ±oz", "JosSUB Muñoz"]
+  expect tab.texts(css(".group .badge")) == ["Lost character"]
+  tab.click("Row 2, Pr[SUB]nom")
+  expect tab.texts(css("dialog .stage .cell-text")) == ["JosSUB MuÃ±oz", "JosSUB Muñoz"]
+  expect not tab.screen().contains("\u{1a}")
+  tab.click("Close")
+  tab.click("Whole list")
+  expect tab.texts(css("thead th")) == ["Row", "Pr[SUB]nom", "Nom"]
+  expect tab.texts(css(".cell-text")) == ["JosSUB MuÃ±oz", "MSUBller"]
+}
