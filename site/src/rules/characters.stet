@@ -17,8 +17,11 @@ const joiners =
 
 const quotes = "“”„‚«»‹›¿¡®™°²³ºª".char_list()
 
-// The mark that a program leaves where it couldn't read a character.
+// The marks that a program leaves where it couldn't read or store a character.
 pub const replacement: Char = '\u{fffd}'
+pub const substitute: Char = '\u{1a}'
+
+pub fn has_loss_mark(text: Str) -> Bool { text.contains("\u{fffd}") or text.contains("\u{1a}") }
 
 pub fn is_ascii(char: Char) -> Bool { u32(char) < 128 }
 

@@ -1,4 +1,5 @@
 // What the page has to say about one cell that isn't healthy.
+import ./characters { has_loss_mark }
 import ./flags { Flag }
 import ./plausibility { oddness }
 import ./repair { Chain, Repair }
@@ -22,8 +23,8 @@ pub type Finding {
     found.pasted == @pasted and oddness(found.text) < oddness(@pasted)
   }
   // The mark of a lost character is flagged, whether it was pasted or a repair uncovered it.
-  claim if @pasted.contains("\u{fffd}") { @flag == :replaced }
-  claim if @repair is some(found) and found.text.contains("\u{fffd}") { @flag == :replaced }
+  claim if has_loss_mark(@pasted) { @flag == :replaced }
+  claim if @repair is some(found) and has_loss_mark(found.text) { @flag == :replaced }
 
 // This is empty if there's no repair.
 pub fn Finding.chain(self) -> Chain { @repair?.chain() else [] }
@@ -50,7 +51,7 @@ pub fn Finding.other_readings(self) -> List<Repair> {
 // cell, the list is empty.
 pub fn diagnose(pasted: Str) -> List<Finding> {
   claim every found in result { found.pasted == pasted }
-  claim if pasted.contains("\u{fffd}") { not result.is_empty() }
+  claim if has_loss_mark(pasted) { not result.is_empty() }
 
   repairs = search.best_repairs(pasted)
   if repairs.is_empty() {

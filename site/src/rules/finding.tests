@@ -36,3 +36,20 @@ test "plain ASCII with no escapes is never repaired" (bytes: List<Ascii>) {
   text = Text.of(bytes.filter(byte => byte is not '&' | '%' | '\\'))
   expect diagnose(text).all(found => found.repair is none)
 }
+
+test "the mark of a lost character is flagged however it's spelled, and whatever is beside it" {
+  mark = each(characters.replacement, characters.substitute)
+  (code, percent) = (Int(u32(mark)), "{mark}".percent_encode())
+  rest = each("", " Muñoz", " MuÃ±oz", " Mu&ntilde;oz", "%20Mu%C3%B1oz", " M?ller", " RÃos")
+  for spelled in [
+    "{mark}",
+    "&#{code};",
+    "&#x{code.hex(2)};",
+    "&amp;#{code};",
+    "\\u{code.hex(4)}",
+    percent,
+    percent.percent_encode(),
+  ] {
+    expect diagnose("Jos{spelled}{rest}").first()?.flag == :replaced
+  }
+}

@@ -14,7 +14,7 @@ pub table Flag  | label: Str                 | is_loss: Bool {
 
 // Returns the text's most serious flag.
 pub fn flag_of(text: Str) -> Flag? {
-  claim if text.contains("\u{fffd}") { result == :replaced }
+  claim if text.contains("\u{fffd}") or text.contains("\u{1a}") { result == :replaced }
 
   if text.contains("\u{fffd}") { return :replaced }
   if Scheme.all.any(scheme => scheme.count_strays(text) > 0) {

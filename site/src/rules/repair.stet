@@ -6,6 +6,8 @@ import ./damage { Damage, Layer }
 // The kinds of damage on a cell, in the order that they come off.
 pub type Chain = List<Damage>
 
+const loss_marks: List<Char> = ['?', characters.replacement, characters.substitute]
+
 pub type Repair {
   pub readonly pasted: Text,
   pub readonly layers: List<Layer>,
@@ -14,7 +16,7 @@ pub type Repair {
   // Doing the damage again gives back exactly what was pasted.
   claim damage.replay(@layers, @text) == @pasted
   // A mark that stands for a lost character is never replaced by a guess.
-  claim count_loss_marks(@text) >= count_loss_marks(@pasted)
+  claim every mark in loss_marks { count_of(mark, @text) >= count_of(mark, @pasted) }
 
 pub fn Repair.checked(pasted: Str, take layers: List<Layer>, take text: Text) -> Repair? {
   claim if result is some(repair) { repair.pasted == pasted and repair.text == text }
@@ -47,3 +49,5 @@ pub fn chain_label(chain: [Damage]) -> Text {
 fn count_loss_marks(text: Str) -> Int {
   text.char_list().count(char => char == '?' or char == characters.replacement)
 }
+
+fn count_of(mark: Char, text: Str) -> Int { text.char_list().count(char => char == mark) }

@@ -1,4 +1,5 @@
 // Diagnoses a whole list, and groups its cells by the chain that cures them.
+import ./characters
 import ./finding { Finding }
 import ./repair { Chain }
 import ./sheet { Sheet }
@@ -19,7 +20,7 @@ pub type Scan {
   }
 
 spec fn has_loss_mark(list: Sheet, index: Int) -> Bool {
-  list.cells[index].value().contains("\u{fffd}")
+  characters.has_loss_mark(list.cells[index].value())
 }
 
 pub fn Scan.new(take sheet: Sheet) -> Scan { Scan { sheet } }
