@@ -25,8 +25,8 @@ stet test --thorough --scripts    # some tests need Chromium
 - That the code page tables and the escapes match the real ones is only tested, on examples.
 
 **Lost characters are flagged, and never invented.**
-- Every repair is checked to keep at least as many `?` and `�` marks as were pasted.
-- It's proved that a cell pasted with a `�` is flagged, and so is one whose repair uncovers a `�`.
+- Every repair is checked to keep at least as many of each of `?`, `�` and the substitute character, U+001A, as were pasted.
+- It's proved that a cell pasted with a `�` or U+001A is flagged, and so is one whose repair uncovers one.
 - Spotting a `?` that stands for a letter, or a character that was cut short, goes by the rules under "What's flagged as lost", and is only tested.
 
 **Cells outside approved groups stay untouched.**
@@ -50,6 +50,8 @@ Other damage, such as Shift JIS, may go unnoticed, and so may a garbled cell of 
 ## What's flagged as lost
 
 The text can't always settle it, so the rules are simple and lean toward a flag. Each is about what's left after the cell's repair, if it has one. A cell shows the first of these flags that fits.
+
+**Lost character** is a `�`, or the substitute character U+001A, which the page shows as `SUB`. An escaped U+001A, as in `M%1Aller`, is flagged too, but stays escaped, so that no repair writes it into the export.
 
 **Probably lost, now a ?** is a `?` outside a link that comes straight after a letter (`Andr?`), comes before a small or capital letter (`?ukasz`), or starts a word with `??`.
 - A single `?` is taken for a question if it has two or more words before it, and either ends the cell or has white space and then a capital after it. It's still flagged if every word in the cell starts with a capital, as in `Ana Jos?`.

@@ -25,7 +25,7 @@ pub live repair_count = @chosen.count_repairs(@surveyed)
 pub live column_names = List.filled_by(@surveyed.sheet.column_count(), column => {
   is_named = @has_header and column < @surveyed.sheet.cells_in_row(0).size
   name = if is_named { @chosen.value_of(@surveyed, column) } else { "" }
-  if name.is_blank() { "Column {column + 1}" } else { name }
+  if name.is_blank() { "Column {column + 1}" } else { name.replace("\u{1a}", "[SUB]") }
 })
 
 pub fn place_name(index: Size) -> Text {

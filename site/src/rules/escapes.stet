@@ -2,6 +2,8 @@
 // ways to spell each one, so reading them keeps a note of the spelling, and they can be written
 // back exactly.
 import html
+import unicode
+import ./characters
 
 pub table Scheme | label: Str          | opener: u8 {
   html           | "HTML escapes"      | '&'
@@ -43,7 +45,11 @@ pub data Unescaped { text: Text, spellings: List<Spelling> }
 pub fn Scheme.unescape(self, text: Str) -> Unescaped {
   var found = Unescaped { text: "", spellings: [] }, rest = text
   while rest.bytes.decode_char(0) is some((first, size)) {
-    escape = @escape_at_start(rest) else Escape { char: first, spelling: :plain, size }
+    escape = match @escape_at_start(rest) {
+      some(whole) if not is_unwanted(whole.char) => whole
+      else => Escape { char: first, spelling: :plain, size }
+    }
+
     found.text.push_char(escape.char)
     found.spellings.push(escape.spelling)
     rest = rest[escape.size..]
@@ -57,6 +63,26 @@ pub fn Scheme.unescape(self, text: Str) -> Unescaped {
 pub fn Scheme.count_strays(self, text: Str) -> Size {
   if not text.has(@opener) or @belongs_in(text) { return 0 }
   @unescape(text).spellings.count(spelling => spelling != :plain)
+}
+
+// Like other control characters, the substitute character stays escaped, as in "M%1Aller". It still
+// marks a loss, so this returns where each such escape starts and ends, counted in characters.
+pub fn find_substitutes(text: Str) -> List<(Size, Size)> {
+  var found = List<(Size, Size)>()
+  for scheme in Scheme.all {
+    if not text.has(scheme.opener) or scheme.belongs_in(text) { continue }
+    var at = 0
+    for (offset, _) in unicode.char_indices(text) {
+      if scheme.escape_at_start(text[offset..]) is some(escape)
+          and escape.char == characters.substitute {
+        found.push((at, at + escape.size))
+      }
+
+      at += 1
+    }
+  }
+
+  found
 }
 
 fn Scheme.belongs_in(self, text: Str) -> Bool {
@@ -92,7 +118,7 @@ fn Scheme.escape_at_start(self, text: Str) -> Escape? {
   }
 
   written = spelling.write(char)
-  if not text.starts_with(written) or is_unwanted(char) { return none }
+  if not text.starts_with(written) { return none }
   Escape { char, spelling, size: written.size }
 }
 

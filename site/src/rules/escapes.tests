@@ -32,6 +32,7 @@ test "what only looks like an escape is kept" {
     "%E9",
     "%C3",
     "%00",
+    "%1A",
     `\u12`,
     `\ud83d`,
     `\users`,

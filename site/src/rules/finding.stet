@@ -60,7 +60,7 @@ pub fn diagnose(pasted: Str) -> List<Finding> {
   }
 
   repairs.map(found => {
-    flag: Flag? = if pasted.contains("\u{fffd}") { :replaced } else { flags.flag_of(found.text) }
+    flag: Flag? = if has_loss_mark(pasted) { :replaced } else { flags.flag_of(found.text) }
     Finding { pasted, repair: found, flag, doubt: doubt_about(found, repairs) }
   })
 }

@@ -1,6 +1,6 @@
 // Finds damage that no repair can undo. A flag only points at it, and never changes any text.
 import unicode
-import ./characters { kind_of }
+import ./characters { has_loss_mark, kind_of }
 import ./code_page { CodePage }
 import ./escapes { Scheme }
 import ./plausibility
@@ -16,7 +16,7 @@ pub table Flag  | label: Str                 | is_loss: Bool {
 pub fn flag_of(text: Str) -> Flag? {
   claim if text.contains("\u{fffd}") or text.contains("\u{1a}") { result == :replaced }
 
-  if text.contains("\u{fffd}") { return :replaced }
+  if has_loss_mark(text) or not escapes.find_substitutes(text).is_empty() { return :replaced }
   if Scheme.all.any(scheme => scheme.count_strays(text) > 0) {
     return worst_mark(text) else :unexplained
   }
@@ -32,13 +32,16 @@ fn worst_mark(text: Str) -> Flag? {
 // Says of each character what's wrong with it, if anything.
 pub fn marks(text: Str) -> List<Flag?> {
   chars = text.char_list()
-  bytes = chars.map(char => CodePage.windows_1252.byte_of(char) else CodePage.latin_1.byte_of(char) else ' ')
+  bytes = chars.map(
+    char => CodePage.windows_1252.byte_of(char) else CodePage.latin_1.byte_of(char) else ' '
+  )
   (has_link, is_name) = (escapes.has_link(text), is_like_a_name(text))
   places = places_of(chars, has_link)
   var found: List<Flag?> = List.filled_by(chars.size, at => match chars[at] {
-    '\u{fffd}' => :replaced
+    '\u{fffd}' | '\u{1a}' => :replaced
     '?' if stands_for_a_letter(chars, at, places[at], is_name) => :question_mark
-    'Ã' | 'Â' | 'Ä' | 'Å' | 'â' if bytes.decode_char(at) is none and is_stump(chars, at) => :cut_short
+    'Ã' | 'Â' | 'Ä' | 'Å' | 'â' if bytes.decode_char(at) is none and is_stump(chars, at) =>
+      :cut_short
     '€' if char_at(chars, at - 1) == 'â' and bytes.decode_char(at - 1) is none => :cut_short
     '%' if not has_link and is_lone_percent_code(chars, at) => :unexplained
     '\u{80}'..='\u{9f}' => :unexplained
@@ -55,6 +58,8 @@ pub fn marks(text: Str) -> List<Flag?> {
       if is_glaring(chars, start, end, page) { found[start..end].fill(:unexplained) }
     }
   }
+
+  for (start, end) in escapes.find_substitutes(text) { found[start..end].fill(:replaced) }
 
   found
 }

@@ -22,7 +22,7 @@ pub fn Repair.checked(pasted: Str, take layers: List<Layer>, take text: Text) ->
   claim if result is some(repair) { repair.pasted == pasted and repair.text == text }
 
   if damage.replay(layers, text) != pasted { return none }
-  if count_loss_marks(text) < count_loss_marks(pasted) { return none }
+  if loss_marks.any(mark => count_of(mark, text) < count_of(mark, pasted)) { return none }
   Repair { pasted, layers, text }
 }
 
@@ -44,10 +44,6 @@ pub fn chain_label(chain: [Damage]) -> Text {
   }
 
   parts.join(" over ")
-}
-
-fn count_loss_marks(text: Str) -> Int {
-  text.char_list().count(char => char == '?' or char == characters.replacement)
 }
 
 fn count_of(mark: Char, text: Str) -> Int { text.char_list().count(char => char == mark) }

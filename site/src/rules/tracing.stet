@@ -42,12 +42,13 @@ fn merged(take spans: List<Span>) -> List<Span> {
 pub fn text_of(spans: [Span]) -> Text { spans.map(span => span.text).join("") }
 
 // Returns the cell at each stage, from the pasted text to the repaired one, with its damage marked.
+// That includes the substitute character, which can't be seen unless it's marked.
 pub fn marked_stages(repair: Repair) -> List<List<Span>> {
   all = stages(repair)
   (pasted, repaired) = (all[0], all[all.size - 1])
   all.map(pieces => merged(List.filled_by(pieces.size, at => Span {
     text: pieces[at],
-    is_marked: pasted[at] != repaired[at],
+    is_marked: pasted[at] != repaired[at] or repaired[at] == "\u{1a}",
   })))
 }
 
@@ -71,6 +72,7 @@ pub fn specimen(repair: Repair) -> List<Text> {
 fn hidden_name(char: Char) -> Text? {
   match char {
     '\n' | '\r' | '\t' => none
+    '\u{1a}' => "SUB"
     '\u{a0}' => "NBSP"
     '\u{ad}' => "SHY"
     '\u{feff}' => "BOM"

@@ -58,6 +58,7 @@ test "the substitute character is flagged as lost, with or without a repair" {
   expect tab.texts(css(".cell-text")) == ["MSUBller", "JosSUB Muñoz"]
   expect tab.texts(css("mark .hidden-char")) == ["SUB", "SUB"]
   expect tab.texts(css(".problem")) == ["Lost character"; 2]
+  tab.click("Groups (1)")
   tab.click("Approve UTF-8 read as Windows-1252")
   tab.click("Copy")
   expect tab.copied() == "M\u{1a}ller\nJos\u{1a} Muñoz"

@@ -49,7 +49,7 @@ view Replay(cure: Repair) {
 }
 
 table explain(flag: Flag) -> Str {
-  :replaced      => "A program couldn’t read a character, and wrote \u{fffd} in its place. Nothing says what it was."
+  :replaced      => "A program couldn’t read a character, and wrote \u{fffd} or the substitute character (SUB) in its place. Nothing says what it was."
   :question_mark => "A program that can’t store a character often writes ? instead. If so, nothing says what it was."
   :cut_short     => "This has the start of a garbled character, but the byte that says which one is gone."
   :unexplained   => "This looks garbled, but no chain of up to four layers accounts for it exactly. Often only a part of the cell was damaged."
