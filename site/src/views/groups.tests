@@ -87,3 +87,15 @@ test "a cell that was left out of one list isn't left out of the next" {
   tab.click("Find the damage")
   expect tab.is_checked("Include Row 1")
 }
+
+test "garbled names in capitals make one group, together or alone" {
+  pasted = ["JOSÃ© MUÃ±OZ", "KÃ¶LN", "MÃ¡LAGA", "MÃ¼LLER", "FRANÃ§OIS CÃ´TÃ©"]
+  repaired = ["JOSé MUñOZ", "KöLN", "MáLAGA", "MüLLER", "FRANçOIS CôTé"]
+  (from, to) = each((0, 5), (0, 1), (1, 2), (2, 3), (3, 4), (4, 5))
+  tab = review(pasted[from..to].join("\n"))
+  expect tab.texts(css(".group h2")) == ["UTF-8 read as Windows-1252"]
+  expect tab.is_visible("Flagged (0)") and tab.count(css(".group .badge")) == 0
+  tab.click(approve_windows)
+  tab.click("Copy")
+  expect tab.copied() == repaired[from..to].join("\n")
+}
