@@ -1,4 +1,5 @@
 import ./damage { Damage }
+import ./misreading { Misreading }
 
 fn repaired(pasted: Str) -> Text { best_repairs(pasted).first()?.text else pasted }
 
@@ -93,4 +94,58 @@ test "a word whose only sign is another code page's footprint is repaired" {
 
 test "a cell that's only half garbled has no exact repair" {
   expect best_repairs(each("José MuÃ±oz", "à Ã©", "RenÃ©e M\u{fffd}ller", "â€œhiâ€?")).is_empty()
+}
+
+const as_windows = Damage.misread(Misreading { saved_as: :utf8, read_as: :windows_1252 })
+
+// The letters from à to ÿ.
+type SmallAccent = u8 where it >= 0xE0 and it != 0xF7
+
+table Neighbor | text: Str {
+  nothing      | ""
+  space        | " "
+  small        | "n"
+  capital      | "K"
+  capitals     | "LN"
+  tilde        | "ÕE"
+  stroke       | "Ł"
+}
+
+type Syllables = List<(SmallAccent, Neighbor)> where 1 <= it.size <= 3
+
+test "small accents come back whatever capitals are beside them" (
+  start: Neighbor,
+  rest: Syllables,
+) {
+  name = start.text + rest.map(((accent, after)) => "{Char(accent)}{after.text}").join("")
+  offered = best_repairs(garble(as_windows, name))
+  expect offered.first()?.chain() == [as_windows]
+  expect offered.all(found => found.text == name)
+}
+
+test "every small accent comes back among capitals, under or over another layer" {
+  set_time_limit(120s)
+  other = damage.known[each(0..damage.known.size)]
+  for accent in "àáâãäåæçèéêëìíîïðñòóôõöøùúûüýþÿ".chars {
+    name = "K{accent}LN M{accent}LAGA"
+    garbled = garble(as_windows, name)
+    expect repaired(garble(other, garbled)) == name
+    if other is :escaped(_) { expect repaired(garbled + garble(other, " €")) == "{name} €" }
+  }
+}
+
+test "capitals that only happen to fit a misreading are kept, whether or not they're garbled" {
+  name = each("PĂŞUNE", "PÄŤDESIAT", "KöLN")
+  expect best_repairs(name).is_empty()
+  expect repaired(garble(as_windows, name)) == name
+}
+
+test "capitals don't hide a second layer, and real Mac Roman is still found" {
+  expect repaired("JOSÃƒÂ©") == "JOSé"
+  expect chain_of("JOSÃƒÂ©") == "UTF-8 read as Windows-1252 (twice)"
+  expect repaired("Chlo√© Girard") == "Chloé Girard"
+  expect chain_of("Chlo√© Girard") == "UTF-8 read as Mac Roman"
+
+  // Halfway back, this is "PCåŒ–".
+  expect repaired(garble(as_windows, garble(as_windows, "PC化"))) == "PC化"
 }
