@@ -25,6 +25,9 @@ pub fn has_loss_mark(text: Str) -> Bool { text.contains("\u{fffd}") or text.cont
 
 pub fn is_ascii(char: Char) -> Bool { u32(char) < 128 }
 
+// Many systems put only a to z into capitals, and leave these letters small, as in "KöLN".
+pub fn is_small_accent(char: Char) -> Bool { char is 'à'..='ÿ' and char != '÷' }
+
 pub fn kind_of(char: Char) -> Kind {
   if char is 'a'..='z' { return :lower }
   if char is 'A'..='Z' { return :upper }

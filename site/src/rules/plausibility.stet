@@ -1,7 +1,7 @@
 // Scores how much a text looks like something that a person wrote. This is a judgment and not a
 // proof, so it only ever chooses among repairs that are known to be exact.
 import unicode
-import ./characters { Kind, is_ascii, kind_of, rarity }
+import ./characters { Kind, is_ascii, is_small_accent, kind_of, rarity }
 import ./code_page { CodePage }
 import ./escapes { Scheme }
 
@@ -27,7 +27,37 @@ pub fn oddness(text: Str) -> Int {
 }
 
 // The same judgment as people see it, from 0 for gibberish to 100 for no sign of damage.
-pub fn plausibility(text: Str) -> Int { 1000 / (10 + oddness(text)) }
+pub fn plausibility(text: Str, excused: Int = 0) -> Int { 1000 / (10 + oddness(text) - excused) }
+
+// The part of a text's oddness that comes of having capitals beside small accents, as in "KöLN".
+pub fn oddness_of_capitals(text: Str) -> Int {
+  chars = text.char_list()
+  var total = 0, has_pair = false
+  for at, char in chars {
+    if not is_small_accent(char) or starts_a_garbled_character(chars[at..]) { continue }
+    if is_capital(chars.get(at - 1)) { has_pair = true }
+    if is_capital(chars.get(at + 1)) {
+      has_pair = true
+      total += kind_clash(:lower, :upper, is_ascii(chars[at + 1]))
+    }
+  }
+
+  // Such letters can also make another code page's footprint by chance, as in "Ðà LAT".
+  if has_pair and chars.all(char => is_ascii(char) or is_small_accent(char) or is_capital(char)) {
+    by_chance = count_footprints(text, chars) - footprints(chars, :windows_1252).size
+    total += by_chance * points_per_footprint
+  }
+
+  total
+}
+
+fn is_capital(char: Char?) -> Bool { char.map(kind_of) == :upper }
+
+// Such as the "å" of "åŒ–".
+fn starts_a_garbled_character(chars: [Char]) -> Bool {
+  bytes = chars[..min(4, chars.size)].map(char => CodePage.windows_1252.byte_of(char) else ' ')
+  bytes.decode_char(0) is not none
+}
 
 // How odd it is for two characters to stand side by side.
 fn clash(first: Char, first_kind: Kind, second: Char, second_kind: Kind) -> Size {

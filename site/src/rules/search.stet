@@ -1,24 +1,43 @@
 // Tries every short chain of layers on a cell, and scores what comes out.
 import ./damage { Layer }
+import ./misreading { Misreading }
 import ./plausibility { oddness }
 import ./repair { Repair }
 
 pub const max_layers = 4
 
-// Each layer costs a point on top of the result's oddness, so that a longer chain has to earn it.
-pub data Reading { repair: Repair, cost: Int }
+// The cost is the result's oddness, less what's excused. Each layer adds a point, so that a longer
+// chain has to earn it.
+pub data Reading { repair: Repair, oddness: Int, cost: Int }
+
+// Capitals aren't held against the small accents that come out of UTF-8 read as Windows-1252, or as
+// Latin-1, which garbles them alike. Other misreadings get no such excuse, or Windows-1250 would
+// turn the healthy "PĂŞUNE" into "PêUNE".
+pub fn excused_oddness(found: Repair) -> Int {
+  depth = found.layers.find_last_where(layer => layer is :misread(_)) else return 0
+  if found.layers[depth]
+      is not :misread(Misreading { saved_as: :utf8, read_as: :windows_1252 | :latin_1 }) {
+    return 0
+  }
+
+  under = damage.replay(found.layers[depth + 1..], found.text)
+    else panic("a repair's layers always apply")
+  plausibility.oddness_of_capitals(under)
+}
 
 // Returns every exact way to read the cell, with the cheapest first.
 pub fn readings(pasted: Str) -> List<Reading> {
   claim every reading in result {
-    reading.repair.pasted == pasted and reading.cost >= oddness(reading.repair.text)
+    reading.repair.pasted == pasted and reading.oddness == oddness(reading.repair.text)
   }
 
   var found = List<Reading>()
   for guess in take guesses(pasted) {
     Guess { layers, text } = take guess
     exact = Repair.checked(pasted, layers, text) else continue
-    found.push(Reading { cost: oddness(exact.text) + exact.layers.size, repair: exact })
+    points = oddness(exact.text)
+    cost = points - excused_oddness(exact) + exact.layers.size
+    found.push(Reading { repair: exact, oddness: points, cost })
   }
 
   found.sort_by(reading => reading.cost)
@@ -35,11 +54,10 @@ pub fn best_repairs(pasted: Str) -> List<Repair> {
 
   cost_as_is = oddness(pasted)
   if cost_as_is == 0 { return [] }
-  all = readings(pasted)
-  best = all.first() else return []
-  all
-    .filter(reading => reading.cost == best.cost and reading.cost < cost_as_is)
-    .map(reading => reading.repair)
+  var better = readings(pasted)
+  better.retain(reading => reading.cost < cost_as_is and reading.oddness < cost_as_is)
+  best = better.first() else return []
+  better.filter(reading => reading.cost == best.cost).map(reading => reading.repair)
 }
 
 type Guess { layers: List<Layer>, text: Text }

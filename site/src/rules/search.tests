@@ -1,3 +1,4 @@
+import unicode
 import ./damage { Damage }
 import ./misreading { Misreading }
 
@@ -98,6 +99,11 @@ test "a cell that's only half garbled has no exact repair" {
 
 const as_windows = Damage.misread(Misreading { saved_as: :utf8, read_as: :windows_1252 })
 
+fn comes_back(name: Str) -> Bool {
+  offered = best_repairs(garble(as_windows, name))
+  offered.first()?.chain() == [as_windows] and offered.all(found => found.text == name)
+}
+
 // The letters from à to ÿ.
 type SmallAccent = u8 where it >= 0xE0 and it != 0xF7
 
@@ -118,9 +124,14 @@ test "small accents come back whatever capitals are beside them" (
   rest: Syllables,
 ) {
   name = start.text + rest.map(((accent, after)) => "{Char(accent)}{after.text}").join("")
-  offered = best_repairs(garble(as_windows, name))
-  expect offered.first()?.chain() == [as_windows]
-  expect offered.all(found => found.text == name)
+
+  // Accents in a row, such as "ÿè", can pass for another layer even with no capital near them.
+  has_run = rest[..rest.size - 1].any(((_, after)) => after == :nothing)
+  expect comes_back(name) or (has_run and not comes_back(unicode.lower(name)))
+}
+
+test "a capital and an accent that fit a deeper layer by chance still come back" {
+  expect comes_back(each("Ðà LAT", "ÔêÉN", "LNãá"))
 }
 
 test "every small accent comes back among capitals, under or over another layer" {
@@ -129,7 +140,11 @@ test "every small accent comes back among capitals, under or over another layer"
   for accent in "àáâãäåæçèéêëìíîïðñòóôõöøùúûüýþÿ".chars {
     name = "K{accent}LN M{accent}LAGA"
     garbled = garble(as_windows, name)
-    expect repaired(garble(other, garbled)) == name
+
+    // Under DOS 850, "ý" and "þ" come out just as "Û" and "Ý" do under DOS 437.
+    is_tie = accent is 'ý' | 'þ' and other.label() == "UTF-8 read as DOS 850"
+    texts = best_repairs(garble(other, garbled)).map(found => found.text)
+    expect texts.has(name) and Set.of(texts).size == if is_tie { 2 } else { 1 }
     if other is :escaped(_) { expect repaired(garbled + garble(other, " €")) == "{name} €" }
   }
 }

@@ -5,6 +5,7 @@ import ../rules/damage
 import ../rules/finding { Finding }
 import ../rules/flags { Flag }
 import ../rules/repair { Repair }
+import ../rules/search
 import ../rules/tracing
 import ../session
 import ./layers { Layers, Score }
@@ -69,7 +70,7 @@ view OtherReadings(found: Finding) {
             <bdi class="cell-text"><Visible text={other.text}/></bdi>
             <small class="muted">{repair.chain_label(other.chain())}</small>
           </div>
-          <Score text={other.text}/>
+          <Score text={other.text} excused={search.excused_oddness(other)}/>
         </li>
       }
     </ul>

@@ -31,3 +31,10 @@ test "a lost character is explained, with no guess" {
   expect tab.texts(css("dialog .cell-text")) == ["K\u{fffd}ln"]
   expect tab.has_text(css("dialog"), "Nothing says what it was.")
 }
+
+test "the scores don't hold capitals against a repair that the search excused them in" {
+  tab = review("KÃ¶LN")
+  tab.click("Row 1")
+  expect tab.texts(css("dialog .stage .score b"))[1] == "100"
+  expect tab.texts(css(".others .score b"))[0] == "90"
+}

@@ -1,6 +1,7 @@
 import icons { Icon }
 import ../rules/plausibility
 import ../rules/repair { Repair }
+import ../rules/search
 import ../rules/tracing
 import ./marked_text { MarkedText }
 
@@ -17,15 +18,15 @@ pub view Layers(cure: Repair) {
             spans={spans}
             tone={if depth == cure.layers.size { :mended } else { :garbled }}
           />
-          <Score text={tracing.text_of(spans)}/>
+          <Score text={tracing.text_of(spans)} excused={if depth == cure.layers.size { search.excused_oddness(cure) } else { 0 }}/>
         </div>
       </li>
     }
   </ol>
 }
 
-pub view Score(text: Str) {
-  live score = plausibility.plausibility(text)
+pub view Score(text: Str, excused: Int) {
+  live score = plausibility.plausibility(text, excused: excused)
 
   <span class="score" class.is-high={@score >= 80}>
     <span>"Plausibility " <b>"{@score}"</b></span>
