@@ -56,7 +56,7 @@ The text can't always settle it, so the rules are simple and lean toward a flag.
 **Lost character** is a `�`, or the substitute character U+001A, which the page shows as `SUB`. An escaped U+001A, as in `M%1Aller`, is flagged too, but stays escaped, so that no repair writes it into the export.
 
 **Probably lost, now a ?** is a `?` outside a link that comes straight after a letter (`Andr?`), comes before a small or capital letter (`?ukasz`), or starts a word with `??`.
-- A single `?` is taken for a question if it has two or more words before it, and either ends the cell or has white space and then a capital after it. It's still flagged if every word in the cell starts with a capital, as in `Ana Jos?`.
+- A single `?` is taken for a question if it has two or more words before it, and either ends the cell or has white space and then a capital after it. It's still flagged if every word in the cell starts with a capital, as in `Ana Jos?`, or with an accent that was left small among capitals, as in `éRIC DUPR?`.
 - Words and links run from one white space to the next. A word has a letter in it, and the one that the `?` touches counts.
 - So `Paid?` is flagged needlessly, and `Maria de Jos?` is missed, since it can't be told from `Has she paid?`.
 

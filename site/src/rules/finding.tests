@@ -53,3 +53,9 @@ test "the mark of a lost character is flagged however it's spelled, and whatever
     expect diagnose("Jos{spelled}{rest}").first()?.flag == :replaced
   }
 }
+
+test "a name in capitals keeps its flag when its repair makes a word start small" {
+  found = diagnose(each("Ã¡LVARO JOS?", "Ã©RIC Dupr?", "THOMAS Ã\u{a0} KEMPI?"))[0]
+  expect found.repair is not none and found.flag == :question_mark
+  expect diagnose(each("Parti Ã\u{a0} Paris?", "Facture Ã©mise?"))[0].flag is none
+}

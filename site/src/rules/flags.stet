@@ -1,6 +1,6 @@
 // Finds damage that no repair can undo. A flag only points at it, and never changes any text.
 import unicode
-import ./characters { has_loss_mark, kind_of }
+import ./characters { has_loss_mark, is_small_accent, kind_of }
 import ./code_page { CodePage }
 import ./escapes { Scheme }
 import ./plausibility
@@ -69,7 +69,13 @@ fn char_at(chars: [Char], at: Int) -> Char { chars.get(at) else ' ' }
 // Such as "Jos? Garcia", where a question mark after a word is unlikely to be asking anything.
 fn is_like_a_name(text: Str) -> Bool {
   words = unicode.words(text)
-  words.size >= 2 and words.all(word => kind_of(char_at(word.char_list(), 0)) == :upper)
+  is_in_capitals = text.upper_ascii() == text
+  words.size >= 2 and words.all(word => {
+    initial = char_at(word.char_list(), 0)
+
+    // Where only a to z were put into capitals, a name can start small, as "éRIC" does.
+    kind_of(initial) == :upper or (is_small_accent(initial) and (is_in_capitals or word.lower_ascii() != word))
+  })
 }
 
 // Where a character stands in its cell. Words are parted by white space, and each has a letter.
