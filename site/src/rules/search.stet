@@ -20,9 +20,13 @@ pub fn excused_oddness(found: Repair) -> Int {
     return 0
   }
 
+  excused = plausibility.oddness_of_capitals(found.text)
+  if excused == 0 { return 0 }
+
+  // An accent that came out of a deeper layer of escapes doesn't count.
   under = damage.replay(found.layers[depth + 1..], found.text)
     else panic("a repair's layers always apply")
-  plausibility.oddness_of_capitals(under)
+  min(excused, plausibility.oddness_of_capitals(under))
 }
 
 // Returns every exact way to read the cell, with the cheapest first.

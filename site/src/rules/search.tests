@@ -164,3 +164,10 @@ test "capitals don't hide a second layer, and real Mac Roman is still found" {
   // Halfway back, this is "PCåŒ–".
   expect repaired(garble(as_windows, garble(as_windows, "PC化"))) == "PC化"
 }
+
+test "no more is excused than a repair's own oddness" {
+  pasted = garble(as_windows, each("KöLN", "Ðà Ðà Ðà Ðà", "óŁ")) + each("", " &amp;", " &#23665;")
+  for reading in readings(pasted) {
+    expect 0 <= excused_oddness(reading.repair) <= reading.oddness
+  }
+}
