@@ -68,7 +68,8 @@ pub fn diagnose(pasted: Str) -> List<Finding> {
 fn doubt_about(found: Repair, rivals: [Repair]) -> Doubt? {
   if rivals.any(rival => rival.text != found.text) { return :rival }
   if is_like_a_formula(found.text) and not is_like_a_formula(found.pasted) { return :formula }
-  if oddness(found.text) - search.excused_oddness(found) >= 5 { :still_odd } else { none }
+  points = oddness(found.text)
+  if points >= 5 and points - search.excused_oddness(found) >= 5 { :still_odd } else { none }
 }
 
 fn is_like_a_formula(text: Str) -> Bool {

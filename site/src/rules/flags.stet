@@ -35,8 +35,8 @@ pub fn marks(text: Str) -> List<Flag?> {
   bytes = chars.map(
     char => CodePage.windows_1252.byte_of(char) else CodePage.latin_1.byte_of(char) else ' '
   )
-  (has_link, is_name) = (escapes.has_link(text), is_like_a_name(text))
-  places = places_of(chars, has_link)
+  (has_link, is_name) = (escapes.has_link(text), text.has('?') and is_like_a_name(text))
+  places = if text.has('?') { places_of(chars, has_link) } else { List<Place>() }
   var found: List<Flag?> = List.filled_by(chars.size, at => match chars[at] {
     '\u{fffd}' | '\u{1a}' => :replaced
     '?' if stands_for_a_letter(chars, at, places[at], is_name) => :question_mark
@@ -74,7 +74,8 @@ fn is_like_a_name(text: Str) -> Bool {
     initial = char_at(word.char_list(), 0)
 
     // Where only a to z were put into capitals, a name can start small, as "éRIC" does.
-    kind_of(initial) == :upper or (is_small_accent(initial) and (is_in_capitals or word.lower_ascii() != word))
+    is_left_small = is_small_accent(initial) and (is_in_capitals or word.lower_ascii() != word)
+    kind_of(initial) == :upper or is_left_small
   })
 }
 

@@ -46,4 +46,4 @@ pub fn chain_label(chain: [Damage]) -> Text {
   parts.join(" over ")
 }
 
-fn count_of(mark: Char, text: Str) -> Int { text.char_list().count(char => char == mark) }
+fn count_of(mark: Char, text: Str) -> Int { text.count("{mark}") }

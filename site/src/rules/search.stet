@@ -40,7 +40,8 @@ pub fn readings(pasted: Str) -> List<Reading> {
     Guess { layers, text } = take guess
     exact = Repair.checked(pasted, layers, text) else continue
     points = oddness(exact.text)
-    cost = points - excused_oddness(exact) + exact.layers.size
+    excused = if points == 0 { 0 } else { excused_oddness(exact) }
+    cost = points - excused + exact.layers.size
     found.push(Reading { repair: exact, oddness: points, cost })
   }
 
