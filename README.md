@@ -27,10 +27,10 @@ stet test --thorough --scripts    # some tests need Chromium
 **Lost characters are flagged, and never invented.**
 - Every repair is checked to keep at least as many of each of `?`, `�` and the substitute character, U+001A, as were pasted.
 - It's proved that a cell pasted with a `�` or U+001A is flagged, and so is one whose repair uncovers one.
-- Spotting a `?` that stands for a letter, or a character that was cut short, goes by the rules under "What's flagged as lost", and is only tested.
+- Spotting a `?` that stands for a letter, a character that was cut short, or an escaped U+001A goes by the rules under "What's flagged as lost", and is only tested.
 
 **Cells outside approved groups stay untouched.**
-- It's proved that the cells add up to the pasted text, and that the export has each of them byte for byte, in order, unless its chain is approved and it wasn't left out. With nothing approved, the export is the pasted text.
+- It's proved that the cells add up to the pasted text, and that the export has each of them byte for byte, in order, unless its chain is approved and it wasn't left out. With nothing approved, the export is the pasted text. A flag plays no part in what's exported.
 - It's proved that a group lists only cells that have its chain.
 - These are only tested: that no cell is missing from its group, where cells begin and end, how a repaired one is quoted, and all that the page shows and its buttons do.
 
