@@ -18,7 +18,10 @@ pub view Layers(cure: Repair) {
             spans={spans}
             tone={if depth == cure.layers.size { :mended } else { :garbled }}
           />
-          <Score text={tracing.text_of(spans)} excused={if depth == cure.layers.size { search.excused_oddness(cure) } else { 0 }}/>
+          <Score
+            text={tracing.text_of(spans)}
+            excused={if depth == cure.layers.size { search.excused_oddness(cure) } else { 0 }}
+          />
         </div>
       </li>
     }
