@@ -1,5 +1,6 @@
 // One cell of a list, kept just as it was written.
 import html
+import ./grammar
 
 pub table Separator | label: Str   | text: Str | extension: Str {
   tab               | "Tabs"       | "\t"      | "tsv"
@@ -37,58 +38,90 @@ pub fn Cell.rewritten(self, value: Str, separator: Separator) -> Text {
 // Reads the cell that `text` starts with. Any text will do: a stray quote is just a character.
 pub fn read_cell(text: Str, separator: Separator) -> Cell {
   claim text.starts_with(result.as_written())
+  claim if not text.is_empty() { grammar.is_cell(result, separator) }
+  claim grammar.may_precede(result, text.bytes[result.raw.size + result.ending.size..], separator)
 
   quoted = quoted_size(text, separator)
   size = quoted else bare_size(text, separator)
   end = size + ending_size(text.bytes[size..], separator)
+  proof grammar.quotes_before_an_ending(
+    text.bytes[..size],
+    text.bytes[size..end],
+    text.bytes[end..],
+    separator,
+  )
+  prove text.bytes[..size] + text.bytes[size..end] + text.bytes[end..] == text.bytes
   Cell { raw: text[..size], ending: text[size..end], is_quoted: quoted is not none }
 }
 
 fn ending_size(rest: [u8], separator: Separator) -> Size {
   match rest {
     ['\r', '\n', ..] => 2
-    ['\r', ..] | ['\n', ..] => 1
-    else => if rest.starts_with(separator.text) { 1 } else { 0 }
+    [first, ..] if is_ending(first, separator) => 1
+    else => 0
   }
 }
 
-fn is_at_ending(rest: [u8], separator: Separator) -> Bool {
-  rest.is_empty() or ending_size(rest, separator) > 0
+fn is_ending(byte: u8, separator: Separator) -> Bool {
+  byte is '\n' | '\r' or byte == separator.text[0]
+}
+
+// `inside` is what follows an opening quote. Returns its size if it has no closing one.
+fn find_closing_quote(inside: [u8]) -> Size {
+  claim result == grammar.closing_quote(inside)
+
+  var at = 0
+  loop {
+    invariant at <= inside.size
+      and at + grammar.closing_quote(inside[at..]) == grammar.closing_quote(inside)
+
+    proof grammar.skips_to_a_quote(inside[at..], inside[at..].find_or_end('"'))
+    at += inside[at..].find_or_end('"')
+    if inside.get(at + 1) != '"' { return at }
+    at += 2
+  }
 }
 
 fn quoted_size(text: [u8], separator: Separator) -> Size? {
+  claim (result is not none) == grammar.starts_quoted(text, separator)
+  claim if result is some(size) { size == grammar.closing_quote(text[1..]) + 2 }
+
   if text.get(0) != '"' { return none }
-  var size = 0
-  while text.get(size) == '"' { size += 2 + try text[size + 1..].find('"') }
+  size = find_closing_quote(text[1..]) + 2
+  if size > text.size or (size < text.size and not is_ending(text[size], separator)) { return none }
 
   // In a single column, quotes are part of the text unless what's inside needed them.
-  needs_quotes = text[1..size - 1].any(byte => byte is '\n' | '\r' | '"')
-  if separator == :line and not needs_quotes { return none }
-  if is_at_ending(text[size..], separator) { size } else { none }
+  if separator == :line and not has_quote_or_line_break(text[1..size - 1]) { none } else { size }
 }
 
-fn bare_size(text: Str, separator: Separator) -> Size {
-  var size = 0
-  while not is_at_ending(text.bytes[size..], separator) {
-    size += if separator == :semicolon and text[size] == '&' {
-      html_escape_size(text[size..])
-    } else {
-      1
+fn has_quote_or_line_break(text: [u8]) -> Bool { text.any(byte => byte is '\n' | '\r' | '"') }
+
+fn bare_size(text: [u8], separator: Separator) -> Size {
+  claim result <= text.size and grammar.has_no_ending(text[..result], separator)
+  claim grammar.is_at_ending(text, result, separator)
+  claim if text.get(result) == ';' { not ends_in_an_escape(text[..result]) }
+
+  for at, byte in text {
+    if is_ending(byte, separator) and not (byte == ';' and ends_in_an_escape(text[..at])) {
+      return at
     }
   }
 
-  size
+  text.size
 }
 
-// The semicolons in "&eacute;" and "&amp;eacute;" don't end a cell. Returns 1 for a bare "&".
-fn html_escape_size(text: Str) -> Size {
-  var size = 1
-  while text[size..].first_bytes(32).cut(';') is (name, some(_)) and is_escape_name(name) {
-    size += name.size + 1
-    if name != "amp" and name != "#38" { break }
-  }
+// The longest is "CounterClockwiseContourIntegral".
+const max_escape_name_size = 31
 
-  size
+// The semicolons in "&eacute;" and "&amp;eacute;" don't end a cell. This says whether one that came
+// after `start`, which is a cell so far, would be of that kind.
+pub fn ends_in_an_escape(start: [u8]) -> Bool {
+  last = start.find_last_where(byte => byte is '&' | ';') else return false
+  (before, name) = (start[..last + 1], start[last + 1..])
+  ["&", "&amp;", ";amp;", "&#38;", ";#38;"].any(opener => before.ends_with(opener))
+    and name.size <= max_escape_name_size
+    and name.utf8() is some(text)
+    and is_escape_name(text)
 }
 
 fn is_escape_name(name: Str) -> Bool {

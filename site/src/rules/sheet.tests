@@ -23,6 +23,12 @@ test "an HTML escape's semicolon isn't a separator" {
     == [["Ren&eacute;e", "Jos&amp;#233;", "AT&T", "x"]]
 }
 
+test "an escape keeps its semicolon however long it is, and however often it was escaped" {
+  name = each("eacute", "#233", "#xE9", "#Xe9", "CounterClockwiseContourIntegral")
+  escape = "&{each("", "amp;", "#38;", "amp;#38;", "#38;amp;")}{name};"
+  expect rows_of("R&D {escape}copy;amp;x", :semicolon) == [["R&D {escape}copy", "amp", "x"]]
+}
+
 test "a single column keeps its quotes, unless they hold several lines" {
   expect rows_of("\"a\"\n\"b\nc\"", :line) == [[`"a"`], ["b\nc"]]
 }
