@@ -23,16 +23,40 @@ pub fn Cell.ends_row(self) -> Bool { has_line_break(@ending) }
 
 fn has_line_break(text: Str) -> Bool { text.has('\n') or text.has('\r') }
 
-// Writes a new value in this cell's place, with quotes if it had them or now needs them.
-pub fn Cell.rewritten(self, value: Str, separator: Separator) -> Text {
+// Whether a new value in this cell's place gets quotes, because it had them or now needs them.
+pub fn Cell.wants_quotes_for(self, value: Str, separator: Separator) -> Bool {
   // In a single column, only a quote at the start could be taken to open a quoted cell.
   gains_quote =
     value.count(`"`) > @raw.count(`"`) and (separator != :line or value.starts_with(`"`))
-  if @is_quoted or gains_quote or has_line_break(value) or value.contains(separator.text) {
-    "\"{value.replace(`"`, `""`)}\"{@ending}"
-  } else {
-    "{value}{@ending}"
-  }
+  @is_quoted or gains_quote or has_line_break(value) or value.contains(separator.text)
+}
+
+// Returns none if `raw` and this cell's ending wouldn't be read as just that.
+pub fn Cell.with_raw(self, raw: Str, separator: Separator) -> Cell? {
+  if raw.is_empty() and @ending.is_empty() { return none }
+  found = read_cell("{raw}{@ending}", separator)
+  if found.raw == raw and found.ending == @ending { found } else { none }
+}
+
+// Returns none if the quotes would be read as part of the text, as they may be in a single column.
+pub fn Cell.with_quoted(self, value: Str, separator: Separator) -> Cell? {
+  if separator == :line and not has_quote_or_line_break(value) { return none }
+  Cell { raw: "\"{value.replace(`"`, `""`)}\"", ending: @ending, is_quoted: true }
+}
+
+// A stray quote at the start of a cell is only a character for as long as nothing closes it.
+pub fn Cell.leaves_a_quote_open(self) -> Bool {
+  @raw.get(0) == '"' and find_closing_quote(@raw.bytes[1..]) == @raw.size - 1
+}
+
+// What a cell does to a quote that an earlier one left open. A lone quote in the middle of its text
+// cancels it, and one before a separator would close it, and so join all the cells between them.
+pub type QuoteEffect = passes_on | cancels | closes
+
+pub fn Cell.effect_on_an_open_quote(self, separator: Separator) -> QuoteEffect {
+  at = find_closing_quote(@raw)
+  if at == @raw.size { return :passes_on }
+  if at + 1 == @raw.size or is_ending(@raw[at + 1], separator) { :closes } else { :cancels }
 }
 
 // Reads the cell that `text` starts with. Any text will do: a stray quote is just a character.

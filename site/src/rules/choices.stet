@@ -1,5 +1,6 @@
 // What the person has approved, and the list that comes of it.
 import ./repair { Chain, Repair }
+import ./rewriting { rewrite }
 import ./survey { Survey }
 
 // `skipped` has the indexes of cells to leave as they are, even if their group is approved.
@@ -27,14 +28,14 @@ fn Choices.write_cell(self, survey: Survey, index: Size) -> Text {
   spec offered = survey.findings.get(index)?.repair
   claim if offered is some(cure) and @approved.has(cure.chain()) and not @skipped.has(index) {
     cure.pasted == original.value()
-      and result == original.rewritten(cure.text, survey.sheet.separator)
+      and result == rewrite(survey.sheet, index, cure.text)?.as_written()
   } else {
     result == original.as_written()
   }
 
-  cell = survey.sheet.cells[index]
-  chosen = @repair_for(survey, index) else return cell.as_written()
-  cell.rewritten(chosen.text, survey.sheet.separator)
+  chosen = @repair_for(survey, index) else return survey.sheet.cells[index].as_written()
+  rewrite(survey.sheet, index, chosen.text)?.as_written()
+    else panic("a survey's repairs can all be written")
 }
 
 pub fn Choices.write_list(self, survey: Survey) -> Text {

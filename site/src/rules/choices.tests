@@ -22,6 +22,32 @@ test "quotes uncovered on two lines don't join them into one cell" {
   expect approving_all(survey).write_list(survey) == `"""a"` + "\n" + `b"`
 }
 
+fn all_repaired(pasted: Str, separator: Separator) -> Text {
+  survey = Survey(Sheet(pasted, separator))
+  approving_all(survey).write_list(survey)
+}
+
+test "a repair that ends like an HTML escape doesn't swallow the semicolon after it" {
+  expect all_repaired("Print%26copy;Leeds", :semicolon) == `"Print&copy";Leeds`
+  expect all_repaired("Print%26copy,Leeds", :comma) == "Print&copy,Leeds"
+}
+
+test "a repair is quoted if it would otherwise close a stray quote in an earlier cell" {
+  expect all_repaired("\"Al\nBo\nnail 5&quot;\nCy", :line) == "\"Al\nBo\n\"nail 5\"\"\"\nCy"
+  expect all_repaired("Al\nBo\nnail 5&quot;\nCy", :line) == "Al\nBo\nnail 5\"\nCy"
+}
+
+test "a repair that would close a stray quote even so is held back, and the others aren't" {
+  expect all_repaired(`"ZoÃ«,x,%2Cb,ZoÃ«,c%2Cd`, :comma) == `"Zoë,x,%2Cb,Zoë,"c,d"`
+  expect all_repaired(`"a,5" nail,%2Cb`, :comma) == `"a,5" nail,",b"`
+}
+
+test "a garbled byte order mark is restored, unless that would open a quote" {
+  expect all_repaired(`ï»¿"Name",ZoÃ«`, :comma) == "\u{feff}\"Name\",Zoë"
+  expect all_repaired("ï»¿,ZoÃ«", :comma) == "\u{feff},Zoë"
+  expect all_repaired(`ï»¿"Last, First",ZoÃ«`, :comma) == `ï»¿"Last, First",Zoë`
+}
+
 const scraps = [
   "a", "é", "Ã©", "&amp;", "%2C", "%3B", "%09", "%0A", "&quot;", "?", ",", ";", "\t", "|", "\n",
   "\r\n",
@@ -35,5 +61,28 @@ test "the export reads back with every cell in its place" (picks: List<u8>, sepa
     expect exported.cells[index].ending == before.ending
     expect exported.cells[index].value()
       == (survey.findings.get(index)?.best_text() else before.value())
+  }
+}
+
+const hazards = [`"`, "&quot;", "%3B", "%0A", "%26amp", "Ã©", ";", "\n"]
+
+test "no cell moves in any short list of hazards, whichever of its repairs are made" {
+  set_time_limit(120s)
+  separator = each(Separator.semicolon, Separator.line)
+  start = each("", `"`)
+  for picks in 0..8.pow(4) {
+    pasted = List.filled_by(4, at => hazards[(picks >> (3 * at)) & 7]).join("")
+    survey = Survey(Sheet(start + pasted, separator))
+    repairable = survey.findings.keys()
+    for left_out in 0..1 << repairable.size {
+      var choices = approving_all(survey)
+      for bit, index in repairable {
+        if ((left_out >> bit) & 1) == 1 { choices.skipped.add(index) }
+      }
+
+      exported = Sheet(choices.write_list(survey), separator)
+      expect exported.cells.map(item => item.ending) == survey.sheet.cells.map(item => item.ending)
+      for index, item in exported.cells { expect item.value() == choices.value_of(survey, index) }
+    }
   }
 }

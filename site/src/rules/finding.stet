@@ -32,6 +32,16 @@ pub fn Finding.chain(self) -> Chain { @repair?.chain() else [] }
 // The text that the cell would have if its repair were approved.
 pub fn Finding.best_text(self) -> Text { @repair?.text else @pasted }
 
+// Puts a flag in place of a repair that can't be written. A loss is still the first thing to say.
+pub fn Finding.held_back(self) -> Finding {
+  flag = match flags.flag_of(@pasted) {
+    some(found) if found.is_loss => found
+    else => Flag.held_back
+  }
+
+  Finding { pasted: @pasted, repair: none, flag, doubt: none }
+}
+
 // Returns one exact repair for each other text that the cell could be read as, with the best first.
 pub fn Finding.other_readings(self) -> List<Repair> {
   var others = List<Repair>()

@@ -5,11 +5,12 @@ import ./code_page { CodePage }
 import ./escapes { Scheme }
 import ./plausibility
 
-pub table Flag  | label: Str                 | is_loss: Bool {
-  replaced      | "Lost character"           | true
-  question_mark | "Probably lost, now a ?"   | true
-  cut_short     | "Part of a character lost" | true
-  unexplained   | "No exact repair"          | false
+pub table Flag  | label: Str                      | is_loss: Bool {
+  replaced      | "Lost character"                | true
+  question_mark | "Probably lost, now a ?"        | true
+  cut_short     | "Part of a character lost"      | true
+  unexplained   | "No exact repair"               | false
+  held_back     | "Repair would move other cells" | false
 }
 
 // Returns the text's most serious flag.

@@ -9,6 +9,7 @@ pub type Sheet {
   pub readonly separator: Separator,
   pub readonly mark: Text,  // The byte order mark, if the list starts with one.
   pub readonly cells: List<Cell>,
+  pub readonly follows_an_open_quote: List<Bool>,  // One for each cell.
   row_starts: List<Size>,
 }
   // The cells add up to the very text that was pasted.
@@ -19,7 +20,15 @@ pub fn Sheet.new(pasted: Str, separator: Separator) -> Sheet {
 
   mark = if pasted.starts_with(byte_order_mark) { byte_order_mark } else { "" }
   cells = read_cells(pasted[mark.size..], separator)
-  Sheet { pasted, separator, mark, row_starts: find_row_starts(cells), cells }
+  follows_an_open_quote = find_open_quotes(cells, separator)
+  Sheet {
+    pasted,
+    separator,
+    mark,
+    follows_an_open_quote,
+    row_starts: find_row_starts(cells),
+    cells,
+  }
 }
 
 fn read_cells(text: Str, separator: Separator) -> List<Cell> {
@@ -33,6 +42,17 @@ fn read_cells(text: Str, separator: Separator) -> List<Cell> {
   }
 
   cells
+}
+
+fn find_open_quotes(cells: [Cell], separator: Separator) -> List<Bool> {
+  var found = List<Bool>(), is_open = false
+  for item in cells {
+    found.push(is_open)
+    is_open = item.leaves_a_quote_open()
+      or (is_open and item.effect_on_an_open_quote(separator) == :passes_on)
+  }
+
+  found
 }
 
 fn find_row_starts(cells: [Cell]) -> List<Size> {

@@ -1,4 +1,5 @@
 import csv
+import ./rewriting
 
 fn rows_of(text: Str, separator: Separator) -> List<List<Text>> {
   sheet = Sheet(text, separator)
@@ -61,6 +62,6 @@ test "it reads what Stet's CSV writer wrote" (picks: List<(List<u8>, List<u8>)>)
 
 test "a rewritten cell stays one cell" (picks: List<u8>, separator: Separator) {
   value = text_from(picks)
-  written = cell.read_cell("old\n", separator).rewritten(value, separator)
-  expect rows_of("{written}next", separator) == [[value], ["next"]]
+  written = rewriting.rewrite(Sheet("old\n", separator), 0, value) else panic("it has no neighbors")
+  expect rows_of("{written.as_written()}next", separator) == [[value], ["next"]]
 }

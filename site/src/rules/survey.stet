@@ -2,6 +2,7 @@
 import ./characters
 import ./finding { Finding }
 import ./repair { Chain }
+import ./rewriting { rewrite }
 import ./sheet { Sheet }
 
 // A survey that's under way. It goes a few cells at a time, so that the page can keep drawing.
@@ -67,7 +68,8 @@ pub fn Scan.finish(take self) -> Survey {
     }
 
     if tied.min_by(found => -(votes.get(found.chain()) else 0)) is some(best) {
-      findings[index] = best
+      would_move_cells = best.repair is some(cure) and rewrite(@sheet, index, cure.text) is none
+      findings[index] = if would_move_cells { best.held_back() } else { best }
     }
   }
 

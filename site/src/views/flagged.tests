@@ -76,3 +76,14 @@ test "the substitute character can be seen wherever its cell is shown" {
   expect tab.texts(css("thead th")) == ["Row", "Pr[SUB]nom", "Nom"]
   expect tab.texts(css(".cell-text")) == ["JosSUB MuÃ±oz", "MSUBller"]
 }
+
+test "a repair that would move other cells is flagged, shown and not made" {
+  pasted = "\"Al\tx\n%09Bo\ty\n%09M?ller\tZoÃ«"
+  tab = review(pasted)
+  expect tab.texts(css(".group h2")) == ["UTF-8 read as Windows-1252"]
+  tab.click("Flagged (2)")
+  expect tab.texts(css(".problem")) == ["Repair would move other cells", "Probably lost, now a ?"]
+  tab.click("Row 2, \"Al")
+  expect tab.has_text(css("dialog"), "because of a stray quote")
+  expect tab.texts(css(".others .cell-text")) == ["Bo"]
+}
