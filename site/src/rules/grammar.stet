@@ -65,3 +65,14 @@ pub spec fn may_precede(item: Cell, rest: [u8], separator: Separator) -> Bool {
     and not (item.ending == "\r" and rest.get(0) == '\n')
     and not (leaves_a_quote_open(item.raw) and closes_a_cell(rest, separator))
 }
+
+pub spec fn joined(cells: [Cell]) -> [u8] {
+  cells.flat_map(item => item.raw.bytes + item.ending.bytes)
+}
+
+// Whether these are the cells that their own text is read as.
+pub spec fn is_split(cells: [Cell], separator: Separator) -> Bool {
+  every at in 0..cells.size {
+    is_cell(cells[at], separator) and may_precede(cells[at], joined(cells[at + 1..]), separator)
+  }
+}

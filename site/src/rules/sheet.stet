@@ -1,6 +1,7 @@
 // A pasted list, cut into cells with nothing dropped. Stet's own CSV reader isn't used, since a
 // damaged list is often not valid CSV, and it still has to be written back byte for byte.
 import ./cell { Cell, Separator }
+import ./grammar { joined }
 
 pub const byte_order_mark = "\u{feff}"
 
@@ -14,9 +15,17 @@ pub type Sheet {
 }
   // The cells add up to the very text that was pasted.
   claim @mark.bytes + @cells.flat_map(item => item.as_written().bytes) == @pasted.bytes
+  // They end where the grammar says, and a row starts after each line break.
+  claim @mark == if @pasted.starts_with(byte_order_mark) { byte_order_mark } else { "" }
+  claim @mark.bytes + joined(@cells) == @pasted.bytes and grammar.is_split(@cells, @separator)
+  claim @row_starts == row_starts_of(@cells)
+
+spec fn row_starts_of(cells: [Cell]) -> [Int] {
+  range_list(0, cells.size).filter(at => at <= 0 or at >= cells.size or cells[at - 1].ends_row())
+}
 
 pub fn Sheet.new(pasted: Str, separator: Separator) -> Sheet {
-  claim result.pasted == pasted
+  claim result.pasted == pasted and result.separator == separator
 
   mark = if pasted.starts_with(byte_order_mark) { byte_order_mark } else { "" }
   cells = read_cells(pasted[mark.size..], separator)
@@ -33,9 +42,20 @@ pub fn Sheet.new(pasted: Str, separator: Separator) -> Sheet {
 
 fn read_cells(text: Str, separator: Separator) -> List<Cell> {
   claim result.flat_map(item => item.as_written().bytes) == text.bytes
+  claim joined(result) == text.bytes and grammar.is_split(result, separator)
 
   var cells = List<Cell>(), at = 0
   while at < text.size {
+    invariant at <= text.size and joined(cells) == text.bytes[..at]
+    invariant every index in 0..cells.size {
+      grammar.is_cell(cells[index], separator)
+        and grammar.may_precede(
+          cells[index],
+          joined(cells[index + 1..]) + text.bytes[at..],
+          separator,
+        )
+    }
+
     next = cell.read_cell(text[at..], separator)
     at += next.raw.size + next.ending.size
     cells.push(next)
@@ -56,6 +76,8 @@ fn find_open_quotes(cells: [Cell], separator: Separator) -> List<Bool> {
 }
 
 fn find_row_starts(cells: [Cell]) -> List<Size> {
+  claim result == row_starts_of(cells)
+
   var starts = List<Size>()
   for index in 0..cells.size {
     if index == 0 or cells[index - 1].ends_row() { starts.push(index) }

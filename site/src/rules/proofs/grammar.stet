@@ -68,3 +68,76 @@ pub proof fn quotes_before_an_ending(raw: [u8], ending: [u8], rest: [u8], separa
     prove every at in 0..raw.size { text[at] == raw[at] }
   }
 }
+
+pub proof fn joins_from(cells: [Cell], at: Int) {
+  require 0 <= at < cells.size
+  claim joined(cells[at..])
+    == cells[at].raw.bytes + cells[at].ending.bytes + joined(cells[at + 1..])
+
+  prove cells[at..] == [cells[at]] + cells[at + 1..]
+}
+
+proof fn first_cell_is_no_shorter(
+  a: Cell,
+  after_a: [u8],
+  b: Cell,
+  after_b: [u8],
+  separator: Separator,
+) {
+  require is_cell(a, separator), may_precede(a, after_a, separator)
+  require is_cell(b, separator), may_precede(b, after_b, separator)
+  require a.raw.bytes + a.ending.bytes + after_a == b.raw.bytes + b.ending.bytes + after_b
+  claim a.is_quoted == b.is_quoted and a.raw.size >= b.raw.size
+
+  quotes_before_an_ending(a.raw, a.ending, after_a, separator)
+  quotes_before_an_ending(b.raw, b.ending, after_b, separator)
+  prove a.is_quoted == b.is_quoted
+  if a.raw.size < b.raw.size {
+    text = a.raw.bytes + a.ending.bytes + after_a
+    prove text[..a.raw.size] == a.raw.bytes and text[..a.raw.size] == b.raw.bytes[..a.raw.size]
+    prove text[a.raw.size] == a.ending[0] and text[a.raw.size] == b.raw[a.raw.size]
+  }
+}
+
+proof fn first_cell_is_unique(
+  a: Cell,
+  after_a: [u8],
+  b: Cell,
+  after_b: [u8],
+  separator: Separator,
+) {
+  require is_cell(a, separator), may_precede(a, after_a, separator)
+  require is_cell(b, separator), may_precede(b, after_b, separator)
+  require a.raw.bytes + a.ending.bytes + after_a == b.raw.bytes + b.ending.bytes + after_b
+  claim a == b and after_a == after_b
+
+  first_cell_is_no_shorter(a, after_a, b, after_b, separator)
+  first_cell_is_no_shorter(b, after_b, a, after_a, separator)
+  prove a.raw == b.raw
+  prove a.ending.bytes + after_a == b.ending.bytes + after_b
+  prove a.ending == b.ending
+}
+
+// A text can be split in only one way.
+pub proof fn split_is_unique(a: [Cell], b: [Cell], separator: Separator) {
+  require is_split(a, separator), is_split(b, separator), joined(a) == joined(b)
+  claim a == b
+
+  if a.size > 0 { splits_after_the_first(a, separator) }
+  if b.size > 0 { splits_after_the_first(b, separator) }
+  if a.size > 0 and b.size > 0 {
+    first_cell_is_unique(a[0], joined(a[1..]), b[0], joined(b[1..]), separator)
+    split_is_unique(a[1..], b[1..], separator)
+  }
+}
+
+proof fn splits_after_the_first(cells: [Cell], separator: Separator) {
+  require cells.size > 0, is_split(cells, separator)
+  claim joined(cells) == cells[0].raw.bytes + cells[0].ending.bytes + joined(cells[1..])
+  claim joined(cells).size > 0
+  claim is_cell(cells[0], separator) and may_precede(cells[0], joined(cells[1..]), separator)
+  claim is_split(cells[1..], separator)
+
+  joins_from(cells, 0)
+  prove every at in 0..cells.size - 1 { cells[1..][at + 1..] == cells[at + 2..] }
+}
