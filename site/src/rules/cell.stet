@@ -33,6 +33,10 @@ pub fn Cell.wants_quotes_for(self, value: Str, separator: Separator) -> Bool {
 
 // Returns none if `raw` and this cell's ending wouldn't be read as just that.
 pub fn Cell.with_raw(self, raw: Str, separator: Separator) -> Cell? {
+  claim if result is some(new) {
+    grammar.is_cell(new, separator) and new.raw == raw and new.ending == @ending
+  }
+
   if raw.is_empty() and @ending.is_empty() { return none }
   found = read_cell("{raw}{@ending}", separator)
   if found.raw == raw and found.ending == @ending { found } else { none }
@@ -40,12 +44,25 @@ pub fn Cell.with_raw(self, raw: Str, separator: Separator) -> Cell? {
 
 // Returns none if the quotes would be read as part of the text, as they may be in a single column.
 pub fn Cell.with_quoted(self, value: Str, separator: Separator) -> Cell? {
+  claim (result is none)
+    == (separator == :line and every byte in value.bytes { byte is not '\n' | '\r' | '"' })
+  claim if result is some(new) {
+    new.value() == value and new.ending == @ending and new.raw.get(0) == '"'
+  }
+
+  claim if result is some(new) and grammar.is_ending(@ending, separator) {
+    grammar.is_cell(new, separator)
+  }
+
   if separator == :line and not has_quote_or_line_break(value) { return none }
+  proof grammar.quoting_reads_back(value, separator)
   Cell { raw: "\"{value.replace(`"`, `""`)}\"", ending: @ending, is_quoted: true }
 }
 
 // A stray quote at the start of a cell is only a character for as long as nothing closes it.
 pub fn Cell.leaves_a_quote_open(self) -> Bool {
+  claim result == grammar.leaves_a_quote_open(@raw)
+
   @raw.get(0) == '"' and find_closing_quote(@raw.bytes[1..]) == @raw.size - 1
 }
 
@@ -54,6 +71,9 @@ pub fn Cell.leaves_a_quote_open(self) -> Bool {
 pub type QuoteEffect = passes_on | cancels | closes
 
 pub fn Cell.effect_on_an_open_quote(self, separator: Separator) -> QuoteEffect {
+  claim (result == :passes_on) == grammar.has_no_lone_quote(@raw)
+  claim (result == :closes) == grammar.closes_a_cell(@raw, separator)
+
   at = find_closing_quote(@raw)
   if at == @raw.size { return :passes_on }
   if at + 1 == @raw.size or is_ending(@raw[at + 1], separator) { :closes } else { :cancels }

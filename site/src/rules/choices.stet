@@ -1,7 +1,10 @@
 // What the person has approved, and the list that comes of it.
 import ./repair { Chain, Repair }
-import ./rewriting { rewrite }
+import ./rewriting { Rewrite, rewrite }
+import ./sheet { Sheet }
 import ./survey { Survey }
+
+part proofs/choices
 
 // `skipped` has the indexes of cells to leave as they are, even if their group is approved.
 pub data Choices { approved: Set<Chain> = Set(), skipped: Set<Size> = Set() }
@@ -14,6 +17,15 @@ pub fn Choices.repair_for(self, survey: Survey, index: Size) -> Repair? {
 
 // Returns what the cell will say in the export.
 pub fn Choices.value_of(self, survey: Survey, index: Size) -> Text {
+  require index < survey.sheet.cells.size
+  spec offered = survey.findings.get(index)?.repair
+  claim result
+    == if offered is some(cure) and @approved.has(cure.chain()) and not @skipped.has(index) {
+      cure.text
+    } else {
+      survey.sheet.cells[index].value()
+    }
+
   @repair_for(survey, index)?.text else survey.sheet.cells[index].value()
 }
 
@@ -33,6 +45,9 @@ fn Choices.write_cell(self, survey: Survey, index: Size) -> Text {
     result == original.as_written()
   }
 
+  claim result.bytes == rewriting.bytes_of(@stand_in(survey, index))
+  claim @stands_in(survey, index, @stand_in(survey, index))
+
   chosen = @repair_for(survey, index) else return survey.sheet.cells[index].as_written()
   rewrite(survey.sheet, index, chosen.text)?.as_written()
     else panic("a survey's repairs can all be written")
@@ -46,7 +61,15 @@ pub fn Choices.write_list(self, survey: Survey) -> Text {
   // Approving nothing changes nothing, down to the quotes and the line endings.
   claim if @approved.is_empty() { result == survey.sheet.pasted }
 
+  // Whatever is approved, no cell moves.
+  claim every again: Sheet {
+    if again.pasted == result and again.separator == survey.sheet.separator {
+      @is_read_back(survey, again)
+    }
+  }
+
   var list = copy survey.sheet.mark
+  spec var written: List<Rewrite> = []
   for index in 0..survey.sheet.cells.size {
     invariant if @approved.is_empty() {
       list.bytes
@@ -54,8 +77,33 @@ pub fn Choices.write_list(self, survey: Survey) -> Text {
           + survey.sheet.cells[..index].flat_map(item => item.as_written().bytes)
     }
 
+    invariant list.bytes
+      == survey.sheet.mark.bytes + written.flat_map(item => rewriting.bytes_of(item))
+    invariant written.size == index and every at in 0..index { @stands_in(survey, at, written[at]) }
+
     list.add(@write_cell(survey, index))
+    spec written = written + [@stand_in(survey, index)]
+  }
+
+  prove every again: Sheet {
+    if again.pasted == list and again.separator == survey.sheet.separator {
+      @is_read_back(survey, again)
+    }
+  } by {
+    stand_ins_read_back(self, survey, written, again)
   }
 
   list
+}
+
+// `again` has the same cells in the same rows and columns, each with its pasted or repaired text.
+// The first cell's repair may start with a byte order mark, which is then read as the list's.
+spec fn Choices.is_read_back(self, survey: Survey, again: Sheet) -> Bool {
+  again.cells.size == survey.sheet.cells.size and every at in 0..again.cells.size {
+    (item, value) = (again.cells[at], @value_of(survey, at))
+    gains_a_mark = at == 0 and survey.sheet.mark.is_empty() and not again.mark.is_empty()
+    again.place_of(at) == survey.sheet.place_of(at)
+      and item.ending == survey.sheet.cells[at].ending
+      and value == if gains_a_mark { again.mark + item.raw } else { item.value() }
+  }
 }

@@ -32,8 +32,10 @@ pub spec fn starts_quoted(text: [u8], separator: Separator) -> Bool {
       or any at in 1..closing_quote(text[1..]) + 1 { text[at] is '\n' | '\r' | '"' })
 }
 
+pub spec fn has_no_lone_quote(text: [u8]) -> Bool { closing_quote(text) == text.size }
+
 pub spec fn leaves_a_quote_open(raw: [u8]) -> Bool {
-  raw.get(0) == '"' and closing_quote(raw[1..]) == raw.size - 1
+  raw.get(0) == '"' and has_no_lone_quote(raw[1..])
 }
 
 pub spec fn has_no_ending(raw: [u8], separator: Separator) -> Bool {

@@ -18,10 +18,25 @@ pub type Sheet {
   // They end where the grammar says, and a row starts after each line break.
   claim @mark == if @pasted.starts_with(byte_order_mark) { byte_order_mark } else { "" }
   claim @mark.bytes + joined(@cells) == @pasted.bytes and grammar.is_split(@cells, @separator)
-  claim @row_starts == row_starts_of(@cells)
+  claim @row_starts == row_starts_of(@cells, @cells.size)
+  claim tracks_open_quotes(@follows_an_open_quote, @cells)
+    and @follows_an_open_quote.size == @cells.size
 
-spec fn row_starts_of(cells: [Cell]) -> [Int] {
-  range_list(0, cells.size).filter(at => at <= 0 or at >= cells.size or cells[at - 1].ends_row())
+pub spec fn is_open_after(item: Cell, was_open: Bool) -> Bool {
+  grammar.leaves_a_quote_open(item.raw) or (was_open and grammar.has_no_lone_quote(item.raw))
+}
+
+spec fn tracks_open_quotes(is_open: [Bool], cells: [Cell]) -> Bool {
+  is_open.size <= cells.size and every at in 0..is_open.size {
+    is_open[at] == (at > 0 and is_open_after(cells[at - 1], is_open[at - 1]))
+  }
+}
+
+spec fn row_starts_of(cells: [Cell], count: Int) -> [Int] {
+  range_list(0, count).filter(
+    at => at == 0
+      or (cells.get(at - 1) is some(item) and item.ending.bytes.any(byte => byte is '\n' | '\r'))
+  )
 }
 
 pub fn Sheet.new(pasted: Str, separator: Separator) -> Sheet {
@@ -65,8 +80,13 @@ fn read_cells(text: Str, separator: Separator) -> List<Cell> {
 }
 
 fn find_open_quotes(cells: [Cell], separator: Separator) -> List<Bool> {
+  claim tracks_open_quotes(result, cells) and result.size == cells.size
+
   var found = List<Bool>(), is_open = false
-  for item in cells {
+  for at, item in cells {
+    invariant found.size == at and tracks_open_quotes(found, cells)
+    invariant is_open == (at > 0 and is_open_after(cells[at - 1], found[at - 1]))
+
     found.push(is_open)
     is_open = item.leaves_a_quote_open()
       or (is_open and item.effect_on_an_open_quote(separator) == :passes_on)
@@ -76,7 +96,7 @@ fn find_open_quotes(cells: [Cell], separator: Separator) -> List<Bool> {
 }
 
 fn find_row_starts(cells: [Cell]) -> List<Size> {
-  claim result == row_starts_of(cells)
+  claim result == row_starts_of(cells, cells.size)
 
   var starts = List<Size>()
   for index in 0..cells.size {
@@ -94,6 +114,24 @@ pub fn Sheet.row_count(self) -> Size { @row_starts.size }
 pub fn Sheet.place_of(self, index: Size) -> Place {
   row = @row_starts.partition_point(start => start <= index) - 1
   Place { row, column: index - @row_starts[row] }
+}
+
+pub proof fn endings_decide_places(a: Sheet, b: Sheet) {
+  require a.cells.size == b.cells.size,
+    every at in 0..a.cells.size { a.cells[at].ending == b.cells[at].ending }
+  claim every at in 0..a.cells.size { a.place_of(at) == b.place_of(at) }
+
+  endings_decide_rows(a.cells, b.cells, a.cells.size)
+  prove a.row_starts == b.row_starts
+}
+
+proof fn endings_decide_rows(a: [Cell], b: [Cell], count: Int) {
+  require 0 <= count <= a.size,
+    a.size == b.size,
+    every at in 0..a.size { a[at].ending == b[at].ending }
+  claim row_starts_of(a, count) == row_starts_of(b, count)
+
+  if count > 0 { endings_decide_rows(a, b, count - 1) }
 }
 
 // Returns the indexes of the row's cells.

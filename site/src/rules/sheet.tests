@@ -65,3 +65,16 @@ test "a rewritten cell stays one cell" (picks: List<u8>, separator: Separator) {
   written = rewriting.rewrite(Sheet("old\n", separator), 0, value) else panic("it has no neighbors")
   expect rows_of("{written.as_written()}next", separator) == [[value], ["next"]]
 }
+
+test "each cell's place is the one that counting its way there gives" (
+  picks: List<u8>,
+  separator: Separator,
+) {
+  sheet = Sheet(text_from(picks), separator)
+  var row = 0, column = 0
+  for index, item in sheet.cells {
+    expect sheet.place_of(index) == Place { row, column }
+    expect sheet.cells_in_row(row)[column] == index
+    (row, column) = if item.ending is "\n" | "\r\n" { (row + 1, 0) } else { (row, column + 1) }
+  }
+}

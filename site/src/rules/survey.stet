@@ -49,6 +49,12 @@ pub type Survey { pub readonly sheet: Sheet, pub readonly findings: Map<Size, Fi
   claim every index, found in @findings {
     index < @sheet.cells.size and found.pasted == @sheet.cells[index].value()
   }
+  // Any repair that's offered can be written.
+  claim every index, found in @findings {
+    if index < @sheet.cells.size and found.repair is some(cure) {
+      rewrite(@sheet, index, cure.text) is not none
+    }
+  }
   // No cell with the mark of a lost character goes without a finding, and so without its flag.
   claim every index in 0..@sheet.cells.size {
     if has_loss_mark(@sheet, index) { @findings.has(index) }

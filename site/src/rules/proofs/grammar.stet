@@ -141,3 +141,59 @@ proof fn splits_after_the_first(cells: [Cell], separator: Separator) {
   joins_from(cells, 0)
   prove every at in 0..cells.size - 1 { cells[1..][at + 1..] == cells[at + 2..] }
 }
+
+spec fn doubled(value: [u8]) -> [u8] {
+  first = value.first() else return []
+  if first == '"' { [first, first] + doubled(value[1..]) } else { [first] + doubled(value[1..]) }
+}
+
+proof fn replace_steps(text: [u8], part: [u8], other: [u8]) {
+  require text.size > 0, part.size > 0
+  claim text.replace(part, other)
+    == if text.starts_with(part) {
+      other + text[part.size..].replace(part, other)
+    } else {
+      [text[0]] + text[1..].replace(part, other)
+    }
+
+  if not text.starts_with(part) {
+    prove text.find_bytes(part)
+      == if text[1..].find_bytes(part) is some(at) { some(at + 1) } else { none }
+  }
+}
+
+proof fn doubling_is_undone(value: [u8]) {
+  claim value.replace(`"`, `""`) == doubled(value)
+  claim doubled(value).replace(`""`, `"`) == value
+
+  if value.size > 0 {
+    doubling_is_undone(value[1..])
+    replace_steps(value, `"`, `""`)
+    replace_steps(doubled(value), `""`, `"`)
+  }
+}
+
+proof fn doubling_closes_nothing(value: [u8]) {
+  claim closing_quote(doubled(value) + ['"']) == doubled(value).size
+  claim every byte in value { doubled(value).has(byte) }
+
+  if value.size > 0 {
+    doubling_closes_nothing(value[1..])
+    prove (doubled(value) + ['"'])[if value[0] == '"' { 2 } else { 1 }..]
+      == doubled(value[1..]) + ['"']
+  }
+}
+
+pub proof fn quoting_reads_back(value: [u8], separator: Separator) {
+  require separator != :line or any byte in value { byte is '\n' | '\r' | '"' }
+
+  spec inside = value.replace(`"`, `""`)
+  spec raw = ['"'] + inside + ['"']
+  claim inside.replace(`""`, `"`) == value
+  claim starts_quoted(raw, separator) and raw.size == closing_quote(raw[1..]) + 2
+
+  doubling_is_undone(value)
+  doubling_closes_nothing(value)
+  prove raw[1..] == doubled(value) + ['"']
+  prove every at in 0..inside.size { raw[at + 1] == inside[at] }
+}
