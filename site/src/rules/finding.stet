@@ -63,6 +63,15 @@ pub fn diagnose(pasted: Str) -> List<Finding> {
   claim every found in result { found.pasted == pasted }
   claim if has_loss_mark(pasted) { not result.is_empty() }
 
+  // Whatever the search or the flags find is passed on.
+  spec best = search.best_repairs(pasted)
+  claim result.is_empty() == (best.is_empty() and flags.flag_of(pasted) is none)
+  claim every at, found in result { found.repair == best.get(at) }
+  claim result.size >= best.size
+  claim every found in result {
+    has_loss_mark(pasted) or found.flag == flags.flag_of(found.best_text())
+  }
+
   repairs = search.best_repairs(pasted)
   if repairs.is_empty() {
     flag = flags.flag_of(pasted) else return []

@@ -1,4 +1,5 @@
 import ./misreading { Misreading }
+import ./search
 
 const as_windows = Layer.misread(Misreading { saved_as: :utf8, read_as: :windows_1252 })
 const as_mac = Layer.misread(Misreading { saved_as: :utf8, read_as: :mac_roman })
@@ -28,4 +29,17 @@ test "a chain's label counts a layer that repeats" {
   (html, percent) = (Damage.escaped(:html), Damage.escaped(:percent))
   expect chain_label([percent, html, html]) == "Percent codes over HTML escapes (twice)"
   expect chain_label([html, html, html, percent]) == "HTML escapes (3 times) over Percent codes"
+}
+
+// The page tells its cards apart by their labels.
+test "no two chains have the same label" {
+  var labels = Set<Text>(), chains: List<Chain> = [[]]
+  for _ in 0..search.max_layers {
+    chains = chains.flat_map(chain => damage.known.map(kind => chain + [kind]))
+    for chain in chains {
+      label = chain_label(chain)
+      expect not labels.has(label)
+      labels.add(label)
+    }
+  }
 }

@@ -19,6 +19,13 @@ pub type Scan {
   claim every index in 0..@cells_done {
     if has_loss_mark(@sheet, index) { @options.get(index) is some(tied) and not tied.is_empty() }
   }
+  claim every index, _ in @options { index < @cells_done }
+  claim every index in 0..@cells_done { is_diagnosed(@sheet, index, @options.get(index)) }
+
+spec fn is_diagnosed(list: Sheet, index: Int, options: List<Finding>?) -> Bool {
+  tied = finding.diagnose(list.cells[index].value())
+  if options is some(found) { found == tied and not tied.is_empty() } else { tied.is_empty() }
+}
 
 spec fn has_loss_mark(list: Sheet, index: Int) -> Bool {
   characters.has_loss_mark(list.cells[index].value())
@@ -36,6 +43,9 @@ pub fn Scan.advance(edit self, count: Size) {
         @options.get(earlier) is some(tied) and not tied.is_empty()
       }
     }
+
+    invariant every done, _ in @options { done < index }
+    invariant every earlier in 0..index { is_diagnosed(@sheet, earlier, @options.get(earlier)) }
 
     tied = finding.diagnose(@sheet.cells[index].value())
     if not tied.is_empty() { @options[index] = tied }
@@ -59,12 +69,36 @@ pub type Survey { pub readonly sheet: Sheet, pub readonly findings: Map<Size, Fi
   claim every index in 0..@sheet.cells.size {
     if has_loss_mark(@sheet, index) { @findings.has(index) }
   }
+  // Every cell was examined, and gets what was found for it.
+  claim every index in 0..@sheet.cells.size { is_settled(@sheet, index, @findings.get(index)) }
+
+spec fn is_settled(list: Sheet, index: Size, settled: Finding?) -> Bool {
+  require index < list.cells.size
+
+  tied = finding.diagnose(list.cells[index].value())
+  found = settled else return tied.is_empty()
+  any option in tied { found == as_offered(list, index, option) }
+}
+
+fn as_offered(list: Sheet, index: Size, found: Finding) -> Finding {
+  require index < list.cells.size
+  claim if found.repair is some(cure) and rewrite(list, index, cure.text) is none {
+    result.pasted == found.pasted and result.repair is none and result.flag is not none
+  } else {
+    result == found
+  }
+
+  would_move_cells = found.repair is some(cure) and rewrite(list, index, cure.text) is none
+  if would_move_cells { found.held_back() } else { found }
+}
 
 pub fn Survey.new(take sheet: Sheet) -> Survey { Scan(sheet).finish() }
 
 // One migration garbles many cells. So where chains tie for a cell, it gets the one that fits the
 // most cells in the list.
 pub fn Scan.finish(take self) -> Survey {
+  claim result.sheet == @sheet
+
   @advance(@sheet.cells.size)
   votes = @count_votes()
   var findings = Map<Size, Finding>()
@@ -73,10 +107,18 @@ pub fn Scan.finish(take self) -> Survey {
       _rest.has(done) or options.is_empty() or findings.has(done)
     }
 
-    if tied.min_by(found => -(votes.get(found.chain()) else 0)) is some(best) {
-      would_move_cells = best.repair is some(cure) and rewrite(@sheet, index, cure.text) is none
-      findings[index] = if would_move_cells { best.held_back() } else { best }
+    invariant every done, found in findings {
+      done < @sheet.cells.size and is_settled(@sheet, done, found)
     }
+
+    if tied.min_by(found => -(votes.get(found.chain()) else 0)) is some(best) {
+      findings[index] = as_offered(@sheet, index, best)
+    }
+  }
+
+  // A cell that's left with no finding had none to choose from.
+  prove every index in 0..@sheet.cells.size {
+    findings.has(index) or is_settled(@sheet, index, none)
   }
 
   Survey { sheet: @sheet, findings }
@@ -101,12 +143,35 @@ pub fn Survey.groups(self) -> List<Group> {
     }
   }
 
+  // Each cell that has a repair is listed, and only once. No two groups have the same chain.
+  claim every index, found in @findings {
+    found.repair is none or any group in result { group.cells.has(index) }
+  }
+
+  claim every group in result {
+    group.cells.size > 0 and group.cells.all_distinct(index => index)
+  }
+
+  claim result.all_distinct(group => group.chain)
+
   var by_chain = Map<Chain, List<Size>>()
   for index, found in @findings {
     invariant every chain, cells in by_chain {
       every member in cells {
         @findings.get(member)?.repair is some(cure) and cure.chain() == chain
       }
+    }
+
+    invariant every done, earlier in @findings {
+      if not _rest.has(done) and earlier.repair is some(cure) {
+        by_chain.get(cure.chain()) is some(cells) and cells.has(done)
+      }
+    }
+
+    invariant every _, cells in by_chain {
+      cells.size > 0
+        and cells.all_distinct(member => member)
+        and every member in cells { not _rest.has(member) }
     }
 
     if found.repair is some(cure) { by_chain.get_or_insert(cure.chain(), []).push(index) }
