@@ -29,7 +29,7 @@ pub fn is_ascii(char: Char) -> Bool { u32(char) < 128 }
 pub fn is_small_accent(char: Char) -> Bool { char is 'à'..='ÿ' and char != '÷' }
 
 pub fn kind_of(char: Char) -> Kind {
-  if char is 'a'..='z' { return :lower }
+  if char is 'a'..='z' or is_small_accent(char) { return :lower }
   if char is 'A'..='Z' { return :upper }
   if is_ascii(char) { return :other }
   if joiners.has(char) { return :joiner }

@@ -11,6 +11,13 @@ const points_per_accent_run = 4
 
 // Returns 0 for a text with no sign of damage, and more for each sign.
 pub fn oddness(text: Str) -> Int {
+  spec letters = text.char_list()
+  claim result >= 0
+  claim text.bytes.is_ascii()
+    or result
+      >= clashes_before(letters, letters.size)
+        + count_footprints(text, letters) * points_per_footprint
+
   escapes = Scheme.all.sum(scheme => scheme.count_strays(text)) * points_per_escape
   if text.bytes.is_ascii() { return escapes }
   chars = text.char_list()
@@ -19,21 +26,46 @@ pub fn oddness(text: Str) -> Int {
     + chars.sum(rarity)
     + count_footprints(text, chars) * points_per_footprint
     + count_accent_runs(chars) * points_per_accent_run
+  spec start = total
   for at in 1..chars.size {
+    invariant total == start + clashes_before(chars, at)
+
     total += clash(chars[at - 1], kinds[at - 1], chars[at], kinds[at])
   }
 
   total
 }
 
+// The points for each two neighbors among the first `end` characters.
+spec fn clashes_before(chars: [Char], end: Int) -> Int {
+  claim result >= 0
+
+  if end <= 1 { return 0 }
+  if end > chars.size { return clashes_before(chars, end - 1) }
+  (first, second) = (chars[end - 2], chars[end - 1])
+  clashes_before(chars, end - 1) + clash(first, kind_of(first), second, kind_of(second))
+}
+
 // The same judgment as people see it, from 0 for gibberish to 100 for no sign of damage.
-pub fn plausibility(text: Str, excused: Int = 0) -> Int { 1000 / (10 + oddness(text) - excused) }
+pub fn plausibility(text: Str, excused: Int = 0) -> Int {
+  claim if excused <= oddness(text) { 0 <= result <= 100 }
+
+  1000 / (10 + oddness(text) - excused)
+}
 
 // The part of a text's oddness that comes of having capitals beside small accents, as in "KöLN".
 pub fn oddness_of_capitals(text: Str) -> Int {
+  claim result >= 0
+  claim if oddness(text) returns points { result <= points }
+  claim result == 0 or text.char_list().any(is_small_accent)
+
   chars = text.char_list()
   var total = 0, has_pair = false
+  proof if text.bytes.is_ascii() { ascii_has_no_accents(text) }
   for at, char in chars {
+    invariant 0 <= total <= clashes_before(chars, at + 1)
+    invariant if has_pair { chars.any(is_small_accent) } else { total == 0 }
+
     if not is_small_accent(char) or starts_a_garbled_character(chars[at..]) { continue }
     if is_capital(chars.get(at - 1)) { has_pair = true }
     if is_capital(chars.get(at + 1)) {
@@ -49,6 +81,13 @@ pub fn oddness_of_capitals(text: Str) -> Int {
   }
 
   total
+}
+
+proof fn ascii_has_no_accents(text: [u8]) {
+  require every byte in text { byte < 128 }
+  claim every code in utf8_chars(text) { code < 128 }
+
+  if text.size > 0 { ascii_has_no_accents(text[1..]) }
 }
 
 fn is_capital(char: Char?) -> Bool { char.map(kind_of) == :upper }
@@ -94,6 +133,8 @@ fn mixes_scripts(first: Char, second: Char) -> Bool {
 // Windows-1252's footprints are so common that each one counts. Another code page's turn up by
 // chance, so they count only if the whole text fits that page, and is more than the footprint.
 fn count_footprints(text: Str, chars: [Char]) -> Size {
+  claim result >= footprints(chars, :windows_1252).size
+
   var most = footprints(chars, :windows_1252).size
   for page in CodePage.all {
     if page.encode(text) is some(bytes)

@@ -14,3 +14,16 @@ test "each sign of damage adds its points" {
 }
 
 expect plausibility("a&amp;b%20c") == 50
+
+test "the accents that may be excused are just the small letters from à to ÿ" {
+  char = Char(u8(each(0..256)))
+  expect is_small_accent(char) == (char >= 'à' and unicode.category(char) == :lowercase_letter)
+}
+
+test oddness_of_capitals {
+  "KöLN"        => 3
+  "KöLN MáLAGA" => 6
+  "JOSé"        => 0
+  "PčDESIAT"    => 0
+  "KöLN &amp;"  => 3
+}

@@ -8,12 +8,35 @@ pub const max_layers = 4
 
 // The cost is the result's oddness, less what's excused. Each layer adds a point, so that a longer
 // chain has to earn it.
-pub data Reading { repair: Repair, oddness: Int, cost: Int }
+pub type Reading { pub readonly repair: Repair, pub readonly oddness: Int, pub readonly cost: Int }
+  claim @oddness == oddness(@repair.text) and @cost == cost_of(@repair)
+  // No excuse pays for a layer, and none makes a reading dearer.
+  claim @repair.layers.size <= @cost <= @oddness + @repair.layers.size
+
+spec fn cost_of(found: Repair) -> Int {
+  oddness(found.text) - excused_oddness(found) + found.layers.size
+}
+
+fn Reading.new(take exact: Repair) -> Reading {
+  claim result.repair == exact
+
+  points = oddness(exact.text)
+  excused = if points == 0 { 0 } else { excused_oddness(exact) }
+  cost = points - excused + exact.layers.size
+  Reading { repair: exact, oddness: points, cost }
+}
 
 // Capitals aren't held against the small accents that come out of UTF-8 read as Windows-1252, or as
 // Latin-1, which garbles them alike. Other misreadings get no such excuse, or Windows-1250 would
 // turn the healthy "PĂŞUNE" into "PêUNE".
 pub fn excused_oddness(found: Repair) -> Int {
+  claim result >= 0
+  claim if oddness(found.text) returns points { result <= points }
+  claim result == 0 or found.text.char_list().any(char => char is 'à'..='ÿ')
+  claim result == 0 or any layer in found.layers {
+    layer is :misread(Misreading { saved_as: :utf8, read_as: :windows_1252 | :latin_1 })
+  }
+
   depth = found.layers.find_last_where(layer => layer is :misread(_)) else return 0
   if found.layers[depth]
       is not :misread(Misreading { saved_as: :utf8, read_as: :windows_1252 | :latin_1 }) {
@@ -39,10 +62,7 @@ pub fn readings(pasted: Str) -> List<Reading> {
   for guess in take guesses(pasted) {
     Guess { layers, text } = take guess
     exact = Repair.checked(pasted, layers, text) else continue
-    points = oddness(exact.text)
-    excused = if points == 0 { 0 } else { excused_oddness(exact) }
-    cost = points - excused + exact.layers.size
-    found.push(Reading { repair: exact, oddness: points, cost })
+    found.push(Reading(exact))
   }
 
   found.sort_by(reading => reading.cost)
