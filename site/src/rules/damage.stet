@@ -40,6 +40,18 @@ pub fn Layer.damage(self) -> Damage {
 
 // Returns the layer and the text under it, or none if this damage can't be the text's top layer.
 pub fn Damage.peel(self, text: Str) -> (Layer, Text)? {
+  claim if result is some((layer, _)) { layer.damage() == self }
+  claim if self is :escaped(scheme) { (result is none) == (scheme.count_strays(text) == 0) }
+
+  // Whatever was saved as UTF-8 and misread is found again. ASCII can't be misread.
+  claim if self is :misread(how) and how.saved_as == :utf8 and not text.bytes.is_ascii() {
+    every clean: Text {
+      if clean != text and how.apply(clean) == text {
+        result is some((layer, under)) and layer == :misread(how) and under == clean
+      }
+    }
+  }
+
   match self {
     :misread(how) => {
       if text.bytes.is_ascii() { return none }
@@ -47,6 +59,12 @@ pub fn Damage.peel(self, text: Str) -> (Layer, Text)? {
       // Any accent at all can be read as Cyrillic, so that's only tried on whole words of them.
       is_cyrillic = how.saved_as == :legacy(:windows_1251)
       if is_cyrillic and plausibility.count_accent_runs(text.char_list()) == 0 { return none }
+      prove every clean: Text {
+        if how.apply(clean) == text { how.undo(text) == clean }
+      } by {
+        misreading.undo_finds_the_original(how, clean)
+      }
+
       under = try how.undo(text)
       if under == text { none } else { (:misread(how), under) }
     }
@@ -76,6 +94,9 @@ pub fn Layer.apply(self, clean: Str, offset: Size = 0) -> Text? {
 // Does all the damage again. The layers are in the order that they came off, so the last goes
 // first.
 pub fn replay(layers: [Layer], clean: Str) -> Text? {
+  claim if layers.is_empty() { result == clean }
+  claim if layers is [only] { result == only.apply(clean) }
+
   inner = layers.last() else return clean
   replay(layers[..layers.size - 1], try inner.apply(clean))
 }

@@ -20,6 +20,12 @@ pub type Repair {
 
 pub fn Repair.checked(pasted: Str, take layers: List<Layer>, take text: Text) -> Repair? {
   claim if result is some(repair) { repair.pasted == pasted and repair.text == text }
+  claim if result is some(repair) { repair.layers == layers }
+
+  // Nothing is refused that keeps both rules.
+  claim result is not none
+    or damage.replay(layers, text) != pasted
+    or any mark in loss_marks { count_of(mark, text) < count_of(mark, pasted) }
 
   if damage.replay(layers, text) != pasted { return none }
   if loss_marks.any(mark => count_of(mark, text) < count_of(mark, pasted)) { return none }
