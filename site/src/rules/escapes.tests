@@ -77,3 +77,89 @@ test "the spellings write the text back exactly" (scheme: Scheme, picks: List<u8
   for at, char in found.text.char_list() { written.add(found.spellings[at].write(char)) }
   expect written == text
 }
+
+// Returns what the escapes in a word are read as, and expects that they can be written back.
+fn read_in_a_word(scheme: Scheme, escape: Str) -> Text {
+  found = scheme.unescape("a{escape}b")
+  chars = found.text.char_list()
+  expect List.filled_by(chars.size, at => found.spellings[at].write(chars[at])).join("")
+    == "a{escape}b"
+  found.text[1..found.text.size - 1]
+}
+
+// reference/make.py writes this from Python's table.
+const html_names: [u8] = embed "reference/html_names.txt"
+
+test "each of HTML's names is read as the real character, unless it stands for two" {
+  entries = html_names.words().list()
+  expect entries.size == 2125
+  for entry in entries {
+    text = entry.utf8_lossy()
+    (name, some(codes)) = text.cut('=') else panic("each entry has a name and its codes")
+    found = read_in_a_word(:html, "&{name};")
+    if codes.has('+') {
+      expect found == "&{name};"
+    } else {
+      expect found.char_list().map(char => Int(u32(char)).hex(1)).join("+") == codes
+    }
+  }
+}
+
+// These are worked out from the standards, and not by the page's own `Spelling.write`.
+fn escapes_of(char: Char) -> List<(Scheme, Text)> {
+  code = Int(u32(char))
+  units: List<Int> = if code < 0x10000 {
+    [code]
+  } else {
+    [0xD800 + (code - 0x10000) / 0x400, 0xDC00 + code % 0x400]
+  }
+
+  percent = "{char}".percent_encode(keep: ascii_set(""))
+  [
+    (:html, "&#{code};"),
+    (:html, "&#00{code};"),
+    (:html, "&#x{code.hex(1)};"),
+    (:html, "&#X{code.hex(6).upper_ascii()};"),
+    (:percent, percent.upper_ascii()),
+    (:percent, percent.lower_ascii()),
+    (:backslash, units.map(unit => "\\u{unit.hex(4)}").join("")),
+    (:backslash, units.map(unit => "\\u{unit.hex(4).upper_ascii()}").join("")),
+  ]
+}
+
+test "a character comes back from each way of numbering it, unless it has to stay escaped" {
+  set_time_limit(120s)
+
+  // These take in each place where UTF-8 or UTF-16 changes its length, and a sample of the rest.
+  (from, to, step) = each(
+    (0, 0x3000, 1),
+    (0xD700, 0xE100, 1),
+    (0xFE00, 0x10500, 1),
+    (0x10FF00, 0x110000, 1),
+    (0, 0x110000, 97),
+  )
+  for count in 0..(to - from) / step {
+    char = Char.of(u32(from + count * step)) else continue
+    is_control = u32(char) is 0..=8 | 11 | 12 | 14..=31 | 127
+    is_letter_or_digit = char is 'a'..='z' | 'A'..='Z' | '0'..='9'
+    for (scheme, escape) in escapes_of(char) {
+      stays = is_control or (scheme == :percent and is_letter_or_digit)
+      expect read_in_a_word(scheme, escape) == if stays { escape } else { "{char}" }
+    }
+  }
+}
+
+test "codes that no character has aren't made into one" {
+  (scheme, escape) = each(
+    (Scheme.percent, "%C0%AF"),
+    (Scheme.percent, "%E0%80%AF"),
+    (Scheme.percent, "%ED%A0%80"),
+    (Scheme.percent, "%F4%90%80%80"),
+    (Scheme.percent, "%E2%82"),
+    (Scheme.html, "&#x110000;"),
+    (Scheme.html, "&#57343;"),
+    (Scheme.html, "&#4294967529;"),
+    (Scheme.backslash, `\ude00\ud83d`),
+  )
+  expect read_in_a_word(scheme, escape) == escape
+}
