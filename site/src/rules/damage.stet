@@ -43,6 +43,13 @@ pub fn Damage.peel(self, text: Str) -> (Layer, Text)? {
   claim if result is some((layer, _)) { layer.damage() == self }
   claim if self is :escaped(scheme) { (result is none) == (scheme.count_strays(text) == 0) }
 
+  // Escapes can always be put back. `Misreading.undo` claims the same of a misreading.
+  claim if self is :escaped(_)
+      and result is some((layer, under))
+      and layer.apply(under) returns again {
+    again == text
+  }
+
   // Whatever was saved as UTF-8 and misread is found again. ASCII can't be misread.
   claim if self is :misread(how) and how.saved_as == :utf8 and not text.bytes.is_ascii() {
     every clean: Text {
@@ -78,11 +85,23 @@ pub fn Damage.peel(self, text: Str) -> (Layer, Text)? {
 
 // Damages `clean`, which may be a part of a cell that starts `offset` characters into it.
 pub fn Layer.apply(self, clean: Str, offset: Size = 0) -> Text? {
+  claim if self is :misread(how) { result == how.apply(clean) }
+  claim if self is :escaped(_, spellings)
+      and offset == 0
+      and spellings.size == clean.char_list().size {
+    result is some(text) and text.bytes == escapes.spelled(spellings, clean.char_list())
+  }
+
   match self {
     :misread(how) => how.apply(clean)
     :escaped(_, spellings) => {
       var written = ""
       for at, char in clean.char_list() {
+        invariant if offset == 0 {
+          at <= spellings.size
+            and written.bytes == escapes.spelled(spellings[..at], clean.char_list()[..at])
+        }
+
         written.add((try spellings.get(offset + at)).write(char))
       }
 

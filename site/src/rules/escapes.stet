@@ -41,16 +41,42 @@ fn has_capitals(digits: [u8]) -> Bool { digits.any(digit => digit is 'A'..='F') 
 // There's one spelling for each character of the text.
 pub data Unescaped { text: Text, spellings: List<Spelling> }
 
+pub spec fn spelled(spellings: [Spelling], chars: [Char]) -> [u8] {
+  require chars.size <= spellings.size
+
+  last = chars.last() else return []
+  count = chars.size - 1
+  spelled(spellings[..count], chars[..count]) + spellings[count].write(last).bytes
+}
+
+proof fn gains_a_char(shorter: Text, char: Char, longer: Text) {
+  require longer == shorter + "{char}"
+  claim longer.char_list() == shorter.char_list() + [char]
+
+  utf8_chars_join(shorter, "{char}")
+  prove utf8_chars("{char}") == [Int(u32(char))]
+}
+
 // Takes off one layer of escapes. Whatever isn't a whole, well-formed escape stays as it is.
 pub fn Scheme.unescape(self, text: Str) -> Unescaped {
+  claim result.spellings.size == result.text.char_list().size
+    and spelled(result.spellings, result.text.char_list()) == text.bytes
+
   var found = Unescaped { text: "", spellings: [] }, rest = text
   while rest.bytes.decode_char(0) is some((first, size)) {
+    invariant found.spellings.size == found.text.char_list().size
+      and spelled(found.spellings, found.text.char_list()) + rest.bytes == text.bytes
+
+    prove rest.bytes[..size] == "{first}".bytes
     escape = match @escape_at_start(rest) {
       some(whole) if not is_unwanted(whole.char) => whole
       else => Escape { char: first, spelling: :plain, size }
     }
 
+    prove rest.bytes[..escape.size] == escape.spelling.write(escape.char).bytes
+    spec shorter = found.text
     found.text.push_char(escape.char)
+    proof gains_a_char(shorter, escape.char, found.text)
     found.spellings.push(escape.spelling)
     rest = rest[escape.size..]
   }
@@ -110,6 +136,10 @@ type Escape { char: Char, spelling: Spelling, size: Size }
 
 // An escape counts only if writing its character back gives the same bytes.
 fn Scheme.escape_at_start(self, text: Str) -> Escape? {
+  claim if result is some(found) {
+    found.size <= text.size and text.bytes[..found.size] == found.spelling.write(found.char).bytes
+  }
+
   if text.get(0) != @opener { return none }
   (char, spelling) = try match self {
     :html => read_html(text)
