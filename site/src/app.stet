@@ -1,9 +1,14 @@
 import widgets/dialog
 import widgets/toasts
 import widgets/tooltips
+import ./rules/job { Job }
 import ./session
+import ./views/groups
 import ./views/review { Review }
 import ./views/start { Start }
+
+// A job starts with nothing approved, and only a group's own card can approve anything in it.
+claim never uses Job.set_approved except [groups.GroupCard]
 
 view Page() {
   <div class="app">

@@ -1,7 +1,7 @@
 // The page's state. Nothing here is saved or sent, since a list may hold people's details.
 import widgets/dialog
 import ./rules/cell { Separator }
-import ./rules/choices { Choices }
+import ./rules/job { Job }
 import ./rules/repair { Chain }
 import ./rules/sheet { Sheet }
 import ./rules/survey { Scan, Survey }
@@ -10,14 +10,15 @@ pub type Stage = pasting | scanning(percent: Int) | reviewing
 
 pub var stage = Stage.pasting
 pub var draft = ""
-pub var surveyed = Survey(Sheet("", :line))
-pub var chosen = Choices {}
+var current = Job(Survey(Sheet("", :line)))
 pub var has_header = false
 pub var inspected: Size? = none
 
 // The encoding of the file under review, if that wasn't UTF-8.
 pub var file_encoding: Text? = none
 
+pub live surveyed = @current.surveyed
+pub live chosen = @current.chosen
 pub live groups = @surveyed.groups()
 pub live tally = @surveyed.tally()
 pub live repair_count = @chosen.count_repairs(@surveyed)
@@ -53,8 +54,7 @@ action scan(list: Sheet, read_as: Text?) {
     progress.advance(cells_per_step)
   }
 
-  @surveyed = progress.finish()
-  @chosen = Choices {}
+  @current = Job(progress.finish())
   @file_encoding = read_as
   @has_header = @surveyed.sheet.separator != :line and @surveyed.sheet.row_count() > 1
   @stage = :reviewing
@@ -97,10 +97,6 @@ pub fn inspect(index: Size?) { @inspected = index }
 
 pub fn set_has_header(is_header: Bool) { @has_header = is_header }
 
-pub fn set_approved(chain: Chain, is_approved: Bool) {
-  if is_approved { @chosen.approved.add(chain) } else { @chosen.approved.swap_remove(chain) }
-}
+pub fn set_approved(chain: Chain, is_approved: Bool) { @current.set_approved(chain, is_approved) }
 
-pub fn set_included(index: Size, is_included: Bool) {
-  if is_included { @chosen.skipped.swap_remove(index) } else { @chosen.skipped.add(index) }
-}
+pub fn set_included(index: Size, is_included: Bool) { @current.set_included(index, is_included) }

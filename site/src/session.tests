@@ -1,0 +1,111 @@
+import test_tabs { BrowserTab, css, wait }
+import ./helpers { review }
+
+with test_tabs
+
+// Both lists have the same two groups however they're split, so a stale choice would show.
+table Paste | misread: Str | name: Str | escaped: Str | firm: Str {
+  first     | "ZoÃ«"       | "Zoë"     | "A%26B"      | "A&B"
+  second    | "JosÃ©"      | "José"    | "C%26D"      | "C&D"
+}
+
+// What the person has in front of her, and has chosen about it.
+data Model {
+  list: Paste,
+  is_split: Bool = true,
+  approves_misread: Bool = false,
+  approves_escaped: Bool = false,
+  skips_misread: Bool = false,
+}
+
+fn Model.exported(self) -> Text {
+  name = if @approves_misread and not @skips_misread { @list.name } else { @list.misread }
+  "{name},x\n{if @approves_escaped { @list.firm } else { @list.escaped }},y"
+}
+
+type Step =
+  | approve_misread
+  | approve_escaped
+  | skip_misread
+  | paste(Paste, accepts: Bool)
+  | change_split(accepts: Bool)
+  | type_and_come_back(Paste)
+
+fn Model.start_over(edit self, tab: BrowserTab, next: Model, accepts: Bool) {
+  is_asked = @approves_misread or @approves_escaped
+  if is_asked {
+    tab.click(if accepts { "Start again" } else { "Cancel" })
+  }
+
+  if accepts or not is_asked { self = next }
+}
+
+fn Model.take_step(edit self, tab: BrowserTab, step: Step) {
+  match step {
+    :approve_misread => {
+      tab.click("Approve UTF-8 read as Windows-1252")
+      @approves_misread = not @approves_misread
+    }
+    :approve_escaped => {
+      tab.click("Approve Percent codes")
+      @approves_escaped = not @approves_escaped
+    }
+    :skip_misread => {
+      tab.click(css(`.group[aria-label="UTF-8 read as Windows-1252"] input`))
+      @skips_misread = not @skips_misread
+    }
+    :paste(list, accepts) => {
+      tab.click("Change the list")
+      tab.type("Your list", Model { list }.exported())
+      tab.click("Find the damage")
+      if list != @list { @start_over(tab, Model { list }, accepts) }
+      if list != @list { tab.click("Back to my review") }
+    }
+    :change_split(accepts) => {
+      tab.type(css(".settings select"), if @is_split { "Lines only" } else { "Commas" })
+      @start_over(tab, Model { list: @list, is_split: not @is_split }, accepts)
+    }
+    :type_and_come_back(list) => {
+      tab.click("Change the list")
+      tab.type("Your list", Model { list }.exported())
+      tab.click("Back to my review")
+    }
+  }
+}
+
+type Steps = List<Step> where it.size <= 8
+
+test "Copy and Download have just what was approved for the list on show" (steps: Steps) {
+  set_time_limit(120s)
+  var model = Model { list: :first }
+  tab = review(model.exported())
+  for done, step in steps {
+    model.take_step(tab, step)
+    tab.click("Copy")
+    tab.click("Download")
+    expect tab.copied() == model.exported()
+    expect tab.downloads()[done].body == model.exported().bytes
+  }
+}
+
+test "a long list gets no approval from the one before, whether its scan ends or is canceled" {
+  set_time_limit(120s)
+  long = "a,b\n".repeat(1500) + "c,JosÃ©"
+  tab = review("ZoÃ«")
+  tab.click("Approve UTF-8 read as Windows-1252")
+  tab.click("Change the list")
+  tab.type("Your list", "")
+  tab.paste("Your list", long)
+  tab.click("Find the damage")
+  tab.click("Start again")
+  expect tab.count(css("progress")) == 1 and tab.count(css(".approve")) == 0
+  is_canceled = each(false, true)
+  if is_canceled {
+    tab.click("Cancel")
+    tab.click("Back to my review")
+  }
+
+  wait(1s)
+  tab.click("Copy")
+  expect tab.copied() == if is_canceled { "Zoë" } else { long }
+}
