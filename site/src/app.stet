@@ -2,6 +2,7 @@ import widgets/dialog
 import widgets/toasts
 import widgets/tooltips
 import ./rules/job { Job }
+import ./rules/report
 import ./session
 import ./views/groups
 import ./views/review { Review }
@@ -9,6 +10,26 @@ import ./views/start { Start }
 
 // A job starts with nothing approved, and only a group's own card can approve anything in it.
 claim never uses Job.set_approved except [groups.GroupCard]
+
+// All that's ever copied is the export of the job under review.
+claim before Clipboard.write(text) {
+  any session.exported_list() returned list { text == list }
+}
+
+// A download is that too, perhaps with a byte order mark if it had none, or else is the report.
+claim before Files.download(file) {
+  any Files.from_bytes(_, _, _) returned made { made == file }
+}
+
+claim before Files.from_bytes(name, _, bytes) {
+  if name == "repair-report.csv" {
+    any report.write(_, _) returned text { bytes == "\u{feff}{text}".bytes }
+  } else {
+    any session.exported_list() returned list {
+      bytes == list.bytes or (bytes == "\u{feff}{list}".bytes and not list.starts_with("\u{feff}"))
+    }
+  }
+}
 
 view Page() {
   <div class="app">

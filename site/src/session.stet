@@ -29,6 +29,13 @@ pub live column_names = List.filled_by(@surveyed.sheet.column_count(), column =>
   if name.is_blank() { "Column {column + 1}" } else { name.replace("\u{1a}", "[SUB]") }
 })
 
+// The page's claims name this function, so its claim stops it from drifting from the proved export.
+pub fn exported_list() -> Text {
+  claim result == @current.chosen.write_list(@current.surveyed)
+
+  @current.chosen.write_list(@current.surveyed)
+}
+
 pub fn place_name(index: Size) -> Text {
   place = @surveyed.sheet.place_of(index)
   row = "Row {place.row + 1}"

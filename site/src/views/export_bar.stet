@@ -8,7 +8,7 @@ import ../session
 var is_for_excel = false
 
 fn download_list() {
-  list = session.chosen.write_list(session.surveyed)
+  list = session.exported_list()
   needs_mark = @is_for_excel and not list.starts_with(byte_order_mark)
   mark = if needs_mark { byte_order_mark } else { "" }
   download("repaired.{session.surveyed.sheet.separator.extension}", "{mark}{list}")
@@ -26,7 +26,7 @@ action copy_list() {
   skip if running
 
   repairs = session.repair_count.with_noun("repair", "repairs")
-  if await Clipboard.write(session.chosen.write_list(session.surveyed)) {
+  if await Clipboard.write(session.exported_list()) {
     toasts.show("Copied the list, with {repairs}.", kind: :success)
   } else {
     toasts.show("This browser wouldn't copy it. Download it instead.", kind: :error)

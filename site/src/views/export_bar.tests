@@ -56,3 +56,12 @@ test "a cell that's too long to show is still exported whole" {
   tab.click("Copy")
   expect tab.copied() == "Zoë ".repeat(150)
 }
+
+test "For Excel changes neither the copy, nor a download once it's unticked" {
+  tab = review("a\tb")
+  tab.click("For Excel")
+  tab.click("Copy")
+  tab.click("For Excel")
+  tab.click("Download")
+  expect tab.copied() == "a\tb" and downloaded(tab) == [("repaired.tsv", "a\tb")]
+}
