@@ -6,6 +6,10 @@ pub data FileText { text: Text, read_as: Text? }
 
 // Returns none for a file that isn't text, such as a workbook.
 pub fn decode(bytes: [u8]) -> FileText? {
+  // A UTF-8 file is taken byte for byte, and no other is read without saying how.
+  claim if result is some(file) and file.read_as is none { file.text.bytes == bytes }
+  claim if is_utf8(bytes) and not bytes.has(0) { result is some(file) and file.read_as is none }
+
   if bytes is [0xFF, 0xFE, ..] {
     return FileText { text: try decode_utf16(bytes), read_as: "UTF-16" }
   }
