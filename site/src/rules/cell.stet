@@ -37,6 +37,10 @@ pub fn Cell.with_raw(self, raw: Str, separator: Separator) -> Cell? {
     grammar.is_cell(new, separator) and new.raw == raw and new.ending == @ending
   }
 
+  claim if separator == :line and grammar.is_ending(@ending, separator) and result is none {
+    raw.is_empty() or any byte in raw.bytes { byte is '\n' | '\r' | '"' }
+  }
+
   if raw.is_empty() and @ending.is_empty() { return none }
   found = read_cell("{raw}{@ending}", separator)
   if found.raw == raw and found.ending == @ending { found } else { none }

@@ -1,3 +1,4 @@
+import csv
 import ./cell { Separator }
 import ./sheet { Sheet }
 
@@ -85,4 +86,27 @@ test "no cell moves in any short list of hazards, whichever of its repairs are m
       for index, item in exported.cells { expect item.value() == choices.value_of(survey, index) }
     }
   }
+}
+
+type Picks = List<u8> where it.size <= 4
+
+// The proofs go by the page's own grammar, so this asks a reader that doesn't share it.
+test "Stet's CSV reader finds the same cells in the export of a valid file" (
+  picks: List<(Picks, Picks)>,
+) {
+  var writer = csv.Writer.for_programs(',')
+  for (left, right) in picks {
+    writer.write_row(
+      [left, right].map(some_picks => some_picks.map(pick => scraps[pick % 16]).join(""))
+    )
+  }
+
+  survey = Survey(Sheet(writer.take_text(), :comma))
+  choices = approving_all(survey)
+  expected: List<List<Text>> = List.filled_by(picks.size, row => [
+    choices.value_of(survey, 2 * row),
+    choices.value_of(survey, 2 * row + 1),
+  ])
+  expect csv.rows(choices.write_list(survey), ',') == expected
+  expect survey.findings.all((_, found) => found.flag != :held_back)
 }
