@@ -98,7 +98,6 @@ pub fn read_cell(text: Str, separator: Separator) -> Cell {
     text.bytes[end..],
     separator,
   )
-  prove text.bytes[..size] + text.bytes[size..end] + text.bytes[end..] == text.bytes
   Cell { raw: text[..size], ending: text[size..end], is_quoted: quoted is not none }
 }
 

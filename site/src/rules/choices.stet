@@ -79,6 +79,8 @@ pub fn Choices.write_list(self, survey: Survey) -> Text {
 
     invariant list.bytes
       == survey.sheet.mark.bytes + written.flat_map(item => rewriting.bytes_of(item))
+
+    // Each cell so far has its own value, and is written so as to leave the others alone.
     invariant written.size == index and every at in 0..index { @stands_in(survey, at, written[at]) }
 
     list.add(@write_cell(survey, index))

@@ -52,9 +52,6 @@ pub spec fn spelled(spellings: [Spelling], chars: [Char]) -> [u8] {
 proof fn gains_a_char(shorter: Text, char: Char, longer: Text) {
   require longer == shorter + "{char}"
   claim longer.char_list() == shorter.char_list() + [char]
-
-  utf8_chars_join(shorter, "{char}")
-  prove utf8_chars("{char}") == [Int(u32(char))]
 }
 
 // Takes off one layer of escapes. Whatever isn't a whole, well-formed escape stays as it is.

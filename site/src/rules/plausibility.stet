@@ -61,7 +61,6 @@ pub fn oddness_of_capitals(text: Str) -> Int {
 
   chars = text.char_list()
   var total = 0, has_pair = false
-  proof if text.bytes.is_ascii() { ascii_has_no_accents(text) }
   for at, char in chars {
     invariant 0 <= total <= clashes_before(chars, at + 1)
     invariant if has_pair { chars.any(is_small_accent) } else { total == 0 }
@@ -81,13 +80,6 @@ pub fn oddness_of_capitals(text: Str) -> Int {
   }
 
   total
-}
-
-proof fn ascii_has_no_accents(text: [u8]) {
-  require every byte in text { byte < 128 }
-  claim every code in utf8_chars(text) { code < 128 }
-
-  if text.size > 0 { ascii_has_no_accents(text[1..]) }
 }
 
 fn is_capital(char: Char?) -> Bool { char.map(kind_of) == :upper }

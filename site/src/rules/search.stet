@@ -159,10 +159,6 @@ pub proof fn a_misread_cell_gets_a_repair(truth: Repair, page: CodePage) {
     not offered.is_empty() and every found in offered { cost_of(found) <= cost_of(truth) }
   }
 
-  how = Misreading { saved_as: :utf8, read_as: page }
-  prove damage.known.has(:misread(how)) by { cases page }
-  prove how.apply(truth.text) == truth.pasted
-  prove under_layers(truth.pasted, truth.layers[..0]) == truth.pasted
   prove is_in_reach(truth, truth.pasted)
 }
 
@@ -180,6 +176,7 @@ fn guesses(pasted: Str) -> List<Guess> {
 
   var found = List<Guess>(), latest: List<Guess> = [Guess { layers: [], text: pasted }]
   for depth in 0..max_layers {
+    // `latest` has all the chains of this depth, and `found` has all those so far.
     invariant every guess: Guess { latest.has(guess) == guess.has_depth(pasted, depth, depth) }
     invariant every guess: Guess { found.has(guess) == guess.has_depth(pasted, 1, depth) }
 
@@ -213,9 +210,7 @@ fn one_layer_deeper(above: [Guess]) -> List<Guess> {
   claim every deeper: Guess { result.has(deeper) == deeper.lies_under_any(above) }
 
   var found = List<Guess>()
-  for done, guess in above {
-    invariant every deeper: Guess { found.has(deeper) == deeper.lies_under_any(above[..done]) }
-
+  for guess in above {
     spec earlier = found
     for at, kind in damage.known {
       invariant every deeper: Guess {

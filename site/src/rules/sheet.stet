@@ -84,7 +84,6 @@ fn find_open_quotes(cells: [Cell], separator: Separator) -> List<Bool> {
 
   var found = List<Bool>(), is_open = false
   for at, item in cells {
-    invariant found.size == at and tracks_open_quotes(found, cells)
     invariant is_open == (at > 0 and is_open_after(cells[at - 1], found[at - 1]))
 
     found.push(is_open)
@@ -122,7 +121,6 @@ pub proof fn endings_decide_places(a: Sheet, b: Sheet) {
   claim every at in 0..a.cells.size { a.place_of(at) == b.place_of(at) }
 
   endings_decide_rows(a.cells, b.cells, a.cells.size)
-  prove a.row_starts == b.row_starts
 }
 
 proof fn endings_decide_rows(a: [Cell], b: [Cell], count: Int) {

@@ -7,27 +7,6 @@ pub proof fn skips_to_a_quote(inside: [u8], count: Int) {
   if count > 0 { skips_to_a_quote(inside[1..], count - 1) }
 }
 
-// The search for a closing quote goes on into `rest` only if `start` has none.
-proof fn closing_quote_of_join(start: [u8], rest: [u8]) {
-  require rest.get(0) != '"'
-  claim closing_quote(start + rest)
-    == if closing_quote(start) < start.size {
-      closing_quote(start)
-    } else {
-      start.size + closing_quote(rest)
-    }
-
-  if start.size > 0 {
-    prove (start + rest)[1..] == start[1..] + rest
-    closing_quote_of_join(start[1..], rest)
-  }
-
-  if start.size > 1 {
-    prove (start + rest)[2..] == start[2..] + rest
-    closing_quote_of_join(start[2..], rest)
-  }
-}
-
 // An open quote is settled by a cell that has a lone quote, and passes over any other.
 pub proof fn closes_past_a_cell(raw: [u8], ending: [u8], rest: [u8], separator: Separator) {
   require is_ending(ending, separator), ending.size > 0 or rest.size == 0
@@ -37,12 +16,6 @@ pub proof fn closes_past_a_cell(raw: [u8], ending: [u8], rest: [u8], separator: 
     == if is_settled { closing_quote(raw) } else { raw.size + ending.size + closing_quote(rest) }
   claim closes_a_cell(raw + ending + rest, separator)
     == if is_settled { closes_a_cell(raw, separator) } else { closes_a_cell(rest, separator) }
-
-  prove every at in 0..ending.size { ending[at] != '"' }
-  closing_quote_of_join(raw, ending + rest)
-  skips_to_a_quote(ending + rest, ending.size)
-  prove (ending + rest)[ending.size..] == rest
-  prove raw + (ending + rest) == raw + ending + rest
 }
 
 // What comes after a cell's ending matters only if the cell leaves a quote open.
@@ -62,10 +35,8 @@ pub proof fn quotes_before_an_ending(raw: [u8], ending: [u8], rest: [u8], separa
   }
 
   if raw.size > 0 {
-    prove text[1..] == raw[1..] + ending + rest
     closes_past_a_cell(raw[1..], ending, rest, separator)
     prove if ending.size > 0 { text[raw.size] == ending[0] }
-    prove every at in 0..raw.size { text[at] == raw[at] }
   }
 }
 
@@ -73,8 +44,6 @@ pub proof fn joins_from(cells: [Cell], at: Int) {
   require 0 <= at < cells.size
   claim joined(cells[at..])
     == cells[at].raw.bytes + cells[at].ending.bytes + joined(cells[at + 1..])
-
-  prove cells[at..] == [cells[at]] + cells[at + 1..]
 }
 
 proof fn first_cell_is_no_shorter(
@@ -91,12 +60,6 @@ proof fn first_cell_is_no_shorter(
 
   quotes_before_an_ending(a.raw, a.ending, after_a, separator)
   quotes_before_an_ending(b.raw, b.ending, after_b, separator)
-  prove a.is_quoted == b.is_quoted
-  if a.raw.size < b.raw.size {
-    text = a.raw.bytes + a.ending.bytes + after_a
-    prove text[..a.raw.size] == a.raw.bytes and text[..a.raw.size] == b.raw.bytes[..a.raw.size]
-    prove text[a.raw.size] == a.ending[0] and text[a.raw.size] == b.raw[a.raw.size]
-  }
 }
 
 proof fn first_cell_is_unique(
@@ -113,9 +76,6 @@ proof fn first_cell_is_unique(
 
   first_cell_is_no_shorter(a, after_a, b, after_b, separator)
   first_cell_is_no_shorter(b, after_b, a, after_a, separator)
-  prove a.raw == b.raw
-  prove a.ending.bytes + after_a == b.ending.bytes + after_b
-  prove a.ending == b.ending
 }
 
 // A text can be split in only one way.
@@ -124,7 +84,6 @@ pub proof fn split_is_unique(a: [Cell], b: [Cell], separator: Separator) {
   claim a == b
 
   if a.size > 0 { splits_after_the_first(a, separator) }
-  if b.size > 0 { splits_after_the_first(b, separator) }
   if a.size > 0 and b.size > 0 {
     first_cell_is_unique(a[0], joined(a[1..]), b[0], joined(b[1..]), separator)
     split_is_unique(a[1..], b[1..], separator)
@@ -137,9 +96,6 @@ proof fn splits_after_the_first(cells: [Cell], separator: Separator) {
   claim joined(cells).size > 0
   claim is_cell(cells[0], separator) and may_precede(cells[0], joined(cells[1..]), separator)
   claim is_split(cells[1..], separator)
-
-  joins_from(cells, 0)
-  prove every at in 0..cells.size - 1 { cells[1..][at + 1..] == cells[at + 2..] }
 }
 
 spec fn doubled(value: [u8]) -> [u8] {
@@ -147,41 +103,18 @@ spec fn doubled(value: [u8]) -> [u8] {
   if first == '"' { [first, first] + doubled(value[1..]) } else { [first] + doubled(value[1..]) }
 }
 
-proof fn replace_steps(text: [u8], part: [u8], other: [u8]) {
-  require text.size > 0, part.size > 0
-  claim text.replace(part, other)
-    == if text.starts_with(part) {
-      other + text[part.size..].replace(part, other)
-    } else {
-      [text[0]] + text[1..].replace(part, other)
-    }
-
-  if not text.starts_with(part) {
-    prove text.find_bytes(part)
-      == if text[1..].find_bytes(part) is some(at) { some(at + 1) } else { none }
-  }
-}
-
 proof fn doubling_is_undone(value: [u8]) {
   claim value.replace(`"`, `""`) == doubled(value)
   claim doubled(value).replace(`""`, `"`) == value
 
-  if value.size > 0 {
-    doubling_is_undone(value[1..])
-    replace_steps(value, `"`, `""`)
-    replace_steps(doubled(value), `""`, `"`)
-  }
+  if value.size > 0 { doubling_is_undone(value[1..]) }
 }
 
 proof fn doubling_closes_nothing(value: [u8]) {
   claim closing_quote(doubled(value) + ['"']) == doubled(value).size
   claim every byte in value { doubled(value).has(byte) }
 
-  if value.size > 0 {
-    doubling_closes_nothing(value[1..])
-    prove (doubled(value) + ['"'])[if value[0] == '"' { 2 } else { 1 }..]
-      == doubled(value[1..]) + ['"']
-  }
+  if value.size > 0 { doubling_closes_nothing(value[1..]) }
 }
 
 pub proof fn quoting_reads_back(value: [u8], separator: Separator) {
@@ -194,6 +127,4 @@ pub proof fn quoting_reads_back(value: [u8], separator: Separator) {
 
   doubling_is_undone(value)
   doubling_closes_nothing(value)
-  prove raw[1..] == doubled(value) + ['"']
-  prove every at in 0..inside.size { raw[at + 1] == inside[at] }
 }

@@ -46,13 +46,10 @@ proof fn cell_stays_apart(list: Sheet, cells: [Cell], at: Int) {
   require may_replace_all(list, cells), 0 <= at < cells.size
   claim grammar.may_precede(cells[at], joined(cells[at + 1..]), list.separator)
 
-  only_the_last_has_no_ending(list, at)
-  prove grammar.may_precede(list.cells[at], joined(list.cells[at + 1..]), list.separator)
   if grammar.leaves_a_quote_open(cells[at].raw) { quote_stays_open(list, cells, at + 1) }
   if at + 1 < cells.size {
     grammar.joins_from(cells, at + 1)
     grammar.joins_from(list.cells, at + 1)
-    prove cells[at + 1].raw.get(0) != '\n'
   }
 }
 
@@ -75,7 +72,6 @@ pub proof fn rewrites_read_back(list: Sheet, written: [Rewrite], again: Sheet) {
     == list.mark.bytes + if written.size > 0 { written[0].mark.bytes } else { [] }
 
   cells = written.map(item => item.cell)
-  prove may_replace_all(list, cells)
   prove every at in 0..cells.size {
     grammar.may_precede(cells[at], joined(cells[at + 1..]), list.separator)
   } by {
@@ -84,12 +80,7 @@ pub proof fn rewrites_read_back(list: Sheet, written: [Rewrite], again: Sheet) {
 
   mark = list.mark.bytes + if written.size > 0 { written[0].mark.bytes } else { [] }
   marks_come_first(written)
-  prove again.pasted.bytes == mark + joined(cells)
-  if mark.size == 0 {
-    starts_with_no_mark(cells, list.separator)
-  } else {
-    prove mark == byte_order_mark.bytes
-  }
+  if mark.size == 0 { starts_with_no_mark(cells, list.separator) }
 
   prove again.mark.bytes == mark
   grammar.split_is_unique(again.cells, cells, list.separator)
@@ -105,8 +96,5 @@ proof fn marks_come_first(written: [Rewrite]) {
     == (if written.size > 0 { written[0].mark.bytes } else { [] })
       + joined(written.map(item => item.cell))
 
-  if written.size > 0 {
-    marks_come_first(written[..written.size - 1])
-    prove written == written[..written.size - 1] + [written[written.size - 1]]
-  }
+  if written.size > 0 { marks_come_first(written[..written.size - 1]) }
 }

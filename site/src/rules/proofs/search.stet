@@ -12,13 +12,4 @@ proof fn lies_one_deeper(pasted: Text, above: [Guess], depth: Int, deeper: Guess
     prove above.has(parent) and deeper.lies_under(parent, deeper.layers[depth].damage())
     prove deeper.lies_under_any(above)
   }
-
-  prove every parent in above {
-    every kind in damage.known {
-      if deeper.lies_under(parent, kind) { deeper.has_depth(pasted, depth + 1, depth + 1) }
-    }
-  } by {
-    prove above.has(parent) and parent.has_depth(pasted, depth, depth)
-    prove deeper.layers[..depth] == parent.layers
-  }
 }
