@@ -19,10 +19,12 @@ stet test --thorough --scripts    # some tests need Chromium
 
 ## The rules that it keeps
 
+The proofs are about calls that return. That the page never panics or hangs is only tested, and so is all that it draws, including the samples.
+
 **A repair is offered only if doing the damage again gives back exactly the pasted cell.**
 - Every repair is checked for this as it's made, escapes and their spelling included. It's proved that no repair can exist without passing, and that one is only ever applied to the text it was checked against.
-- It's proved that undoing one misreading of bytes gives back the very text that was misread, for any text.
-- That the code page tables and the escapes match the real ones is only tested, on examples.
+- It's proved, for any text, that undoing one misreading of bytes gives back the very text that was misread, and that a layer of escapes can be written back exactly.
+- A wrong table would pass all of that, so the tables are only tested. Every byte of every code page, and all 2,125 of HTML's names, are compared with Python's. Numbered escapes are tried on about 28,000 characters, in eight spellings.
 
 **Lost characters are flagged, and never invented.**
 - Every repair is checked to keep at least as many of each of `?`, `�` and the substitute character, U+001A, as were pasted.
@@ -31,12 +33,25 @@ stet test --thorough --scripts    # some tests need Chromium
 
 **Cells outside approved groups stay untouched.**
 - It's proved that the cells add up to the pasted text, and that the export has each of them byte for byte, in order, unless its chain is approved and it wasn't left out. With nothing approved, the export is the pasted text. A flag plays no part in what's exported.
-- It's proved that a group lists only cells that have its chain.
-- These are only tested: that no cell is missing from its group, where cells begin and end, how a repaired one is quoted, and all that the page shows and its buttons do.
+- It's proved that every cell is examined, and that each one with a repair is listed once, in the one group that has its chain.
+- It's proved that decoding a UTF-8 file changes no byte. Files in other encodings are only tested.
 
-**Healthy cells are left alone.**
+**No cell moves.**
+- It's proved that the export, split at the same separator, reads back as the same rows and columns, each with its pasted or its repaired text, whatever is approved or left out. The one exception to the text is a garbled byte order mark at the very start, which becomes the list's mark again, so `ï»¿"Name"` reads back as `Name`.
+- That rests on a check of each repair against the cells around it. One that can't be written safely, even in quotes, isn't offered, and its cell is flagged. It's proved that this only happens after an unclosed quote, or to that byte order mark. Under **Lines only**, that proof leaves out quoted cells and repairs with no text.
+- Reading back means by this page's reader, which is proved to follow `grammar.stet`. These are only tested: which semicolons belong to an HTML escape, the guess at the separator, the numbers given to rows and columns, and that Stet's CSV reader agrees on valid files. Another program may split a list with stray quotes differently.
+
+**What leaves the page is what you approved for the list in front of you.**
+- It's proved that all that's ever copied is that export. So is every download, perhaps with a byte order mark added, apart from the report.
+- It's proved that a newly examined list or split starts with nothing approved, that no method of a `Job` changes the list under its approvals, and that approving one chain approves no other. The compiler checks that only a group's card can approve. The proofs about the page trust Stet's experimental model of one.
+- These are only tested: that each button does its job, that a card approves the chain that it shows, that the mark follows **For Excel**, and what the report says.
+
+**Healthy cells are left alone, and damaged ones get the best chain.**
 - It's proved that a repair always scores as less odd than the pasted cell, and that a cell with no oddness gets none.
-- The score is a judgment and is only tested, as is the search for the best chain. An exact repair can still be wrong: the healthy `àèìòù` is offered as misread Cyrillic. That's why nothing is approved for you.
+- A reading's cost is its oddness, less the excuse for capitals, plus a point for each layer. It's proved that the excuse is between zero and that oddness, and needs both a character from à to ÿ and a layer of UTF-8 read as Windows-1252 or Latin-1.
+- It's proved that the search tries every chain of up to four known layers that fit. If any passes the checks, with a cost and an oddness below the cell's oddness, the search gives just the cheapest of those, with every tie.
+- It's proved that UTF-8 misread once, in any of the seven code pages, gets a repair from the search if that made it odder by two points or more and the true text passes the checks.
+- The score is a judgment and is only tested. So are the choice among ties, and when escapes or the two misreadings between code pages count as fitting. An exact repair can still be wrong: the healthy `àèìòù` is offered as misread Cyrillic. That's why nothing is approved for you.
 
 ## What it undoes
 
@@ -68,12 +83,13 @@ The text can't always settle it, so the rules are simple and lean toward a flag.
 - A misreading is undone for a whole cell or not at all. So `Peña y NÃºÃ±ez` is flagged, since no one conversion would have spared its `ñ`.
 - Escapes stay where they belong: percent codes in a cell with a link, HTML escapes in markup, and backslashes in JSON or a Windows path.
 - If chains tie for a cell, it gets the one that fits the most cells in the list. A repair is marked, and shown first, if a tie gave another text, if it still looks odd, or if it might now run as a spreadsheet formula.
-- The separator is guessed, and can be changed. A repair that uncovers a separator or a line break is quoted, so that no cell moves.
+- The separator is guessed, and can be changed. A repair that uncovers a separator or a line break is quoted, so that no cell moves. So is one that would otherwise take the next semicolon for an escape's, as `Print&copy` would, or close an earlier stray quote.
+- If quotes don't help, the cell stays as pasted and is flagged **Repair would move other cells**, unless it has a loss to flag. That goes for `%2Cb` in `"a,%2Cb`, and for a garbled mark before a quoted name with a separator in it, as in `ï»¿"Last, First"`.
 - A file that isn't UTF-8 is read as Windows-1252, or as little-endian UTF-16 if it's marked so, and the page says which. Exports are UTF-8, and **For Excel** adds a byte order mark. A browser turns pasted line endings into LF, so open the file to keep them.
 
 ## The code
 
-`site/src/rules/` has the rules and their claims, with no vars or views. Read `repair`, `search`, `survey` and `choices` first. `session.stet` has the state, and `views/` draws it.
+`site/src/rules/` has the rules and their claims, with no vars or views. Read `repair`, `search`, `survey`, `rewriting` and `choices` first. Their longer lemmas are in `proofs/` beside them, and `reference/make.py` writes the tables that the tests compare with. `app.stet` has the claims about the whole page, `session.stet` has the state, and `views/` draws it.
 
 The page uses Stet's look, data_table, tabs, dialog, toasts, tooltips, icons and uploads' FileButton. It leaves two parts that might fit:
 - diff_view marks changed words in files or prose. Here the marks have to follow single characters through each layer.
