@@ -87,3 +87,10 @@ test "a repair that would move other cells is flagged, shown and not made" {
   expect tab.has_text(css("dialog"), "because of a stray quote")
   expect tab.texts(css(".others .cell-text")) == ["Bo"]
 }
+
+test "a cell that lost its invisible bytes is flagged, and isn't made into other letters" {
+  tab = review("JosÃÂÃÂ©\nÃÂÃÂ©cole\nÃÂÃÂÃÂÃÂ\nÐÑÑÐ°Ð·Ð½Ð¾")
+  expect tab.texts(css(".tone-mended")) == []
+  tab.click("Flagged (4)")
+  expect tab.texts(css(".problem")) == ["Part of a character lost"; 4]
+}
