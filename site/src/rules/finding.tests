@@ -1,3 +1,5 @@
+import ./code_page { CodePage }
+
 expect diagnose("José").is_empty()
 
 test "a repair can uncover a loss, which is flagged and left as it is" {
@@ -58,4 +60,30 @@ test "a name in capitals keeps its flag when its repair makes a word start small
   found = diagnose(each("Ã¡LVARO JOS?", "Ã©RIC Dupr?", "THOMAS Ã\u{a0} KEMPI?"))[0]
   expect found.repair is not none and found.flag == :question_mark
   expect diagnose(each("Parti Ã\u{a0} Paris?", "Facture Ã©mise?"))[0].flag is none
+}
+
+// In UTF-8, each script's letters start with bytes of their own.
+const names = [
+  "José", "École", "Dánsky", "O’Neill", "Łódź", "Ρέθυμνο", "Αθήνα", "Иркутск", "Эссекс", "אוהיו",
+  "بغداد", "東京都文京区", "서울특별시",
+]
+
+fn garbled(name: Str, page: CodePage, times: Int) -> Text {
+  if times == 0 { name } else { page.decode(garbled(name, page, times - 1)) }
+}
+
+fn without_invisibles(text: Str) -> Text {
+  Text.from_chars(text.char_list().filter(char => char is not '\u{80}'..='\u{9f}' | '\u{ad}'))
+}
+
+test "no letter is invented for a garbled name that has lost its invisible characters" {
+  (page, times) = (each(CodePage.windows_1252, CodePage.latin_1), each(1, 2, 3))
+  for name in names {
+    pasted = without_invisibles(garbled(name, page, times))
+    real =
+      Set.of(List.filled_by(times + 1, depth => garbled(name, page, depth)).join("").char_list())
+    for found in diagnose(pasted) {
+      expect found.best_text().char_list().filter(char => not real.has(char)) == []
+    }
+  }
 }
