@@ -57,7 +57,7 @@ The proofs are about calls that return. That the page never panics or hangs is o
 
 A chain has up to four of these layers, in any order:
 - UTF-8 read as Windows-1252, Latin-1, Mac Roman, Windows-1250, Windows-1251, DOS 437 or DOS 850
-- Windows-1252 read as Latin-1, and Windows-1251 read as Windows-1252 if that left four accents in a row
+- Windows-1252 read as Latin-1, and Windows-1251 read as Windows-1252 if that left four accents in a row that aren't stumps (see below)
 - HTML escapes, percent codes and `\u` escapes
 
 Many systems put only a to z into capitals. So where UTF-8 read as Windows-1252 or Latin-1 gives small letters from à to ÿ, capitals beside them don't count against that repair, and `KÃ¶LN` becomes `KöLN`. No repair changes a letter's case. Other small letters get no such excuse, since the healthy `PÄŤDESIAT` would become `PčDESIAT`, so `Å¡IMON` goes unnoticed. And a few unlikely runs of accents, such as `ÿè` or `Ÿé`, are still taken for a further layer.
@@ -77,6 +77,7 @@ The text can't always settle it, so the rules are simple and lean toward a flag.
 
 **Part of a character lost** is an `Ã` straight before a letter from a to z (`DÃaz`). So is an `Ã`, `Â`, `Ä` or `Å` straight after a small letter (`ApaÄe`), an `Ã` or `Â` before a `?`, or an `â€`, unless it starts a whole garbled character.
 - So `MÃLLER` is missed, since it can't be told from `SÃO`, and so is `Åukasz`, which is just like `Åsa`. A healthy `AnnaÅberg` is flagged needlessly.
+- Four or more accents in a row are flagged too if they're all stumps, the first bytes of one script's letters, as in `ÃÂÃÂ` or `ÐÑÑÐ`. So the healthy `jäääär` is flagged needlessly.
 
 ## Where the brief was silent
 

@@ -60,6 +60,10 @@ pub fn marks(text: Str) -> List<Flag?> {
     }
   }
 
+  for run in plausibility.accent_runs(chars) {
+    if run.is_of_stumps { found[run.start..run.end].fill(:cut_short) }
+  }
+
   for (start, end) in escapes.find_substitutes(text) { found[start..end].fill(:replaced) }
 
   found

@@ -157,14 +157,32 @@ pub fn footprints(chars: [Char], page: CodePage) -> List<(Size, Size)> {
   found
 }
 
-// Cyrillic that's read as Windows-1252 comes out as whole words of accents, such as "Èâàí". This
-// counts each accented letter that follows three others.
+// Counts each accented letter that follows three others. Stumps are left out, since no repair can
+// mend them, and one that turned them into letters would seem to have helped.
 pub fn count_accent_runs(chars: [Char]) -> Size {
-  var count = 0, run = 0
-  for char in chars {
-    run = if char is 'À'..='ÿ' { run + 1 } else { 0 }
-    if run >= 4 { count += 1 }
+  accent_runs(chars).sum(run => if run.is_of_stumps { 0 } else { run.end - run.start - 3 })
+}
+
+// Four or more accents in a row. Cyrillic that's read as Windows-1252 comes out so, as in "Èâàí".
+// So do the stumps of garbled characters that have lost their other bytes, as in "ÃÂÃÂ".
+pub data AccentRun { start: Size, end: Size, is_of_stumps: Bool }
+
+// In UTF-8, a script's letters all start with one of a few bytes. These are how those look for
+// Latin, Greek, Cyrillic, Hebrew, Arabic, Chinese and Japanese, and Korean.
+const stumps_by_script = ["ÂÃÄÅÆË", "ÎÏ", "ÐÑ", "×", "ØÙÚÛ", "ãäåæçèé", "êëìí"]
+
+pub fn accent_runs(chars: [Char]) -> List<AccentRun> {
+  var runs = List<AccentRun>(), start = 0
+  for end in 0..=chars.size {
+    if chars.get(end) is some('À'..='ÿ') { continue }
+    if end - start >= 4 {
+      is_of_stumps =
+        stumps_by_script.any(stumps => chars[start..end].all(char => stumps.contains("{char}")))
+      runs.push(AccentRun { start, end, is_of_stumps })
+    }
+
+    start = end + 1
   }
 
-  count
+  runs
 }
