@@ -94,3 +94,10 @@ test "a cell that lost its invisible bytes is flagged, and isn't made into other
   tab.click("Flagged (4)")
   expect tab.texts(css(".problem")) == ["Part of a character lost"; 4]
 }
+
+test "a name that lost a byte between two migrations, or its no-break space, is flagged" {
+  tab = review("DÃÂ¡nsky\nGÃÂ¡bor\nParti Ã  Paris\n10Â kg")
+  expect tab.texts(css("h1")) == ["Nothing here can be repaired exactly"]
+  tab.click("Flagged (4)")
+  expect tab.texts(css(".problem")) == ["Part of a character lost"; 4]
+}
