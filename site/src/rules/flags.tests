@@ -120,3 +120,21 @@ test "a garbled letter is flagged as cut short just if its second half was dropp
 test "the start of a garbled letter is an ordinary letter among capitals" {
   expect flag_of(each("MÃLLER", "CÂMARA", "HÄKKINEN", "UMEÅ", "Is it in UMEÅ?")) is none
 }
+
+test "a letter that was garbled twice is flagged if it lost its invisible characters" {
+  (before, after) = each(("D", "n"), ("D", "N"), ("d", "n"), ("", "n"), ("a ", " b"))
+  for code in 0xC0..0x180 {
+    letter = Char.of(u32(code)) else panic("these are all characters")
+    garbled = CodePage.latin_1.decode(CodePage.latin_1.decode("{letter}"))
+    kept = garbled.char_list().filter(char => unicode.category(char) != :control)
+    expect flag_of("{before}{Text.from_chars(kept)}{after}") == :cut_short
+  }
+}
+
+test "a garbled character that stands alone is flagged if its second half is gone" {
+  (before, after) = (each("", "Parti ", "10", "("), each("", " ", "  Paris"))
+  for code in 0xA0..0x100 {
+    garbled = CodePage.windows_1252.decode("{Char(u8(code))}").char_list()
+    expect flag_of("{before}{garbled[0]}{after}") == :cut_short
+  }
+}
