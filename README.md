@@ -75,7 +75,7 @@ The text can't always settle it, so the rules are simple and lean toward a flag.
 - Words and links run from one white space to the next. A word has a letter in it, and the one that the `?` touches counts.
 - So `Paid?` is flagged needlessly, and `Maria de Jos?` is missed, since it can't be told from `Has she paid?`.
 
-**Part of a character lost** is an `Ã` straight before a letter from a to z (`DÃaz`). So is an `Ã`, `Â`, `Ä` or `Å` straight after a small letter (`ApaÄe`), an `Ã` or `Â` before a `?`, or an `â€`, unless it starts a whole garbled character.
+**Part of a character lost** is an `Ã` straight before a letter from a to z (`DÃaz`), or before `Â`, `Å`, `Æ` or `Ë` (`GÃÂ¡bor`). So is an `Ã`, `Â`, `Ä` or `Å` straight after a small letter (`ApaÄe`), an `Ã` or `Â` before a `?`, one that ends a word and follows no capital (`10Â kg`), or an `â€`, unless it starts a whole garbled character.
 - So `MÃLLER` is missed, since it can't be told from `SÃO`, and so is `Åukasz`, which is just like `Åsa`. A healthy `AnnaÅberg` is flagged needlessly.
 - Four or more accents in a row are flagged too if they're all stumps, the first bytes of one script's letters, as in `ÃÂÃÂ` or `ÐÑÑÐ`. So the healthy `jäääär` is flagged needlessly.
 

@@ -119,10 +119,13 @@ fn ends_a_sentence(chars: [Char], at: Size) -> Bool {
 
 // A garbled character that has lost its last byte, as in "voilÃ ", "DÃaz" or "saidâ€".
 fn is_stump(chars: [Char], at: Size) -> Bool {
+  before = kind_of(char_at(chars, at - 1))
   match (chars[at], char_at(chars, at + 1)) {
     ('â', after) => after == '€'
     ('Ã', 'a'..='z') | ('Ã' | 'Â', '?') => true
-    else => kind_of(char_at(chars, at - 1)) == :lower
+    ('Ã', 'Â' | 'Å' | 'Æ' | 'Ë') => true  // These were garbled twice, as in "DÃÂ¡nsky".
+    ('Ã' | 'Â', ' ') => before != :upper  // A no-break space became a plain one, as in "Ã  Paris".
+    else => before == :lower
   }
 }
 
