@@ -99,3 +99,12 @@ test "garbled names in capitals make one group, together or alone" {
   tab.click("Copy")
   expect tab.copied() == repaired[from..to].join("\n")
 }
+
+test "healthy names in capitals aren't swept up with a group of garbled ones" {
+  healthy = "VÍŠEK\nKNÍŽE\nRYCHNOV NAD KNĚŽNOU\nMARTÍ’S"
+  tab = review("ZoÃ«\n{healthy}")
+  tab.click(approve_windows)
+  tab.click("Copy")
+  expect tab.copied() == "Zoë\n{healthy}"
+  expect legend(tab) == "4 healthy, 1 approved, 0 not approved, 0 beyond repair"
+}
