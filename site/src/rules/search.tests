@@ -171,3 +171,24 @@ test "no more is excused than a repair's own oddness" {
     expect 0 <= excused_oddness(reading.repair) <= reading.oddness
   }
 }
+
+test "no repair trades two healthy characters for a stray mark, even under real damage" {
+  set_time_limit(120s)
+  start = each("", "V", "SL", "T")
+  for first in "ÁÄÅČÉĚÌÍÑÓÖŘŠÚÜÝŽ".chars {
+    for second in "ŠšŽžŚśŤťŹźŻŁĄŒ’”»®™–…\u{a0}".chars {
+      name = "{start}{first}{second}EK"
+      for found in best_repairs(name) + best_repairs(garble(as_windows, name)) {
+        letters = unicode.nfc(found.text).char_list()
+        expect letters.filter(char => unicode.script(char) == :inherited) == []
+      }
+    }
+  }
+}
+
+test "a name that's really written with combining accents still comes back" {
+  name = each("Jose\u{301}", "Nguye\u{302}\u{303}n", "Ag\u{303}a", "Z\u{327}ahir", "Ива\u{301}н")
+  for kind in [as_windows, :escaped(:html), :escaped(:percent)] {
+    expect repaired(garble(kind, name)) == name
+  }
+}
