@@ -8,6 +8,7 @@ import ./escapes { Scheme }
 const points_per_escape = 5
 const points_per_footprint = 3
 const points_per_accent_run = 4
+const points_per_stray_accent = 2
 
 // Returns 0 for a text with no sign of damage, and more for each sign.
 pub fn oddness(text: Str) -> Int {
@@ -26,6 +27,7 @@ pub fn oddness(text: Str) -> Int {
     + chars.sum(rarity)
     + count_footprints(text, chars) * points_per_footprint
     + count_accent_runs(chars) * points_per_accent_run
+    + count_stray_accents(chars) * points_per_stray_accent
   spec start = total
   for at in 1..chars.size {
     invariant total == start + clashes_before(chars, at)
@@ -151,10 +153,29 @@ pub fn footprints(chars: [Char], page: CodePage) -> List<(Size, Size)> {
     // In Mac Roman, the "’à" of "jusqu’à" is an Armenian letter, which wouldn't follow a Latin one.
     follows_latin = at > 0 and chars[at - 1] is 'a'..='z' | 'A'..='Z'
     if follows_latin and unicode.script(hidden) is not :latin | :common | :inherited { continue }
+
+    // The "ÍŠ" of "VÍŠEK" is a combining accent, but not one that a "V" can take.
+    could_be_writing = kind_of(chars[at + 1]) != :symbol
+    if could_be_writing and is_stray_accent(hidden, chars.get(at - 1) else ' ') { continue }
     found.push((at, at + size))
   }
 
   found
+}
+
+// A combining accent that makes no letter with what's before it. Anything outside ASCII is let off,
+// since it may be the end of a garbled letter.
+fn is_stray_accent(char: Char, before: Char) -> Bool {
+  char is '\u{300}'..='\u{36f}' and is_ascii(before) and unicode.compose_chars(before, char) is none
+}
+
+fn count_stray_accents(chars: [Char]) -> Size {
+  var count = 0
+  for at, char in chars {
+    if is_stray_accent(char, chars.get(at - 1) else ' ') { count += 1 }
+  }
+
+  count
 }
 
 // Counts each accented letter that follows three others. Stumps are left out, since no repair can
