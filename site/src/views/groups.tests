@@ -108,3 +108,11 @@ test "healthy names in capitals aren't swept up with a group of garbled ones" {
   expect tab.copied() == "Zoë\n{healthy}"
   expect legend(tab) == "4 healthy, 1 approved, 0 not approved, 0 beyond repair"
 }
+
+test "a garbled š or ń among capitals isn't called healthy" {
+  tab = review("Å¡IMON\nGDAÅ„SK")
+  expect tab.texts(css("h1")) == ["2 of 2 cells can be repaired"]
+  tab.click(approve_windows)
+  tab.click("Copy")
+  expect tab.copied() == "šIMON\nGDAńSK"
+}
