@@ -150,7 +150,7 @@ test "every small accent comes back among capitals, under or over another layer"
 }
 
 test "capitals that only happen to fit a misreading are kept, whether or not they're garbled" {
-  name = each("PĂŞUNE", "PÄŤDESIAT", "KöLN")
+  name = each("PĂŞUNE", "PÄŤDESIAT", "KöLN", "UMEÅ—LUND")
   expect best_repairs(name).is_empty()
   expect repaired(garble(as_windows, name)) == name
 }
@@ -190,5 +190,19 @@ test "a name that's really written with combining accents still comes back" {
   name = each("Jose\u{301}", "Nguye\u{302}\u{303}n", "Ag\u{303}a", "Z\u{327}ahir", "Ива\u{301}н")
   for kind in [as_windows, :escaped(:html), :escaped(:percent)] {
     expect repaired(garble(kind, name)) == name
+  }
+}
+
+test "Europe's other small letters come back among capitals too" {
+  start = each("", "K", "AL ")
+  for code in 0x100..0x180 {
+    letter = Char.of(u32(code)) else panic("these are all characters")
+    is_obsolete = letter is 'ĳ' | 'ĸ' | 'ŀ' | 'ŉ' | 'ſ'
+
+    // These come out as "Ä" or "Å" and a dash or a dot, just like the healthy "UMEÅ—LUND".
+    is_ambiguous = letter is 'ė' | 'ķ' | 'ŗ' | 'ŷ'
+    if not unicode.is_lower(letter) or is_obsolete or is_ambiguous { continue }
+    name = "{start}{letter}LN"
+    expect repaired(garble(as_windows, name)) == name
   }
 }
