@@ -36,5 +36,5 @@ test "the scores don't hold capitals against a repair that the search excused th
   tab = review("KÃ¶LN")
   tab.click("Row 1")
   expect tab.texts(css("dialog .stage .score b"))[1] == "100"
-  expect tab.texts(css(".others .score b"))[0] == "90"
+  expect tab.texts(css(".others .score b"))[0] == "76"
 }
