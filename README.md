@@ -60,7 +60,7 @@ A chain has up to four of these layers, in any order:
 - Windows-1252 read as Latin-1, and Windows-1251 read as Windows-1252 if that left four accents in a row that aren't stumps (see below)
 - HTML escapes, percent codes and `\u` escapes
 
-Many systems put only a to z into capitals. So where UTF-8 read as Windows-1252 or Latin-1 gives small letters from à to ÿ, capitals beside them don't count against that repair, and `KÃ¶LN` becomes `KöLN`. No repair changes a letter's case. Other small letters get no such excuse, since the healthy `PÄŤDESIAT` would become `PčDESIAT`, so `Å¡IMON` goes unnoticed. And a few unlikely runs of accents, such as `ÿè` or `Ÿé`, are still taken for a further layer.
+Many systems put only a to z into capitals. So where UTF-8 read as Windows-1252 or Latin-1 gives small letters from à to ÿ, capitals beside them don't count against that repair, and `KÃ¶LN` becomes `KöLN`. No repair changes a letter's case. Other small letters get no such excuse, but most of Europe's come back without it, as in `Å¡IMON`. Among capitals, `ė`, `ķ`, `ŗ` and `ŷ` go unnoticed, since they're garbled to look like the healthy `UMEÅ—LUND`, and so do a few Vietnamese letters. And a few unlikely runs of accents, such as `ÿè` or `Ÿé`, are still taken for a further layer.
 
 Other damage, such as Shift JIS, may go unnoticed, and so may a garbled cell of a letter or two.
 

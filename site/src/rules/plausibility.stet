@@ -8,6 +8,7 @@ import ./escapes { Scheme }
 const points_per_escape = 5
 const points_per_footprint = 3
 const points_per_accent_run = 4
+const points_per_buried_quote = 1
 const points_per_stray_accent = 2
 
 // Returns 0 for a text with no sign of damage, and more for each sign.
@@ -27,6 +28,7 @@ pub fn oddness(text: Str) -> Int {
     + chars.sum(rarity)
     + count_footprints(text, chars) * points_per_footprint
     + count_accent_runs(chars) * points_per_accent_run
+    + count_buried_quotes(chars, kinds) * points_per_buried_quote
     + count_stray_accents(chars) * points_per_stray_accent
   spec start = total
   for at in 1..chars.size {
@@ -113,6 +115,17 @@ table kind_clash(first: Kind, second: Kind, has_ascii: Bool) -> Size {
   :upper            | :quote or :joiner            | false => 1
   :quote or :joiner | :upper or :lower             | false => 1
   _                 | _                            | _     => 0
+}
+
+// A quote or the like may touch either end of a word, but is odd among capitals, as in "Å¡IMON".
+fn count_buried_quotes(chars: [Char], kinds: [Kind]) -> Size {
+  var count = 0
+  for at in 1..chars.size - 1 {
+    is_quote = kinds[at] == :quote or chars[at] is '‘' | '…'
+    if is_quote and kinds[at - 1] == :upper and kinds[at + 1] == :upper { count += 1 }
+  }
+
+  count
 }
 
 // Chinese, Japanese and Korean run on into other scripts with no space, so they never clash.
