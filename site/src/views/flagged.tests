@@ -101,3 +101,12 @@ test "a name that lost a byte between two migrations, or its no-break space, is 
   tab.click("Flagged (4)")
   expect tab.texts(css(".problem")) == ["Part of a character lost"; 4]
 }
+
+test "an escaped mark of a lost character is flagged in markup and JSON, and left as it is" {
+  cells = [`<b>M&#65533;ller</b>`, `<b>M&#26;ller</b>`, `{"name":"M\ufffdller"}`]
+  tab = review(cells.join("\n"))
+  expect tab.texts(css("h1")) == ["Nothing here can be repaired exactly"]
+  tab.click("Flagged (3)")
+  expect tab.texts(css("mark")) == ["&#65533;", "&#26;", `\ufffd`]
+  expect tab.texts(css(".problem")) == ["Lost character"; 3]
+}
