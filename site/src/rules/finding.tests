@@ -43,6 +43,7 @@ test "the mark of a lost character is flagged however it's spelled, and whatever
   mark = each(characters.replacement, characters.substitute)
   (code, percent) = (Int(u32(mark)), "{mark}".percent_encode())
   rest = each("", " Muñoz", " MuÃ±oz", " Mu&ntilde;oz", "%20Mu%C3%B1oz", " M?ller", " RÃos")
+  setting = each("", "<br>", `{"a":"`, `C:\ `, "https://example.com/", "example.com/a ")
   for spelled in [
     "{mark}",
     "&#{code};",
@@ -52,7 +53,7 @@ test "the mark of a lost character is flagged however it's spelled, and whatever
     percent,
     percent.percent_encode(),
   ] {
-    expect diagnose("Jos{spelled}{rest}").first()?.flag == :replaced
+    expect diagnose("{setting}Jos{spelled}{rest}").first()?.flag == :replaced
   }
 }
 
