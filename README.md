@@ -29,7 +29,7 @@ The proofs are about calls that return. That the page never panics or hangs is o
 **Lost characters are flagged, and never invented.**
 - Every repair is checked to keep at least as many of each of `?`, `�` and the substitute character, U+001A, as were pasted.
 - It's proved that a cell pasted with a `�` or U+001A is flagged, and so is one whose repair uncovers one.
-- Spotting a `?` that stands for a letter, a character that was cut short, or an escaped U+001A goes by the rules under "What's flagged as lost", and is only tested.
+- Spotting a `?` that stands for a letter, a character that was cut short, or a mark that stays escaped goes by the rules under "What's flagged as lost", and is only tested.
 
 **Cells outside approved groups stay untouched.**
 - It's proved that the cells add up to the pasted text, and that the export has each of them byte for byte, in order, unless its chain is approved and it wasn't left out. With nothing approved, the export is the pasted text. A flag plays no part in what's exported.
@@ -68,7 +68,7 @@ Other damage, such as Shift JIS, may go unnoticed, and so may a garbled cell of 
 
 The text can't always settle it, so the rules are simple and lean toward a flag. Each is about what's left after the cell's repair, if it has one. A cell shows the first of these flags that fits.
 
-**Lost character** is a `�`, or the substitute character U+001A, which the page shows as `SUB`. An escaped U+001A, as in `M%1Aller`, is flagged too, but stays escaped, so that no repair writes it into the export.
+**Lost character** is a `�`, or the substitute character U+001A, which the page shows as `SUB`. An escaped U+001A, as in `M%1Aller`, is flagged too, but stays escaped, so that no repair writes it into the export. Either mark is also flagged where escapes belong, as in `<b>M&#65533;ller</b>`.
 
 **Probably lost, now a ?** is a `?` outside a link that comes straight after a letter (`Andr?`), comes before a small or capital letter (`?ukasz`), or starts a word with `??`.
 - A single `?` is taken for a question if it has two or more words before it, and either ends the cell or has white space and then a capital after it. It's still flagged if every word in the cell starts with a capital, as in `Ana Jos?`, or with an accent that was left small among capitals, as in `éRIC DUPR?`.

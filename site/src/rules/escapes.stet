@@ -88,16 +88,16 @@ pub fn Scheme.count_strays(self, text: Str) -> Size {
   @unescape(text).spellings.count(spelling => spelling != :plain)
 }
 
-// Like other control characters, the substitute character stays escaped, as in "M%1Aller". It still
-// marks a loss, so this returns where each such escape starts and ends, counted in characters.
-pub fn find_substitutes(text: Str) -> List<(Size, Size)> {
+// The mark of a lost character may stay escaped, as it does in "M%1Aller" or in markup. This returns
+// where each such escape starts and ends, counted in characters.
+pub fn find_loss_marks(text: Str) -> List<(Size, Size)> {
   var found = List<(Size, Size)>()
   for scheme in Scheme.all {
-    if not text.has(scheme.opener) or scheme.belongs_in(text) { continue }
+    if not text.has(scheme.opener) { continue }
     var at = 0
     for (offset, _) in unicode.char_indices(text) {
       if scheme.escape_at_start(text[offset..]) is some(escape)
-          and escape.char == characters.substitute {
+          and characters.has_loss_mark("{escape.char}") {
         found.push((at, at + escape.size))
       }
 
@@ -106,6 +106,14 @@ pub fn find_substitutes(text: Str) -> List<(Size, Size)> {
   }
 
   found
+}
+
+// This also finds a mark that was escaped twice, as in "&amp;#65533;".
+pub fn has_escaped_loss_mark(text: Str) -> Bool {
+  not find_loss_marks(text).is_empty()
+    or Scheme.all.any(
+      scheme => text.has(scheme.opener) and not find_loss_marks(scheme.unescape(text).text).is_empty()
+    )
 }
 
 fn Scheme.belongs_in(self, text: Str) -> Bool {

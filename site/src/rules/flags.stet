@@ -17,7 +17,7 @@ pub table Flag  | label: Str                      | is_loss: Bool {
 pub fn flag_of(text: Str) -> Flag? {
   claim if text.contains("\u{fffd}") or text.contains("\u{1a}") { result == :replaced }
 
-  if has_loss_mark(text) or not escapes.find_substitutes(text).is_empty() { return :replaced }
+  if has_loss_mark(text) or escapes.has_escaped_loss_mark(text) { return :replaced }
   if Scheme.all.any(scheme => scheme.count_strays(text) > 0) {
     return worst_mark(text) else :unexplained
   }
@@ -64,7 +64,7 @@ pub fn marks(text: Str) -> List<Flag?> {
     if run.is_of_stumps { found[run.start..run.end].fill(:cut_short) }
   }
 
-  for (start, end) in escapes.find_substitutes(text) { found[start..end].fill(:replaced) }
+  for (start, end) in escapes.find_loss_marks(text) { found[start..end].fill(:replaced) }
 
   found
 }
