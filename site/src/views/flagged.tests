@@ -110,3 +110,10 @@ test "an escaped mark of a lost character is flagged in markup and JSON, and lef
   expect tab.texts(css("mark")) == ["&#65533;", "&#26;", `\ufffd`]
   expect tab.texts(css(".problem")) == ["Lost character"; 3]
 }
+
+test "a percent code that isn't UTF-8 is flagged, wherever it is in its word" {
+  tab = review("%C9ric\nJos%e9\nit%92s\n%c3%A9cole")
+  expect tab.texts(css("h1")) == ["Nothing here can be repaired exactly"]
+  tab.click("Flagged (4)")
+  expect tab.texts(css(".problem")) == ["No exact repair"; 4]
+}
