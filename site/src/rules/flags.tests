@@ -138,3 +138,17 @@ test "a garbled character that stands alone is flagged if its second half is gon
     expect flag_of("{before}{garbled[0]}{after}") == :cut_short
   }
 }
+
+test "any byte outside ASCII is flagged as a lone percent code, unless it's in a link" {
+  (before, after) = each(("", "ric"), ("Jos", ""), ("M", "LLER"), ("Jean ", "mile"), ("d'", "t"))
+  for byte in 0x80..=0xFF {
+    for digits in [byte.hex(2), byte.hex(2).upper_ascii()] {
+      expect flag_of("{before}%{digits}{after}") == :unexplained
+      expect flag_of("https://example.com/a%{digits}{after}") is none
+    }
+  }
+}
+
+test "a percentage isn't taken for a code" {
+  expect flag_of(each("100%cacao", "5%de", "%80 indirim", "KDV %80", "%90'a", "10%-90%")) is none
+}
