@@ -129,11 +129,15 @@ fn is_stump(chars: [Char], at: Size) -> Bool {
   }
 }
 
-// Such as the "%E9" in "Jos%E9", which isn't UTF-8 and could be from any code page.
+// Such as the "%E9" in "Jos%E9", which isn't UTF-8 and could be from any code page. It has to be
+// part of a word, as those in "100%cacao" and the Turkish "%80" aren't.
 fn is_lone_percent_code(chars: [Char], at: Size) -> Bool {
-  kind_of(char_at(chars, at - 1)).is_letter()
-    and char_at(chars, at + 1) is 'C'..='F'
-    and char_at(chars, at + 2) is '0'..='9' | 'A'..='F'
+  (before, after) = (char_at(chars, at - 1), char_at(chars, at + 3))
+  goes_on = after == '%' or kind_of(after).is_letter()
+  is_in_a_word = kind_of(before).is_letter() or (goes_on and not before.is_digit())
+  is_in_a_word
+    and char_at(chars, at + 1).to_digit(16) is some(8..=15)
+    and char_at(chars, at + 2).to_digit(16) is not none
 }
 
 // Healthy words have footprints by chance. So one counts only if it starts with the "Ã" of a
