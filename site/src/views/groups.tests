@@ -116,3 +116,9 @@ test "a garbled š or ń among capitals isn't called healthy" {
   tab.click("Copy")
   expect tab.copied() == "šIMON\nGDAńSK"
 }
+
+test "a repair that brings a dead formula to life is marked, and shown first" {
+  tab = review("Al%20Li\n=HYPERLINK%28%22x%22%29")
+  expect tab.texts(css(".tone-mended")) == [`=HYPERLINK("x")`, "Al Li"]
+  expect tab.texts(css(".group .badge")) == ["May run as a formula"]
+}
