@@ -88,3 +88,19 @@ test "no letter is invented for a garbled name that has lost its invisible chara
     }
   }
 }
+
+test "a formula is marked whichever of its signs were escaped" {
+  chars = "{each("=", "+", "-", "@", " =")}SUM(A1|B1)".char_list()
+  picks = each(1..16)  // A bit for each of the four signs.
+  is_percent = each(true, false)
+  var pasted = "", signs = 0
+  for char in chars {
+    is_sign = char is not ' ' | '1' | 'A'..='Z'
+    code = Int(u32(char))
+    escape = if is_percent { "%{code.hex(2)}" } else { "&#{code};" }
+    pasted.add(if is_sign and ((picks >> signs) & 1) == 1 { escape } else { "{char}" })
+    if is_sign { signs += 1 }
+  }
+
+  expect diagnose(pasted).first()?.doubt == :formula
+}
