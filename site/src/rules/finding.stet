@@ -86,9 +86,15 @@ pub fn diagnose(pasted: Str) -> List<Finding> {
 
 fn doubt_about(found: Repair, rivals: [Repair]) -> Doubt? {
   if rivals.any(rival => rival.text != found.text) { return :rival }
-  if is_like_a_formula(found.text) and not is_like_a_formula(found.pasted) { return :formula }
+  if may_make_a_formula(found) { return :formula }
   points = oddness(found.text)
   if points >= 5 and points - search.excused_oddness(found) >= 5 { :still_odd } else { none }
+}
+
+// Escapes can hide any of a formula's signs, and not just its first.
+fn may_make_a_formula(found: Repair) -> Bool {
+  is_like_a_formula(found.text)
+    and (not is_like_a_formula(found.pasted) or found.layers.any(layer => layer is :escaped(_, _)))
 }
 
 fn is_like_a_formula(text: Str) -> Bool {
