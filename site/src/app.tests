@@ -66,3 +66,8 @@ test "clicking about at random never breaks the page" {
   set_time_limit(120s)
   review(customers).run_random_steps(each(20, 80))
 }
+
+test "a long list is split just as a short one is" {
+  tab = review("Lee, Zoë\tMalmÃ¶ and a long way further along the coast\t12\n".repeat(400))
+  expect tab.texts(css("h1")) == ["400 of 1,200 cells can be repaired"]
+}
