@@ -78,3 +78,13 @@ test "each cell's place is the one that counting its way there gives" (
     (row, column) = if item.ending is "\n" | "\r\n" { (row + 1, 0) } else { (row, column + 1) }
   }
 }
+
+test "more rows of the same don't change the guess, wherever its sample ends" {
+  set_time_limit(120s)
+  (start, filler, end) =
+    each(("Lee, Al\t", "x", "\ty"), ("1,5;", "x", ";y"), ("a,\"", "a line of a note\n", "\",y"))
+  for size in [90, 91, 92, 100, 300] {
+    row = "{start}{filler.repeat(size)}{end}\n"
+    expect guess_separator(row.repeat(400)) == guess_separator(row.repeat(2))
+  }
+}
