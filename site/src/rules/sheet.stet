@@ -147,16 +147,28 @@ const guessing_sample_size = 20_000
 // Picks the separator that splits the most rows as it does the first. If none does that for more
 // than half of them, each line is a cell.
 pub fn guess_separator(pasted: Str) -> Separator {
-  sample = pasted.first_bytes(guessing_sample_size)
   var best = Separator.line, best_share = 50
   for separator in Separator.all {
     if separator == :line { continue }
-    share = Sheet(sample, separator).percent_of_even_rows()
+    share = Sheet(first_rows(pasted, separator), separator).percent_of_even_rows()
     if share > best_share { (best, best_share) = (separator, share) }
   }
 
   // Nobody types a tab inside a cell, so it's a separator however ragged the rows are.
-  if best == :line and sample.has('\t') { :tab } else { best }
+  if best == :line and pasted.first_bytes(guessing_sample_size).has('\t') { :tab } else { best }
+}
+
+// Returns a sample of whole rows, since one that was cut off would count against its separator.
+fn first_rows(pasted: Str, separator: Separator) -> Str {
+  text = pasted.trim_prefix(byte_order_mark)
+  var at = 0
+  while at < text.size {
+    next = cell.read_cell(text[at..], separator)
+    at += next.raw.size + next.ending.size
+    if at >= guessing_sample_size and next.ends_row() { break }
+  }
+
+  text[..at]
 }
 
 fn Sheet.percent_of_even_rows(self) -> Int {
