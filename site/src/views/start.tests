@@ -40,3 +40,12 @@ test "a file that's empty or isn't text is turned away" {
   tab.drop_files("Your list", ["empty.csv"])
   expect tab.texts(css(".start [role=alert]")) == ["empty.csv is empty."]
 }
+
+test "one bad byte in a UTF-8 file doesn't garble its healthy cells" {
+  tab = open_tab("/")
+  tab.add_file("cut.csv", "text/csv", concat(["José,Malmö\nJos", [0xC3], ",Köln\n"]))
+  tab.type(css("input[type=file]"), "cut.csv")
+  tab.click("Copy")
+  expect tab.copied() == "José,Malmö\nJosÃ,Köln\n"
+  expect tab.is_visible("Groups (0)") and tab.is_visible("Flagged (1)")
+}
