@@ -16,9 +16,27 @@ pub fn decode(bytes: [u8]) -> FileText? {
 
   if bytes.has(0) { return none }
   if bytes.utf8() is some(text) { return FileText { text, read_as: none } }
+  decode_mixed(bytes)
+}
 
-  // This keeps every byte, so any rows that are really UTF-8 turn up as a group to repair.
-  FileText { text: CodePage.windows_1252.decode(bytes), read_as: CodePage.windows_1252.label }
+const ends_a_piece = ascii_set("\t;,|\r\n")
+
+// Windows-1252 keeps every byte, but would garble the healthy cells of a file that's mostly UTF-8.
+// The separator isn't known yet, so such a file is read in pieces that are no larger than a cell.
+fn decode_mixed(bytes: [u8]) -> FileText {
+  page = CodePage.windows_1252
+  pieces = bytes.chunks_by(byte => ends_a_piece.has(byte))
+  in_utf8 = pieces.count(piece => not piece.is_ascii() and piece.utf8() is not none)
+  if in_utf8 <= pieces.count(piece => piece.utf8() is none) {
+    return FileText { text: page.decode(bytes), read_as: page.label }
+  }
+
+  var text = ""
+  for piece in pieces {
+    if piece.utf8() is some(valid) { text.add(valid) } else { text.add(page.decode(piece)) }
+  }
+
+  FileText { text, read_as: "a mix of UTF-8 and {page.label}" }
 }
 
 // This is what Excel saves as "Unicode text".
