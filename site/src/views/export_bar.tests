@@ -65,3 +65,10 @@ test "For Excel changes neither the copy, nor a download once it's unticked" {
   tab.click("Download")
   expect tab.copied() == "a\tb" and downloaded(tab) == [("repaired.tsv", "a\tb")]
 }
+
+test "a tab that's uncovered in a single column doesn't spill into the next one" {
+  tab = review("Al&#9;Li\nBo")
+  tab.click("Approve HTML escapes")
+  tab.click("Copy")
+  expect tab.copied() == "\"Al\tLi\"\nBo"
+}
