@@ -110,3 +110,17 @@ test "Stet's CSV reader finds the same cells in the export of a valid file" (
   expect csv.rows(choices.write_list(survey), ',') == expected
   expect survey.findings.all((_, found) => found.flag != :held_back)
 }
+
+test "a spreadsheet finds one column in the export of one column" (picks: List<Picks>) {
+  in_a_line = scraps.filter(scrap => scrap is not "\t" | "\n" | "\r\n")
+  lines = picks.map(line => "a" + line.map(pick => in_a_line[pick % in_a_line.size]).join(""))
+  survey = Survey(Sheet(lines.join("\n"), :line))
+  choices = approving_all(survey)
+  pasted_back = Sheet(choices.write_list(survey), :tab)
+  expect pasted_back.cells.map(item => item.value())
+    == List.filled_by(lines.size, row => choices.value_of(survey, row))
+}
+
+test "a line isn't quoted for the tabs that it already had" {
+  expect all_repaired("Al\tZoÃ«", :line) == "Al\tZoë"
+}
