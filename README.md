@@ -85,7 +85,7 @@ The text can't always settle it, so the rules are simple and lean toward a flag.
 - Escapes stay where they belong: percent codes in a cell with a link, HTML escapes in markup, and backslashes in JSON or a Windows path.
 - A percent code that isn't UTF-8, as in `Jos%E9`, could be from any code page. So it's flagged if it's part of a word, and isn't repaired.
 - If chains tie for a cell, it gets the one that fits the most cells in the list. A repair is marked, and shown first, if a tie gave another text, if it still looks odd, or if it might now run as a spreadsheet formula.
-- The separator is guessed, and can be changed. A repair that uncovers a separator or a line break is quoted, so that no cell moves. So is one that would otherwise take the next semicolon for an escape's, as `Print&copy` would, or close an earlier stray quote.
+- The separator is guessed, and can be changed. A repair that uncovers a separator or a line break is quoted, so that no cell moves. So is one that puts a tab in a single column, and one that would otherwise take the next semicolon for an escape's, as `Print&copy` would, or close an earlier stray quote.
 - If quotes don't help, the cell stays as pasted and is flagged **Repair would move other cells**, unless it has a loss to flag. That goes for `%2Cb` in `"a,%2Cb`, and for a garbled mark before a quoted name with a separator in it, as in `ï»¿"Last, First"`.
 - A file that isn't UTF-8 is read as Windows-1252, or as little-endian UTF-16 if it's marked so, and the page says which. But if most of its accented cells are UTF-8, those are kept as they are, and only the rest are read as Windows-1252. Exports are UTF-8, and **For Excel** adds a byte order mark. A browser turns pasted line endings into LF, so open the file to keep them.
 

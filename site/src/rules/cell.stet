@@ -28,7 +28,10 @@ pub fn Cell.wants_quotes_for(self, value: Str, separator: Separator) -> Bool {
   // In a single column, only a quote at the start could be taken to open a quoted cell.
   gains_quote =
     value.count(`"`) > @raw.count(`"`) and (separator != :line or value.starts_with(`"`))
-  @is_quoted or gains_quote or has_line_break(value) or value.contains(separator.text)
+
+  // A spreadsheet would split even a single column at a tab.
+  gains_tab = separator == :line and value.has('\t') and not @raw.has('\t')
+  @is_quoted or gains_quote or gains_tab or has_line_break(value) or value.contains(separator.text)
 }
 
 // Returns none if `raw` and this cell's ending wouldn't be read as just that.
@@ -49,7 +52,7 @@ pub fn Cell.with_raw(self, raw: Str, separator: Separator) -> Cell? {
 // Returns none if the quotes would be read as part of the text, as they may be in a single column.
 pub fn Cell.with_quoted(self, value: Str, separator: Separator) -> Cell? {
   claim (result is none)
-    == (separator == :line and every byte in value.bytes { byte is not '\n' | '\r' | '"' })
+    == (separator == :line and every byte in value.bytes { byte is not '\n' | '\r' | '\t' | '"' })
   claim if result is some(new) {
     new.value() == value and new.ending == @ending and new.raw.get(0) == '"'
   }
@@ -58,7 +61,7 @@ pub fn Cell.with_quoted(self, value: Str, separator: Separator) -> Cell? {
     grammar.is_cell(new, separator)
   }
 
-  if separator == :line and not has_quote_or_line_break(value) { return none }
+  if separator == :line and not may_need_quotes_alone(value) { return none }
   proof grammar.quoting_reads_back(value, separator)
   Cell { raw: "\"{value.replace(`"`, `""`)}\"", ending: @ending, is_quoted: true }
 }
@@ -138,10 +141,10 @@ fn quoted_size(text: [u8], separator: Separator) -> Size? {
   if size > text.size or (size < text.size and not is_ending(text[size], separator)) { return none }
 
   // In a single column, quotes are part of the text unless what's inside needed them.
-  if separator == :line and not has_quote_or_line_break(text[1..size - 1]) { none } else { size }
+  if separator == :line and not may_need_quotes_alone(text[1..size - 1]) { none } else { size }
 }
 
-fn has_quote_or_line_break(text: [u8]) -> Bool { text.any(byte => byte is '\n' | '\r' | '"') }
+fn may_need_quotes_alone(text: [u8]) -> Bool { text.any(byte => byte is '\n' | '\r' | '\t' | '"') }
 
 fn bare_size(text: [u8], separator: Separator) -> Size {
   claim result <= text.size and grammar.has_no_ending(text[..result], separator)

@@ -24,12 +24,12 @@ pub spec fn closes_a_cell(inside: [u8], separator: Separator) -> Bool {
   is_at_ending(inside, closing_quote(inside) + 1, separator)
 }
 
-// In a single column, quotes only count if they hold a quote or a line break.
+// In a single column, quotes only count if they hold a quote, a tab or a line break.
 pub spec fn starts_quoted(text: [u8], separator: Separator) -> Bool {
   text.get(0) == '"'
     and closes_a_cell(text[1..], separator)
     and (separator != :line
-      or any at in 1..closing_quote(text[1..]) + 1 { text[at] is '\n' | '\r' | '"' })
+      or any at in 1..closing_quote(text[1..]) + 1 { text[at] is '\n' | '\r' | '\t' | '"' })
 }
 
 pub spec fn has_no_lone_quote(text: [u8]) -> Bool { closing_quote(text) == text.size }

@@ -118,7 +118,7 @@ proof fn doubling_closes_nothing(value: [u8]) {
 }
 
 pub proof fn quoting_reads_back(value: [u8], separator: Separator) {
-  require separator != :line or any byte in value { byte is '\n' | '\r' | '"' }
+  require separator != :line or any byte in value { byte is '\n' | '\r' | '\t' | '"' }
 
   spec inside = value.replace(`"`, `""`)
   spec raw = ['"'] + inside + ['"']
