@@ -109,3 +109,19 @@ test "a long list gets no approval from the one before, whether its scan ends or
   tab.click("Copy")
   expect tab.copied() == if is_canceled { "Zoë" } else { long }
 }
+
+test "the cells that she left out aren't forgotten without asking" {
+  tab = review("ZoÃ«")
+  tab.click("Include Row 1")
+  tab.type(css(".settings select"), "Commas")
+  expect tab.is_visible("Start again")
+  tab.click("Cancel")
+  expect not tab.is_checked("Include Row 1")
+}
+
+test "the browser asks before a reload forgets her approvals" {
+  tab = review("ZoÃ«")
+  tab.click("Approve UTF-8 read as Windows-1252")
+  tab.reload()
+  expect tab.browser_messages() == ["Leave site?"]
+}
