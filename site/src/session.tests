@@ -23,6 +23,8 @@ fn Model.exported(self) -> Text {
   "{name},x\n{if @approves_escaped { @list.firm } else { @list.escaped }},y"
 }
 
+fn Model.has_choices(self) -> Bool { @approves_misread or @approves_escaped or @skips_misread }
+
 type Step =
   | approve_misread
   | approve_escaped
@@ -32,7 +34,7 @@ type Step =
   | type_and_come_back(Paste)
 
 fn Model.start_over(edit self, tab: BrowserTab, next: Model, accepts: Bool) {
-  is_asked = @approves_misread or @approves_escaped
+  is_asked = @has_choices()
   if is_asked {
     tab.click(if accepts { "Start again" } else { "Cancel" })
   }
@@ -86,6 +88,9 @@ test "Copy and Download have just what was approved for the list on show" (steps
     expect tab.copied() == model.exported()
     expect tab.downloads()[done].body == model.exported().bytes
   }
+
+  tab.reload()
+  expect tab.browser_messages().has("Leave site?") == model.has_choices()
 }
 
 test "a long list gets no approval from the one before, whether its scan ends or is canceled" {
