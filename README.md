@@ -1,6 +1,6 @@
 # Garbled Accent Repair
 
-A web page that turns `RenÃ©e`, `Ren&Atilde;&copy;e` and `Ren%C3%A9e` back into `Renée`. It finds which wrong conversions scrambled each cell of a list, undoes them in layers, and leaves healthy cells alone. It has no server, and neither sends nor saves your list, so a reload starts over.
+A web page that turns `RenÃ©e`, `Ren&Atilde;&copy;e` and `Ren%C3%A9e` back into `Renée`. It finds which wrong conversions scrambled each cell of a list, undoes them in layers, and leaves healthy cells alone. It has no server, and neither sends nor saves your list, so a reload starts over. Once you've approved a group or left out a cell, you're asked first, as you are before a new list or split.
 
 It's written in Stet, whose pages are experimental and have been tried mostly in Chromium.
 

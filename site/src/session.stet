@@ -1,4 +1,5 @@
 // The page's state. Nothing here is saved or sent, since a list may hold people's details.
+import router
 import widgets/dialog
 import ./rules/cell { Separator }
 import ./rules/job { Job }
@@ -22,6 +23,7 @@ pub live chosen = @current.chosen
 pub live groups = @surveyed.groups()
 pub live tally = @surveyed.tally()
 pub live repair_count = @chosen.count_repairs(@surveyed)
+live has_choices = not @chosen.approved.is_empty() or not @chosen.skipped.is_empty()
 
 pub live column_names = List.filled_by(@surveyed.sheet.column_count(), column => {
   is_named = @has_header and column < @surveyed.sheet.cells_in_row(0).size
@@ -52,7 +54,7 @@ const cells_per_step = 2000
 action scan(list: Sheet, read_as: Text?) {
   restart if running
 
-  if not @chosen.approved.is_empty() and not await may_drop_approvals() { return }
+  if @has_choices and not await may_drop_choices() { return }
   var progress = Scan(list)
   progress.advance(cells_per_step)
   while not progress.is_done() {
@@ -67,12 +69,18 @@ action scan(list: Sheet, read_as: Text?) {
   @stage = :reviewing
 }
 
-fn may_drop_approvals() -> Bool {
+fn may_drop_choices() -> Bool {
   await dialog.confirm(
     "Start the review again?",
-    detail: "The groups that you’ve approved so far will be forgotten.",
+    detail: "The groups that you’ve approved and the cells that you’ve left out will be forgotten.",
     accept: "Start again",
   )
+}
+
+task ask_before_leaving {
+  run while @has_choices
+
+  await router.ask_before_leaving("Leave this review? Your choices will be forgotten.")
 }
 
 pub fn set_draft(text: Str) { @draft = text }

@@ -85,6 +85,7 @@ test "a cell that was left out of one list isn't left out of the next" {
   tab.click("Change the list")
   tab.type("Your list", "JosÃ©")
   tab.click("Find the damage")
+  tab.click("Start again")
   expect tab.is_checked("Include Row 1")
 }
 
