@@ -123,3 +123,9 @@ test "a repair that brings a dead formula to life is marked, and shown first" {
   expect tab.texts(css(".tone-mended")) == [`=HYPERLINK("x")`, "Al Li"]
   expect tab.texts(css(".group .badge")) == ["May run as a formula"]
 }
+
+test "a repair that gives an invisible character shows that it's there" {
+  tab = review("â€ª555â€¬\na%0Ab")
+  expect tab.texts(css(".tone-mended"))[0] == "202A555202C"
+  expect tab.texts(css(".tile.mended")) == ["202A", "LF"]
+}
