@@ -42,3 +42,12 @@ test "each stage shows the whole cell, as undoing that many layers leaves it" (p
     }
   }
 }
+
+test "every character that's drawn as nothing or as a space has a name, apart from ASCII's spaces" {
+  for code in 0x7F..=0xFFFF {
+    char = Char.of(u32(code)) else continue
+    is_hidden =
+      unicode.is_default_ignorable(char) or char.is_space() or unicode.category(char) == :control
+    expect (char, with_hidden_named("{char}")[0].is_marked) == (char, is_hidden)
+  }
+}
