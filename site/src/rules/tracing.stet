@@ -71,17 +71,17 @@ pub fn specimen(repair: Repair) -> List<Text> {
 // Returns a name for a character that would otherwise be drawn as nothing, or as a plain space.
 fn hidden_name(char: Char) -> Text? {
   match char {
-    '\n' | '\r' | '\t' => none
+    ' ' | '\n' | '\r' | '\t' => none
     '\u{1a}' => "SUB"
     '\u{a0}' => "NBSP"
     '\u{ad}' => "SHY"
     '\u{feff}' => "BOM"
-    else => if unicode.category(char) == :control {
-      Int(u32(char)).hex(2).upper_ascii()
-    } else {
-      none
-    }
+    else => if has_no_ink(char) { Int(u32(char)).hex(2).upper_ascii() } else { none }
   }
+}
+
+fn has_no_ink(char: Char) -> Bool {
+  char.is_space() or unicode.category(char) == :control or unicode.is_default_ignorable(char)
 }
 
 // Splits a text so that each hidden character is a marked span that holds its name.

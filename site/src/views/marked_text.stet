@@ -36,10 +36,12 @@ pub view Specimen(cure: Repair) {
           <span class="step">"Undo: {layer.damage().label()}"</span>
         }
         <bdi class="tile" class.mended={depth == cure.layers.size}>
-          if form == " " {
-            <span class="hidden-char">"SPACE"</span>
-          } else {
-            <Visible text={form}/>
+          match form {
+            " " => <span class="hidden-char">"SPACE"</span>
+            "\t" => <span class="hidden-char">"TAB"</span>
+            "\n" => <span class="hidden-char">"LF"</span>
+            "\r" => <span class="hidden-char">"CR"</span>
+            else => <Visible text={form}/>
           }
         </bdi>
       </li>
