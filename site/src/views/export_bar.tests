@@ -1,4 +1,4 @@
-import test_tabs { BrowserTab }
+import test_tabs { BrowserTab, role, wait }
 import ../helpers { customers, review }
 
 with test_tabs
@@ -71,4 +71,14 @@ test "a tab that's uncovered in a single column doesn't spill into the next one"
   tab.click("Approve HTML escapes")
   tab.click("Copy")
   expect tab.copied() == "\"Al\tLi\"\nBo"
+}
+
+test "the keyboard can find out what For Excel does" {
+  tab = review("ZoÃ«")
+  tab.focus("Report")
+  tab.press("shift+tab")
+  wait(1s)
+  expect tab.is_focused("For Excel")
+  expect tab.texts(role(:tooltip))
+    == ["Adds a byte order mark to the download, so that Excel doesn't garble it again."]
 }
