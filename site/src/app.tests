@@ -71,3 +71,12 @@ test "a long list is split just as a short one is" {
   tab = review("Lee, Zoë\tMalmÃ¶ and a long way further along the coast\t12\n".repeat(400))
   expect tab.texts(css("h1")) == ["400 of 1,200 cells can be repaired"]
 }
+
+test "every tip is on something that the keyboard can reach" {
+  tab = open_tab("/")
+  for next in ["Try a sample list", "Flagged (6)", "Whole list", "Change the list"] {
+    tab.click(next)
+    reached = css("button[data-tip], input[data-tip], label[data-tip]:has(input[data-tip])")
+    expect tab.count(css("[data-tip]")) == tab.count(reached)
+  }
+}
