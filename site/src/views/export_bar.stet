@@ -7,6 +7,8 @@ import ../session
 // Without a byte order mark, Excel misreads a UTF-8 file and garbles it all over again.
 var is_for_excel = false
 
+const excel_tip = "Adds a byte order mark to the download, so that Excel doesn't garble it again."
+
 fn download_list() {
   list = session.exported_list()
   needs_mark = @is_for_excel and not list.starts_with(byte_order_mark)
@@ -42,11 +44,9 @@ pub view ExportBar() {
         "{session.repair_count.with_noun("cell", "cells")} will be repaired."
       }
     </p>
-    <label
-      class="end"
-      data-tip="Adds a byte order mark to the download, so that Excel doesn't garble it again."
-    >
-      <input type="checkbox" checked={edit @is_for_excel}/>
+    // The pointer rests on the label, but the keyboard's focus goes to the box.
+    <label class="end" data-tip={excel_tip}>
+      <input type="checkbox" data-tip={excel_tip} checked={edit @is_for_excel}/>
       "For Excel"
     </label>
     <div class="row">
