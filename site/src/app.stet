@@ -11,6 +11,9 @@ import ./views/start { Start }
 // A job starts with nothing approved, and only a group's own card can approve anything in it.
 claim never uses Job.set_approved except [groups.GroupCard]
 
+// Only a sample's own box can leave a cell out, or put it back.
+claim never uses Job.set_included except [groups.SampleCell]
+
 // All that's ever copied is the export of the job under review.
 claim before Clipboard.write(text) {
   any session.exported_list() returned list { text == list }

@@ -7,6 +7,7 @@ import ./survey { Survey }
 pub type Job { pub readonly surveyed: Survey, pub readonly chosen: Choices }
   claim every method { identical(@surveyed, old @surveyed) }
   claim every method except [set_approved] { identical(@chosen.approved, old @chosen.approved) }
+  claim every method except [set_included] { identical(@chosen.skipped, old @chosen.skipped) }
 
 pub fn Job.new(take surveyed: Survey) -> Job {
   claim identical(result.surveyed, surveyed)
