@@ -49,3 +49,26 @@ test "one bad byte in a UTF-8 file doesn't garble its healthy cells" {
   expect tab.copied() == "José,Malmö\nJosÃ,Köln\n"
   expect tab.is_visible("Groups (0)") and tab.is_visible("Flagged (1)")
 }
+
+// Tidying a list on its way in would change one of these.
+const fragile = [" ", "\n", "\t", "\u{a0}", "\u{81}", "\u{ad}", "\u{feff}", "e\u{301}", "ﬁ", "“"]
+
+// The proofs start from the text that's split, so this covers how it gets there.
+test "a list comes out as it went in, whether it's pasted or opened, and however it's split" {
+  set_time_limit(120s)
+  scrap = fragile[each(0..fragile.size)]
+  list = "{scrap}a{scrap}{scrap}b{scrap}"
+  tab = open_tab("/")
+  if each(true, false) {
+    tab.paste("Your list", list)
+    tab.click("Find the damage")
+  } else {
+    tab.add_file("list.csv", "text/csv", list.bytes)
+    tab.type(css("input[type=file]"), "list.csv")
+  }
+
+  tab.click("Copy")
+  tab.type(css(".settings select"), "Bars")
+  tab.click("Download")
+  expect tab.copied() == list and tab.downloads()[0].body == list.bytes
+}
