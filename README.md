@@ -29,12 +29,13 @@ The proofs are about calls that return. That the page never panics or hangs is o
 **Lost characters are flagged, and never invented.**
 - Every repair is checked to keep at least as many of each of `?`, `�` and the substitute character, U+001A, as were pasted.
 - It's proved that a cell pasted with a `�` or U+001A is flagged, and so is one whose repair uncovers one.
+- A byte that was dropped leaves no such mark, so it's only tested that no repair makes letters of what's left. A few such cells are still offered one, such as `CiuvaÈ™Ä`.
 - Spotting a `?` that stands for a letter, a character that was cut short, or a mark that stays escaped goes by the rules under "What's flagged as lost", and is only tested.
 
 **Cells outside approved groups stay untouched.**
 - It's proved that the cells add up to the pasted text, and that the export has each of them byte for byte, in order, unless its chain is approved and it wasn't left out. With nothing approved, the export is the pasted text. A flag plays no part in what's exported.
 - It's proved that every cell is examined, and that each one with a repair is listed once, in the one group that has its chain.
-- It's proved that decoding a UTF-8 file changes no byte. Files in other encodings are only tested.
+- It's proved that decoding a UTF-8 file changes no byte. Files in other encodings are only tested. So is the step that hands the pasted or decoded text to the proved code unchanged.
 
 **No cell moves.**
 - It's proved that the export, split at the same separator, reads back as the same rows and columns, each with its pasted or its repaired text, whatever is approved or left out. The one exception to the text is a garbled byte order mark at the very start, which becomes the list's mark again, so `ï»¿"Name"` reads back as `Name`.
@@ -43,15 +44,15 @@ The proofs are about calls that return. That the page never panics or hangs is o
 
 **What leaves the page is what you approved for the list in front of you.**
 - It's proved that all that's ever copied is that export. So is every download, perhaps with a byte order mark added, apart from the report.
-- It's proved that a newly examined list or split starts with nothing approved, that no method of a `Job` changes the list under its approvals, and that approving one chain approves no other. The compiler checks that only a group's card can approve. The proofs about the page trust Stet's experimental model of one.
-- These are only tested: that each button does its job, that a card approves the chain that it shows, that the mark follows **For Excel**, and what the report says.
+- It's proved that a newly examined list or split starts with nothing approved, that no method of a `Job` changes the list under its approvals, and that approving one chain approves no other. The compiler checks that only a group's card can approve, and only a sample's row can leave a cell out or put it back. The proofs about the page trust Stet's experimental model of one.
+- These are only tested: that each button does its job, that a card approves the chain that it shows, that you're asked before a choice is forgotten, that the mark follows **For Excel**, and what the report says.
 
 **Healthy cells are left alone, and damaged ones get the best chain.**
 - It's proved that a repair always scores as less odd than the pasted cell, and that a cell with no oddness gets none.
 - A reading's cost is its oddness, less the excuse for capitals, plus a point for each layer. It's proved that the excuse is between zero and that oddness, and needs both a character from à to ÿ and a layer of UTF-8 read as Windows-1252 or Latin-1.
 - It's proved that the search tries every chain of up to four known layers that fit. If any passes the checks, with a cost and an oddness below the cell's oddness, the search gives just the cheapest of those, with every tie.
 - It's proved that UTF-8 misread once, in any of the seven code pages, gets a repair from the search if that made it odder by two points or more and the true text passes the checks.
-- The score is a judgment and is only tested. So are the choice among ties, and when escapes or the two misreadings between code pages count as fitting. An exact repair can still be wrong: the healthy `àèìòù` is offered as misread Cyrillic. That's why nothing is approved for you.
+- The score is a judgment and is only tested. So are the choice among ties, the order of the samples, that the excuse is ever given, the list of known layers apart from those seven, and when escapes or the two misreadings between code pages count as fitting. An exact repair can still be wrong: the healthy `àèìòù` is offered as misread Cyrillic, and `UMEÅ’S` as `UMEŒS`. That's why nothing is approved for you.
 
 ## What it undoes
 
@@ -88,6 +89,14 @@ The text can't always settle it, so the rules are simple and lean toward a flag.
 - The separator is guessed, and can be changed. A repair that uncovers a separator or a line break is quoted, so that no cell moves. So is one that puts a tab in a single column, and one that would otherwise take the next semicolon for an escape's, as `Print&copy` would, or close an earlier stray quote.
 - If quotes don't help, the cell stays as pasted and is flagged **Repair would move other cells**, unless it has a loss to flag. That goes for `%2Cb` in `"a,%2Cb`, and for a garbled mark before a quoted name with a separator in it, as in `ï»¿"Last, First"`.
 - A file that isn't UTF-8 is read as Windows-1252, or as little-endian UTF-16 if it's marked so, and the page says which. But if most of its accented cells are UTF-8, those are kept as they are, and only the rest are read as Windows-1252. Exports are UTF-8, and **For Excel** adds a byte order mark. A browser turns pasted line endings into LF, so open the file to keep them.
+
+## Open questions for the owner
+
+- **Should a repair on thin evidence be marked?** The healthy `UMEÅ’S`, `PÄŤ` and Turkish `%20 indirim` join ordinary groups with no warning. Marking them would also mark real repairs, such as `Ãœber`.
+- **Should she choose a file's encoding?** A Windows-1250 or Mac Roman file is read as Windows-1252, so `Łódź` is exported as `£ódŸ` with nothing approved. The page only says how it read the file.
+- **Should a one-column CSV be guessed as Commas?** It's guessed as Lines only, as is a list whose title has the separator in it. Then an uncovered comma isn't quoted, and a quoted cell that gains a quote has its own quotes made part of its text. Choosing the separator avoids both.
+- **Should escapes beside a link or in markup be flagged?** `Jos%C3%A9 example.com/a` and `Ren&eacute;e<br>` count as healthy. A flag would also catch every sound piece of HTML.
+- **Should more damage be known?** `josã©`, `donât`, `M¿ller`, `Jos%u00E9` and `Jos=C3=A9` count as healthy.
 
 ## The code
 
