@@ -61,7 +61,7 @@ pub fn Cell.with_quoted(self, value: Str, separator: Separator) -> Cell? {
     grammar.is_cell(new, separator)
   }
 
-  if separator == :line and not may_need_quotes_alone(value) { return none }
+  if separator == :line and not has_quote_tab_or_line_break(value) { return none }
   proof grammar.quoting_reads_back(value, separator)
   Cell { raw: "\"{value.replace(`"`, `""`)}\"", ending: @ending, is_quoted: true }
 }
@@ -141,10 +141,16 @@ fn quoted_size(text: [u8], separator: Separator) -> Size? {
   if size > text.size or (size < text.size and not is_ending(text[size], separator)) { return none }
 
   // In a single column, quotes are part of the text unless what's inside needed them.
-  if separator == :line and not may_need_quotes_alone(text[1..size - 1]) { none } else { size }
+  if separator == :line and not has_quote_tab_or_line_break(text[1..size - 1]) {
+    none
+  } else {
+    size
+  }
 }
 
-fn may_need_quotes_alone(text: [u8]) -> Bool { text.any(byte => byte is '\n' | '\r' | '\t' | '"') }
+fn has_quote_tab_or_line_break(text: [u8]) -> Bool {
+  text.any(byte => byte is '\n' | '\r' | '\t' | '"')
+}
 
 fn bare_size(text: [u8], separator: Separator) -> Size {
   claim result <= text.size and grammar.has_no_ending(text[..result], separator)

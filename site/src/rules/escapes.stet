@@ -88,8 +88,8 @@ pub fn Scheme.count_strays(self, text: Str) -> Size {
   @unescape(text).spellings.count(spelling => spelling != :plain)
 }
 
-// The mark of a lost character may stay escaped, as it does in "M%1Aller" or in markup. This returns
-// where each such escape starts and ends, counted in characters.
+// The mark of a lost character may stay escaped, as it does in "M%1Aller" or in markup. This
+// returns where each such escape starts and ends, counted in characters.
 pub fn find_loss_marks(text: Str) -> List<(Size, Size)> {
   var found = List<(Size, Size)>()
   for scheme in Scheme.all {
@@ -112,7 +112,8 @@ pub fn find_loss_marks(text: Str) -> List<(Size, Size)> {
 pub fn has_escaped_loss_mark(text: Str) -> Bool {
   not find_loss_marks(text).is_empty()
     or Scheme.all.any(
-      scheme => text.has(scheme.opener) and not find_loss_marks(scheme.unescape(text).text).is_empty()
+      scheme => text.has(scheme.opener)
+        and not find_loss_marks(scheme.unescape(text).text).is_empty()
     )
 }
 
