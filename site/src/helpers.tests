@@ -8,6 +8,24 @@ pub fn review(list: Str) -> BrowserTab {
   tab
 }
 
+// Opens a file from the first screen.
+pub fn open_file(tab: BrowserTab, name: Str, bytes: [u8]) {
+  tab.add_file(name, "text/plain", bytes)
+  tab.type(css("input[type=file]"), name)
+}
+
+// Opens the page, and has a file examined.
+pub fn review_file(name: Str, bytes: [u8]) -> BrowserTab {
+  tab = open_tab("/")
+  open_file(tab, name, bytes)
+  tab
+}
+
+pub fn exported(tab: BrowserTab) -> Text {
+  tab.click("Copy")
+  tab.copied() else panic("Copy puts the list on the clipboard")
+}
+
 pub fn legend(tab: BrowserTab) -> Text { tab.texts(css(".legend li")).join(", ") }
 
 // Five healthy cells, three of one chain, one of another, two beyond repair, and an empty one.
