@@ -1,5 +1,6 @@
 import test_tabs { BrowserTab, css, wait }
-import ./helpers { review }
+import ./helpers { exported, open_file, review, review_file }
+import ./rules/code_page { CodePage }
 
 with test_tabs
 
@@ -129,4 +130,79 @@ test "the browser asks before a reload forgets her approvals" {
   tab.click("Approve UTF-8 read as Windows-1252")
   tab.reload()
   expect tab.browser_messages() == ["Leave site?"]
+}
+
+// Three code pages agree on this file's one accent, so its text doesn't tell their readings apart.
+fn old_file() -> List<u8> { concat(["A%26B,x\nJos", [0xE9], ",y"]) }
+
+// How she has that file in front of her. `page` is none once she has pasted its text instead.
+data FileModel {
+  page: CodePage? = :windows_1252,
+  accent: Char = 'é',
+  is_split: Bool = true,
+  is_approved: Bool = false,
+}
+
+fn FileModel.exported(self) -> Text {
+  "{if @is_approved { "A&B" } else { "A%26B" }},x\nJos{@accent},y"
+}
+
+type FileStep = approve | read_as(CodePage) | change_split | open_again | paste_its_text
+
+fn FileModel.start_over(edit self, tab: BrowserTab, next: FileModel, accepts: Bool) {
+  if @is_approved {
+    tab.click(if accepts { "Start again" } else { "Cancel" })
+  }
+
+  if accepts or not @is_approved { self = next }
+  if tab.is_visible("Back to my review") { tab.click("Back to my review") }
+}
+
+fn FileModel.take_step(edit self, tab: BrowserTab, step: FileStep, accepts: Bool) {
+  match step {
+    :approve => {
+      tab.click("Approve Percent codes")
+      @is_approved = not @is_approved
+    }
+    :read_as(page) => {
+      if @page is none or @page == page { return }
+      tab.type("Read as", page.label)
+      @start_over(tab, FileModel { page, accent: page.char_of(0xE9), is_split: @is_split }, accepts)
+    }
+    :change_split => {
+      tab.type(css(".settings select"), if @is_split { "Lines only" } else { "Commas" })
+      @start_over(tab, FileModel { ..self, is_split: not @is_split, is_approved: false }, accepts)
+    }
+    :open_again => {
+      tab.click("Change the list")
+      open_file(tab, "old.txt", old_file())
+      if @page != :windows_1252 { @start_over(tab, FileModel {}, accepts) }
+    }
+    :paste_its_text => {
+      next = FileModel { page: none, accent: @accent }
+      tab.click("Change the list")
+      tab.type("Your list", next.exported())
+      tab.click("Find the damage")
+      if @page is not none { @start_over(tab, next, accepts) }
+    }
+  }
+}
+
+type FileSteps = List<(FileStep, Bool)> where it.size <= 5
+
+test "the export is the file as the page says it's read, with just that reading's approvals" (
+  starts_approved: Bool,
+  steps: FileSteps,
+) {
+  set_time_limit(120s)
+  var model = FileModel {}
+  tab = review_file("old.txt", old_file())
+  if starts_approved { model.take_step(tab, :approve, true) }
+  for (step, accepts) in steps {
+    model.take_step(tab, step, accepts)
+    expect exported(tab) == model.exported()
+    expect tab.value(css(".settings select")) == if model.is_split { "comma" } else { "line" }
+    expect tab.is_visible("Read as") == (model.page is not none)
+    if model.page is some(page) { expect tab.value("Read as") == page.name }
+  }
 }
