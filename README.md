@@ -1,12 +1,12 @@
 # Garbled Accent Repair
 
-A web page that turns `RenÃ©e`, `Ren&Atilde;&copy;e` and `Ren%C3%A9e` back into `Renée`. It finds which wrong conversions scrambled each cell of a list, undoes them in layers, and leaves healthy cells alone. It has no server, and neither sends nor saves your list, so a reload starts over. Once you've approved a group or left out a cell, you're asked first, as you are before a new list or split.
+A web page that turns `RenÃ©e`, `Ren&Atilde;&copy;e` and `Ren%C3%A9e` back into `Renée`. It finds which wrong conversions scrambled each cell of a list, undoes them in layers, and leaves healthy cells alone. It has no server, and neither sends nor saves your list, so a reload starts over. Once you've approved a group or left out a cell, you're asked first, as you are before a new list, split or code page.
 
 It's written in Stet, whose pages are experimental and have been tried mostly in Chromium.
 
 ## Using it
 
-1. Paste spreadsheet cells, CSV or plain lines. Or open a file, or try the sample.
+1. Paste spreadsheet cells, CSV or plain lines. Or open a file, or try the sample. If a file's accents look wrong, choose its code page under **Read as**.
 2. **Groups** has a card for each chain of damage. Approve one if its samples look right, and untick any cell to leave it out. Click a cell's row to see its layers, its scores and the readings that lost.
 3. **Flagged** lists what can't be repaired, and **Whole list** previews the result.
 4. Copy or download the list. **Report** is a CSV of every damaged cell and what became of it.
@@ -54,6 +54,12 @@ The proofs are about calls that return. That the page never panics or hangs is o
 - It's proved that UTF-8 misread once, in any of the seven code pages, gets a repair from the search if that made it odder by two points or more and the true text passes the checks.
 - The score is a judgment and is only tested. So are the choice among ties, the order of the samples, that the excuse is ever given, the list of known layers apart from those seven, and when escapes or the two misreadings between code pages count as fitting. An exact repair can still be wrong: the healthy `àèìòù` is offered as misread Cyrillic, and `UMEÅ’S` as `UMEŒS`. That's why nothing is approved for you.
 
+## How a file is read
+
+A file that isn't UTF-8 is read as little-endian UTF-16 if it's marked so, and otherwise in a code page. The page says which. If most of its accented cells are UTF-8, those are kept as they are, and the code page is only for the rest.
+- Each file starts at Windows-1252, even one that's opened again. **Read as** offers the seven code pages that are listed below. Pasted text, UTF-8 and UTF-16 get no choice.
+- Choosing examines the file's own bytes again, at the same separator, with nothing approved or left out.
+
 ## What it undoes
 
 A chain has up to four of these layers, in any order:
@@ -88,12 +94,11 @@ The text can't always settle it, so the rules are simple and lean toward a flag.
 - If chains tie for a cell, it gets the one that fits the most cells in the list. A repair is marked, and shown first, if a tie gave another text, if it still looks odd, or if it might now run as a spreadsheet formula.
 - The separator is guessed, and can be changed. A repair that uncovers a separator or a line break is quoted, so that no cell moves. So is one that puts a tab in a single column, and one that would otherwise take the next semicolon for an escape's, as `Print&copy` would, or close an earlier stray quote.
 - If quotes don't help, the cell stays as pasted and is flagged **Repair would move other cells**, unless it has a loss to flag. That goes for `%2Cb` in `"a,%2Cb`, and for a garbled mark before a quoted name with a separator in it, as in `ï»¿"Last, First"`.
-- A file that isn't UTF-8 is read as Windows-1252, or as little-endian UTF-16 if it's marked so, and the page says which. But if most of its accented cells are UTF-8, those are kept as they are, and only the rest are read as Windows-1252. Exports are UTF-8, and **For Excel** adds a byte order mark. A browser turns pasted line endings into LF, so open the file to keep them.
+- Exports are UTF-8, and **For Excel** adds a byte order mark. A browser turns pasted line endings into LF, so open the file to keep them.
 
 ## Open questions for the owner
 
 - **Should a repair on thin evidence be marked?** The healthy `UMEÅ’S`, `PÄŤ` and Turkish `%20 indirim` join ordinary groups with no warning. Marking them would also mark real repairs, such as `Ãœber`.
-- **Should she choose a file's encoding?** A Windows-1250 or Mac Roman file is read as Windows-1252, so `Łódź` is exported as `£ódŸ` with nothing approved. The page only says how it read the file.
 - **Should a one-column CSV be guessed as Commas?** It's guessed as Lines only, as is a list whose title has the separator in it. Then an uncovered comma isn't quoted, and a quoted cell that gains a quote has its own quotes made part of its text. Choosing the separator avoids both.
 - **Should escapes beside a link or in markup be flagged?** `Jos%C3%A9 example.com/a` and `Ren&eacute;e<br>` count as healthy. A flag would also catch every sound piece of HTML.
 - **Should more damage be known?** `josã©`, `donât`, `M¿ller`, `Jos%u00E9` and `Jos=C3=A9` count as healthy.

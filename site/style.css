@@ -216,7 +216,7 @@ h1 { font-weight: 600; letter-spacing: -0.02em; line-height: 1.1; outline: none;
 .summary { --gap: 0.8rem; }
 .summary h1 { font-size: clamp(1.7rem, 4vw, 2.4rem); }
 
-.settings label {
+.settings label, .read-as label {
   display: flex;
   align-items: center;
   gap: 0.5rem;
@@ -226,7 +226,7 @@ h1 { font-weight: 600; letter-spacing: -0.02em; line-height: 1.1; outline: none;
 
 .settings { column-gap: 1.25rem; }
 .settings > button { align-self: center; margin-left: -0.6rem; }
-.settings select { width: auto; }
+.settings select, .read-as select { width: auto; }
 .shares { display: flex; gap: 3px; height: 0.8rem; }
 
 .shares span {
@@ -351,7 +351,7 @@ h1 { font-weight: 600; letter-spacing: -0.02em; line-height: 1.1; outline: none;
 
 .export p { font-weight: 600; }
 
-.export label, .settings label {
+.export label, .settings label, .read-as label {
   display: flex;
   align-items: center;
   align-self: center;

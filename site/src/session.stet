@@ -2,6 +2,8 @@
 import router
 import widgets/dialog
 import ./rules/cell { Separator }
+import ./rules/code_page { CodePage }
+import ./rules/file_text { LegacyFile, Source }
 import ./rules/job { Job }
 import ./rules/repair { Chain }
 import ./rules/sheet { Sheet }
@@ -11,13 +13,11 @@ pub type Stage = pasting | scanning(percent: Int) | reviewing
 
 pub var stage = Stage.pasting
 pub var draft = ""
-var current = Job(Survey(Sheet("", :line)))
+var current = Job(Source.pasted(""), Survey(Sheet("", :line)))
 pub var has_header = false
 pub var inspected: Size? = none
 
-// The encoding of the file under review, if that wasn't UTF-8.
-pub var file_encoding: Text? = none
-
+pub live source = @current.source
 pub live surveyed = @current.surveyed
 pub live chosen = @current.chosen
 pub live groups = @surveyed.groups()
@@ -34,6 +34,7 @@ pub live column_names = List.filled_by(@surveyed.sheet.column_count(), column =>
 // The page's claims name this function, so its claim stops it from drifting from the proved export.
 pub fn exported_list() -> Text {
   claim result == @current.chosen.write_list(@current.surveyed)
+  claim if @current.chosen.approved.is_empty() { result == @current.source.text }
 
   @current.chosen.write_list(@current.surveyed)
 }
@@ -51,11 +52,11 @@ pub fn place_name(index: Size) -> Text {
 const cells_per_step = 2000
 
 // Choices are about one survey's cells, so a new survey always starts with none.
-action scan(list: Sheet, read_as: Text?) {
+action scan(list: Source, separator: Separator) {
   restart if running
 
   if @has_choices and not await may_drop_choices() { return }
-  var progress = Scan(list)
+  var progress = Scan(Sheet(list.text, separator))
   progress.advance(cells_per_step)
   while not progress.is_done() {
     @stage = :scanning(progress.cells_done * 100 / progress.sheet.cells.size)
@@ -63,8 +64,7 @@ action scan(list: Sheet, read_as: Text?) {
     progress.advance(cells_per_step)
   }
 
-  @current = Job(progress.finish())
-  @file_encoding = read_as
+  @current = Job(list, progress.finish())
   @has_header = @surveyed.sheet.separator != :line and @surveyed.sheet.row_count() > 1
   @stage = :reviewing
 }
@@ -85,13 +85,9 @@ task ask_before_leaving {
 
 pub fn set_draft(text: Str) { @draft = text }
 
-// Coming back to the list that's already under review keeps its approvals.
-pub fn examine(text: Str, read_as: Text? = none) {
-  if text == @surveyed.sheet.pasted {
-    resume()
-  } else {
-    scan(Sheet(text, sheet.guess_separator(text)), read_as)
-  }
+// Coming back to the list that's already under review, read in the same way, keeps its approvals.
+pub fn examine(list: Source) {
+  if list == @source { resume() } else { scan(list, sheet.guess_separator(list.text)) }
 }
 
 pub fn resume() {
@@ -104,8 +100,11 @@ pub fn go_back() {
   @stage = :pasting
 }
 
-pub fn split_at(separator: Separator) {
-  scan(Sheet(@surveyed.sheet.pasted, separator), @file_encoding)
+pub fn split_at(separator: Separator) { scan(@source, separator) }
+
+pub fn read_as(page: CodePage) {
+  file = @source.legacy_file() else panic("only a file in a code page has this choice")
+  scan(Source.read(LegacyFile { ..file, page }), @surveyed.sheet.separator)
 }
 
 pub fn inspect(index: Size?) { @inspected = index }

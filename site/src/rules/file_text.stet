@@ -1,42 +1,80 @@
 // Turns an opened file into text, without losing any of its characters on the way in.
 import ./code_page { CodePage }
 
-// `read_as` names the file's encoding if that isn't UTF-8.
-pub data FileText { text: Text, read_as: Text? }
+// A list's text and how it was read. `read_as` is none for pasted text or a UTF-8 file.
+pub type Source { pub readonly text: Text, pub readonly read_as: ReadAs? }
+  // The text is the file's own bytes, in the code page that goes with it.
+  claim if @read_as is some(:legacy(file)) { @text == file.text() }
+
+pub type ReadAs = utf16 | legacy(LegacyFile)
+
+// A file that's wholly or partly in a code page. Its bytes can't say which, so the person chooses.
+pub data LegacyFile { bytes: List<u8>, is_mostly_utf8: Bool, page: CodePage }
+
+pub fn ReadAs.label(self) -> Text {
+  match self {
+    :utf16 => "UTF-16"
+    :legacy(file) if file.is_mostly_utf8 => "a mix of UTF-8 and {file.page.label}"
+    :legacy(file) => file.page.label
+  }
+}
+
+pub fn Source.pasted(text: Str) -> Source {
+  claim result.text == text and result.read_as is none
+
+  Source { text, read_as: none }
+}
+
+pub fn Source.read(take file: LegacyFile) -> Source {
+  claim result.read_as == ReadAs.legacy(file)
+
+  Source { text: file.text(), read_as: :legacy(file) }
+}
+
+pub fn Source.legacy_file(self) -> read LegacyFile? {
+  if @read_as is some(:legacy(file)) { file } else { none }
+}
 
 // Returns none for a file that isn't text, such as a workbook.
-pub fn decode(bytes: [u8]) -> FileText? {
+pub fn decode(bytes: [u8]) -> Source? {
   // A UTF-8 file is taken byte for byte, and no other is read without saying how.
   claim if result is some(file) and file.read_as is none { file.text.bytes == bytes }
   claim if is_utf8(bytes) and not bytes.has(0) { result is some(file) and file.read_as is none }
+  claim if result?.read_as is some(:legacy(file)) {
+    file.bytes == bytes and file.page == :windows_1252
+  }
 
   if bytes is [0xFF, 0xFE, ..] {
-    return FileText { text: try decode_utf16(bytes), read_as: "UTF-16" }
+    return Source { text: try decode_utf16(bytes), read_as: :utf16 }
   }
 
   if bytes.has(0) { return none }
-  if bytes.utf8() is some(text) { return FileText { text, read_as: none } }
-  decode_mixed(bytes)
+  if bytes.utf8() is some(text) { return Source { text, read_as: none } }
+  Source.read(LegacyFile { bytes, is_mostly_utf8: is_mostly_utf8(bytes), page: :windows_1252 })
 }
 
 const ends_a_piece = ascii_set("\t;,|\r\n")
 
-// Windows-1252 keeps every byte, but would garble the healthy cells of a file that's mostly UTF-8.
+// A code page keeps every byte, but would garble the healthy cells of a file that's mostly UTF-8.
 // The separator isn't known yet, so such a file is read in pieces that are no larger than a cell.
-fn decode_mixed(bytes: [u8]) -> FileText {
-  page = CodePage.windows_1252
-  pieces = bytes.chunks_by(byte => ends_a_piece.has(byte))
+fn pieces_of(bytes: [u8]) -> List<[u8]> { bytes.chunks_by(byte => ends_a_piece.has(byte)) }
+
+fn is_mostly_utf8(bytes: [u8]) -> Bool {
+  pieces = pieces_of(bytes)
   in_utf8 = pieces.count(piece => not piece.is_ascii() and piece.utf8() is not none)
-  if in_utf8 <= pieces.count(piece => piece.utf8() is none) {
-    return FileText { text: page.decode(bytes), read_as: page.label }
-  }
+  in_utf8 > pieces.count(piece => piece.utf8() is none)
+}
 
+fn LegacyFile.text(self) -> Text {
+  claim @is_mostly_utf8 or result == @page.decode(@bytes)
+
+  if not @is_mostly_utf8 { return @page.decode(@bytes) }
   var text = ""
-  for piece in pieces {
-    if piece.utf8() is some(valid) { text.add(valid) } else { text.add(page.decode(piece)) }
+  for piece in pieces_of(@bytes) {
+    if piece.utf8() is some(valid) { text.add(valid) } else { text.add(@page.decode(piece)) }
   }
 
-  FileText { text, read_as: "a mix of UTF-8 and {page.label}" }
+  text
 }
 
 // This is what Excel saves as "Unicode text".

@@ -1,8 +1,14 @@
 import ./cell { Separator }
 
-expect decode("\u{feff}é\r\n") == FileText { text: "\u{feff}é\r\n", read_as: none }
-expect decode([0xE9, 0x92]) == FileText { text: "é’", read_as: "Windows-1252" }
-expect decode([0xFF, 0xFE, 0xE9, 0]) == FileText { text: "\u{feff}é", read_as: "UTF-16" }
+data Decoded { text: Text, read_as: Text? }
+
+fn decoded(bytes: [u8]) -> Decoded? {
+  decode(bytes).map(file => Decoded { text: file.text, read_as: file.read_as?.label() })
+}
+
+expect decoded("\u{feff}é\r\n") == Decoded { text: "\u{feff}é\r\n", read_as: none }
+expect decoded([0xE9, 0x92]) == Decoded { text: "é’", read_as: "Windows-1252" }
+expect decoded([0xFF, 0xFE, 0xE9, 0]) == Decoded { text: "\u{feff}é", read_as: "UTF-16" }
 
 test "a workbook, or broken UTF-16, is refused" {
   expect decode([0x50, 0x4B, 3, 4, 0]) is none
@@ -31,5 +37,5 @@ test "a stray byte in a UTF-8 file changes no cell but its own" (
 test "a Windows-1252 file is read as that, even where a cell would pass for UTF-8" {
   text = "José,NESTLÉ®\nZoë,Leeds"
   bytes = CodePage.windows_1252.encode(text) else panic("it has all of these")
-  expect decode(bytes) == FileText { text, read_as: "Windows-1252" }
+  expect decoded(bytes) == Decoded { text, read_as: "Windows-1252" }
 }

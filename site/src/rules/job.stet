@@ -1,19 +1,28 @@
-// One list, split in one way, together with what the person has chosen about it. They're one value
-// so that neither can be replaced without the other.
+// One list, read and split in one way, together with what the person has chosen about it. They're
+// one value so that no part can be replaced without the others.
 import ./choices { Choices }
+import ./file_text { Source }
 import ./repair { Chain }
 import ./survey { Survey }
 
-pub type Job { pub readonly surveyed: Survey, pub readonly chosen: Choices }
-  claim every method { identical(@surveyed, old @surveyed) }
+pub type Job {
+  pub readonly source: Source,
+  pub readonly surveyed: Survey,
+  pub readonly chosen: Choices,
+}
+  claim @surveyed.sheet.pasted == @source.text
+  claim every method {
+    identical(@source, old @source) and identical(@surveyed, old @surveyed)
+  }
   claim every method except [set_approved] { identical(@chosen.approved, old @chosen.approved) }
   claim every method except [set_included] { identical(@chosen.skipped, old @chosen.skipped) }
 
-pub fn Job.new(take surveyed: Survey) -> Job {
-  claim identical(result.surveyed, surveyed)
+pub fn Job.new(take source: Source, take surveyed: Survey) -> Job {
+  require surveyed.sheet.pasted == source.text
+  claim identical(result.source, source) and identical(result.surveyed, surveyed)
   claim result.chosen.approved.is_empty() and result.chosen.skipped.is_empty()
 
-  Job { surveyed, chosen: Choices {} }
+  Job { source, surveyed, chosen: Choices {} }
 }
 
 pub fn Job.set_approved(edit self, chain: Chain, is_approved: Bool) {

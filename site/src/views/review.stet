@@ -1,6 +1,7 @@
 import icons { Icon }
 import widgets/tabs
 import ../rules/cell { Separator }
+import ../rules/code_page { CodePage }
 import ../session
 import ./export_bar { ExportBar }
 import ./flagged { Flagged }
@@ -12,6 +13,7 @@ type Section = groups | flagged | whole_list
 
 pub view Review() {
   var section = Section.groups
+  live page = session.source.legacy_file()?.page
 
   <main class="review">
     <Summary/>
@@ -30,8 +32,8 @@ pub view Review() {
         }
       }
     </tabs.Tabs>
-    // Another separator makes other cells, so the tables start over.
-    <tabs.Panel id="sections" key={session.surveyed.sheet.separator}>
+    // Another separator or code page makes other cells, so the tables start over.
+    <tabs.Panel id="sections" key={(session.surveyed.sheet.separator, @page)}>
       match @section {
         :groups => <Groups/>
         :flagged => <Flagged/>
@@ -78,12 +80,26 @@ view Summary() {
         <li class="share-{share.name}"><b>{count.with_commas()}</b> " {share.label}"</li>
       }
     </ul>
-    if session.file_encoding is some(encoding) {
+    if session.source.read_as is some(read_as) {
       <p class="verdict tone-flagged">
-        "This file isn’t UTF-8, so it was read as {encoding}. The export will be UTF-8."
+        "This file isn’t UTF-8, so it was read as {read_as.label()}. The export will be UTF-8."
       </p>
     }
+    if session.source.legacy_file() is some(file) { <CodePageChoice chosen={file.page}/> }
   </header>
+}
+
+view CodePageChoice(chosen: CodePage) {
+  <div class="row read-as">
+    <label>
+      "Read as"
+      <select value={chosen} on.change={session.read_as(value)}>
+        for page in CodePage.all {
+          <option value={page.name}>{page.label}</option>
+        }
+      </select>
+    </label>
+  </div>
 }
 
 table Share | label: Str {

@@ -1,5 +1,5 @@
-import test_tabs
-import ../helpers { exported, review_file }
+import test_tabs { css, wait }
+import ../helpers { exported, open_file, review, review_file }
 import ../rules/code_page { CodePage }
 
 with test_tabs
@@ -28,4 +28,62 @@ test "every character of every code page can be exported, alone or among UTF-8" 
   how = if in_utf8.is_empty() { "{page.label}" } else { "a mix of UTF-8 and {page.label}" }
   expect tab.is_visible("This file isn’t UTF-8, so it was read as {how}. The export will be UTF-8.")
   expect exported(tab) == in_utf8 + page.decode(upper_half)
+}
+
+test "another code page forgets her approvals only if she agrees, and doesn't outlast its file" {
+  tab = review_file("list.csv", polish_file())
+  tab.click("Approve HTML escapes")
+  tab.type("Read as", "Windows-1250")
+  tab.click("Cancel")
+  expect tab.value("Read as") == "windows_1252"
+  expect exported(tab) == "Name,City\nRenée,£ódŸ\n"
+  tab.type("Read as", "Windows-1250")
+  tab.click("Start again")
+  expect tab.is_visible("No cells will change.")
+  expect exported(tab) == "Name,City\nRen&eacute;e,Łódź\n"
+  tab.click("Change the list")
+  open_file(tab, "mac.txt", [0x4B, 0x9A, 0x6C, 0x6E])
+  expect tab.value("Read as") == "windows_1252" and exported(tab) == "Kšln"
+  tab.type("Read as", "Mac Roman")
+  expect exported(tab) == "Köln"
+}
+
+const utf8_rows = "Name,City\nRenée,Köln\nZoë,Málaga\n"
+
+test "in a file that's mostly UTF-8, the code page is only for the rest" {
+  tab = review_file("list.csv", concat([utf8_rows, "Al,", lodz, "\n"]))
+  tab.type("Read as", "Windows-1250")
+  expect exported(tab) == "{utf8_rows}Al,Łódź\n"
+}
+
+test "pasted text, UTF-8 and UTF-16 have no code page to choose" {
+  list = "{utf8_rows}Al,Łódź\n"
+  var in_utf16: List<u8> = [0xFF, 0xFE]
+  for unit in list.to_utf16() { in_utf16.put_le16(unit) }
+  for tab in [review(list), review_file("a.csv", list), review_file("b.csv", in_utf16)] {
+    expect tab.is_visible("No damage found in 8 cells") and not tab.is_visible("Read as")
+  }
+}
+
+test "a long file keeps its old reading and approvals if the new one is canceled" {
+  set_time_limit(120s)
+  rows = "a,b\n".repeat(1500)
+  tab = review_file("list.csv", concat([rows, polish_file()]))
+  wait(1s)
+  tab.click("Approve HTML escapes")
+  tab.type("Read as", "Windows-1250")
+  tab.click("Start again")
+  expect tab.count(css("progress")) == 1
+  tab.click("Cancel")
+  tab.click("Back to my review")
+  wait(1s)
+  expect tab.value("Read as") == "windows_1252"
+  expect exported(tab) == "{rows}Name,City\nRenée,£ódŸ\n"
+}
+
+test "another code page takes each group back to its first samples" {
+  tab = review_file("list.txt", concat(["a%20b\n".repeat(6), lodz]))
+  tab.click("Next page")
+  tab.type("Read as", "Windows-1250")
+  expect tab.texts(css(".place")) == ["Row 1", "Row 2", "Row 3", "Row 4", "Row 5"]
 }

@@ -1,6 +1,6 @@
 import icons { Icon }
 import uploads
-import ../rules/file_text
+import ../rules/file_text { Source }
 import ../rules/search
 import ../sample
 import ../session
@@ -43,11 +43,11 @@ view PasteForm() {
     match file_text.decode(bytes) {
       none => @problem = "{name} isn’t a text file. Save it as CSV, or paste its cells."
       some(opened) if opened.text.is_blank() => @problem = "{name} is empty."
-      some(opened) => session.examine(opened.text, read_as: opened.read_as)
+      some(opened) => session.examine(opened)
     }
   }
 
-  <form class="stack" on.submit={session.examine(session.draft)}>
+  <form class="stack" on.submit={session.examine(Source.pasted(session.draft))}>
     // This isn't a DropZone, which takes pasted files too, since a spreadsheet puts a picture of
     // the copied cells on the clipboard beside their text.
     <textarea
@@ -65,7 +65,9 @@ view PasteForm() {
       <uploads.FileButton multiple={false} on.files={open_file(value)}>
         "Open a file"
       </uploads.FileButton>
-      <button type="button" on.click={session.examine(sample.list)}>"Try a sample list"</button>
+      <button type="button" on.click={session.examine(Source.pasted(sample.list))}>
+        "Try a sample list"
+      </button>
       if not session.surveyed.sheet.pasted.is_empty() {
         <button type="button" class="link" on.click={session.resume()}>"Back to my review"</button>
       }
