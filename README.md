@@ -58,6 +58,7 @@ The proofs are about calls that return. That the page never panics or hangs is o
 
 A file that isn't UTF-8 is read as little-endian UTF-16 if it's marked so, and otherwise in a code page. The page says which. If most of its accented cells are UTF-8, those are kept as they are, and the code page is only for the rest.
 - Each file starts at Windows-1252, even one that's opened again. **Read as** offers the seven code pages that are listed below. Pasted text, UTF-8 and UTF-16 get no choice.
+- Beside it are the first five different cells whose text depends on the choice, as they're now read.
 - Choosing examines the file's own bytes again, at the same separator, with nothing approved or left out.
 
 ## What it undoes

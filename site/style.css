@@ -262,6 +262,30 @@ h1 { font-weight: 600; letter-spacing: -0.02em; line-height: 1.1; outline: none;
 .share-waiting { --share: #de6650; }
 .share-beyond { --share: #e9b534; }
 
+.read-as { column-gap: 1rem; }
+
+.read-as ul {
+  display: flex;
+  flex: 1 1 16rem;
+  flex-wrap: wrap;
+  align-items: start;
+  gap: 0.4rem;
+  margin: 0;
+  padding: 0;
+  list-style: none;
+}
+
+.read-as li {
+  max-height: 5.5rem;
+  margin: 0;
+  padding: 0.15rem 0.5rem;
+  border-radius: 0.3rem;
+  background: var(--flagged-wash);
+  overflow-y: auto;
+}
+
+.read-as mark { border: 1px dotted; font: 0.62em var(--font-code); }
+
 /* Groups */
 .groups { display: grid; grid-template-columns: minmax(0, 1fr); gap: 1.1rem; }
 

@@ -1,5 +1,7 @@
 // Turns an opened file into text, without losing any of its characters on the way in.
+import ./characters
 import ./code_page { CodePage }
+import ./sheet { Sheet }
 
 // A list's text and how it was read. `read_as` is none for pasted text or a UTF-8 file.
 pub type Source { pub readonly text: Text, pub readonly read_as: ReadAs? }
@@ -68,13 +70,38 @@ fn is_mostly_utf8(bytes: [u8]) -> Bool {
 fn LegacyFile.text(self) -> Text {
   claim @is_mostly_utf8 or result == @page.decode(@bytes)
 
-  if not @is_mostly_utf8 { return @page.decode(@bytes) }
+  @text_by(bytes => @page.decode(bytes))
+}
+
+fn LegacyFile.text_by(self, decode_legacy: fn([u8]) -> Text) -> Text {
+  if not @is_mostly_utf8 { return decode_legacy(@bytes) }
   var text = ""
   for piece in pieces_of(@bytes) {
-    if piece.utf8() is some(valid) { text.add(valid) } else { text.add(@page.decode(piece)) }
+    if piece.utf8() is some(valid) { text.add(valid) } else { text.add(decode_legacy(piece)) }
   }
 
   text
+}
+
+const max_telling_cells = 5
+
+// Returns the first few different cells of `list`, which is this file as read, whose text depends
+// on the code page. No byte above ASCII is the same in all of them, so those are the cells that
+// change when such bytes are blotted out.
+pub fn LegacyFile.telling_cells(self, list: Sheet) -> List<Text> {
+  blotted = Sheet(@text_by(blot_out), list.separator)
+  var found = List<Text>()
+  for index, item in list.cells {
+    if item == blotted.cells[index] or found.has(item.value()) { continue }
+    found.push(item.value())
+    if found.size == max_telling_cells { break }
+  }
+
+  found
+}
+
+fn blot_out(bytes: [u8]) -> Text {
+  Text.from_chars(bytes.map(byte => if byte < 128 { Char(byte) } else { characters.replacement }))
 }
 
 // This is what Excel saves as "Unicode text".

@@ -39,3 +39,61 @@ test "a Windows-1252 file is read as that, even where a cell would pass for UTF-
   bytes = CodePage.windows_1252.encode(text) else panic("it has all of these")
   expect decoded(bytes) == Decoded { text, read_as: "Windows-1252" }
 }
+
+// The slow way, which reads the file in every code page and compares the cells.
+fn cells_that_differ(file: LegacyFile, separator: Separator) -> List<Text> {
+  sheets = CodePage.all.map(page => Sheet(LegacyFile { ..file, page }.text(), separator))
+  var differing = Set<Text>()
+  for index, item in Sheet(file.text(), separator).cells {
+    texts = Set.of(sheets.map(other => other.cells[index].value()))
+    if texts.size > 1 { differing.add(item.value()) }
+  }
+
+  differing.keys()
+}
+
+// In a file that's mostly UTF-8, an "é" or a lost character's mark may be from either part.
+const scraps = [
+  "a",
+  "é",
+  "\u{fffd}",
+  "\u{feff}",
+  "&eacute;",
+  "\"",
+  ",",
+  ";",
+  "\t",
+  "|",
+  "\n",
+  "\r\n",
+]
+
+type Scrap = text(u8) | e_acute | high(HighByte)
+
+test "the telling cells are the first five different ones that any code page would change" (
+  pieces: List<(Scrap, u8)>,
+  is_mostly_utf8: Bool,
+  page: CodePage,
+  separator: Separator,
+) {
+  var bytes = List<u8>()
+  for (scrap, after) in pieces {
+    match scrap {
+      :text(pick) => bytes.extend(scraps[pick % scraps.size])
+      :e_acute => bytes.push(0xE9)
+      :high(byte) => bytes.push(byte)
+    }
+
+    bytes.extend(if after % 2 == 0 { separator.text } else { scraps[(after / 2) % scraps.size] })
+  }
+
+  file = LegacyFile { bytes, is_mostly_utf8, page }
+  expect file.telling_cells(Sheet(file.text(), separator))
+    == cells_that_differ(file, separator).first_items(5)
+}
+
+test "no byte above ASCII means the same in every code page" {
+  for byte in 128..256 {
+    expect Set.of(CodePage.all.map(page => page.char_of(u8(byte)))).size > 1
+  }
+}

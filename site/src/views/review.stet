@@ -2,11 +2,14 @@ import icons { Icon }
 import widgets/tabs
 import ../rules/cell { Separator }
 import ../rules/code_page { CodePage }
+import ../rules/file_text { LegacyFile }
+import ../rules/tracing
 import ../session
 import ./export_bar { ExportBar }
 import ./flagged { Flagged }
 import ./groups { Groups }
 import ./inspector { Inspector }
+import ./marked_text { MarkedText }
 import ./whole_list { WholeList }
 
 type Section = groups | flagged | whole_list
@@ -85,20 +88,28 @@ view Summary() {
         "This file isn’t UTF-8, so it was read as {read_as.label()}. The export will be UTF-8."
       </p>
     }
-    if session.source.legacy_file() is some(file) { <CodePageChoice chosen={file.page}/> }
+    if session.source.legacy_file() is some(file) { <CodePageChoice file={file}/> }
   </header>
 }
 
-view CodePageChoice(chosen: CodePage) {
+view CodePageChoice(file: LegacyFile) {
+  live telling = file.telling_cells(session.surveyed.sheet)
+
   <div class="row read-as">
     <label>
       "Read as"
-      <select value={chosen} on.change={session.read_as(value)}>
+      <select value={file.page} on.change={session.read_as(value)}>
         for page in CodePage.all {
           <option value={page.name}>{page.label}</option>
         }
       </select>
     </label>
+    <span class="muted">"Pick the one that makes these look right:"</span>
+    <ul aria-label="Cells that depend on the code page">
+      for at, text in @telling key at {
+        <li><MarkedText spans={tracing.with_hidden_named(text)} tone={:flagged}/></li>
+      }
+    </ul>
   </div>
 }
 

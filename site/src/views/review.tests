@@ -1,4 +1,4 @@
-import test_tabs { css, wait }
+import test_tabs { BrowserTab, css, wait }
 import ../helpers { exported, open_file, review, review_file }
 import ../rules/code_page { CodePage }
 
@@ -9,10 +9,13 @@ const lodz: List<u8> = [0xA3, 0xF3, 0x64, 0x9F]
 
 fn polish_file() -> List<u8> { concat(["Name,City\nRen&eacute;e,", lodz, "\n"]) }
 
+fn telling(tab: BrowserTab) -> List<Text> { tab.texts(css(".read-as li")) }
+
 test "a healthy Windows-1250 file can be exported as it was written" {
   tab = review_file("list.csv", polish_file())
-  expect tab.value("Read as") == "windows_1252"
+  expect tab.value("Read as") == "windows_1252" and telling(tab) == ["£ódŸ"]
   tab.type("Read as", "Windows-1250")
+  expect telling(tab) == ["Łódź"]
   tab.click("Download")
   expect tab.downloads()[0].body == "Name,City\nRen&eacute;e,Łódź\n".bytes
   expect exported(tab) == "Name,City\nRen&eacute;e,Łódź\n"
@@ -44,14 +47,16 @@ test "another code page forgets her approvals only if she agrees, and doesn't ou
   tab.click("Change the list")
   open_file(tab, "mac.txt", [0x4B, 0x9A, 0x6C, 0x6E])
   expect tab.value("Read as") == "windows_1252" and exported(tab) == "Kšln"
+  expect telling(tab) == ["Kšln"]
   tab.type("Read as", "Mac Roman")
-  expect exported(tab) == "Köln"
+  expect telling(tab) == ["Köln"] and exported(tab) == "Köln"
 }
 
 const utf8_rows = "Name,City\nRenée,Köln\nZoë,Málaga\n"
 
 test "in a file that's mostly UTF-8, the code page is only for the rest" {
   tab = review_file("list.csv", concat([utf8_rows, "Al,", lodz, "\n"]))
+  expect telling(tab) == ["£ódŸ"]
   tab.type("Read as", "Windows-1250")
   expect exported(tab) == "{utf8_rows}Al,Łódź\n"
 }
@@ -86,4 +91,25 @@ test "another code page takes each group back to its first samples" {
   tab.click("Next page")
   tab.type("Read as", "Windows-1250")
   expect tab.texts(css(".place")) == ["Row 1", "Row 2", "Row 3", "Row 4", "Row 5"]
+}
+
+test "the first five different cells that depend on the code page are shown, as they're split" {
+  bytes =
+    CodePage.windows_1252.encode("Al,à\n\"à\",\"é,x\"\nà,ì\nò,Bo\nù,ñ\n") else panic("it has these")
+  tab = review_file("list.csv", bytes)
+  expect telling(tab) == ["à", "é,x", "ì", "ò", "ù"]
+  tab.type(css(".settings select"), "Lines only")
+  expect telling(tab)[2..] == ["à,ì", "ò,Bo", "ù,ñ"]
+}
+
+test "a code page that gives an invisible character shows that it's there" {
+  tab = review_file("list.csv", polish_file())
+  tab.type("Read as", "Latin-1")
+  expect telling(tab) == ["£ód9F"]
+}
+
+test "the choice and its cells fit a phone" {
+  tab = review_file("list.csv", concat([polish_file(), "a".repeat(300), lodz]))
+  tab.resize(360, 740)
+  expect telling(tab).size == 2 and not tab.overflows_horizontally(css("html"))
 }
