@@ -52,7 +52,7 @@ pub fn place_name(index: Size) -> Text {
 const cells_per_step = 2000
 
 // Choices are about one survey's cells, so a new survey always starts with none.
-action scan(list: Source, separator: Separator) {
+action scan(list: Source, separator: Separator, has_same_rows: Bool = false) {
   restart if running
 
   if @has_choices and not await may_drop_choices() { return }
@@ -65,7 +65,7 @@ action scan(list: Source, separator: Separator) {
   }
 
   @current = Job(list, progress.finish())
-  @has_header = @surveyed.sheet.separator != :line and @surveyed.sheet.row_count() > 1
+  if not has_same_rows { @has_header = separator != :line and @surveyed.sheet.row_count() > 1 }
   @stage = :reviewing
 }
 
@@ -104,7 +104,7 @@ pub fn split_at(separator: Separator) { scan(@source, separator) }
 
 pub fn read_as(page: CodePage) {
   file = @source.legacy_file() else panic("only a file in a code page has this choice")
-  scan(Source.read(LegacyFile { ..file, page }), @surveyed.sheet.separator)
+  scan(Source.read(LegacyFile { ..file, page }), @surveyed.sheet.separator, has_same_rows: true)
 }
 
 pub fn inspect(index: Size?) { @inspected = index }

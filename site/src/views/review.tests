@@ -113,3 +113,11 @@ test "the choice and its cells fit a phone" {
   tab.resize(360, 740)
   expect telling(tab).size == 2 and not tab.overflows_horizontally(css("html"))
 }
+
+test "another code page keeps what she said about the first row" {
+  tab = review_file("list.csv", polish_file())
+  has_header = each(true, false)
+  if not has_header { tab.click("Row 1 names the columns") }
+  tab.type("Read as", "Windows-1250")
+  expect tab.texts(css(".place")) == [if has_header { "Row 2, Name" } else { "Row 2, Column 1" }]
+}
