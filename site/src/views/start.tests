@@ -1,4 +1,5 @@
-import test_tabs { css, open_tab }
+import test_tabs { BrowserTab, css, open_tab }
+import ../helpers { exported, review, review_file }
 
 with test_tabs
 
@@ -71,4 +72,40 @@ test "a list comes out as it went in, whether it's pasted or opened, and however
   tab.type(css(".settings select"), "Bars")
   tab.click("Download")
   expect tab.copied() == list and tab.downloads()[0].body == list.bytes
+}
+
+fn split_of(tab: BrowserTab) -> Text { tab.value(css(".settings select")) }
+
+fn approved_export(tab: BrowserTab, group: Str) -> Text {
+  tab.click("Approve {group}")
+  exported(tab)
+}
+
+const one_column = "Name\nSmith%2C John\nAl\n"
+
+test "a repair adds no column to a CSV file that has only one" {
+  tab = review_file("names.CSV", one_column)
+  expect approved_export(tab, "Percent codes") == "Name\n\"Smith, John\"\nAl\n"
+  expect split_of(tab) == "comma"
+  quoted = review_file("a.csv", "\"Name\"\n\"Al &quot;Bo&quot; C\"\n")
+  expect approved_export(quoted, "HTML escapes") == "\"Name\"\n\"Al \"\"Bo\"\" C\"\n"
+}
+
+test "one column that's pasted, or isn't a CSV file, gains no quotes" {
+  tab = if each(true, false) { review(one_column) } else { review_file("names.txt", one_column) }
+  expect split_of(tab) == "line"
+  expect approved_export(tab, "Percent codes") == "Name\nSmith, John\nAl\n"
+}
+
+test "a repair adds no column under a sep= line" {
+  tab = review("sep=;\nName;City;Zip\nLee%3B Al;Bonn;1\n")
+  expect approved_export(tab, "Percent codes") == "sep=;\nName;City;Zip\n\"Lee; Al\";Bonn;1\n"
+  expect split_of(tab) == "semicolon"
+}
+
+test "a repair adds no column under a title" {
+  tab = review("Customers, May\nName,City,Zip\nLee%2C Al,Bonn,1\nBo,Ulm,2\n")
+  expect approved_export(tab, "Percent codes")
+    == "Customers, May\nName,City,Zip\n\"Lee, Al\",Bonn,1\nBo,Ulm,2\n"
+  expect split_of(tab) == "comma"
 }
