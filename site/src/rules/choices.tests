@@ -124,3 +124,35 @@ test "a spreadsheet finds one column in the export of one column" (picks: List<P
 test "a line isn't quoted for the tabs that it already had" {
   expect all_repaired("Al\tZoÃ«", :line) == "Al\tZoë"
 }
+
+type FewColumns = Int where 1 <= it <= 4
+type Rows = List<u8> where 1 <= it.size <= 5
+type Heading = sep_line | title(parts: FewColumns)
+
+test "a table keeps its columns under any heading, when it's split as guessed" (
+  heading: Heading,
+  columns: FewColumns,
+  rows: Rows,
+  separator: Separator,
+  has_mark: Bool,
+  ending: u8,
+) {
+  // Only a sep= line says what would split a single column.
+  if separator == :line or (columns == 1 and heading != :sep_line) { return }
+  first_line = match heading {
+    :sep_line => "sep={separator.text}"
+    :title(parts) => List.filled(parts, "May").join(separator.text)
+  }
+
+  damaged = "Lee%{Int(separator.text[0]).hex(2)} Al"
+  var lines: List<Text> = [if has_mark { "\u{feff}{first_line}" } else { first_line }]
+  for pick in rows {
+    cells = List.filled_by(columns, at => if ((pick >> at) & 1) == 0 { damaged } else { "Bo" })
+    lines.push(cells.join(separator.text))
+  }
+
+  pasted = lines.join(["\n", "\r\n", "\r"][ending % 3])
+  exported = Sheet(all_repaired(pasted, sheet.guess_separator(pasted)), separator)
+  expect exported.cells.map(item => item.value()) == Sheet(pasted, separator).cells
+    .map(item => item.value().replace(damaged, "Lee{separator.text} Al"))
+}

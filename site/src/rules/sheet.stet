@@ -147,6 +147,13 @@ const guessing_sample_size = 20_000
 // Picks the separator that splits the most rows as it does the first. If none does that for more
 // than half of them, each line is a cell.
 pub fn guess_separator(pasted: Str) -> Separator {
+  // A list that names its separator, as Excel's "sep=;" does, is split at it.
+  claim every named in Separator.all {
+    if named != :line and starts_by_naming(pasted.trim_prefix(byte_order_mark), named) {
+      result == named
+    }
+  }
+
   var best = Separator.line, best_share = 50
   for separator in Separator.all {
     if separator == :line { continue }
@@ -156,6 +163,12 @@ pub fn guess_separator(pasted: Str) -> Separator {
 
   // Nobody types a tab inside a cell, so it's a separator however ragged the rows are.
   if best == :line and pasted.first_bytes(guessing_sample_size).has('\t') { :tab } else { best }
+}
+
+spec fn starts_by_naming(text: [u8], named: Separator) -> Bool {
+  text.starts_with("sep=")
+    and text.get(4) == named.text[0]
+    and (text.size == 5 or text[5] is '\n' | '\r')
 }
 
 // Returns a sample of whole rows, since one that was cut off would count against its separator.

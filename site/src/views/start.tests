@@ -1,3 +1,4 @@
+import csv
 import test_tabs { BrowserTab, css, open_tab }
 import ../helpers { exported, review, review_file }
 
@@ -108,4 +109,14 @@ test "a repair adds no column under a title" {
   expect approved_export(tab, "Percent codes")
     == "Customers, May\nName,City,Zip\n\"Lee, Al\",Bonn,1\nBo,Ulm,2\n"
   expect split_of(tab) == "comma"
+}
+
+test "a CSV reader finds one column in the export of one, whatever a repair uncovers" {
+  set_time_limit(120s)
+  signs = [",", ";", "|", "\t", "\n", "\""]
+  quote = each("", "\"")
+  list = signs.map(sign => "{quote}Al{sign.percent_encode()}Bo{quote}\n").join("")
+  tab = review_file(each("a.csv", "A.CSV", "list.txt.Csv"), list)
+  expect csv.rows(approved_export(tab, "Percent codes"), ',').map(row => row.join(" | "))
+    == signs.map(sign => "Al{sign}Bo")
 }
