@@ -61,6 +61,14 @@ A file that isn't UTF-8 is read as little-endian UTF-16 if it's marked so, and o
 - Beside it are the first five different cells whose text depends on the choice, as they're now read.
 - Choosing examines the file's own bytes again, at the same separator, with nothing approved or left out.
 
+## How it's split
+
+The separator is guessed in this order, and can be changed under **Split at**.
+1. A first line that's just `sep=` and a tab, semicolon, comma or bar settles it, after any byte order mark. That line stays in the export.
+2. Otherwise it's the one that splits the most rows alike, if that's more than half of those in the first 20 KB. Failing that, a tab there means Tabs.
+3. If that finds none, it's tried again without the first line, which may be a title.
+4. If that finds none either, a file whose name ends in `.csv`, in any case, is split at Commas. Any other list is Lines only.
+
 ## What it undoes
 
 A chain has up to four of these layers, in any order:
@@ -93,14 +101,13 @@ The text can't always settle it, so the rules are simple and lean toward a flag.
 - Escapes stay where they belong: percent codes in a cell with a link, HTML escapes in markup, and backslashes in JSON or a Windows path.
 - A percent code that isn't UTF-8, as in `Jos%E9`, could be from any code page. So it's flagged if it's part of a word, and isn't repaired.
 - If chains tie for a cell, it gets the one that fits the most cells in the list. A repair is marked, and shown first, if a tie gave another text, if it still looks odd, or if it might now run as a spreadsheet formula.
-- The separator is guessed, and can be changed. A repair that uncovers a separator or a line break is quoted, so that no cell moves. So is one that puts a tab in a single column, and one that would otherwise take the next semicolon for an escape's, as `Print&copy` would, or close an earlier stray quote.
+- A repair that uncovers a separator or a line break is quoted, so that no cell moves. So is one that puts a tab in a single column, and one that would otherwise take the next semicolon for an escape's, as `Print&copy` would, or close an earlier stray quote.
 - If quotes don't help, the cell stays as pasted and is flagged **Repair would move other cells**, unless it has a loss to flag. That goes for `%2Cb` in `"a,%2Cb`, and for a garbled mark before a quoted name with a separator in it, as in `ï»¿"Last, First"`.
 - Exports are UTF-8, and **For Excel** adds a byte order mark. A browser turns pasted line endings into LF, so open the file to keep them.
 
 ## Open questions for the owner
 
 - **Should a repair on thin evidence be marked?** The healthy `UMEÅ’S`, `PÄŤ` and Turkish `%20 indirim` join ordinary groups with no warning. Marking them would also mark real repairs, such as `Ãœber`.
-- **Should a one-column CSV be guessed as Commas?** It's guessed as Lines only, as is a list whose title has the separator in it. Then an uncovered comma isn't quoted, and a quoted cell that gains a quote has its own quotes made part of its text. Choosing the separator avoids both.
 - **Should escapes beside a link or in markup be flagged?** `Jos%C3%A9 example.com/a` and `Ren&eacute;e<br>` count as healthy. A flag would also catch every sound piece of HTML.
 - **Should more damage be known?** `josã©`, `donât`, `M¿ller`, `Jos%u00E9` and `Jos=C3=A9` count as healthy.
 

@@ -3,7 +3,7 @@ import router
 import widgets/dialog
 import ./rules/cell { Separator }
 import ./rules/code_page { CodePage }
-import ./rules/file_text { LegacyFile, Source }
+import ./rules/file_text { Source }
 import ./rules/job { Job }
 import ./rules/repair { Chain }
 import ./rules/sheet { Sheet }
@@ -65,7 +65,10 @@ action scan(list: Source, separator: Separator, has_same_rows: Bool = false) {
   }
 
   @current = Job(list, progress.finish())
-  if not has_same_rows { @has_header = separator != :line and @surveyed.sheet.row_count() > 1 }
+  if not has_same_rows {
+    @has_header = separator != :line and @surveyed.sheet.row_count() > 1
+  }
+
   @stage = :reviewing
 }
 
@@ -87,7 +90,7 @@ pub fn set_draft(text: Str) { @draft = text }
 
 // Coming back to the list that's already under review, read in the same way, keeps its approvals.
 pub fn examine(list: Source) {
-  if list == @source { resume() } else { scan(list, sheet.guess_separator(list.text)) }
+  if list.is_same_list(@source) { resume() } else { scan(list, list.guess_separator()) }
 }
 
 pub fn resume() {
@@ -103,8 +106,8 @@ pub fn go_back() {
 pub fn split_at(separator: Separator) { scan(@source, separator) }
 
 pub fn read_as(page: CodePage) {
-  file = @source.legacy_file() else panic("only a file in a code page has this choice")
-  scan(Source.read(LegacyFile { ..file, page }), @surveyed.sheet.separator, has_same_rows: true)
+  again = @source.in_code_page(page) else panic("only a file in a code page has this choice")
+  scan(again, @surveyed.sheet.separator, has_same_rows: true)
 }
 
 pub fn inspect(index: Size?) { @inspected = index }

@@ -1,10 +1,11 @@
 // Turns an opened file into text, without losing any of its characters on the way in.
+import ./cell { Separator }
 import ./characters
 import ./code_page { CodePage }
 import ./sheet { Sheet }
 
 // A list's text and how it was read. `read_as` is none for pasted text or a UTF-8 file.
-pub type Source { pub readonly text: Text, pub readonly read_as: ReadAs? }
+pub type Source { pub readonly text: Text, pub readonly read_as: ReadAs?, file_name: Text = "" }
   // The text is the file's own bytes, in the code page that goes with it.
   claim if @read_as is some(:legacy(file)) { @text == file.text() }
 
@@ -27,10 +28,23 @@ pub fn Source.pasted(text: Str) -> Source {
   Source { text, read_as: none }
 }
 
-pub fn Source.read(take file: LegacyFile) -> Source {
-  claim result.read_as == ReadAs.legacy(file)
+// Reads a file's own bytes again. Returns none for a list that has no code page to choose.
+pub fn Source.in_code_page(self, page: CodePage) -> Source? {
+  claim result?.read_as == @legacy_file().map(file => ReadAs.legacy(LegacyFile { ..file, page }))
 
-  Source { text: file.text(), read_as: :legacy(file) }
+  file = LegacyFile { ..try @legacy_file(), page }
+  Source { text: file.text(), read_as: :legacy(file), file_name: @file_name }
+}
+
+pub fn Source.guess_separator(self) -> Separator {
+  sheet.guess_separator(@text, file_name: @file_name)
+}
+
+// The same text may have been read in another way, or have a name that changes how it's split.
+pub fn Source.is_same_list(self, other: Source) -> Bool {
+  @text == other.text
+    and @read_as == other.read_as
+    and @guess_separator() == other.guess_separator()
 }
 
 pub fn Source.legacy_file(self) -> read LegacyFile? {
@@ -38,7 +52,7 @@ pub fn Source.legacy_file(self) -> read LegacyFile? {
 }
 
 // Returns none for a file that isn't text, such as a workbook.
-pub fn decode(bytes: [u8]) -> Source? {
+pub fn decode(bytes: [u8], file_name: Str = "") -> Source? {
   // A UTF-8 file is taken byte for byte, and no other is read without saying how.
   claim if result is some(file) and file.read_as is none { file.text.bytes == bytes }
   claim if is_utf8(bytes) and not bytes.has(0) { result is some(file) and file.read_as is none }
@@ -47,12 +61,13 @@ pub fn decode(bytes: [u8]) -> Source? {
   }
 
   if bytes is [0xFF, 0xFE, ..] {
-    return Source { text: try decode_utf16(bytes), read_as: :utf16 }
+    return Source { text: try decode_utf16(bytes), read_as: :utf16, file_name }
   }
 
   if bytes.has(0) { return none }
-  if bytes.utf8() is some(text) { return Source { text, read_as: none } }
-  Source.read(LegacyFile { bytes, is_mostly_utf8: is_mostly_utf8(bytes), page: :windows_1252 })
+  if bytes.utf8() is some(text) { return Source { text, read_as: none, file_name } }
+  file = LegacyFile { bytes, is_mostly_utf8: is_mostly_utf8(bytes), page: :windows_1252 }
+  Source { text: file.text(), read_as: :legacy(file), file_name }
 }
 
 const ends_a_piece = ascii_set("\t;,|\r\n")

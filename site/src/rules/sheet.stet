@@ -144,9 +144,8 @@ pub fn Sheet.column_count(self) -> Size {
 
 const guessing_sample_size = 20_000
 
-// Picks the separator that splits the most rows as it does the first. If none does that for more
-// than half of them, each line is a cell.
-pub fn guess_separator(pasted: Str) -> Separator {
+// `file_name` is empty for a pasted list.
+pub fn guess_separator(pasted: Str, file_name: Str = "") -> Separator {
   // A list that names its separator, as Excel's "sep=;" does, is split at it.
   claim every named in Separator.all {
     if named != :line and starts_by_naming(pasted.trim_prefix(byte_order_mark), named) {
@@ -154,6 +153,34 @@ pub fn guess_separator(pasted: Str) -> Separator {
     }
   }
 
+  // Under Lines only, a comma that a repair uncovered would start another column of a CSV file.
+  claim if file_name.lower_ascii().ends_with(".csv") { result != :line }
+
+  text = pasted.trim_prefix(byte_order_mark)
+  first_line = text[..min(text.bytes.find_or_end('\n'), text.bytes.find_or_end('\r'))]
+  if first_line.strip_prefix("sep=") is some(sign)
+      and Separator.all.first_where(separator => separator.text == sign) is some(named) {
+    return named
+  }
+
+  // A title that has the separator in it makes the rows below it look uneven.
+  for rows in [pasted, text[first_line.size..]] {
+    guess = guess_from_rows(rows)
+    if guess != :line { return guess }
+  }
+
+  if file_name.lower_ascii().ends_with(".csv") { :comma } else { :line }
+}
+
+spec fn starts_by_naming(text: [u8], named: Separator) -> Bool {
+  text.starts_with("sep=")
+    and text.get(4) == named.text[0]
+    and (text.size == 5 or text[5] is '\n' | '\r')
+}
+
+// Picks the separator that splits the most rows as it does the first. If none does that for more
+// than half of them, each line is a cell.
+fn guess_from_rows(pasted: Str) -> Separator {
   var best = Separator.line, best_share = 50
   for separator in Separator.all {
     if separator == :line { continue }
@@ -163,12 +190,6 @@ pub fn guess_separator(pasted: Str) -> Separator {
 
   // Nobody types a tab inside a cell, so it's a separator however ragged the rows are.
   if best == :line and pasted.first_bytes(guessing_sample_size).has('\t') { :tab } else { best }
-}
-
-spec fn starts_by_naming(text: [u8], named: Separator) -> Bool {
-  text.starts_with("sep=")
-    and text.get(4) == named.text[0]
-    and (text.size == 5 or text[5] is '\n' | '\r')
 }
 
 // Returns a sample of whole rows, since one that was cut off would count against its separator.

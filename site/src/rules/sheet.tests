@@ -49,6 +49,30 @@ test "the separator is guessed" {
   expect guess_separator(each("", "Ren&eacute;e\nJos&eacute;", "Al\nLi, Bo\nCy")) == :line
 }
 
+test "a sep= line settles the guess, if it's the first and has nothing else" {
+  expect guess_separator(
+    "{each("", "\u{feff}")}sep=|{each("\n", "\r\n", "\r")}a,b\nc,d\ne,f",
+    file_name: "a.csv",
+  ) == :bar
+  expect guess_separator("sep=\t") == :tab
+  expect guess_separator(
+    "{each("sep=", "sep=:", "sep=| ", "sep=||", " sep=|", "SEP=|", "\nsep=|")}\na,b\nc,d\ne,f"
+  ) == :comma
+}
+
+test "the first line is only left out of the guess if it would be Lines only" {
+  expect guess_separator("a,b\nc,d;e\nf,g;h") == :comma
+  expect guess_separator("Customers; May\nName;City;Zip\nAl;Ulm;1", file_name: "a.csv")
+    == :semicolon
+  expect guess_separator("Customers; May\nBy Al; Bo; Cy; Di\nName;City;Zip\nAl;Ulm;1") == :line
+}
+
+test "a name that ends in .csv decides only where the text doesn't" {
+  expect guess_separator("a\nb", file_name: each("a.csv", "a.CsV", ".csv")) == :comma
+  expect guess_separator("a\nb", file_name: each("a.txt", "a.csv.txt", "csv", "")) == :line
+  expect guess_separator("a;b\nc;d", file_name: "a.csv") == :semicolon
+}
+
 const scraps = ["a", "é", ",", ";", "\"", "\n", "\r\n", " "]
 
 fn text_from(picks: [u8]) -> Text { picks.map(pick => scraps[pick % 8]).join("") }

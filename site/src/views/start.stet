@@ -40,7 +40,7 @@ view PasteForm() {
       return
     }
 
-    match file_text.decode(bytes) {
+    match file_text.decode(bytes, file_name: name) {
       none => @problem = "{name} isn’t a text file. Save it as CSV, or paste its cells."
       some(opened) if opened.text.is_blank() => @problem = "{name} is empty."
       some(opened) => session.examine(opened)

@@ -1,6 +1,6 @@
 import csv
 import test_tabs { BrowserTab, css, open_tab }
-import ../helpers { exported, review, review_file }
+import ../helpers { exported, open_file, review, review_file }
 
 with test_tabs
 
@@ -119,4 +119,32 @@ test "a CSV reader finds one column in the export of one, whatever a repair unco
   tab = review_file(each("a.csv", "A.CSV", "list.txt.Csv"), list)
   expect csv.rows(approved_export(tab, "Percent codes"), ',').map(row => row.join(" | "))
     == signs.map(sign => "Al{sign}Bo")
+}
+
+test "the same text under another name is split as that name says" {
+  tab = review_file("names.txt", one_column)
+  tab.click("Change the list")
+  open_file(tab, "names.csv", one_column)
+  expect split_of(tab) == "comma"
+  tab.click("Change the list")
+  tab.paste("Your list", one_column)
+  tab.click("Find the damage")
+  expect split_of(tab) == "line"
+}
+
+test "she can change the guess, and keeps her review if the same list comes under another name" {
+  tab = review_file("names.csv", one_column)
+  tab.type(css(".settings select"), "Lines only")
+  tab.click("Approve Percent codes")
+  tab.click("Change the list")
+  open_file(tab, "copy.csv", one_column)
+  expect split_of(tab) == "line" and exported(tab) == "Name\nSmith, John\nAl\n"
+}
+
+test "a CSV file's name counts whatever its encoding" {
+  tab = review_file(
+    "a.csv",
+    if each(true, false) { concat(["Jos", [0xE9]]) } else { concat([[0xFF, 0xFE, 0xE9, 0]]) },
+  )
+  expect split_of(tab) == "comma"
 }
