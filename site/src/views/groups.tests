@@ -129,3 +129,21 @@ test "a repair that gives an invisible character shows that it's there" {
   expect tab.texts(css(".tone-mended"))[0] == "202A555202C"
   expect tab.texts(css(".tile.mended")) == ["202A", "LF"]
 }
+
+test "a healthy name that's offered a repair is marked, shown first, and can be left out" {
+  tab = review("JosÃ©\nRenÃ©e\nZoÃ«\nKÃ¶ln\nMÃ¡laga\nNoÃ«l\nNESCAFÉ™\n")
+  expect tab.texts(css(".counts")) == ["7 cells · 1 to look at closely"]
+  expect tab.texts(css(".tone-garbled"))[0] == "NESCAFÉ™"
+  expect tab.texts(css(".group .badge")) == ["Could be healthy"]
+  tab.click("Include Row 7")
+  tab.click(approve_windows)
+  tab.click("Copy")
+  expect tab.copied() == "José\nRenée\nZoë\nKöln\nMálaga\nNoël\nNESCAFÉ™\n"
+}
+
+test "a repair that makes a Chinese character of what's left of a name is marked" {
+  tab = review("CiuvaÈ™Ä")
+  expect tab.texts(css(".tone-mended")) == ["Ciuva骀"]
+  expect tab.texts(css(".group .badge")) == ["Mixes scripts"]
+  expect tab.texts(css(".counts")) == ["1 cell · 1 to look at closely"]
+}
