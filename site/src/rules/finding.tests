@@ -1,3 +1,4 @@
+import unicode
 import ./code_page { CodePage }
 
 expect diagnose("José").is_empty()
@@ -103,4 +104,42 @@ test "a formula is marked whichever of its signs were escaped" {
   }
 
   expect diagnose(pasted).first()?.doubt == :formula
+}
+
+fn unmarked_repairs(pasted: Str) -> List<Text> {
+  diagnose(pasted).filter(found => found.doubt is none).filter_map(found => found.repair?.text)
+}
+
+test "no healthy word in capitals is offered a repair without a mark" {
+  set_time_limit(120s)
+  page = CodePage.all[each(0..CodePage.all.size)]
+  capitals = List.filled_by(128, at => page.char_of(u8(128 + at))).filter(unicode.is_upper)
+  for first in capitals {
+    for second in capitals + "’…™®\u{a0}".char_list() {
+      for word in ["PE{first}{second}", "PE{first}{second}S"] {
+        expect unmarked_repairs(word) == []
+      }
+    }
+  }
+}
+
+test "no percentage that's written in the Turkish way is offered a repair without a mark" {
+  before = each("", "KDV ", "KDV\u{a0}", "%25 ve\n")
+  for percent in 10..100 { expect unmarked_repairs("{before}%{percent} indirim") == [] }
+}
+
+test "no garbled name that has lost a byte gains a letter of another script without a mark" {
+  set_time_limit(120s)
+  for first in "ăąčéłóřșțüž".char_list() {
+    for second in "ăąčéłóřșțüž".char_list() {
+      for lost in 0..4 {
+        var bytes = "Ciuva{first}{second}".bytes.list()
+        _ = bytes.remove(5 + lost)
+        for text in unmarked_repairs(CodePage.windows_1252.decode(bytes)) {
+          next = text.char_list()[5]
+          expect not unicode.is_letter(next) or unicode.script(next) is :latin | :common
+        }
+      }
+    }
+  }
 }
