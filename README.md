@@ -80,6 +80,17 @@ Many systems put only a to z into capitals. So where UTF-8 read as Windows-1252 
 
 Other damage, such as Shift JIS, may go unnoticed, and so may a garbled cell of a letter or two.
 
+## Which repairs are marked
+
+A marked repair counts as "to look at closely", and is among its group's first samples. A mark never changes what's offered, its group or what's exported. A cell shows the first of these that fits.
+1. **Another reading fits too**, if a chain that tied gave another text.
+2. **May run as a formula**, if a spreadsheet might now run it.
+3. **Still looks odd**, by its score.
+4. **Could be healthy**, on a repair of a single layer in which every change is of one of these kinds:
+   - Misread UTF-8 that was pasted as just two characters, straight after a capital. The first is a capital, and the second is a capital, `’`, `…`, `™`, `®` or a no-break space, as in `UMEÅ’S` or `PÄŤ`.
+   - A percent code of two digits from 0 to 9 that starts the pasted cell or follows white space, as in the Turkish `%20 indirim`.
+5. **Mixes scripts**, if the repair has a layer of misread bytes, and its text has a letter of a script other than Latin straight after a small letter from a to z, as in `Ciuva骀`. A letter that belongs to no one script, such as the `ʻ` of `Hawaiʻi`, doesn't count.
+
 ## What's flagged as lost
 
 The text can't always settle it, so the rules are simple and lean toward a flag. Each is about what's left after the cell's repair, if it has one. A cell shows the first of these flags that fits.
@@ -100,14 +111,13 @@ The text can't always settle it, so the rules are simple and lean toward a flag.
 - A misreading is undone for a whole cell or not at all. So `Peña y NÃºÃ±ez` is flagged, since no one conversion would have spared its `ñ`.
 - Escapes stay where they belong: percent codes in a cell with a link, HTML escapes in markup, and backslashes in JSON or a Windows path.
 - A percent code that isn't UTF-8, as in `Jos%E9`, could be from any code page. So it's flagged if it's part of a word, and isn't repaired.
-- If chains tie for a cell, it gets the one that fits the most cells in the list. A repair is marked, and shown first, if a tie gave another text, if it still looks odd, or if it might now run as a spreadsheet formula.
+- If chains tie for a cell, it gets the one that fits the most cells in the list.
 - A repair that uncovers a separator or a line break is quoted, so that no cell moves. So is one that puts a tab in a single column, and one that would otherwise take the next semicolon for an escape's, as `Print&copy` would, or close an earlier stray quote.
 - If quotes don't help, the cell stays as pasted and is flagged **Repair would move other cells**, unless it has a loss to flag. That goes for `%2Cb` in `"a,%2Cb`, and for a garbled mark before a quoted name with a separator in it, as in `ï»¿"Last, First"`.
 - Exports are UTF-8, and **For Excel** adds a byte order mark. A browser turns pasted line endings into LF, so open the file to keep them.
 
 ## Open questions for the owner
 
-- **Should a repair on thin evidence be marked?** The healthy `UMEÅ’S`, `PÄŤ` and Turkish `%20 indirim` join ordinary groups with no warning. Marking them would also mark real repairs, such as `Ãœber`.
 - **Should escapes beside a link or in markup be flagged?** `Jos%C3%A9 example.com/a` and `Ren&eacute;e<br>` count as healthy. A flag would also catch every sound piece of HTML.
 - **Should more damage be known?** `josã©`, `donât`, `M¿ller`, `Jos%u00E9` and `Jos=C3=A9` count as healthy.
 

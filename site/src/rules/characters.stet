@@ -42,6 +42,8 @@ pub fn kind_of(char: Char) -> Kind {
   }
 }
 
+pub fn is_capital(char: Char?) -> Bool { char.map(kind_of) == :upper }
+
 // The letters that living languages use, from blocks that are otherwise for phonetics and history.
 const everyday_letters = "ȘșȚțƠơƯưƏəƐɛƆɔƁɓƊɗƘƙʻʼǎǐǒǔҐґҒғҚқҢңҮүҰұҲҳҶҷҺһӘәӨөӢӣӮӯҖҗ".char_list()
 const seldom_used = "¤¦¨¬¯¸¶ƒŸ†‡‰√∂∫∏∑≈∆◊∞ﬁﬂĲĳĸĿŀŉſЀЍѐѝ\u{2044}\u{ad}".char_list()

@@ -1,6 +1,9 @@
 // What the page has to say about one cell that isn't healthy.
-import ./characters { has_loss_mark }
+import unicode
+import ./characters { has_loss_mark, is_capital }
+import ./damage { Layer }
 import ./flags { Flag }
+import ./misreading { Misreading }
 import ./plausibility { oddness }
 import ./repair { Chain, Repair }
 import ./search
@@ -10,6 +13,8 @@ pub table Doubt | label: Str {
   rival         | "Another reading fits too"
   formula       | "May run as a formula"
   still_odd     | "Still looks odd"
+  maybe_healthy | "Could be healthy"
+  mixed_scripts | "Mixes scripts"
 }
 
 // `flag` is about what's left after the repair, if there is one.
@@ -88,7 +93,9 @@ fn doubt_about(found: Repair, rivals: [Repair]) -> Doubt? {
   if rivals.any(rival => rival.text != found.text) { return :rival }
   if may_make_a_formula(found) { return :formula }
   points = oddness(found.text)
-  if points >= 5 and points - search.excused_oddness(found) >= 5 { :still_odd } else { none }
+  if points >= 5 and points - search.excused_oddness(found) >= 5 { return :still_odd }
+  if could_be_healthy(found) { return :maybe_healthy }
+  if mixes_scripts(found) { :mixed_scripts } else { none }
 }
 
 // Escapes can hide any of a formula's signs, and not just its first.
@@ -99,4 +106,51 @@ fn may_make_a_formula(found: Repair) -> Bool {
 
 fn is_like_a_formula(text: Str) -> Bool {
   text.trim_start().get(0) is some(first) and first is '=' | '+' | '-' | '@'
+}
+
+// Whether all that the repair would change might have been typed just as it was pasted.
+fn could_be_healthy(found: Repair) -> Bool {
+  [layer] = found.layers else return false
+  var before: Char? = none
+  for at, char in found.text.char_list() {
+    pasted =
+      (layer.apply("{char}", offset: at) else panic("a repair's layers always apply")).char_list()
+    if pasted != [char] and not could_be_typed(layer, before, pasted) { return false }
+    before = pasted.last()
+  }
+
+  true
+}
+
+// `pasted` is what the layer made of one character, and `before` is what was pasted ahead of it.
+fn could_be_typed(layer: Layer, before: Char?, pasted: [Char]) -> Bool {
+  match layer {
+    // Such as the "Å’" of "UMEÅ’S".
+    :misread(Misreading { saved_as: :utf8, .. }) => is_capital(before)
+      and pasted is [first, second]
+      and is_capital(first)
+      and (is_capital(second) or second is '’' | '…' | '™' | '®' | '\u{a0}')
+    // Turkish writes 20% as "%20".
+    :escaped(:percent, _) => (before else ' ').is_space() and pasted is ['%', '0'..='9', '0'..='9']
+    else => false
+  }
+}
+
+// What's left of a garbled name that has lost a byte can pass for a letter of another script.
+fn mixes_scripts(found: Repair) -> Bool {
+  if not found.layers.any(layer => layer is :misread(_)) { return false }
+  var before = ' '
+  for char in found.text.chars {
+    if before is 'a'..='z' and is_of_another_script(char) { return true }
+    before = char
+  }
+
+  false
+}
+
+// Some letters, such as the "ʻ" of "Hawaiʻi", belong to no one script.
+fn is_of_another_script(char: Char) -> Bool {
+  not characters.is_ascii(char)
+    and unicode.is_letter(char)
+    and unicode.script(char) is not :latin | :common
 }

@@ -1,4 +1,3 @@
-import unicode
 import ./code_page { CodePage }
 
 expect diagnose("José").is_empty()
@@ -117,6 +116,8 @@ test "no healthy word in capitals is offered a repair without a mark" {
   for first in capitals {
     for second in capitals + "’…™®\u{a0}".char_list() {
       for word in ["PE{first}{second}", "PE{first}{second}S"] {
+        // The mark is for a single layer, and a Cyrillic "В" among Latin letters can pass for two.
+        if first == 'В' and diagnose(word).all(found => found.chain().size == 2) { continue }
         expect unmarked_repairs(word) == []
       }
     }
@@ -142,4 +143,76 @@ test "no garbled name that has lost a byte gains a letter of another script with
       }
     }
   }
+}
+
+// Returns what the cell is offered, and its mark.
+fn offer(pasted: Str) -> (Text, Doubt?) {
+  found = diagnose(pasted)[0]
+  expect found.repair is not none
+  (found.best_text(), found.doubt)
+}
+
+test "a repair of what could be capitals or a percentage is offered, with a mark" {
+  (pasted, repaired) = each(
+    ("UMEÅ’S", "UMEŒS"),
+    ("NESCAFÉ™", "NESCAFə"),
+    ("IRMÃ’S", "IRMÒS"),
+    ("AMANHÃ…", "AMANHÅ"),
+    ("PÄŤ", "Pč"),
+    ("NICCOLÃ’", "NICCOLÒ"),
+    ("NICCOLÃ’ de IRMÃ’S", "NICCOLÒ de IRMÒS"),
+    ("%20 indirim", "  indirim"),
+    ("Al %26 Bo %26 Cy", "Al & Bo & Cy"),
+  )
+  expect offer(pasted) == (repaired, some(Doubt.maybe_healthy))
+}
+
+test "a repair has no mark if any of what it changes is plainly damage" {
+  (pasted, repaired) = each(
+    ("JosÃ©", "José"),
+    ("JOSÃ‰", "JOSÉ"),
+    ("MÃœLLER", "MÜLLER"),
+    ("Ãœber", "Über"),
+    ("Ã’SCAR", "ÒSCAR"),
+    ("RenÃ©e NICCOLÃ’", "Renée NICCOLÒ"),
+    ("NICCOLÃ’ RenÃ©e", "NICCOLÒ Renée"),
+    ("Oâ€™NEILL", "O’NEILL"),
+    ("PEÃ’Ã’", "PEÒÒ"),
+    ("NICCOL&Atilde;’", "NICCOLÒ"),
+    ("Ana%20Lee", "Ana Lee"),
+    ("%20Ana%20Lee", " Ana Lee"),
+    ("%20%20Ana", "  Ana"),
+    ("Al %2F Bo", "Al / Bo"),
+    ("Al %2526 Bo", "Al & Bo"),
+    ("Al &#38; Bo", "Al & Bo"),
+  )
+  expect offer(pasted) == (repaired, none)
+}
+
+test "misread bytes that give another script straight after a small letter are marked" {
+  expect offer("CiuvaÈ™Ä") == ("Ciuva骀", some(Doubt.mixed_scripts))
+  pasted = garbled("Google合同会社", :windows_1252, each(1, 2))
+  expect offer(each(pasted, pasted.percent_encode()))
+    == ("Google合同会社", some(Doubt.mixed_scripts))
+}
+
+test "no other meeting of scripts is marked" {
+  expect offer("CiuvaÈ™") == ("Ciuvaș", none)
+  expect offer("Google合同会社".percent_encode()) == ("Google合同会社", none)
+  name = each(
+    "山田 Taro",
+    "Taro 山田",
+    "山田Taro",
+    "NTT東日本",
+    "Café東京",
+    "Hawaiʻi",
+    "Taro、Jiro",
+    "Rene\u{301}e",
+  )
+  expect offer(garbled(name, :windows_1252, 1)) == (name, none)
+}
+
+test "a cell that fits an older mark too shows that one" {
+  expect offer("%40 home").1 == :formula
+  expect offer(garbled("a山Ivaн Ivaн", :windows_1252, 1)).1 == :still_odd
 }

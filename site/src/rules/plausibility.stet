@@ -1,7 +1,7 @@
 // Scores how much a text looks like something that a person wrote. This is a judgment and not a
 // proof, so it only ever chooses among repairs that are known to be exact.
 import unicode
-import ./characters { Kind, is_ascii, is_small_accent, kind_of, rarity }
+import ./characters { Kind, is_ascii, is_capital, is_small_accent, kind_of, rarity }
 import ./code_page { CodePage }
 import ./escapes { Scheme }
 
@@ -85,8 +85,6 @@ pub fn oddness_of_capitals(text: Str) -> Int {
 
   total
 }
-
-fn is_capital(char: Char?) -> Bool { char.map(kind_of) == :upper }
 
 // Such as the "å" of "åŒ–".
 fn starts_a_garbled_character(chars: [Char]) -> Bool {
