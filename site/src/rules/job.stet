@@ -18,7 +18,7 @@ pub type Job {
   claim every method except [set_included] { identical(@chosen.skipped, old @chosen.skipped) }
 
 pub fn Job.new(take source: Source, take surveyed: Survey) -> Job {
-  require surveyed.sheet.pasted == source.text
+  proved require surveyed.sheet.pasted == source.text
   claim identical(result.source, source) and identical(result.surveyed, surveyed)
   claim result.chosen.approved.is_empty() and result.chosen.skipped.is_empty()
 
