@@ -29,35 +29,37 @@ The proofs are about calls that return. That the page never panics or hangs is o
 **Lost characters are flagged, and never invented.**
 - Every repair is checked to keep at least as many of each of `?`, `�` and the substitute character, U+001A, as were pasted.
 - It's proved that a cell pasted with a `�` or U+001A is flagged, and so is one whose repair uncovers one.
-- A byte that was dropped leaves no such mark, so it's only tested that no repair makes letters of what's left. A few such cells are still offered one, such as `CiuvaÈ™Ä`.
+- A byte that was dropped leaves no such mark, so it's only tested that no repair makes letters of what's left. A few such cells are still offered one, such as `CiuvaÈ™Ä`, which is marked.
 - Spotting a `?` that stands for a letter, a character that was cut short, or a mark that stays escaped goes by the rules under "What's flagged as lost", and is only tested.
 
 **Cells outside approved groups stay untouched.**
-- It's proved that the cells add up to the pasted text, and that the export has each of them byte for byte, in order, unless its chain is approved and it wasn't left out. With nothing approved, the export is the pasted text. A flag plays no part in what's exported.
+- It's proved that the cells add up to the pasted text, and that the export has each of them byte for byte, in order, unless its chain is approved and it wasn't left out. With nothing approved, the export is the pasted text. A flag or a mark plays no part in what's exported.
 - It's proved that every cell is examined, and that each one with a repair is listed once, in the one group that has its chain.
-- It's proved that decoding a UTF-8 file changes no byte. Files in other encodings are only tested. So is the step that hands the pasted or decoded text to the proved code unchanged.
+- It's proved that decoding a UTF-8 file changes no byte, and that a file in a code page starts at Windows-1252 and keeps its own bytes when another is chosen. With nothing approved, a file that's read wholly in a code page is proved to be exported as those bytes read in it.
+- These are only tested: UTF-16, which files and parts are kept as UTF-8, that the page shows the code page that it uses, the five cells beside it, and the step that hands the pasted text or the file's bytes to the proved code unchanged.
 
 **No cell moves.**
 - It's proved that the export, split at the same separator, reads back as the same rows and columns, each with its pasted or its repaired text, whatever is approved or left out. The one exception to the text is a garbled byte order mark at the very start, which becomes the list's mark again, so `ï»¿"Name"` reads back as `Name`.
 - That rests on a check of each repair against the cells around it. One that can't be written safely, even in quotes, isn't offered, and its cell is flagged. It's proved that this only happens after an unclosed quote, or to that byte order mark. Under **Lines only**, that proof leaves out quoted cells and repairs with no text.
-- Reading back means by this page's reader, which is proved to follow `grammar.stet`. These are only tested: which semicolons belong to an HTML escape, the guess at the separator, the numbers given to rows and columns, and that Stet's CSV reader agrees on valid files. Another program may split a list with stray quotes differently.
+- Reading back means by this page's reader, which is proved to follow `grammar.stet`. These are only tested: which semicolons belong to an HTML escape, the numbers given to rows and columns, and that Stet's CSV reader agrees on valid files. Another program may split a list with stray quotes differently.
+- It's proved that the guess at the separator follows a `sep=` line, and is never Lines only for a name that ends in `.csv`. The rest of the guess is only tested, as is handing it the file's name.
 
 **What leaves the page is what you approved for the list in front of you.**
 - It's proved that all that's ever copied is that export. So is every download, perhaps with a byte order mark added, apart from the report.
-- It's proved that a newly examined list or split starts with nothing approved, that no method of a `Job` changes the list under its approvals, and that approving one chain approves no other. The compiler checks that only a group's card can approve, and only a sample's row can leave a cell out or put it back. The proofs about the page trust Stet's experimental model of one.
-- These are only tested: that each button does its job, that a card approves the chain that it shows, that you're asked before a choice is forgotten, that the mark follows **For Excel**, and what the report says.
+- It's proved that a newly examined list, split or code page starts with nothing approved, that no method of a `Job` changes the list or its code page under its approvals, and that approving one chain approves no other. The compiler checks that only a group's card can approve, and only a sample's row can leave a cell out or put it back. The proofs about the page trust Stet's experimental model of one.
+- These are only tested: that each button does its job, that a card approves the chain that it shows, that you're asked before a choice is forgotten, that a list which comes again is only taken for the one under review if it's read and guessed alike, that the mark follows **For Excel**, and what the report says.
 
 **Healthy cells are left alone, and damaged ones get the best chain.**
 - It's proved that a repair always scores as less odd than the pasted cell, and that a cell with no oddness gets none.
 - A reading's cost is its oddness, less the excuse for capitals, plus a point for each layer. It's proved that the excuse is between zero and that oddness, and needs both a character from à to ÿ and a layer of UTF-8 read as Windows-1252 or Latin-1.
 - It's proved that the search tries every chain of up to four known layers that fit. If any passes the checks, with a cost and an oddness below the cell's oddness, the search gives just the cheapest of those, with every tie.
 - It's proved that UTF-8 misread once, in any of the seven code pages, gets a repair from the search if that made it odder by two points or more and the true text passes the checks.
-- The score is a judgment and is only tested. So are the choice among ties, the order of the samples, that the excuse is ever given, the list of known layers apart from those seven, and when escapes or the two misreadings between code pages count as fitting. An exact repair can still be wrong: the healthy `àèìòù` is offered as misread Cyrillic, and `UMEÅ’S` as `UMEŒS`. That's why nothing is approved for you.
+- The score is a judgment and is only tested. So are the choice among ties, which repairs are marked, the order of the samples, that the excuse is ever given, the list of known layers apart from those seven, and when escapes or the two misreadings between code pages count as fitting. An exact repair can still be wrong: the healthy `àèìòù` is offered as misread Cyrillic, and `UMEÅ’S` as `UMEŒS`, though with a mark. That's why nothing is approved for you.
 
 ## How a file is read
 
 A file that isn't UTF-8 is read as little-endian UTF-16 if it's marked so, and otherwise in a code page. The page says which. If most of its accented cells are UTF-8, those are kept as they are, and the code page is only for the rest.
-- Each file starts at Windows-1252, even one that's opened again. **Read as** offers the seven code pages that are listed below. Pasted text, UTF-8 and UTF-16 get no choice.
+- Each file starts at Windows-1252, even if it was last read in another. **Read as** offers the seven code pages that are listed below. Pasted text, UTF-8 and UTF-16 get no choice.
 - Beside it are the first five different cells whose text depends on the choice, as they're now read.
 - Choosing examines the file's own bytes again, at the same separator, with nothing approved or left out.
 
@@ -116,10 +118,25 @@ The text can't always settle it, so the rules are simple and lean toward a flag.
 - If quotes don't help, the cell stays as pasted and is flagged **Repair would move other cells**, unless it has a loss to flag. That goes for `%2Cb` in `"a,%2Cb`, and for a garbled mark before a quoted name with a separator in it, as in `ï»¿"Last, First"`.
 - Exports are UTF-8, and **For Excel** adds a byte order mark. A browser turns pasted line endings into LF, so open the file to keep them.
 
-## Open questions for the owner
+## Limits that remain
 
-- **Should escapes beside a link or in markup be flagged?** `Jos%C3%A9 example.com/a` and `Ren&eacute;e<br>` count as healthy. A flag would also catch every sound piece of HTML.
-- **Should more damage be known?** `josã©`, `donât`, `M¿ller`, `Jos%u00E9` and `Jos=C3=A9` count as healthy.
+**Reading**
+- The page can't tell a file's code page. If she leaves a Windows-1250 file at Windows-1252, `Łódź` is still exported as `£ódŸ`. The five cells that are shown may also look the same in two code pages that differ further down.
+- A file gets one code page, and only from the seven. She can't overrule whether it's taken for UTF-8, so a Windows-1252 file whose accented cells are mostly garbled is read as mostly UTF-8.
+
+**Splitting**
+- One column that's pasted, or isn't in a `.csv` file, is Lines only. So may be a list with two lines of title. Then an uncovered comma isn't quoted, and a quoted cell that gains a quote has its own quotes made part of its text. Choosing the separator avoids both.
+- One column in a `.csv` file is taken to use commas, so an uncovered semicolon isn't quoted. And plain lines are split at commas if most of those after the first have one, as in `Name` over `Lee, Al`.
+- A title or a `sep=` line is still Row 1, so it names the columns until she unticks that. A `sep=` line after a garbled byte order mark is only a title.
+
+**Marks**
+- Some true repairs are marked, such as those of `NICCOLÃ’`, `Al %26 Bo` and a garbled `Google合同会社`.
+- Some wrong ones aren't. The healthy `Å’S`, `(%20 indirim)` and `àèìòù` are offered a repair with no mark, and so is `CIUVAÈ™Ä`, which has lost a byte.
+- `%date%` and a link with `%1A` are flagged needlessly, and `+33%201` is marked as a formula.
+
+**Damage that counts as healthy**
+- Escapes beside a link or in markup, as in `Jos%C3%A9 example.com/a` and `Ren&eacute;e<br>`.
+- Kinds that the page doesn't know, as in `josã©`, `donât`, `M¿ller`, `Jos%u00E9` and `Jos=C3=A9`.
 
 ## The code
 
