@@ -263,6 +263,7 @@ h1 { font-weight: 600; letter-spacing: -0.02em; line-height: 1.1; outline: none;
 .share-beyond { --share: #e9b534; }
 
 .read-as { column-gap: 1rem; }
+.summary .read-as > * { align-self: center; }
 
 .read-as ul {
   display: flex;
