@@ -1,4 +1,4 @@
-import test_tabs { BrowserTab, role, wait }
+import test_tabs { BrowserTab, css, role, wait }
 import ../helpers { customers, review }
 
 with test_tabs
@@ -81,4 +81,13 @@ test "the keyboard can find out what For Excel does" {
   expect tab.is_focused("For Excel")
   expect tab.texts(role(:tooltip))
     == ["Adds a byte order mark to the download, so that Excel doesn't garble it again."]
+}
+
+test "the note that the list was copied doesn't cover the buttons" {
+  tab = review(customers)
+  tab.resize(each(1280, 360), 740)
+  tab.click("Copy")
+  wait(1s)
+  note = tab.bounding_box(css(".toast"))
+  expect note.y + note.height <= tab.bounding_box("Download").y
 }
