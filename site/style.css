@@ -15,7 +15,6 @@
   --mended-wash: light-dark(#d8f3e6, #143d30);
   --flagged: light-dark(#7a5000, #f7ce6e);
   --flagged-wash: light-dark(#fdeebb, #453410);
-  --toasts-inset: auto 1rem 5.5rem auto;
   scroll-padding-bottom: 7rem;
 }
 
@@ -374,6 +373,7 @@ h1 { font-weight: 600; letter-spacing: -0.02em; line-height: 1.1; outline: none;
   column-gap: 1rem;
 }
 
+.toasts { --toasts-inset: auto 1rem 5.5rem auto; }
 .export p { font-weight: 600; }
 
 .export label, .settings label, .read-as label {
