@@ -1,6 +1,6 @@
 # Garbled Accent Repair
 
-A web page that turns `RenÃ©e`, `Ren&Atilde;&copy;e` and `Ren%C3%A9e` back into `Renée`. It finds which wrong conversions scrambled each cell of a list, undoes them in layers, and leaves healthy cells alone. It has no server, and neither sends nor saves your list, so a reload starts over. Once you've approved a group or left out a cell, you're asked first, as you are before a new list, split or code page.
+A web page that turns `RenÃ©e`, `Ren&Atilde;&copy;e` and `Ren%C3%A9e` back into `Renée`. It finds which wrong conversions scrambled each cell of a list, undoes them in layers, and leaves healthy cells alone. It has no server, and neither sends nor saves your list, so a reload starts over. Once you've approved a group, left out a cell or corrected one, you're asked first, as you are before a new list, split or code page.
 
 It's written in Stet, whose pages are experimental and have been tried mostly in Chromium.
 
@@ -9,7 +9,8 @@ It's written in Stet, whose pages are experimental and have been tried mostly in
 1. Paste spreadsheet cells, CSV or plain lines. Or open a file, or try the sample. If a file's accents look wrong, choose its code page under **Read as**.
 2. **Groups** has a card for each chain of damage. Approve one if its samples look right, and untick any cell to leave it out. Click a cell's row to see its layers, its scores and the readings that lost.
 3. **Flagged** lists what can't be repaired, and **Whole list** previews the result.
-4. Copy or download the list. **Report** is a CSV of every damaged cell and what became of it.
+4. Open a cell from any of the three to correct it by hand, and then approve **Corrected by hand** under Groups.
+5. Copy or download the list. **Report** is a CSV of every damaged or corrected cell and what became of it.
 
 ```sh
 stet run --watch                  # serves the page, with Node 22.15 or later
@@ -107,6 +108,17 @@ The text can't always settle it, so the rules are simple and lean toward a flag.
 **Part of a character lost** is an `Ã` straight before a letter from a to z (`DÃaz`), or before `Â`, `Å`, `Æ` or `Ë` (`GÃÂ¡bor`). So is an `Ã`, `Â`, `Ä` or `Å` straight after a small letter (`ApaÄe`), an `Ã` or `Â` before a `?`, one that ends a word and follows no capital (`10Â kg`), or an `â€`, unless it starts a whole garbled character.
 - So `MÃLLER` is missed, since it can't be told from `SÃO`, and so is `Åukasz`, which is just like `Åsa`. A healthy `AnnaÅberg` is flagged needlessly.
 - Four or more accents in a row are flagged too if they're all stumps, the first bytes of one script's letters, as in `ÃÂÃÂ` or `ÐÑÑÐ`. So the healthy `jäääär` is flagged needlessly.
+
+## Correcting by hand
+
+Any cell that wasn't pasted empty can be corrected, even a healthy one. The box starts with its *best text*: its correction, else its offered repair, else what was pasted.
+- **A correction** is never trimmed or repaired, and may be empty. It's quoted where a repair would be. Saving the pasted text is a correction too, and changes no byte.
+- **Equal cells** are the others in that column with the same pasted text and no correction. If she ticks the box, each gets a correction of its own.
+- **Matches** are shown if the best text has `�`, U+001A or `?`. A match is the best text of an unflagged cell in that column, which has characters outside ASCII in place of each run of those marks: at least one, and at most as many as the run has. Up to five are shown, commonest first and then by first row. Picking one, or a reading that lost, only fills the box.
+- **It's refused** if it still has `�` or U+001A, or can't be written without moving a cell. If one of the equal cells can't take it, none does, and the first in the list is named.
+- **Corrected by hand** is a group of its own. It starts unapproved, stays approved as she adds more, and goes with its approval when the last correction is removed.
+- **A corrected cell** never gets its chain's repair, and is exported as pasted until that group is approved. It leaves Flagged, and the summary counts it only as corrected by hand. Removing its correction puts it back as it was.
+- **The report** has its row, whose Outcome is `Corrected by hand` once approved and `Untouched` until then. Damage and Flag still say what the page found.
 
 ## Where the brief was silent
 
