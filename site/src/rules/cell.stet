@@ -31,7 +31,10 @@ pub fn Cell.wants_quotes_for(self, value: Str, separator: Separator) -> Bool {
 
   // A spreadsheet would split even a single column at a tab.
   gains_tab = separator == :line and value.has('\t') and not @raw.has('\t')
-  @is_quoted or gains_quote or gains_tab or has_line_break(value) or value.contains(separator.text)
+
+  // In a single column, quotes that are no longer needed would be read as part of the text.
+  keeps_quotes = @is_quoted and (separator != :line or has_quote_tab_or_line_break(value))
+  keeps_quotes or gains_quote or gains_tab or has_line_break(value) or value.contains(separator.text)
 }
 
 // Returns none if `raw` and this cell's ending wouldn't be read as just that.

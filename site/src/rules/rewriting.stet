@@ -30,7 +30,8 @@ spec fn leaves_others_alone(list: Sheet, index: Int, new: Cell) -> Bool {
   original = list.cells[index]
   opens_a_quote =
     grammar.leaves_a_quote_open(new.raw) and not grammar.leaves_a_quote_open(original.raw)
-  joins_two_endings = new.raw.is_empty() and index > 0 and list.cells[index - 1].ending == "\r"
+  joins_two_endings =
+    new.raw.is_empty() and new.ending == "\n" and index > 0 and list.cells[index - 1].ending == "\r"
   extends_a_quote =
     grammar.has_no_lone_quote(new.raw) and not grammar.has_no_lone_quote(original.raw)
   upsets_a_quote = list.follows_an_open_quote[index]
@@ -51,6 +52,11 @@ pub fn rewrite(list: Sheet, index: Size, value: Str) -> Rewrite? {
       }
   }
 
+  // A cell's own value changes no byte.
+  claim if value == list.cells[index].value() {
+    result == Rewrite { mark: "", cell: list.cells[index] }
+  }
+
   // In a list with columns, only a stray quote or a byte order mark can stand in the way.
   claim if result is none and list.separator != :line {
     list.follows_an_open_quote[index] or (index == 0 and value.starts_with(byte_order_mark))
@@ -62,6 +68,7 @@ pub fn rewrite(list: Sheet, index: Size, value: Str) -> Rewrite? {
   }
 
   original = list.cells[index]
+  if value == original.value() { return Rewrite { mark: "", cell: original } }
   if not original.wants_quotes_for(value, list.separator) {
     starts_the_list = index == 0 and list.mark.is_empty()
     mark = if starts_the_list and value.starts_with(byte_order_mark) { byte_order_mark } else { "" }
@@ -87,7 +94,7 @@ fn suits_its_neighbors(list: Sheet, index: Size, new: Cell) -> Bool {
 
   original = list.cells[index]
   if new.leaves_a_quote_open() and not original.leaves_a_quote_open() { return false }
-  if new.raw.is_empty() and list.cells.get(index - 1)?.ending == "\r" { return false }
+  if new.as_written() == "\n" and list.cells.get(index - 1)?.ending == "\r" { return false }
   if not list.follows_an_open_quote[index] { return true }
   match new.effect_on_an_open_quote(list.separator) {
     :passes_on => original.effect_on_an_open_quote(list.separator) == :passes_on
