@@ -34,7 +34,7 @@ pub live column_names = List.filled_by(@surveyed.sheet.column_count(), column =>
 // The page's claims name this function, so its claim stops it from drifting from the proved export.
 pub fn exported_list() -> Text {
   claim result == @current.chosen.write_list(@current.surveyed)
-  claim if @current.chosen.approved.is_empty() { result == @current.source.text }
+  claim if @current.chosen.approved.is_empty() and not @current.chosen.approves_corrections { result == @current.source.text }
 
   @current.chosen.write_list(@current.surveyed)
 }

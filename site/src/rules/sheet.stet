@@ -138,6 +138,17 @@ pub fn Sheet.cells_in_row(self, row: Size) -> List<Size> {
   List.filled_by((@row_starts.get(row + 1) else @cells.size) - start, column => start + column)
 }
 
+// Returns the indexes of the cells in the same column as this one, from the top down.
+pub fn Sheet.column_of(self, index: Size) -> List<Size> {
+  column = @place_of(index).column
+  var found = List<Size>()
+  for other in 0..@cells.size {
+    if @place_of(other).column == column { found.push(other) }
+  }
+
+  found
+}
+
 pub fn Sheet.column_count(self) -> Size {
   List.filled_by(@row_count(), row => @cells_in_row(row).size).max() else 0
 }

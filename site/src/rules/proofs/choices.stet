@@ -5,8 +5,8 @@ spec fn Choices.stand_in(self, survey: Survey, index: Size) -> Rewrite {
   require index < survey.sheet.cells.size
 
   untouched = Rewrite { mark: "", cell: survey.sheet.cells[index] }
-  cure = @repair_for(survey, index) else return untouched
-  rewrite(survey.sheet, index, cure.text) else untouched
+  value = @new_value(survey, index) else return untouched
+  rewrite(survey.sheet, index, value) else untouched
 }
 
 spec fn Choices.stands_in(self, survey: Survey, index: Int, written: Rewrite) -> Bool {
