@@ -2,7 +2,8 @@
 
 @palette { color: #12715b; gray: warm }
 
-/* Three colors run through the page: red for garbled, green for mended, and amber for flagged. */
+/* Four colors run through the page: red for garbled, green for mended, amber for flagged, and blue
+   for corrected by hand. */
 :root {
   --font-heading: "Iowan Old Style", "Palatino Linotype", Palatino, Georgia, "Liberation Serif", serif;
   --font-size: 0.95rem;
@@ -15,6 +16,8 @@
   --mended-wash: light-dark(#d8f3e6, #143d30);
   --flagged: light-dark(#7a5000, #f7ce6e);
   --flagged-wash: light-dark(#fdeebb, #453410);
+  --corrected: light-dark(#1f4f9e, #a5c6ff);
+  --corrected-wash: light-dark(#dfeafd, #1c3152);
   scroll-padding-bottom: 7rem;
 }
 
@@ -60,6 +63,7 @@ h1 { font-weight: 600; letter-spacing: -0.02em; line-height: 1.1; outline: none;
 .tone-garbled { --ink: var(--garbled); --wash: var(--garbled-wash); }
 .tone-mended { --ink: var(--mended); --wash: var(--mended-wash); }
 .tone-flagged { --ink: var(--flagged); --wash: var(--flagged-wash); }
+.tone-corrected { --ink: var(--corrected); --wash: var(--corrected-wash); }
 
 .hidden-char {
   margin: 0 0.12em;
@@ -320,13 +324,15 @@ h1 { font-weight: 600; letter-spacing: -0.02em; line-height: 1.1; outline: none;
 .review td { white-space: normal; }
 .review :is(table, thead, tr, th, td) { background: var(--sheet); }
 .review td .badge { margin-left: 0.5rem; }
+.badge.tone-corrected { background: var(--wash); color: var(--ink); }
+.row-buttons { display: flex; }
 .place { color: var(--muted-foreground); font-size: 0.85rem; text-align: start; }
 
 /* Every group's columns line up with the others'. */
 @media (min-width: 56rem) {
   .samples table { table-layout: fixed; }
   .samples th:first-child { width: 11rem; }
-  .samples th:last-child { width: 5rem; }
+  .samples th:last-child { width: 6rem; }
 }
 
 /* The whole list */
@@ -358,6 +364,10 @@ h1 { font-weight: 600; letter-spacing: -0.02em; line-height: 1.1; outline: none;
 }
 
 .others small { display: block; }
+
+/* Correcting a cell */
+.correction, .correction textarea { max-width: none; }
+.correction textarea { width: 100%; min-height: 0; max-height: 40vh; font: 1.25rem/1.4 var(--font-heading); }
 
 /* Exporting */
 .export {

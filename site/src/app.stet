@@ -4,12 +4,18 @@ import widgets/tooltips
 import ./rules/job { Job }
 import ./rules/report
 import ./session
+import ./views/correction_form
 import ./views/groups
 import ./views/review { Review }
 import ./views/start { Start }
 
 // A job starts with nothing approved, and only a group's own card can approve anything in it.
 claim never uses Job.set_approved except [groups.GroupCard]
+claim never uses Job.set_corrections_approved except [groups.CorrectionsCard]
+
+// Only her saving makes a correction, and only its row on the card can remove it.
+claim never uses Job.correct except [correction_form.CorrectionForm]
+claim never uses Job.remove_correction except [groups.CorrectionCell]
 
 // Only a sample's own box can leave a cell out, or put it back.
 claim never uses Job.set_included except [groups.SampleCell]

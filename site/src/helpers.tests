@@ -26,6 +26,15 @@ pub fn exported(tab: BrowserTab) -> Text {
   tab.copied() else panic("Copy puts the list on the clipboard")
 }
 
+// Opens a cell by the button that has this label, and saves a correction for it.
+pub fn save_correction(tab: BrowserTab, opener: Str, typed: Str) {
+  tab.click(opener)
+  tab.type("Correction", typed)
+  tab.click("Save")
+}
+
+pub const approve_corrections = "Approve Corrected by hand"
+
 pub fn legend(tab: BrowserTab) -> Text { tab.texts(css(".legend li")).join(", ") }
 
 // Five healthy cells, three of one chain, one of another, two beyond repair, and an empty one.

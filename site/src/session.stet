@@ -4,7 +4,7 @@ import widgets/dialog
 import ./rules/cell { Separator }
 import ./rules/code_page { CodePage }
 import ./rules/file_text { Source }
-import ./rules/job { Job }
+import ./rules/job { Job, Refusal }
 import ./rules/repair { Chain }
 import ./rules/sheet { Sheet }
 import ./rules/survey { Scan, Survey }
@@ -20,10 +20,13 @@ pub var inspected: Size? = none
 pub live source = @current.source
 pub live surveyed = @current.surveyed
 pub live chosen = @current.chosen
+pub live corrections = @chosen.corrections
 pub live groups = @surveyed.groups()
 pub live tally = @surveyed.tally()
 pub live repair_count = @chosen.count_repairs(@surveyed)
-live has_choices = not @chosen.approved.is_empty() or not @chosen.skipped.is_empty()
+
+live has_choices =
+  not @chosen.approved.is_empty() or not @chosen.skipped.is_empty() or not @corrections.is_empty()
 
 pub live column_names = List.filled_by(@surveyed.sheet.column_count(), column => {
   is_named = @has_header and column < @surveyed.sheet.cells_in_row(0).size
@@ -34,7 +37,9 @@ pub live column_names = List.filled_by(@surveyed.sheet.column_count(), column =>
 // The page's claims name this function, so its claim stops it from drifting from the proved export.
 pub fn exported_list() -> Text {
   claim result == @current.chosen.write_list(@current.surveyed)
-  claim if @current.chosen.approved.is_empty() and not @current.chosen.approves_corrections { result == @current.source.text }
+  claim if @current.chosen.approved.is_empty() and not @current.chosen.approves_corrections {
+    result == @current.source.text
+  }
 
   @current.chosen.write_list(@current.surveyed)
 }
@@ -75,7 +80,7 @@ action scan(list: Source, separator: Separator, has_same_rows: Bool = false) {
 fn may_drop_choices() -> Bool {
   await dialog.confirm(
     "Start the review again?",
-    detail: "The groups that you’ve approved and the cells that you’ve left out will be forgotten.",
+    detail: "Your approvals, your corrections and the cells that you’ve left out will be forgotten.",
     accept: "Start again",
   )
 }
@@ -117,3 +122,13 @@ pub fn set_has_header(is_header: Bool) { @has_header = is_header }
 pub fn set_approved(chain: Chain, is_approved: Bool) { @current.set_approved(chain, is_approved) }
 
 pub fn set_included(index: Size, is_included: Bool) { @current.set_included(index, is_included) }
+
+pub fn correct(index: Size, typed: Str, with_equal_cells: Bool) -> Refusal? {
+  @current.correct(index, typed, with_equal_cells)
+}
+
+pub fn remove_correction(index: Size) { @current.remove_correction(index) }
+
+pub fn set_corrections_approved(is_approved: Bool) {
+  @current.set_corrections_approved(is_approved)
+}

@@ -1,5 +1,5 @@
 import test_tabs { BrowserTab, css, wait }
-import ./helpers { exported, open_file, review, review_file }
+import ./helpers { save_correction, exported, open_file, review, review_file }
 import ./rules/code_page { CodePage }
 
 with test_tabs
@@ -205,4 +205,36 @@ test "the export is the file as the page says it's read, with just that reading'
     expect tab.is_visible("Read as") == (model.page is not none)
     if model.page is some(page) { expect tab.value("Read as") == page.name }
   }
+}
+
+type Restart = split | code_page | other_list
+
+test "a correction isn't forgotten without asking, and doesn't carry over" {
+  set_time_limit(120s)
+  (restart, accepts) = (each(Restart.split, :code_page, :other_list), each(false, true))
+  tab = review_file("old.txt", old_file())
+  save_correction(tab, "Row 1, A%26B", "C")
+  match restart {
+    :split => tab.type(css(".settings select"), "Lines only")
+    :code_page => tab.type("Read as", "Windows-1250")
+    :other_list => {
+      tab.click("Change the list")
+      tab.type("Your list", "A%26B,x\nJosé,y")
+      tab.click("Find the damage")
+    }
+  }
+
+  tab.click(if accepts { "Start again" } else { "Cancel" })
+  if tab.is_visible("Back to my review") { tab.click("Back to my review") }
+  expect tab.texts(css(".tone-corrected mark")) == if accepts { [] } else { ["C"] }
+  expect exported(tab) == "A%26B,x\nJosé,y"
+}
+
+test "the browser asks before a reload forgets a correction, but not once it's removed" {
+  tab = review("ZoÃ«")
+  save_correction(tab, "Row 1", "Zoe")
+  is_removed = each(false, true)
+  if is_removed { tab.click("Remove Row 1") }
+  tab.reload()
+  expect tab.browser_messages().has("Leave site?") == not is_removed
 }

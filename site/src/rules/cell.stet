@@ -34,7 +34,11 @@ pub fn Cell.wants_quotes_for(self, value: Str, separator: Separator) -> Bool {
 
   // In a single column, quotes that are no longer needed would be read as part of the text.
   keeps_quotes = @is_quoted and (separator != :line or has_quote_tab_or_line_break(value))
-  keeps_quotes or gains_quote or gains_tab or has_line_break(value) or value.contains(separator.text)
+  keeps_quotes
+    or gains_quote
+    or gains_tab
+    or has_line_break(value)
+    or value.contains(separator.text)
 }
 
 // Returns none if `raw` and this cell's ending wouldn't be read as just that.

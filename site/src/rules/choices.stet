@@ -6,6 +6,8 @@ import ./survey { Survey }
 
 part proofs/choices
 
+pub const corrected_label = "Corrected by hand"
+
 // `skipped` has the indexes of cells to leave as they are, even if their group is approved.
 // `corrections` has the text that she typed for a cell, by its index.
 pub data Choices {

@@ -5,7 +5,7 @@ import ../session
 pub view CellPlace(index: Size) {
   <button
     class="link place"
-    data-tip="Show the working for this cell"
+    data-tip="Show the working for this cell, or correct it"
     on.click={session.inspect(index)}
   >
     {session.place_name(index)}

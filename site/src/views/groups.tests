@@ -1,5 +1,5 @@
 import test_tabs { css }
-import ../helpers { customers, legend, review }
+import ../helpers { approve_corrections, save_correction, customers, exported, legend, review }
 
 with test_tabs
 
@@ -146,4 +146,37 @@ test "a repair that makes a Chinese character of what's left of a name is marked
   expect tab.texts(css(".tone-mended")) == ["Ciuva骀"]
   expect tab.texts(css(".group .badge")) == ["Mixes scripts"]
   expect tab.texts(css(".counts")) == ["1 cell · 1 to look at closely"]
+}
+
+test "corrections have the first card, and stay on their chain's card with a label" {
+  tab = review("ZoÃ«\nNESCAFÉ™\nJosÃ©")
+  tab.click("Include Row 3")
+  save_correction(tab, "Row 3", "Josef")
+  save_correction(tab, "Row 2", "")
+  expect tab.is_visible("Groups (2)")
+  expect tab.texts(css(".group h2")) == ["Corrected by hand", "UTF-8 read as Windows-1252"]
+  expect tab.texts(css(".counts")) == ["2 cells", "3 cells · 2 corrected by hand"]
+  expect tab.texts(css(".group:first-child .cell-text")) == ["NESCAFÉ™", "EMPTY", "JosÃ©", "Josef"]
+  expect tab.texts(css(".group .badge")) == ["Corrected by hand"; 2]
+  expect tab.is_disabled("Include Row 2") and not tab.is_checked("Include Row 2")
+  tab.click(approve_windows)
+  expect exported(tab) == "Zoë\nNESCAFÉ™\nJosÃ©"
+  tab.click(approve_corrections)
+  expect exported(tab) == "Zoë\n\nJosef"
+  tab.click("Remove Row 2")
+  tab.click("Remove Row 3")
+  expect tab.is_visible("Groups (1)")
+  expect tab.texts(css(".counts")) == ["3 cells · 1 to look at closely · 1 left out"]
+  expect exported(tab) == "Zoë\nNESCAFə\nJosÃ©"
+}
+
+test "the corrections stay approved as she adds more, until she takes that back" {
+  tab = review("ZoÃ«\nJosÃ©")
+  save_correction(tab, "Row 1", "Zoe")
+  expect tab.attribute(approve_corrections, "aria-pressed") == "false"
+  tab.click(approve_corrections)
+  save_correction(tab, "Row 2", "Jo")
+  expect exported(tab) == "Zoe\nJo"
+  tab.click(approve_corrections)
+  expect exported(tab) == "ZoÃ«\nJosÃ©"
 }

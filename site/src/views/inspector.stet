@@ -1,4 +1,5 @@
 // Shows the working for one cell: its layers, the check that was made, and the readings that lost.
+// It's also where she corrects the cell.
 import icons { Icon }
 import widgets/dialog
 import ../rules/damage
@@ -8,10 +9,14 @@ import ../rules/repair { Repair }
 import ../rules/search
 import ../rules/tracing
 import ../session
+import ./correction_form { CorrectionForm }
 import ./layers { Layers, Score }
 import ./marked_text { MarkedText, Visible }
 
-pub view Inspector(index: Size, found: Finding) {
+pub view Inspector(index: Size) {
+  var typed = session.chosen.best_text(session.surveyed, index)
+  live found = session.surveyed.findings.get(index)
+
   <dialog.Dialog
     class="inspector"
     aria-label={session.place_name(index)}
@@ -24,19 +29,31 @@ pub view Inspector(index: Size, found: Finding) {
           <Icon name={icons.x}/>
         </button>
       </div>
-      if found.repair is some(cure) {
-        <Layers cure={cure}/>
-        <Replay cure={cure}/>
+      if @found is some(found) {
+        <Working found={found}/>
       } else {
         <div class="stage">
-          <MarkedText spans={tracing.marked_flags(found.pasted)} tone={:flagged}/>
+          <bdi class="cell-text"><Visible text={session.surveyed.sheet.cells[index].value()}/></bdi>
+          <span class="muted">"No damage found"</span>
         </div>
       }
-      if found.doubt is some(doubt) { <p class="verdict tone-flagged"><b>"{doubt.label}."</b></p> }
-      if found.flag is some(flag) { <p class="verdict tone-flagged">{explain(flag)}</p> }
-      <OtherReadings found={found}/>
+      <CorrectionForm index={index} typed={edit @typed}/>
+      if @found is some(found) { <OtherReadings found={found}/> }
     </div>
   </dialog.Dialog>
+}
+
+view Working(found: Finding) {
+  if found.repair is some(cure) {
+    <Layers cure={cure}/>
+    <Replay cure={cure}/>
+  } else {
+    <div class="stage">
+      <MarkedText spans={tracing.marked_flags(found.pasted)} tone={:flagged}/>
+    </div>
+  }
+  if found.doubt is some(doubt) { <p class="verdict tone-flagged"><b>"{doubt.label}."</b></p> }
+  if found.flag is some(flag) { <p class="verdict tone-flagged">{explain(flag)}</p> }
 }
 
 view Replay(cure: Repair) {

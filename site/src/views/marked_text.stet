@@ -21,6 +21,19 @@ pub view MarkedText(spans: List<Span>, tone: Tone) {
   </bdi>
 }
 
+// A correction is marked as a whole, so that any spaces at its ends can be seen.
+pub view Correction(typed: Str) {
+  <bdi class="cell-text tone-corrected">
+    <mark>
+      if typed.is_empty() {
+        <span class="hidden-char">"EMPTY"</span>
+      } else {
+        <Visible text={typed}/>
+      }
+    </mark>
+  </bdi>
+}
+
 pub view Visible(text: Str) {
   for at, span in tracing.with_hidden_named(text) key at {
     if span.is_marked { <span class="hidden-char">{span.text}</span> } else { {span.text} }

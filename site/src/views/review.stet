@@ -17,6 +17,7 @@ type Section = groups | flagged | whole_list
 pub view Review() {
   var section = Section.groups
   live page = session.source.legacy_file()?.page
+  live group_count = session.groups.size + if session.corrections.is_empty() { 0 } else { 1 }
 
   <main class="review">
     <Summary/>
@@ -29,7 +30,7 @@ pub view Review() {
     >
       view label(item) {
         match item {
-          :groups => "Groups ({session.groups.size})"
+          :groups => "Groups ({@group_count})"
           :flagged => "Flagged ({session.tally.flagged.with_commas()})"
           :whole_list => "Whole list"
         }
@@ -44,9 +45,7 @@ pub view Review() {
       }
     </tabs.Panel>
     <ExportBar/>
-    if session.inspected is some(index) and session.surveyed.findings.get(index) is some(found) {
-      <Inspector index={index} found={found}/>
-    }
+    if session.inspected is some(index) { <Inspector key={index} index={index}/> }
   </main>
 }
 

@@ -1,0 +1,51 @@
+// The box where she types a cell's correction. Nothing but Save makes one.
+import ../rules/job { Refusal }
+import ../session
+
+pub view CorrectionForm(index: Size, edit typed: Text) {
+  var refusal: Refusal? = none
+
+  fn save() {
+    // A browser's box turns each line break into LF, which doesn't make it another text.
+    pasted = session.surveyed.sheet.cells[index].value()
+    is_as_pasted = @typed == pasted.replace("\r\n", "\n").replace("\r", "\n")
+    @refusal = session.correct(index, if is_as_pasted { pasted } else { @typed }, false)
+    if @refusal is none { session.inspect(none) }
+  }
+
+  <form class="correction stack" on.submit={save()}>
+    <label>
+      "Correction"
+      <textarea
+        id="correction"
+        dir="auto"
+        spellcheck="false"
+        autofocus
+        value={edit @typed}
+      ></textarea>
+    </label>
+    if @refusal is some(why) {
+      <p class="verdict tone-garbled" role="alert">{explain(why)}</p>
+    }
+    <div class="row">
+      <button class="primary">"Save"</button>
+      <button type="button" on.click={session.inspect(none)}>"Cancel"</button>
+    </div>
+  </form>
+}
+
+fn explain(refusal: Refusal) -> Text {
+  match refusal {
+    :has_loss_mark =>
+      "Not saved. It still has \u{fffd} or the substitute character (SUB), so type what was lost."
+    :would_move_cells(index) => {
+      cause = if session.surveyed.sheet.follows_an_open_quote[index] {
+        ", because of a stray quote earlier in the list"
+      } else {
+        ""
+      }
+
+      "Not saved. {session.place_name(index)} can’t take this without moving a cell{cause}."
+    }
+  }
+}

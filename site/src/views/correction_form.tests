@@ -1,0 +1,78 @@
+import test_tabs { css, role }
+import ../helpers { approve_corrections, save_correction, exported, review, review_file }
+
+with test_tabs
+
+test "a correction is exported just as it's typed, and quoted where it has to be" {
+  set_time_limit(120s)
+  tab = review("Name,City\nAndr?,Paid?\n")
+  tab.click("Flagged (2)")
+  save_correction(tab, "Row 2, Name", "André")
+  tab.click("Groups (1)")
+  tab.click(approve_corrections)
+  expect exported(tab) == "Name,City\nAndré,Paid?\n"
+  for (typed, row) in [
+    (`André "Al", Jr`, `"André ""Al"", Jr",Paid?`),
+    ("André\nLee", "\"André\nLee\",Paid?"),
+    ("Ren&eacute;e", "Ren&eacute;e,Paid?"),
+    ("", ",Paid?"),
+  ] {
+    save_correction(tab, "Change Row 2, Name", typed)
+    expect exported(tab) == "Name,City\n{row}\n"
+  }
+}
+
+test "the box starts with the cell's best text, and canceling changes nothing" {
+  tab = review("ZoÃ«")
+  tab.click("Row 1")
+  expect tab.value("Correction") == "Zoë"
+  tab.type("Correction", "Zoe")
+  if each(true, false) { tab.click("Cancel") } else { tab.press("escape") }
+  expect tab.is_visible("Groups (1)")
+  save_correction(tab, "Row 1", " Zoey ")
+  tab.click("Change Row 1")
+  expect tab.value("Correction") == " Zoey "
+}
+
+test "a correction that still has a lost character is refused, and stays in the box" {
+  tab = review("K\u{fffd}ln M\u{1a}ller")
+  tab.click("Flagged (1)")
+  typed = each("Köln M\u{1a}ller", "K\u{fffd}ln Müller")
+  tab.click("Row 1")
+  tab.type("Correction", "")
+  tab.paste("Correction", typed)
+  tab.click("Save")
+  expect tab.texts(role(:alert)) == [
+    "Not saved. It still has \u{fffd} or the substitute character (SUB), so type what was lost.",
+  ]
+  expect tab.value("Correction") == typed
+  tab.click("Cancel")
+  expect tab.is_visible("Groups (0)")
+}
+
+test "an empty last line is refused, since its row would be lost" {
+  tab = review("Al\nZoÃ«")
+  save_correction(tab, "Row 2", "")
+  expect tab.texts(role(:alert)) == ["Not saved. Row 2 can’t take this without moving a cell."]
+}
+
+test "saving the pasted text keeps its line breaks, even if she typed it again" {
+  file = "Name,Note\r\nAl,\"Paid?\r\nNo\rYes\"\r\n"
+  tab = review_file("list.csv", file)
+  tab.click("Flagged (1)")
+  tab.click("Row 2, Note")
+  if each(false, true) { tab.type("Correction", "Paid?\nNo\nYes") }
+  tab.click("Save")
+  tab.click("Groups (1)")
+  tab.click(approve_corrections)
+  tab.click("Download")
+  expect tab.downloads()[0].body == file.bytes
+}
+
+test "a cell can be corrected by keyboard alone" {
+  tab = review("ZoÃ«")
+  tab.press_in("Row 1", "enter")
+  expect tab.is_focused("Correction")
+  for key in ["end", "y", "tab", "enter"] { tab.press(key) }
+  expect tab.texts(css(".tone-corrected mark")) == ["Zoëy"]
+}
