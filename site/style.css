@@ -263,6 +263,7 @@ h1 { font-weight: 600; letter-spacing: -0.02em; line-height: 1.1; outline: none;
 .share-healthy { --share: light-dark(#d5cebe, #57524a); }
 .share-approved { --share: #1d9473; }
 .share-waiting { --share: #de6650; }
+.share-corrected { --share: #4a83dd; }
 .share-beyond { --share: #e9b534; }
 
 .read-as { column-gap: 1rem; }
@@ -288,7 +289,7 @@ h1 { font-weight: 600; letter-spacing: -0.02em; line-height: 1.1; outline: none;
   overflow-y: auto;
 }
 
-.read-as mark { border: 1px dotted; font: 0.62em var(--font-code); }
+.read-as mark, .hidden-named mark { border: 1px dotted; font: 0.62em var(--font-code); }
 
 /* Groups */
 .groups { display: grid; grid-template-columns: minmax(0, 1fr); gap: 1.1rem; }
@@ -384,7 +385,8 @@ h1 { font-weight: 600; letter-spacing: -0.02em; line-height: 1.1; outline: none;
 }
 
 .toasts { --toasts-inset: auto 1rem 5.5rem auto; }
-.export p { font-weight: 600; }
+.export p { margin: 0; font-weight: 600; }
+.export .waiting { display: flex; align-items: center; gap: 0.4rem; color: var(--flagged); }
 
 .export label, .settings label, .read-as label {
   display: flex;

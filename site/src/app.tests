@@ -1,5 +1,5 @@
 import test_tabs { css, open_tab, wait }
-import ./helpers { customers, legend, review }
+import ./helpers { customers, legend, review, save_correction }
 
 with test_tabs
 
@@ -16,6 +16,25 @@ test "the summary counts each kind of cell" {
   tab = review(customers)
   expect tab.texts(css("h1")) == ["4 of 11 cells can be repaired"]
   expect legend(tab) == "5 healthy, 0 approved, 4 not approved, 2 beyond repair"
+}
+
+test "the summary counts a corrected cell once, whatever it was" {
+  tab = review(customers)
+  tab.click("Approve UTF-8 read as Windows-1252")
+  save_correction(tab, "Row 4, Name", "Müller")
+  tab.click("Flagged (2)")
+  save_correction(tab, "Row 3, City", "")
+  expect tab.texts(css("h1")) == ["3 of 11 cells can be repaired"]
+  expect legend(tab)
+    == "5 healthy, 2 approved, 1 not approved, 2 corrected by hand, 1 beyond repair"
+  expect tab.is_visible("Flagged (1)")
+}
+
+test "a list whose only damage is corrected isn't said to have had none" {
+  tab = review("K?ln\nUlm")
+  tab.click("Flagged (1)")
+  save_correction(tab, "Row 1", "Köln")
+  expect tab.texts(css("h1")) == ["1 of 2 cells corrected by hand"]
 }
 
 test "a list with nothing to repair says so" {

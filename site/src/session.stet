@@ -22,7 +22,7 @@ pub live surveyed = @current.surveyed
 pub live chosen = @current.chosen
 pub live corrections = @chosen.corrections
 pub live groups = @surveyed.groups()
-pub live tally = @surveyed.tally()
+pub live tally = @surveyed.tally(corrections: @corrections)
 pub live repair_count = @chosen.count_repairs(@surveyed)
 
 live has_choices =

@@ -1,4 +1,5 @@
 // What the person has approved and corrected, and the list that comes of it.
+import ./flags { Flag }
 import ./repair { Chain, Repair }
 import ./rewriting { Rewrite, rewrite }
 import ./sheet { Sheet }
@@ -56,6 +57,11 @@ pub fn Choices.best_text(self, survey: Survey, index: Size) -> Text {
 
   if @corrections.get(index) is some(typed) { return typed }
   survey.findings.get(index)?.best_text() else survey.sheet.cells[index].value()
+}
+
+// A correction settles whatever the cell was flagged for.
+pub fn Choices.flag_of(self, survey: Survey, index: Size) -> Flag? {
+  if @corrections.has(index) { none } else { survey.findings.get(index)?.flag }
 }
 
 pub fn Choices.count_repairs(self, survey: Survey) -> Int {

@@ -197,15 +197,31 @@ pub fn Survey.in_sample_order(self, cells: [Size]) -> List<Size> {
   cells.sorted_by(index => (repeats.has(index), not @needs_a_look(index)))
 }
 
-// Each cell that isn't empty is counted once, as healthy, repairable or beyond repair. `flagged` is
-// all those beyond repair, and the repairable ones that would still be damaged.
-pub data Tally { healthy: Int, repairable: Int, beyond_repair: Int, flagged: Int }
+// Each cell that isn't empty is counted once, as healthy, repairable, corrected or beyond repair.
+// `flagged` is all those beyond repair, and the repairable ones that would still be damaged.
+pub data Tally {
+  healthy: Int,
+  repairable: Int,
+  corrected: Int = 0,
+  beyond_repair: Int,
+  flagged: Int,
+}
 
-pub fn Survey.tally(self) -> Tally {
-  Tally {
-    healthy: @sheet.cells.count(item => not item.value().is_empty()) - @findings.size,
-    repairable: @findings.count((_, found) => found.repair is not none),
-    beyond_repair: @findings.count((_, found) => found.repair is none),
-    flagged: @findings.count((_, found) => found.flag is not none),
+pub fn Survey.tally(self, corrections: Map<Size, Text> = Map()) -> Tally {
+  var counts = Tally {
+    healthy: @sheet.cells.count(item => not item.value().is_empty()) - corrections.size,
+    repairable: 0,
+    corrected: corrections.size,
+    beyond_repair: 0,
+    flagged: 0,
   }
+
+  for index, found in @findings {
+    if corrections.has(index) { continue }
+    counts.healthy -= 1
+    if found.repair is none { counts.beyond_repair += 1 } else { counts.repairable += 1 }
+    if found.flag is not none { counts.flagged += 1 }
+  }
+
+  counts
 }

@@ -29,6 +29,12 @@ test "the tally leaves out empty cells" {
     == Tally { healthy: 4, repairable: 2, beyond_repair: 1, flagged: 2 }
 }
 
+test "the tally counts a corrected cell as nothing else" {
+  corrections: Map<Size, Text> = Map.of_pairs([(0, ""), (3, "Müller"), (4, "Möller")])
+  expect Survey(Sheet("a,b\nZoÃ«,Mï¿½ller,M?ller,K?ln", :comma)).tally(corrections: corrections)
+    == Tally { healthy: 1, repairable: 1, corrected: 3, beyond_repair: 1, flagged: 1 }
+}
+
 test "scanning in steps finds the same as scanning at once" {
   sheet = Sheet("ZoÃ«,a,M?ller\nb,a%20b,ZoÃ«,&lt;", :comma)
   step = each(1..9)

@@ -2,11 +2,12 @@
 import ../rules/finding { Finding }
 import ../session
 
-pub view CellPlace(index: Size) {
+pub view CellPlace(index: Size, ...button) {
   <button
     class="link place"
     data-tip="Show the working for this cell, or correct it"
     on.click={session.inspect(index)}
+    ...
   >
     {session.place_name(index)}
   </button>

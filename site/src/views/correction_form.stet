@@ -1,9 +1,12 @@
 // The box where she types a cell's correction. Nothing but Save makes one.
 import ../rules/job { Refusal }
+import ../rules/tracing
 import ../session
+import ./marked_text { MarkedText }
 
 pub view CorrectionForm(index: Size, edit typed: Text) {
   var refusal: Refusal? = none
+  live named = tracing.with_hidden_named(@typed)
 
   fn save() {
     // A browser's box turns each line break into LF, which doesn't make it another text.
@@ -24,6 +27,12 @@ pub view CorrectionForm(index: Size, edit typed: Text) {
         value={edit @typed}
       ></textarea>
     </label>
+    if @named.any(span => span.is_marked) {
+      <p class="hidden-named">
+        <span class="muted">"With its hidden characters: "</span>
+        <MarkedText spans={@named} tone={:flagged}/>
+      </p>
+    }
     if @refusal is some(why) {
       <p class="verdict tone-garbled" role="alert">{explain(why)}</p>
     }

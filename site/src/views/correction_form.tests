@@ -20,6 +20,11 @@ test "a correction is exported just as it's typed, and quoted where it has to be
     save_correction(tab, "Change Row 2, Name", typed)
     expect exported(tab) == "Name,City\n{row}\n"
   }
+
+  tab.click("Flagged (1)")
+  tab.click("Row 2, City")
+  tab.click("Save")
+  expect exported(tab) == "Name,City\n,Paid?\n" and tab.is_visible("Flagged (0)")
 }
 
 test "the box starts with the cell's best text, and canceling changes nothing" {

@@ -9,6 +9,14 @@ var is_for_excel = false
 
 const excel_tip = "Adds a byte order mark to the download, so that Excel doesn't garble it again."
 
+live corrections_made = if session.chosen.approves_corrections {
+  session.corrections.size
+} else {
+  0
+}
+
+live corrections_waiting = session.corrections.size - @corrections_made
+
 fn download_list() {
   list = session.exported_list()
   needs_mark = @is_for_excel and not list.starts_with(byte_order_mark)
@@ -27,9 +35,13 @@ fn download(name: Str, text: Str) {
 action copy_list() {
   skip if running
 
-  repairs = session.repair_count.with_noun("repair", "repairs")
+  var changes = session.repair_count.with_noun("repair", "repairs")
+  if @corrections_made > 0 {
+    changes.add(" and {@corrections_made.with_noun("correction", "corrections")}")
+  }
+
   if await Clipboard.write(session.exported_list()) {
-    toasts.show("Copied the list, with {repairs}.", kind: :success)
+    toasts.show("Copied the list, with {changes}.", kind: :success)
   } else {
     toasts.show("This browser wouldn't copy it. Download it instead.", kind: :error)
   }
@@ -37,13 +49,22 @@ action copy_list() {
 
 pub view ExportBar() {
   <footer class="export row">
-    <p role="status">
-      if session.repair_count == 0 {
-        "No cells will change."
-      } else {
-        "{session.repair_count.with_noun("cell", "cells")} will be repaired."
+    <div role="status">
+      if session.repair_count > 0 {
+        <p>"{session.repair_count.with_noun("cell", "cells")} will be repaired."</p>
+      } else if @corrections_made == 0 {
+        <p>"No cells will change."</p>
       }
-    </p>
+      if @corrections_made > 0 {
+        <p>"{@corrections_made.with_noun("correction", "corrections")} will be made."</p>
+      }
+      if @corrections_waiting > 0 {
+        <p class="waiting">
+          <Icon name={icons.triangle_alert}/>
+          "{@corrections_waiting.with_noun("correction isn’t", "corrections aren’t")} approved."
+        </p>
+      }
+    </div>
     // The pointer rests on the label, but the keyboard's focus goes to the box.
     <label class="end" data-tip={excel_tip}>
       <input type="checkbox" data-tip={excel_tip} checked={edit @is_for_excel}/>

@@ -1,5 +1,5 @@
 import test_tabs { BrowserTab, css, role, wait }
-import ../helpers { customers, review }
+import ../helpers { approve_corrections, customers, review, save_correction }
 
 with test_tabs
 
@@ -90,4 +90,22 @@ test "the note that the list was copied doesn't cover the buttons" {
   wait(1s)
   note = tab.bounding_box(css(".toast"))
   expect note.y + note.height <= tab.bounding_box("Download").y
+}
+
+fn status(tab: BrowserTab) -> List<Text> { tab.texts(css(".export p")) }
+
+test "the bar counts corrections apart from repairs, and warns until they're approved" {
+  tab = review(customers)
+  save_correction(tab, "Row 4, Name", "Müller")
+  expect status(tab) == ["No cells will change.", "1 correction isn’t approved."]
+  tab.click(approve_corrections)
+  expect status(tab) == ["1 correction will be made."]
+  save_correction(tab, "Row 3, Name", "Al and Jo")
+  tab.click("Approve UTF-8 read as Windows-1252")
+  tab.click("Include Row 2, City")
+  expect status(tab) == ["1 cell will be repaired.", "2 corrections will be made."]
+  tab.click("Copy")
+  expect tab.is_visible("Copied the list, with 1 repair and 2 corrections.")
+  tab.click(approve_corrections)
+  expect status(tab) == ["1 cell will be repaired.", "2 corrections aren’t approved."]
 }

@@ -1,5 +1,5 @@
-import test_tabs { css }
-import ../helpers { customers, review }
+import test_tabs { css, role, wait }
+import ../helpers { customers, review, save_correction }
 
 with test_tabs
 
@@ -70,7 +70,9 @@ test "the substitute character can be seen wherever its cell is shown" {
   expect tab.texts(css(".group .badge")) == ["Lost character"]
   tab.click("Row 2, Pr[SUB]nom")
   expect tab.texts(css("dialog .stage .cell-text")) == ["JosSUB MuÃ±oz", "JosSUB Muñoz"]
-  expect not tab.screen().contains("\u{1a}")
+  expect tab.texts(css(".hidden-named .cell-text")) == ["JosSUB Muñoz"]
+  expect tab.screen().lines().filter(line => line.contains("\u{1a}"))
+    == ["Correction <Correction: \"Jos\u{1a} Muñoz\">"]
   tab.click("Close")
   tab.click("Whole list")
   expect tab.texts(css("thead th")) == ["Row", "Pr[SUB]nom", "Nom"]
@@ -116,4 +118,34 @@ test "a percent code that isn't UTF-8 is flagged, wherever it is in its word" {
   expect tab.texts(css("h1")) == ["Nothing here can be repaired exactly"]
   tab.click("Flagged (4)")
   expect tab.texts(css(".problem")) == ["No exact repair"; 4]
+}
+
+test "the table keeps her search, filter, order and page as corrected cells leave it" {
+  set_time_limit(120s)
+  towns = List.filled_by(27, at => "K?ln {at + 10}")
+  tab = review((towns + ["M?ller", "K\u{fffd}ln"]).join("\n"))
+  tab.click("Flagged (29)")
+  tab.type(css("input[type=search]"), "ln")
+  wait(1s)
+  tab.click(css("button:not(th *)", showing: "Problem"))
+  tab.click(css("label", showing: "Probably lost"))
+  tab.press("escape")
+  for _ in 0..2 { tab.click(role(:button, "Text")) }
+  tab.click("Next page")
+  expect tab.texts(css(".cell-text")) == ["K?ln 11", "K?ln 10"]
+  save_correction(tab, "Row 2", "Köln")
+  expect tab.texts(css(".cell-text")) == ["K?ln 10"] and tab.is_visible("Flagged (28)")
+  save_correction(tab, "Row 1", "Köln")
+  expect tab.texts(css(".cell-text")) == towns[2..].reversed()
+}
+
+test "the keyboard goes on from the row that takes a corrected cell's place" {
+  tab = review("K?ln\nM?ller\nAndr?")
+  tab.click("Flagged (3)")
+  tab.focus("Row 2")
+  for next in ["Row 3", "Row 1", css("#flagged")] {
+    tab.press("enter")
+    tab.press_in("Save", "enter")
+    expect tab.is_focused(next)
+  }
 }

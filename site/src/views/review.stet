@@ -51,11 +51,12 @@ pub view Review() {
 
 view Summary() {
   live tally = session.tally
-  live total = @tally.healthy + @tally.repairable + @tally.beyond_repair
+  live total = @tally.healthy + @tally.repairable + @tally.corrected + @tally.beyond_repair
   live shares: List<(Share, Int)> = [
     (:healthy, @tally.healthy),
     (:approved, session.repair_count),
     (:waiting, @tally.repairable - session.repair_count),
+    (:corrected, @tally.corrected),
     (:beyond, @tally.beyond_repair),
   ]
 
@@ -64,6 +65,8 @@ view Summary() {
     <h1 tabindex="-1" autofocus>
       if @tally.repairable > 0 {
         "{@tally.repairable.with_commas()} of {@total.with_noun("cell", "cells")} can be repaired"
+      } else if @tally.corrected > 0 {
+        "{@tally.corrected.with_commas()} of {@total.with_noun("cell", "cells")} corrected by hand"
       } else if @tally.flagged > 0 {
         "Nothing here can be repaired exactly"
       } else {
@@ -79,6 +82,7 @@ view Summary() {
     </div>
     <ul class="legend">
       for (share, count) in @shares key share {
+        if share == :corrected and count == 0 { continue }
         <li class="share-{share.name}"><b>{count.with_commas()}</b> " {share.label}"</li>
       }
     </ul>
@@ -116,6 +120,7 @@ table Share | label: Str {
   healthy   | "healthy"
   approved  | "approved"
   waiting   | "not approved"
+  corrected | "corrected by hand"
   beyond    | "beyond repair"
 }
 
