@@ -325,7 +325,7 @@ h1 { font-weight: 600; letter-spacing: -0.02em; line-height: 1.1; outline: none;
 .review td { white-space: normal; }
 .review :is(table, thead, tr, th, td) { background: var(--sheet); }
 .review td .badge { margin-left: 0.5rem; }
-.badge.tone-corrected { background: var(--wash); color: var(--ink); }
+.badge:is(.tone-corrected, .tone-garbled) { background: var(--wash); color: var(--ink); }
 .row-buttons { display: flex; }
 .place { color: var(--muted-foreground); font-size: 0.85rem; text-align: start; }
 
@@ -340,6 +340,8 @@ h1 { font-weight: 600; letter-spacing: -0.02em; line-height: 1.1; outline: none;
 .whole-list { overflow-x: auto; }
 .whole-list td:not(:first-child) { min-width: 9rem; }
 .whole-list .cell-text { display: inline-block; width: max-content; max-width: 20rem; }
+.pencil { width: 1.5rem; height: 1.5rem; min-height: 0; margin-left: 0.2rem; padding: 0; opacity: 0.3; }
+:is(td, th):hover .pencil, .pencil:focus-visible { opacity: 1; }
 .flag { margin-left: 0.4rem; color: var(--flagged); }
 
 /* One cell's working */

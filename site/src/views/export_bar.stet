@@ -72,7 +72,7 @@ pub view ExportBar() {
     </label>
     <div class="row">
       <button
-        data-tip="Downloads a CSV of every repaired or flagged cell."
+        data-tip="Downloads a CSV of every repaired, flagged or corrected cell."
         on.click={download_report()}
       >
         "Report"

@@ -1,5 +1,6 @@
+import csv
 import test_tabs { BrowserTab, css, role, wait }
-import ../helpers { approve_corrections, customers, review, save_correction }
+import ../helpers { approve_corrections, customers, exported, review, save_correction }
 
 with test_tabs
 
@@ -108,4 +109,63 @@ test "the bar counts corrections apart from repairs, and warns until they're app
   expect tab.is_visible("Copied the list, with 1 repair and 2 corrections.")
   tab.click(approve_corrections)
   expect status(tab) == ["1 cell will be repaired.", "2 corrections aren’t approved."]
+}
+
+fn reported(tab: BrowserTab) -> List<List<Text>> {
+  tab.click("Report")
+  files = downloaded(tab)
+  csv.rows(files[files.size - 1].1, ',')[1..]
+}
+
+test "the export and the report follow her corrections as she approves and removes them" {
+  set_time_limit(120s)
+  lost = "Ren&eacute;e M\u{fffd}ller"
+  tab = review("Name,City\nRenÃ©e,Bonn\n{lost},Ulm\nNESCAFÉ™,josã©\n")
+  tab.click("Approve UTF-8 read as Windows-1252")
+  tab.click("Approve HTML escapes")
+  tab.click("Whole list")
+  save_correction(tab, "Correct Row 4, City", "josé")
+  save_correction(tab, "Correct Row 4, Name", "NESCAFÉ™")
+  tab.click("Correct Row 3, Name")
+  expect tab.value("Correction") == "Renée M\u{fffd}ller"
+  tab.click("Save")
+  expect tab.has_text(role(:alert), "Not saved.")
+  tab.type("Correction", "Renée Müller")
+  tab.click("Save")
+  expect exported(tab) == "Name,City\nRenée,Bonn\n{lost},Ulm\nNESCAFÉ™,josã©\n"
+  expect reported(tab)[1] == ["3", "1", lost, lost, "Untouched", "HTML escapes", "Lost character"]
+  expect reported(tab)[3] == ["4", "2", "josã©", "josã©", "Untouched", "", ""]
+
+  tab.click("Groups (3)")
+  tab.click(approve_corrections)
+  expect exported(tab) == "Name,City\nRenée,Bonn\nRenée Müller,Ulm\nNESCAFÉ™,josé\n"
+  expect reported(tab) == [
+    ["2", "1", "RenÃ©e", "Renée", "Repaired", "UTF-8 read as Windows-1252", ""],
+    ["3", "1", lost, "Renée Müller", "Corrected by hand", "HTML escapes", "Lost character"],
+    ["4", "1", "NESCAFÉ™", "NESCAFÉ™", "Corrected by hand", "UTF-8 read as Windows-1252", ""],
+    ["4", "2", "josã©", "josé", "Corrected by hand", "", ""],
+  ]
+
+  expect tab.is_visible("Flagged (0)")
+  tab.click("Remove Row 3, Name")
+  expect tab.is_visible("Flagged (1)")
+  expect exported(tab) == "Name,City\nRenée,Bonn\nRenée M\u{fffd}ller,Ulm\nNESCAFÉ™,josé\n"
+  tab.click("Remove Row 4, Name")
+  tab.click("Remove Row 4, City")
+  expect not tab.is_visible(approve_corrections)
+  repaired = "Name,City\nRenée,Bonn\nRenée M\u{fffd}ller,Ulm\nNESCAFə,"
+  expect exported(tab) == "{repaired}josã©\n"
+  tab.click("Whole list")
+  save_correction(tab, "Correct Row 4, City", "josé")
+  expect exported(tab) == "{repaired}josã©\n"
+  tab.click("Groups (3)")
+  tab.click(approve_corrections)
+  expect exported(tab) == "{repaired}josé\n"
+}
+
+test "a healthy cell's correction has its own place in the report" {
+  tab = review("Al\nK?ln")
+  tab.click("Whole list")
+  save_correction(tab, "Correct Row 1", "Alf")
+  expect reported(tab).map(row => row[2]) == ["Al", "K?ln"]
 }

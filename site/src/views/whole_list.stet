@@ -2,10 +2,11 @@
 import fields
 import icons { Icon }
 import extra/data_table
+import ../rules/choices { corrected_label }
 import ../rules/finding { Finding }
 import ../rules/tracing
 import ../session
-import ./marked_text { MarkedText }
+import ./marked_text { Correction, MarkedText }
 
 // The columns aren't known in advance, so `text` holds the whole row for the search to read.
 data ListRow { number: Size, text: Text }
@@ -24,10 +25,21 @@ pub view WholeList() {
 
   <div class="panel">
     <p class="muted">
-      "This is what you’ll export. Green is repaired, red isn’t approved, and amber is flagged."
+      "This is what you’ll export. Green is repaired, blue is corrected by hand, red isn’t approved, "
+      "and amber is flagged. Press a cell’s pencil to correct it."
     </p>
     <data_table.Search table={@table} label="Search the list"/>
     <data_table.Table table={@table} label="The whole list" cards={false} class="whole-list">
+      view header(_, column) {
+        <th scope="col">
+          {column.label}
+          if session.has_header
+              and column.field.to_int() is some(at)
+              and session.surveyed.sheet.cells_in_row(0).get(at) is some(index) {
+            <CorrectButton index={index}/>
+          }
+        </th>
+      }
       view cell(row, field) {
         if field.to_int() is some(column) {
           indexes = session.surveyed.sheet.cells_in_row(row.number - 1)
@@ -53,10 +65,37 @@ fn columns_named(names: [Text]) -> List<data_table.Column> {
 }
 
 view ListCell(index: Size) {
-  if session.surveyed.findings.get(index) is some(found) {
+  if session.chosen.correction_for(index) is some(typed) {
+    <Correction typed={typed}/>
+  } else if session.corrections.has(index) {
+    <MarkedText
+      spans={tracing.marked_flags(session.surveyed.sheet.cells[index].value())}
+      tone={:garbled}
+    />
+  } else if session.surveyed.findings.get(index) is some(found) {
     <DamagedCell index={index} found={found}/>
   } else {
     <bdi class="cell-text">{session.surveyed.sheet.cells[index].value()}</bdi>
+  }
+  <CorrectButton index={index}/>
+}
+
+view CorrectButton(index: Size) {
+  if session.surveyed.sheet.cells[index].value().is_empty() { return }
+
+  <button
+    class="ghost icon small pencil"
+    aria-label="Correct {session.place_name(index)}"
+    on.click={session.inspect(index)}
+  >
+    <Icon name={icons.pencil}/>
+  </button>
+  if session.corrections.has(index) {
+    if session.chosen.approves_corrections {
+      <span class="badge tone-corrected">{corrected_label}</span>
+    } else {
+      <span class="badge tone-garbled">"Correction not approved"</span>
+    }
   }
 }
 

@@ -1,5 +1,5 @@
 import test_tabs { css, wait }
-import ../helpers { customers, review }
+import ../helpers { approve_corrections, customers, exported, review, save_correction }
 
 with test_tabs
 
@@ -45,4 +45,34 @@ test "a wide list scrolls inside its own box" {
   tab = review("a long enough cell,".repeat(20) + "\n" + "b,".repeat(20))
   tab.click("Whole list")
   expect not tab.overflows_horizontally(css("html"))
+}
+
+test "a correction is told apart from a repair, and only shown once it will be exported" {
+  tab = review("Name,City\nZoÃ«,K?ln\nJosÃ©,Ulm")
+  tab.click("Approve UTF-8 read as Windows-1252")
+  tab.click("Whole list")
+  save_correction(tab, "Correct Row 2, City", "Köln")
+  save_correction(tab, "Correct Row 3, Name", "Josef")
+  save_correction(tab, "Correct Row 3, City", "")
+  expect tab.texts(css(".cell-text")) == ["Zoë", "K?ln", "JosÃ©", "Ulm"]
+  expect tab.texts(css(".badge")) == ["Correction not approved"; 3] and tab.count(css(".flag")) == 0
+  tab.click("Groups (2)")
+  tab.click(approve_corrections)
+  tab.click("Whole list")
+  expect tab.texts(css(".tone-mended")) == ["Zoë"]
+  expect tab.texts(css(".cell-text.tone-corrected")) == ["Köln", "Josef", "EMPTY"]
+  expect tab.texts(css(".badge")) == ["Corrected by hand"; 3]
+  save_correction(tab, "Correct Row 3, City", "Kiel")
+  expect exported(tab) == "Name,City\nZoë,Köln\nJosef,Kiel"
+}
+
+test "any cell that isn't empty can be opened, even one that names a column" {
+  tab = review("Nme,\n\"\", \nAl,Ulm,x")
+  tab.click("Whole list")
+  expect tab.count(css("th .pencil")) == 1 and tab.count(css("td .pencil")) == 4
+  save_correction(tab, "Correct Row 1, Nme", "Name")
+  expect tab.texts(css("thead th"))[1] == "Nme Correction not approved"
+  tab.click("Groups (1)")
+  tab.click(approve_corrections)
+  expect exported(tab) == "Name,\n\"\", \nAl,Ulm,x"
 }
