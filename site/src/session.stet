@@ -123,6 +123,8 @@ pub fn set_approved(chain: Chain, is_approved: Bool) { @current.set_approved(cha
 
 pub fn set_included(index: Size, is_included: Bool) { @current.set_included(index, is_included) }
 
+pub fn equal_cells(index: Size) -> List<Size> { @current.equal_cells(index) }
+
 pub fn correct(index: Size, typed: Str, with_equal_cells: Bool) -> Refusal? {
   @current.correct(index, typed, with_equal_cells)
 }

@@ -2,6 +2,7 @@
 // through by hand.
 import csv
 import ./choices { Choices, corrected_label }
+import ./finding { Finding }
 import ./repair
 import ./survey { Survey }
 
@@ -9,7 +10,7 @@ pub fn write(survey: Survey, chosen: Choices) -> Text {
   var writer = csv.Writer.for_people(',')
   writer.write_row(["Row", "Column", "Pasted", "Exported", "Outcome", "Damage", "Flag"])
   for index, item in survey.sheet.cells {
-    found = survey.findings.get(index)
+    found: read Finding? = survey.findings.get(index)
     if found is none and not chosen.corrections.has(index) { continue }
     place = survey.sheet.place_of(index)
     writer.write_row([

@@ -5,14 +5,16 @@ import ../session
 import ./marked_text { MarkedText }
 
 pub view CorrectionForm(index: Size, edit typed: Text) {
+  var with_equal_cells = false
   var refusal: Refusal? = none
+  live equal_count = session.equal_cells(index).size
   live named = tracing.with_hidden_named(@typed)
 
   fn save() {
     // A browser's box turns each line break into LF, which doesn't make it another text.
     pasted = session.surveyed.sheet.cells[index].value()
     is_as_pasted = @typed == pasted.replace("\r\n", "\n").replace("\r", "\n")
-    @refusal = session.correct(index, if is_as_pasted { pasted } else { @typed }, false)
+    @refusal = session.correct(index, if is_as_pasted { pasted } else { @typed }, @with_equal_cells)
     if @refusal is none { session.inspect(none) }
   }
 
@@ -32,6 +34,12 @@ pub view CorrectionForm(index: Size, edit typed: Text) {
         <span class="muted">"With its hidden characters: "</span>
         <MarkedText spans={@named} tone={:flagged}/>
       </p>
+    }
+    if @equal_count > 0 {
+      <label>
+        <input type="checkbox" checked={edit @with_equal_cells}/>
+        "Also correct {@equal_count.with_noun("other cell", "other cells")} with the same text in this column"
+      </label>
     }
     if @refusal is some(why) {
       <p class="verdict tone-garbled" role="alert">{explain(why)}</p>

@@ -1,5 +1,5 @@
 import test_tabs { css, role }
-import ../helpers { approve_corrections, save_correction, exported, review, review_file }
+import ../helpers { approve_corrections, save_correction, exported, legend, review, review_file }
 
 with test_tabs
 
@@ -80,4 +80,54 @@ test "a cell can be corrected by keyboard alone" {
   expect tab.is_focused("Correction")
   for key in ["end", "y", "tab", "enter"] { tab.press(key) }
   expect tab.texts(css(".tone-corrected mark")) == ["Zoëy"]
+}
+
+const tick_box = "Also correct 1 other cell with the same text in this column"
+
+test "the equal cells in a column get a correction only if she ticks the box" {
+  set_time_limit(120s)
+  pasted = "Name,City\nM�ller,K�ln\n\"M�ller\",M�ller\nAl,Bonn\nM�ller,Ulm\n"
+  tab = review(pasted)
+  tab.click("Flagged (5)")
+  tab.click("Row 5, Name")
+  expect not tab.is_checked("Also correct 2 other cells with the same text in this column")
+  tab.type("Correction", "Möller")
+  tab.click("Save")
+  tab.click("Row 2, Name")
+  tab.click(tick_box)
+  tab.type("Correction", "Müller")
+  tab.click("Save")
+  expect tab.is_visible("Flagged (2)") and tab.is_visible("3 corrections aren’t approved.")
+  expect legend(tab)
+    == "5 healthy, 0 approved, 0 not approved, 3 corrected by hand, 2 beyond repair"
+  expect exported(tab) == pasted
+  tab.click("Groups (1)")
+  tab.click(approve_corrections)
+  expect exported(tab) == "Name,City\nMüller,K�ln\n\"Müller\",M�ller\nAl,Bonn\nMöller,Ulm\n"
+
+  // Each cell has its own correction.
+  tab.click("Change Row 2, Name")
+  expect tab.count(css("dialog input")) == 0
+  tab.type("Correction", "Miller")
+  tab.click("Save")
+  expect tab.texts(css(".tone-corrected mark")) == ["Miller", "Müller", "Möller"]
+}
+
+test "if one of the equal cells can't take a correction, none does" {
+  tab = review("Name,Note\nCy,%2Cb\nAl,\"big\nBo,%2Cb\n")
+  tab.click("Row 2, Note")
+  tab.type("Correction", ",b")
+  tab.click(tick_box)
+  tab.click("Save")
+  expect tab.texts(role(:alert)) == [
+    "Not saved. Row 4, Note can’t take this without moving a cell, because of a stray quote earlier in the list.",
+  ]
+  expect tab.value("Correction") == ",b" and not legend(tab).contains("corrected")
+  tab.click(tick_box)
+  tab.click("Save")
+  tab.click("Flagged (1)")
+  save_correction(tab, "Row 4, Note", "b")
+  tab.click("Groups (2)")
+  tab.click(approve_corrections)
+  expect exported(tab) == "Name,Note\nCy,\",b\"\nAl,\"big\nBo,b\n"
 }
