@@ -371,6 +371,9 @@ h1 { font-weight: 600; letter-spacing: -0.02em; line-height: 1.1; outline: none;
 /* Correcting a cell */
 .correction, .correction textarea { max-width: none; }
 .correction textarea { width: 100%; min-height: 0; max-height: 40vh; font: 1.25rem/1.4 var(--font-heading); }
+.matches { display: flex; flex-wrap: wrap; gap: 0.4rem 1rem; margin: 0; padding: 0; list-style: none; }
+.matches li { margin: 0; }
+.pick { height: auto; max-width: 100%; font-size: 1rem; font-weight: 400; text-align: start; }
 
 /* Exporting */
 .export {

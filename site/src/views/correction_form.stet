@@ -1,13 +1,15 @@
 // The box where she types a cell's correction. Nothing but Save makes one.
 import ../rules/job { Refusal }
+import ../rules/matches
 import ../rules/tracing
 import ../session
-import ./marked_text { MarkedText }
+import ./marked_text { MarkedText, Visible }
 
 pub view CorrectionForm(index: Size, edit typed: Text) {
   var with_equal_cells = false
   var refusal: Refusal? = none
   live equal_count = session.equal_cells(index).size
+  live found = matches.find(session.surveyed, session.chosen, index)
   live named = tracing.with_hidden_named(@typed)
 
   fn save() {
@@ -35,6 +37,17 @@ pub view CorrectionForm(index: Size, edit typed: Text) {
         <MarkedText spans={@named} tone={:flagged}/>
       </p>
     }
+    if not @found.is_empty() {
+      <h3>"Matches in this column"</h3>
+      <ul class="matches">
+        for suggested in @found key suggested.text {
+          <li>
+            <Pick text={suggested.text} typed={edit @typed}/>
+            <small class="muted">" {suggested.cells.with_noun("cell", "cells")}"</small>
+          </li>
+        }
+      </ul>
+    }
     if @equal_count > 0 {
       <label>
         <input type="checkbox" checked={edit @with_equal_cells}/>
@@ -49,6 +62,18 @@ pub view CorrectionForm(index: Size, edit typed: Text) {
       <button type="button" on.click={session.inspect(none)}>"Cancel"</button>
     </div>
   </form>
+}
+
+// A text that she can put in the box, to save or to change.
+pub view Pick(text: Str, edit typed: Text) {
+  fn fill_the_box() {
+    @typed = text
+    Window.focus("correction")
+  }
+
+  <button type="button" class="small pick" on.click={fill_the_box()}>
+    <bdi class="cell-text"><Visible text={text}/></bdi>
+  </button>
 }
 
 fn explain(refusal: Refusal) -> Text {

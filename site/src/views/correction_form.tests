@@ -131,3 +131,28 @@ test "if one of the equal cells can't take a correction, none does" {
   tab.click(approve_corrections)
   expect exported(tab) == "Name,Note\nCy,\",b\"\nAl,\"big\nBo,b\n"
 }
+
+test "matches come from the column's unflagged cells, and picking one only fills the box" {
+  tab = review(
+    "Name,City\nM�ller,Bonn\nMÃ¶ller,Jena\nMüller,Ulm\nMüller,Kiel\nMiller,Trier\nMueller,Mäller\n"
+  )
+  tab.click("Flagged (1)")
+  tab.click("Row 2, Name")
+  expect tab.value("Correction") == "M�ller"
+  expect tab.texts(css(".matches li")) == ["Müller 2 cells", "Möller 1 cell"]
+  tab.click("Möller")
+  expect tab.value("Correction") == "Möller" and tab.is_focused("Correction")
+  tab.click("Cancel")
+  expect tab.is_visible("Flagged (1)") and tab.is_visible("Groups (1)")
+}
+
+test "a correction is a match for the other cells, before it's approved" {
+  tab = review("Jos??\nJosÃ©\n??d?\nŁódź\n?d?\nK?ln\nK�ln\n")
+  tab.click("Flagged (5)")
+  tab.click("Row 6")
+  expect tab.count(css(".matches")) == 0
+  tab.click("Cancel")
+  save_correction(tab, "Row 7", "Köln")
+  tab.click("Row 6")
+  expect tab.texts(css(".matches li")) == ["Köln 1 cell"]
+}

@@ -9,7 +9,7 @@ import ../rules/repair { Repair }
 import ../rules/search
 import ../rules/tracing
 import ../session
-import ./correction_form { CorrectionForm }
+import ./correction_form { CorrectionForm, Pick }
 import ./layers { Layers, Score }
 import ./marked_text { MarkedText, Visible }
 
@@ -38,7 +38,7 @@ pub view Inspector(index: Size) {
         </div>
       }
       <CorrectionForm index={index} typed={edit @typed}/>
-      if @found is some(found) { <OtherReadings found={found}/> }
+      if @found is some(found) { <OtherReadings found={found} typed={edit @typed}/> }
     </div>
   </dialog.Dialog>
 }
@@ -76,7 +76,7 @@ table explain(flag: Flag) -> Str {
 
 const max_other_readings = 3
 
-view OtherReadings(found: Finding) {
+view OtherReadings(found: Finding, edit typed: Text) {
   live others = found.other_readings()
 
   if not @others.is_empty() {
@@ -85,7 +85,7 @@ view OtherReadings(found: Finding) {
       for rank, other in @others[..min(@others.size, max_other_readings)] key rank {
         <li>
           <div>
-            <bdi class="cell-text"><Visible text={other.text}/></bdi>
+            <Pick text={other.text} typed={edit @typed}/>
             <small class="muted">{repair.chain_label(other.chain())}</small>
           </div>
           <Score text={other.text} excused={search.excused_oddness(other)}/>

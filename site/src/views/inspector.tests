@@ -38,3 +38,12 @@ test "the scores don't hold capitals against a repair that the search excused th
   expect tab.texts(css("dialog .stage .score b"))[1] == "100"
   expect tab.texts(css(".others .score b"))[0] == "76"
 }
+
+test "picking a reading that lost only fills the box" {
+  tab = review("Dr┼¥ava")
+  tab.click("Row 1")
+  tab.click("Država")
+  expect tab.value("Correction") == "Država" and tab.is_visible("Groups (1)")
+  tab.click("Save")
+  expect tab.texts(css(".tone-corrected mark")) == ["Država"]
+}
