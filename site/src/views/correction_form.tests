@@ -1,4 +1,4 @@
-import test_tabs { css, role }
+import test_tabs { css, role, wait }
 import ../helpers { approve_corrections, save_correction, exported, legend, review, review_file }
 
 with test_tabs
@@ -155,4 +155,31 @@ test "a correction is a match for the other cells, before it's approved" {
   save_correction(tab, "Row 7", "Köln")
   tab.click("Row 6")
   expect tab.texts(css(".matches li")) == ["Köln 1 cell"]
+}
+
+fn long_list(town: Str) -> Text {
+  List
+    .filled_by(50_000, row => {
+      "{row},Name {row},{if row % 5 == 0 { "{town}" } else { "Town {row}" }},Street {row},Paid\n"
+    })
+    .join("")
+}
+
+test "one save corrects 10,000 equal cells in 50,000 rows" {
+  set_time_limit(120s)
+  tab = review_file("list.csv", long_list("K�ln"))
+  wait(1s)
+  tab.click("Row 1 names the columns")
+  tab.click("Flagged (10,000)")
+  tab.click("Row 6, Column 3")
+  tab.click("Also correct 9,999 other cells with the same text in this column")
+  tab.type("Correction", "Köln")
+  tab.click("Save")
+  expect tab.is_visible("Flagged (0)")
+  tab.click("Groups (1)")
+  expect tab.texts(css(".counts")) == ["10,000 cells"]
+  tab.click("Next page")
+  expect tab.texts(css(".place")) == [26, 31, 36, 41, 46].map(row => "Row {row}, Column 3")
+  tab.click(approve_corrections)
+  expect exported(tab) == long_list("Köln")
 }
