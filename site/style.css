@@ -326,6 +326,7 @@ h1 { font-weight: 600; letter-spacing: -0.02em; line-height: 1.1; outline: none;
 .review :is(table, thead, tr, th, td) { background: var(--sheet); }
 .review td .badge { margin-left: 0.5rem; }
 .badge:is(.tone-corrected, .tone-garbled) { background: var(--wash); color: var(--ink); }
+.is-overruled .cell-text { text-decoration: line-through; }
 .row-buttons { display: flex; }
 .place { color: var(--muted-foreground); font-size: 0.85rem; text-align: start; }
 

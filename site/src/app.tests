@@ -81,6 +81,18 @@ test "every screen fits a phone" {
   }
 }
 
+test "the correction box and the corrections' card fit a phone" {
+  long = "ller".repeat(40)
+  tab = review("M?{long}\nMü{long}\nM?{long}")
+  tab.resize(360, 740)
+  tab.click("Flagged (2)")
+  tab.click("Row 1")
+  expect tab.count(css(".matches li")) == 1 and not tab.overflows_horizontally(css("dialog"))
+  tab.click("Save")
+  tab.click("Groups (1)")
+  expect not tab.overflows_horizontally(css("html"))
+}
+
 test "clicking about at random never breaks the page" {
   set_time_limit(120s)
   review(customers).run_random_steps(each(20, 80))

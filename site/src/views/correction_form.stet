@@ -12,6 +12,13 @@ pub view CorrectionForm(index: Size, edit typed: Text) {
   live found = matches.find(session.surveyed, session.chosen, index)
   live named = tracing.with_hidden_named(@typed)
 
+  // A refusal is about what she tried to save, so it goes once that has changed.
+  task forget_refusal {
+    restart on @typed, @with_equal_cells
+
+    @refusal = none
+  }
+
   fn save() {
     // A browser's box turns each line break into LF, which doesn't make it another text.
     pasted = session.surveyed.sheet.cells[index].value()

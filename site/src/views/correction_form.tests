@@ -51,6 +51,8 @@ test "a correction that still has a lost character is refused, and stays in the 
     "Not saved. It still has \u{fffd} or the substitute character (SUB), so type what was lost.",
   ]
   expect tab.value("Correction") == typed
+  tab.type("Correction", "Köln")
+  expect tab.count(role(:alert)) == 0
   tab.click("Cancel")
   expect tab.is_visible("Groups (0)")
 }

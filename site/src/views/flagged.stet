@@ -47,7 +47,17 @@ pub view Flagged() {
       "A flagged cell can’t be made whole from what was pasted, and this page won’t guess. "
       "Look it up in the old system, or ask the customer, and then open the cell to correct it."
     </p>
-    <data_table.DataTable table={@table} label="Flagged cells" empty="No cells were flagged.">
+    <data_table.DataTable
+      table={@table}
+      label="Flagged cells"
+      empty={
+        if session.corrections.is_empty() {
+          "No cells were flagged."
+        } else {
+          "No flagged cells are left."
+        }
+      }
+    >
       view cell(flagged, field) {
         match field {
           "place" => <CellPlace index={flagged.index} id="flagged-{flagged.index}"/>

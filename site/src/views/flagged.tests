@@ -127,7 +127,7 @@ test "the table keeps her search, filter, order and page as corrected cells leav
   tab.click("Flagged (29)")
   tab.type(css("input[type=search]"), "ln")
   wait(1s)
-  tab.click(css("button:not(th *)", showing: "Problem"))
+  tab.click("Filter by Problem")
   tab.click(css("label", showing: "Probably lost"))
   tab.press("escape")
   for _ in 0..2 { tab.click(role(:button, "Text")) }
@@ -148,4 +148,16 @@ test "the keyboard goes on from the row that takes a corrected cell's place" {
     tab.press_in("Save", "enter")
     expect tab.is_focused(next)
   }
+
+  expect tab.is_visible("No flagged cells are left.")
+}
+
+test "her filter stays even when its last cell has been corrected" {
+  tab = review("K?ln\nM\u{fffd}ller")
+  tab.click("Flagged (2)")
+  tab.click("Filter by Problem")
+  tab.click(css("label", showing: "Probably lost"))
+  tab.press("escape")
+  save_correction(tab, "Row 1", "Köln")
+  expect tab.is_visible("Flagged (1)") and tab.count(css(".place")) == 0
 }

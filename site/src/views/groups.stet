@@ -134,7 +134,7 @@ view SampleCell(index: Size, field: Str) {
   match field {
     "place" => <CellPlace index={index}/>
     "before" => <MarkedText spans={tracing.marked_stages(cure)[0]} tone={:garbled}/>
-    "after" => <div>
+    "after" => <div class.is-overruled={is_corrected}>
       <MarkedText spans={tracing.marked_stages(cure)[cure.layers.size]} tone={:mended}/>
       if is_corrected {
         <span class="badge tone-corrected">{corrected_label}</span>

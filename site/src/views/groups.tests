@@ -180,3 +180,16 @@ test "the corrections stay approved as she adds more, until she takes that back"
   tab.click(approve_corrections)
   expect exported(tab) == "ZoÃ«\nJosÃ©"
 }
+
+test "removing the only correction on the card's last page shows the page before" {
+  tab = review("K?ln\n".repeat(6))
+  tab.click("Flagged (6)")
+  tab.click("Row 1")
+  tab.click(css("dialog input"))
+  tab.click("Save")
+  tab.click("Groups (1)")
+  tab.click("Next page")
+  tab.press_in("Remove Row 6", "enter")
+  expect tab.texts(css(".place")) == ["Row 1", "Row 2", "Row 3", "Row 4", "Row 5"]
+  expect tab.count(css(".group:focus-within")) == 1
+}

@@ -30,15 +30,14 @@ pub view WholeList() {
     </p>
     <data_table.Search table={@table} label="Search the list"/>
     <data_table.Table table={@table} label="The whole list" cards={false} class="whole-list">
-      view header(_, column) {
-        <th scope="col">
-          {column.label}
-          if session.has_header
-              and column.field.to_int() is some(at)
-              and session.surveyed.sheet.cells_in_row(0).get(at) is some(index) {
-            <CorrectButton index={index}/>
-          }
-        </th>
+      view header(position, column) {
+        if session.has_header
+            and column.field.to_int() is some(at)
+            and session.surveyed.sheet.cells_in_row(0).get(at) is some(index) {
+          <th scope="col">{column.label}<CorrectButton index={index}/></th>
+        } else {
+          <data_table.Header table={@table} index={position} column={column}/>
+        }
       }
       view cell(row, field) {
         if field.to_int() is some(column) {
