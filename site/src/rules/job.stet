@@ -5,6 +5,7 @@ import ./choices { Choices }
 import ./file_text { Source }
 import ./repair { Chain }
 import ./rewriting { rewrite }
+import ./sheet { Sheet }
 import ./survey { Survey }
 
 pub type Job {
@@ -82,7 +83,7 @@ spec fn Job.is_equal_cell(self, index: Size, other: Size) -> Bool {
   list = @surveyed.sheet
   other != index
     and other < list.cells.size
-    and list.place_of(other).column == list.place_of(index).column
+    and list.column_number(other) == list.column_number(index)
     and list.cells[other].value() == list.cells[index].value()
     and @chosen.corrections.get(other) is none
 }
@@ -118,12 +119,30 @@ pub fn Job.correct(edit self, index: Size, typed: Str, with_equal_cells: Bool) -
   if has_loss_mark(typed) { return :has_loss_mark }
   var cells: List<Size> = if with_equal_cells { @equal_cells(index) } else { [] }
   cells.push(index)
-  if cells.filter(at => rewrite(@surveyed.sheet, at, typed) is none).min() is some(first) {
+  if first_unwritable(@surveyed.sheet, cells, typed) is some(first) {
     return :would_move_cells(first)
   }
 
-  for at in cells { @chosen.corrections[at] = typed }
+  for done, at in cells {
+    invariant every other: Size {
+      @chosen.corrections.get(other)
+        == if cells[..done].has(other) { some(typed) } else { before.chosen.corrections.get(other) }
+    }
+
+    @chosen.corrections[at] = typed
+  }
+
   none
+}
+
+fn first_unwritable(list: Sheet, cells: [Size], typed: Str) -> Size? {
+  require every at in cells { at < list.cells.size }
+  claim if result is some(first) { cells.has(first) and rewrite(list, first, typed) is none }
+  claim every at in cells {
+    rewrite(list, at, typed) is not none or (result is some(first) and first <= at)
+  }
+
+  cells.filter(at => rewrite(list, at, typed) is none).min()
 }
 
 spec fn Job.is_given(self, other: Size, index: Size, with_equal_cells: Bool) -> Bool {

@@ -1,6 +1,5 @@
 import csv
 import ./cell { Separator }
-import ./sheet { Sheet }
 
 fn job_of(pasted: Str, separator: Separator) -> Job {
   Job(Source.pasted(pasted), Survey(Sheet(pasted, separator)))

@@ -19,6 +19,8 @@ pub fn find(survey: Survey, chosen: Choices, index: Size) -> List<Match> {
   if not damaged.any(is_mark) { return [] }
   var counts = Map<Text, Int>()
   for other in survey.sheet.column_of(index) {
+    invariant every text, _ in counts { is_in_column(survey, chosen, index, text) }
+
     if chosen.flag_of(survey, other) is none { counts.increment(chosen.best_text(survey, other)) }
   }
 
@@ -32,7 +34,7 @@ pub fn find(survey: Survey, chosen: Choices, index: Size) -> List<Match> {
 
 spec fn is_in_column(survey: Survey, chosen: Choices, index: Size, text: Str) -> Bool {
   any other in 0..survey.sheet.cells.size {
-    survey.sheet.place_of(other).column == survey.sheet.place_of(index).column
+    survey.sheet.column_number(other) == survey.sheet.column_number(index)
       and (chosen.corrections.has(other) or survey.findings.get(other)?.flag is none)
       and chosen.best_text(survey, other) == text
   }

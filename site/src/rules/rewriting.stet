@@ -62,8 +62,8 @@ pub fn rewrite(list: Sheet, index: Size, value: Str) -> Rewrite? {
     list.follows_an_open_quote[index] or (index == 0 and value.starts_with(byte_order_mark))
   }
 
-  // The same goes for a single column, if the cell had no quotes and still has some text.
-  claim if result is none and not list.cells[index].is_quoted and not value.is_empty() {
+  // The same goes for a single column, if the cell still has some text.
+  claim if result is none and not value.is_empty() {
     list.follows_an_open_quote[index] or (index == 0 and value.starts_with(byte_order_mark))
   }
 

@@ -111,8 +111,15 @@ pub data Place { row: Int, column: Int }
 pub fn Sheet.row_count(self) -> Size { @row_starts.size }
 
 pub fn Sheet.place_of(self, index: Size) -> Place {
+  claim result.column == @column_number(index)
+
   row = @row_starts.partition_point(start => start <= index) - 1
   Place { row, column: index - @row_starts[row] }
+}
+
+// Claims use this where they can't suppose that `place_of` returns.
+pub spec fn Sheet.column_number(self, index: Int) -> Int? {
+  index - try @row_starts.get(@row_starts.partition_point(start => start <= index) - 1)
 }
 
 pub proof fn endings_decide_places(a: Sheet, b: Sheet) {
@@ -140,9 +147,17 @@ pub fn Sheet.cells_in_row(self, row: Size) -> List<Size> {
 
 // Returns the indexes of the cells in the same column as this one, from the top down.
 pub fn Sheet.column_of(self, index: Size) -> List<Size> {
+  claim every other: Size {
+    result.has(other) == (other < @cells.size and @column_number(other) == @column_number(index))
+  }
+
   column = @place_of(index).column
   var found = List<Size>()
   for other in 0..@cells.size {
+    invariant every done: Size {
+      found.has(done) == (done < other and @column_number(done) == column)
+    }
+
     if @place_of(other).column == column { found.push(other) }
   }
 
