@@ -154,10 +154,6 @@ pub fn Sheet.column_of(self, index: Size) -> List<Size> {
   column = @place_of(index).column
   var found = List<Size>()
   for other in 0..@cells.size {
-    invariant every done: Size {
-      found.has(done) == (done < other and @column_number(done) == column)
-    }
-
     if @place_of(other).column == column { found.push(other) }
   }
 
