@@ -1,5 +1,5 @@
 import test_tabs { BrowserTab, css, wait }
-import ./helpers { save_correction, exported, open_file, review, review_file }
+import ./helpers { approve_corrections, save_correction, exported, open_file, review, review_file }
 import ./rules/code_page { CodePage }
 
 with test_tabs
@@ -17,19 +17,26 @@ data Model {
   approves_misread: Bool = false,
   approves_escaped: Bool = false,
   skips_misread: Bool = false,
+  corrects_escaped: Bool = false,
+  approves_corrections: Bool = false,
 }
 
 fn Model.exported(self) -> Text {
   name = if @approves_misread and not @skips_misread { @list.name } else { @list.misread }
-  "{name},x\n{if @approves_escaped { @list.firm } else { @list.escaped }},y"
+  if @approves_corrections { return "{name},x\nE,y" }
+  is_repaired = @approves_escaped and not @corrects_escaped
+  "{name},x\n{if is_repaired { @list.firm } else { @list.escaped }},y"
 }
 
-fn Model.has_choices(self) -> Bool { @approves_misread or @approves_escaped or @skips_misread }
+fn Model.has_choices(self) -> Bool {
+  @approves_misread or @approves_escaped or @skips_misread or @corrects_escaped
+}
 
 type Step =
   | approve_misread
   | approve_escaped
   | skip_misread
+  | correct_escaped(approves: Bool)
   | paste(Paste, accepts: Bool)
   | change_split(accepts: Bool)
   | type_and_come_back(Paste)
@@ -56,6 +63,18 @@ fn Model.take_step(edit self, tab: BrowserTab, step: Step) {
     :skip_misread => {
       tab.click(css(`.group[aria-label="UTF-8 read as Windows-1252"] input`))
       @skips_misread = not @skips_misread
+    }
+    :correct_escaped(approves) => {
+      if @corrects_escaped {
+        tab.click(css(`button[aria-label^="Remove"]`))
+      } else {
+        sample = css(`.group[aria-label="Percent codes"] .place`)
+        save_correction(tab, sample, if @is_split { "E" } else { "E,y" })
+        if approves { tab.click(approve_corrections) }
+      }
+
+      @corrects_escaped = not @corrects_escaped
+      @approves_corrections = @corrects_escaped and approves
     }
     :paste(list, accepts) => {
       tab.click("Change the list")
