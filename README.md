@@ -29,25 +29,32 @@ The proofs are about calls that return. That the page never panics or hangs is o
 
 **Lost characters are flagged, and never invented.**
 - Every repair is checked to keep at least as many of each of `?`, `�` and the substitute character, U+001A, as were pasted.
-- It's proved that a cell pasted with a `�` or U+001A is flagged, and so is one whose repair uncovers one.
+- It's proved that a cell pasted with a `�` or U+001A is flagged, and so is one whose repair uncovers one. That only a correction takes it off **Flagged** is only tested. No correction can have either mark, which is proved.
 - A byte that was dropped leaves no such mark, so it's only tested that no repair makes letters of what's left. A few such cells are still offered one, such as `CiuvaÈ™Ä`, which is marked.
 - Spotting a `?` that stands for a letter, a character that was cut short, or a mark that stays escaped goes by the rules under "What's flagged as lost", and is only tested.
 
 **Cells outside approved groups stay untouched.**
-- It's proved that the cells add up to the pasted text, and that the export has each of them byte for byte, in order, unless its chain is approved and it wasn't left out. With nothing approved, the export is the pasted text. A flag or a mark plays no part in what's exported.
+- It's proved that the cells add up to the pasted text, and that the export has each of them byte for byte, in order, unless its chain is approved and it wasn't left out, or it has an approved correction. With nothing approved, the export is the pasted text. A flag or a mark plays no part in what's exported.
 - It's proved that every cell is examined, and that each one with a repair is listed once, in the one group that has its chain.
 - It's proved that decoding a UTF-8 file changes no byte, and that a file in a code page starts at Windows-1252 and keeps its own bytes when another is chosen. With nothing approved, a file that's read wholly in a code page is proved to be exported as those bytes read in it.
 - These are only tested: UTF-16, which files and parts are kept as UTF-8, that the page shows the code page that it uses, the five cells beside it, and the step that hands the pasted text or the file's bytes to the proved code unchanged.
 
+**A correction is exported as she saved it, in just the cells that she gave it to, and only while it's approved.**
+- It's proved that a corrected cell reads back from the export as its correction while those are approved, and is otherwise exported byte for byte, whatever its chain. So is one whose correction is its pasted text.
+- It's proved that a save gives the text to the opened cell, to its equal cells if that's asked for, and to no other. A refused one changes no correction. It's only refused for `�` or U+001A, or for a cell that fails the check under "No cell moves", and then the first such cell is named.
+- It's proved that removing a correction changes no other, that neither saving nor removing changes a chain's approval or what's left out, that saving leaves the corrections' approval alone, and that it goes with the last of them.
+- The compiler checks that only the correction box can make a correction, and only their card can approve or remove one. These are only tested: that the box does so on Save alone, what it starts with, and that it hands on what she typed and ticked.
+- It's proved that there are at most five matches, and that each is the best text of an unflagged cell in that column. Which ones fit, their counts and their order are only tested, as are working out a best text and a cell's column.
+
 **No cell moves.**
-- It's proved that the export, split at the same separator, reads back as the same rows and columns, each with its pasted or its repaired text, whatever is approved or left out. The one exception to the text is a garbled byte order mark at the very start, which becomes the list's mark again, so `ï»¿"Name"` reads back as `Name`.
-- That rests on a check of each repair against the cells around it. One that can't be written safely, even in quotes, isn't offered, and its cell is flagged. It's proved that this only happens after an unclosed quote, or to that byte order mark. Under **Lines only**, that proof leaves out quoted cells and repairs with no text.
+- It's proved that the export, split at the same separator, reads back as the same rows and columns, each with its pasted, repaired or corrected text, whatever is approved, left out or typed. The one exception to the text is a byte order mark that a repair or a correction puts at the very start, which becomes the list's mark, so `ï»¿"Name"` reads back as `Name`.
+- That rests on a check of each repair or correction against the cells around it. A repair that can't be written safely, even in quotes, isn't offered, and its cell is flagged. Such a correction is refused. It's proved that this only happens after an unclosed quote, or to that byte order mark. Under **Lines only**, that proof leaves out a cell that's emptied.
 - Reading back means by this page's reader, which is proved to follow `grammar.stet`. These are only tested: which semicolons belong to an HTML escape, the numbers given to rows and columns, and that Stet's CSV reader agrees on valid files. Another program may split a list with stray quotes differently.
 - It's proved that the guess at the separator follows a `sep=` line, and is never Lines only for a name that ends in `.csv`. The rest of the guess is only tested, as is handing it the file's name.
 
 **What leaves the page is what you approved for the list in front of you.**
 - It's proved that all that's ever copied is that export. So is every download, perhaps with a byte order mark added, apart from the report.
-- It's proved that a newly examined list, split or code page starts with nothing approved, that no method of a `Job` changes the list or its code page under its approvals, and that approving one chain approves no other. The compiler checks that only a group's card can approve, and only a sample's row can leave a cell out or put it back. The proofs about the page trust Stet's experimental model of one.
+- It's proved that a newly examined list, split or code page starts with nothing approved or corrected, that no method of a `Job` changes the list or its code page under its approvals, and that approving one chain approves no other. The compiler checks that only a group's card can approve, and only a sample's row can leave a cell out or put it back. The proofs about the page trust Stet's experimental model of one.
 - These are only tested: that each button does its job, that a card approves the chain that it shows, that you're asked before a choice is forgotten, that a list which comes again is only taken for the one under review if it's read and guessed alike, that the mark follows **For Excel**, and what the report says.
 
 **Healthy cells are left alone, and damaged ones get the best chain.**
@@ -111,7 +118,7 @@ The text can't always settle it, so the rules are simple and lean toward a flag.
 
 ## Correcting by hand
 
-Any cell that wasn't pasted empty can be corrected, even a healthy one. The box starts with its *best text*: its correction, else its offered repair, else what was pasted.
+Any cell that wasn't pasted empty can be corrected, even a healthy one or a column's name. The box starts with its *best text*: its correction, else its offered repair, else what was pasted.
 - **A correction** is never trimmed or repaired, and may be empty. It's quoted where a repair would be. Saving the pasted text is a correction too, and changes no byte.
 - **Equal cells** are the others in that column with the same pasted text and no correction. If she ticks the box, each gets a correction of its own.
 - **Matches** are shown if the best text has `�`, U+001A or `?`. A match is the best text of an unflagged cell in that column, which has characters outside ASCII in place of each run of those marks: at least one, and at most as many as the run has. Up to five are shown, commonest first and then by first row. Picking one, or a reading that lost, only fills the box.
@@ -119,6 +126,11 @@ Any cell that wasn't pasted empty can be corrected, even a healthy one. The box 
 - **Corrected by hand** is a group of its own. It starts unapproved, stays approved as she adds more, and goes with its approval when the last correction is removed.
 - **A corrected cell** never gets its chain's repair, and is exported as pasted until that group is approved. It leaves Flagged, and the summary counts it only as corrected by hand. Removing its correction puts it back as it was.
 - **The report** has its row, whose Outcome is `Corrected by hand` once approved and `Untouched` until then. Damage and Flag still say what the page found.
+
+The ticket left these open:
+- Enter in the box is a line break, and Tab leads on to Save. After a save from Flagged, the focus goes to the row that takes that one's place. Characters in the box that can't be seen are named under it.
+- On its chain's card, a corrected cell's repair is struck through and its Include box is disabled. It isn't counted there as left out or to look at closely.
+- Row 1 can be an equal cell or a match, even when it names the columns. The corrections' card is in the list's order.
 
 ## Where the brief was silent
 
@@ -146,14 +158,22 @@ Any cell that wasn't pasted empty can be corrected, even a healthy one. The box 
 - Some wrong ones aren't. The healthy `Å’S`, `(%20 indirim)` and `àèìòù` are offered a repair with no mark, and so is `CIUVAÈ™Ä`, which has lost a byte.
 - `%date%` and a link with `%1A` are flagged needlessly, and `+33%201` is marked as a formula.
 
+**Corrections**
+- A browser's box has only LF. So once she edits a cell that has a CR inside it, its line breaks are saved as LF, unless she's back at the pasted text.
+- The check for moving cells has to hold whichever other cells change. So it goes by the pasted list, and correcting a stray quote doesn't lift a refusal further down.
+- Under Lines only, a last line with no line break after it can't be emptied, and nor can one between a CR and an LF.
+- A correction isn't examined, so one with a `?`, or that a spreadsheet would run as a formula, gets no flag or mark.
+
 **Damage that counts as healthy**
 - Escapes beside a link or in markup, as in `Jos%C3%A9 example.com/a` and `Ren&eacute;e<br>`.
 - Kinds that the page doesn't know, as in `josã©`, `donât`, `M¿ller`, `Jos%u00E9` and `Jos=C3=A9`.
 
 ## The code
 
-`site/src/rules/` has the rules and their claims, with no vars or views. Read `repair`, `search`, `survey`, `rewriting` and `choices` first. Their longer lemmas are in `proofs/` beside them, and `reference/make.py` writes the tables that the tests compare with. `app.stet` has the claims about the whole page, `session.stet` has the state, and `views/` draws it.
+`site/src/rules/` has the rules and their claims, with no vars or views. Read `repair`, `search`, `survey`, `rewriting`, `choices` and `job` first. Their longer lemmas are in `proofs/` beside them, and `reference/make.py` writes the tables that the tests compare with. `app.stet` has the claims about the whole page, `session.stet` has the state, and `views/` draws it.
 
-The page uses Stet's look, data_table, tabs, dialog, toasts, tooltips, icons and uploads' FileButton. It leaves two parts that might fit:
+The page uses Stet's look, data_table, tabs, dialog, toasts, tooltips, icons and uploads' FileButton. It leaves four parts that might fit:
+- data_table's grid edits cells in place, where Delete or a paste changes a whole block. A correction needs its own Save, with room for the matches and the tick box.
+- combobox shows its options in a popup, and takes the arrow keys and Enter, which a box of several lines needs. The matches don't depend on what she types, so they're plain buttons.
 - diff_view marks changed words in files or prose. Here the marks have to follow single characters through each layer.
 - uploads' DropZone also takes pasted files, and a spreadsheet can put a picture on the clipboard beside the copied cells. The text field takes dropped files itself.
