@@ -10,7 +10,7 @@ It's written in Stet, whose pages are experimental and have been tried mostly in
 2. **Groups** has a card for each chain of damage. Approve one if its samples look right, and untick any cell to leave it out. Click a cell's row to see its layers, its scores and the readings that lost.
 3. **Flagged** lists what can't be repaired, and **Whole list** previews the result.
 4. Open a cell from any of the three to correct it by hand, and then approve **Corrected by hand** under Groups.
-5. Copy or download the list. **Report** is a CSV of every damaged or corrected cell and what became of it.
+5. Copy or download the list. If your system expects a code page, choose it under **Save as** first. **Report** is a CSV of every damaged or corrected cell and what became of it.
 
 ```sh
 stet run --watch                  # serves the page, with Node 22.15 or later
@@ -132,15 +132,29 @@ The ticket left these open:
 - On its chain's card, a corrected cell's repair is struck through and its Include box is disabled. It isn't counted there as left out or to look at closely.
 - Row 1 can be an equal cell or a match, even when it names the columns. The corrections' card is in the list's order.
 
+## Saving in a code page
+
+**Save as** offers UTF-8 and the seven code pages of Read as, for every list. It starts at UTF-8, however the file was read. Like **For Excel**, it stays as she set it for a new list, split or Read as. Changing it asks nothing, and changes no approval, correction or left-out cell.
+- In a code page, Download writes the export with one byte for each character. Its quotes, separators, line endings and name are as they are in UTF-8.
+- A code page has no byte order mark, so the list's own is left off, and For Excel is disabled. It keeps its tick for when she's back at UTF-8.
+- The notice about a file that isn't UTF-8 ends by saying what the download will be.
+- Copy and Report don't follow it. The report is always UTF-8.
+
+The ticket left these open:
+- **If the code page lacks a character of the export, there's no download.** A `?`, a look-alike or a gap would lose that character, and change a cell that she never approved. So Download is disabled, and the bar counts such cells and names the first, with its character. She can open it from there to correct it, or choose another Save as.
+- That goes by what would be exported now, so approving or leaving out a cell can start or end it. No code page has `�`, so a cell with one needs an approved correction first.
+- A mark that a repair or a correction puts at the very start is the list's own, and is left off. Anywhere else, it's a character that the code page lacks.
+
 ## Where the brief was silent
 
 - A misreading is undone for a whole cell or not at all. So `Peña y NÃºÃ±ez` is flagged, since no one conversion would have spared its `ñ`.
 - Escapes stay where they belong: percent codes in a cell with a link, HTML escapes in markup, and backslashes in JSON or a Windows path.
 - A percent code that isn't UTF-8, as in `Jos%E9`, could be from any code page. So it's flagged if it's part of a word, and isn't repaired.
+- The summary's "repairs approved" and "repairs not approved" count repairs alone. The bar says whether corrections are approved.
 - If chains tie for a cell, it gets the one that fits the most cells in the list.
 - A repair that uncovers a separator or a line break is quoted, so that no cell moves. So is one that puts a tab in a single column, and one that would otherwise take the next semicolon for an escape's, as `Print&copy` would, or close an earlier stray quote.
 - If quotes don't help, the cell stays as pasted and is flagged **Repair would move other cells**, unless it has a loss to flag. That goes for `%2Cb` in `"a,%2Cb`, and for a garbled mark before a quoted name with a separator in it, as in `ï»¿"Last, First"`.
-- Exports are UTF-8, and **For Excel** adds a byte order mark. A browser turns pasted line endings into LF, so open the file to keep them.
+- In UTF-8, **For Excel** adds a byte order mark. A browser turns pasted line endings into LF, so open the file to keep them.
 
 ## Limits that remain
 
