@@ -15,7 +15,7 @@ test "the first screen works an example, and waits for a list" {
 test "the summary counts each kind of cell" {
   tab = review(customers)
   expect tab.texts(css("h1")) == ["4 of 11 cells can be repaired"]
-  expect legend(tab) == "5 healthy, 0 approved, 4 not approved, 2 beyond repair"
+  expect legend(tab) == "5 healthy, 0 repairs approved, 4 repairs not approved, 2 beyond repair"
 }
 
 test "the summary counts a corrected cell once, whatever it was" {
@@ -26,7 +26,7 @@ test "the summary counts a corrected cell once, whatever it was" {
   save_correction(tab, "Row 3, City", "")
   expect tab.texts(css("h1")) == ["3 of 11 cells can be repaired"]
   expect legend(tab)
-    == "5 healthy, 2 approved, 1 not approved, 2 corrected by hand, 1 beyond repair"
+    == "5 healthy, 2 repairs approved, 1 repair not approved, 2 corrected by hand, 1 beyond repair"
   expect tab.is_visible("Flagged (1)")
 }
 

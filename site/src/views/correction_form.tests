@@ -101,7 +101,7 @@ test "the equal cells in a column get a correction only if she ticks the box" {
   tab.click("Save")
   expect tab.is_visible("Flagged (2)") and tab.is_visible("3 corrections aren’t approved.")
   expect legend(tab)
-    == "5 healthy, 0 approved, 0 not approved, 3 corrected by hand, 2 beyond repair"
+    == "5 healthy, 0 repairs approved, 0 repairs not approved, 3 corrected by hand, 2 beyond repair"
   expect exported(tab) == pasted
   tab.click("Groups (1)")
   tab.click(approve_corrections)

@@ -19,9 +19,9 @@ test "each group shows its cells before and after, with the riskiest first" {
 test "approving twice takes the approval back" {
   tab = review(customers)
   tab.click(approve_windows)
-  expect legend(tab) == "5 healthy, 3 approved, 1 not approved, 2 beyond repair"
+  expect legend(tab) == "5 healthy, 3 repairs approved, 1 repair not approved, 2 beyond repair"
   tab.click(approve_windows)
-  expect legend(tab) == "5 healthy, 0 approved, 4 not approved, 2 beyond repair"
+  expect legend(tab) == "5 healthy, 0 repairs approved, 4 repairs not approved, 2 beyond repair"
 }
 
 test "a cell can be left out of its group, and put back" {
@@ -29,9 +29,9 @@ test "a cell can be left out of its group, and put back" {
   tab.click("Include Row 2, City")
   tab.click(approve_windows)
   expect tab.is_visible("3 cells · 1 to look at closely · 1 left out")
-  expect legend(tab) == "5 healthy, 2 approved, 2 not approved, 2 beyond repair"
+  expect legend(tab) == "5 healthy, 2 repairs approved, 2 repairs not approved, 2 beyond repair"
   tab.click("Include Row 2, City")
-  expect legend(tab) == "5 healthy, 3 approved, 1 not approved, 2 beyond repair"
+  expect legend(tab) == "5 healthy, 3 repairs approved, 1 repair not approved, 2 beyond repair"
 }
 
 test "approvals last as long as their list does, and no longer" {
@@ -39,12 +39,12 @@ test "approvals last as long as their list does, and no longer" {
   tab.click(approve_windows)
   tab.click("Change the list")
   tab.click(each("Find the damage", "Back to my review"))
-  expect legend(tab) == "5 healthy, 3 approved, 1 not approved, 2 beyond repair"
+  expect legend(tab) == "5 healthy, 3 repairs approved, 1 repair not approved, 2 beyond repair"
   tab.click("Change the list")
   tab.type("Your list", "ZoÃ«")
   tab.click("Find the damage")
   tab.click("Start again")
-  expect legend(tab) == "0 healthy, 0 approved, 1 not approved, 0 beyond repair"
+  expect legend(tab) == "0 healthy, 0 repairs approved, 1 repair not approved, 0 beyond repair"
 }
 
 test "changing the separator asks first, and declining changes nothing" {
@@ -53,7 +53,7 @@ test "changing the separator asks first, and declining changes nothing" {
   tab.type(css(".settings select"), "Tabs")
   tab.click("Cancel")
   expect tab.value(css(".settings select")) == "comma"
-  expect legend(tab) == "5 healthy, 3 approved, 1 not approved, 2 beyond repair"
+  expect legend(tab) == "5 healthy, 3 repairs approved, 1 repair not approved, 2 beyond repair"
 }
 
 test "repeats wait on a later page" {
@@ -107,7 +107,7 @@ test "healthy names in capitals aren't swept up with a group of garbled ones" {
   tab.click(approve_windows)
   tab.click("Copy")
   expect tab.copied() == "Zoë\n{healthy}"
-  expect legend(tab) == "4 healthy, 1 approved, 0 not approved, 0 beyond repair"
+  expect legend(tab) == "4 healthy, 1 repair approved, 0 repairs not approved, 0 beyond repair"
 }
 
 test "a garbled š or ń among capitals isn't called healthy" {

@@ -83,7 +83,7 @@ view Summary() {
     <ul class="legend">
       for (share, count) in @shares key share {
         if share == :corrected and count == 0 { continue }
-        <li class="share-{share.name}"><b>{count.with_commas()}</b> " {share.label}"</li>
+        <li class="share-{share.name}"><b>{count.with_commas()}</b> " {share.label(count)}"</li>
       }
     </ul>
     if session.source.read_as is some(read_as) {
@@ -116,12 +116,17 @@ view CodePageChoice(file: LegacyFile) {
   </div>
 }
 
-table Share | label: Str {
-  healthy   | "healthy"
-  approved  | "approved"
-  waiting   | "not approved"
-  corrected | "corrected by hand"
-  beyond    | "beyond repair"
+type Share = healthy | approved | waiting | corrected | beyond
+
+fn Share.label(self, count: Int) -> Text {
+  repairs = if count == 1 { "repair" } else { "repairs" }
+  match self {
+    :healthy => "healthy"
+    :approved => "{repairs} approved"
+    :waiting => "{repairs} not approved"
+    :corrected => "corrected by hand"
+    :beyond => "beyond repair"
+  }
 }
 
 view Settings() {
