@@ -69,7 +69,7 @@ pub fn Choices.count_repairs(self, survey: Survey) -> Int {
 }
 
 // What the export has for one cell, with its quotes and its ending.
-fn Choices.write_cell(self, survey: Survey, index: Size) -> Text {
+pub fn Choices.write_cell(self, survey: Survey, index: Size) -> Text {
   require index < survey.sheet.cells.size
   spec original = survey.sheet.cells[index]
   spec offered = survey.findings.get(index)?.repair
