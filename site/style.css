@@ -219,7 +219,7 @@ h1 { font-weight: 600; letter-spacing: -0.02em; line-height: 1.1; outline: none;
 .summary { --gap: 0.8rem; }
 .summary h1 { font-size: clamp(1.7rem, 4vw, 2.4rem); }
 
-.settings label, .read-as label {
+.export label, .settings label, .read-as label {
   display: flex;
   align-items: center;
   gap: 0.5rem;
@@ -229,7 +229,7 @@ h1 { font-weight: 600; letter-spacing: -0.02em; line-height: 1.1; outline: none;
 
 .settings { column-gap: 1.25rem; }
 .settings > button { align-self: center; margin-left: -0.6rem; }
-.settings select, .read-as select { width: auto; }
+.export select, .settings select, .read-as select { width: auto; }
 .shares { display: flex; gap: 3px; height: 0.8rem; }
 
 .shares span {
@@ -392,6 +392,9 @@ h1 { font-weight: 600; letter-spacing: -0.02em; line-height: 1.1; outline: none;
 
 .toasts { --toasts-inset: auto 1rem 5.5rem auto; }
 .export p { margin: 0; font-weight: 600; }
+.export .misfits { flex-basis: 100%; font-weight: 400; }
+.misfits .place { color: inherit; font-size: inherit; text-decoration: underline; }
+.file-options { column-gap: 1rem; }
 .export .waiting { display: flex; align-items: center; gap: 0.4rem; color: var(--flagged); }
 
 .export label, .settings label, .read-as label {

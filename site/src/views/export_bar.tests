@@ -1,6 +1,9 @@
 import csv
 import test_tabs { BrowserTab, css, role, wait }
-import ../helpers { approve_corrections, customers, exported, review, save_correction }
+import ../helpers {
+  approve_corrections, customers, exported, legend, open_file, review, review_file, save_correction,
+}
+import ../rules/code_page { CodePage }
 
 with test_tabs
 
@@ -168,4 +171,161 @@ test "a healthy cell's correction has its own place in the report" {
   tab.click("Whole list")
   save_correction(tab, "Correct Row 1", "Alf")
   expect reported(tab).map(row => row[2]) == ["Al", "K?ln"]
+}
+
+// Presses the button, and returns the file that it gave.
+fn saved(tab: BrowserTab, button: Str = "Download") -> List<u8> {
+  earlier = tab.downloads().size
+  tab.click(button)
+  tab.downloads()[earlier].body
+}
+
+const approve_misread = "Approve UTF-8 read as Windows-1252"
+
+test "Save as starts at UTF-8, and writes one byte for each character in a code page" {
+  tab = review("Name,City\nRenÃ©e,KÃ¶ln\n")
+  tab.click(approve_misread)
+  expect tab.texts(css(".export option")) == [
+    "UTF-8", "Windows-1252", "Latin-1", "Mac Roman", "Windows-1250", "Windows-1251", "DOS 437",
+    "DOS 850",
+  ]
+  expect tab.value("Save as") == ""
+  expect saved(tab) == concat(["Name,City\nRen", [0xC3, 0xA9], "e,K", [0xC3, 0xB6], "ln\n"])
+  pages: List<(Str, u8, u8)> = [
+    ("Windows-1252", 0xE9, 0xF6),
+    ("Latin-1", 0xE9, 0xF6),
+    ("Mac Roman", 0x8E, 0x9A),
+    ("DOS 437", 0x82, 0x94),
+    ("DOS 850", 0x82, 0x94),
+  ]
+  for (label, e_acute, o_umlaut) in pages {
+    tab.type("Save as", label)
+    expect saved(tab) == concat(["Name,City\nRen", [e_acute], "e,K", [o_umlaut], "ln\n"])
+  }
+
+  expect tab.downloads().all(file => file.name == "repaired.csv")
+}
+
+test "Save as asks nothing, and Copy and Report don't follow it" {
+  tab = review("Name,City\nRenÃ©e,KÃ¶ln\n")
+  tab.click(approve_misread)
+  in_utf8 = saved(tab, button: "Report")
+  tab.type("Save as", "DOS 850")
+  expect tab.count(css("dialog")) == 0 and tab.browser_messages().is_empty()
+  expect legend(tab) == "2 healthy, 2 repairs approved, 0 repairs not approved, 0 beyond repair"
+  expect exported(tab) == "Name,City\nRenée,Köln\n"
+  expect saved(tab, button: "Report") == in_utf8
+}
+
+fn notice(tab: BrowserTab) -> Text { tab.texts(css(".summary .verdict"))[0] }
+
+test "a Windows-1250 file can be saved as its own bytes, and the notice says so" {
+  file = concat(["Name;City\r\nMa", [0xB3], "gorzata;", [0xA3, 0xF3], "d", [0x9F], "\r\n"])
+  tab = review_file("list.csv", file)
+  tab.type("Read as", "Windows-1250")
+  expect tab.value("Save as") == "" and notice(tab).ends_with(". The download will be UTF-8.")
+  tab.type("Save as", "Windows-1250")
+  expect notice(tab).ends_with(". The download will be Windows-1250.")
+  expect saved(tab) == file
+}
+
+test "every byte above ASCII comes back when a file is read and saved in the same code page" {
+  set_time_limit(120s)
+  page = CodePage.all[each(0..CodePage.all.size)]
+  upper_half = List.filled_by(128, at => u8(128 + at))
+  tab = review_file("list.txt", upper_half)
+  tab.type("Save as", page.label)
+  tab.type("Read as", page.label)
+  expect saved(tab) == upper_half
+}
+
+test "a correction and a quoted repair are saved in the code page" {
+  tab = review("Name,Note\nM\u{fffd}ller,Owes &euro;5&#44; due Monday\n")
+  tab.click("Flagged (1)")
+  save_correction(tab, "Row 2, Name", "Müller")
+  expect legend(tab)
+    == "2 healthy, 0 repairs approved, 1 repair not approved, 1 corrected by hand, 0 beyond repair"
+  tab.click("Groups (2)")
+  tab.click("Approve HTML escapes")
+  tab.click(approve_corrections)
+  tab.type("Save as", "Windows-1252")
+  expect saved(tab) == concat(["Name,Note\nM", [0xFC], "ller,\"Owes ", [0x80], "5, due Monday\"\n"])
+}
+
+test "a code page has no byte order mark, and For Excel keeps its tick for UTF-8" {
+  file = "\u{feff}Name,City\nИван,Омск\n"
+  tab = review_file("list.csv", file)
+  tab.click("For Excel")
+  tab.type("Save as", "Windows-1251")
+  expect tab.is_disabled("For Excel")
+  expect saved(tab)
+    == concat(["Name,City\n", [0xC8, 0xE2, 0xE0, 0xED], ",", [0xCE, 0xEC, 0xF1, 0xEA], "\n"])
+  tab.type("Save as", "UTF-8")
+  expect not tab.is_disabled("For Excel") and tab.is_checked("For Excel")
+  expect saved(tab) == file.bytes
+}
+
+test "Save as stays as she set it for a new list, split or file" {
+  tab = review("Name,City\nRenÃ©e,KÃ¶ln\n")
+  tab.type("Save as", "Windows-1252")
+  tab.click("Change the list")
+  tab.type("Your list", "Zoë\nSøren\n")
+  tab.click("Find the damage")
+  expect tab.value("Save as") == "windows_1252"
+  expect saved(tab) == concat(["Zo", [0xEB], "\nS", [0xF8], "ren\n"])
+  tab.type("Split at", "Commas")
+  tab.click("Change the list")
+  open_file(tab, "mac.txt", [0x4B, 0x9A, 0x6C, 0x6E])
+  tab.type("Read as", "Mac Roman")
+  expect saved(tab) == [0x4B, 0xF6, 0x6C, 0x6E]
+}
+
+fn misfit_note(tab: BrowserTab) -> Text { tab.texts(css(".misfits")).join("") }
+
+test "there's no download until each cell that the code page can't hold is put right" {
+  tab = review("Name,City\nZoë,Łódź\nM\u{fffd}ller,Ulm\n")
+  tab.type("Save as", "Windows-1252")
+  expect tab.is_disabled("Download")
+  expect misfit_note(tab)
+    == "2 cells can’t be saved as Windows-1252. The first is Row 2, City, which has “Ł” (U+0141). "
+      + "To download, correct them or change Save as."
+  expect exported(tab) == "Name,City\nZoë,Łódź\nM\u{fffd}ller,Ulm\n"
+  expect saved(tab, button: "Report").contains("M\u{fffd}ller")
+
+  tab.type("Save as", "Windows-1250")
+  expect misfit_note(tab)
+    == "1 cell can’t be saved as Windows-1250. It’s Row 3, Name, which has “\u{fffd}” (U+FFFD). "
+      + "To download, correct it or change Save as."
+  save_correction(tab, css(".misfits button"), "Müller")
+  expect tab.is_disabled("Download")
+  tab.click(approve_corrections)
+  expect misfit_note(tab) == ""
+  expect saved(tab) == concat([
+    "Name,City\nZo",
+    [0xEB],
+    ",",
+    [0xA3, 0xF3],
+    "d",
+    [0x9F],
+    "\nM",
+    [0xFC],
+    "ller,Ulm\n",
+  ])
+}
+
+test "an approved repair can stop the download, until it's left out" {
+  tab = review("&#321;ukasz\nRen&eacute;e")
+  tab.type("Save as", "Latin-1")
+  expect not tab.is_disabled("Download")
+  tab.click("Approve HTML escapes")
+  expect tab.is_disabled("Download")
+  tab.click("Include Row 1")
+  tab.type("Save as", "DOS 437")
+  expect saved(tab) == concat(["&#321;ukasz\nRen", [0x82], "e"])
+}
+
+test "a character that can't be seen is named when it stops the download" {
+  tab = review("Al\u{200b}ex")
+  tab.type("Save as", "Latin-1")
+  expect misfit_note(tab).contains("“200B” (U+200B)")
 }

@@ -88,7 +88,8 @@ view Summary() {
     </ul>
     if session.source.read_as is some(read_as) {
       <p class="verdict tone-flagged">
-        "This file isn’t UTF-8, so it was read as {read_as.label()}. The export will be UTF-8."
+        "This file isn’t UTF-8, so it was read as {read_as.label()}. "
+        "The download will be {export_bar.save_as_label}."
       </p>
     }
     if session.source.legacy_file() is some(file) { <CodePageChoice file={file}/> }

@@ -29,7 +29,9 @@ test "every character of every code page can be exported, alone or among UTF-8" 
   tab = review_file("list.txt", concat([in_utf8, upper_half]))
   tab.type("Read as", page.label)
   how = if in_utf8.is_empty() { "{page.label}" } else { "a mix of UTF-8 and {page.label}" }
-  expect tab.is_visible("This file isn’t UTF-8, so it was read as {how}. The export will be UTF-8.")
+  expect tab.is_visible(
+    "This file isn’t UTF-8, so it was read as {how}. The download will be UTF-8."
+  )
   expect exported(tab) == in_utf8 + page.decode(upper_half)
 }
 

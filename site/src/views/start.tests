@@ -19,7 +19,7 @@ test "a file keeps its line endings and quotes, whether it's chosen or dropped" 
 }
 
 test "a file in two encodings is mended, with a note that goes when the list does" {
-  note = "This file isn’t UTF-8, so it was read as Windows-1252. The export will be UTF-8."
+  note = "This file isn’t UTF-8, so it was read as Windows-1252. The download will be UTF-8."
   tab = open_tab("/")
   tab.add_file("old.txt", "text/plain", ['Z', 'o', 0xEB, '\n', 'J', 'o', 's', 0xC3, 0xA9])
   tab.drop_files("Your list", ["old.txt"])
