@@ -18,7 +18,10 @@
   --flagged-wash: light-dark(#fdeebb, #453410);
   --corrected: light-dark(#1f4f9e, #a5c6ff);
   --corrected-wash: light-dark(#dfeafd, #1c3152);
-  scroll-padding-bottom: 7rem;
+  /* How much of the window the export bar covers, and how much more while it tells of misfits. */
+  --bar-room: 5.5rem;
+  --misfits-room: 0rem;
+  scroll-padding-bottom: calc(var(--bar-room) + var(--misfits-room) + 1.5rem);
 }
 
 body { background: var(--paper); }
@@ -390,11 +393,9 @@ h1 { font-weight: 600; letter-spacing: -0.02em; line-height: 1.1; outline: none;
   column-gap: 1rem;
 }
 
-.toasts { --toasts-inset: auto 1rem 5.5rem auto; }
+.toasts { --toasts-inset: auto 1rem calc(var(--bar-room) + var(--misfits-room)) auto; }
 .export p { margin: 0; font-weight: 600; }
-.export .misfits { flex-basis: 100%; font-weight: 400; }
-.misfits .place { color: inherit; font-size: inherit; text-decoration: underline; }
-.file-options { column-gap: 1rem; }
+.export .file-options { column-gap: 1rem; }
 .export .waiting { display: flex; align-items: center; gap: 0.4rem; color: var(--flagged); }
 
 .export label, .settings label, .read-as label {
@@ -406,8 +407,42 @@ h1 { font-weight: 600; letter-spacing: -0.02em; line-height: 1.1; outline: none;
 
 .export input, .settings input { margin-block: 0; }
 
-@media (max-width: 36rem) {
+.export .misfits { flex: 1 1 100%; min-width: 0; font-weight: 400; }
+:root:has(.misfits) { --misfits-room: 3.5rem; }
+
+/* A column's name can be of any length. */
+.misfits .place {
+  display: inline-block;
+  max-width: min(100%, 16rem);
+  overflow: hidden;
+  color: inherit;
+  font-size: inherit;
+  text-overflow: ellipsis;
+  vertical-align: bottom;
+  white-space: nowrap;
+}
+
+@media (max-width: 60rem) {
+  :root { --bar-room: 7.5rem; }
+  :root:has(.misfits) { --misfits-room: 4.5rem; }
+  .export [role="status"] { flex-basis: 100%; }
+  .export .file-options { flex: auto; margin: 0; }
+}
+
+@media (max-width: 44rem) {
+  :root { --bar-room: 10rem; }
+  :root:has(.misfits) { --misfits-room: 6rem; }
+  .export { padding-inline: 0.7rem; }
   .export .row, .export button { flex: auto; }
+  .export .file-options { flex-basis: 100%; justify-content: space-between; column-gap: 0.5rem; }
+  .export label, .export .misfits { font-size: 0.85rem; }
+  .export .misfits { padding: 0.4rem 0.6rem; }
+}
+
+@media (max-width: 22rem) {
+  .export label:has(select) { flex-direction: column; align-items: start; gap: 0.1rem; }
+  .export label:has(input) { align-self: end; padding-bottom: 0.4rem; }
+  .export button svg { display: none; }
 }
 
 @media (max-width: 56rem) {

@@ -94,6 +94,7 @@ test "the note that the list was copied doesn't cover the buttons" {
   wait(1s)
   note = tab.bounding_box(css(".toast"))
   expect note.y + note.height <= tab.bounding_box("Download").y
+  expect note.y + note.height <= tab.bounding_box("Save as").y
 }
 
 fn status(tab: BrowserTab) -> List<Text> { tab.texts(css(".export p")) }
@@ -328,4 +329,17 @@ test "a character that can't be seen is named when it stops the download" {
   tab = review("Al\u{200b}ex")
   tab.type("Save as", "Latin-1")
   expect misfit_note(tab).contains("“200B” (U+200B)")
+}
+
+test "the bar fits a narrow window, even when it names a cell in a column with a long name" {
+  set_time_limit(120s)
+  tab = review("{"Name ".repeat(60)},City\nŁukasz,Ulm\n")
+  tab.type("Save as", "Windows-1252")
+  for width in [320, 360, 720, 980] {
+    tab.resize(width, 740)
+    (choice, tick) = (tab.bounding_box("Save as"), tab.bounding_box("For Excel"))
+    expect choice.x + choice.width < tick.x and tick.y < choice.y + choice.height
+    expect tab.bounding_box(css(".export")).height < 740.0 * 0.4
+    expect not tab.overflows_horizontally(css(".export"))
+  }
 }
