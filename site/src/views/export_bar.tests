@@ -343,3 +343,20 @@ test "the bar fits a narrow window, even when it names a cell in a column with a
     expect not tab.overflows_horizontally(css(".export"))
   }
 }
+
+fn long_list(town: [u8]) -> List<u8> {
+  List
+    .filled_by(50_000, row => concat(["{row},Name {row},", town, ",Street {row},Paid\n"]))
+    .flat_map(line => line)
+}
+
+test "50,000 rows are saved in a code page" {
+  set_time_limit(120s)
+  tab = review_file("list.csv", long_list("KÃ¶ln"))
+  wait(1s)
+  tab.click(approve_misread)
+  tab.type("Save as", "Windows-1251")
+  expect misfit_note(tab).starts_with("50,000 cells can’t be saved as Windows-1251.")
+  tab.type("Save as", "Windows-1252")
+  expect saved(tab) == long_list([0x4B, 0xF6, 0x6C, 0x6E])
+}
