@@ -19,6 +19,7 @@ data Model {
   skips_misread: Bool = false,
   corrects_escaped: Bool = false,
   approves_corrections: Bool = false,
+  saves_as_latin_1: Bool = false,
 }
 
 fn Model.exported(self) -> Text {
@@ -26,6 +27,12 @@ fn Model.exported(self) -> Text {
   if @approves_corrections { return "{name},x\nE,y" }
   is_repaired = @approves_escaped and not @corrects_escaped
   "{name},x\n{if is_repaired { @list.firm } else { @list.escaped }},y"
+}
+
+// Latin-1's bytes are the characters' own numbers.
+fn Model.downloaded(self) -> List<u8> {
+  list = @exported()
+  if @saves_as_latin_1 { list.char_list().map(char => u8(u32(char))) } else { list.bytes.list() }
 }
 
 fn Model.has_choices(self) -> Bool {
@@ -40,6 +47,7 @@ type Step =
   | paste(Paste, accepts: Bool)
   | change_split(accepts: Bool)
   | type_and_come_back(Paste)
+  | change_save_as
 
 fn Model.start_over(edit self, tab: BrowserTab, next: Model, accepts: Bool) {
   is_asked = @has_choices()
@@ -47,7 +55,7 @@ fn Model.start_over(edit self, tab: BrowserTab, next: Model, accepts: Bool) {
     tab.click(if accepts { "Start again" } else { "Cancel" })
   }
 
-  if accepts or not is_asked { self = next }
+  if accepts or not is_asked { self = Model { ..next, saves_as_latin_1: @saves_as_latin_1 } }
 }
 
 fn Model.take_step(edit self, tab: BrowserTab, step: Step) {
@@ -92,6 +100,10 @@ fn Model.take_step(edit self, tab: BrowserTab, step: Step) {
       tab.type("Your list", Model { list }.exported())
       tab.click("Back to my review")
     }
+    :change_save_as => {
+      tab.type("Save as", if @saves_as_latin_1 { "UTF-8" } else { "Latin-1" })
+      @saves_as_latin_1 = not @saves_as_latin_1
+    }
   }
 }
 
@@ -106,7 +118,7 @@ test "Copy and Download have just what was approved for the list on show" (steps
     tab.click("Copy")
     tab.click("Download")
     expect tab.copied() == model.exported()
-    expect tab.downloads()[done].body == model.exported().bytes
+    expect tab.downloads()[done].body == model.downloaded()
   }
 
   tab.reload()
