@@ -3,9 +3,9 @@ import widgets/toasts
 import widgets/tooltips
 import ./rules/job { Job }
 import ./rules/report
+import ./rules/saving
 import ./session
 import ./views/correction_form
-import ./views/export_bar
 import ./views/groups
 import ./views/review { Review }
 import ./views/start { Start }
@@ -26,8 +26,7 @@ claim before Clipboard.write(text) {
   any session.exported_list() returned list { text == list }
 }
 
-// A download is that too, or else is the report. In UTF-8 it may gain a byte order mark if it had
-// none, and in a code page it loses its mark and nothing else.
+// A download is that too, in the bytes that `file_bytes` claims to give, or else is the report.
 claim before Files.download(file) {
   any Files.from_bytes(_, _, _) returned made { made == file }
 }
@@ -37,13 +36,7 @@ claim before Files.from_bytes(name, _, bytes) {
     any report.write(_, _) returned text { bytes == "\u{feff}{text}".bytes }
   } else {
     any session.exported_list() returned list {
-      if export_bar.save_as is some(page) {
-        page.decode(bytes) == list.trim_prefix("\u{feff}")
-      } else if export_bar.is_for_excel and not list.starts_with("\u{feff}") {
-        bytes == "\u{feff}{list}".bytes
-      } else {
-        bytes == list.bytes
-      }
+      any saving.file_bytes(given, _, _) returned made { given == list and made == bytes }
     }
   }
 }

@@ -4,11 +4,46 @@ import ./code_page { CodePage }
 import ./sheet { byte_order_mark }
 import ./survey { Survey }
 
+part proofs/saving
+
 // Returns none if the code page lacks a character, since any stand-in would change her list.
 pub fn file_bytes(list: Str, page: CodePage?, is_for_excel: Bool) -> List<u8>? {
-  if page is some(legacy) { return legacy.encode(list.trim_prefix(byte_order_mark)) }
+  spec unmarked = list.trim_prefix("\u{feff}")
+  claim if page is none {
+    result is some(bytes)
+      and bytes
+        == if is_for_excel and not list.starts_with("\u{feff}") {
+          "\u{feff}{list}".bytes
+        } else {
+          list.bytes
+        }
+  }
+
+  // Her system, reading the file in that code page, gets every character of the list and no other.
+  claim if page is some(legacy) and result is some(bytes) {
+    legacy.decode(bytes) == unmarked and bytes.size == unmarked.char_list().size
+  }
+
+  claim if page is some(legacy) { (result is not none) == fits(legacy, unmarked) }
+
+  if page is some(legacy) {
+    proof fits_by_chars(legacy, list.trim_prefix(byte_order_mark))
+    return legacy.encode(list.trim_prefix(byte_order_mark))
+  }
+
   needs_mark = is_for_excel and not list.starts_with(byte_order_mark)
   concat([if needs_mark { byte_order_mark } else { "" }, list])
+}
+
+// Some byte of the code page stands for each character of the text.
+spec fn fits(page: CodePage, text: [u8]) -> Bool {
+  opaque
+  every code in utf8_chars(text) { has_code(page, code) }
+}
+
+spec fn has_code(page: CodePage, code: Int) -> Bool {
+  opaque
+  any byte: u8 { Int(u32(page.char_of(byte))) == code }
 }
 
 // A cell that can't be saved in a code page, and the first of its characters that's the cause.
@@ -16,11 +51,32 @@ pub data Misfit { index: Size, char: Char }
 
 // Goes by the cells as they'd be exported now, in the list's order.
 pub fn misfits(survey: Survey, chosen: Choices, page: CodePage) -> List<Misfit> {
+  claim result.map(misfit => misfit.index) == range_list(0, survey.sheet.cells.size)
+    .filter(at => not fits(page, saved_cell(survey, chosen, at)))
+
+  // Download is disabled by this, so it has to agree with `file_bytes` about the whole export.
+  claim if chosen.write_list(survey) returns list {
+    result.is_empty() == fits(page, list.trim_prefix("\u{feff}"))
+  }
+
   var found = List<Misfit>()
+  spec var start: [u8] = survey.sheet.mark.bytes
   for index in 0..survey.sheet.cells.size {
+    invariant found.map(misfit => misfit.index)
+      == range_list(0, index).filter(at => not fits(page, saved_cell(survey, chosen, at)))
+
+    invariant start
+      == survey.sheet.mark.bytes
+        + range_list(0, index).flat_map(at => chosen.write_cell(survey, at).bytes)
+    invariant is_utf8(start) and (start.size == 0) == (index == 0 and survey.sheet.mark.is_empty())
+    invariant found.is_empty() == fits(page, without_mark(start))
+
     if first_lacking(page, saved_cell(survey, chosen, index)) is some(char) {
       found.push(Misfit { index, char })
     }
+
+    proof fits_one_more(page, start, chosen.write_cell(survey, index))
+    spec start = start + chosen.write_cell(survey, index).bytes
   }
 
   found
@@ -36,5 +92,8 @@ fn saved_cell(survey: Survey, chosen: Choices, index: Size) -> Text {
 }
 
 fn first_lacking(page: CodePage, text: Str) -> Char? {
+  claim (result is none) == fits(page, text)
+
+  proof fits_by_chars(page, text)
   text.char_list().first_where(char => page.byte_of(char) is none)
 }

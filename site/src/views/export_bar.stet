@@ -9,7 +9,7 @@ import ./cell_parts { CellPlace }
 import ./marked_text { Visible }
 
 // The download's code page, or none for UTF-8.
-pub var save_as: CodePage? = none
+var save_as: CodePage? = none
 
 pub live save_as_label = @save_as?.label else "UTF-8"
 
@@ -20,7 +20,7 @@ live misfits: List<saving.Misfit> = if @save_as is some(page) {
 }
 
 // Without a byte order mark, Excel misreads a UTF-8 file and garbles it all over again.
-pub var is_for_excel = false
+var is_for_excel = false
 
 const excel_tip = "Adds a byte order mark to the download, so that Excel doesn't garble it again."
 
@@ -33,6 +33,12 @@ live corrections_made = if session.chosen.approves_corrections {
 live corrections_waiting = session.corrections.size - @corrections_made
 
 fn download_list() {
+  claim before download(_, _) {
+    any saving.file_bytes(_, page, adds_mark) returned _ {
+      page == @save_as and adds_mark == @is_for_excel
+    }
+  }
+
   bytes = saving.file_bytes(session.exported_list(), @save_as, @is_for_excel)
     else panic("Download is disabled while any cell is a misfit")
   download("repaired.{session.surveyed.sheet.separator.extension}", bytes)

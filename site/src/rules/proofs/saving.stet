@@ -1,0 +1,45 @@
+part of saving
+
+proof fn has_code_by_byte(page: CodePage, char: Char) {
+  claim has_code(page, Int(u32(char))) == (page.byte_of(char) is not none)
+
+  prove every byte: u8 { page.byte_of(page.char_of(byte)) == byte }
+}
+
+proof fn fits_by_chars(page: CodePage, text: Str) {
+  claim fits(page, text) == every char in text.char_list() { page.byte_of(char) is not none }
+
+  prove every char in text.char_list() {
+    has_code(page, Int(u32(char))) == (page.byte_of(char) is not none)
+  } by {
+    has_code_by_byte(page, char)
+  }
+}
+
+proof fn fits_in_parts(page: CodePage, first: [u8], second: [u8]) {
+  require is_utf8(first), is_utf8(second)
+  claim is_utf8(first + second)
+  claim fits(page, first + second) == (fits(page, first) and fits(page, second))
+
+  utf8_join(first, second)
+  utf8_chars_join(first, second)
+}
+
+spec fn without_mark(text: [u8]) -> [u8] {
+  if text.starts_with(byte_order_mark) { text[byte_order_mark.size..] } else { text }
+}
+
+// Only the first piece of a list can have the mark that's left off.
+proof fn fits_one_more(page: CodePage, start: [u8], next: Str) {
+  require is_utf8(start)
+  claim is_utf8(start + next.bytes)
+  claim fits(page, without_mark(start + next.bytes))
+    == (fits(page, without_mark(start))
+      and fits(page, if start.size == 0 { without_mark(next) } else { next.bytes }))
+
+  utf8_join(start, next)
+  if start.size == 0 { return }
+  prove without_mark(start + next.bytes) == without_mark(start) + next.bytes
+  if start.starts_with(byte_order_mark) { utf8_chars_cut(start, 3) }
+  fits_in_parts(page, without_mark(start), next)
+}
