@@ -176,8 +176,9 @@ fn guesses(pasted: Str) -> List<Guess> {
 
   var found = List<Guess>(), latest: List<Guess> = [Guess { layers: [], text: pasted }]
   for depth in 0..max_layers {
-    // `latest` has all the chains of this depth, and `found` has all those so far.
+    // `latest` has all the chains of this depth.
     invariant every guess: Guess { latest.has(guess) == guess.has_depth(pasted, depth, depth) }
+    // `found` has all those so far.
     invariant every guess: Guess { found.has(guess) == guess.has_depth(pasted, 1, depth) }
 
     spec above = latest

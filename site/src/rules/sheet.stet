@@ -84,6 +84,7 @@ fn find_open_quotes(cells: [Cell], separator: Separator) -> List<Bool> {
 
   var found = List<Bool>(), is_open = false
   for at, item in cells {
+    // `is_open` says whether the cells before this one left a quote open.
     invariant is_open == (at > 0 and is_open_after(cells[at - 1], found[at - 1]))
 
     found.push(is_open)

@@ -20,9 +20,6 @@ proof fn fits_in_parts(page: CodePage, first: [u8], second: [u8]) {
   require is_utf8(first), is_utf8(second)
   claim is_utf8(first + second)
   claim fits(page, first + second) == (fits(page, first) and fits(page, second))
-
-  utf8_join(first, second)
-  utf8_chars_join(first, second)
 }
 
 spec fn without_mark(text: [u8]) -> [u8] {
