@@ -53,9 +53,11 @@ The proofs are about calls that return. That the page never panics or hangs is o
 - It's proved that the guess at the separator follows a `sep=` line, and is never Lines only for a name that ends in `.csv`. The rest of the guess is only tested, as is handing it the file's name.
 
 **What leaves the page is what you approved for the list in front of you.**
-- It's proved that all that's ever copied is that export. So is every download, perhaps with a byte order mark added, apart from the report.
+- It's proved that all that's ever copied is that export. So is every download apart from the report, in the encoding that **Save as** is set to. In UTF-8 it's the export byte for byte, and gains a byte order mark just if **For Excel** is ticked and it had none.
+- It's proved that a download in a code page has one byte for each character, and reads back in that code page as exactly the export, less its mark. So nothing is ever written in place of a character that the code page lacks.
+- It's proved that the export is refused only for such a character, that the check behind the bar's warning finds just the cells that have one, in order, and that it finds none exactly when the export can be saved. That the bar shows them and disables Download is only tested, as is the character that it names.
 - It's proved that a newly examined list, split or code page starts with nothing approved or corrected, that no method of a `Job` changes the list or its code page under its approvals, and that approving one chain approves no other. The compiler checks that only a group's card can approve, and only a sample's row can leave a cell out or put it back. The proofs about the page trust Stet's experimental model of one.
-- These are only tested: that each button does its job, that a card approves the chain that it shows, that you're asked before a choice is forgotten, that a list which comes again is only taken for the one under review if it's read and guessed alike, that the mark follows **For Excel**, and what the report says.
+- These are only tested: that each button does its job, that a card approves the chain that it shows, that you're asked before a choice is forgotten, that a list which comes again is only taken for the one under review if it's read and guessed alike, that the two controls set **Save as** and **For Excel**, and what the report says.
 
 **Healthy cells are left alone, and damaged ones get the best chain.**
 - It's proved that a repair always scores as less odd than the pasted cell, and that a cell with no oddness gets none.
@@ -178,13 +180,19 @@ The ticket left these open:
 - Under Lines only, a last line with no line break after it can't be emptied, and nor can one between a CR and an LF.
 - A correction isn't examined, so one with a `?`, or that a spreadsheet would run as a formula, gets no flag or mark.
 
+**Saving**
+- The bar names one cell at a time. There's no list of all the cells that a code page can't hold.
+- Letters aren't recomposed, so an `e` followed by a combining accent can't be saved in a code page that has `é`.
+- A byte that Windows leaves undefined, such as 81, is read and saved as the control character with its number.
+- A garbled cell that isn't repaired is saved as it reads. So in Windows-1252, `KÃ¶ln` has the bytes of UTF-8's `Köln`, and a `ï»¿` at the start has those of a byte order mark.
+
 **Damage that counts as healthy**
 - Escapes beside a link or in markup, as in `Jos%C3%A9 example.com/a` and `Ren&eacute;e<br>`.
 - Kinds that the page doesn't know, as in `josã©`, `donât`, `M¿ller`, `Jos%u00E9` and `Jos=C3=A9`.
 
 ## The code
 
-`site/src/rules/` has the rules and their claims, with no vars or views. Read `repair`, `search`, `survey`, `rewriting`, `choices` and `job` first. Their longer lemmas are in `proofs/` beside them, and `reference/make.py` writes the tables that the tests compare with. `app.stet` has the claims about the whole page, `session.stet` has the state, and `views/` draws it.
+`site/src/rules/` has the rules and their claims, with no vars or views. Read `repair`, `search`, `survey`, `rewriting`, `choices`, `job` and `saving` first. Their longer lemmas are in `proofs/` beside them, and `reference/make.py` writes the tables that the tests compare with. `app.stet` has the claims about the whole page, `session.stet` has the state, and `views/` draws it.
 
 The page uses Stet's look, data_table, tabs, dialog, toasts, tooltips, icons and uploads' FileButton. It leaves four parts that might fit:
 - data_table's grid edits cells in place, where Delete or a paste changes a whole block. A correction needs its own Save, with room for the matches and the tick box.
