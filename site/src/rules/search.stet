@@ -178,6 +178,7 @@ fn guesses(pasted: Str) -> List<Guess> {
   for depth in 0..max_layers {
     // `latest` has all the chains of this depth.
     invariant every guess: Guess { latest.has(guess) == guess.has_depth(pasted, depth, depth) }
+
     // `found` has all those so far.
     invariant every guess: Guess { found.has(guess) == guess.has_depth(pasted, 1, depth) }
 
