@@ -20,51 +20,55 @@ stet test --thorough --scripts    # some tests need Chromium
 
 ## The rules that it keeps
 
-The proofs are about calls that return. That the page never panics or hangs is only tested, and so is all that it draws, including the samples.
+These gaps go for all the rules below. REVIEWS.md has cases where a rule fails in a part that isn't proved.
+- The proofs are about the list as the page has read and split it. Whether it chose the right encoding and separator is only tested.
+- They take the tables of code pages and HTML names on trust. Tests compare every byte of every code page, and all 2,125 names, with Python's, and try numbered escapes on about 28,000 characters in eight spellings.
+- That the page never panics or hangs is only tested, and so is all that it draws, including the samples. The proofs about the page as a whole trust Stet's experimental model of one.
 
 **A repair is offered only if doing the damage again gives back exactly the pasted cell.**
 - Every repair is checked for this as it's made, escapes and their spelling included. It's proved that no repair can exist without passing, and that one is only ever applied to the text it was checked against.
 - It's proved, for any text, that undoing one misreading of bytes gives back the very text that was misread, and that a layer of escapes can be written back exactly.
-- A wrong table would pass all of that, so the tables are only tested. Every byte of every code page, and all 2,125 of HTML's names, are compared with Python's. Numbered escapes are tried on about 28,000 characters, in eight spellings.
 
 **Lost characters are flagged, and never invented.**
 - Every repair is checked to keep at least as many of each of `?`, `�` and the substitute character, U+001A, as were pasted.
 - It's proved that a cell pasted with a `�` or U+001A is flagged, and so is one whose repair uncovers one. That only a correction takes it off **Flagged** is only tested. No correction can have either mark, which is proved.
-- A byte that was dropped leaves no such mark, so it's only tested that no repair makes letters of what's left. A few such cells are still offered one, such as `CiuvaÈ™Ä`, which is marked.
+- A byte that was dropped leaves no such mark, so there the rule is only tested, and doesn't always hold. Such a cell may count as healthy, or be offered a wrong repair and no flag, as `KOLÃÅ` (once `KOLÁŘ`) is offered `KOĹ`. Not all such repairs are marked.
 - Spotting a `?` that stands for a letter, a character that was cut short, or a mark that stays escaped goes by the rules under "What's flagged as lost", and is only tested.
 
 **Cells outside approved groups stay untouched.**
 - It's proved that the cells add up to the pasted text, and that the export has each of them byte for byte, in order, unless its chain is approved and it wasn't left out, or it has an approved correction. With nothing approved, the export is the pasted text. A flag or a mark plays no part in what's exported.
 - It's proved that every cell is examined, and that each one with a repair is listed once, in the one group that has its chain.
-- It's proved that decoding a UTF-8 file changes no byte, and that a file in a code page starts at Windows-1252 and keeps its own bytes when another is chosen. With nothing approved, a file that's read wholly in a code page is proved to be exported as those bytes read in it.
-- These are only tested: UTF-16, which files and parts are kept as UTF-8, that the page shows the code page that it uses, the five cells beside it, and the step that hands the pasted text or the file's bytes to the proved code unchanged.
+- It's proved that opening a valid UTF-8 file changes no byte. A file in a code page is proved to start at Windows-1252, and to be read again from its own bytes when she chooses another. If all of it is read in the code page and nothing is approved, the export is proved to be just that reading.
+- A file that's read as a mix of UTF-8 and a code page has no such proof, and its cells can change with nothing approved. One bad byte garbles the other accents in its cell, and a healthy Windows-1251 `Ні` can be taken for UTF-8's `ͳ`.
+- These are only tested: UTF-16, that the page shows the code page that it uses, the five cells beside it, and the step that hands the pasted text or the file's bytes to the proved code unchanged.
 
 **A correction is exported as she saved it, in just the cells that she gave it to, and only while it's approved.**
-- It's proved that a corrected cell reads back from the export as its correction while those are approved, and is otherwise exported byte for byte, whatever its chain. So is one whose correction is its pasted text.
+- It's proved that a corrected cell reads back from the export as its correction while corrections are approved. Until then it's exported as pasted, even if its chain is approved. Saving the pasted text as a correction changes no byte.
 - It's proved that a save gives the text to the opened cell, to its equal cells if that's asked for, and to no other. A refused one changes no correction. It's only refused for `�` or U+001A, or for a cell that fails the check under "No cell moves", and then the first such cell is named.
-- It's proved that removing a correction changes no other, that neither saving nor removing changes a chain's approval or what's left out, that saving leaves the corrections' approval alone, and that it goes with the last of them.
+- It's proved that removing a correction changes no other, and that saving or removing one changes no approval or left-out cell. The exception is that removing the last one takes back the corrections' approval.
 - The compiler checks that only the correction box can make a correction, and only their card can approve or remove one. These are only tested: that the box does so on Save alone, what it starts with, and that it hands on what she typed and ticked.
 - It's proved that there are at most five matches, and that each is the best text of an unflagged cell in that column. Which ones fit, their counts and their order are only tested, as are working out a best text and a cell's column.
 
 **No cell moves.**
 - It's proved that the export, split at the same separator, reads back as the same rows and columns, each with its pasted, repaired or corrected text, whatever is approved, left out or typed. The one exception to the text is a byte order mark that a repair or a correction puts at the very start, which becomes the list's mark, so `ï»¿"Name"` reads back as `Name`.
 - That rests on a check of each repair or correction against the cells around it. A repair that can't be written safely, even in quotes, isn't offered, and its cell is flagged. Such a correction is refused. It's proved that this only happens after an unclosed quote, or to that byte order mark. Under **Lines only**, that proof leaves out a cell that's emptied.
-- Reading back means by this page's reader, which is proved to follow `grammar.stet`. These are only tested: which semicolons belong to an HTML escape, the numbers given to rows and columns, and that Stet's CSV reader agrees on valid files. Another program may split a list with stray quotes differently.
-- It's proved that the guess at the separator follows a `sep=` line, and is never Lines only for a name that ends in `.csv`. The rest of the guess is only tested, as is handing it the file's name.
+- Reading back means by this page's reader, which is proved to follow `grammar.stet`. Another program may split a list differently, as it may one with stray quotes. The numbers given to rows and columns are only tested, and so is that Stet's CSV reader agrees on valid files.
+- In a list split at semicolons, a repair can still remove a column. The reader takes a semicolon after an HTML name for part of an escape, and that rule is only tested. So the two cells `email&phone;Köln` count as one, and are offered `email☎Köln`.
+- It's proved that the guess at the separator follows a `sep=` line, and is never Lines only for a name that ends in `.csv`. Handing it the file's name is only tested.
 
 **What leaves the page is what you approved for the list in front of you.**
 - It's proved that all that's ever copied is that export. So is every download apart from the report, in the encoding that **Save as** is set to. In UTF-8 it's the export byte for byte, and gains a byte order mark just if **For Excel** is ticked and it had none.
 - It's proved that a download in a code page has one byte for each character, and reads back in that code page as exactly the export, less its mark. So nothing is ever written in place of a character that the code page lacks.
 - It's proved that the export is refused only for such a character, that the check behind the bar's warning finds just the cells that have one, in order, and that it finds none exactly when the export can be saved. That the bar shows them and disables Download is only tested, as is the character that it names.
-- It's proved that a newly examined list, split or code page starts with nothing approved or corrected, that no method of a `Job` changes the list or its code page under its approvals, and that approving one chain approves no other. The compiler checks that only a group's card can approve, and only a sample's row can leave a cell out or put it back. The proofs about the page trust Stet's experimental model of one.
+- It's proved that a newly examined list, split or code page starts with nothing approved or corrected, that the list and its code page can't change while their approvals are kept, and that approving one chain approves no other. The compiler checks that only a group's card can approve, and only a sample's row can leave a cell out or put it back.
 - These are only tested: that each button does its job, that a card approves the chain that it shows, that you're asked before a choice is forgotten, that a list which comes again is only taken for the one under review if it's read and guessed alike, that the two controls set **Save as** and **For Excel**, and what the report says.
 
 **Healthy cells are left alone, and damaged ones get the best chain.**
-- It's proved that a repair always scores as less odd than the pasted cell, and that a cell with no oddness gets none.
-- A reading's cost is its oddness, less the excuse for capitals, plus a point for each layer. It's proved that the excuse is between zero and that oddness, and needs both a character from à to ÿ and a layer of UTF-8 read as Windows-1252 or Latin-1.
+- Each text gets a score for how odd it looks. It's proved that a repair always scores as less odd than the pasted cell, and that a cell which scores zero gets none. That a healthy cell scores zero isn't proved, and nor is that a garbled one is noticed.
+- A repair's cost is its oddness plus a point for each layer, less an excuse for capitals beside small accents, as in `KöLN`. It's proved that the excuse is between zero and that oddness, and needs both a character from à to ÿ and a layer of UTF-8 read as Windows-1252 or Latin-1.
 - It's proved that the search tries every chain of up to four known layers that fit. If any passes the checks, with a cost and an oddness below the cell's oddness, the search gives just the cheapest of those, with every tie.
-- It's proved that UTF-8 misread once, in any of the seven code pages, gets a repair from the search if that made it odder by two points or more and the true text passes the checks.
-- The score is a judgment and is only tested. So are the choice among ties, which repairs are marked, the order of the samples, that the excuse is ever given, the list of known layers apart from those seven, and when escapes or the two misreadings between code pages count as fitting. An exact repair can still be wrong: the healthy `àèìòù` is offered as misread Cyrillic, and `UMEÅ’S` as `UMEŒS`, though with a mark. That's why nothing is approved for you.
+- It's proved that UTF-8 misread once, in any of the seven code pages, gets a repair from the search if that made it odder by two points or more and the true text passes the checks. It isn't proved to be the true text, only to cost no more.
+- The score is a judgment and is only tested. So are the choice among ties, which repairs are marked, the order of the samples, that the excuse is ever given, the list of known layers apart from those seven, and when escapes or the two misreadings between code pages count as fitting, which includes telling a link, a path, JSON or markup from damage. An exact repair can still be wrong: the healthy `àèìòù` is offered as misread Cyrillic with no mark, and `UMEÅ’S` as `UMEŒS` with one. That's why nothing is approved for you.
 
 ## How a file is read
 
