@@ -63,3 +63,71 @@ README.md names these gaps, or is silent on them. Each was tried, and could hurt
 - **A garbled byte order mark can stay in the first column's name.** Repairing `"ï»¿Name"`, or `ï»¿Name` after a real mark, leaves an invisible U+FEFF in the name. That also stops a download in any code page.
 - **Corrections aren't examined.** `=1+1` gets no mark. Emptying a cell in a `.csv` file of one column writes a blank line, which an importer may skip.
 - **A combining accent stops the download** in a code page that has the whole letter, as README.md says.
+
+## 2027-01-08, second review, at 784d0e4
+
+This looks where the first didn't, in the same code, so the first's bugs are all still open. It's written in the same way, and was also all seen in the built page, in Chromium.
+
+### What was tried
+
+Nothing was wrong in these, apart from what's listed below:
+- 41,069 messages from programs' translations, in 123 languages and dialects, and about 24,000 words in capitals. Of the 16 that were offered a repair, 7 were truly garbled. The other 9 are of kinds that README.md admits to, such as `SPÄŤ`.
+- 900 of those messages and 43 cells with symbols or emoji, garbled in 11 chains. Over 99% got their true text back.
+- Long cells. 2,000 notes that were garbled twice, 8 MB in all, took 10 s. One cell of 200 to 560 KB took under 2 s to examine, and up to 6 s to open.
+- 50,000 flagged cells: sorting, matches, and one correction for 25,000 equal cells, with its download and report. Each step took under a second.
+- Paging through samples, removing the only correction on the last page, a double click on Remove, searching Flagged and Whole list, the browser's Back, and canceling a scan and going back to the review.
+- Dropping a file or a folder, opening a file again after it changed, UTF-16, a file that's only a byte order mark, and two files joined together.
+
+### Bugs, worst first
+
+**1. A title line or two short rows make a list split at its decimal commas, and a repair then wrecks its row.**
+- Input: `Export;2027-01-08⏎Name;City;Balance⏎Bar &quot;Sol&quot;;Ulm;12,50⏎Lee&#44; Al;Bonn;7,00⏎Cy;Ulm;3,20⏎`. Approve HTML escapes, and download.
+- Right: `"Bar ""Sol""";Ulm;12,50` and `Lee, Al;Bonn;7,00`, as it gives without the title. README.md says that the guess is the separator that splits the most rows alike, and that no cell moves. Semicolons split four rows alike, and commas three.
+- Seen: Split at is Commas, and the rows are `"Bar ""Sol"";Ulm;12",50` and `"Lee, Al;Bonn;7",00`. Her system finds one field in each, not three. There's no mark or flag, and the samples don't show the added quotes. Choosing Semicolons herself avoids it.
+- The same happens with 2,000 more rows. It also happens with no title, if there are 46 rows like Cy's and the list ends `Di;4,00⏎Total;170,70⏎`. And a list with tabs is split at commas if its title has one tab and its names are like `Lee, Al`.
+
+**2. Damage from a neighboring code page gets the wrong letters, with no mark.**
+- Input: `Name,City⏎LĂĄszlĂł,KĂśln⏎JĂźrgen,PĂŠcs⏎JĂłzef,KrakĂłw⏎`, which is UTF-8 read as Latin-2 (ISO 8859-2). Approve the one group.
+- Right: László, Köln, Jürgen and Pécs, or else a flag or a mark on those cells. README.md says that other damage "may go unnoticed", and that an exact repair can be wrong. But here it's turned into other letters, in up to half of a list, and then no longer looks like damage.
+- Seen: `Låszló`, `KÜln`, `Jßrgen` and `PÊcs`, in one group with the true `Józef` and `Kraków`. Only `PÊcs` is marked. Opening `KÜln` shows "Plausibility 100" and "Exact". The table has the other kinds that were tried, on names of countries, regions and languages.
+
+| Damage | Pasted | Right | Offered | Wrong, with no mark or flag |
+|-|-|-|-|-|
+| UTF-8 read as Latin-2 | `KĂśln` | Köln | `KÜln` | 445 of 1,000 |
+| UTF-8 read as Latin-9 (ISO 8859-15) | `HÃ©lÃšne`, `SÃžren` | Hélène, Søren | `HélÚne`, `SÞren` | 190 of 1,000 |
+| Greek (Windows-1253) read as Windows-1252 | `Ãéþñãïò` | Γιώργος | `Гйюсгпт` | 319 of 499 |
+| Hebrew (Windows-1255) read as Windows-1252 | `ùìåí` | שלום | `щмен` | 474 of 500 |
+
+Just opening a healthy Windows-1253 file gives the Greek case.
+
+**3. A letter whose escape was cut short isn't flagged.**
+- Input: `Name,City⏎M&uuml;ller Jos&eac,Ulm⏎Ren%C3%A9e Dupr%C,Ulm⏎Ren\u00e9e Dupr\u00,Ulm⏎Jos&eacut,Ulm⏎`. Each name was cut off inside its last escape, as happens when escaping makes a name too long for its field.
+- Right: all four are flagged, as `Dupr%C3` is. SPEC.md says that lost characters are flagged.
+- Seen: "Flagged (0)". The first three are exported as `Müller Jos&eac`, `Renée Dupr%C` and `Renée Dupr\u00`, as repairs with no mark. `Jos&eacut` is counted healthy.
+
+**4. A plain escape is refused, with a reason that's false.**
+- Input: `Part,Size⏎10k&Omega;,5 &mu;m⏎`.
+- Right: `10kΩ` and `5 μm` are offered, with a mark if need be. Each is one layer of HTML escapes.
+- Seen: "Nothing here can be repaired exactly". Opening the first says that "no chain of up to four layers accounts for it exactly", and below that lists `10kΩ` as an exact reading. She has to correct such cells by hand. The misread `10kÎ©` is counted healthy.
+
+**5. Text that's dragged into the list's box is thrown away.**
+- Input: drag the text `RenÃ©e` from another window, and drop it in the box on the first screen.
+- Right: it's put in the box, as it is in a plain text box in the same browser.
+- Seen: the box stays empty, and nothing is said.
+
+### More on the first review's bug 2
+
+It also hits Polish, and can leave her no Read as at all. A Windows-1250 file with the bytes `Firma;Miasto⏎ALFA SP<D3><A3>KA Z O.O.;Radom⏎BETA SP<D3><A3>KA JAWNA;Opole⏎` happens to be valid UTF-8. So SPÓŁKA is exported as `SPӣKA`, under "No damage found" and with no notice, and Save as Windows-1250 is refused.
+
+### For the owner to decide
+
+README.md names these gaps, or is silent on them. Each was tried, and could hurt a user.
+- **A correction for equal cells can't be changed for them all.** After saving the typo `Mülller` for 25,000 cells, Change has no "Also correct" box, and mends one cell. She has to go through them one at a time, or start again and lose every other choice.
+- **A click beside the correction box closes it** without asking, and what she typed isn't saved.
+- **Cyrillic names without four accents in a row count as healthy.** `Ï¸òð` (Пётр), `Êè¿â` (Київ) and `Ëåâ` (Лев) stay garbled and unflagged, and the first two did so in a list where `Èâàí` was repaired. So did 46 of 500 Ukrainian names.
+- **Other damage that's counted healthy:** any `\u` escapes in a cell where one follows a colon, as in `Ref:\u00c9ric` and the French `Objet\u00a0:\u00a0r\u00e9sili\u00e9`. Also `JOS&EACUTE;`, `Ren\xe9e`, a garbled dash that's alone in its cell (`‚Äî`, `ÔÇô`), and a `?` that stands alone for a lost sign or a Chinese name (`5 ?`, `?`).
+- **A half-done repair has no flag.** `Rue%20%E0%20Paris` becomes `Rue %E0 Paris`.
+- **The report isn't exact.** A cell that starts like a formula gains an apostrophe under Pasted and Exported, as in `'+49 Köln`, so looking that text up in the list fails.
+- **Copy includes a file's byte order mark,** as an invisible character before the first column's name.
+- **Some lists are refused as "isn't a text file":** a CSV with one NUL in it, big-endian UTF-16, and UTF-16 that's one byte short.
+- **Of several files dropped together,** only the first is opened, and nothing says so.
