@@ -148,3 +148,17 @@ test "a CSV file's name counts whatever its encoding" {
   )
   expect split_of(tab) == "comma"
 }
+
+test "a title doesn't make a list split at its decimal commas" {
+  (top, bottom) = ("Export;2027-01-08\nName;City;Balance\n", "Cy;Ulm;3,20\n")
+  tab = review(top + "Bar &quot;Sol&quot;;Ulm;12,50\nLee&#44; Al;Bonn;7,00\n" + bottom)
+  expect split_of(tab) == "semicolon"
+  expect approved_export(tab, "HTML escapes")
+    == top + "\"Bar \"\"Sol\"\"\";Ulm;12,50\nLee, Al;Bonn;7,00\n" + bottom
+}
+
+test "a list isn't split at a sign that fewer of its rows have" {
+  with_tabs = "Export\t2027\nName\tCity\tNo\nLee, Al\tUlm\t1\nDoe, Bo\tBonn\t2\nRoe, Cy\tUlm\t3\n"
+  expect split_of(review(with_tabs)) == "tab"
+  expect split_of(review("Name,Tags\nAl,a;b\nBo,c;d\n")) == "comma"
+}
