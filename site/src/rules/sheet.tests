@@ -112,3 +112,46 @@ test "more rows of the same don't change the guess, wherever its sample ends" {
     expect guess_separator(row.repeat(400)) == guess_separator(row.repeat(2))
   }
 }
+
+// How many tabs, semicolons, commas and bars a row has.
+type FewSigns = Size where it <= 2
+type Signs = (Bool, FewSigns, FewSigns, FewSigns)
+type FewRows = List<Signs> where it.size <= 3
+
+const with_columns: List<Separator> = [:tab, :semicolon, :comma, :bar]
+
+// README.md's rule, worked out from the counts and not from the text.
+fn splits_most_rows_alike(rows: [List<Size>]) -> Separator? {
+  var best: Separator? = none, most = rows.size / 2
+  for at, separator in with_columns {
+    for signs in 1..=2 {
+      alike = rows.count(row => row[at] == signs)
+      if alike > most { (best, most) = (some(separator), alike) }
+    }
+  }
+
+  if best is none and rows.any(row => row[0] > 0) { :tab } else { best }
+}
+
+test "the separator that splits the most rows alike wins, whatever the first rows have" (
+  top: FewRows,
+  usual: Signs,
+  bottom: FewRows,
+  is_long: Bool,
+) {
+  // In a long list, the winner may be ahead by less than one row in a hundred.
+  rows: List<List<Size>> = (top + List.filled(if is_long { 400 } else { 2 }, usual) + bottom).map(
+    ((has_tab, semicolons, commas, bars)) => [if has_tab { 1 } else { 0 }, semicolons, commas, bars]
+  )
+  lines = rows.map(
+    row => "a" + List.filled_by(4, at => "{with_columns[at].text}a".repeat(row[at])).join("")
+  )
+  expect guess_separator(lines.join("\n"))
+    == (splits_most_rows_alike(rows) else splits_most_rows_alike(rows[1..]) else :line)
+}
+
+test "one row can decide the guess in a long list" {
+  expect guess_separator("Export,2027\nName,Tags,No\n" + "Al,a;b,1\n".repeat(1000)) == :comma
+  expect guess_separator("a\n".repeat(200) + "a,b\n".repeat(201)) == :comma
+  expect guess_separator("a,b\n".repeat(200) + "a\n".repeat(200)) == :line
+}
