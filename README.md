@@ -81,7 +81,7 @@ A file that isn't UTF-8 is read as little-endian UTF-16 if it's marked so, and o
 
 The separator is guessed in this order, and can be changed under **Split at**.
 1. A first line that's just `sep=` and a tab, semicolon, comma or bar settles it, after any byte order mark. That line stays in the export.
-2. Otherwise it's the one that splits the most rows alike, if that's more than half of those in the first 20 KB. Failing that, a tab there means Tabs.
+2. Otherwise it's the one that splits the most rows alike, whichever rows those are, if that's more than half of those in the first 20 KB. Blank lines don't count, and a tie goes to the first of tabs, semicolons, commas and bars. Failing that, a tab there means Tabs.
 3. If that finds none, it's tried again without the first line, which may be a title.
 4. If that finds none either, a file whose name ends in `.csv`, in any case, is split at Commas. Any other list is Lines only.
 
@@ -169,8 +169,9 @@ The ticket left these open:
 - A file gets one code page, and only from the seven. She can't overrule whether it's taken for UTF-8, so a Windows-1252 file whose accented cells are mostly garbled is read as mostly UTF-8.
 
 **Splitting**
-- One column that's pasted, or isn't in a `.csv` file, is Lines only. So may be a list with two lines of title. Then an uncovered comma isn't quoted, and a quoted cell that gains a quote has its own quotes made part of its text. Choosing the separator avoids both.
+- One column that's pasted, or isn't in a `.csv` file, is Lines only. So may be a list of a row or two under two lines of title. Then an uncovered comma isn't quoted, and a quoted cell that gains a quote has its own quotes made part of its text. Choosing the separator avoids both.
 - One column in a `.csv` file is taken to use commas, so an uncovered semicolon isn't quoted. And plain lines are split at commas if most of those after the first have one, as in `Name` over `Lee, Al`.
+- The guess only counts rows. So a semicolon list is still split at Commas if more of its rows have one decimal comma than have all their cells, as when it ends in two short rows like `Total;170,70`.
 - A title or a `sep=` line is still Row 1, so it names the columns until she unticks that. A `sep=` line after a garbled byte order mark is only a title.
 
 **Marks**

@@ -186,7 +186,7 @@ pub fn guess_separator(pasted: Str, file_name: Str = "") -> Separator {
     return named
   }
 
-  // A title that has the separator in it makes the rows below it look uneven.
+  // In a list of a few rows, a title can keep the rest from being more than half.
   for rows in [pasted, text[first_line.size..]] {
     guess = guess_from_rows(rows)
     if guess != :line { return guess }
@@ -201,13 +201,13 @@ spec fn starts_by_naming(text: [u8], named: Separator) -> Bool {
     and (text.size == 5 or text[5] is '\n' | '\r')
 }
 
-// Picks the separator that splits the most rows as it does the first. If none does that for more
-// than half of them, each line is a cell.
+// Picks the separator that splits the most rows alike. If none does that for more than half of
+// them, each line is a cell.
 fn guess_from_rows(pasted: Str) -> Separator {
-  var best = Separator.line, best_share = 50
+  var best = Separator.line, best_share = 0.5
   for separator in Separator.all {
     if separator == :line { continue }
-    share = Sheet(first_rows(pasted, separator), separator).percent_of_even_rows()
+    share = Sheet(first_rows(pasted, separator), separator).share_of_even_rows()
     if share > best_share { (best, best_share) = (separator, share) }
   }
 
@@ -228,15 +228,24 @@ fn first_rows(pasted: Str, separator: Separator) -> Str {
   text[..at]
 }
 
-fn Sheet.percent_of_even_rows(self) -> Int {
-  var counts = List<Int>()
+// This isn't rounded, since one row in a thousand can decide between two separators.
+fn Sheet.share_of_even_rows(self) -> F64 {
+  var rows = 0, rows_by_width = Map<Size, Int>()
   for row in 0..@row_count() {
     indexes = @cells_in_row(row)
     if indexes.size == 1 and @cells[indexes[0]].raw.is_blank() { continue }
-    counts.push(indexes.count(index => @cells[index].ending == @separator.text))
+    rows += 1
+    width = @width_of(row)
+    if width > 1 { rows_by_width.increment(width) }
   }
 
-  // A title may come before the first row that's split.
-  usual = counts.first_where(count => count > 0) else return 0
-  counts.count(count => count == usual) * 100 / counts.size
+  alike = rows_by_width.values().max() else return 0.0
+  F64(alike) / F64(rows)
+}
+
+// Goes by the row's separators, since an empty cell at the list's very end isn't among `cells`.
+fn Sheet.width_of(self, row: Size) -> Size {
+  require @separator != :line
+
+  1 + @cells_in_row(row).count(index => @cells[index].ending == @separator.text)
 }

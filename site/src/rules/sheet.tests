@@ -64,7 +64,9 @@ test "the first line is only left out of the guess if it would be Lines only" {
   expect guess_separator("a,b\nc,d;e\nf,g;h") == :comma
   expect guess_separator("Customers; May\nName;City;Zip\nAl;Ulm;1", file_name: "a.csv")
     == :semicolon
-  expect guess_separator("Customers; May\nBy Al; Bo; Cy; Di\nName;City;Zip\nAl;Ulm;1") == :line
+  titles = "Customers; May\nBy Al; Bo; Cy; Di\n"
+  expect guess_separator(titles + "Name;City;Zip\nAl;Ulm;1") == :semicolon
+  expect guess_separator(titles + "Name;City;Zip") == :line
 }
 
 test "a name that ends in .csv decides only where the text doesn't" {
