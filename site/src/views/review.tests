@@ -123,3 +123,30 @@ test "another code page keeps what she said about the first row" {
   tab.type("Read as", "Windows-1250")
   expect tab.texts(css(".place")) == [if has_header { "Row 2, Name" } else { "Row 2, Column 1" }]
 }
+
+fn saved_as(tab: BrowserTab, page: CodePage) -> List<u8> {
+  tab.type("Save as", page.label)
+  earlier = tab.downloads().size
+  tab.click("Download")
+  tab.downloads()[earlier].body
+}
+
+test "a Windows-1251 file whose words pass for UTF-8 can be read in Windows-1251 alone" {
+  (ivan, no): (List<u8>, List<u8>) = ([0xB2, 0xE2, 0xE0, 0xED], [0xCD, 0xB3])
+  file = concat(["Name;SMS;Post\n", ivan, ";", no, ";", no, "\n"])
+  tab = review_file("list.csv", file)
+  tab.type("Read as", "Windows-1251")
+  expect exported(tab) == "Name;SMS;Post\nІван;Ні;Ні\n"
+  expect saved_as(tab, :windows_1251) == file
+}
+
+// This is Windows-1250, and happens to be valid UTF-8 too.
+fn polish_firm() -> List<u8> {
+  concat(["Firma;Miasto\nALFA SP", [0xD3, 0xA3], "KA Z O.O.;Radom\n"])
+}
+
+test "a Windows-1250 file that's valid UTF-8 can be read in Windows-1250" {
+  tab = review_file("list.csv", polish_firm())
+  tab.type("Read as", "Windows-1250")
+  expect exported(tab) == "Firma;Miasto\nALFA SPÓŁKA Z O.O.;Radom\n"
+}
