@@ -32,6 +32,11 @@ pub fn Source.pasted(text: Str) -> Source {
 pub fn Source.in_code_page(self, page: CodePage) -> Source? {
   claim result?.read_as == @legacy_file().map(file => ReadAs.legacy(LegacyFile { ..file, page }))
 
+  // Every byte is read in the code page that she chose.
+  claim if result is some(again) and @legacy_file() is some(file) {
+    again.text == page.decode(file.bytes)
+  }
+
   file = LegacyFile { ..try @legacy_file(), page }
   Source { text: file.text(), read_as: :legacy(file), file_name: @file_name }
 }

@@ -150,3 +150,34 @@ test "a Windows-1250 file that's valid UTF-8 can be read in Windows-1250" {
   tab.type("Read as", "Windows-1250")
   expect exported(tab) == "Firma;Miasto\nALFA SPÓŁKA Z O.O.;Radom\n"
 }
+
+// Bytes that are UTF-8, or are a part of it, or are neither.
+type Scrap = utf8_letter | utf8_mark | high(HighByte) | letter | quote | comma | line_break
+type HighByte = u8 where it >= 128
+type Scraps = List<Scrap> where it.size <= 8
+
+fn bytes_of(scrap: Scrap) -> List<u8> {
+  match scrap {
+    :utf8_letter => [0xCD, 0xB3]
+    :utf8_mark => [0xEF, 0xBB, 0xBF]
+    :high(byte) => [byte]
+    :letter => ['a']
+    :quote => ['"']
+    :comma => [',']
+    :line_break => ['\r', '\n']
+  }
+}
+
+test "any file that's read and saved in one code page comes back, whatever it was taken for" (
+  scraps: Scraps,
+  page: CodePage,
+) {
+  set_time_limit(120s)
+
+  // These starts lean toward UTF-8, a mix and a code page.
+  start = each(concat(["Ні\n"]), concat(["Ні,Ні\n", lodz, "\n"]), concat([lodz, "\n"]))
+  file = start + scraps.flat_map(bytes_of)
+  tab = review_file("list.csv", file)
+  tab.type("Read as", page.label)
+  expect exported(tab) == page.decode(file) and saved_as(tab, page) == file
+}
