@@ -72,9 +72,17 @@ These gaps go for all the rules below. REVIEWS.md has cases where a rule fails i
 
 ## How a file is read
 
-A file that isn't UTF-8 is read as little-endian UTF-16 if it's marked so, and otherwise in a code page. The page says which. If most of its accented cells are UTF-8, those are kept as they are, and the code page is only for the rest.
-- Each file starts at Windows-1252, even if it was last read in another. **Read as** offers the seven code pages that are listed below. Pasted text, UTF-8 and UTF-16 get no choice.
-- Beside it are the first five different cells whose text depends on the choice, as they're now read.
+Pasted text gets no choice. Nor does a file that's all ASCII, or is marked as UTF-8 or little-endian UTF-16 and is valid. Any other file's bytes can't settle it, so the page guesses, and **Read as** overrules the guess.
+
+| The file | Starts at | Read as offers |
+|-|-|-|
+| is valid UTF-8 | UTF-8 | that, and the seven code pages that are listed below |
+| is a mix, since most of its accented cells are UTF-8 | UTF-8 and Windows-1252 | a mix with each of the seven, and the seven alone |
+| is neither | Windows-1252 | the seven |
+
+- A code page alone reads every byte, even those of a byte order mark. A mix keeps what's UTF-8, and has its code page for the rest.
+- Each file starts at its guess, even if it was last read in another way. Unless it's read as UTF-8, a notice says how it was read, and only says that it isn't UTF-8 if it isn't.
+- Beside Read as are the first five different cells whose text depends on the choice, as they're now read. In a file that's taken for a mix, those that aren't UTF-8 come first, whatever she chooses.
 - Choosing examines the file's own bytes again, at the same separator, with nothing approved or left out.
 
 ## How it's split
@@ -143,7 +151,7 @@ The ticket left these open:
 **Save as** offers UTF-8 and the seven code pages of Read as, for every list. It starts at UTF-8, however the file was read. Like **For Excel**, it stays as she set it for a new list, split or Read as. Changing it asks nothing, and changes no approval, correction or left-out cell.
 - In a code page, Download writes the export with one byte for each character. Its quotes, separators, line endings and name are as they are in UTF-8.
 - A code page has no byte order mark, so the list's own is left off, and For Excel is disabled. It keeps its tick for when she's back at UTF-8.
-- The notice about a file that isn't UTF-8 ends by saying what the download will be.
+- The notice about how a file was read ends by saying what the download will be.
 - Copy and Report don't follow it. The report is always UTF-8.
 
 The ticket left these open:
@@ -166,7 +174,8 @@ The ticket left these open:
 
 **Reading**
 - The page can't tell a file's code page. If she leaves a Windows-1250 file at Windows-1252, `Łódź` is still exported as `£ódŸ`. The five cells that are shown may also look the same in two code pages that differ further down.
-- A file gets one code page, and only from the seven. She can't overrule whether it's taken for UTF-8, so a Windows-1252 file whose accented cells are mostly garbled is read as mostly UTF-8.
+- Nor can it tell a code page from UTF-8. Until she chooses one alone, Windows-1251's `Ні` may be exported as `ͳ`, and Windows-1250's `SPÓŁKA` as `SPӣKA`, with no notice if the whole file is valid UTF-8. A Windows-1252 file whose accented cells are mostly garbled starts as a mix.
+- A file gets one code page, and only from the seven. One that isn't taken for a mix isn't offered one.
 
 **Splitting**
 - One column that's pasted, or isn't in a `.csv` file, is Lines only. So may be a list of a row or two under two lines of title. Then an uncovered comma isn't quoted, and a quoted cell that gains a quote has its own quotes made part of its text. Choosing the separator avoids both.

@@ -2,8 +2,7 @@
 import router
 import widgets/dialog
 import ./rules/cell { Separator }
-import ./rules/code_page { CodePage }
-import ./rules/file_text { Source }
+import ./rules/file_text { Decoding, Source }
 import ./rules/job { Job, Refusal }
 import ./rules/repair { Chain }
 import ./rules/sheet { Sheet }
@@ -110,8 +109,8 @@ pub fn go_back() {
 
 pub fn split_at(separator: Separator) { scan(@source, separator) }
 
-pub fn read_as(page: CodePage) {
-  again = @source.in_code_page(page) else panic("only a file in a code page has this choice")
+pub fn read_as(decoding: Decoding) {
+  again = @source.decoded_as(decoding) else panic("only an ambiguous file has this choice")
   scan(again, @surveyed.sheet.separator, has_same_rows: true)
 }
 

@@ -2,23 +2,56 @@
 import ./cell { Separator }
 import ./characters
 import ./code_page { CodePage }
-import ./sheet { Sheet }
+import ./sheet { Sheet, byte_order_mark }
 
-// A list's text and how it was read. `read_as` is none for pasted text or a UTF-8 file.
+// A list's text and how it was read. `read_as` is none for pasted text, and for a UTF-8 file that
+// leaves no doubt.
 pub type Source { pub readonly text: Text, pub readonly read_as: ReadAs?, file_name: Text = "" }
-  // The text is the file's own bytes, in the code page that goes with it.
-  claim if @read_as is some(:legacy(file)) { @text == file.text() }
+  // The text is the file's own bytes, in the decoding that goes with it.
+  claim if @read_as is some(:ambiguous(file)) { @text == file.text() }
 
-pub type ReadAs = utf16 | legacy(LegacyFile)
+pub type ReadAs = utf16 | ambiguous(AmbiguousFile)
 
-// A file that's wholly or partly in a code page. Its bytes can't say which, so the person chooses.
-pub data LegacyFile { bytes: List<u8>, is_mostly_utf8: Bool, page: CodePage }
+// A file whose bytes can't say how to read them. `decoding` starts at `guess`, and she can overrule
+// it.
+pub data AmbiguousFile { bytes: List<u8>, guess: Decoding, decoding: Decoding }
+
+// A mix keeps whatever is UTF-8, and has its code page for the rest.
+pub type Decoding = utf8 | mix(CodePage) | alone(CodePage)
+
+pub fn Decoding.label(self) -> Text {
+  match self {
+    :utf8 => "UTF-8"
+    :mix(page) => "UTF-8 and {page.label}"
+    :alone(page) => page.label
+  }
+}
+
+pub fn Decoding.id(self) -> Text {
+  match self {
+    :utf8 => "utf8"
+    :mix(page) => "utf8_and_{page.name}"
+    :alone(page) => page.name
+  }
+}
+
+pub fn AmbiguousFile.decodings(self) -> List<Decoding> {
+  claim every page in CodePage.all { result.has(:alone(page)) }
+
+  with_utf8: List<Decoding> = match @guess {
+    :utf8 => [:utf8]
+    :mix(_) => CodePage.all.map(page => Decoding.mix(page))
+    :alone(_) => []
+  }
+
+  with_utf8 + CodePage.all.map(page => Decoding.alone(page))
+}
 
 pub fn ReadAs.label(self) -> Text {
   match self {
     :utf16 => "UTF-16"
-    :legacy(file) if file.is_mostly_utf8 => "a mix of UTF-8 and {file.page.label}"
-    :legacy(file) => file.page.label
+    :ambiguous(file) if file.decoding is :mix(_) => "a mix of {file.decoding.label()}"
+    :ambiguous(file) => file.decoding.label()
   }
 }
 
@@ -28,17 +61,18 @@ pub fn Source.pasted(text: Str) -> Source {
   Source { text, read_as: none }
 }
 
-// Reads a file's own bytes again. Returns none for a list that has no code page to choose.
-pub fn Source.in_code_page(self, page: CodePage) -> Source? {
-  claim result?.read_as == @legacy_file().map(file => ReadAs.legacy(LegacyFile { ..file, page }))
+// Reads a file's own bytes again. Returns none for a list that leaves nothing to choose.
+pub fn Source.decoded_as(self, decoding: Decoding) -> Source? {
+  claim result?.read_as
+    == @ambiguous_file().map(file => ReadAs.ambiguous(AmbiguousFile { ..file, decoding }))
 
   // Every byte is read in the code page that she chose.
-  claim if result is some(again) and @legacy_file() is some(file) {
+  claim if result is some(again) and @ambiguous_file() is some(file) and decoding is :alone(page) {
     again.text == page.decode(file.bytes)
   }
 
-  file = LegacyFile { ..try @legacy_file(), page }
-  Source { text: file.text(), read_as: :legacy(file), file_name: @file_name }
+  file = AmbiguousFile { ..try @ambiguous_file(), decoding }
+  Source { text: file.text(), read_as: :ambiguous(file), file_name: @file_name }
 }
 
 pub fn Source.guess_separator(self) -> Separator {
@@ -52,17 +86,26 @@ pub fn Source.is_same_list(self, other: Source) -> Bool {
     and @guess_separator() == other.guess_separator()
 }
 
-pub fn Source.legacy_file(self) -> read LegacyFile? {
-  if @read_as is some(:legacy(file)) { file } else { none }
+pub fn Source.ambiguous_file(self) -> read AmbiguousFile? {
+  if @read_as is some(:ambiguous(file)) { file } else { none }
 }
 
 // Returns none for a file that isn't text, such as a workbook.
 pub fn decode(bytes: [u8], file_name: Str = "") -> Source? {
   // A UTF-8 file is taken byte for byte, and no other is read without saying how.
   claim if result is some(file) and file.read_as is none { file.text.bytes == bytes }
-  claim if is_utf8(bytes) and not bytes.has(0) { result is some(file) and file.read_as is none }
-  claim if result?.read_as is some(:legacy(file)) {
-    file.bytes == bytes and file.page == :windows_1252
+  claim if is_utf8(bytes) and not bytes.has(0) { result is some(file) and file.text.bytes == bytes }
+
+  // Only a byte order mark, or having nothing outside ASCII, leaves her no choice.
+  claim if result is some(file) and file.read_as is none {
+    bytes.is_ascii() or bytes.starts_with("\u{feff}")
+  }
+
+  claim if result?.read_as is some(:ambiguous(file)) {
+    file.bytes == bytes
+      and file.decoding == file.guess
+      and (file.guess == :utf8) == is_utf8(bytes)
+      and file.guess is :utf8 | :mix(:windows_1252) | :alone(:windows_1252)
   }
 
   if bytes is [0xFF, 0xFE, ..] {
@@ -70,9 +113,13 @@ pub fn decode(bytes: [u8], file_name: Str = "") -> Source? {
   }
 
   if bytes.has(0) { return none }
-  if bytes.utf8() is some(text) { return Source { text, read_as: none, file_name } }
-  file = LegacyFile { bytes, is_mostly_utf8: is_mostly_utf8(bytes), page: :windows_1252 }
-  Source { text: file.text(), read_as: :legacy(file), file_name }
+  if (bytes.is_ascii() or bytes.starts_with(byte_order_mark)) and bytes.utf8() is some(text) {
+    return Source { text, read_as: none, file_name }
+  }
+
+  guess = guess_decoding(bytes)
+  file = AmbiguousFile { bytes, guess, decoding: guess }
+  Source { text: file.text(), read_as: :ambiguous(file), file_name }
 }
 
 const ends_a_piece = ascii_set("\t;,|\r\n")
@@ -81,23 +128,31 @@ const ends_a_piece = ascii_set("\t;,|\r\n")
 // The separator isn't known yet, so such a file is read in pieces that are no larger than a cell.
 fn pieces_of(bytes: [u8]) -> List<[u8]> { bytes.chunks_by(byte => ends_a_piece.has(byte)) }
 
-fn is_mostly_utf8(bytes: [u8]) -> Bool {
+fn guess_decoding(bytes: [u8]) -> Decoding {
+  if bytes.utf8() is not none { return :utf8 }
   pieces = pieces_of(bytes)
   in_utf8 = pieces.count(piece => not piece.is_ascii() and piece.utf8() is not none)
-  in_utf8 > pieces.count(piece => piece.utf8() is none)
+  is_mostly_utf8 = in_utf8 > pieces.count(piece => piece.utf8() is none)
+  if is_mostly_utf8 { :mix(:windows_1252) } else { :alone(:windows_1252) }
 }
 
-fn LegacyFile.text(self) -> Text {
-  claim @is_mostly_utf8 or result == @page.decode(@bytes)
-
-  @text_by(bytes => @page.decode(bytes))
+fn AmbiguousFile.text(self) -> Text {
+  match @decoding {
+    :utf8 => @bytes.utf8() else panic("only a valid file is offered as UTF-8")
+    :mix(page) => @text_by(rest => page.decode(rest))
+    :alone(page) => page.decode(@bytes)
+  }
 }
 
-fn LegacyFile.text_by(self, decode_legacy: fn([u8]) -> Text) -> Text {
-  if not @is_mostly_utf8 { return decode_legacy(@bytes) }
+// Reads the pieces that are UTF-8 as she chose, and the others by `decode_rest`.
+fn AmbiguousFile.text_by(self, decode_rest: fn([u8]) -> Text) -> Text {
   var text = ""
   for piece in pieces_of(@bytes) {
-    if piece.utf8() is some(valid) { text.add(valid) } else { text.add(decode_legacy(piece)) }
+    match (piece.utf8(), @decoding) {
+      (none, _) => text.add(decode_rest(piece))
+      (some(_), :alone(page)) => text.add(page.decode(piece))
+      (some(valid), _) => text.add(valid)
+    }
   }
 
   text
@@ -106,18 +161,27 @@ fn LegacyFile.text_by(self, decode_legacy: fn([u8]) -> Text) -> Text {
 const max_telling_cells = 5
 
 // Returns the first few different cells of `list`, which is this file as read, whose text depends
-// on the code page. No byte above ASCII is the same in all of them, so those are the cells that
-// change when such bytes are blotted out.
-pub fn LegacyFile.telling_cells(self, list: Sheet) -> List<Text> {
-  blotted = Sheet(@text_by(blot_out), list.separator)
-  var found = List<Text>()
-  for index, item in list.cells {
-    if item == blotted.cells[index] or found.has(item.value()) { continue }
-    found.push(item.value())
-    if found.size == max_telling_cells { break }
+// on the choice. No byte above ASCII is the same in all code pages, so those are the cells that
+// have one. In a mix, those that aren't UTF-8 come first.
+pub fn AmbiguousFile.telling_cells(self, list: Sheet) -> List<Text> {
+  var found = Set<Text>()
+  if @guess is :mix(_) {
+    blotted = Sheet(@text_by(blot_out), list.separator)
+    for index, item in list.cells {
+      if found.size == max_telling_cells { break }
+      if item != blotted.cells[index] { found.add(item.value()) }
+    }
   }
 
-  found
+  for index, item in list.cells {
+    if found.size == max_telling_cells { break }
+
+    // A code page alone would make a byte order mark a part of the first cell.
+    follows_a_mark = index == 0 and not list.mark.is_empty()
+    if follows_a_mark or not item.raw.bytes.is_ascii() { found.add(item.value()) }
+  }
+
+  found.keys()
 }
 
 fn blot_out(bytes: [u8]) -> Text {

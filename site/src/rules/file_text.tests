@@ -40,16 +40,24 @@ test "a Windows-1252 file is read as that, even where a cell would pass for UTF-
   expect decoded(bytes) == Decoded { text, read_as: "Windows-1252" }
 }
 
-// The slow way, which reads the file in every code page and compares the cells.
-fn cells_that_differ(file: LegacyFile, separator: Separator) -> List<Text> {
-  sheets = CodePage.all.map(page => Sheet(LegacyFile { ..file, page }.text(), separator))
-  var differing = Set<Text>()
-  for index, item in Sheet(file.text(), separator).cells {
-    texts = Set.of(sheets.map(other => other.cells[index].value()))
-    if texts.size > 1 { differing.add(item.value()) }
+// The slow way, which reads each cell's bytes in every way that's offered, and compares the texts.
+fn cells_that_differ(file: AmbiguousFile, separator: Separator) -> List<Text> {
+  list = Sheet(file.text(), separator)
+  as_bytes = Sheet(list.mark + CodePage.latin_1.decode(file.bytes[list.mark.size..]), separator)
+  var not_utf8 = List<Text>(), others = List<Text>()
+  for index, item in list.cells {
+    own = as_bytes.cells[index].raw.char_list().map(char => u8(u32(char)))
+    bytes = if index == 0 { concat([list.mark, own]) } else { own }
+    texts = file.decodings().map(decoding => AmbiguousFile { ..file, bytes, decoding }.text())
+    if Set.of(texts).size == 1 { continue }
+    if file.guess is :mix(_) and bytes.utf8() is none {
+      not_utf8.push(item.value())
+    } else {
+      others.push(item.value())
+    }
   }
 
-  differing.keys()
+  Set.of(not_utf8 + others).keys()
 }
 
 // In a file that's mostly UTF-8, an "é" or a lost character's mark may be from either part.
@@ -70,10 +78,9 @@ const scraps = [
 
 type Scrap = text(u8) | e_acute | high(HighByte)
 
-test "the telling cells are the first five different ones that any code page would change" (
+test "the telling cells are the first five different ones that another choice would change" (
   pieces: List<(Scrap, u8)>,
   is_mostly_utf8: Bool,
-  page: CodePage,
   separator: Separator,
 ) {
   var bytes = List<u8>()
@@ -87,13 +94,31 @@ test "the telling cells are the first five different ones that any code page wou
     bytes.extend(if after % 2 == 0 { separator.text } else { scraps[(after / 2) % scraps.size] })
   }
 
-  file = LegacyFile { bytes, is_mostly_utf8, page }
-  expect file.telling_cells(Sheet(file.text(), separator))
-    == cells_that_differ(file, separator).first_items(5)
+  guess: Decoding = if is_mostly_utf8 {
+    :mix(:windows_1252)
+  } else if bytes.utf8() is none {
+    :alone(:windows_1252)
+  } else {
+    :utf8
+  }
+
+  for decoding in AmbiguousFile { bytes, guess, decoding: guess }.decodings() {
+    file = AmbiguousFile { bytes, guess, decoding }
+    expect file.telling_cells(Sheet(file.text(), separator))
+      == cells_that_differ(file, separator).first_items(5)
+  }
 }
 
 test "no byte above ASCII means the same in every code page" {
   for byte in 128..256 {
     expect Set.of(CodePage.all.map(page => page.char_of(u8(byte)))).size > 1
   }
+}
+
+test "in a mix, the cell after a byte order mark depends on the choice, even if it's quoted" {
+  source = decode(concat(["\u{feff}\"a,b\",é\nü,", [0xE9, 'x']])) else panic("it's text")
+  file = source.ambiguous_file() else panic("it's a mix")
+  expect file.telling_cells(Sheet(source.text, :comma)) == ["éx", "a,b", "é", "ü"]
+  alone = AmbiguousFile { ..file, decoding: :alone(:windows_1252) }
+  expect alone.telling_cells(Sheet(alone.text(), :comma)) == ["éx", "ï»¿\"a", "Ã©", "Ã¼"]
 }

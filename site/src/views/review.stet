@@ -1,8 +1,7 @@
 import icons { Icon }
 import widgets/tabs
 import ../rules/cell { Separator }
-import ../rules/code_page { CodePage }
-import ../rules/file_text { LegacyFile }
+import ../rules/file_text { AmbiguousFile, ReadAs }
 import ../rules/tracing
 import ../session
 import ./export_bar { ExportBar }
@@ -16,7 +15,7 @@ type Section = groups | flagged | whole_list
 
 pub view Review() {
   var section = Section.groups
-  live page = session.source.legacy_file()?.page
+  live decoding = session.source.ambiguous_file()?.decoding.id()
   live group_count = session.groups.size + if session.corrections.is_empty() { 0 } else { 1 }
 
   <main class="review">
@@ -37,7 +36,7 @@ pub view Review() {
       }
     </tabs.Tabs>
     // Another separator or code page makes other cells, so the tables start over.
-    <tabs.Panel id="sections" key={(session.surveyed.sheet.separator, @page)}>
+    <tabs.Panel id="sections" key={(session.surveyed.sheet.separator, @decoding)}>
       match @section {
         :groups => <Groups/>
         :flagged => <Flagged/>
@@ -86,25 +85,39 @@ view Summary() {
         <li class="share-{share.name}"><b>{count.with_commas()}</b> " {share.label(count)}"</li>
       }
     </ul>
-    if session.source.read_as is some(read_as) {
-      <p class="verdict tone-flagged">
-        "This file isn’t UTF-8, so it was read as {read_as.label()}. "
-        "The download will be {export_bar.save_as_label}."
-      </p>
-    }
-    if session.source.legacy_file() is some(file) { <CodePageChoice file={file}/> }
+    if session.source.read_as is some(read_as) { <EncodingNotice read_as={read_as}/> }
+    if session.source.ambiguous_file() is some(file) { <DecodingChoice file={file}/> }
   </header>
 }
 
-view CodePageChoice(file: LegacyFile) {
+view EncodingNotice(read_as: ReadAs) {
+  if read_as is :ambiguous(file) and file.decoding == :utf8 { return }
+
+  <p class="verdict tone-flagged">
+    if read_as is :ambiguous(AmbiguousFile { guess: :utf8, .. }) {
+      "This file was read as {read_as.label()}, as you chose. "
+    } else {
+      "This file isn’t UTF-8, so it was read as {read_as.label()}. "
+    }
+    "The download will be {export_bar.save_as_label}."
+  </p>
+}
+
+view DecodingChoice(file: AmbiguousFile) {
   live telling = file.telling_cells(session.surveyed.sheet)
+
+  fn choose(id: Str) {
+    session.read_as(
+      file.decodings().first_where(decoding => decoding.id() == id) else panic("it's an option")
+    )
+  }
 
   <div class="row read-as">
     <label>
       "Read as"
-      <select value={file.page} on.change={session.read_as(value)}>
-        for page in CodePage.all {
-          <option value={page.name}>{page.label}</option>
+      <select value={file.decoding.id()} on.change={choose(value)}>
+        for decoding in file.decodings() key decoding.id() {
+          <option value={decoding.id()}>{decoding.label()}</option>
         }
       </select>
     </label>

@@ -11,9 +11,18 @@ fn polish_file() -> List<u8> { concat(["Name,City\nRen&eacute;e,", lodz, "\n"]) 
 
 fn telling(tab: BrowserTab) -> List<Text> { tab.texts(css(".read-as li")) }
 
+fn offered(tab: BrowserTab) -> List<Text> { tab.texts(css(".read-as option")) }
+
+fn notices(tab: BrowserTab) -> List<Text> { tab.texts(css(".summary .verdict")) }
+
+const the_seven: List<Text> = [
+  "Windows-1252", "Latin-1", "Mac Roman", "Windows-1250", "Windows-1251", "DOS 437", "DOS 850",
+]
+
 test "a healthy Windows-1250 file can be exported as it was written" {
   tab = review_file("list.csv", polish_file())
   expect tab.value("Read as") == "windows_1252" and telling(tab) == ["£ódŸ"]
+  expect offered(tab) == the_seven
   tab.type("Read as", "Windows-1250")
   expect telling(tab) == ["Łódź"]
   tab.click("Download")
@@ -27,7 +36,7 @@ test "every character of every code page can be exported, alone or among UTF-8" 
   in_utf8 = each("", "Zoë\nKöln\n")
   upper_half = List.filled_by(128, at => u8(128 + at))
   tab = review_file("list.txt", concat([in_utf8, upper_half]))
-  tab.type("Read as", page.label)
+  tab.type("Read as", if in_utf8.is_empty() { "{page.label}" } else { "UTF-8 and {page.label}" })
   how = if in_utf8.is_empty() { "{page.label}" } else { "a mix of UTF-8 and {page.label}" }
   expect tab.is_visible(
     "This file isn’t UTF-8, so it was read as {how}. The download will be UTF-8."
@@ -56,18 +65,22 @@ test "another code page forgets her approvals only if she agrees, and doesn't ou
 
 const utf8_rows = "Name,City\nRenée,Köln\nZoë,Málaga\n"
 
-test "in a file that's mostly UTF-8, the code page is only for the rest" {
+test "in a file that's mostly UTF-8, the code page is for the rest or for all, as she chooses" {
   tab = review_file("list.csv", concat([utf8_rows, "Al,", lodz, "\n"]))
-  expect telling(tab) == ["£ódŸ"]
-  tab.type("Read as", "Windows-1250")
+  expect telling(tab) == ["£ódŸ", "Renée", "Köln", "Zoë", "Málaga"]
+  tab.type("Read as", "UTF-8 and Windows-1250")
   expect exported(tab) == "{utf8_rows}Al,Łódź\n"
+  tab.type("Read as", "Windows-1250")
+  expect telling(tab) == ["Łódź", "RenĂ©e", "KĂ¶ln", "ZoĂ«", "MĂˇlaga"]
+  expect exported(tab) == "Name,City\nRenĂ©e,KĂ¶ln\nZoĂ«,MĂˇlaga\nAl,Łódź\n"
 }
 
-test "pasted text, UTF-8 and UTF-16 have no code page to choose" {
+test "pasted text, ASCII, marked UTF-8 and UTF-16 have no code page to choose" {
   list = "{utf8_rows}Al,Łódź\n"
   var in_utf16: List<u8> = [0xFF, 0xFE]
   for unit in list.to_utf16() { in_utf16.put_le16(unit) }
-  for tab in [review(list), review_file("a.csv", list), review_file("b.csv", in_utf16)] {
+  files = [concat(["a,b\n".repeat(4)]), concat(["\u{feff}", list]), in_utf16]
+  for tab in [review(list)] + files.map(file => review_file("a.csv", file)) {
     expect tab.is_visible("No damage found in 8 cells") and not tab.is_visible("Read as")
   }
 }
@@ -135,7 +148,12 @@ test "a Windows-1251 file whose words pass for UTF-8 can be read in Windows-1251
   (ivan, no): (List<u8>, List<u8>) = ([0xB2, 0xE2, 0xE0, 0xED], [0xCD, 0xB3])
   file = concat(["Name;SMS;Post\n", ivan, ";", no, ";", no, "\n"])
   tab = review_file("list.csv", file)
+  expect offered(tab) == the_seven.map(page => "UTF-8 and {page}") + the_seven
+  expect tab.value("Read as") == "utf8_and_windows_1252" and telling(tab) == ["²âàí", "ͳ"]
   tab.type("Read as", "Windows-1251")
+  expect telling(tab) == ["Іван", "Ні"]
+  expect notices(tab)
+    == ["This file isn’t UTF-8, so it was read as Windows-1251. The download will be UTF-8."]
   expect exported(tab) == "Name;SMS;Post\nІван;Ні;Ні\n"
   expect saved_as(tab, :windows_1251) == file
 }
@@ -147,14 +165,41 @@ fn polish_firm() -> List<u8> {
 
 test "a Windows-1250 file that's valid UTF-8 can be read in Windows-1250" {
   tab = review_file("list.csv", polish_firm())
+  expect offered(tab) == ["UTF-8"] + the_seven
+  expect tab.value("Read as") == "utf8" and telling(tab) == ["ALFA SPӣKA Z O.O."]
+  expect notices(tab) == []
   tab.type("Read as", "Windows-1250")
   expect exported(tab) == "Firma;Miasto\nALFA SPÓŁKA Z O.O.;Radom\n"
+  expect telling(tab) == ["ALFA SPÓŁKA Z O.O."]
+  expect notices(tab)
+    == ["This file was read as Windows-1250, as you chose. The download will be UTF-8."]
+  tab.type("Read as", "UTF-8")
+  expect exported(tab).bytes == polish_firm() and notices(tab) == []
+}
+
+test "a UTF-8 file's approvals are only forgotten for a code page if she agrees" {
+  tab = review_file("list.txt", "Zoë\nA%26B")
+  tab.click("Approve Percent codes")
+  tab.type("Read as", "Latin-1")
+  tab.click("Cancel")
+  expect tab.value("Read as") == "utf8" and exported(tab) == "Zoë\nA&B"
+  tab.type("Read as", "Latin-1")
+  tab.click("Start again")
+  expect tab.value("Read as") == "latin_1" and exported(tab) == "ZoÃ«\nA%26B"
+}
+
+test "a mix and its code page alone don't share a group's place among its samples" {
+  tab = review_file("list.txt", concat(["a%20b\n".repeat(6), "é\nü\n", lodz]))
+  tab.click("Next page")
+  tab.type("Read as", "Windows-1252")
+  expect tab.texts(css(".place"))[..2] == ["Row 1", "Row 2"]
 }
 
 // Bytes that are UTF-8, or are a part of it, or are neither.
 type Scrap = utf8_letter | utf8_mark | high(HighByte) | letter | quote | comma | line_break
 type HighByte = u8 where it >= 128
 type Scraps = List<Scrap> where it.size <= 8
+type Leaning = to_utf8 | to_a_mix | to_a_marked_mix | to_a_code_page
 
 fn bytes_of(scrap: Scrap) -> List<u8> {
   match scrap {
@@ -169,13 +214,18 @@ fn bytes_of(scrap: Scrap) -> List<u8> {
 }
 
 test "any file that's read and saved in one code page comes back, whatever it was taken for" (
+  leaning: Leaning,
   scraps: Scraps,
   page: CodePage,
 ) {
   set_time_limit(120s)
+  start = match leaning {
+    :to_utf8 => concat(["Ні\n"])
+    :to_a_mix => concat(["Ні,Ні\n", lodz, "\n"])
+    :to_a_marked_mix => concat(["\u{feff}Ні,Ні\n", lodz, "\n"])
+    :to_a_code_page => concat([lodz, "\n"])
+  }
 
-  // These starts lean toward UTF-8, a mix and a code page.
-  start = each(concat(["Ні\n"]), concat(["Ні,Ні\n", lodz, "\n"]), concat([lodz, "\n"]))
   file = start + scraps.flat_map(bytes_of)
   tab = review_file("list.csv", file)
   tab.type("Read as", page.label)
