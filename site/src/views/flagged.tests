@@ -1,5 +1,5 @@
 import test_tabs { css, role, wait }
-import ../helpers { customers, review, save_correction }
+import ../helpers { customers, exported, review, save_correction }
 
 with test_tabs
 
@@ -160,4 +160,23 @@ test "her filter stays even when its last cell has been corrected" {
   tab.press("escape")
   save_correction(tab, "Row 1", "Köln")
   expect tab.is_visible("Flagged (1)") and tab.count(css(".place")) == 0
+}
+
+test "a healthy row doesn't lose a column to what looks like an HTML escape" {
+  (top, healthy) = ("Name;Contact;City\nAl;email&phone;Köln\n", "Cy;post;Ulm\n")
+  tab = review(top + "Bo &amp; Co;post;Bonn\n" + healthy + "ZoÃ«;\"fax &amp; post\"\n")
+  tab.click("Approve HTML escapes")
+  tab.click("Approve UTF-8 read as Windows-1252")
+  expect exported(tab) == top + "Bo & Co;post;Bonn\n" + healthy + "Zoë;\"fax & post\"\n"
+  expect tab.is_visible("Groups (2)")
+  tab.click("Flagged (1)")
+  expect tab.texts(css(".cell-text")) == ["email&phone;Köln"]
+  expect tab.texts(css(".problem")) == ["Repair would move other cells"]
+}
+
+test "no row loses a column even if most of them would" {
+  tab = review("Name;Contact;City\nAl;email&phone;Köln\nBo;email&phone;Ulm\n")
+  expect tab.is_visible("Groups (0)")
+  tab.click("Flagged (2)")
+  expect tab.texts(css(".problem")) == ["Repair would move other cells"; 2]
 }
