@@ -156,3 +156,37 @@ test "a table keeps its columns under any heading, when it's split as guessed" (
   expect exported.cells.map(item => item.value()) == Sheet(pasted, separator).cells
     .map(item => item.value().replace(damaged, "Lee{separator.text} Al"))
 }
+
+// Her system would split a text at any semicolon that's outside quotes.
+table Field | text: Str              | repaired: Str  | would_split: Bool {
+  healthy   | "Köln"                 | "Köln"         | false
+  empty     | ""                     | ""             | false
+  misread   | "ZoÃ«"                 | "Zoë"          | false
+  quoted    | `"fax &amp; post"`     | `"fax & post"` | false
+  escaped   | "Bo &amp; Co"          | "Bo & Co"      | true
+  two_cells | "email&phone;Köln"     | "email☎Köln"   | true
+  layered   | "Zo&Atilde;&laquo; Li" | "Zoë Li"       | true
+}
+
+type Fields = List<Field> where 1 <= it.size <= 4
+type Table = List<Fields> where 1 <= it.size <= 6
+
+test "a short row keeps every semicolon, and every other repair is made" (
+  rows: Table,
+  has_sep_line: Bool,
+  ends_in_a_break: Bool,
+) {
+  // A last row with nothing in it is no row at all, unless a line break ends it.
+  end = if ends_in_a_break or rows.last() == [Field.empty] { "\n" } else { "" }
+  top = if has_sep_line { "sep=;\n" } else { "" }
+  widths: List<Int> = (if has_sep_line { [2] } else { [] }) + rows.map(row => row.size)
+  pasted = rows.map(row => row.map(field => field.text).join(";"))
+  expected = rows.map(row => {
+    is_short = row.size < rows[0].size or widths.count(width => row.size < width) * 2 > widths.size
+    row
+      .map(field => if is_short and field.would_split { field.text } else { field.repaired })
+      .join(";")
+  })
+
+  expect all_repaired(top + pasted.join("\n") + end, :semicolon) == top + expected.join("\n") + end
+}
