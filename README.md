@@ -168,6 +168,7 @@ The ticket left these open:
 - If chains tie for a cell, it gets the one that fits the most cells in the list.
 - A repair that uncovers a separator or a line break is quoted, so that no cell moves. So is one that puts a tab in a single column, and one that would otherwise take the next semicolon for an escape's, as `Print&copy` would, or close an earlier stray quote.
 - If quotes don't help, the cell stays as pasted and is flagged **Repair would move other cells**, unless it has a loss to flag. That goes for `%2Cb` in `"a,%2Cb`, and for a garbled mark before a quoted name with a separator in it, as in `ï»¿"Last, First"`.
+- In a list split at semicolons, a row is *short* if it has fewer cells than the first row (a `sep=` line aside), or than more than half of the rows. There a cell with a semicolon outside quotes may be several, as `email&phone;Köln` is, so its repair is held back and flagged in the same way. Every row counts toward the half, even a blank one or a `sep=` line.
 - In UTF-8, **For Excel** adds a byte order mark. A browser turns pasted line endings into LF, so open the file to keep them.
 
 ## Limits that remain
@@ -181,6 +182,9 @@ The ticket left these open:
 - One column that's pasted, or isn't in a `.csv` file, is Lines only. So may be a list of a row or two under two lines of title. Then an uncovered comma isn't quoted, and a quoted cell that gains a quote has its own quotes made part of its text. Choosing the separator avoids both.
 - One column in a `.csv` file is taken to use commas, so an uncovered semicolon isn't quoted. And plain lines are split at commas if most of those after the first have one, as in `Name` over `Lee, Al`.
 - The guess only counts rows. So a semicolon list is still split at Commas if more of its rows have one decimal comma than have all their cells, as when it ends in two short rows like `Total;170,70`.
+- A row that only seems whole can still lose a column to `email&phone;Köln`. That takes a row with a cell to spare, or a list in which the first row and half of the rows are no wider, as when it has no header.
+- A true escape in a short row, such as `Bo &amp; Co`, is held back too. So is every one with no quotes around it, if the first row is wider than the rest.
+- A cell that may be several is still shown as one, and a correction of it is written as one.
 - A title or a `sep=` line is still Row 1, so it names the columns until she unticks that. A `sep=` line after a garbled byte order mark is only a title.
 
 **Marks**

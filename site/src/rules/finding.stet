@@ -37,7 +37,7 @@ pub fn Finding.chain(self) -> Chain { @repair?.chain() else [] }
 // The text that the cell would have if its repair were approved.
 pub fn Finding.best_text(self) -> Text { @repair?.text else @pasted }
 
-// Puts a flag in place of a repair that can't be written. A loss is still the first thing to say.
+// Puts a flag in place of a repair that would move cells. A loss is still the first thing to say.
 pub fn Finding.held_back(self) -> Finding {
   flag = match flags.flag_of(@pasted) {
     some(found) if found.is_loss => found

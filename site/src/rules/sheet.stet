@@ -165,6 +165,33 @@ pub fn Sheet.column_count(self) -> Size {
   List.filled_by(@row_count(), row => @cells_in_row(row).size).max() else 0
 }
 
+// A separator at the list's very end has an empty cell after it, which isn't among `cells`.
+fn Sheet.width_of(self, row: Size) -> Size {
+  end = @row_starts.get(row + 1) else @cells.size
+  last = @cells[end - 1]
+  end - @row_starts[row] + if last.ending.is_empty() or last.ends_row() { 0 } else { 1 }
+}
+
+// A row is short if it has fewer cells than this: than the first row, a "sep=" line aside, or than
+// more than half of the rows.
+pub fn Sheet.full_width(self) -> Size {
+  widths = List.filled_by(@row_count(), row => @width_of(row))
+  first_row = if named_separator(@pasted) is none { 0 } else { 1 }
+  var full = widths.get(first_row) else 0
+  while widths.count(width => width > full) * 2 > widths.size { full += 1 }
+  full
+}
+
+// The reader takes the semicolon in "email&phone;Köln" for an escape's. If that leaves the row
+// short, it may well have been a separator.
+pub fn Sheet.may_be_several_cells(self, index: Size, full_width: Size) -> Bool {
+  item = @cells[index]
+  @separator == :semicolon
+    and not item.is_quoted
+    and item.raw.has(';')
+    and @width_of(@place_of(index).row) < full_width
+}
+
 const guessing_sample_size = 20_000
 
 // `file_name` is empty for a pasted list.
@@ -179,20 +206,25 @@ pub fn guess_separator(pasted: Str, file_name: Str = "") -> Separator {
   // Under Lines only, a comma that a repair uncovered would start another column of a CSV file.
   claim if file_name.lower_ascii().ends_with(".csv") { result != :line }
 
+  if named_separator(pasted) is some(named) { return named }
   text = pasted.trim_prefix(byte_order_mark)
-  first_line = text[..min(text.bytes.find_or_end('\n'), text.bytes.find_or_end('\r'))]
-  if first_line.strip_prefix("sep=") is some(sign)
-      and Separator.all.first_where(separator => separator.text == sign) is some(named) {
-    return named
-  }
 
   // In a list of a few rows, a title can keep the rest from being more than half.
-  for rows in [pasted, text[first_line.size..]] {
+  for rows in [pasted, text[first_line(text).size..]] {
     guess = guess_from_rows(rows)
     if guess != :line { return guess }
   }
 
   if file_name.lower_ascii().ends_with(".csv") { :comma } else { :line }
+}
+
+fn first_line(text: Str) -> Str {
+  text[..min(text.bytes.find_or_end('\n'), text.bytes.find_or_end('\r'))]
+}
+
+fn named_separator(pasted: Str) -> Separator? {
+  sign = try first_line(pasted.trim_prefix(byte_order_mark)).strip_prefix("sep=")
+  Separator.all.first_where(separator => separator.text == sign)
 }
 
 spec fn starts_by_naming(text: [u8], named: Separator) -> Bool {
@@ -241,11 +273,4 @@ fn Sheet.share_of_even_rows(self) -> F64 {
 
   alike = rows_by_width.values().max() else return 0.0
   F64(alike) / F64(rows)
-}
-
-// Goes by the row's separators, since an empty cell at the list's very end isn't among `cells`.
-fn Sheet.width_of(self, row: Size) -> Size {
-  require @separator != :line
-
-  1 + @cells_in_row(row).count(index => @cells[index].ending == @separator.text)
 }

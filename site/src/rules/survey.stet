@@ -77,18 +77,21 @@ spec fn is_settled(list: Sheet, index: Size, settled: Finding?) -> Bool {
 
   tied = finding.diagnose(list.cells[index].value())
   found = settled else return tied.is_empty()
-  any option in tied { found == as_offered(list, index, option) }
+  any option in tied { found == as_offered(list, index, option, list.full_width()) }
 }
 
-fn as_offered(list: Sheet, index: Size, found: Finding) -> Finding {
+fn as_offered(list: Sheet, index: Size, found: Finding, full_width: Size) -> Finding {
   require index < list.cells.size
-  claim if found.repair is some(cure) and rewrite(list, index, cure.text) is none {
+  claim if found.repair is some(cure)
+      and (list.may_be_several_cells(index, full_width)
+        or rewrite(list, index, cure.text) is none) {
     result.pasted == found.pasted and result.repair is none and result.flag is not none
   } else {
     result == found
   }
 
-  would_move_cells = found.repair is some(cure) and rewrite(list, index, cure.text) is none
+  would_move_cells = found.repair is some(cure)
+    and (list.may_be_several_cells(index, full_width) or rewrite(list, index, cure.text) is none)
   if would_move_cells { found.held_back() } else { found }
 }
 
@@ -100,7 +103,7 @@ pub fn Scan.finish(take self) -> Survey {
   claim result.sheet == @sheet
 
   @advance(@sheet.cells.size)
-  votes = @count_votes()
+  (votes, full_width) = (@count_votes(), @sheet.full_width())
   var findings = Map<Size, Finding>()
   for index, tied in @options {
     invariant every done, options in @options {
@@ -112,7 +115,7 @@ pub fn Scan.finish(take self) -> Survey {
     }
 
     if tied.min_by(found => -(votes.get(found.chain()) else 0)) is some(best) {
-      findings[index] = as_offered(@sheet, index, best)
+      findings[index] = as_offered(@sheet, index, best, full_width)
     }
   }
 

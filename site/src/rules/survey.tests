@@ -1,3 +1,6 @@
+import ./cell { Separator }
+import ./flags { Flag }
+
 fn groups_of(text: Str) -> List<Text> {
   Survey(Sheet(text, :comma))
     .groups()
@@ -41,4 +44,30 @@ test "scanning in steps finds the same as scanning at once" {
   var scan = Scan(sheet)
   while not scan.is_done() { scan.advance(step) }
   expect scan.finish() == Survey(sheet)
+}
+
+fn flags_at_semicolons(text: Str) -> List<Flag?> {
+  Survey(Sheet(text, :semicolon)).findings.values().map(found => found.flag)
+}
+
+test "a cell that may be several has a loss flagged first, and no flag if it had no repair" {
+  expect flags_at_semicolons("a;b;c\nAl;email&phone;K?ln") == [some(Flag.question_mark)]
+  expect flags_at_semicolons("a;b;c\nAl;<b>R&amp;D</b>") == []
+}
+
+test "an empty cell at the list's very end keeps its row from being short" {
+  expect flags_at_semicolons("a;b;c\nBo &amp; Co;post;") == [none]
+  expect flags_at_semicolons("a;b;c\nBo &amp; Co;post") == [some(Flag.held_back)]
+}
+
+test "a row isn't short for having fewer cells than a sep= line, or than just half of the rows" {
+  expect flags_at_semicolons("{each("", "\u{feff}")}sep=;\r\nName\r\nBo &amp; Co") == [none]
+  expect flags_at_semicolons("Title\nBo &amp; Co\na;b\nc;d") == [none]
+  expect flags_at_semicolons("Title\nBo &amp; Co\na;b\nc;d\ne;f;g") == [some(Flag.held_back)]
+}
+
+test "a short row only holds a repair back in a list that's split at semicolons" {
+  separator = each(Separator.tab, :comma, :bar)
+  survey = Survey(Sheet("a{separator.text}b\nBo &amp; Co", separator))
+  expect survey.findings.get(2)?.best_text() == "Bo & Co"
 }

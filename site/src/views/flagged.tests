@@ -172,6 +172,8 @@ test "a healthy row doesn't lose a column to what looks like an HTML escape" {
   tab.click("Flagged (1)")
   expect tab.texts(css(".cell-text")) == ["email&phone;Köln"]
   expect tab.texts(css(".problem")) == ["Repair would move other cells"]
+  tab.click("Row 2, Contact")
+  expect tab.has_text(css("dialog"), "because its row is short")
 }
 
 test "no row loses a column even if most of them would" {
