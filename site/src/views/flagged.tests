@@ -182,3 +182,12 @@ test "no row loses a column even if most of them would" {
   tab.click("Flagged (2)")
   expect tab.texts(css(".problem")) == ["Repair would move other cells"; 2]
 }
+
+test "what's left of an Armenian or Georgian name is flagged, and real Cyrillic is still offered" {
+  tab = review("ÕÕÕÕÕ\nSonghai ááááá\nÈâàí\nÎÎÎ Ðîìàøêà\nÀÍÍÀ")
+  tab.click("Approve Windows-1251 read as Windows-1252")
+  expect exported(tab) == "ÕÕÕÕÕ\nSonghai ááááá\nИван\nООО Ромашка\nАННА"
+  tab.click("Flagged (2)")
+  expect tab.texts(css("mark")) == ["ÕÕÕÕÕ", "ááááá"]
+  expect tab.texts(css(".problem")) == ["Part of a character lost"; 2]
+}
