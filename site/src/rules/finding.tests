@@ -216,3 +216,23 @@ test "a cell that fits an older mark too shows that one" {
   expect offer("%40 home").1 == :formula
   expect offer(garbled("a山Ivaн Ivaн", :windows_1252, 1)).1 == :still_odd
 }
+
+test "a letter of any script that's left as its first byte, four times over, is flagged and kept" {
+  set_time_limit(120s)
+  (before, after) = each(("", ""), ("Songhai ", ""), ("Èâàí ", ""), ("Èâ", "àí"), ("é", " &amp;"))
+  for letter in List.filled_by(64, at => Char(u8(0xC0 + at))).filter(unicode.is_letter) {
+    stumps = "{letter}".repeat(4)
+    text = before + stumps + after
+    for pasted in [text, text.percent_encode(), garbled(text, :windows_1252, 1)] {
+      tied = diagnose(pasted)
+      expect not tied.is_empty()
+      for found in tied {
+        expect found.best_text().contains(stumps) and found.flag == :cut_short
+      }
+    }
+  }
+}
+
+test "three of a letter in a row, or four of a sign, can still be Cyrillic" {
+  expect offer("ÎÎÎÀ").0 == "ОООА" and offer("ÎÎÎîÎ").0 == "ОООоО" and offer("÷÷÷÷").0 == "чччч"
+}
