@@ -97,7 +97,7 @@ The separator is guessed in this order, and can be changed under **Split at**.
 
 A chain has up to four of these layers, in any order:
 - UTF-8 read as Windows-1252, Latin-1, Mac Roman, Windows-1250, Windows-1251, DOS 437 or DOS 850
-- Windows-1252 read as Latin-1, and Windows-1251 read as Windows-1252 if that left four accents in a row that aren't stumps (see below)
+- Windows-1252 read as Latin-1, and Windows-1251 read as Windows-1252 if that left four accents in a row that aren't stumps, and no letter four times in a row (see below)
 - HTML escapes, percent codes and `\u` escapes
 
 Many systems put only a to z into capitals. So where UTF-8 read as Windows-1252 or Latin-1 gives small letters from à to ÿ, capitals beside them don't count against that repair, and `KÃ¶LN` becomes `KöLN`. No repair changes a letter's case. Other small letters get no such excuse, but most of Europe's come back without it, as in `Å¡IMON`. Among capitals, `ė`, `ķ`, `ŗ` and `ŷ` go unnoticed, since they're garbled to look like the healthy `UMEÅ—LUND`, and so do a few Vietnamese letters. And a few unlikely runs of accents, such as `ÿè` or `Ÿé`, are still taken for a further layer.
@@ -129,6 +129,7 @@ The text can't always settle it, so the rules are simple and lean toward a flag.
 **Part of a character lost** is an `Ã` straight before a letter from a to z (`DÃaz`), or before `Â`, `Å`, `Æ` or `Ë` (`GÃÂ¡bor`). So is an `Ã`, `Â`, `Ä` or `Å` straight after a small letter (`ApaÄe`), an `Ã` or `Â` before a `?`, one that ends a word and follows no capital (`10Â kg`), or an `â€`, unless it starts a whole garbled character.
 - So `MÃLLER` is missed, since it can't be told from `SÃO`, and so is `Åukasz`, which is just like `Åsa`. A healthy `AnnaÅberg` is flagged needlessly.
 - Four or more accents in a row are flagged too if they're all stumps, the first bytes of one script's letters, as in `ÃÂÃÂ` or `ÐÑÑÐ`. So the healthy `jäääär` is flagged needlessly.
+- So is the same letter from À to ÿ four times in a row, as in `ÕÕÕÕÕ`, which was an Armenian name. No text that has that is taken for misread Windows-1251. So Cyrillic that really has it, as `Óðàààà` (`Ураааа`) does, gets no repair, and stumps that take turns, as in `ÔÕÕÖÕ`, are still offered Cyrillic with no flag.
 
 ## Correcting by hand
 

@@ -64,6 +64,7 @@ pub fn marks(text: Str) -> List<Flag?> {
     if run.is_of_stumps { found[run.start..run.end].fill(:cut_short) }
   }
 
+  for start in plausibility.repeated_stumps(chars) { found[start..start + 4].fill(:cut_short) }
   for (start, end) in escapes.find_loss_marks(text) { found[start..end].fill(:replaced) }
 
   found

@@ -190,8 +190,10 @@ fn count_stray_accents(chars: [Char]) -> Size {
 }
 
 // Counts each accented letter that follows three others. Stumps are left out, since no repair can
-// mend them, and one that turned them into letters would seem to have helped.
+// mend them, and one that turned them into letters would seem to have helped. So is all of a text
+// that repeats one, since a misreading is undone for a whole cell or not at all.
 pub fn count_accent_runs(chars: [Char]) -> Size {
+  if not repeated_stumps(chars).is_empty() { return 0 }
   accent_runs(chars).sum(run => if run.is_of_stumps { 0 } else { run.end - run.start - 3 })
 }
 
@@ -217,4 +219,16 @@ pub fn accent_runs(chars: [Char]) -> List<AccentRun> {
   }
 
   runs
+}
+
+// Whatever its script, a word that's down to its stumps is apt to be one letter over and over, as
+// in "ÕÕÕÕÕ". Returns where each four of the same letter start.
+pub fn repeated_stumps(chars: [Char]) -> List<Size> {
+  var starts = List<Size>()
+  for at in 0..chars.size - 3 {
+    is_letter = chars[at] is 'À'..='ÿ' and chars[at] is not '×' | '÷'
+    if is_letter and chars[at + 1..at + 4].all(next => next == chars[at]) { starts.push(at) }
+  }
+
+  starts
 }
