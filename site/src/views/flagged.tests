@@ -191,3 +191,25 @@ test "what's left of an Armenian or Georgian name is flagged, and real Cyrillic 
   expect tab.texts(css("mark")) == ["ÕÕÕÕÕ", "ááááá"]
   expect tab.texts(css(".problem")) == ["Part of a character lost"; 2]
 }
+
+test "a name that was cut off inside an escape is flagged, and repaired as far as it goes" {
+  unrepaired = "\nJos&eacut\nJos&#23\nDupr%C3"
+  tab = review("M&uuml;ller Jos&eac\nRen%C3%A9e Dupr%C\nRen\\u00e9e Dupr\\u00" + unrepaired)
+  for group in ["HTML escapes", "Percent codes", "Backslash escapes"] {
+    tab.click("Approve {group}")
+  }
+
+  expect exported(tab) == "Müller Jos&eac\nRenée Dupr%C\nRenée Dupr\\u00" + unrepaired
+  tab.click("Flagged (6)")
+  expect tab.texts(css("mark")) == ["&eac", "%C", `\u00`, "&eacut", "&#23", "%"]
+  problems = tab.texts(css(".problem"))
+  expect problems[..5] == ["Part of a character lost"; 5] and problems[5] == "No exact repair"
+}
+
+test "firms, percentages and links aren't taken for cut-off escapes" {
+  cells = [
+    "R&D", "AT&T", "Smith&Co", "Black&Decker", "50%", "İndirim %5", "Has she paid?",
+    "https://example.com/?a=1&copy",
+  ]
+  expect review(cells.join("\n")).texts(css("h1")) == ["No damage found in 8 cells"]
+}
