@@ -152,3 +152,60 @@ test "any byte outside ASCII is flagged as a lone percent code, unless it's in a
 test "a percentage isn't taken for a code" {
   expect flag_of(each("100%cacao", "5%de", "%80 indirim", "KDV %80", "%90'a", "10%-90%")) is none
 }
+
+// reference/make.py writes this from Python's table.
+const reference_names: [u8] = embed "reference/html_names.txt"
+
+fn starts_of_html_names() -> Set<Text> {
+  var starts = Set<Text>()
+  for entry in reference_names.words() {
+    name = entry.cut('=').0.utf8_lossy()
+    for size in 1..=name.size { starts.add(name[..size]) }
+  }
+
+  starts
+}
+
+test "a text that ends in a name after & is flagged just if three or more of it start one of HTML's" {
+  set_time_limit(120s)
+  starts = starts_of_html_names()
+  for start in starts {
+    for name in [start, "{start}e", "{start}Z", "{start}1"] {
+      expected: Flag? = if name.size >= 3 and starts.has(name) { :cut_short } else { none }
+      expect flag_of("Jos&{name}") == expected
+    }
+  }
+}
+
+test "an escape that's cut off is flagged and marked, if it ends its text outside a link" {
+  (escape, shortest) = each(
+    ("&eacute;", 4),
+    ("&frac12;", 4),
+    ("&#233;", 2),
+    ("&#xe9;", 2),
+    ("&#X0E9;", 2),
+    ("%C3", 2),
+    ("%2c", 2),
+    (`\u00e9`, 2),
+    (`\uD83D`, 2),
+  )
+  for size in 1..escape.size {
+    stump = escape[..size]
+    expected: Flag? = if size >= shortest { :cut_short } else { none }
+    for before in ["Jos", "Иван", "R&D 5% Zoë", "example.com/a Jos", "example.com/a\u{a0}Jos"] {
+      expect flag_of(before + stump) == expected
+      var marked: List<Flag?> = List.filled(before.char_count(), none)
+      marked.grow_by(size, expected)
+      expect marks(before + stump) == marked
+    }
+
+    for text in ["Jos{stump} Li", "Jos{stump} ", "https://a.b/Jos{stump}", "see a.b/Jos{stump}"] {
+      expect flag_of(text) is none
+    }
+  }
+}
+
+test "an ending that no escape starts with isn't flagged" {
+  expect flag_of(each("Jos&#2a", "Jos&#xg", "Jos&#-1", "5%C", "%C", "Jos%G", `Jos\u0g`, `Jos\U00`))
+    is none
+}
