@@ -131,6 +131,11 @@ The text can't always settle it, so the rules are simple and lean toward a flag.
 - Four or more accents in a row are flagged too if they're all stumps, the first bytes of one script's letters, as in `ÃÂÃÂ` or `ÐÑÑÐ`. So the healthy `jäääär` is flagged needlessly.
 - So is the same letter from À to ÿ four times in a row, as in `ÕÕÕÕÕ`, which was an Armenian name. No text that has that is taken for misread Windows-1251. So Cyrillic that really has it, as `Óðàààà` (`Ураааа`) does, gets no repair, and stumps that take turns, as in `ÔÕÕÖÕ`, are still offered Cyrillic with no flag.
 
+An escape that was cut off has that flag too, if it ends the text outside a link. It changes no repair.
+- That's `&` and three or more characters that begin an HTML name or are all of one (`Jos&eac`), `&#`, `&#x` or `&#X` and any digits of that kind (`Jos&#23`), a letter, `%` and one hex digit (`Dupr%C`), or `\u` and up to three hex digits (`Dupr\u00`).
+- So `Jos&ea` and `Dupr%` are missed, and so is a cut with anything after it, even a space. `Dupr%C3` and `Dupr%C3%A` are **No exact repair**. In a list split at semicolons, the one after `Jos&#23` is taken for the escape's own, so that cut is missed too.
+- The healthy `male&female`, `Print&copy` and `C:\docs\u1` are flagged needlessly.
+
 ## Correcting by hand
 
 Any cell that wasn't pasted empty can be corrected, even a healthy one or a column's name. The box starts with its *best text*: its correction, else its offered repair, else what was pasted.

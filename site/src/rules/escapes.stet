@@ -3,6 +3,7 @@
 // back exactly.
 import html
 import unicode
+import html/entities
 import ./characters
 
 pub table Scheme | label: Str          | opener: u8 {
@@ -116,6 +117,43 @@ pub fn has_escaped_loss_mark(text: Str) -> Bool {
         and not find_loss_marks(scheme.unescape(text).text).is_empty()
     )
 }
+
+// A field that's too short can cut its last escape off, as in "Jos&eac". This returns how many
+// characters of one the text ends in, or 0 if it ends in none or in a link.
+pub fn cut_off_size(text: Str) -> Size {
+  for scheme in Scheme.all {
+    (before, some(rest)) = text.cut_last(scheme.opener) else continue
+    if scheme.is_cut_off(before, rest) and not ends_in_a_link(text) { return 1 + rest.size }
+  }
+
+  0
+}
+
+// `before` and `rest` are on either side of the opener.
+fn Scheme.is_cut_off(self, before: Str, rest: [u8]) -> Bool {
+  match (self, rest) {
+    (:html, ['#', 'x' | 'X', ..]) => are_digits(rest[2..], 16)
+    (:html, ['#', ..]) => are_digits(rest[1..], 10)
+    (:html, _) => rest.size >= 3 and starts_an_html_name(rest)
+    (:percent, [_]) =>
+      are_digits(rest, 16) and characters.kind_of(before.char_list().last() else ' ').is_letter()
+    (:backslash, ['u', ..]) => rest.size <= 4 and are_digits(rest[1..], 16)
+    else => false
+  }
+}
+
+fn are_digits(text: [u8], radix: Int) -> Bool { text.all(byte => byte.to_digit(radix) is not none) }
+
+// Each line of the table has a name with any semicolon, a space and the name's text.
+const sorted_html_names: List<Text> =
+  entities.table.utf8_lossy().lines().map(line => copy line.cut(' ').0.trim_suffix(";")).sorted()
+
+fn starts_an_html_name(start: [u8]) -> Bool {
+  sorted_html_names.get(sorted_html_names.partition_point(name => name.bytes < start)) is some(name)
+    and name.bytes.starts_with(start)
+}
+
+fn ends_in_a_link(text: Str) -> Bool { has_link(unicode.words(text).last() else "") }
 
 fn Scheme.belongs_in(self, text: Str) -> Bool {
   match self {

@@ -22,7 +22,8 @@ pub fn flag_of(text: Str) -> Flag? {
     return worst_mark(text) else :unexplained
   }
 
-  if text.bytes.is_ascii() and not text.has('?') and not text.has('%') { return none }
+  is_plain = text.bytes.is_ascii() and not text.has('?') and not text.has('%')
+  if is_plain and escapes.cut_off_size(text) == 0 { return none }
   worst_mark(text)
 }
 
@@ -65,6 +66,7 @@ pub fn marks(text: Str) -> List<Flag?> {
   }
 
   for start in plausibility.repeated_stumps(chars) { found[start..start + 4].fill(:cut_short) }
+  found[chars.size - escapes.cut_off_size(text)..].fill(:cut_short)
   for (start, end) in escapes.find_loss_marks(text) { found[start..end].fill(:replaced) }
 
   found

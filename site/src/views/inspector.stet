@@ -69,7 +69,7 @@ view Replay(cure: Repair) {
 table explain(flag: Flag) -> Str {
   :replaced      => "A program couldn’t read a character, and wrote \u{fffd} or the substitute character (SUB) in its place. Nothing says what it was."
   :question_mark => "A program that can’t store a character often writes ? instead. If so, nothing says what it was."
-  :cut_short     => "This has the start of a garbled character, but the byte that says which one is gone."
+  :cut_short     => "This has the start of a garbled or escaped character, but the rest of it is gone."
   :unexplained   => "This looks garbled, but no chain of up to four layers accounts for it exactly. Often only a part of the cell was damaged."
   :held_back     => "This has an exact repair, but writing it would move other cells. That’s usually because of a stray quote here or earlier in the list, or because its row is short, so that a semicolon here may stand between two cells. If so, the row may be right as it is. Otherwise mend that quote, or this cell, by hand."
 }
