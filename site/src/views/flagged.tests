@@ -34,6 +34,12 @@ test "a name whose last letter became a ? is flagged, and exported as it was" {
   expect tab.copied() == names.join("\n")
 }
 
+test "a house number doesn't make a name with a lost letter pass for a question" {
+  tab = review("12 Rue Andr?\nRue Andr?")
+  tab.click("Flagged (2)")
+  expect tab.texts(css(".problem")) == ["Probably lost, now a ?"; 2]
+}
+
 test "questions, links and real capitals aren't flagged" {
   cells = [
     "Has she paid?", "Has she paid? Call her", "¿Qué tal?", "Ça va ?",
