@@ -74,7 +74,7 @@ data Part { word: Word, question_marks: MarkCount, gap: Gap }
 type Parts = List<Part> where it.size <= 5
 
 test "a ? after a letter is flagged, unless it's in a link or ends a question" (parts: Parts) {
-  is_name = parts.all(part => part.word.is_capitalized)
+  is_name = parts.all(part => part.word.is_capitalized or not part.word.has_letter)
   var text = "", expected = List<Flag?>()
   for index, part in parts {
     next = parts.get(index + 1)
@@ -92,6 +92,15 @@ test "a ? after a letter is flagged, unless it's in a link or ends a question" (
 
   expect marks(text) == expected
   expect flag_of(text) == expected.filter_map(mark => mark).first()
+}
+
+test "something with no letter in it, put before a text's last word, never changes its flag" {
+  words = each("Rue Andr?", "éRIC DUPR?", "Has she paid?", "Paid?").words().list()
+  for extra in ["12", "&", "-", "(3)", "№5", "1½"] {
+    for at in 0..words.size {
+      expect flag_of((words[..at] + [extra] + words[at..]).join(" ")) == flag_of(words.join(" "))
+    }
+  }
 }
 
 test "a word with a ? in place of any of its letters is flagged" {
