@@ -123,8 +123,8 @@ The text can't always settle it, so the rules are simple and lean toward a flag.
 
 **Probably lost, now a ?** is a `?` outside a link that comes straight after a letter (`Andr?`), comes before a small or capital letter (`?ukasz`), or starts a word with `??`.
 - A single `?` is taken for a question if it has two or more words before it, and either ends the cell or has white space and then a capital after it. It's still flagged if every word in the cell starts with a capital, as in `Ana Jos?`, or with an accent that was left small among capitals, as in `éRIC DUPR?`.
-- Words and links run from one white space to the next. A word has a letter in it, and the one that the `?` touches counts.
-- So `Paid?` is flagged needlessly, and `Maria de Jos?` is missed, since it can't be told from `Has she paid?`.
+- Words and links run from one white space to the next. A word has a letter in it, so `12 Rue Andr?` is flagged, and the one that the `?` touches counts.
+- So `Paid?` is flagged needlessly, and `Maria de Jos?` and `12b Rue Andr?` are missed, since they can't be told from `Has she paid?`.
 
 **Part of a character lost** is an `Ã` straight before a letter from a to z (`DÃaz`), or before `Â`, `Å`, `Æ` or `Ë` (`GÃÂ¡bor`). So is an `Ã`, `Â`, `Ä` or `Å` straight after a small letter (`ApaÄe`), an `Ã` or `Â` before a `?`, one that ends a word and follows no capital (`10Â kg`), or an `â€`, unless it starts a whole garbled character.
 - So `MÃLLER` is missed, since it can't be told from `SÃO`, and so is `Åukasz`, which is just like `Åsa`. A healthy `AnnaÅberg` is flagged needlessly.

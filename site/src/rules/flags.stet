@@ -74,9 +74,11 @@ pub fn marks(text: Str) -> List<Flag?> {
 
 fn char_at(chars: [Char], at: Int) -> Char { chars.get(at) else ' ' }
 
+fn has_letter(chars: [Char]) -> Bool { chars.any(char => kind_of(char).is_letter()) }
+
 // Such as "Jos? Garcia", where a question mark after a word is unlikely to be asking anything.
 fn is_like_a_name(text: Str) -> Bool {
-  words = unicode.words(text)
+  words = unicode.words(text).filter(word => has_letter(word.char_list()))
   is_in_capitals = text.upper_ascii() == text
   words.size >= 2 and words.all(word => {
     initial = char_at(word.char_list(), 0)
@@ -95,7 +97,7 @@ fn places_of(chars: [Char], has_link: Bool) -> List<Place> {
   for end in 0..=chars.size {
     if not char_at(chars, end).is_space() { continue }
     word = chars[places.size..end]
-    if word.any(char => kind_of(char).is_letter()) { words_so_far += 1 }
+    if has_letter(word) { words_so_far += 1 }
     is_in_link = has_link and escapes.has_link(Text.from_chars(word))
     places.grow_by(word.size + 1, Place { words_so_far, is_in_link })
   }
