@@ -9,6 +9,10 @@ import ./sheet { Sheet, byte_order_mark }
 pub type Source { pub readonly text: Text, pub readonly read_as: ReadAs?, file_name: Text = "" }
   // The text is the file's own bytes, in the decoding that goes with it.
   claim if @read_as is some(:ambiguous(file)) { @text == file.text() }
+  // A code page alone reads every byte.
+  claim if @read_as is some(:ambiguous(file)) and file.decoding is :alone(page) {
+    @text == page.decode(file.bytes)
+  }
 
 pub type ReadAs = utf16 | ambiguous(AmbiguousFile)
 
@@ -65,11 +69,6 @@ pub fn Source.pasted(text: Str) -> Source {
 pub fn Source.decoded_as(self, decoding: Decoding) -> Source? {
   claim result?.read_as
     == @ambiguous_file().map(file => ReadAs.ambiguous(AmbiguousFile { ..file, decoding }))
-
-  // Every byte is read in the code page that she chose.
-  claim if result is some(again) and @ambiguous_file() is some(file) and decoding is :alone(page) {
-    again.text == page.decode(file.bytes)
-  }
 
   file = AmbiguousFile { ..try @ambiguous_file(), decoding }
   Source { text: file.text(), read_as: :ambiguous(file), file_name: @file_name }

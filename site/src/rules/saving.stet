@@ -1,6 +1,7 @@
 // Turns the export into the bytes of a download. A `page` of none stands for UTF-8.
 import ./choices { Choices }
 import ./code_page { CodePage }
+import ./job { Job }
 import ./sheet { byte_order_mark }
 import ./survey { Survey }
 
@@ -33,6 +34,24 @@ pub fn file_bytes(list: Str, page: CodePage?, is_for_excel: Bool) -> List<u8>? {
 
   needs_mark = is_for_excel and not list.starts_with(byte_order_mark)
   concat([if needs_mark { byte_order_mark } else { "" }, list])
+}
+
+// If she chooses a code page alone, approves nothing and saves in that code page, she gets her file
+// back byte for byte.
+pub proof fn her_file_comes_back(job: Job, is_for_excel: Bool) {
+  require job.chosen.approved.is_empty(), not job.chosen.approves_corrections
+  claim if job.source.read_as is some(:ambiguous(file))
+      and file.decoding is :alone(page)
+      and page.decode(file.bytes) returns _
+      and job.chosen.write_list(job.surveyed) returns list {
+    file_bytes(list, page, is_for_excel) is some(bytes) and bytes == file.bytes
+  }
+
+  if job.source.read_as is some(:ambiguous(file))
+      and file.decoding is :alone(page)
+      and page.decode(file.bytes) returns _ {
+    saving_undoes_reading(page, file.bytes, job.source.text, is_for_excel)
+  }
 }
 
 // Some byte of the code page stands for each character of the text.

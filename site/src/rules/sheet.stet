@@ -172,14 +172,54 @@ fn Sheet.width_of(self, row: Size) -> Size {
   end - @row_starts[row] + if last.ending.is_empty() or last.ends_row() { 0 } else { 1 }
 }
 
-// A row is short if it has fewer cells than this: than the first row, a "sep=" line aside, or than
-// more than half of the rows.
+// It has fewer cells than the first row, a "sep=" line aside, or than more than half of the rows.
+pub spec fn Sheet.is_short(self, row: Size) -> Bool {
+  widths = range_list(0, @row_count()).map(other => @width_of(other))
+  has_sep_line = any named in Separator.all {
+    named != :line and starts_by_naming(@pasted.trim_prefix(byte_order_mark), named)
+  }
+
+  @width_of(row) < (widths.get(if has_sep_line { 1 } else { 0 }) else 0)
+    or are_mostly_wider(widths, @width_of(row))
+}
+
+// Returns the fewest cells that a row can have and not be short.
 pub fn Sheet.full_width(self) -> Size {
+  claim every row in 0..@row_count() { @is_short(row) == (@width_of(row) < result) }
+
   widths = List.filled_by(@row_count(), row => @width_of(row))
   first_row = if named_separator(@pasted) is none { 0 } else { 1 }
-  var full = widths.get(first_row) else 0
-  while widths.count(width => width > full) * 2 > widths.size { full += 1 }
-  full
+  prove widths == range_list(0, @row_count()).map(other => @width_of(other))
+  max(widths.get(first_row) else 0, median(widths))
+}
+
+// Each pass goes over rows that are mostly wider than it, so there are few passes for each cell.
+fn median(widths: [Size]) -> Size {
+  claim every width: Size { (width < result) == are_mostly_wider(widths, width) }
+
+  var found: Size = 0
+  while widths.count(other => found < other) * 2 > widths.size {
+    invariant every width in 0..found { are_mostly_wider(widths, width) }
+
+    found += 1
+  }
+
+  prove every width: Size { width < found or not are_mostly_wider(widths, width) } by {
+    if found <= width { fewer_are_wider(widths, found, width) }
+  }
+
+  found
+}
+
+spec fn are_mostly_wider(widths: [Size], width: Int) -> Bool {
+  widths.count(other => width < other) * 2 > widths.size
+}
+
+proof fn fewer_are_wider(widths: [Size], narrow: Int, wide: Int) {
+  require narrow <= wide
+  claim widths.count(other => wide < other) <= widths.count(other => narrow < other)
+
+  if widths.size > 0 { fewer_are_wider(widths[..widths.size - 1], narrow, wide) }
 }
 
 // The reader takes the semicolon in "email&phone;Köln" for an escape's. If that leaves the row
@@ -223,6 +263,11 @@ fn first_line(text: Str) -> Str {
 }
 
 fn named_separator(pasted: Str) -> Separator? {
+  claim every named in Separator.all {
+    (result == named)
+      == (named != :line and starts_by_naming(pasted.trim_prefix(byte_order_mark), named))
+  }
+
   sign = try first_line(pasted.trim_prefix(byte_order_mark)).strip_prefix("sep=")
   Separator.all.first_where(separator => separator.text == sign)
 }

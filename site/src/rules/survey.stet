@@ -65,6 +65,13 @@ pub type Survey { pub readonly sheet: Sheet, pub readonly findings: Map<Size, Fi
       rewrite(@sheet, index, cure.text) is not none
     }
   }
+  // No repair takes a cell out of a short row, where any semicolon outside quotes may end one.
+  claim every index, found in @findings {
+    if index < @sheet.cells.size and found.repair is not none and @sheet.separator == :semicolon {
+      item = @sheet.cells[index]
+      item.is_quoted or not item.raw.has(';') or not @sheet.is_short(@sheet.place_of(index).row)
+    }
+  }
   // No cell with the mark of a lost character goes without a finding, and so without its flag.
   claim every index in 0..@sheet.cells.size {
     if has_loss_mark(@sheet, index) { @findings.has(index) }
@@ -115,7 +122,9 @@ pub fn Scan.finish(take self) -> Survey {
     }
 
     if tied.min_by(found => -(votes.get(found.chain()) else 0)) is some(best) {
-      findings[index] = as_offered(@sheet, index, best, full_width)
+      offered = as_offered(@sheet, index, best, full_width)
+      prove is_settled(@sheet, index, offered)
+      findings[index] = offered
     }
   }
 

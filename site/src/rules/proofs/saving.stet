@@ -40,3 +40,28 @@ proof fn fits_one_more(page: CodePage, start: [u8], next: Str) {
   if start.starts_with(byte_order_mark) { utf8_chars_cut(start, 3) }
   fits_in_parts(page, without_mark(start), next)
 }
+
+proof fn no_code_page_gives_a_mark(page: CodePage, bytes: [u8]) {
+  claim not page.decode(bytes).starts_with(byte_order_mark)
+
+  prove every byte: u8 { page.char_of(byte) != '\u{feff}' }
+  prove page.decode(bytes).char_list() == bytes.map(byte => page.char_of(byte))
+
+  if page.decode(bytes).starts_with(byte_order_mark) {
+    utf8_chars_cut(page.decode(bytes), 3)
+    prove page.decode(bytes).char_list()[0] == '\u{feff}'
+  }
+}
+
+proof fn saving_undoes_reading(page: CodePage, file: [u8], list: Str, is_for_excel: Bool) {
+  require list == page.decode(file)
+  claim file_bytes(list, page, is_for_excel) is some(bytes) and bytes == file
+
+  code_page.encode_undoes_decode(page, file)
+  no_code_page_gives_a_mark(page, file)
+  prove list.trim_prefix(byte_order_mark) == list
+  fits_by_chars(page, list)
+  if file_bytes(list, page, is_for_excel) is some(bytes) {
+    code_page.encode_undoes_decode(page, bytes)
+  }
+}
