@@ -193,33 +193,17 @@ pub fn Sheet.full_width(self) -> Size {
   max(widths.get(first_row) else 0, median(widths))
 }
 
-// Each pass goes over rows that are mostly wider than it, so there are few passes for each cell.
+// Most rows have a cell for each pass that this makes, so its time is in step with the list's size.
 fn median(widths: [Size]) -> Size {
   claim every width: Size { (width < result) == are_mostly_wider(widths, width) }
 
   var found: Size = 0
-  while widths.count(other => found < other) * 2 > widths.size {
-    invariant every width in 0..found { are_mostly_wider(widths, width) }
-
-    found += 1
-  }
-
-  prove every width: Size { width < found or not are_mostly_wider(widths, width) } by {
-    if found <= width { fewer_are_wider(widths, found, width) }
-  }
-
+  while widths.count(other => found < other) * 2 > widths.size { found += 1 }
   found
 }
 
 spec fn are_mostly_wider(widths: [Size], width: Int) -> Bool {
   widths.count(other => width < other) * 2 > widths.size
-}
-
-proof fn fewer_are_wider(widths: [Size], narrow: Int, wide: Int) {
-  require narrow <= wide
-  claim widths.count(other => wide < other) <= widths.count(other => narrow < other)
-
-  if widths.size > 0 { fewer_are_wider(widths[..widths.size - 1], narrow, wide) }
 }
 
 // The reader takes the semicolon in "email&phone;Köln" for an escape's. If that leaves the row

@@ -129,6 +129,8 @@ pub fn Scan.finish(take self) -> Survey {
   }
 
   // A cell that's left with no finding had none to choose from.
+  prove every index in 0..@sheet.cells.size { findings.has(index) or not @options.has(index) }
+
   prove every index in 0..@sheet.cells.size {
     findings.has(index) or is_settled(@sheet, index, none)
   }

@@ -44,11 +44,9 @@ proof fn fits_one_more(page: CodePage, start: [u8], next: Str) {
 proof fn no_code_page_gives_a_mark(page: CodePage, bytes: [u8]) {
   claim not page.decode(bytes).starts_with(byte_order_mark)
 
-  prove every byte: u8 { page.char_of(byte) != '\u{feff}' }
   prove page.decode(bytes).char_list() == bytes.map(byte => page.char_of(byte))
 
   if page.decode(bytes).starts_with(byte_order_mark) {
-    utf8_chars_cut(page.decode(bytes), 3)
     prove page.decode(bytes).char_list()[0] == '\u{feff}'
   }
 }
@@ -59,9 +57,4 @@ proof fn saving_undoes_reading(page: CodePage, file: [u8], list: Str, is_for_exc
 
   code_page.encode_undoes_decode(page, file)
   no_code_page_gives_a_mark(page, file)
-  prove list.trim_prefix(byte_order_mark) == list
-  fits_by_chars(page, list)
-  if file_bytes(list, page, is_for_excel) is some(bytes) {
-    code_page.encode_undoes_decode(page, bytes)
-  }
 }
