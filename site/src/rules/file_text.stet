@@ -96,8 +96,10 @@ pub fn decode(bytes: [u8], file_name: Str = "") -> Source? {
   claim if is_utf8(bytes) and not bytes.has(0) { result is some(file) and file.text.bytes == bytes }
 
   // Only a byte order mark, or having nothing outside ASCII, leaves her no choice.
-  claim if result is some(file) and file.read_as is none {
-    bytes.is_ascii() or bytes.starts_with("\u{feff}")
+  claim if result?.read_as is some(:utf16) { bytes is [0xFF, 0xFE, ..] }
+  claim if result is some(file) {
+    (file.read_as is none)
+      == (is_utf8(bytes) and (bytes.is_ascii() or bytes.starts_with("\u{feff}")))
   }
 
   claim if result?.read_as is some(:ambiguous(file)) {
