@@ -6,7 +6,7 @@ It's written in Stet, whose pages are experimental and have been tried mostly in
 
 ## Using it
 
-1. Paste spreadsheet cells, CSV or plain lines. Or open a file, or try the sample. If a file's accents look wrong, choose its code page under **Read as**.
+1. Paste spreadsheet cells, CSV or plain lines. Or open a file, or try the sample. If a file's accents look wrong, choose how it's read under **Read as**.
 2. **Groups** has a card for each chain of damage. Approve one if its samples look right, and untick any cell to leave it out. Click a cell's row to see its layers, its scores and the readings that lost.
 3. **Flagged** lists what can't be repaired, and **Whole list** previews the result.
 4. Open a cell from any of the three to correct it by hand, and then approve **Corrected by hand** under Groups.
@@ -20,7 +20,7 @@ stet test --thorough --scripts    # some tests need Chromium
 
 ## The rules that it keeps
 
-These gaps go for all the rules below. REVIEWS.md has cases where a rule fails in a part that isn't proved.
+These gaps go for all the rules below. REVIEWS.md has cases where a rule failed in a part that isn't proved, and not all of them are mended.
 - The proofs are about the list as the page has read and split it. Whether it chose the right encoding and separator is only tested.
 - They take the tables of code pages and HTML names on trust. Tests compare every byte of every code page, and all 2,125 names, with Python's, and try numbered escapes on about 28,000 characters in eight spellings.
 - That the page never panics or hangs is only tested, and so is all that it draws, including the samples. The proofs about the page as a whole trust Stet's experimental model of one.
@@ -33,14 +33,15 @@ These gaps go for all the rules below. REVIEWS.md has cases where a rule fails i
 - Every repair is checked to keep at least as many of each of `?`, `�` and the substitute character, U+001A, as were pasted.
 - It's proved that a cell pasted with a `�` or U+001A is flagged, and so is one whose repair uncovers one. That only a correction takes it off **Flagged** is only tested. No correction can have either mark, which is proved.
 - A byte that was dropped leaves no such mark, so there the rule is only tested, and doesn't always hold. Such a cell may count as healthy, or be offered a wrong repair and no flag, as `KOLÃÅ` (once `KOLÁŘ`) is offered `KOĹ`. Not all such repairs are marked.
-- Spotting a `?` that stands for a letter, a character that was cut short, or a mark that stays escaped goes by the rules under "What's flagged as lost", and is only tested.
+- Spotting a `?` that stands for a letter, a character or an escape that was cut short, or a mark that stays escaped goes by the rules under "What's flagged as lost", and is only tested.
 
 **Cells outside approved groups stay untouched.**
 - It's proved that the cells add up to the pasted text, and that the export has each of them byte for byte, in order, unless its chain is approved and it wasn't left out, or it has an approved correction. With nothing approved, the export is the pasted text. A flag or a mark plays no part in what's exported.
 - It's proved that every cell is examined, and that each one with a repair is listed once, in the one group that has its chain.
-- It's proved that opening a valid UTF-8 file changes no byte. A file in a code page is proved to start at Windows-1252, and to be read again from its own bytes when she chooses another. If all of it is read in the code page and nothing is approved, the export is proved to be just that reading.
-- A file that's read as a mix of UTF-8 and a code page has no such proof, and its cells can change with nothing approved. One bad byte garbles the other accents in its cell, and a healthy Windows-1251 `Ні` can be taken for UTF-8's `ͳ`.
-- These are only tested: UTF-16, that the page shows the code page that it uses, the five cells beside it, and the step that hands the pasted text or the file's bytes to the proved code unchanged.
+- It's proved that a valid UTF-8 file opens with no byte changed. Any other that isn't UTF-16 is proved to start at Windows-1252, alone or in a mix. Any file that opens, unless it's all ASCII or has a byte order mark, is proved to have a choice that includes each code page alone, and to be read again from its own bytes when she chooses.
+- It's proved that a code page alone reads every byte, and that if she then approves nothing and saves in it, she gets her file back byte for byte.
+- A file that's read as a mix has no such proof, and one bad byte garbles the other accents in its cell. Until she overrules a wrong guess, healthy cells can change with nothing approved.
+- These are only tested: UTF-16, whether a file is taken for a mix, that Read as shows those choices and the one in use, the notice, the five cells beside it, and the step that hands the pasted text or the file's bytes to the proved code unchanged.
 
 **A correction is exported as she saved it, in just the cells that she gave it to, and only while it's approved.**
 - It's proved that a corrected cell reads back from the export as its correction while corrections are approved. Until then it's exported as pasted, even if its chain is approved. Saving the pasted text as a correction changes no byte.
@@ -51,10 +52,10 @@ These gaps go for all the rules below. REVIEWS.md has cases where a rule fails i
 
 **No cell moves.**
 - It's proved that the export, split at the same separator, reads back as the same rows and columns, each with its pasted, repaired or corrected text, whatever is approved, left out or typed. The one exception to the text is a byte order mark that a repair or a correction puts at the very start, which becomes the list's mark, so `ï»¿"Name"` reads back as `Name`.
-- That rests on a check of each repair or correction against the cells around it. A repair that can't be written safely, even in quotes, isn't offered, and its cell is flagged. Such a correction is refused. It's proved that this only happens after an unclosed quote, or to that byte order mark. Under **Lines only**, that proof leaves out a cell that's emptied.
+- That rests on a check of each repair or correction against the cells around it. A repair that can't be written safely, even in quotes, isn't offered, and its cell is flagged. Such a correction is refused. It's proved that this check only fails after an unclosed quote, or to that byte order mark. Under **Lines only**, that proof leaves out a cell that's emptied.
 - Reading back means by this page's reader, which is proved to follow `grammar.stet`. Another program may split a list differently, as it may one with stray quotes. The numbers given to rows and columns are only tested, and so is that Stet's CSV reader agrees on valid files.
-- In a list split at semicolons, a repair can still remove a column. The reader takes a semicolon after an HTML name for part of an escape, and that rule is only tested. So the two cells `email&phone;Köln` count as one, and are offered `email☎Köln`.
-- It's proved that the guess at the separator follows a `sep=` line, and is never Lines only for a name that ends in `.csv`. Handing it the file's name is only tested.
+- In a list split at semicolons, the reader takes a semicolon after an HTML name for part of an escape, so the two cells `email&phone;Köln` count as one. It's proved that no cell with a semicolon outside quotes is offered a repair in a short row, and that one that would have had a repair is flagged. Counting a row's cells, and finding a cell's row, are only tested. In a row that isn't short, such a repair can still remove a column.
+- It's proved that the guess at the separator follows a `sep=` line, and is never Lines only for a name that ends in `.csv`. That it otherwise splits the most rows alike is only tested, as is handing it the file's name.
 
 **What leaves the page is what you approved for the list in front of you.**
 - It's proved that all that's ever copied is that export. So is every download apart from the report, in the encoding that **Save as** is set to. In UTF-8 it's the export byte for byte, and gains a byte order mark just if **For Excel** is ticked and it had none.
@@ -97,7 +98,7 @@ The separator is guessed in this order, and can be changed under **Split at**.
 
 A chain has up to four of these layers, in any order:
 - UTF-8 read as Windows-1252, Latin-1, Mac Roman, Windows-1250, Windows-1251, DOS 437 or DOS 850
-- Windows-1252 read as Latin-1, and Windows-1251 read as Windows-1252 if that left four accents in a row that aren't stumps, and no letter four times in a row (see below)
+- Windows-1252 read as Latin-1, and Windows-1251 read as Windows-1252 if that left four accents in a row that aren't stumps, and no accent four times over (see below)
 - HTML escapes, percent codes and `\u` escapes
 
 Many systems put only a to z into capitals. So where UTF-8 read as Windows-1252 or Latin-1 gives small letters from à to ÿ, capitals beside them don't count against that repair, and `KÃ¶LN` becomes `KöLN`. No repair changes a letter's case. Other small letters get no such excuse, but most of Europe's come back without it, as in `Å¡IMON`. Among capitals, `ė`, `ķ`, `ŗ` and `ŷ` go unnoticed, since they're garbled to look like the healthy `UMEÅ—LUND`, and so do a few Vietnamese letters. And a few unlikely runs of accents, such as `ÿè` or `Ÿé`, are still taken for a further layer.
@@ -129,7 +130,7 @@ The text can't always settle it, so the rules are simple and lean toward a flag.
 **Part of a character lost** is an `Ã` straight before a letter from a to z (`DÃaz`), or before `Â`, `Å`, `Æ` or `Ë` (`GÃÂ¡bor`). So is an `Ã`, `Â`, `Ä` or `Å` straight after a small letter (`ApaÄe`), an `Ã` or `Â` before a `?`, one that ends a word and follows no capital (`10Â kg`), or an `â€`, unless it starts a whole garbled character.
 - So `MÃLLER` is missed, since it can't be told from `SÃO`, and so is `Åukasz`, which is just like `Åsa`. A healthy `AnnaÅberg` is flagged needlessly.
 - Four or more accents in a row are flagged too if they're all stumps, the first bytes of one script's letters, as in `ÃÂÃÂ` or `ÐÑÑÐ`. So the healthy `jäääär` is flagged needlessly.
-- So is the same letter from À to ÿ four times in a row, as in `ÕÕÕÕÕ`, which was an Armenian name. No text that has that is taken for misread Windows-1251. So Cyrillic that really has it, as `Óðàààà` (`Ураааа`) does, gets no repair, and stumps that take turns, as in `ÔÕÕÖÕ`, are still offered Cyrillic with no flag.
+- The same letter from À to ÿ four times in a row is flagged too, as in `ÕÕÕÕÕ`, which was an Armenian name. No text that has that is taken for misread Windows-1251. So Cyrillic that really has it, as `Óðàààà` (`Ураааа`) does, gets no repair, and stumps that take turns, as in `ÔÕÕÖÕ`, are still offered Cyrillic with no flag.
 
 An escape that was cut off has that flag too, if it ends the text outside a link. It changes no repair.
 - That's `&` and three or more characters that begin an HTML name or are all of one (`Jos&eac`), `&#`, `&#x` or `&#X` and any digits of that kind (`Jos&#23`), a letter, `%` and one hex digit (`Dupr%C`), or `\u` and up to three hex digits (`Dupr\u00`).
@@ -189,7 +190,7 @@ The ticket left these open:
 - One column in a `.csv` file is taken to use commas, so an uncovered semicolon isn't quoted. And plain lines are split at commas if most of those after the first have one, as in `Name` over `Lee, Al`.
 - The guess only counts rows. So a semicolon list is still split at Commas if more of its rows have one decimal comma than have all their cells, as when it ends in two short rows like `Total;170,70`.
 - A row that only seems whole can still lose a column to `email&phone;Köln`. That takes a row with a cell to spare, or a list in which the first row and half of the rows are no wider, as when it has no header.
-- A true escape in a short row, such as `Bo &amp; Co`, is held back too. So is every one with no quotes around it, if the first row is wider than the rest.
+- A true escape in a short row, such as `Bo &amp; Co`, is held back too. If the first row is wider than the rest, that's every HTML escape below it that's outside quotes.
 - A cell that may be several is still shown as one, and a correction of it is written as one.
 - A title or a `sep=` line is still Row 1, so it names the columns until she unticks that. A `sep=` line after a garbled byte order mark is only a title.
 
@@ -216,7 +217,7 @@ The ticket left these open:
 
 ## The code
 
-`site/src/rules/` has the rules and their claims, with no vars or views. Read `repair`, `search`, `survey`, `rewriting`, `choices`, `job` and `saving` first. Their longer lemmas are in `proofs/` beside them, and `reference/make.py` writes the tables that the tests compare with. `app.stet` has the claims about the whole page, `session.stet` has the state, and `views/` draws it.
+`site/src/rules/` has the rules and their claims, with no vars or views. Read `repair`, `search`, `survey`, `rewriting`, `choices`, `job` and `saving` first. Their longer lemmas are in `proofs/` beside them, and `reference/make.py` writes the tables that the tests compare with. `escapes` takes the list of HTML's names from Stet's experimental `html/entities`. `app.stet` has the claims about the whole page, `session.stet` has the state, and `views/` draws it.
 
 The page uses Stet's look, data_table, tabs, dialog, toasts, tooltips, icons and uploads' FileButton. It leaves four parts that might fit:
 - data_table's grid edits cells in place, where Delete or a paste changes a whole block. A correction needs its own Save, with room for the matches and the tick box.
