@@ -1,5 +1,5 @@
 import test_tabs { css, open_tab, wait }
-import ./helpers { customers, legend, review, save_correction }
+import ./helpers { approve_misread, customers, legend, review, save_correction }
 
 with test_tabs
 
@@ -20,7 +20,7 @@ test "the summary counts each kind of cell" {
 
 test "the summary counts a corrected cell once, whatever it was" {
   tab = review(customers)
-  tab.click("Approve UTF-8 read as Windows-1252")
+  tab.click(approve_misread)
   save_correction(tab, "Row 4, Name", "Müller")
   tab.click("Flagged (2)")
   save_correction(tab, "Row 3, City", "")
@@ -45,7 +45,7 @@ test "a list with nothing to repair says so" {
 test "a wrong guess at the separator can be put right" {
   tab = review("Lee, ZoÃ«\nLi, Bo")
   expect tab.texts(css("h1")) == ["1 of 4 cells can be repaired"]
-  tab.type(css(".settings select"), "Lines only")
+  tab.type("Split at", "Lines only")
   expect tab.texts(css("h1")) == ["1 of 2 cells can be repaired"]
 }
 

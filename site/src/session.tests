@@ -1,5 +1,8 @@
 import test_tabs { BrowserTab, css, wait }
-import ./helpers { approve_corrections, save_correction, exported, open_file, review, review_file }
+import ./helpers {
+  approve_corrections, approve_misread, downloaded, exported, open_file, review, review_file,
+  save_correction,
+}
 import ./rules/code_page { CodePage }
 
 with test_tabs
@@ -61,7 +64,7 @@ fn Model.start_over(edit self, tab: BrowserTab, next: Model, accepts: Bool) {
 fn Model.take_step(edit self, tab: BrowserTab, step: Step) {
   match step {
     :approve_misread => {
-      tab.click("Approve UTF-8 read as Windows-1252")
+      tab.click(approve_misread)
       @approves_misread = not @approves_misread
     }
     :approve_escaped => {
@@ -92,7 +95,7 @@ fn Model.take_step(edit self, tab: BrowserTab, step: Step) {
       if list != @list { tab.click("Back to my review") }
     }
     :change_split(accepts) => {
-      tab.type(css(".settings select"), if @is_split { "Lines only" } else { "Commas" })
+      tab.type("Split at", if @is_split { "Lines only" } else { "Commas" })
       @start_over(tab, Model { list: @list, is_split: not @is_split }, accepts)
     }
     :type_and_come_back(list) => {
@@ -113,14 +116,13 @@ test "Copy and Download have just what was approved for the list on show" (steps
   set_time_limit(120s)
   var model = Model { list: :first }
   tab = review(model.exported())
-  for done, step in steps {
+  for step in steps {
     model.take_step(tab, step)
-    tab.click("Copy")
-    tab.click("Download")
-    expect tab.copied() == model.exported()
-    expect tab.downloads()[done].body == model.downloaded()
+    expect exported(tab) == model.exported()
+    expect downloaded(tab).body == model.downloaded()
   }
 
+  expect tab.downloads().size == steps.size
   tab.reload()
   expect tab.browser_messages().has("Leave site?") == model.has_choices()
 }
@@ -129,7 +131,7 @@ test "a long list gets no approval from the one before, whether its scan ends or
   set_time_limit(120s)
   long = "a,b\n".repeat(1500) + "c,JosÃ©"
   tab = review("ZoÃ«")
-  tab.click("Approve UTF-8 read as Windows-1252")
+  tab.click(approve_misread)
   tab.click("Change the list")
   tab.type("Your list", "")
   tab.paste("Your list", long)
@@ -143,14 +145,13 @@ test "a long list gets no approval from the one before, whether its scan ends or
   }
 
   wait(1s)
-  tab.click("Copy")
-  expect tab.copied() == if is_canceled { "Zoë" } else { long }
+  expect exported(tab) == if is_canceled { "Zoë" } else { long }
 }
 
 test "the cells that she left out aren't forgotten without asking" {
   tab = review("ZoÃ«")
   tab.click("Include Row 1")
-  tab.type(css(".settings select"), "Commas")
+  tab.type("Split at", "Commas")
   expect tab.is_visible("Start again")
   tab.click("Cancel")
   expect not tab.is_checked("Include Row 1")
@@ -158,7 +159,7 @@ test "the cells that she left out aren't forgotten without asking" {
 
 test "the browser asks before a reload forgets her approvals" {
   tab = review("ZoÃ«")
-  tab.click("Approve UTF-8 read as Windows-1252")
+  tab.click(approve_misread)
   tab.reload()
   expect tab.browser_messages() == ["Leave site?"]
 }
@@ -201,7 +202,7 @@ fn FileModel.take_step(edit self, tab: BrowserTab, step: FileStep, accepts: Bool
       @start_over(tab, FileModel { page, accent: page.char_of(0xE9), is_split: @is_split }, accepts)
     }
     :change_split => {
-      tab.type(css(".settings select"), if @is_split { "Lines only" } else { "Commas" })
+      tab.type("Split at", if @is_split { "Lines only" } else { "Commas" })
       @start_over(tab, FileModel { ..self, is_split: not @is_split, is_approved: false }, accepts)
     }
     :open_again => {
@@ -232,7 +233,7 @@ test "the export is the file as the page says it's read, with just that reading'
   for (step, accepts) in steps {
     model.take_step(tab, step, accepts)
     expect exported(tab) == model.exported()
-    expect tab.value(css(".settings select")) == if model.is_split { "comma" } else { "line" }
+    expect tab.value("Split at") == if model.is_split { "comma" } else { "line" }
     expect tab.is_visible("Read as") == (model.page is not none)
     if model.page is some(page) { expect tab.value("Read as") == page.name }
   }
@@ -246,7 +247,7 @@ test "a correction isn't forgotten without asking, and doesn't carry over" {
   tab = review_file("old.txt", old_file())
   save_correction(tab, "Row 1, A%26B", "C")
   match restart {
-    :split => tab.type(css(".settings select"), "Lines only")
+    :split => tab.type("Split at", "Lines only")
     :code_page => tab.type("Read as", "Windows-1250")
     :other_list => {
       tab.click("Change the list")

@@ -1,5 +1,8 @@
 import test_tabs { css, role, wait }
-import ../helpers { approve_corrections, save_correction, exported, legend, review, review_file }
+import ../helpers {
+  approve_corrections, downloaded, exported, legend, long_list, review, review_file,
+  save_correction,
+}
 
 with test_tabs
 
@@ -72,8 +75,7 @@ test "saving the pasted text keeps its line breaks, even if she typed it again" 
   tab.click("Save")
   tab.click("Groups (1)")
   tab.click(approve_corrections)
-  tab.click("Download")
-  expect tab.downloads()[0].body == file.bytes
+  expect downloaded(tab).body == file.bytes
 }
 
 test "a cell can be corrected by keyboard alone" {
@@ -159,17 +161,9 @@ test "a correction is a match for the other cells, before it's approved" {
   expect tab.texts(css(".matches li")) == ["Köln 1 cell"]
 }
 
-fn long_list(town: Str) -> Text {
-  List
-    .filled_by(50_000, row => {
-      "{row},Name {row},{if row % 5 == 0 { "{town}" } else { "Town {row}" }},Street {row},Paid\n"
-    })
-    .join("")
-}
-
 test "one save corrects 10,000 equal cells in 50,000 rows" {
   set_time_limit(120s)
-  tab = review_file("list.csv", long_list("K�ln"))
+  tab = review_file("list.csv", long_list("K�ln", rows_apart: 5))
   wait(1s)
   tab.click("Row 1 names the columns")
   tab.click("Flagged (10,000)")
@@ -183,5 +177,5 @@ test "one save corrects 10,000 equal cells in 50,000 rows" {
   tab.click("Next page")
   expect tab.texts(css(".place")) == [26, 31, 36, 41, 46].map(row => "Row {row}, Column 3")
   tab.click(approve_corrections)
-  expect exported(tab) == long_list("Köln")
+  expect exported(tab).bytes == long_list("Köln", rows_apart: 5)
 }

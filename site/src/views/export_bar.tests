@@ -1,50 +1,45 @@
-import csv
 import test_tabs { BrowserTab, css, role, wait }
 import ../helpers {
-  approve_corrections, customers, exported, legend, open_file, review, review_file, save_correction,
+  approve_corrections, approve_misread, customers, downloaded, exported, legend, long_list, notices,
+  open_file, reported, review, review_file, save_correction,
 }
 import ../rules/code_page { CodePage }
 
 with test_tabs
 
-fn downloaded(tab: BrowserTab) -> List<(Text, Text)> {
-  tab.downloads().map(file => (file.name, file.body.utf8_lossy()))
-}
-
 test "with nothing approved, the export is what was pasted" {
   tab = review(customers)
   expect tab.is_visible("No cells will change.")
-  tab.click("Download")
-  expect downloaded(tab) == [("repaired.csv", customers)]
+  file = downloaded(tab)
+  expect file.name == "repaired.csv" and file.body == customers.bytes
 }
 
 test "the copy and the download have just the approved repairs" {
   tab = review(customers)
-  tab.click("Approve UTF-8 read as Windows-1252")
+  tab.click(approve_misread)
   tab.click("Include Row 2, City")
   expect tab.is_visible("2 cells will be repaired.")
-  tab.click("Copy")
-  tab.click("Download")
   repaired =
     "Name,City\nRenée,MalmÃ¶\nAl &amp; Jo,K?ln\nM\u{fffd}ller,Århus\nJosé MuÃ±oz,\nZoë,Leeds\n"
-  expect tab.copied() == repaired
+  expect exported(tab) == repaired
   expect tab.is_visible("Copied the list, with 2 repairs.")
-  expect downloaded(tab) == [("repaired.csv", repaired)]
+  file = downloaded(tab)
+  expect file.name == "repaired.csv" and file.body == repaired.bytes and tab.downloads().size == 1
 }
 
 test "a download for Excel has one byte order mark" {
   tab = review(each("a\tZoÃ«", "\u{feff}a\tZoÃ«", "ï»¿a\tZoÃ«"))
-  tab.click("Approve UTF-8 read as Windows-1252")
+  tab.click(approve_misread)
   tab.click("For Excel")
-  tab.click("Download")
-  expect downloaded(tab) == [("repaired.tsv", "\u{feff}a\tZoë")]
+  file = downloaded(tab)
+  expect file.name == "repaired.tsv" and file.body == "\u{feff}a\tZoë".bytes
+  expect tab.downloads().size == 1
 }
 
 test "the report says what became of each damaged cell" {
   tab = review("Al,ZoÃ«\na&amp;b,K?ln")
   tab.click("Approve HTML escapes")
-  tab.click("Report")
-  expect downloaded(tab)[0].1.lines() == [
+  expect downloaded(tab, button: "Report").body.utf8_lossy().lines() == [
     "Row,Column,Pasted,Exported,Outcome,Damage,Flag",
     "1,2,ZoÃ«,ZoÃ«,Untouched,UTF-8 read as Windows-1252,",
     // Stet's writer quotes all of a row that has a semicolon.
@@ -56,25 +51,23 @@ test "the report says what became of each damaged cell" {
 test "a cell that's too long to show is still exported whole" {
   tab = review("ZoÃ« ".repeat(150))
   expect tab.is_visible("… (too long to show in full)")
-  tab.click("Approve UTF-8 read as Windows-1252")
-  tab.click("Copy")
-  expect tab.copied() == "Zoë ".repeat(150)
+  tab.click(approve_misread)
+  expect exported(tab) == "Zoë ".repeat(150)
 }
 
 test "For Excel changes neither the copy, nor a download once it's unticked" {
   tab = review("a\tb")
   tab.click("For Excel")
-  tab.click("Copy")
+  expect exported(tab) == "a\tb"
   tab.click("For Excel")
-  tab.click("Download")
-  expect tab.copied() == "a\tb" and downloaded(tab) == [("repaired.tsv", "a\tb")]
+  file = downloaded(tab)
+  expect file.name == "repaired.tsv" and file.body == "a\tb".bytes and tab.downloads().size == 1
 }
 
 test "a tab that's uncovered in a single column doesn't spill into the next one" {
   tab = review("Al&#9;Li\nBo")
   tab.click("Approve HTML escapes")
-  tab.click("Copy")
-  expect tab.copied() == "\"Al\tLi\"\nBo"
+  expect exported(tab) == "\"Al\tLi\"\nBo"
 }
 
 test "the keyboard can find out what For Excel does" {
@@ -106,7 +99,7 @@ test "the bar counts corrections apart from repairs, and warns until they're app
   tab.click(approve_corrections)
   expect status(tab) == ["1 correction will be made."]
   save_correction(tab, "Row 3, Name", "Al and Jo")
-  tab.click("Approve UTF-8 read as Windows-1252")
+  tab.click(approve_misread)
   tab.click("Include Row 2, City")
   expect status(tab) == ["1 cell will be repaired.", "2 corrections will be made."]
   tab.click("Copy")
@@ -115,17 +108,11 @@ test "the bar counts corrections apart from repairs, and warns until they're app
   expect status(tab) == ["1 cell will be repaired.", "2 corrections aren’t approved."]
 }
 
-fn reported(tab: BrowserTab) -> List<List<Text>> {
-  tab.click("Report")
-  files = downloaded(tab)
-  csv.rows(files[files.size - 1].1, ',')[1..]
-}
-
 test "the export and the report follow her corrections as she approves and removes them" {
   set_time_limit(120s)
   lost = "Ren&eacute;e M\u{fffd}ller"
   tab = review("Name,City\nRenÃ©e,Bonn\n{lost},Ulm\nNESCAFÉ™,josã©\n")
-  tab.click("Approve UTF-8 read as Windows-1252")
+  tab.click(approve_misread)
   tab.click("Approve HTML escapes")
   tab.click("Whole list")
   save_correction(tab, "Correct Row 4, City", "josé")
@@ -174,15 +161,6 @@ test "a healthy cell's correction has its own place in the report" {
   expect reported(tab).map(row => row[2]) == ["Al", "K?ln"]
 }
 
-// Presses the button, and returns the file that it gave.
-fn saved(tab: BrowserTab, button: Str = "Download") -> List<u8> {
-  earlier = tab.downloads().size
-  tab.click(button)
-  tab.downloads()[earlier].body
-}
-
-const approve_misread = "Approve UTF-8 read as Windows-1252"
-
 test "Save as starts at UTF-8, and writes one byte for each character in a code page" {
   tab = review("Name,City\nRenÃ©e,KÃ¶ln\n")
   tab.click(approve_misread)
@@ -191,7 +169,8 @@ test "Save as starts at UTF-8, and writes one byte for each character in a code 
     "DOS 850",
   ]
   expect tab.value("Save as") == ""
-  expect saved(tab) == concat(["Name,City\nRen", [0xC3, 0xA9], "e,K", [0xC3, 0xB6], "ln\n"])
+  expect downloaded(tab).body
+    == concat(["Name,City\nRen", [0xC3, 0xA9], "e,K", [0xC3, 0xB6], "ln\n"])
   pages: List<(Str, u8, u8)> = [
     ("Windows-1252", 0xE9, 0xF6),
     ("Latin-1", 0xE9, 0xF6),
@@ -201,7 +180,7 @@ test "Save as starts at UTF-8, and writes one byte for each character in a code 
   ]
   for (label, e_acute, o_umlaut) in pages {
     tab.type("Save as", label)
-    expect saved(tab) == concat(["Name,City\nRen", [e_acute], "e,K", [o_umlaut], "ln\n"])
+    expect downloaded(tab).body == concat(["Name,City\nRen", [e_acute], "e,K", [o_umlaut], "ln\n"])
   }
 
   expect tab.downloads().all(file => file.name == "repaired.csv")
@@ -210,24 +189,23 @@ test "Save as starts at UTF-8, and writes one byte for each character in a code 
 test "Save as asks nothing, and Copy and Report don't follow it" {
   tab = review("Name,City\nRenÃ©e,KÃ¶ln\n")
   tab.click(approve_misread)
-  in_utf8 = saved(tab, button: "Report")
+  in_utf8 = downloaded(tab, button: "Report").body
   tab.type("Save as", "DOS 850")
   expect tab.count(css("dialog")) == 0 and tab.browser_messages().is_empty()
   expect legend(tab) == "2 healthy, 2 repairs approved, 0 repairs not approved, 0 beyond repair"
   expect exported(tab) == "Name,City\nRenée,Köln\n"
-  expect saved(tab, button: "Report") == in_utf8
+  expect downloaded(tab, button: "Report").body == in_utf8
 }
-
-fn notice(tab: BrowserTab) -> Text { tab.texts(css(".summary .verdict"))[0] }
 
 test "a Windows-1250 file can be saved as its own bytes, and the notice says so" {
   file = concat(["Name;City\r\nMa", [0xB3], "gorzata;", [0xA3, 0xF3], "d", [0x9F], "\r\n"])
   tab = review_file("list.csv", file)
   tab.type("Read as", "Windows-1250")
-  expect tab.value("Save as") == "" and notice(tab).ends_with(". The download will be UTF-8.")
+  how = "This file isn’t UTF-8, so it was read as Windows-1250."
+  expect tab.value("Save as") == "" and notices(tab) == ["{how} The download will be UTF-8."]
   tab.type("Save as", "Windows-1250")
-  expect notice(tab).ends_with(". The download will be Windows-1250.")
-  expect saved(tab) == file
+  expect notices(tab) == ["{how} The download will be Windows-1250."]
+  expect downloaded(tab).body == file
 }
 
 test "every byte above ASCII comes back when a file is read and saved in the same code page" {
@@ -237,7 +215,7 @@ test "every byte above ASCII comes back when a file is read and saved in the sam
   tab = review_file("list.txt", upper_half)
   tab.type("Save as", page.label)
   tab.type("Read as", page.label)
-  expect saved(tab) == upper_half
+  expect downloaded(tab).body == upper_half
 }
 
 test "a correction and a quoted repair are saved in the code page" {
@@ -250,7 +228,8 @@ test "a correction and a quoted repair are saved in the code page" {
   tab.click("Approve HTML escapes")
   tab.click(approve_corrections)
   tab.type("Save as", "Windows-1252")
-  expect saved(tab) == concat(["Name,Note\nM", [0xFC], "ller,\"Owes ", [0x80], "5, due Monday\"\n"])
+  expect downloaded(tab).body
+    == concat(["Name,Note\nM", [0xFC], "ller,\"Owes ", [0x80], "5, due Monday\"\n"])
 }
 
 test "a code page has no byte order mark, and For Excel keeps its tick for UTF-8" {
@@ -259,11 +238,11 @@ test "a code page has no byte order mark, and For Excel keeps its tick for UTF-8
   tab.click("For Excel")
   tab.type("Save as", "Windows-1251")
   expect tab.is_disabled("For Excel")
-  expect saved(tab)
+  expect downloaded(tab).body
     == concat(["Name,City\n", [0xC8, 0xE2, 0xE0, 0xED], ",", [0xCE, 0xEC, 0xF1, 0xEA], "\n"])
   tab.type("Save as", "UTF-8")
   expect not tab.is_disabled("For Excel") and tab.is_checked("For Excel")
-  expect saved(tab) == file.bytes
+  expect downloaded(tab).body == file.bytes
 }
 
 test "Save as stays as she set it for a new list, split or file" {
@@ -273,12 +252,12 @@ test "Save as stays as she set it for a new list, split or file" {
   tab.type("Your list", "Zoë\nSøren\n")
   tab.click("Find the damage")
   expect tab.value("Save as") == "windows_1252"
-  expect saved(tab) == concat(["Zo", [0xEB], "\nS", [0xF8], "ren\n"])
+  expect downloaded(tab).body == concat(["Zo", [0xEB], "\nS", [0xF8], "ren\n"])
   tab.type("Split at", "Commas")
   tab.click("Change the list")
   open_file(tab, "mac.txt", [0x4B, 0x9A, 0x6C, 0x6E])
   tab.type("Read as", "Mac Roman")
-  expect saved(tab) == [0x4B, 0xF6, 0x6C, 0x6E]
+  expect downloaded(tab).body == [0x4B, 0xF6, 0x6C, 0x6E]
 }
 
 fn misfit_note(tab: BrowserTab) -> Text { tab.texts(css(".misfits")).join("") }
@@ -291,7 +270,7 @@ test "there's no download until each cell that the code page can't hold is put r
     == "2 cells can’t be saved as Windows-1252. The first is Row 2, City, which has “Ł” (U+0141). "
       + "To download, correct them or change Save as."
   expect exported(tab) == "Name,City\nZoë,Łódź\nM\u{fffd}ller,Ulm\n"
-  expect saved(tab, button: "Report").contains("M\u{fffd}ller")
+  expect downloaded(tab, button: "Report").body.contains("M\u{fffd}ller")
 
   tab.type("Save as", "Windows-1250")
   expect misfit_note(tab)
@@ -301,7 +280,7 @@ test "there's no download until each cell that the code page can't hold is put r
   expect tab.is_disabled("Download")
   tab.click(approve_corrections)
   expect misfit_note(tab) == ""
-  expect saved(tab) == concat([
+  expect downloaded(tab).body == concat([
     "Name,City\nZo",
     [0xEB],
     ",",
@@ -322,7 +301,7 @@ test "an approved repair can stop the download, until it's left out" {
   expect tab.is_disabled("Download")
   tab.click("Include Row 1")
   tab.type("Save as", "DOS 437")
-  expect saved(tab) == concat(["&#321;ukasz\nRen", [0x82], "e"])
+  expect downloaded(tab).body == concat(["&#321;ukasz\nRen", [0x82], "e"])
 }
 
 test "a character that can't be seen is named when it stops the download" {
@@ -344,12 +323,6 @@ test "the bar fits a narrow window, even when it names a cell in a column with a
   }
 }
 
-fn long_list(town: [u8]) -> List<u8> {
-  List
-    .filled_by(50_000, row => concat(["{row},Name {row},", town, ",Street {row},Paid\n"]))
-    .flat_map(line => line)
-}
-
 test "50,000 rows are saved in a code page" {
   set_time_limit(120s)
   tab = review_file("list.csv", long_list("KÃ¶ln"))
@@ -358,5 +331,5 @@ test "50,000 rows are saved in a code page" {
   tab.type("Save as", "Windows-1251")
   expect misfit_note(tab).starts_with("50,000 cells can’t be saved as Windows-1251.")
   tab.type("Save as", "Windows-1252")
-  expect saved(tab) == long_list([0x4B, 0xF6, 0x6C, 0x6E])
+  expect downloaded(tab).body == long_list([0x4B, 0xF6, 0x6C, 0x6E])
 }

@@ -1,11 +1,11 @@
 import test_tabs { css, role, wait }
-import ../helpers { customers, exported, review, save_correction }
+import ../helpers { approve_misread, customers, exported, review, save_correction }
 
 with test_tabs
 
 test "each flagged cell is listed with its problem, even after its group is approved" {
   tab = review(customers)
-  if each(false, true) { tab.click("Approve UTF-8 read as Windows-1252") }
+  if each(false, true) { tab.click(approve_misread) }
   tab.click("Flagged (3)")
   expect tab.texts(css(".place")) == ["Row 3, City", "Row 4, Name", "Row 5, Name"]
   expect tab.texts(css(".cell-text")) == ["K?ln", "M\u{fffd}ller", "José MuÃ±oz"]
@@ -30,8 +30,7 @@ test "a name whose last letter became a ? is flagged, and exported as it was" {
   expect tab.texts(css(".cell-text")) == names
   expect tab.texts(css("mark")) == ["?", "??", "?", "?", "?", "?"]
   expect tab.texts(css(".problem")) == ["Probably lost, now a ?"; 6]
-  tab.click("Copy")
-  expect tab.copied() == names.join("\n")
+  expect exported(tab) == names.join("\n")
 }
 
 test "a house number doesn't make a name with a lost letter pass for a question" {
@@ -65,9 +64,8 @@ test "the substitute character is flagged as lost, with or without a repair" {
   expect tab.texts(css("mark .hidden-char")) == ["SUB", "SUB"]
   expect tab.texts(css(".problem")) == ["Lost character"; 2]
   tab.click("Groups (1)")
-  tab.click("Approve UTF-8 read as Windows-1252")
-  tab.click("Copy")
-  expect tab.copied() == "M\u{1a}ller\nJos\u{1a} Muñoz"
+  tab.click(approve_misread)
+  expect exported(tab) == "M\u{1a}ller\nJos\u{1a} Muñoz"
 }
 
 test "the substitute character can be seen wherever its cell is shown" {
@@ -172,7 +170,7 @@ test "a healthy row doesn't lose a column to what looks like an HTML escape" {
   (top, healthy) = ("Name;Contact;City\nAl;email&phone;Köln\n", "Cy;post;Ulm\n")
   tab = review(top + "Bo &amp; Co;post;Bonn\n" + healthy + "ZoÃ«;\"fax &amp; post\"\n")
   tab.click("Approve HTML escapes")
-  tab.click("Approve UTF-8 read as Windows-1252")
+  tab.click(approve_misread)
   expect exported(tab) == top + "Bo & Co;post;Bonn\n" + healthy + "Zoë;\"fax & post\"\n"
   expect tab.is_visible("Groups (2)")
   tab.click("Flagged (1)")

@@ -1,9 +1,9 @@
 import test_tabs { css }
-import ../helpers { approve_corrections, save_correction, customers, exported, legend, review }
+import ../helpers {
+  approve_corrections, approve_misread, customers, exported, legend, review, save_correction,
+}
 
 with test_tabs
-
-const approve_windows = "Approve UTF-8 read as Windows-1252"
 
 test "each group shows its cells before and after, with the riskiest first" {
   tab = review(customers)
@@ -18,16 +18,16 @@ test "each group shows its cells before and after, with the riskiest first" {
 
 test "approving twice takes the approval back" {
   tab = review(customers)
-  tab.click(approve_windows)
+  tab.click(approve_misread)
   expect legend(tab) == "5 healthy, 3 repairs approved, 1 repair not approved, 2 beyond repair"
-  tab.click(approve_windows)
+  tab.click(approve_misread)
   expect legend(tab) == "5 healthy, 0 repairs approved, 4 repairs not approved, 2 beyond repair"
 }
 
 test "a cell can be left out of its group, and put back" {
   tab = review(customers)
   tab.click("Include Row 2, City")
-  tab.click(approve_windows)
+  tab.click(approve_misread)
   expect tab.is_visible("3 cells · 1 to look at closely · 1 left out")
   expect legend(tab) == "5 healthy, 2 repairs approved, 2 repairs not approved, 2 beyond repair"
   tab.click("Include Row 2, City")
@@ -36,7 +36,7 @@ test "a cell can be left out of its group, and put back" {
 
 test "approvals last as long as their list does, and no longer" {
   tab = review(customers)
-  tab.click(approve_windows)
+  tab.click(approve_misread)
   tab.click("Change the list")
   tab.click(each("Find the damage", "Back to my review"))
   expect legend(tab) == "5 healthy, 3 repairs approved, 1 repair not approved, 2 beyond repair"
@@ -49,10 +49,10 @@ test "approvals last as long as their list does, and no longer" {
 
 test "changing the separator asks first, and declining changes nothing" {
   tab = review(customers)
-  tab.click(approve_windows)
-  tab.type(css(".settings select"), "Tabs")
+  tab.click(approve_misread)
+  tab.type("Split at", "Tabs")
   tab.click("Cancel")
-  expect tab.value(css(".settings select")) == "comma"
+  expect tab.value("Split at") == "comma"
   expect legend(tab) == "5 healthy, 3 repairs approved, 1 repair not approved, 2 beyond repair"
 }
 
@@ -71,9 +71,9 @@ test "columns are numbered when there's no header" {
 
 test "the buttons and the bar show what's approved" {
   tab = review(customers)
-  tab.click(approve_windows)
+  tab.click(approve_misread)
   expect tab.texts(css(".approve")) == ["Approved", "Approve"]
-  expect tab.attribute(approve_windows, "aria-pressed") == "true"
+  expect tab.attribute(approve_misread, "aria-pressed") == "true"
   (share, cells) = each(("healthy", 5), ("approved", 3), ("waiting", 1), ("beyond", 2))
   expect tab.attribute(css(".shares .share-{share}"), "style") == "flex-grow: {cells};"
 }
@@ -96,26 +96,23 @@ test "garbled names in capitals make one group, together or alone" {
   tab = review(pasted[from..to].join("\n"))
   expect tab.texts(css(".group h2")) == ["UTF-8 read as Windows-1252"]
   expect tab.is_visible("Flagged (0)") and tab.count(css(".group .badge")) == 0
-  tab.click(approve_windows)
-  tab.click("Copy")
-  expect tab.copied() == repaired[from..to].join("\n")
+  tab.click(approve_misread)
+  expect exported(tab) == repaired[from..to].join("\n")
 }
 
 test "healthy names in capitals aren't swept up with a group of garbled ones" {
   healthy = "VÍŠEK\nKNÍŽE\nRYCHNOV NAD KNĚŽNOU\nMARTÍ’S"
   tab = review("ZoÃ«\n{healthy}")
-  tab.click(approve_windows)
-  tab.click("Copy")
-  expect tab.copied() == "Zoë\n{healthy}"
+  tab.click(approve_misread)
+  expect exported(tab) == "Zoë\n{healthy}"
   expect legend(tab) == "4 healthy, 1 repair approved, 0 repairs not approved, 0 beyond repair"
 }
 
 test "a garbled š or ń among capitals isn't called healthy" {
   tab = review("Å¡IMON\nGDAÅ„SK")
   expect tab.texts(css("h1")) == ["2 of 2 cells can be repaired"]
-  tab.click(approve_windows)
-  tab.click("Copy")
-  expect tab.copied() == "šIMON\nGDAńSK"
+  tab.click(approve_misread)
+  expect exported(tab) == "šIMON\nGDAńSK"
 }
 
 test "a repair that brings a dead formula to life is marked, and shown first" {
@@ -136,9 +133,8 @@ test "a healthy name that's offered a repair is marked, shown first, and can be 
   expect tab.texts(css(".tone-garbled"))[0] == "NESCAFÉ™"
   expect tab.texts(css(".group .badge")) == ["Could be healthy"]
   tab.click("Include Row 7")
-  tab.click(approve_windows)
-  tab.click("Copy")
-  expect tab.copied() == "José\nRenée\nZoë\nKöln\nMálaga\nNoël\nNESCAFÉ™\n"
+  tab.click(approve_misread)
+  expect exported(tab) == "José\nRenée\nZoë\nKöln\nMálaga\nNoël\nNESCAFÉ™\n"
 }
 
 test "a repair that makes a Chinese character of what's left of a name is marked" {
@@ -159,7 +155,7 @@ test "corrections have the first card, and stay on their chain's card with a lab
   expect tab.texts(css(".group:first-child .cell-text")) == ["NESCAFÉ™", "EMPTY", "JosÃ©", "Josef"]
   expect tab.texts(css(".group .badge")) == ["Corrected by hand"; 2]
   expect tab.is_disabled("Include Row 2") and not tab.is_checked("Include Row 2")
-  tab.click(approve_windows)
+  tab.click(approve_misread)
   expect exported(tab) == "Zoë\nNESCAFÉ™\nJosÃ©"
   tab.click(approve_corrections)
   expect exported(tab) == "Zoë\n\nJosef"

@@ -1,5 +1,5 @@
 import test_tabs { BrowserTab, css, wait }
-import ../helpers { exported, open_file, review, review_file }
+import ../helpers { downloaded, exported, notices, open_file, review, review_file }
 import ../rules/code_page { CodePage }
 
 with test_tabs
@@ -13,8 +13,6 @@ fn telling(tab: BrowserTab) -> List<Text> { tab.texts(css(".read-as li")) }
 
 fn offered(tab: BrowserTab) -> List<Text> { tab.texts(css(".read-as option")) }
 
-fn notices(tab: BrowserTab) -> List<Text> { tab.texts(css(".summary .verdict")) }
-
 const the_seven: List<Text> = [
   "Windows-1252", "Latin-1", "Mac Roman", "Windows-1250", "Windows-1251", "DOS 437", "DOS 850",
 ]
@@ -25,8 +23,7 @@ test "a healthy Windows-1250 file can be exported as it was written" {
   expect offered(tab) == the_seven
   tab.type("Read as", "Windows-1250")
   expect telling(tab) == ["Łódź"]
-  tab.click("Download")
-  expect tab.downloads()[0].body == "Name,City\nRen&eacute;e,Łódź\n".bytes
+  expect downloaded(tab).body == "Name,City\nRen&eacute;e,Łódź\n".bytes
   expect exported(tab) == "Name,City\nRen&eacute;e,Łódź\n"
 }
 
@@ -113,7 +110,7 @@ test "the first five different cells that depend on the code page are shown, as 
     CodePage.windows_1252.encode("Al,à\n\"à\",\"é,x\"\nà,ì\nò,Bo\nù,ñ\n") else panic("it has these")
   tab = review_file("list.csv", bytes)
   expect telling(tab) == ["à", "é,x", "ì", "ò", "ù"]
-  tab.type(css(".settings select"), "Lines only")
+  tab.type("Split at", "Lines only")
   expect telling(tab)[2..] == ["à,ì", "ò,Bo", "ù,ñ"]
 }
 
@@ -137,13 +134,6 @@ test "another code page keeps what she said about the first row" {
   expect tab.texts(css(".place")) == [if has_header { "Row 2, Name" } else { "Row 2, Column 1" }]
 }
 
-fn saved_as(tab: BrowserTab, page: CodePage) -> List<u8> {
-  tab.type("Save as", page.label)
-  earlier = tab.downloads().size
-  tab.click("Download")
-  tab.downloads()[earlier].body
-}
-
 test "a Windows-1251 file whose words pass for UTF-8 can be read in Windows-1251 alone" {
   (ivan, no): (List<u8>, List<u8>) = ([0xB2, 0xE2, 0xE0, 0xED], [0xCD, 0xB3])
   file = concat(["Name;SMS;Post\n", ivan, ";", no, ";", no, "\n"])
@@ -155,7 +145,8 @@ test "a Windows-1251 file whose words pass for UTF-8 can be read in Windows-1251
   expect notices(tab)
     == ["This file isn’t UTF-8, so it was read as Windows-1251. The download will be UTF-8."]
   expect exported(tab) == "Name;SMS;Post\nІван;Ні;Ні\n"
-  expect saved_as(tab, :windows_1251) == file
+  tab.type("Save as", "Windows-1251")
+  expect downloaded(tab).body == file
 }
 
 // This is Windows-1250, and happens to be valid UTF-8 too.
@@ -229,5 +220,7 @@ test "any file that's read and saved in one code page comes back, whatever it wa
   file = start + scraps.flat_map(bytes_of)
   tab = review_file("list.csv", file)
   tab.type("Read as", page.label)
-  expect exported(tab) == page.decode(file) and saved_as(tab, page) == file
+  expect exported(tab) == page.decode(file)
+  tab.type("Save as", page.label)
+  expect downloaded(tab).body == file
 }

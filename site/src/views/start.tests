@@ -1,6 +1,6 @@
 import csv
 import test_tabs { BrowserTab, css, open_tab }
-import ../helpers { exported, open_file, review, review_file }
+import ../helpers { approve_misread, downloaded, exported, open_file, review, review_file }
 
 with test_tabs
 
@@ -13,9 +13,8 @@ test "a file keeps its line endings and quotes, whether it's chosen or dropped" 
     tab.drop_files("Your list", ["list.csv"])
   }
 
-  tab.click("Approve UTF-8 read as Windows-1252")
-  tab.click("Download")
-  expect tab.downloads()[0].body == "\"Al\";Zoë\r\nBo;Cy\r\n".bytes
+  tab.click(approve_misread)
+  expect downloaded(tab).body == "\"Al\";Zoë\r\nBo;Cy\r\n".bytes
 }
 
 test "a file in two encodings is mended, with a note that goes when the list does" {
@@ -24,9 +23,8 @@ test "a file in two encodings is mended, with a note that goes when the list doe
   tab.add_file("old.txt", "text/plain", ['Z', 'o', 0xEB, '\n', 'J', 'o', 's', 0xC3, 0xA9])
   tab.drop_files("Your list", ["old.txt"])
   expect tab.is_visible(note)
-  tab.click("Approve UTF-8 read as Windows-1252")
-  tab.click("Copy")
-  expect tab.copied() == "Zoë\nJosé"
+  tab.click(approve_misread)
+  expect exported(tab) == "Zoë\nJosé"
   tab.click("Change the list")
   tab.click("Try a sample list")
   expect not tab.is_visible(note)
@@ -44,11 +42,8 @@ test "a file that's empty or isn't text is turned away" {
 }
 
 test "one bad byte in a UTF-8 file doesn't garble its healthy cells" {
-  tab = open_tab("/")
-  tab.add_file("cut.csv", "text/csv", concat(["José,Malmö\nJos", [0xC3], ",Köln\n"]))
-  tab.type(css("input[type=file]"), "cut.csv")
-  tab.click("Copy")
-  expect tab.copied() == "José,Malmö\nJosÃ,Köln\n"
+  tab = review_file("cut.csv", concat(["José,Malmö\nJos", [0xC3], ",Köln\n"]))
+  expect exported(tab) == "José,Malmö\nJosÃ,Köln\n"
   expect tab.is_visible("Groups (0)") and tab.is_visible("Flagged (1)")
 }
 
@@ -60,22 +55,13 @@ test "a list comes out as it went in, whether it's pasted or opened, and however
   set_time_limit(120s)
   scrap = fragile[each(0..fragile.size)]
   list = "{scrap}a{scrap}{scrap}b{scrap}"
-  tab = open_tab("/")
-  if each(true, false) {
-    tab.paste("Your list", list)
-    tab.click("Find the damage")
-  } else {
-    tab.add_file("list.csv", "text/csv", list.bytes)
-    tab.type(css("input[type=file]"), "list.csv")
-  }
-
-  tab.click("Copy")
-  tab.type(css(".settings select"), "Bars")
-  tab.click("Download")
-  expect tab.copied() == list and tab.downloads()[0].body == list.bytes
+  tab = if each(true, false) { review(list) } else { review_file("list.csv", list) }
+  expect exported(tab) == list
+  tab.type("Split at", "Bars")
+  expect downloaded(tab).body == list.bytes
 }
 
-fn split_of(tab: BrowserTab) -> Text { tab.value(css(".settings select")) }
+fn split_of(tab: BrowserTab) -> Text { tab.value("Split at") }
 
 fn approved_export(tab: BrowserTab, group: Str) -> Text {
   tab.click("Approve {group}")
@@ -134,7 +120,7 @@ test "the same text under another name is split as that name says" {
 
 test "she can change the guess, and keeps her review if the same list comes under another name" {
   tab = review_file("names.csv", one_column)
-  tab.type(css(".settings select"), "Lines only")
+  tab.type("Split at", "Lines only")
   tab.click("Approve Percent codes")
   tab.click("Change the list")
   open_file(tab, "copy.csv", one_column)

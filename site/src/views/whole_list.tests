@@ -1,11 +1,13 @@
 import test_tabs { css, wait }
-import ../helpers { approve_corrections, customers, exported, review, save_correction }
+import ../helpers {
+  approve_corrections, approve_misread, customers, exported, review, save_correction,
+}
 
 with test_tabs
 
 test "the whole list shows what would be exported" {
   tab = review(customers)
-  tab.click("Approve UTF-8 read as Windows-1252")
+  tab.click(approve_misread)
   tab.click("Include Row 2, City")
   tab.click("Whole list")
   expect tab.texts(css("thead th")) == ["Row", "Name", "City"]
@@ -35,9 +37,9 @@ test "ragged rows keep all their cells" {
 test "the table follows a change of separator" {
   tab = review("a,\"b\nc\"\nd,e")
   tab.click("Whole list")
-  tab.type(css(".settings select"), "Lines only")
+  tab.type("Split at", "Lines only")
   expect tab.texts(css(".cell-text")) == [`a,"b`, `c"`, "d,e"]
-  tab.type(css(".settings select"), "Commas")
+  tab.type("Split at", "Commas")
   expect tab.texts(css(".cell-text")) == ["d", "e"]
 }
 
@@ -49,7 +51,7 @@ test "a wide list scrolls inside its own box" {
 
 test "a correction is told apart from a repair, and only shown once it will be exported" {
   tab = review("Name,City\nZoÃ«,K?ln\nJosÃ©,Ulm")
-  tab.click("Approve UTF-8 read as Windows-1252")
+  tab.click(approve_misread)
   tab.click("Whole list")
   save_correction(tab, "Correct Row 2, City", "Köln")
   save_correction(tab, "Correct Row 3, Name", "Josef")
