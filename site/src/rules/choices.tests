@@ -1,10 +1,7 @@
 import csv
 import ./cell { Separator }
+import ./helpers { approving_all, every_text, picked, text_from }
 import ./sheet { Sheet }
-
-fn approving_all(survey: Survey) -> Choices {
-  Choices { approved: Set.of(survey.groups().map(group => group.chain)) }
-}
 
 test "only the approved group changes, and a skipped cell doesn't" {
   survey = Survey(Sheet("\u{feff}\"ZoÃ«\",a&amp;b\r\n \"x\" ,RenÃ©e\nJosÃ©,M?ller", :comma))
@@ -55,7 +52,7 @@ const scraps = [
 ]
 
 test "the export reads back with every cell in its place" (picks: List<u8>, separator: Separator) {
-  survey = Survey(Sheet(picks.map(pick => scraps[pick % 16]).join(""), separator))
+  survey = Survey(Sheet(text_from(scraps, picks), separator))
   exported = Sheet(approving_all(survey).write_list(survey), separator)
   expect exported.cells.size == survey.sheet.cells.size
   for index, before in survey.sheet.cells {
@@ -71,8 +68,7 @@ test "no cell moves in any short list of hazards, whichever of its repairs are m
   set_time_limit(120s)
   separator = each(Separator.semicolon, Separator.line)
   start = each("", `"`)
-  for picks in 0..8.pow(4) {
-    pasted = List.filled_by(4, at => hazards[(picks >> (3 * at)) & 7]).join("")
+  for pasted in every_text(hazards, 4) {
     survey = Survey(Sheet(start + pasted, separator))
     repairable = survey.findings.keys()
     for left_out in 0..1 << repairable.size {
@@ -96,9 +92,7 @@ test "Stet's CSV reader finds the same cells in the export of a valid file" (
 ) {
   var writer = csv.Writer.for_programs(',')
   for (left, right) in picks {
-    writer.write_row(
-      [left, right].map(some_picks => some_picks.map(pick => scraps[pick % 16]).join(""))
-    )
+    writer.write_row([text_from(scraps, left), text_from(scraps, right)])
   }
 
   survey = Survey(Sheet(writer.take_text(), :comma))
@@ -113,7 +107,7 @@ test "Stet's CSV reader finds the same cells in the export of a valid file" (
 
 test "a spreadsheet finds one column in the export of one column" (picks: List<Picks>) {
   in_a_line = scraps.filter(scrap => scrap is not "\t" | "\n" | "\r\n")
-  lines = picks.map(line => "a" + line.map(pick => in_a_line[pick % in_a_line.size]).join(""))
+  lines = picks.map(line => "a" + text_from(in_a_line, line))
   survey = Survey(Sheet(lines.join("\n"), :line))
   choices = approving_all(survey)
   pasted_back = Sheet(choices.write_list(survey), :tab)
@@ -151,7 +145,7 @@ test "a table keeps its columns under any heading, when it's split as guessed" (
     lines.push(cells.join(separator.text))
   }
 
-  pasted = lines.join(["\n", "\r\n", "\r"][ending % 3])
+  pasted = lines.join(picked(["\n", "\r\n", "\r"], ending))
   exported = Sheet(all_repaired(pasted, sheet.guess_separator(pasted)), separator)
   expect exported.cells.map(item => item.value()) == Sheet(pasted, separator).cells
     .map(item => item.value().replace(damaged, "Lee{separator.text} Al"))

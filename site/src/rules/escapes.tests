@@ -1,3 +1,5 @@
+import ./helpers { text_from }
+
 fn unescaped(scheme: Scheme, text: Str) -> Text { scheme.unescape(text).text }
 
 test "HTML escapes are read by name and by number" {
@@ -71,7 +73,7 @@ const scraps = [
 ]
 
 test "the spellings write the text back exactly" (scheme: Scheme, picks: List<u8>) {
-  text = picks.map(pick => scraps[pick % 16]).join("")
+  text = text_from(scraps, picks)
   found = scheme.unescape(text)
   var written = ""
   for at, char in found.text.char_list() { written.add(found.spellings[at].write(char)) }

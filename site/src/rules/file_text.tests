@@ -1,4 +1,5 @@
 import ./cell { Separator }
+import ./helpers { picked }
 
 data Decoded { text: Text, read_as: Text? }
 
@@ -27,8 +28,9 @@ test "a stray byte in a UTF-8 file changes no cell but its own" (
   after: Picks,
   separator: Separator,
 ) {
-  start = each("", "\u{feff}") + before.map(pick => "{names[pick % 8]}{separator.text}").join("")
-  end = after.map(pick => "{separator.text}{names[pick % 8]}").join("")
+  start =
+    each("", "\u{feff}") + before.map(pick => "{picked(names, pick)}{separator.text}").join("")
+  end = after.map(pick => "{separator.text}{picked(names, pick)}").join("")
   file = decode(concat([start, "Jos", [stray], end]))
   expect file?.text == "{start}Jos{CodePage.windows_1252.char_of(stray)}{end}"
   expect file?.read_as is not none
@@ -86,12 +88,12 @@ test "the telling cells are the first five different ones that another choice wo
   var bytes = List<u8>()
   for (scrap, after) in pieces {
     match scrap {
-      :text(pick) => bytes.extend(scraps[pick % scraps.size])
+      :text(pick) => bytes.extend(picked(scraps, pick))
       :e_acute => bytes.push(0xE9)
       :high(byte) => bytes.push(byte)
     }
 
-    bytes.extend(if after % 2 == 0 { separator.text } else { scraps[(after / 2) % scraps.size] })
+    bytes.extend(if after % 2 == 0 { "{separator.text}" } else { picked(scraps, after / 2) })
   }
 
   guess: Decoding = if is_mostly_utf8 {

@@ -212,7 +212,7 @@ test "no other meeting of scripts is marked" {
   expect offer(garbled(name, :windows_1252, 1)) == (name, none)
 }
 
-test "a cell that fits an older mark too shows that one" {
+test "a formula, or text that still looks odd, is the doubt that's shown if another fits too" {
   expect offer("%40 home").1 == :formula
   expect offer(garbled("a山Ivaн Ivaн", :windows_1252, 1)).1 == :still_odd
 }

@@ -1,5 +1,6 @@
 import csv
 import ./cell { Separator }
+import ./helpers { nth_choice, picked }
 
 fn job_of(pasted: Str, separator: Separator) -> Job {
   Job(Source.pasted(pasted), Survey(Sheet(pasted, separator)))
@@ -39,20 +40,16 @@ test "the mark of a lost character is refused, even if it's what was pasted" {
 
 const hazards = [`"`, "a", "&amp", ";", "\n", "\r", "\t", ""]
 
-fn hazard_text(picks: Int, count: Size) -> Text {
-  List.filled_by(count, at => hazards[(picks >> (3 * at)) & 7]).join("")
-}
-
 test "no cell moves, whatever is typed in whichever cells" (
   picks: u32,
   corrections: List<(u8, u16)>,
   separator: Separator,
 ) {
-  var job = job_of("a" + hazard_text(picks, 10), separator)
+  var job = job_of("a" + nth_choice(hazards, 10, picks).join(""), separator)
   cells = copy job.surveyed.sheet.cells
   var expected = cells.map(item => item.value())
   for (pick, typing) in corrections {
-    (index, typed) = (pick % cells.size, hazard_text(typing, pick % 4))
+    (index, typed) = (pick % cells.size, nth_choice(hazards, pick % 4, typing).join(""))
     if job.correct(index, typed, false) is none { expected[index] = typed }
     job.set_corrections_approved(true)
     exported = Sheet(job.exported(), separator)
@@ -62,10 +59,9 @@ test "no cell moves, whatever is typed in whichever cells" (
 }
 
 const pasted_values = ["ZoÃ«", "K?ln", "a,b", "Al"]
-const repaired_values = ["Zoë", "K?ln", "a,b", "Al"]
 const typed_values = ["Köln", "", " \"x\", y\r\n", "ZoÃ«", "K\u{fffd}ln"]
 
-// One cell of a table of two columns, as the ticket describes it.
+// One cell of a table of two columns.
 data ModelCell { pasted: Text, repaired: Text, typed: Text? = none, is_left_out: Bool = false }
 
 type Step =
@@ -79,11 +75,8 @@ test "Stet's CSV reader finds what a plain model says, after any steps" (
   picks: u16,
   steps: List<Step>,
 ) {
-  var cells = List.filled_by(8, at => {
-    pick = (picks >> (2 * at)) & 3
-    ModelCell { pasted: pasted_values[pick], repaired: repaired_values[pick] }
-  })
-
+  var cells = nth_choice(pasted_values, 8, picks)
+    .map(pasted => ModelCell { pasted, repaired: pasted.replace("ZoÃ«", "Zoë") })
   var writer = csv.Writer.for_programs(',')
   for row in cells.chunks(2) { writer.write_row(row.map(item => item.pasted)) }
   var job = job_of(writer.take_text(), :comma)
@@ -91,10 +84,10 @@ test "Stet's CSV reader finds what a plain model says, after any steps" (
   for step in steps {
     match step {
       :correct(cell, text, with_equal_cells) => {
-        (index, typed) = (cell % 8, typed_values[text % 5])
+        (index, typed) = (cell % cells.size, picked(typed_values, text))
         is_saved = job.correct(index, typed, with_equal_cells) is none
         expect is_saved == (typed != "K\u{fffd}ln")
-        for at in 0..8 {
+        for at in 0..cells.size {
           is_equal = at % 2 == index % 2
             and cells[at].pasted == cells[index].pasted
             and cells[at].typed is none
@@ -104,12 +97,12 @@ test "Stet's CSV reader finds what a plain model says, after any steps" (
         }
       }
       :remove(cell) => {
-        job.remove_correction(cell % 8)
-        cells[cell % 8].typed = none
+        job.remove_correction(cell % cells.size)
+        cells[cell % cells.size].typed = none
       }
       :include(cell, is_included) => {
-        job.set_included(cell % 8, is_included)
-        cells[cell % 8].is_left_out = not is_included
+        job.set_included(cell % cells.size, is_included)
+        cells[cell % cells.size].is_left_out = not is_included
       }
       :approve_repairs(is_approved) => {
         for group in job.surveyed.groups() { job.set_approved(group.chain, is_approved) }

@@ -1,3 +1,5 @@
+import ./helpers { every_text }
+
 // The list with one cell's value replaced, or none if that can't be written.
 fn with_value(pasted: Str, separator: Separator, index: Size, value: Str) -> Text? {
   list = Sheet(pasted, separator)
@@ -10,8 +12,7 @@ const hazards = [`"`, "a", "&amp", ";", "\n", "\r", "\t", "\u{feff}"]
 
 test "a cell's own value changes no byte, in any short list of hazards" {
   separator = each(Separator.semicolon, Separator.line)
-  for picks in 0..8.pow(4) {
-    pasted = List.filled_by(4, at => hazards[(picks >> (3 * at)) & 7]).join("")
+  for pasted in every_text(hazards, 4) {
     for index, item in Sheet(pasted, separator).cells {
       expect with_value(pasted, separator, index, item.value()) == pasted
     }

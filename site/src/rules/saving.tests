@@ -1,4 +1,5 @@
 import ./cell { Separator }
+import ./helpers { approving_all, text_from }
 import ./sheet { Sheet }
 
 test "UTF-8 keeps the list's own mark, and For Excel adds one only if there's none" {
@@ -16,10 +17,6 @@ test "a code page has one byte for each character, and no mark" {
 test "nothing stands in for a character that the code page lacks" {
   list = each("Łódź", "€5", "M\u{fffd}ller", "Rene\u{301}e", "😀", "a\u{feff}", "\u{feff}\u{feff}a")
   expect file_bytes(list, :latin_1, false) is none
-}
-
-fn approving_all(survey: Survey) -> Choices {
-  Choices { approved: Set.of(survey.groups().map(group => group.chain)) }
 }
 
 test "the misfits are the cells as they'd be exported, each with its first such character" {
@@ -48,7 +45,7 @@ test "a list has misfits just when it can't be saved" (
   page: CodePage,
   is_approved: Bool,
 ) {
-  survey = Survey(Sheet(picks.map(pick => scraps[pick % scraps.size]).join(""), separator))
+  survey = Survey(Sheet(text_from(scraps, picks), separator))
   chosen = if is_approved { approving_all(survey) } else { Choices {} }
   expect misfits(survey, chosen, page).is_empty()
     == (file_bytes(chosen.write_list(survey), page, false) is not none)

@@ -82,7 +82,7 @@ fn garble(kind: Damage, text: Str) -> Text {
 
 test "names come back from any two migrations" {
   set_time_limit(120s)
-  name = names[each(0..14)]
+  name = names[each(0..names.size)]
   for first in damage.known {
     for second in damage.known { expect repaired(garble(second, garble(first, name))) == name }
   }

@@ -1,4 +1,5 @@
 import csv
+import ./helpers { text_from }
 import ./rewriting
 
 fn rows_of(text: Str, separator: Separator) -> List<List<Text>> {
@@ -77,17 +78,16 @@ test "a name that ends in .csv decides only where the text doesn't" {
 
 const scraps = ["a", "é", ",", ";", "\"", "\n", "\r\n", " "]
 
-fn text_from(picks: [u8]) -> Text { picks.map(pick => scraps[pick % 8]).join("") }
-
 test "it reads what Stet's CSV writer wrote" (picks: List<(List<u8>, List<u8>)>) {
-  rows: List<List<Text>> = picks.map(((left, right)) => [text_from(left), text_from(right)])
+  rows: List<List<Text>> =
+    picks.map(((left, right)) => [text_from(scraps, left), text_from(scraps, right)])
   var writer = csv.Writer.for_programs(',')
   for row in rows { writer.write_row(row) }
   expect rows_of(writer.take_text(), :comma) == rows
 }
 
 test "a rewritten cell stays one cell" (picks: List<u8>, separator: Separator) {
-  value = text_from(picks)
+  value = text_from(scraps, picks)
   written = rewriting.rewrite(Sheet("old\n", separator), 0, value) else panic("it has no neighbors")
   expect rows_of("{written.as_written()}next", separator) == [[value], ["next"]]
 }
@@ -96,7 +96,7 @@ test "each cell's place is the one that counting its way there gives" (
   picks: List<u8>,
   separator: Separator,
 ) {
-  sheet = Sheet(text_from(picks), separator)
+  sheet = Sheet(text_from(scraps, picks), separator)
   var row = 0, column = 0
   for index, item in sheet.cells {
     expect sheet.place_of(index) == Place { row, column }

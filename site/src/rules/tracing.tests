@@ -1,3 +1,4 @@
+import ./helpers { text_from }
 import ./search
 
 fn bracketed(spans: [Span]) -> Text {
@@ -33,7 +34,7 @@ type Picks = List<u8> where it.size <= 6
 
 // A group is approved from the first and last stages, so they must be what's pasted and exported.
 test "each stage shows the whole cell, as undoing that many layers leaves it" (picks: Picks) {
-  pasted = picks.map(pick => scraps[pick % 10]).join("")
+  pasted = text_from(scraps, picks)
   for reading in search.readings(pasted) {
     shown = marked_stages(reading.repair).map(spans => text_of(spans))
     expect shown.first() == pasted and shown.last() == reading.repair.text
