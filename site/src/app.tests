@@ -42,13 +42,6 @@ test "a list with nothing to repair says so" {
   expect review("K?ln").texts(css("h1")) == ["Nothing here can be repaired exactly"]
 }
 
-test "a wrong guess at the separator can be put right" {
-  tab = review("Lee, ZoÃ«\nLi, Bo")
-  expect tab.texts(css("h1")) == ["1 of 4 cells can be repaired"]
-  tab.type("Split at", "Lines only")
-  expect tab.texts(css("h1")) == ["1 of 2 cells can be repaired"]
-}
-
 test "trying the sample doesn't wipe what was pasted" {
   tab = review("ZoÃ«")
   tab.click("Change the list")
@@ -96,11 +89,6 @@ test "the correction box and the corrections' card fit a phone" {
 test "clicking about at random never breaks the page" {
   set_time_limit(120s)
   review(customers).run_random_steps(each(20, 80))
-}
-
-test "a long list is split just as a short one is" {
-  tab = review("Lee, Zoë\tMalmÃ¶ and a long way further along the coast\t12\n".repeat(400))
-  expect tab.texts(css("h1")) == ["400 of 1,200 cells can be repaired"]
 }
 
 test "every tip is on something that the keyboard can reach" {

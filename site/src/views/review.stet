@@ -1,6 +1,4 @@
-import icons { Icon }
 import widgets/tabs
-import ../rules/cell { Separator }
 import ../rules/file_text { AmbiguousFile, ReadAs }
 import ../rules/tracing
 import ../session
@@ -9,6 +7,7 @@ import ./flagged { Flagged }
 import ./groups { Groups }
 import ./inspector { Inspector }
 import ./marked_text { MarkedText }
+import ./settings { Settings }
 import ./whole_list { WholeList }
 
 type Section = groups | flagged | whole_list
@@ -141,28 +140,4 @@ fn Share.label(self, count: Int) -> Text {
     :corrected => "corrected by hand"
     :beyond => "beyond repair"
   }
-}
-
-view Settings() {
-  <div class="row settings">
-    <button class="ghost small" on.click={session.go_back()}>
-      <Icon name={icons.arrow_left}/>"Change the list"
-    </button>
-    <label class="end">
-      "Split at"
-      <select value={session.surveyed.sheet.separator} on.change={session.split_at(value)}>
-        for separator in Separator.all {
-          <option value={separator.name}>{separator.label}</option>
-        }
-      </select>
-    </label>
-    <label>
-      <input
-        type="checkbox"
-        checked={session.has_header}
-        on.change={session.set_has_header(checked)}
-      />
-      "Row 1 names the columns"
-    </label>
-  </div>
 }
