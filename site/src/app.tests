@@ -1,5 +1,5 @@
 import test_tabs { css, open_tab, wait }
-import ./helpers { approve_misread, customers, legend, review, save_correction }
+import ./helpers { approve_misread, customers, exported, legend, reported, review, save_correction }
 
 with test_tabs
 
@@ -10,6 +10,19 @@ test "the first screen works an example, and waits for a list" {
   expect tab.texts(css(".score b")) == ["33", "50", "50", "100"]
   tab.type("Your list", " \n")
   expect tab.is_disabled("Find the damage")
+}
+
+test "README.md's example goes as it says" {
+  tab = review("Name,City\nRenÃ©e,K&ouml;ln\nM?ller,Málaga\n")
+  expect tab.texts(css("h1")) == ["2 of 6 cells can be repaired"]
+  expect tab.texts(css(".group h2")) == ["UTF-8 read as Windows-1252", "HTML escapes"]
+  tab.click(approve_misread)
+  expect exported(tab) == "Name,City\nRenée,K&ouml;ln\nM?ller,Málaga\n"
+  expect reported(tab) == [
+    ["2", "1", "RenÃ©e", "Renée", "Repaired", "UTF-8 read as Windows-1252", ""],
+    ["2", "2", "K&ouml;ln", "K&ouml;ln", "Untouched", "HTML escapes", ""],
+    ["3", "1", "M?ller", "M?ller", "Untouched", "", "Probably lost, now a ?"],
+  ]
 }
 
 test "the summary counts each kind of cell" {

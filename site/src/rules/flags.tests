@@ -44,6 +44,12 @@ test "the marks point at the damage" {
     == "- question_mark - replaced - - - unexplained unexplained -"
 }
 
+test "a lone stump gives way to a footprint that it's part of, and a run of stumps doesn't" {
+  expect flag_of("é aÄ") == :cut_short and flag_of("é aÄŚ") == :unexplained
+  expect marks("ÃÂÃÂ©").map(mark => mark?.name else "-").join(" ")
+    == "cut_short cut_short cut_short cut_short unexplained"
+}
+
 test "a question in capitalized words can't be told from a name, so it's flagged to be safe" {
   expect flag_of(each("Jos?? Garcia", "Really?? No")) == :question_mark
 }

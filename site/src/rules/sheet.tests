@@ -31,6 +31,12 @@ test "an escape keeps its semicolon however long it is, and however often it was
   expect rows_of("R&D {escape}copy;amp;x", :semicolon) == [["R&D {escape}copy", "amp", "x"]]
 }
 
+test "a semicolon stays in its cell after some escapes that no repair would read" {
+  escape = each("&#e9;", "&#0;", "&#x110000;", "&fjlig;", "&#{"0".repeat(28)}65;")
+  expect rows_of("{escape}b", :semicolon) == [["{escape}b"]]
+  expect rows_of("&{each("#", "#x", "#g", "#{"0".repeat(29)}65")};b", :semicolon)[0].size == 2
+}
+
 test "a single column keeps its quotes, unless they hold several lines" {
   expect rows_of("\"a\"\n\"b\nc\"", :line) == [[`"a"`], ["b\nc"]]
 }

@@ -1,7 +1,7 @@
 import test_tabs { css, role, wait }
 import ../helpers {
-  approve_corrections, downloaded, exported, legend, long_list, review, review_file,
-  save_correction,
+  approve_corrections, approve_misread, downloaded, exported, legend, long_list, reported, review,
+  review_file, save_correction,
 }
 
 with test_tabs
@@ -159,6 +159,33 @@ test "a correction is a match for the other cells, before it's approved" {
   save_correction(tab, "Row 7", "Köln")
   tab.click("Row 6")
   expect tab.texts(css(".matches li")) == ["Köln 1 cell"]
+}
+
+test "a name that was cut off inside an escape has no matches, and can be corrected" {
+  pasted = "Name,City\nJos&eac,Ulm\nJosé,Bonn\n"
+  tab = review(pasted)
+  tab.click("Flagged (1)")
+  tab.click("Row 2, Name")
+  expect tab.value("Correction") == "Jos&eac" and tab.count(css(".matches")) == 0
+  tab.type("Correction", "José")
+  tab.click("Save")
+  expect tab.is_visible("Flagged (0)") and exported(tab) == pasted
+  tab.click("Groups (1)")
+  tab.click(approve_corrections)
+  expect exported(tab) == "Name,City\nJosé,Ulm\nJosé,Bonn\n"
+  expect reported(tab)
+    == [["2", "1", "Jos&eac", "José", "Corrected by hand", "", "Part of a character lost"]]
+}
+
+test "the correction of a cell that may be several is written as one cell" {
+  tab = review("Name;Contact;City\nAl;email&phone;Köln\nZoÃ«;post;Ulm\n")
+  tab.click("Flagged (1)")
+  save_correction(tab, "Row 2, Contact", "email;Köln")
+  tab.click("Groups (2)")
+  tab.click(approve_corrections)
+  tab.click(approve_misread)
+  expect tab.is_visible("Flagged (0)")
+  expect exported(tab) == "Name;Contact;City\nAl;\"email;Köln\"\nZoë;post;Ulm\n"
 }
 
 test "one save corrects 10,000 equal cells in 50,000 rows" {

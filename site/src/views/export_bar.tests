@@ -48,6 +48,13 @@ test "the report says what became of each damaged cell" {
   ]
 }
 
+test "a cell that starts like a formula gains an apostrophe in the report, but not in the export" {
+  tab = review("Name,Phone\nAl,+49 KÃ¶ln\n")
+  tab.click(approve_misread)
+  expect exported(tab) == "Name,Phone\nAl,+49 Köln\n"
+  expect reported(tab).map(row => (row[2], row[3])) == [("'+49 KÃ¶ln", "'+49 Köln")]
+}
+
 test "a cell that's too long to show is still exported whole" {
   tab = review("ZoÃ« ".repeat(150))
   expect tab.is_visible("… (too long to show in full)")

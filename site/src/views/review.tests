@@ -1,5 +1,5 @@
 import test_tabs { BrowserTab, css, wait }
-import ../helpers { downloaded, exported, notices, open_file, review, review_file }
+import ../helpers { approve_misread, downloaded, exported, notices, open_file, review, review_file }
 import ../rules/code_page { CodePage }
 
 with test_tabs
@@ -72,11 +72,46 @@ test "in a file that's mostly UTF-8, the code page is for the rest or for all, a
   expect exported(tab) == "Name,City\nRenĂ©e,KĂ¶ln\nZoĂ«,MĂˇlaga\nAl,Łódź\n"
 }
 
+fn in_utf16(list: Str) -> List<u8> {
+  var bytes: List<u8> = [0xFF, 0xFE]
+  for unit in list.to_utf16() { bytes.put_le16(unit) }
+  bytes
+}
+
+test "a UTF-16 file keeps its byte order mark in UTF-8, and loses it in a code page" {
+  tab = review_file("list.txt", in_utf16("Name\tCity\r\nZoÃ«\tUlm\r\n"))
+  expect notices(tab)
+    == ["This file isn’t UTF-8, so it was read as UTF-16. The download will be UTF-8."]
+  tab.click(approve_misread)
+  file = downloaded(tab)
+  expect file.name == "repaired.tsv" and file.body == "\u{feff}Name\tCity\r\nZoë\tUlm\r\n".bytes
+  tab.type("Save as", "Windows-1252")
+  expect downloaded(tab).body == concat(["Name\tCity\r\nZo", [0xEB], "\tUlm\r\n"])
+}
+
+test "a mix keeps its byte order mark, and a code page alone reads that as three characters" {
+  file = concat(["\u{feff}Name,City\nZoë,Köln\nAl,M", [0xE1], "laga\n"])
+  tab = review_file("list.csv", file)
+  expect tab.value("Read as") == "utf8_and_windows_1252"
+  expect exported(tab) == "\u{feff}Name,City\nZoë,Köln\nAl,Málaga\n"
+  tab.type("Read as", "Windows-1252")
+  expect exported(tab) == "ï»¿Name,City\nZoÃ«,KÃ¶ln\nAl,Málaga\n"
+  tab.type("Save as", "Windows-1252")
+  expect downloaded(tab).body == file
+}
+
+test "a UTF-8 file of garbled cells is mended by approving their group, and not by Read as" {
+  tab = review_file("list.txt", "RenÃ©e")
+  tab.type("Read as", "Windows-1252")
+  expect exported(tab) == "RenÃƒÂ©e"
+  tab.type("Read as", "UTF-8")
+  tab.click(approve_misread)
+  expect exported(tab) == "Renée"
+}
+
 test "pasted text, ASCII, marked UTF-8 and UTF-16 have no code page to choose" {
   list = "{utf8_rows}Al,Łódź\n"
-  var in_utf16: List<u8> = [0xFF, 0xFE]
-  for unit in list.to_utf16() { in_utf16.put_le16(unit) }
-  files = [concat(["a,b\n".repeat(4)]), concat(["\u{feff}", list]), in_utf16]
+  files = [concat(["a,b\n".repeat(4)]), concat(["\u{feff}", list]), in_utf16(list)]
   for tab in [review(list)] + files.map(file => review_file("a.csv", file)) {
     expect tab.is_visible("No damage found in 8 cells") and not tab.is_visible("Read as")
   }

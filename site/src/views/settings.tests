@@ -1,6 +1,6 @@
 import csv
 import test_tabs { BrowserTab, css }
-import ../helpers { exported, open_file, review, review_file }
+import ../helpers { downloaded, exported, open_file, review, review_file }
 
 with test_tabs
 
@@ -102,4 +102,14 @@ test "a list isn't split at a sign that fewer of its rows have" {
   with_tabs = "Export\t2027\nName\tCity\tNo\nLee, Al\tUlm\t1\nDoe, Bo\tBonn\t2\nRoe, Cy\tUlm\t3\n"
   expect split_of(review(with_tabs)) == "tab"
   expect split_of(review("Name,Tags\nAl,a;b\nBo,c;d\n")) == "comma"
+}
+
+test "a download is named for its separator" {
+  (list, split, name) = each(
+    ("a;b\nc;d\n", "semicolon", "repaired.csv"),
+    ("a|b\nc|d\n", "bar", "repaired.txt"),
+    ("a\nb\n", "line", "repaired.txt"),
+  )
+  tab = review(list)
+  expect split_of(tab) == split and downloaded(tab).name == name
 }

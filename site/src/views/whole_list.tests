@@ -34,6 +34,12 @@ test "ragged rows keep all their cells" {
   expect tab.texts(css(".cell-text")) == ["a", "b", "c", "d", "e", "f"]
 }
 
+test "a separator at the list's very end adds no column" {
+  tab = review("a,b\nc,d\ne,f,")
+  tab.click("Whole list")
+  expect tab.texts(css("thead th")) == ["Row", "a", "b"]
+}
+
 test "the table follows a change of separator" {
   tab = review("a,\"b\nc\"\nd,e")
   tab.click("Whole list")
