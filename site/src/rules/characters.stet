@@ -44,6 +44,27 @@ pub fn kind_of(char: Char) -> Kind {
 
 pub fn is_capital(char: Char?) -> Bool { char.map(kind_of) == :upper }
 
+// A part of a text, counted in characters. `end` is just past its last one.
+pub data Stretch { start: Size, end: Size }
+
+// A text's two ends count as spaces.
+pub fn char_at(chars: [Char], at: Int) -> Char { chars.get(at) else ' ' }
+
+// Words seldom have this many accents in a row, so it's taken for a sign of damage.
+pub const shortest_run = 4
+
+// Finds each run of characters from À to ÿ that's at least that long.
+pub fn accent_runs(chars: [Char]) -> List<Stretch> {
+  var runs = List<Stretch>(), start = 0
+  for end in 0..=chars.size {
+    if chars.get(end) is some('À'..='ÿ') { continue }
+    if end - start >= shortest_run { runs.push(Stretch { start, end }) }
+    start = end + 1
+  }
+
+  runs
+}
+
 // The letters that living languages use, from blocks that are otherwise for phonetics and history.
 const everyday_letters = "ȘșȚțƠơƯưƏəƐɛƆɔƁɓƊɗƘƙʻʼǎǐǒǔҐґҒғҚқҢңҮүҰұҲҳҶҷҺһӘәӨөӢӣӮӯҖҗ".char_list()
 const seldom_used = "¤¦¨¬¯¸¶ƒŸ†‡‰√∂∫∏∑≈∆◊∞ﬁﬂĲĳĸĿŀŉſЀЍѐѝ\u{2044}\u{ad}".char_list()

@@ -1,7 +1,7 @@
 // The kinds of damage that the page knows, and how to take off or put back one layer of it.
+import ./cyrillic
 import ./escapes { Scheme, Spelling }
 import ./misreading { Misreading }
-import ./plausibility
 
 pub type Damage = misread(Misreading) | escaped(Scheme)
 
@@ -61,11 +61,7 @@ pub fn Damage.peel(self, text: Str) -> (Layer, Text)? {
 
   match self {
     :misread(how) => {
-      if text.bytes.is_ascii() { return none }
-
-      // Any accent at all can be read as Cyrillic, so that's only tried on whole words of them.
-      is_cyrillic = how.saved_as == :legacy(:windows_1251)
-      if is_cyrillic and plausibility.count_accent_runs(text.char_list()) == 0 { return none }
+      if not is_worth_undoing(how, text) { return none }
       prove every clean: Text {
         if how.apply(clean) == text { how.undo(text) == clean }
       } by {
@@ -80,6 +76,15 @@ pub fn Damage.peel(self, text: Str) -> (Layer, Text)? {
       under = scheme.unescape(text)
       (:escaped(scheme, under.spellings), under.text)
     }
+  }
+}
+
+// No misreading changes ASCII. Most only fit a text that they garbled, but Windows-1251 fits any
+// accent at all.
+fn is_worth_undoing(how: Misreading, text: Str) -> Bool {
+  not text.bytes.is_ascii() and match how.saved_as {
+    :legacy(:windows_1251) => not cyrillic.misread_words(text.char_list()).is_empty()
+    else => true
   }
 }
 

@@ -4,7 +4,7 @@
 import html
 import unicode
 import html/entities
-import ./characters
+import ./characters { Stretch }
 
 pub table Scheme | label: Str          | opener: u8 {
   html           | "HTML escapes"      | '&'
@@ -90,16 +90,16 @@ pub fn Scheme.count_strays(self, text: Str) -> Size {
 }
 
 // The mark of a lost character may stay escaped, as it does in "M%1Aller" or in markup. This
-// returns where each such escape starts and ends, counted in characters.
-pub fn find_loss_marks(text: Str) -> List<(Size, Size)> {
-  var found = List<(Size, Size)>()
+// finds each such escape.
+pub fn find_loss_marks(text: Str) -> List<Stretch> {
+  var found = List<Stretch>()
   for scheme in Scheme.all {
     if not text.has(scheme.opener) { continue }
     var at = 0
     for (offset, _) in unicode.char_indices(text) {
       if scheme.escape_at_start(text[offset..]) is some(escape)
           and characters.has_loss_mark("{escape.char}") {
-        found.push((at, at + escape.size))
+        found.push(Stretch { start: at, end: at + escape.size })
       }
 
       at += 1
@@ -109,24 +109,25 @@ pub fn find_loss_marks(text: Str) -> List<(Size, Size)> {
   found
 }
 
-// This also finds a mark that was escaped twice, as in "&amp;#65533;".
-pub fn has_escaped_loss_mark(text: Str) -> Bool {
-  not find_loss_marks(text).is_empty()
-    or Scheme.all.any(
-      scheme => text.has(scheme.opener)
-        and not find_loss_marks(scheme.unescape(text).text).is_empty()
-    )
+// Whether there's such an escape under another layer of them, as in "&amp;#65533;".
+pub fn hides_a_loss_deeper(text: Str) -> Bool {
+  Scheme.all.any(
+    scheme => text.has(scheme.opener) and not find_loss_marks(scheme.unescape(text).text).is_empty()
+  )
 }
 
-// A field that's too short can cut its last escape off, as in "Jos&eac". This returns how many
-// characters of one the text ends in, or 0 if it ends in none or in a link.
-pub fn cut_off_size(text: Str) -> Size {
+// A field that's too short can cut its last escape off, as in "Jos&eac". This finds what's left of
+// one at the text's end, unless it's in a link.
+pub fn find_cut_off(text: Str) -> List<Stretch> {
   for scheme in Scheme.all {
+    if not text.has(scheme.opener) { continue }
     (before, some(rest)) = text.cut_last(scheme.opener) else continue
-    if scheme.is_cut_off(before, rest) and not ends_in_a_link(text) { return 1 + rest.size }
+    if scheme.is_cut_off(before, rest) and not ends_in_a_link(text) {
+      return [Stretch { start: before.char_count(), end: text.char_count() }]
+    }
   }
 
-  0
+  []
 }
 
 // `before` and `rest` are on either side of the opener.

@@ -1,10 +1,12 @@
 // Finds damage that no repair can undo. A flag only points at it, and never changes any text.
-import unicode
-import ./characters { has_loss_mark, is_small_accent, kind_of }
+import ./characters { Stretch, char_at, has_loss_mark, kind_of, replacement, substitute }
 import ./code_page { CodePage }
 import ./escapes { Scheme }
 import ./plausibility
+import ./question_marks
+import ./stumps
 
+// The most serious comes first.
 pub table Flag  | label: Str                      | is_loss: Bool {
   replaced      | "Lost character"                | true
   question_mark | "Probably lost, now a ?"        | true
@@ -17,121 +19,90 @@ pub table Flag  | label: Str                      | is_loss: Bool {
 pub fn flag_of(text: Str) -> Flag? {
   claim if text.contains("\u{fffd}") or text.contains("\u{1a}") { result == :replaced }
 
-  if has_loss_mark(text) or escapes.has_escaped_loss_mark(text) { return :replaced }
-  if Scheme.all.any(scheme => scheme.count_strays(text) > 0) {
-    return worst_mark(text) else :unexplained
+  if has_loss_mark(text) or escapes.hides_a_loss_deeper(text) { return :replaced }
+  seen = find_signs(text)
+  if not seen.is_empty() {
+    return spread_over(text, seen).filter_map(flag => flag).min_by(flag => Int(flag))
   }
 
-  is_plain = text.bytes.is_ascii() and not text.has('?') and not text.has('%')
-  if is_plain and escapes.cut_off_size(text) == 0 { return none }
-  worst_mark(text)
-}
-
-fn worst_mark(text: Str) -> Flag? {
-  marks(text).filter_map(mark => mark).min_by(flag => Int(flag))
+  // An escape that no repair could undo is flagged too, though none of its characters is at fault.
+  if Scheme.all.any(scheme => scheme.count_strays(text) > 0) { :unexplained } else { none }
 }
 
 // Says of each character what's wrong with it, if anything.
-pub fn marks(text: Str) -> List<Flag?> {
-  chars = text.char_list()
-  bytes = chars.map(
-    char => CodePage.windows_1252.byte_of(char) else CodePage.latin_1.byte_of(char) else ' '
-  )
-  (has_link, is_name) = (escapes.has_link(text), text.has('?') and is_like_a_name(text))
-  places = if text.has('?') { places_of(chars, has_link) } else { List<Place>() }
-  var found: List<Flag?> = List.filled_by(chars.size, at => match chars[at] {
-    '\u{fffd}' | '\u{1a}' => :replaced
-    '?' if stands_for_a_letter(chars, at, places[at], is_name) => :question_mark
-    'Ã' | 'Â' | 'Ä' | 'Å' | 'â' if bytes.decode_char(at) is none and is_stump(chars, at) =>
-      :cut_short
-    '€' if char_at(chars, at - 1) == 'â' and bytes.decode_char(at - 1) is none => :cut_short
-    '%' if not has_link and is_lone_percent_code(chars, at) => :unexplained
-    '\u{80}'..='\u{9f}' => :unexplained
-    else => none
-  })
+pub fn by_character(text: Str) -> List<Flag?> { spread_over(text, find_signs(text)) }
 
-  // "Chlo??" has lost as much at its second mark as at its first.
-  for at in 1..chars.size {
-    if chars[at] == '?' and found[at - 1] == :question_mark { found[at] = :question_mark }
+// What a flag is raised for. Where two signs cover a character, the first here decides:
+// - The codes of "%EF%BF%BD" are a lost character, and not lone percent codes.
+// - A run's last stump can make a footprint by chance with what follows it, as in "ÃÂÃÂ©".
+// - What looks like a lone stump may start a whole character in another code page, as in "aÄŚ".
+// Most cells are all ASCII, so a sign that needs more than that isn't looked for in them.
+table Sign          | flag: Flag     | needs_non_ascii: Bool {
+  lost_character    | :replaced      | false
+  question_mark     | :question_mark | false
+  cut_off_escape    | :cut_short     | false
+  run_of_stumps     | :cut_short     | true
+  footprint         | :unexplained   | true
+  lone_stump        | :cut_short     | true
+  lone_percent_code | :unexplained   | false
+  control_character | :unexplained   | true
+}
+
+fn Sign.find_in(self, text: Str) -> List<Stretch> {
+  match self {
+    :lost_character => find_lost_characters(text)
+    :question_mark => question_marks.find_lost_letters(text)
+    :cut_off_escape => escapes.find_cut_off(text)
+    :run_of_stumps => stumps.find_runs(text.char_list())
+    :footprint => find_glaring_footprints(text.char_list())
+    :lone_stump => stumps.find_lone(text.char_list())
+    :lone_percent_code => find_lone_percent_codes(text)
+    :control_character => find_each(text, (chars, at) => chars[at] is '\u{80}'..='\u{9f}')
+  }
+}
+
+fn find_signs(text: Str) -> List<(Sign, Stretch)> {
+  is_ascii = text.bytes.is_ascii()
+  var seen = List<(Sign, Stretch)>()
+  for sign in Sign.all {
+    if is_ascii and sign.needs_non_ascii { continue }
+    for found in sign.find_in(text) { seen.push((sign, found)) }
   }
 
-  for page in CodePage.all {
-    for (start, end) in plausibility.footprints(chars, page) {
-      if is_glaring(chars, start, end, page) { found[start..end].fill(:unexplained) }
+  seen
+}
+
+// Gives each character the flag of the first sign that covers it.
+fn spread_over(text: Str, seen: [(Sign, Stretch)]) -> List<Flag?> {
+  var flags: List<Flag?> = List.filled(text.char_count(), none)
+  for (sign, found) in seen {
+    for edit flag in flags[found.start..found.end] {
+      if flag is none { flag = sign.flag }
     }
   }
 
-  for run in plausibility.accent_runs(chars) {
-    if run.is_of_stumps { found[run.start..run.end].fill(:cut_short) }
-  }
+  flags
+}
 
-  for start in plausibility.repeated_stumps(chars) { found[start..start + 4].fill(:cut_short) }
-  found[chars.size - escapes.cut_off_size(text)..].fill(:cut_short)
-  for (start, end) in escapes.find_loss_marks(text) { found[start..end].fill(:replaced) }
+fn find_each(text: Str, is_wanted: fn([Char], Size) -> Bool) -> List<Stretch> {
+  chars = text.char_list()
+  var found = List<Stretch>()
+  for at in 0..chars.size {
+    if is_wanted(chars, at) { found.push(Stretch { start: at, end: at + 1 }) }
+  }
 
   found
 }
 
-fn char_at(chars: [Char], at: Int) -> Char { chars.get(at) else ' ' }
-
-fn has_letter(chars: [Char]) -> Bool { chars.any(char => kind_of(char).is_letter()) }
-
-// Such as "Jos? Garcia", where a question mark after a word is unlikely to be asking anything.
-fn is_like_a_name(text: Str) -> Bool {
-  words = unicode.words(text).filter(word => has_letter(word.char_list()))
-  is_in_capitals = text.upper_ascii() == text
-  words.size >= 2 and words.all(word => {
-    initial = char_at(word.char_list(), 0)
-
-    // Where only a to z were put into capitals, a name can start small, as "éRIC" does.
-    is_left_small = is_small_accent(initial) and (is_in_capitals or word.lower_ascii() != word)
-    kind_of(initial) == :upper or is_left_small
-  })
+fn find_lost_characters(text: Str) -> List<Stretch> {
+  escaped = escapes.find_loss_marks(text)
+  if not has_loss_mark(text) { return escaped }
+  escaped + find_each(text, (chars, at) => chars[at] == replacement or chars[at] == substitute)
 }
 
-// Where a character stands in its cell. Words are parted by white space, and each has a letter.
-type Place { words_so_far: Size, is_in_link: Bool }
-
-fn places_of(chars: [Char], has_link: Bool) -> List<Place> {
-  var places = List<Place>(), words_so_far = 0
-  for end in 0..=chars.size {
-    if not char_at(chars, end).is_space() { continue }
-    word = chars[places.size..end]
-    if has_letter(word) { words_so_far += 1 }
-    is_in_link = has_link and escapes.has_link(Text.from_chars(word))
-    places.grow_by(word.size + 1, Place { words_so_far, is_in_link })
-  }
-
-  places
-}
-
-// A question mark that touches a letter is a loss, unless it ends a question. A word made of them
-// is a loss too.
-fn stands_for_a_letter(chars: [Char], at: Size, place: Place, is_name: Bool) -> Bool {
-  if place.is_in_link { return false }
-  (before, after) = (char_at(chars, at - 1), char_at(chars, at + 1))
-  is_question = not is_name and place.words_so_far >= 2 and ends_a_sentence(chars, at)
-  kind_of(after) is :upper | :lower
-    or (kind_of(before).is_letter() and not is_question)
-    or (before == ' ' and after == '?')
-}
-
-fn ends_a_sentence(chars: [Char], at: Size) -> Bool {
-  rest = chars[at + 1..]
-  next = rest.find_where(char => not char.is_space()) else return rest.is_empty()
-  next > 0 and kind_of(rest[next]) == :upper
-}
-
-// A garbled character that has lost its last byte, as in "voilÃ ", "DÃaz" or "saidâ€".
-fn is_stump(chars: [Char], at: Size) -> Bool {
-  before = kind_of(char_at(chars, at - 1))
-  match (chars[at], char_at(chars, at + 1)) {
-    ('â', after) => after == '€'
-    ('Ã', 'a'..='z') | ('Ã' | 'Â', '?') => true
-    ('Ã', 'Â' | 'Å' | 'Æ' | 'Ë') => true  // These were garbled twice, as in "DÃÂ¡nsky".
-    ('Ã' | 'Â', ' ') => before != :upper  // A no-break space became a plain one, as in "Ã  Paris".
-    else => before == :lower
-  }
+fn find_lone_percent_codes(text: Str) -> List<Stretch> {
+  if not text.has('%') or escapes.has_link(text) { return [] }
+  find_each(text, (chars, at) => chars[at] == '%' and is_lone_percent_code(chars, at))
 }
 
 // Such as the "%E9" in "Jos%E9", which isn't UTF-8 and could be from any code page. It has to be
@@ -145,10 +116,16 @@ fn is_lone_percent_code(chars: [Char], at: Size) -> Bool {
     and char_at(chars, at + 2).to_digit(16) is not none
 }
 
+fn find_glaring_footprints(chars: [Char]) -> List<Stretch> {
+  CodePage.all.flat_map(
+    page => plausibility.footprints(chars, page).filter(found => is_glaring(chars, found, page))
+  )
+}
+
 // Healthy words have footprints by chance. So one counts only if it starts with the "Ã" of a
 // garbled accent, or looks odd among its neighbors.
-fn is_glaring(chars: [Char], start: Size, end: Size, page: CodePage) -> Bool {
-  if page == :windows_1252 and chars[start] == 'Ã' { return true }
-  around = chars[max(start - 1, 0)..min(end + 1, chars.size)]
+fn is_glaring(chars: [Char], found: Stretch, page: CodePage) -> Bool {
+  if page == :windows_1252 and chars[found.start] == 'Ã' { return true }
+  around = chars[max(found.start - 1, 0)..min(found.end + 1, chars.size)]
   plausibility.oddness(Text.from_chars(around)) >= 6
 }

@@ -1,3 +1,5 @@
+import unicode
+
 test "lost characters are flagged" {
   expect flag_of(each("M\u{fffd}ller", "\u{fffd}", "M?ller \u{fffd}")) == :replaced
   expect flag_of(each("M?ller", "?ukasz", "O?Brien", "Jos? Garcia", "Ana Jos?", "???? ??????"))
@@ -39,14 +41,14 @@ test "real questions, links and accents aren't flagged" {
   expect flag_of(text) is none
 }
 
-test "the marks point at the damage" {
-  expect marks("M?l\u{fffd}é nÃ±o").map(mark => mark?.name else "-").join(" ")
+test "the flags point at the damage" {
+  expect by_character("M?l\u{fffd}é nÃ±o").map(flag => flag?.name else "-").join(" ")
     == "- question_mark - replaced - - - unexplained unexplained -"
 }
 
 test "a lone stump gives way to a footprint that it's part of, and a run of stumps doesn't" {
   expect flag_of("é aÄ") == :cut_short and flag_of("é aÄŚ") == :unexplained
-  expect marks("ÃÂÃÂ©").map(mark => mark?.name else "-").join(" ")
+  expect by_character("ÃÂÃÂ©").map(flag => flag?.name else "-").join(" ")
     == "cut_short cut_short cut_short cut_short unexplained"
 }
 
@@ -75,8 +77,8 @@ table Gap  | text: Str {
   wide     | " \n"
 }
 
-type MarkCount = Size where it <= 2
-data Part { word: Word, question_marks: MarkCount, gap: Gap }
+type AtMostTwo = Size where it <= 2
+data Part { word: Word, question_marks: AtMostTwo, gap: Gap }
 type Parts = List<Part> where it.size <= 5
 
 test "a ? after a letter is flagged, unless it's in a link or ends a question" (parts: Parts) {
@@ -96,8 +98,8 @@ test "a ? after a letter is flagged, unless it's in a link or ends a question" (
     expected.grow_by(gap.char_count(), none)
   }
 
-  expect marks(text) == expected
-  expect flag_of(text) == expected.filter_map(mark => mark).first()
+  expect by_character(text) == expected
+  expect flag_of(text) == expected.filter_map(flag => flag).first()
 }
 
 test "something with no letter in it, put before a text's last word, never changes its flag" {
@@ -192,7 +194,7 @@ test "a text that ends in a name after & is flagged just if three or more of it 
   }
 }
 
-test "an escape that's cut off is flagged and marked, if it ends its text outside a link" {
+test "an escape that's cut off is flagged from its start, if it ends its text outside a link" {
   (escape, shortest) = each(
     ("&eacute;", 4),
     ("&frac12;", 4),
@@ -209,9 +211,9 @@ test "an escape that's cut off is flagged and marked, if it ends its text outsid
     expected: Flag? = if size >= shortest { :cut_short } else { none }
     for before in ["Jos", "Иван", "R&D 5% Zoë", "example.com/a Jos", "example.com/a\u{a0}Jos"] {
       expect flag_of(before + stump) == expected
-      var marked: List<Flag?> = List.filled(before.char_count(), none)
-      marked.grow_by(size, expected)
-      expect marks(before + stump) == marked
+      var each_flag: List<Flag?> = List.filled(before.char_count(), none)
+      each_flag.grow_by(size, expected)
+      expect by_character(before + stump) == each_flag
     }
 
     for text in ["Jos{stump} Li", "Jos{stump} ", "https://a.b/Jos{stump}", "see a.b/Jos{stump}"] {

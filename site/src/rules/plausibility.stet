@@ -1,13 +1,16 @@
 // Scores how much a text looks like something that a person wrote. This is a judgment and not a
 // proof, so it only ever chooses among repairs that are known to be exact.
 import unicode
-import ./characters { Kind, is_ascii, is_capital, is_small_accent, kind_of, rarity }
+import ./characters {
+  Kind, Stretch, char_at, is_ascii, is_capital, is_small_accent, kind_of, rarity, shortest_run,
+}
 import ./code_page { CodePage }
+import ./cyrillic
 import ./escapes { Scheme }
 
 const points_per_escape = 5
 const points_per_footprint = 3
-const points_per_accent_run = 4
+const points_per_cyrillic_sign = 4
 const points_per_buried_quote = 1
 const points_per_stray_accent = 2
 
@@ -27,7 +30,7 @@ pub fn oddness(text: Str) -> Int {
   var total = escapes
     + chars.sum(rarity)
     + count_footprints(text, chars) * points_per_footprint
-    + count_accent_runs(chars) * points_per_accent_run
+    + count_cyrillic_signs(chars) * points_per_cyrillic_sign
     + count_buried_quotes(chars, kinds) * points_per_buried_quote
     + count_stray_accents(chars) * points_per_stray_accent
   spec start = total
@@ -153,10 +156,9 @@ fn count_footprints(text: Str, chars: [Char]) -> Size {
 }
 
 // A footprint is a run such as "Ã©", whose bytes in `page` are the UTF-8 of an everyday character.
-// Returns where each one starts and ends.
-pub fn footprints(chars: [Char], page: CodePage) -> List<(Size, Size)> {
+pub fn footprints(chars: [Char], page: CodePage) -> List<Stretch> {
   bytes = chars.map(char => page.byte_of(char) else ' ')
-  var found = List<(Size, Size)>()
+  var found = List<Stretch>()
   for at in 0..bytes.size {
     (hidden, size) = bytes.decode_char(at) else continue
     if size == 1 or rarity(hidden) > 1 { continue }
@@ -167,8 +169,8 @@ pub fn footprints(chars: [Char], page: CodePage) -> List<(Size, Size)> {
 
     // The "ÍŠ" of "VÍŠEK" is a combining accent, but not one that a "V" can take.
     could_be_writing = kind_of(chars[at + 1]) != :symbol
-    if could_be_writing and is_stray_accent(hidden, chars.get(at - 1) else ' ') { continue }
-    found.push((at, at + size))
+    if could_be_writing and is_stray_accent(hidden, char_at(chars, at - 1)) { continue }
+    found.push(Stretch { start: at, end: at + size })
   }
 
   found
@@ -183,52 +185,13 @@ fn is_stray_accent(char: Char, before: Char) -> Bool {
 fn count_stray_accents(chars: [Char]) -> Size {
   var count = 0
   for at, char in chars {
-    if is_stray_accent(char, chars.get(at - 1) else ' ') { count += 1 }
+    if is_stray_accent(char, char_at(chars, at - 1)) { count += 1 }
   }
 
   count
 }
 
-// Counts each accented letter that follows three others. Stumps are left out, since no repair can
-// mend them, and one that turned them into letters would seem to have helped. So is all of a text
-// that repeats one, since a misreading is undone for a whole cell or not at all.
-pub fn count_accent_runs(chars: [Char]) -> Size {
-  if not repeated_stumps(chars).is_empty() { return 0 }
-  accent_runs(chars).sum(run => if run.is_of_stumps { 0 } else { run.end - run.start - 3 })
-}
-
-// Four or more accents in a row. Cyrillic that's read as Windows-1252 comes out so, as in "Èâàí".
-// So do the stumps of garbled characters that have lost their other bytes, as in "ÃÂÃÂ".
-pub data AccentRun { start: Size, end: Size, is_of_stumps: Bool }
-
-// In UTF-8, a script's letters all start with one of a few bytes. These are how those look for
-// Latin, Greek, Cyrillic, Hebrew, Arabic, Chinese and Japanese, and Korean.
-const stumps_by_script = ["ÂÃÄÅÆË", "ÎÏ", "ÐÑ", "×", "ØÙÚÛ", "ãäåæçèé", "êëìí"]
-
-pub fn accent_runs(chars: [Char]) -> List<AccentRun> {
-  var runs = List<AccentRun>(), start = 0
-  for end in 0..=chars.size {
-    if chars.get(end) is some('À'..='ÿ') { continue }
-    if end - start >= 4 {
-      is_of_stumps =
-        stumps_by_script.any(stumps => chars[start..end].all(char => stumps.contains("{char}")))
-      runs.push(AccentRun { start, end, is_of_stumps })
-    }
-
-    start = end + 1
-  }
-
-  runs
-}
-
-// Whatever its script, a word that's down to its stumps is apt to be one letter over and over, as
-// in "ÕÕÕÕÕ". Returns where each four of the same letter start.
-pub fn repeated_stumps(chars: [Char]) -> List<Size> {
-  var starts = List<Size>()
-  for at in 0..chars.size - 3 {
-    is_letter = chars[at] is 'À'..='ÿ' and chars[at] is not '×' | '÷'
-    if is_letter and chars[at + 1..at + 4].all(next => next == chars[at]) { starts.push(at) }
-  }
-
-  starts
+// The shortest word of misread Cyrillic counts once, and each further letter counts again.
+fn count_cyrillic_signs(chars: [Char]) -> Size {
+  cyrillic.misread_words(chars).sum(word => 1 + word.end - word.start - shortest_run)
 }

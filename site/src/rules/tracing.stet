@@ -53,7 +53,7 @@ pub fn marked_stages(repair: Repair) -> List<List<Span>> {
 }
 
 pub fn marked_flags(text: Str) -> List<Span> {
-  (chars, marks) = (text.char_list(), flags.marks(text))
+  (chars, marks) = (text.char_list(), flags.by_character(text))
   merged(List.filled_by(chars.size, at => Span {
     text: "{chars[at]}",
     is_marked: marks[at] is not none,
