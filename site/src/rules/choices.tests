@@ -1,6 +1,7 @@
 import csv
 import ./cell { Separator }
 import ./helpers { approving_all, every_text, picked, text_from }
+import ./separator_guess
 import ./sheet { Sheet }
 
 test "only the approved group changes, and a skipped cell doesn't" {
@@ -146,7 +147,7 @@ test "a table keeps its columns under any heading, when it's split as guessed" (
   }
 
   pasted = lines.join(picked(["\n", "\r\n", "\r"], ending))
-  exported = Sheet(all_repaired(pasted, sheet.guess_separator(pasted)), separator)
+  exported = Sheet(all_repaired(pasted, separator_guess.guess_separator(pasted)), separator)
   expect exported.cells.map(item => item.value()) == Sheet(pasted, separator).cells
     .map(item => item.value().replace(damaged, "Lee{separator.text} Al"))
 }

@@ -2,6 +2,7 @@
 import ./cell { Separator }
 import ./characters
 import ./code_page { CodePage }
+import ./separator_guess
 import ./sheet { Sheet, byte_order_mark }
 
 // A list's text and how it was read. `read_as` is none for pasted text, and for a UTF-8 file that
@@ -75,7 +76,7 @@ pub fn Source.decoded_as(self, decoding: Decoding) -> Source? {
 }
 
 pub fn Source.guess_separator(self) -> Separator {
-  sheet.guess_separator(@text, file_name: @file_name)
+  separator_guess.guess_separator(@text, file_name: @file_name)
 }
 
 // The same text may have been read in another way, or have a name that changes how it's split.

@@ -2,6 +2,7 @@
 // damaged list is often not valid CSV, and it still has to be written back byte for byte.
 import ./cell { Cell, Separator }
 import ./grammar { joined }
+import ./sep_line
 
 pub const byte_order_mark = "\u{feff}"
 
@@ -166,7 +167,7 @@ pub fn Sheet.column_count(self) -> Size {
 }
 
 // A separator at the list's very end has an empty cell after it, which isn't among `cells`.
-fn Sheet.width_of(self, row: Size) -> Size {
+pub fn Sheet.width_of(self, row: Size) -> Size {
   end = @row_starts.get(row + 1) else @cells.size
   last = @cells[end - 1]
   end - @row_starts[row] + if last.ending.is_empty() or last.ends_row() { 0 } else { 1 }
@@ -176,7 +177,7 @@ fn Sheet.width_of(self, row: Size) -> Size {
 pub spec fn Sheet.is_short(self, row: Size) -> Bool {
   widths = range_list(0, @row_count()).map(other => @width_of(other))
   has_sep_line = any named in Separator.all {
-    named != :line and starts_by_naming(@pasted.trim_prefix(byte_order_mark), named)
+    named != :line and sep_line.starts_by_naming(@pasted.trim_prefix(byte_order_mark), named)
   }
 
   @width_of(row) < (widths.get(if has_sep_line { 1 } else { 0 }) else 0)
@@ -188,7 +189,12 @@ pub fn Sheet.full_width(self) -> Size {
   claim every row in 0..@row_count() { @is_short(row) == (@width_of(row) < result) }
 
   widths = List.filled_by(@row_count(), row => @width_of(row))
-  first_row = if named_separator(@pasted) is none { 0 } else { 1 }
+  first_row = if sep_line.named_separator(@pasted.trim_prefix(byte_order_mark)) is none {
+    0
+  } else {
+    1
+  }
+
   prove widths == range_list(0, @row_count()).map(other => @width_of(other))
   max(widths.get(first_row) else 0, median(widths))
 }
@@ -214,92 +220,4 @@ pub fn Sheet.may_be_several_cells(self, index: Size, full_width: Size) -> Bool {
     and not item.is_quoted
     and item.raw.has(';')
     and @width_of(@place_of(index).row) < full_width
-}
-
-const guessing_sample_size = 20_000
-
-// `file_name` is empty for a pasted list.
-pub fn guess_separator(pasted: Str, file_name: Str = "") -> Separator {
-  // A list that names its separator, as Excel's "sep=;" does, is split at it.
-  claim every named in Separator.all {
-    if named != :line and starts_by_naming(pasted.trim_prefix(byte_order_mark), named) {
-      result == named
-    }
-  }
-
-  // Under Lines only, a comma that a repair uncovered would start another column of a CSV file.
-  claim if file_name.lower_ascii().ends_with(".csv") { result != :line }
-
-  if named_separator(pasted) is some(named) { return named }
-  text = pasted.trim_prefix(byte_order_mark)
-
-  // In a list of a few rows, a title can keep the rest from being more than half.
-  for rows in [pasted, text[first_line(text).size..]] {
-    guess = guess_from_rows(rows)
-    if guess != :line { return guess }
-  }
-
-  if file_name.lower_ascii().ends_with(".csv") { :comma } else { :line }
-}
-
-fn first_line(text: Str) -> Str {
-  text[..min(text.bytes.find_or_end('\n'), text.bytes.find_or_end('\r'))]
-}
-
-fn named_separator(pasted: Str) -> Separator? {
-  claim every named in Separator.all {
-    (result == named)
-      == (named != :line and starts_by_naming(pasted.trim_prefix(byte_order_mark), named))
-  }
-
-  sign = try first_line(pasted.trim_prefix(byte_order_mark)).strip_prefix("sep=")
-  Separator.all.first_where(separator => separator.text == sign)
-}
-
-spec fn starts_by_naming(text: [u8], named: Separator) -> Bool {
-  text.starts_with("sep=")
-    and text.get(4) == named.text[0]
-    and (text.size == 5 or text[5] is '\n' | '\r')
-}
-
-// Picks the separator that splits the most rows alike. If none does that for more than half of
-// them, each line is a cell.
-fn guess_from_rows(pasted: Str) -> Separator {
-  var best = Separator.line, best_share = 0.5
-  for separator in Separator.all {
-    if separator == :line { continue }
-    share = Sheet(first_rows(pasted, separator), separator).share_of_even_rows()
-    if share > best_share { (best, best_share) = (separator, share) }
-  }
-
-  // Nobody types a tab inside a cell, so it's a separator however ragged the rows are.
-  if best == :line and pasted.first_bytes(guessing_sample_size).has('\t') { :tab } else { best }
-}
-
-// Returns a sample of whole rows, since one that was cut off would count against its separator.
-fn first_rows(pasted: Str, separator: Separator) -> Str {
-  text = pasted.trim_prefix(byte_order_mark)
-  var at = 0
-  while at < text.size {
-    next = cell.read_cell(text[at..], separator)
-    at += next.raw.size + next.ending.size
-    if at >= guessing_sample_size and next.ends_row() { break }
-  }
-
-  text[..at]
-}
-
-// This isn't rounded, since one row in a thousand can decide between two separators.
-fn Sheet.share_of_even_rows(self) -> F64 {
-  var rows = 0, rows_by_width = Map<Size, Int>()
-  for row in 0..@row_count() {
-    indexes = @cells_in_row(row)
-    if indexes.size == 1 and @cells[indexes[0]].raw.is_blank() { continue }
-    rows += 1
-    width = @width_of(row)
-    if width > 1 { rows_by_width.increment(width) }
-  }
-
-  alike = rows_by_width.values().max() else return 0.0
-  F64(alike) / F64(rows)
 }
