@@ -59,11 +59,10 @@ fn first_rows(pasted: Str, separator: Separator) -> Str {
 // This isn't rounded, since one row in a thousand can decide between two separators.
 fn share_of_even_rows(list: Sheet) -> F64 {
   var rows = 0, rows_by_width = Map<Size, Int>()
-  for row in 0..list.row_count() {
+  for row, width in list.row_widths {
     indexes = list.cells_in_row(row)
     if indexes.size == 1 and list.cells[indexes[0]].raw.is_blank() { continue }
     rows += 1
-    width = list.width_of(row)
     if width > 1 { rows_by_width.increment(width) }
   }
 

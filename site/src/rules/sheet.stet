@@ -2,7 +2,7 @@
 // damaged list is often not valid CSV, and it still has to be written back byte for byte.
 import ./cell { Cell, Separator }
 import ./grammar { joined }
-import ./sep_line
+import ./short_rows
 
 pub const byte_order_mark = "\u{feff}"
 
@@ -13,6 +13,8 @@ pub type Sheet {
   pub readonly cells: List<Cell>,
   pub readonly follows_an_open_quote: List<Bool>,  // One for each cell.
   row_starts: List<Size>,
+  pub readonly row_widths: List<Size>,
+  pub readonly full_width: Size,  // The fewest cells that a row can have and not be short.
 }
   // The cells add up to the very text that was pasted.
   claim @mark.bytes + @cells.flat_map(item => item.as_written().bytes) == @pasted.bytes
@@ -22,6 +24,10 @@ pub type Sheet {
   claim @row_starts == row_starts_of(@cells, @cells.size)
   claim tracks_open_quotes(@follows_an_open_quote, @cells)
     and @follows_an_open_quote.size == @cells.size
+  claim @row_widths.size == @row_starts.size
+  claim every width in @row_widths {
+    short_rows.is_short(width, @row_widths, @pasted) == (width < @full_width)
+  }
 
 pub spec fn is_open_after(item: Cell, was_open: Bool) -> Bool {
   grammar.leaves_a_quote_open(item.raw) or (was_open and grammar.has_no_lone_quote(item.raw))
@@ -46,13 +52,18 @@ pub fn Sheet.new(pasted: Str, separator: Separator) -> Sheet {
   mark = if pasted.starts_with(byte_order_mark) { byte_order_mark } else { "" }
   cells = read_cells(pasted[mark.size..], separator)
   follows_an_open_quote = find_open_quotes(cells, separator)
+  row_starts = find_row_starts(cells)
+  row_widths = find_row_widths(cells, row_starts)
+  full_width = short_rows.full_width(row_widths, pasted)
   Sheet {
     pasted,
     separator,
     mark,
-    follows_an_open_quote,
-    row_starts: find_row_starts(cells),
     cells,
+    follows_an_open_quote,
+    row_starts,
+    row_widths,
+    full_width,
   }
 }
 
@@ -107,6 +118,21 @@ fn find_row_starts(cells: [Cell]) -> List<Size> {
   starts
 }
 
+fn count_cells(cells: [Cell], row_starts: [Size], row: Size) -> Size {
+  (row_starts.get(row + 1) else cells.size) - row_starts[row]
+}
+
+// A row's width is its count of cells, with one exception. A separator at the list's very end has
+// an empty cell after it, which widens the last row, although it isn't among `cells` to be shown.
+fn find_row_widths(cells: [Cell], row_starts: [Size]) -> List<Size> {
+  var widths = List.filled_by(row_starts.size, row => count_cells(cells, row_starts, row))
+  if cells.last() is some(last) and not last.ending.is_empty() and not last.ends_row() {
+    widths[widths.size - 1] += 1
+  }
+
+  widths
+}
+
 // Rows and columns count from 0.
 pub data Place { row: Int, column: Int }
 
@@ -144,7 +170,7 @@ proof fn endings_decide_rows(a: [Cell], b: [Cell], count: Int) {
 // Returns the indexes of the row's cells.
 pub fn Sheet.cells_in_row(self, row: Size) -> List<Size> {
   start = @row_starts[row]
-  List.filled_by((@row_starts.get(row + 1) else @cells.size) - start, column => start + column)
+  List.filled_by(count_cells(@cells, @row_starts, row), column => start + column)
 }
 
 // Returns the indexes of the cells in the same column as this one, from the top down.
@@ -162,62 +188,7 @@ pub fn Sheet.column_of(self, index: Size) -> List<Size> {
   found
 }
 
+// The columns that have a cell to show.
 pub fn Sheet.column_count(self) -> Size {
-  List.filled_by(@row_count(), row => @cells_in_row(row).size).max() else 0
-}
-
-// A separator at the list's very end has an empty cell after it, which isn't among `cells`.
-pub fn Sheet.width_of(self, row: Size) -> Size {
-  end = @row_starts.get(row + 1) else @cells.size
-  last = @cells[end - 1]
-  end - @row_starts[row] + if last.ending.is_empty() or last.ends_row() { 0 } else { 1 }
-}
-
-// It has fewer cells than the first row, a "sep=" line aside, or than more than half of the rows.
-pub spec fn Sheet.is_short(self, row: Size) -> Bool {
-  widths = range_list(0, @row_count()).map(other => @width_of(other))
-  has_sep_line = any named in Separator.all {
-    named != :line and sep_line.starts_by_naming(@pasted.trim_prefix(byte_order_mark), named)
-  }
-
-  @width_of(row) < (widths.get(if has_sep_line { 1 } else { 0 }) else 0)
-    or are_mostly_wider(widths, @width_of(row))
-}
-
-// Returns the fewest cells that a row can have and not be short.
-pub fn Sheet.full_width(self) -> Size {
-  claim every row in 0..@row_count() { @is_short(row) == (@width_of(row) < result) }
-
-  widths = List.filled_by(@row_count(), row => @width_of(row))
-  first_row = if sep_line.named_separator(@pasted.trim_prefix(byte_order_mark)) is none {
-    0
-  } else {
-    1
-  }
-
-  prove widths == range_list(0, @row_count()).map(other => @width_of(other))
-  max(widths.get(first_row) else 0, median(widths))
-}
-
-// Most rows have a cell for each pass that this makes, so its time is in step with the list's size.
-fn median(widths: [Size]) -> Size {
-  claim every width: Size { (width < result) == are_mostly_wider(widths, width) }
-
-  var found: Size = 0
-  while widths.count(other => found < other) * 2 > widths.size { found += 1 }
-  found
-}
-
-spec fn are_mostly_wider(widths: [Size], width: Int) -> Bool {
-  widths.count(other => width < other) * 2 > widths.size
-}
-
-// The reader takes the semicolon in "email&phone;Köln" for an escape's. If that leaves the row
-// short, it may well have been a separator.
-pub fn Sheet.may_be_several_cells(self, index: Size, full_width: Size) -> Bool {
-  item = @cells[index]
-  @separator == :semicolon
-    and not item.is_quoted
-    and item.raw.has(';')
-    and @width_of(@place_of(index).row) < full_width
+  List.filled_by(@row_count(), row => count_cells(@cells, @row_starts, row)).max() else 0
 }

@@ -37,6 +37,11 @@ test "a semicolon stays in its cell after some escapes that no repair would read
   expect rows_of("&{each("#", "#x", "#g", "#{"0".repeat(29)}65")};b", :semicolon)[0].size == 2
 }
 
+test "a separator at the list's very end widens its row, but gives it no cell to show" {
+  sheet = Sheet("a,b\nc,\nd,e,", :comma)
+  expect sheet.row_widths == [2, 2, 3] and sheet.column_count() == 2
+}
+
 test "a single column keeps its quotes, unless they hold several lines" {
   expect rows_of("\"a\"\n\"b\nc\"", :line) == [[`"a"`], ["b\nc"]]
 }

@@ -4,6 +4,7 @@ import ./finding { Finding }
 import ./repair { Chain }
 import ./rewriting { rewrite }
 import ./sheet { Sheet }
+import ./short_rows { may_be_several_cells }
 
 // A survey that's under way. It goes a few cells at a time, so that the page can keep drawing.
 pub type Scan {
@@ -69,7 +70,7 @@ pub type Survey { pub readonly sheet: Sheet, pub readonly findings: Map<Size, Fi
   claim every index, found in @findings {
     if index < @sheet.cells.size and found.repair is not none and @sheet.separator == :semicolon {
       item = @sheet.cells[index]
-      item.is_quoted or not item.raw.has(';') or not @sheet.is_short(@sheet.place_of(index).row)
+      item.is_quoted or not item.raw.has(';') or not short_rows.is_in_a_short_row(@sheet, index)
     }
   }
   // No cell with the mark of a lost character goes without a finding, and so without its flag.
@@ -84,21 +85,20 @@ spec fn is_settled(list: Sheet, index: Size, settled: Finding?) -> Bool {
 
   tied = finding.diagnose(list.cells[index].value())
   found = settled else return tied.is_empty()
-  any option in tied { found == as_offered(list, index, option, list.full_width()) }
+  any option in tied { found == as_offered(list, index, option) }
 }
 
-fn as_offered(list: Sheet, index: Size, found: Finding, full_width: Size) -> Finding {
+fn as_offered(list: Sheet, index: Size, found: Finding) -> Finding {
   require index < list.cells.size
   claim if found.repair is some(cure)
-      and (list.may_be_several_cells(index, full_width)
-        or rewrite(list, index, cure.text) is none) {
+      and (may_be_several_cells(list, index) or rewrite(list, index, cure.text) is none) {
     result.pasted == found.pasted and result.repair is none and result.flag is not none
   } else {
     result == found
   }
 
   would_move_cells = found.repair is some(cure)
-    and (list.may_be_several_cells(index, full_width) or rewrite(list, index, cure.text) is none)
+    and (may_be_several_cells(list, index) or rewrite(list, index, cure.text) is none)
   if would_move_cells { found.held_back() } else { found }
 }
 
@@ -110,7 +110,7 @@ pub fn Scan.finish(take self) -> Survey {
   claim result.sheet == @sheet
 
   @advance(@sheet.cells.size)
-  (votes, full_width) = (@count_votes(), @sheet.full_width())
+  votes = @count_votes()
   var findings = Map<Size, Finding>()
   for index, tied in @options {
     invariant every done, options in @options {
@@ -122,7 +122,7 @@ pub fn Scan.finish(take self) -> Survey {
     }
 
     if tied.min_by(found => -(votes.get(found.chain()) else 0)) is some(best) {
-      offered = as_offered(@sheet, index, best, full_width)
+      offered = as_offered(@sheet, index, best)
       prove is_settled(@sheet, index, offered)
       findings[index] = offered
     }
