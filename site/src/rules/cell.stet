@@ -1,6 +1,6 @@
 // One cell of a list, kept just as it was written.
-import html
 import ./grammar
+import ./html_escapes { ends_in_an_escape }
 
 pub table Separator | label: Str   | text: Str | extension: Str {
   tab               | "Tabs"       | "\t"      | "tsv"
@@ -171,23 +171,4 @@ fn bare_size(text: [u8], separator: Separator) -> Size {
   }
 
   text.size
-}
-
-// The longest is "CounterClockwiseContourIntegral".
-const max_escape_name_size = 31
-
-// The semicolons in "&eacute;" and "&amp;eacute;" don't end a cell. This says whether one that came
-// after `start`, which is a cell so far, would be of that kind.
-pub fn ends_in_an_escape(start: [u8]) -> Bool {
-  last = start.find_last_where(byte => byte is '&' | ';') else return false
-  (before, name) = (start[..last + 1], start[last + 1..])
-  ["&", "&amp;", ";amp;", "&#38;", ";#38;"].any(opener => before.ends_with(opener))
-    and name.size <= max_escape_name_size
-    and name.utf8() is some(text)
-    and is_escape_name(text)
-}
-
-fn is_escape_name(name: Str) -> Bool {
-  number = name.strip_prefix("#") else return html.entity(name) is not none
-  number.lower_ascii().trim_prefix("x").parse_digits(16) is not none
 }

@@ -25,6 +25,10 @@ pub fn has_loss_mark(text: Str) -> Bool { text.contains("\u{fffd}") or text.cont
 
 pub fn is_ascii(char: Char) -> Bool { u32(char) < 128 }
 
+pub fn are_digits(text: [u8], radix: Int) -> Bool {
+  text.all(byte => byte.to_digit(radix) is not none)
+}
+
 // Many systems put only a to z into capitals, and leave these letters small, as in "KöLN".
 pub fn is_small_accent(char: Char) -> Bool { char is 'à'..='ÿ' and char != '÷' }
 

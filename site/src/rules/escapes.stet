@@ -3,8 +3,8 @@
 // back exactly.
 import html
 import unicode
-import html/entities
-import ./characters { Stretch }
+import ./characters { Stretch, are_digits }
+import ./html_escapes
 
 pub table Scheme | label: Str          | opener: u8 {
   html           | "HTML escapes"      | '&'
@@ -131,27 +131,15 @@ pub fn find_cut_off(text: Str) -> List<Stretch> {
 }
 
 // `before` and `rest` are on either side of the opener.
-fn Scheme.is_cut_off(self, before: Str, rest: [u8]) -> Bool {
-  match (self, rest) {
-    (:html, ['#', 'x' | 'X', ..]) => are_digits(rest[2..], 16)
-    (:html, ['#', ..]) => are_digits(rest[1..], 10)
-    (:html, _) => rest.size >= 3 and starts_an_html_name(rest)
-    (:percent, [_]) =>
-      are_digits(rest, 16) and characters.kind_of(before.char_list().last() else ' ').is_letter()
-    (:backslash, ['u', ..]) => rest.size <= 4 and are_digits(rest[1..], 16)
-    else => false
+fn Scheme.is_cut_off(self, before: Str, rest: Str) -> Bool {
+  match self {
+    :html => html_escapes.may_be_cut_off(rest)
+    :percent => rest.size == 1
+      and are_digits(rest, 16)
+      and characters.kind_of(before.char_list().last() else ' ').is_letter()
+    :backslash =>
+      rest.strip_prefix("u") is some(digits) and digits.size <= 3 and are_digits(digits, 16)
   }
-}
-
-fn are_digits(text: [u8], radix: Int) -> Bool { text.all(byte => byte.to_digit(radix) is not none) }
-
-// Each line of the table has a name with any semicolon, a space and the name's text.
-const sorted_html_names: List<Text> =
-  entities.table.utf8_lossy().lines().map(line => copy line.cut(' ').0.trim_suffix(";")).sorted()
-
-fn starts_an_html_name(start: [u8]) -> Bool {
-  sorted_html_names.get(sorted_html_names.partition_point(name => name.bytes < start)) is some(name)
-    and name.bytes.starts_with(start)
 }
 
 fn ends_in_a_link(text: Str) -> Bool { has_link(unicode.words(text).last() else "") }
@@ -202,28 +190,18 @@ fn is_unwanted(char: Char) -> Bool {
   (char < ' ' and char is not '\t' | '\n' | '\r') or char == '\u{7f}'
 }
 
-// The longest is "&CounterClockwiseContourIntegral;".
-const max_html_escape_size = 33
-
 fn read_html(text: Str) -> (Char, Spelling)? {
-  (name, some(_)) =
-    text.first_bytes(max_html_escape_size).trim_prefix("&").cut(';') else return none
-  number = name.strip_prefix("#") else {
-    [char] = (try html.entity(name)).char_list() else return none
-    return (char, :named(name))
+  match try html_escapes.body_at_start(text) {
+    :named(name) => {
+      [char] = (try html.entity(name)).char_list() else return none
+      (char, :named(name))
+    }
+    // A browser shows "&#146;" as a curly quote. Here it stays character 146, which is either half
+    // of a garbled letter or a misread quote, and the next layer finds out which.
+    :decimal(digits) => (try char_numbered(digits, 10), :decimal(digits.size))
+    :hexadecimal(marker, digits) =>
+      (try char_numbered(digits, 16), :hexadecimal(marker, digits.size, has_capitals(digits)))
   }
-
-  if number.get(0) is some(marker) and marker is 'x' | 'X' {
-    digits = number[1..]
-    return (
-      try char_numbered(digits, 16),
-      :hexadecimal(Char(marker), digits.size, has_capitals(digits)),
-    )
-  }
-
-  // A browser shows "&#146;" as a curly quote. Here it stays character 146, which is either half of
-  // a garbled letter or a misread quote, and the next layer finds out which.
-  (try char_numbered(number, 10), :decimal(number.size))
 }
 
 fn char_numbered(digits: Str, radix: Int) -> Char? {

@@ -1,6 +1,7 @@
 // Says where a list's cells begin and end, for the claims about reading and writing one. None of it
 // runs. It shares one function with the reader, which tells an HTML escape's semicolon from others.
-import ./cell { Cell, Separator, ends_in_an_escape }
+import ./cell { Cell, Separator }
+import ./html_escapes { ends_in_an_escape }
 
 part proofs/grammar
 
