@@ -2,9 +2,11 @@
 import router
 import widgets/dialog
 import ./rules/cell { Separator }
+import ./rules/encoding { Encoding }
 import ./rules/file_text { Decoding, Source }
 import ./rules/job { Job, Refusal }
 import ./rules/repair { Chain }
+import ./rules/saving { Misfit }
 import ./rules/sheet { Sheet }
 import ./rules/survey { Scan, Survey }
 
@@ -16,6 +18,11 @@ var current = Job(Source.pasted(""), Survey(Sheet("", :line)))
 pub var has_header = false
 pub var inspected: Size? = none
 
+// These two stay as she set them from one list to the next. For Excel adds a byte order mark,
+// without which Excel misreads a UTF-8 file and garbles it all over again.
+pub var save_as = Encoding.utf8
+pub var is_for_excel = false
+
 pub live source = @current.source
 pub live surveyed = @current.surveyed
 pub live chosen = @current.chosen
@@ -23,6 +30,11 @@ pub live corrections = @chosen.corrections
 pub live groups = @surveyed.groups()
 pub live tally = @surveyed.tally(corrections: @corrections)
 pub live repair_count = @chosen.count_repairs(@surveyed)
+
+pub live misfits: List<Misfit> = match @save_as {
+  :utf8 => []
+  :legacy(page) => saving.misfits(@surveyed, @chosen, page)
+}
 
 live has_choices =
   not @chosen.approved.is_empty() or not @chosen.skipped.is_empty() or not @corrections.is_empty()
@@ -117,6 +129,10 @@ pub fn read_as(decoding: Decoding) {
 pub fn inspect(index: Size?) { @inspected = index }
 
 pub fn set_has_header(is_header: Bool) { @has_header = is_header }
+
+pub fn set_save_as(chosen_encoding: Encoding) { @save_as = chosen_encoding }
+
+pub fn set_for_excel(is_ticked: Bool) { @is_for_excel = is_ticked }
 
 pub fn set_approved(chain: Chain, is_approved: Bool) { @current.set_approved(chain, is_approved) }
 

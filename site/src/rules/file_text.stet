@@ -1,7 +1,7 @@
 // Turns an opened file into text, without losing any of its characters on the way in.
 import ./cell { Separator }
-import ./characters
 import ./code_page { CodePage }
+import ./encoding { Encoding }
 import ./separator_guess
 import ./sheet { Sheet, byte_order_mark }
 
@@ -11,7 +11,7 @@ pub type Source { pub readonly text: Text, pub readonly read_as: ReadAs?, file_n
   // The text is the file's own bytes, in the decoding that goes with it.
   claim if @read_as is some(:ambiguous(file)) { @text == file.text() }
   // A code page alone reads every byte.
-  claim if @read_as is some(:ambiguous(file)) and file.decoding is :alone(page) {
+  claim if @read_as is some(:ambiguous(file)) and file.decoding is :alone(:legacy(page)) {
     @text == page.decode(file.bytes)
   }
 
@@ -22,34 +22,32 @@ pub type ReadAs = utf16 | ambiguous(AmbiguousFile)
 pub data AmbiguousFile { bytes: List<u8>, guess: Decoding, decoding: Decoding }
 
 // A mix keeps whatever is UTF-8, and has its code page for the rest.
-pub type Decoding = utf8 | mix(CodePage) | alone(CodePage)
+pub type Decoding = alone(Encoding) | mix(CodePage)
 
 pub fn Decoding.label(self) -> Text {
   match self {
-    :utf8 => "UTF-8"
+    :alone(only) => only.label()
     :mix(page) => "UTF-8 and {page.label}"
-    :alone(page) => page.label
   }
 }
 
 pub fn Decoding.id(self) -> Text {
   match self {
-    :utf8 => "utf8"
+    :alone(only) => only.id()
     :mix(page) => "utf8_and_{page.name}"
-    :alone(page) => page.name
   }
 }
 
 pub fn AmbiguousFile.decodings(self) -> List<Decoding> {
-  claim every page in CodePage.all { result.has(:alone(page)) }
+  claim every page in CodePage.all { result.has(:alone(:legacy(page))) }
 
   with_utf8: List<Decoding> = match @guess {
-    :utf8 => [:utf8]
+    :alone(:utf8) => [@guess]
     :mix(_) => CodePage.all.map(page => Decoding.mix(page))
-    :alone(_) => []
+    :alone(:legacy(_)) => []
   }
 
-  with_utf8 + CodePage.all.map(page => Decoding.alone(page))
+  with_utf8 + CodePage.all.map(page => Decoding.alone(:legacy(page)))
 }
 
 pub fn ReadAs.label(self) -> Text {
@@ -106,8 +104,8 @@ pub fn decode(bytes: [u8], file_name: Str = "") -> Source? {
   claim if result?.read_as is some(:ambiguous(file)) {
     file.bytes == bytes
       and file.decoding == file.guess
-      and (file.guess == :utf8) == is_utf8(bytes)
-      and file.guess is :utf8 | :mix(:windows_1252) | :alone(:windows_1252)
+      and (file.guess == :alone(:utf8)) == is_utf8(bytes)
+      and file.guess is :alone(:utf8) | :mix(:windows_1252) | :alone(:legacy(:windows_1252))
   }
 
   if bytes is [0xFF, 0xFE, ..] {
@@ -131,33 +129,26 @@ const ends_a_piece = ascii_set("\t;,|\r\n")
 fn pieces_of(bytes: [u8]) -> List<[u8]> { bytes.chunks_by(byte => ends_a_piece.has(byte)) }
 
 fn guess_decoding(bytes: [u8]) -> Decoding {
-  if bytes.utf8() is not none { return :utf8 }
+  if bytes.utf8() is not none { return :alone(:utf8) }
   pieces = pieces_of(bytes)
   in_utf8 = pieces.count(piece => not piece.is_ascii() and piece.utf8() is not none)
   is_mostly_utf8 = in_utf8 > pieces.count(piece => piece.utf8() is none)
-  if is_mostly_utf8 { :mix(:windows_1252) } else { :alone(:windows_1252) }
+  if is_mostly_utf8 { :mix(:windows_1252) } else { :alone(:legacy(:windows_1252)) }
 }
 
 fn AmbiguousFile.text(self) -> Text {
-  match @decoding {
-    :utf8 => @bytes.utf8() else panic("only a valid file is offered as UTF-8")
-    :mix(page) => @text_by(rest => page.decode(rest))
-    :alone(page) => page.decode(@bytes)
-  }
+  if @decoding is :alone(_) { return @decoding.read_piece(@bytes) }
+  var text = ""
+  for piece in pieces_of(@bytes) { text.add(@decoding.read_piece(piece)) }
+  text
 }
 
-// Reads the pieces that are UTF-8 as she chose, and the others by `decode_rest`.
-fn AmbiguousFile.text_by(self, decode_rest: fn([u8]) -> Text) -> Text {
-  var text = ""
-  for piece in pieces_of(@bytes) {
-    match (piece.utf8(), @decoding) {
-      (none, _) => text.add(decode_rest(piece))
-      (some(_), :alone(page)) => text.add(page.decode(piece))
-      (some(valid), _) => text.add(valid)
-    }
+// One encoding alone can take a whole file as its piece.
+fn Decoding.read_piece(self, piece: [u8]) -> Text {
+  match self {
+    :alone(only) => only.decode(piece) else panic("only a valid file is offered as UTF-8")
+    :mix(page) => piece.utf8() else page.decode(piece)
   }
-
-  text
 }
 
 const max_telling_cells = 5
@@ -168,10 +159,9 @@ const max_telling_cells = 5
 pub fn AmbiguousFile.telling_cells(self, list: Sheet) -> List<Text> {
   var found = Set<Text>()
   if @guess is :mix(_) {
-    blotted = Sheet(@text_by(blot_out), list.separator)
-    for index, item in list.cells {
+    for index in @cells_outside_utf8(list) {
       if found.size == max_telling_cells { break }
-      if item != blotted.cells[index] { found.add(item.value()) }
+      found.add(list.cells[index].value())
     }
   }
 
@@ -186,8 +176,24 @@ pub fn AmbiguousFile.telling_cells(self, list: Sheet) -> List<Text> {
   found.keys()
 }
 
-fn blot_out(bytes: [u8]) -> Text {
-  Text.from_chars(bytes.map(byte => if byte < 128 { Char(byte) } else { characters.replacement }))
+// Returns the index of the cell that each piece which isn't UTF-8 is in. The text no longer shows
+// which those were, so this goes through the pieces and the cells together, by their sizes as read.
+fn AmbiguousFile.cells_outside_utf8(self, list: Sheet) -> List<Size> {
+  var found = List<Size>(), piece_start = 0, cells_passed = 0, cells_end = list.mark.size
+  for piece in pieces_of(@bytes) {
+    if piece.utf8() is none {
+      while cells_end <= piece_start {
+        cells_end += list.cells[cells_passed].as_written().size
+        cells_passed += 1
+      }
+
+      found.push(cells_passed - 1)
+    }
+
+    piece_start += @decoding.read_piece(piece).size
+  }
+
+  found
 }
 
 // This is what Excel saves as "Unicode text".

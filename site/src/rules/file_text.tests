@@ -99,9 +99,9 @@ test "the telling cells are the first five different ones that another choice wo
   guess: Decoding = if is_mostly_utf8 {
     :mix(:windows_1252)
   } else if bytes.utf8() is none {
-    :alone(:windows_1252)
+    :alone(:legacy(:windows_1252))
   } else {
-    :utf8
+    :alone(:utf8)
   }
 
   for decoding in AmbiguousFile { bytes, guess, decoding: guess }.decodings() {
@@ -121,6 +121,6 @@ test "in a mix, the cell after a byte order mark depends on the choice, even if 
   source = decode(concat(["\u{feff}\"a,b\",é\nü,", [0xE9, 'x']])) else panic("it's text")
   file = source.ambiguous_file() else panic("it's a mix")
   expect file.telling_cells(Sheet(source.text, :comma)) == ["éx", "a,b", "é", "ü"]
-  alone = AmbiguousFile { ..file, decoding: :alone(:windows_1252) }
+  alone = AmbiguousFile { ..file, decoding: :alone(:legacy(:windows_1252)) }
   expect alone.telling_cells(Sheet(alone.text(), :comma)) == ["éx", "ï»¿\"a", "Ã©", "Ã¼"]
 }

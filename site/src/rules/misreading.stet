@@ -1,28 +1,6 @@
 // A misreading is text that was saved in one encoding and then read as if it were in another.
 import ./code_page { CodePage }
-
-pub type Encoding = utf8 | legacy(CodePage)
-
-pub fn Encoding.label(self) -> Str {
-  match self {
-    :utf8 => "UTF-8"
-    :legacy(page) => page.label
-  }
-}
-
-pub fn Encoding.encode(self, text: Str) -> List<u8>? {
-  match self {
-    :utf8 => text.bytes.list()
-    :legacy(page) => page.encode(text)
-  }
-}
-
-fn Encoding.decode(self, bytes: [u8]) -> Text? {
-  match self {
-    :utf8 => try bytes.utf8()
-    :legacy(page) => page.decode(bytes)
-  }
-}
+import ./encoding { Encoding }
 
 pub data Misreading { saved_as: Encoding, read_as: CodePage }
 

@@ -1,6 +1,7 @@
-// Turns the export into the bytes of a download. A `page` of none stands for UTF-8.
+// Turns the export into the bytes of a download.
 import ./choices { Choices }
 import ./code_page { CodePage }
+import ./encoding { Encoding }
 import ./job { Job }
 import ./sheet { byte_order_mark }
 import ./survey { Survey }
@@ -8,9 +9,9 @@ import ./survey { Survey }
 part proofs/saving
 
 // Returns none if the code page lacks a character, since any stand-in would change her list.
-pub fn file_bytes(list: Str, page: CodePage?, is_for_excel: Bool) -> List<u8>? {
+pub fn file_bytes(list: Str, save_as: Encoding, is_for_excel: Bool) -> List<u8>? {
   spec unmarked = list.trim_prefix("\u{feff}")
-  claim if page is none {
+  claim if save_as == :utf8 {
     result is some(bytes)
       and bytes
         == if is_for_excel and not list.starts_with("\u{feff}") {
@@ -21,15 +22,15 @@ pub fn file_bytes(list: Str, page: CodePage?, is_for_excel: Bool) -> List<u8>? {
   }
 
   // Her system, reading the file in that code page, gets every character of the list and no other.
-  claim if page is some(legacy) and result is some(bytes) {
-    legacy.decode(bytes) == unmarked and bytes.size == unmarked.char_list().size
+  claim if save_as is :legacy(page) and result is some(bytes) {
+    page.decode(bytes) == unmarked and bytes.size == unmarked.char_list().size
   }
 
-  claim if page is some(legacy) { (result is not none) == fits(legacy, unmarked) }
+  claim if save_as is :legacy(page) { (result is not none) == fits(page, unmarked) }
 
-  if page is some(legacy) {
-    proof fits_by_chars(legacy, list.trim_prefix(byte_order_mark))
-    return legacy.encode(list.trim_prefix(byte_order_mark))
+  if save_as is :legacy(page) {
+    proof fits_by_chars(page, list.trim_prefix(byte_order_mark))
+    return page.encode(list.trim_prefix(byte_order_mark))
   }
 
   needs_mark = is_for_excel and not list.starts_with(byte_order_mark)
@@ -41,14 +42,14 @@ pub fn file_bytes(list: Str, page: CodePage?, is_for_excel: Bool) -> List<u8>? {
 pub proof fn her_file_comes_back(job: Job, is_for_excel: Bool) {
   require job.chosen.approved.is_empty(), not job.chosen.approves_corrections
   claim if job.source.read_as is some(:ambiguous(file))
-      and file.decoding is :alone(page)
+      and file.decoding is :alone(:legacy(page))
       and page.decode(file.bytes) returns _
       and job.chosen.write_list(job.surveyed) returns list {
-    file_bytes(list, page, is_for_excel) is some(bytes) and bytes == file.bytes
+    file_bytes(list, :legacy(page), is_for_excel) is some(bytes) and bytes == file.bytes
   }
 
   if job.source.read_as is some(:ambiguous(file))
-      and file.decoding is :alone(page)
+      and file.decoding is :alone(:legacy(page))
       and page.decode(file.bytes) returns _ {
     saving_undoes_reading(page, file.bytes, job.source.text, is_for_excel)
   }

@@ -3,20 +3,20 @@ import ./helpers { approving_all, text_from }
 import ./sheet { Sheet }
 
 test "UTF-8 keeps the list's own mark, and For Excel adds one only if there's none" {
-  expect file_bytes("Zoë", none, false) == concat(["Zoë"])
-  expect file_bytes("Zoë", none, true) == concat(["\u{feff}Zoë"])
-  expect file_bytes("\u{feff}Zoë", none, each(false, true)) == concat(["\u{feff}Zoë"])
+  expect file_bytes("Zoë", :utf8, false) == concat(["Zoë"])
+  expect file_bytes("Zoë", :utf8, true) == concat(["\u{feff}Zoë"])
+  expect file_bytes("\u{feff}Zoë", :utf8, each(false, true)) == concat(["\u{feff}Zoë"])
 }
 
 test "a code page has one byte for each character, and no mark" {
   list = each("", "\u{feff}") + "\"Łódź\";€\r\n"
-  expect file_bytes(list, :windows_1250, each(false, true))
+  expect file_bytes(list, :legacy(:windows_1250), each(false, true))
     == concat(["\"", [0xA3, 0xF3], "d", [0x9F], "\";", [0x80], "\r\n"])
 }
 
 test "nothing stands in for a character that the code page lacks" {
   list = each("Łódź", "€5", "M\u{fffd}ller", "Rene\u{301}e", "😀", "a\u{feff}", "\u{feff}\u{feff}a")
-  expect file_bytes(list, :latin_1, false) is none
+  expect file_bytes(list, :legacy(:latin_1), false) is none
 }
 
 test "the misfits are the cells as they'd be exported, each with its first such character" {
@@ -48,5 +48,5 @@ test "a list has misfits just when it can't be saved" (
   survey = Survey(Sheet(text_from(scraps, picks), separator))
   chosen = if is_approved { approving_all(survey) } else { Choices {} }
   expect misfits(survey, chosen, page).is_empty()
-    == (file_bytes(chosen.write_list(survey), page, false) is not none)
+    == (file_bytes(chosen.write_list(survey), :legacy(page), false) is not none)
 }

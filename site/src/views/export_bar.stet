@@ -1,26 +1,12 @@
 import icons { Icon }
 import widgets/toasts
-import ../rules/code_page { CodePage }
+import ../rules/encoding { every_encoding }
 import ../rules/report
 import ../rules/saving
 import ../rules/sheet { byte_order_mark }
 import ../session
 import ./cell_parts { CellPlace }
 import ./marked_text { Visible }
-
-// The download's code page, or none for UTF-8.
-var save_as: CodePage? = none
-
-pub live save_as_label = @save_as?.label else "UTF-8"
-
-live misfits: List<saving.Misfit> = if @save_as is some(page) {
-  saving.misfits(session.surveyed, session.chosen, page)
-} else {
-  []
-}
-
-// Without a byte order mark, Excel misreads a UTF-8 file and garbles it all over again.
-var is_for_excel = false
 
 const excel_tip = "Adds a byte order mark to the download, so that Excel doesn't garble it again."
 
@@ -32,14 +18,20 @@ live corrections_made = if session.chosen.approves_corrections {
 
 live corrections_waiting = session.corrections.size - @corrections_made
 
+fn choose_save_as(id: Str) {
+  session.set_save_as(
+    every_encoding.first_where(option => option.id() == id) else panic("it's an option")
+  )
+}
+
 fn download_list() {
   claim before download(_, _) {
-    any saving.file_bytes(_, page, adds_mark) returned _ {
-      page == @save_as and adds_mark == @is_for_excel
+    any saving.file_bytes(_, save_as, is_for_excel) returned _ {
+      save_as == session.save_as and is_for_excel == session.is_for_excel
     }
   }
 
-  bytes = saving.file_bytes(session.exported_list(), @save_as, @is_for_excel)
+  bytes = saving.file_bytes(session.exported_list(), session.save_as, session.is_for_excel)
     else panic("Download is disabled while any cell is a misfit")
   download("repaired.{session.surveyed.sheet.separator.extension}", bytes)
 }
@@ -69,7 +61,9 @@ action copy_list() {
 
 pub view ExportBar() {
   <footer class="export row">
-    if @misfits.first() is some(first) { <Misfits first={first} count={@misfits.size}/> }
+    if session.misfits.first() is some(first) {
+      <Misfits first={first} count={session.misfits.size}/>
+    }
     <div role="status">
       if session.repair_count > 0 {
         <p>"{session.repair_count.with_noun("cell", "cells")} will be repaired."</p>
@@ -89,10 +83,9 @@ pub view ExportBar() {
     <div class="row end file-options">
       <label>
         "Save as"
-        <select value={edit @save_as}>
-          <option value="">"UTF-8"</option>
-          for page in CodePage.all {
-            <option value={page.name}>{page.label}</option>
+        <select value={session.save_as.id()} on.change={choose_save_as(value)}>
+          for option in every_encoding key option.id() {
+            <option value={option.id()}>{option.label()}</option>
           }
         </select>
       </label>
@@ -101,8 +94,9 @@ pub view ExportBar() {
         <input
           type="checkbox"
           data-tip={excel_tip}
-          disabled={@save_as is not none}
-          checked={edit @is_for_excel}
+          disabled={session.save_as != :utf8}
+          checked={session.is_for_excel}
+          on.change={session.set_for_excel(checked)}
         />
         "For Excel"
       </label>
@@ -115,7 +109,7 @@ pub view ExportBar() {
         "Report"
       </button>
       <button on.click={copy_list()}><Icon name={icons.clipboard}/>"Copy"</button>
-      <button class="primary" disabled={not @misfits.is_empty()} on.click={download_list()}>
+      <button class="primary" disabled={not session.misfits.is_empty()} on.click={download_list()}>
         <Icon name={icons.download}/>"Download"
       </button>
     </div>
@@ -124,7 +118,7 @@ pub view ExportBar() {
 
 view Misfits(first: saving.Misfit, count: Size) {
   <p class="misfits verdict tone-garbled" role="alert">
-    <b>"{count.with_noun("cell", "cells")} can’t be saved as {@save_as_label}. "</b>
+    <b>"{count.with_noun("cell", "cells")} can’t be saved as {session.save_as.label()}. "</b>
     if count > 1 { "The first is " } else { "It’s " }
     <CellPlace index={first.index}/>
     ", which has “"

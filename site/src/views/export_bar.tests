@@ -175,7 +175,7 @@ test "Save as starts at UTF-8, and writes one byte for each character in a code 
     "UTF-8", "Windows-1252", "Latin-1", "Mac Roman", "Windows-1250", "Windows-1251", "DOS 437",
     "DOS 850",
   ]
-  expect tab.value("Save as") == ""
+  expect tab.value("Save as") == "utf8"
   expect downloaded(tab).body
     == concat(["Name,City\nRen", [0xC3, 0xA9], "e,K", [0xC3, 0xB6], "ln\n"])
   pages: List<(Str, u8, u8)> = [
@@ -209,7 +209,7 @@ test "a Windows-1250 file can be saved as its own bytes, and the notice says so"
   tab = review_file("list.csv", file)
   tab.type("Read as", "Windows-1250")
   how = "This file isn’t UTF-8, so it was read as Windows-1250."
-  expect tab.value("Save as") == "" and notices(tab) == ["{how} The download will be UTF-8."]
+  expect tab.value("Save as") == "utf8" and notices(tab) == ["{how} The download will be UTF-8."]
   tab.type("Save as", "Windows-1250")
   expect notices(tab) == ["{how} The download will be Windows-1250."]
   expect downloaded(tab).body == file

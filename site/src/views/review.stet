@@ -90,15 +90,15 @@ view Summary() {
 }
 
 view EncodingNotice(read_as: ReadAs) {
-  if read_as is :ambiguous(file) and file.decoding == :utf8 { return }
+  if read_as is :ambiguous(file) and file.decoding == :alone(:utf8) { return }
 
   <p class="verdict tone-flagged">
-    if read_as is :ambiguous(AmbiguousFile { guess: :utf8, .. }) {
+    if read_as is :ambiguous(AmbiguousFile { guess: :alone(:utf8), .. }) {
       "This file was read as {read_as.label()}, as you chose. "
     } else {
       "This file isn’t UTF-8, so it was read as {read_as.label()}. "
     }
-    "The download will be {export_bar.save_as_label}."
+    "The download will be {session.save_as.label()}."
   </p>
 }
 

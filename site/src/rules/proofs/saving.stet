@@ -53,7 +53,7 @@ proof fn no_code_page_gives_a_mark(page: CodePage, bytes: [u8]) {
 
 proof fn saving_undoes_reading(page: CodePage, file: [u8], list: Str, is_for_excel: Bool) {
   require list == page.decode(file)
-  claim file_bytes(list, page, is_for_excel) is some(bytes) and bytes == file
+  claim file_bytes(list, :legacy(page), is_for_excel) is some(bytes) and bytes == file
 
   code_page.encode_undoes_decode(page, file)
   no_code_page_gives_a_mark(page, file)
