@@ -97,7 +97,7 @@ pub fn Choices.write_cell(self, survey: Survey, index: Size) -> Text {
 pub fn Choices.write_list(self, survey: Survey) -> Text {
   spec indexes = range_list(0, survey.sheet.cells.size)
   claim result.bytes
-    == survey.sheet.mark.bytes + indexes.flat_map(at => @write_cell(survey, at).bytes)
+    == survey.sheet.bom.bytes + indexes.flat_map(at => @write_cell(survey, at).bytes)
 
   // Approving nothing changes nothing, down to the quotes and the line endings.
   claim if @approved.is_empty() and not @approves_corrections { result == survey.sheet.pasted }
@@ -109,17 +109,17 @@ pub fn Choices.write_list(self, survey: Survey) -> Text {
     }
   }
 
-  var list = copy survey.sheet.mark
+  var list = copy survey.sheet.bom
   spec var written: List<Rewrite> = []
   for index in 0..survey.sheet.cells.size {
     invariant if @approved.is_empty() and not @approves_corrections {
       list.bytes
-        == survey.sheet.mark.bytes
+        == survey.sheet.bom.bytes
           + survey.sheet.cells[..index].flat_map(item => item.as_written().bytes)
     }
 
     invariant list.bytes
-      == survey.sheet.mark.bytes + written.flat_map(item => rewriting.bytes_of(item))
+      == survey.sheet.bom.bytes + written.flat_map(item => rewriting.bytes_of(item))
 
     // Each cell so far has its own value, and is written so as to leave the others alone.
     invariant written.size == index and every at in 0..index { @stands_in(survey, at, written[at]) }
@@ -144,9 +144,9 @@ pub fn Choices.write_list(self, survey: Survey) -> Text {
 spec fn Choices.is_read_back(self, survey: Survey, again: Sheet) -> Bool {
   again.cells.size == survey.sheet.cells.size and every at in 0..again.cells.size {
     (item, value) = (again.cells[at], @value_of(survey, at))
-    gains_a_mark = at == 0 and survey.sheet.mark.is_empty() and not again.mark.is_empty()
+    gains_a_bom = at == 0 and survey.sheet.bom.is_empty() and not again.bom.is_empty()
     again.place_of(at) == survey.sheet.place_of(at)
       and item.ending == survey.sheet.cells[at].ending
-      and value == if gains_a_mark { again.mark + item.raw } else { item.value() }
+      and value == if gains_a_bom { again.bom + item.raw } else { item.value() }
   }
 }

@@ -129,7 +129,7 @@ test "a table keeps its columns under any heading, when it's split as guessed" (
   columns: FewColumns,
   rows: Rows,
   separator: Separator,
-  has_mark: Bool,
+  has_bom: Bool,
   ending: u8,
 ) {
   // Only a sep= line says what would split a single column.
@@ -140,7 +140,7 @@ test "a table keeps its columns under any heading, when it's split as guessed" (
   }
 
   damaged = "Lee%{Int(separator.text[0]).hex(2)} Al"
-  var lines: List<Text> = [if has_mark { "\u{feff}{first_line}" } else { first_line }]
+  var lines: List<Text> = [if has_bom { "\u{feff}{first_line}" } else { first_line }]
   for pick in rows {
     cells = List.filled_by(columns, at => if ((pick >> at) & 1) == 0 { damaged } else { "Bo" })
     lines.push(cells.join(separator.text))

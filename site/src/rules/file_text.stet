@@ -169,8 +169,8 @@ pub fn AmbiguousFile.telling_cells(self, list: Sheet) -> List<Text> {
     if found.size == max_telling_cells { break }
 
     // A code page alone would make a byte order mark a part of the first cell.
-    follows_a_mark = index == 0 and not list.mark.is_empty()
-    if follows_a_mark or not item.raw.bytes.is_ascii() { found.add(item.value()) }
+    follows_a_bom = index == 0 and not list.bom.is_empty()
+    if follows_a_bom or not item.raw.bytes.is_ascii() { found.add(item.value()) }
   }
 
   found.keys()
@@ -179,7 +179,7 @@ pub fn AmbiguousFile.telling_cells(self, list: Sheet) -> List<Text> {
 // Returns the index of the cell that each piece which isn't UTF-8 is in. The text no longer shows
 // which those were, so this goes through the pieces and the cells together, by their sizes as read.
 fn AmbiguousFile.cells_outside_utf8(self, list: Sheet) -> List<Size> {
-  var found = List<Size>(), piece_start = 0, cells_passed = 0, cells_end = list.mark.size
+  var found = List<Size>(), piece_start = 0, cells_passed = 0, cells_end = list.bom.size
   for piece in pieces_of(@bytes) {
     if piece.utf8() is none {
       while cells_end <= piece_start {

@@ -45,11 +45,11 @@ test "a Windows-1252 file is read as that, even where a cell would pass for UTF-
 // The slow way, which reads each cell's bytes in every way that's offered, and compares the texts.
 fn cells_that_differ(file: AmbiguousFile, separator: Separator) -> List<Text> {
   list = Sheet(file.text(), separator)
-  as_bytes = Sheet(list.mark + CodePage.latin_1.decode(file.bytes[list.mark.size..]), separator)
+  as_bytes = Sheet(list.bom + CodePage.latin_1.decode(file.bytes[list.bom.size..]), separator)
   var not_utf8 = List<Text>(), others = List<Text>()
   for index, item in list.cells {
     own = as_bytes.cells[index].raw.char_list().map(char => u8(u32(char)))
-    bytes = if index == 0 { concat([list.mark, own]) } else { own }
+    bytes = if index == 0 { concat([list.bom, own]) } else { own }
     texts = file.decodings().map(decoding => AmbiguousFile { ..file, bytes, decoding }.text())
     if Set.of(texts).size == 1 { continue }
     if file.guess is :mix(_) and bytes.utf8() is none {

@@ -5,10 +5,10 @@ import ./sheet { Sheet, byte_order_mark }
 
 part proofs/rewriting
 
-// `mark` is a byte order mark that was garbled at the very start of the list, and is one again.
-pub data Rewrite { mark: Text, cell: Cell }
+// `bom` is a byte order mark that was garbled at the very start of the list, and is one again.
+pub data Rewrite { bom: Text, cell: Cell }
 
-pub fn Rewrite.as_written(self) -> Text { @mark + @cell.as_written() }
+pub fn Rewrite.as_written(self) -> Text { @bom + @cell.as_written() }
 
 // What's asked of each cell's stand-in. `rewrites_read_back` proves that it's enough.
 pub spec fn may_replace(list: Sheet, index: Int, written: Rewrite) -> Bool {
@@ -16,11 +16,11 @@ pub spec fn may_replace(list: Sheet, index: Int, written: Rewrite) -> Bool {
     and grammar.is_cell(written.cell, list.separator)
     and written.cell.ending == list.cells[index].ending
     and leaves_others_alone(list, index, written.cell)
-    and if index == 0 and list.mark.is_empty() {
-      written.mark == byte_order_mark
-        or (written.mark.is_empty() and not written.cell.raw.starts_with(byte_order_mark))
+    and if index == 0 and list.bom.is_empty() {
+      written.bom == byte_order_mark
+        or (written.bom.is_empty() and not written.cell.raw.starts_with(byte_order_mark))
     } else {
-      written.mark.is_empty()
+      written.bom.is_empty()
     }
 }
 
@@ -45,16 +45,12 @@ pub fn rewrite(list: Sheet, index: Size, value: Str) -> Rewrite? {
   claim if result is some(written) { may_replace(list, index, written) }
   claim if result is some(written) {
     value
-      == if written.mark.is_empty() {
-        written.cell.value()
-      } else {
-        written.mark + written.cell.raw
-      }
+      == if written.bom.is_empty() { written.cell.value() } else { written.bom + written.cell.raw }
   }
 
   // A cell's own value changes no byte.
   claim if value == list.cells[index].value() {
-    result == Rewrite { mark: "", cell: list.cells[index] }
+    result == Rewrite { bom: "", cell: list.cells[index] }
   }
 
   // In a list with columns, only a stray quote or a byte order mark can stand in the way.
@@ -68,22 +64,22 @@ pub fn rewrite(list: Sheet, index: Size, value: Str) -> Rewrite? {
   }
 
   original = list.cells[index]
-  if value == original.value() { return Rewrite { mark: "", cell: original } }
+  if value == original.value() { return Rewrite { bom: "", cell: original } }
   if not original.wants_quotes_for(value, list.separator) {
-    starts_the_list = index == 0 and list.mark.is_empty()
-    mark = if starts_the_list and value.starts_with(byte_order_mark) { byte_order_mark } else { "" }
-    if original.with_raw(value[mark.size..], list.separator) is some(bare)
-        and not (bare.is_quoted and mark.is_empty())
+    starts_the_list = index == 0 and list.bom.is_empty()
+    bom = if starts_the_list and value.starts_with(byte_order_mark) { byte_order_mark } else { "" }
+    if original.with_raw(value[bom.size..], list.separator) is some(bare)
+        and not (bare.is_quoted and bom.is_empty())
         and suits_its_neighbors(list, index, bare) {
-      return Rewrite { mark, cell: bare }
+      return Rewrite { bom, cell: bare }
     }
 
-    // Quotes would hide the mark inside the first column's name.
-    if not mark.is_empty() { return none }
+    // Quotes would hide the byte order mark inside the first column's name.
+    if not bom.is_empty() { return none }
   }
 
   quoted = try original.with_quoted(value, list.separator)
-  if suits_its_neighbors(list, index, quoted) { Rewrite { mark: "", cell: quoted } } else { none }
+  if suits_its_neighbors(list, index, quoted) { Rewrite { bom: "", cell: quoted } } else { none }
 }
 
 // This has to hold whichever other cells are repaired. So a cell may cancel an open quote that it

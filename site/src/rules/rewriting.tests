@@ -5,7 +5,7 @@ fn with_value(pasted: Str, separator: Separator, index: Size, value: Str) -> Tex
   list = Sheet(pasted, separator)
   var written = list.cells.map(item => item.as_written())
   written[index] = (try rewrite(list, index, value)).as_written()
-  list.mark + written.join("")
+  list.bom + written.join("")
 }
 
 const hazards = [`"`, "a", "&amp", ";", "\n", "\r", "\t", "\u{feff}"]

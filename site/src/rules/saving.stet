@@ -10,7 +10,7 @@ part proofs/saving
 
 // Returns none if the code page lacks a character, since any stand-in would change her list.
 pub fn file_bytes(list: Str, save_as: Encoding, is_for_excel: Bool) -> List<u8>? {
-  spec unmarked = list.trim_prefix("\u{feff}")
+  spec after_bom = list.trim_prefix("\u{feff}")
   claim if save_as == :utf8 {
     result is some(bytes)
       and bytes
@@ -23,18 +23,18 @@ pub fn file_bytes(list: Str, save_as: Encoding, is_for_excel: Bool) -> List<u8>?
 
   // Her system, reading the file in that code page, gets every character of the list and no other.
   claim if save_as is :legacy(page) and result is some(bytes) {
-    page.decode(bytes) == unmarked and bytes.size == unmarked.char_list().size
+    page.decode(bytes) == after_bom and bytes.size == after_bom.char_list().size
   }
 
-  claim if save_as is :legacy(page) { (result is not none) == fits(page, unmarked) }
+  claim if save_as is :legacy(page) { (result is not none) == fits(page, after_bom) }
 
   if save_as is :legacy(page) {
     proof fits_by_chars(page, list.trim_prefix(byte_order_mark))
     return page.encode(list.trim_prefix(byte_order_mark))
   }
 
-  needs_mark = is_for_excel and not list.starts_with(byte_order_mark)
-  concat([if needs_mark { byte_order_mark } else { "" }, list])
+  needs_bom = is_for_excel and not list.starts_with(byte_order_mark)
+  concat([if needs_bom { byte_order_mark } else { "" }, list])
 }
 
 // If she chooses a code page alone, approves nothing and saves in that code page, she gets her file
@@ -80,16 +80,16 @@ pub fn misfits(survey: Survey, chosen: Choices, page: CodePage) -> List<Misfit> 
   }
 
   var found = List<Misfit>()
-  spec var start: [u8] = survey.sheet.mark.bytes
+  spec var start: [u8] = survey.sheet.bom.bytes
   for index in 0..survey.sheet.cells.size {
     invariant found.map(misfit => misfit.index)
       == range_list(0, index).filter(at => not fits(page, saved_cell(survey, chosen, at)))
 
     invariant start
-      == survey.sheet.mark.bytes
+      == survey.sheet.bom.bytes
         + range_list(0, index).flat_map(at => chosen.write_cell(survey, at).bytes)
-    invariant is_utf8(start) and (start.size == 0) == (index == 0 and survey.sheet.mark.is_empty())
-    invariant found.is_empty() == fits(page, without_mark(start))
+    invariant is_utf8(start) and (start.size == 0) == (index == 0 and survey.sheet.bom.is_empty())
+    invariant found.is_empty() == fits(page, without_bom(start))
 
     if first_lacking(page, saved_cell(survey, chosen, index)) is some(char) {
       found.push(Misfit { index, char })
@@ -102,12 +102,13 @@ pub fn misfits(survey: Survey, chosen: Choices, page: CodePage) -> List<Misfit> 
   found
 }
 
-// A mark that a repair or a correction puts at the very start is the list's, and so is left off.
+// A byte order mark that a repair or a correction puts at the very start is the list's, and so is
+// left off.
 fn saved_cell(survey: Survey, chosen: Choices, index: Size) -> Text {
   require index < survey.sheet.cells.size
 
   written = chosen.write_cell(survey, index)
-  starts_the_list = index == 0 and survey.sheet.mark.is_empty()
+  starts_the_list = index == 0 and survey.sheet.bom.is_empty()
   if starts_the_list { written.trim_prefix(byte_order_mark) } else { written }
 }
 

@@ -2,13 +2,13 @@ import ./cell { Separator }
 import ./helpers { approving_all, text_from }
 import ./sheet { Sheet }
 
-test "UTF-8 keeps the list's own mark, and For Excel adds one only if there's none" {
+test "UTF-8 keeps the list's own byte order mark, and For Excel adds one only if there's none" {
   expect file_bytes("Zoë", :utf8, false) == concat(["Zoë"])
   expect file_bytes("Zoë", :utf8, true) == concat(["\u{feff}Zoë"])
   expect file_bytes("\u{feff}Zoë", :utf8, each(false, true)) == concat(["\u{feff}Zoë"])
 }
 
-test "a code page has one byte for each character, and no mark" {
+test "a code page has one byte for each character, and no byte order mark" {
   list = each("", "\u{feff}") + "\"Łódź\";€\r\n"
   expect file_bytes(list, :legacy(:windows_1250), each(false, true))
     == concat(["\"", [0xA3, 0xF3], "d", [0x9F], "\";", [0x80], "\r\n"])

@@ -9,7 +9,7 @@ pub const byte_order_mark = "\u{feff}"
 pub type Sheet {
   pub readonly pasted: Text,
   pub readonly separator: Separator,
-  pub readonly mark: Text,  // The byte order mark, if the list starts with one.
+  pub readonly bom: Text,  // The byte order mark, if the list starts with one.
   pub readonly cells: List<Cell>,
   pub readonly follows_an_open_quote: List<Bool>,  // One for each cell.
   row_starts: List<Size>,
@@ -17,10 +17,10 @@ pub type Sheet {
   pub readonly full_width: Size,  // The fewest cells that a row can have and not be short.
 }
   // The cells add up to the very text that was pasted.
-  claim @mark.bytes + @cells.flat_map(item => item.as_written().bytes) == @pasted.bytes
+  claim @bom.bytes + @cells.flat_map(item => item.as_written().bytes) == @pasted.bytes
   // They end where the grammar says, and a row starts after each line break.
-  claim @mark == if @pasted.starts_with(byte_order_mark) { byte_order_mark } else { "" }
-  claim @mark.bytes + joined(@cells) == @pasted.bytes and grammar.is_split(@cells, @separator)
+  claim @bom == if @pasted.starts_with(byte_order_mark) { byte_order_mark } else { "" }
+  claim @bom.bytes + joined(@cells) == @pasted.bytes and grammar.is_split(@cells, @separator)
   claim @row_starts == row_starts_of(@cells, @cells.size)
   claim tracks_open_quotes(@follows_an_open_quote, @cells)
     and @follows_an_open_quote.size == @cells.size
@@ -49,22 +49,13 @@ spec fn row_starts_of(cells: [Cell], count: Int) -> [Int] {
 pub fn Sheet.new(pasted: Str, separator: Separator) -> Sheet {
   claim result.pasted == pasted and result.separator == separator
 
-  mark = if pasted.starts_with(byte_order_mark) { byte_order_mark } else { "" }
-  cells = read_cells(pasted[mark.size..], separator)
+  bom = if pasted.starts_with(byte_order_mark) { byte_order_mark } else { "" }
+  cells = read_cells(pasted[bom.size..], separator)
   follows_an_open_quote = find_open_quotes(cells, separator)
   row_starts = find_row_starts(cells)
   row_widths = find_row_widths(cells, row_starts)
   full_width = short_rows.full_width(row_widths, pasted)
-  Sheet {
-    pasted,
-    separator,
-    mark,
-    cells,
-    follows_an_open_quote,
-    row_starts,
-    row_widths,
-    full_width,
-  }
+  Sheet { pasted, separator, bom, cells, follows_an_open_quote, row_starts, row_widths, full_width }
 }
 
 fn read_cells(text: Str, separator: Separator) -> List<Cell> {

@@ -109,7 +109,7 @@ test "a UTF-8 file of garbled cells is mended by approving their group, and not 
   expect exported(tab) == "Renée"
 }
 
-test "pasted text, ASCII, marked UTF-8 and UTF-16 have no code page to choose" {
+test "pasted text, ASCII, and UTF-8 or UTF-16 with a byte order mark have no code page to choose" {
   list = "{utf8_rows}Al,Łódź\n"
   files = [concat(["a,b\n".repeat(4)]), concat(["\u{feff}", list]), in_utf16(list)]
   for tab in [review(list)] + files.map(file => review_file("a.csv", file)) {
@@ -222,15 +222,15 @@ test "a mix and its code page alone don't share a group's place among its sample
 }
 
 // Bytes that are UTF-8, or are a part of it, or are neither.
-type Scrap = utf8_letter | utf8_mark | high(HighByte) | letter | quote | comma | line_break
+type Scrap = utf8_letter | utf8_bom | high(HighByte) | letter | quote | comma | line_break
 type HighByte = u8 where it >= 128
 type Scraps = List<Scrap> where it.size <= 8
-type Leaning = to_utf8 | to_a_mix | to_a_marked_mix | to_a_code_page
+type Leaning = to_utf8 | to_a_mix | to_a_mix_with_bom | to_a_code_page
 
 fn bytes_of(scrap: Scrap) -> List<u8> {
   match scrap {
     :utf8_letter => [0xCD, 0xB3]
-    :utf8_mark => [0xEF, 0xBB, 0xBF]
+    :utf8_bom => [0xEF, 0xBB, 0xBF]
     :high(byte) => [byte]
     :letter => ['a']
     :quote => ['"']
@@ -248,7 +248,7 @@ test "any file that's read and saved in one code page comes back, whatever it wa
   start = match leaning {
     :to_utf8 => concat(["Ні\n"])
     :to_a_mix => concat(["Ні,Ні\n", lodz, "\n"])
-    :to_a_marked_mix => concat(["\u{feff}Ні,Ні\n", lodz, "\n"])
+    :to_a_mix_with_bom => concat(["\u{feff}Ні,Ні\n", lodz, "\n"])
     :to_a_code_page => concat([lodz, "\n"])
   }
 

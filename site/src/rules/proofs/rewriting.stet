@@ -53,7 +53,7 @@ proof fn cell_stays_apart(list: Sheet, cells: [Cell], at: Int) {
   }
 }
 
-proof fn starts_with_no_mark(cells: [Cell], separator: Separator) {
+proof fn starts_with_no_bom(cells: [Cell], separator: Separator) {
   require grammar.is_split(cells, separator)
   require cells.size == 0 or not cells[0].raw.starts_with(byte_order_mark)
   claim not joined(cells).starts_with(byte_order_mark)
@@ -66,10 +66,9 @@ pub proof fn rewrites_read_back(list: Sheet, written: [Rewrite], again: Sheet) {
   require written.size == list.cells.size,
     every at in 0..written.size { may_replace(list, at, written[at]) }
   require again.separator == list.separator
-  require again.pasted.bytes == list.mark.bytes + written.flat_map(item => bytes_of(item))
+  require again.pasted.bytes == list.bom.bytes + written.flat_map(item => bytes_of(item))
   claim again.cells == written.map(item => item.cell)
-  claim again.mark.bytes
-    == list.mark.bytes + if written.size > 0 { written[0].mark.bytes } else { [] }
+  claim again.bom.bytes == list.bom.bytes + if written.size > 0 { written[0].bom.bytes } else { [] }
 
   cells = written.map(item => item.cell)
   prove every at in 0..cells.size {
@@ -78,23 +77,23 @@ pub proof fn rewrites_read_back(list: Sheet, written: [Rewrite], again: Sheet) {
     cell_stays_apart(list, cells, at)
   }
 
-  mark = list.mark.bytes + if written.size > 0 { written[0].mark.bytes } else { [] }
-  marks_come_first(written)
-  if mark.size == 0 { starts_with_no_mark(cells, list.separator) }
+  bom = list.bom.bytes + if written.size > 0 { written[0].bom.bytes } else { [] }
+  bom_comes_first(written)
+  if bom.size == 0 { starts_with_no_bom(cells, list.separator) }
 
-  prove again.mark.bytes == mark
+  prove again.bom.bytes == bom
   grammar.split_is_unique(again.cells, cells, list.separator)
 }
 
 pub spec fn bytes_of(written: Rewrite) -> [u8] {
-  written.mark.bytes + written.cell.raw.bytes + written.cell.ending.bytes
+  written.bom.bytes + written.cell.raw.bytes + written.cell.ending.bytes
 }
 
-proof fn marks_come_first(written: [Rewrite]) {
-  require every at in 1..written.size { written[at].mark.is_empty() }
+proof fn bom_comes_first(written: [Rewrite]) {
+  require every at in 1..written.size { written[at].bom.is_empty() }
   claim written.flat_map(item => bytes_of(item))
-    == (if written.size > 0 { written[0].mark.bytes } else { [] })
+    == (if written.size > 0 { written[0].bom.bytes } else { [] })
       + joined(written.map(item => item.cell))
 
-  if written.size > 0 { marks_come_first(written[..written.size - 1]) }
+  if written.size > 0 { bom_comes_first(written[..written.size - 1]) }
 }
