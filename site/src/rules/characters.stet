@@ -4,7 +4,7 @@ import unicode
 pub type Kind =
   | upper
   | lower
-  | caseless  // A letter or a mark that has no case, as in Chinese or Arabic.
+  | caseless  // A letter or an accent that has no case, as in Chinese or Arabic.
   | joiner    // An apostrophe, a dash or a space, which may stand between any two letters.
   | quote     // Punctuation or a sign that may touch either end of a word.
   | symbol    // Anything else outside ASCII, which seldom touches a letter.
@@ -17,11 +17,18 @@ const joiners =
 
 const quotes = "“”„‚«»‹›¿¡®™°²³ºª".char_list()
 
-// The marks that a program leaves where it couldn't read or store a character.
 pub const replacement: Char = '\u{fffd}'
 pub const substitute: Char = '\u{1a}'
 
-pub fn has_loss_mark(text: Str) -> Bool { text.contains("\u{fffd}") or text.contains("\u{1a}") }
+// What a program may leave where it couldn't read or store a character.
+pub const placeholders: List<Char> = ['?', replacement, substitute]
+
+pub fn is_placeholder(char: Char) -> Bool { placeholders.has(char) }
+
+// People write a "?" too, so only the other two placeholders say for sure that something was lost.
+pub fn has_lost_character(text: Str) -> Bool {
+  text.contains("\u{fffd}") or text.contains("\u{1a}")
+}
 
 pub fn is_ascii(char: Char) -> Bool { u32(char) < 128 }
 

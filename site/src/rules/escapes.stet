@@ -89,16 +89,16 @@ pub fn Scheme.count_strays(self, text: Str) -> Size {
   @unescape(text).spellings.count(spelling => spelling != :plain)
 }
 
-// The mark of a lost character may stay escaped, as it does in "M%1Aller" or in markup. This
+// A lost character may stay escaped, as it does in "M%1Aller" or in markup. This
 // finds each such escape.
-pub fn find_loss_marks(text: Str) -> List<Stretch> {
+pub fn find_lost_characters(text: Str) -> List<Stretch> {
   var found = List<Stretch>()
   for scheme in Scheme.all {
     if not text.has(scheme.opener) { continue }
     var at = 0
     for (offset, _) in unicode.char_indices(text) {
       if scheme.escape_at_start(text[offset..]) is some(escape)
-          and characters.has_loss_mark("{escape.char}") {
+          and characters.has_lost_character("{escape.char}") {
         found.push(Stretch { start: at, end: at + escape.size })
       }
 
@@ -112,7 +112,8 @@ pub fn find_loss_marks(text: Str) -> List<Stretch> {
 // Whether there's such an escape under another layer of them, as in "&amp;#65533;".
 pub fn hides_a_loss_deeper(text: Str) -> Bool {
   Scheme.all.any(
-    scheme => text.has(scheme.opener) and not find_loss_marks(scheme.unescape(text).text).is_empty()
+    scheme => text.has(scheme.opener)
+      and not find_lost_characters(scheme.unescape(text).text).is_empty()
   )
 }
 

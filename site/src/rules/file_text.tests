@@ -62,7 +62,7 @@ fn cells_that_differ(file: AmbiguousFile, separator: Separator) -> List<Text> {
   Set.of(not_utf8 + others).keys()
 }
 
-// In a file that's mostly UTF-8, an "é" or a lost character's mark may be from either part.
+// In a file that's mostly UTF-8, an "é" or a "\u{fffd}" may be from either part.
 const scraps = [
   "a",
   "é",

@@ -1,6 +1,6 @@
 // What the page has to say about one cell that isn't healthy.
 import unicode
-import ./characters { has_loss_mark, is_capital }
+import ./characters { has_lost_character, is_capital }
 import ./damage { Layer }
 import ./flags { Flag }
 import ./misreading { Misreading }
@@ -27,9 +27,9 @@ pub type Finding {
   claim if @repair is some(found) {
     found.pasted == @pasted and oddness(found.text) < oddness(@pasted)
   }
-  // The mark of a lost character is flagged, whether it was pasted or a repair uncovered it.
-  claim if has_loss_mark(@pasted) { @flag == :replaced }
-  claim if @repair is some(found) and has_loss_mark(found.text) { @flag == :replaced }
+  // A lost character is flagged, whether it was pasted or a repair uncovered it.
+  claim if has_lost_character(@pasted) { @flag == :replaced }
+  claim if @repair is some(found) and has_lost_character(found.text) { @flag == :replaced }
 
 // This is empty if there's no repair.
 pub fn Finding.chain(self) -> Chain { @repair?.chain() else [] }
@@ -66,7 +66,7 @@ pub fn Finding.other_readings(self) -> List<Repair> {
 // cell, the list is empty.
 pub fn diagnose(pasted: Str) -> List<Finding> {
   claim every found in result { found.pasted == pasted }
-  claim if has_loss_mark(pasted) { not result.is_empty() }
+  claim if has_lost_character(pasted) { not result.is_empty() }
 
   // Whatever the search or the flags find is passed on.
   spec best = search.best_repairs(pasted)
@@ -74,7 +74,7 @@ pub fn diagnose(pasted: Str) -> List<Finding> {
   claim every at, found in result { found.repair == best.get(at) }
   claim result.size >= best.size
   claim every found in result {
-    has_loss_mark(pasted) or found.flag == flags.flag_of(found.best_text())
+    has_lost_character(pasted) or found.flag == flags.flag_of(found.best_text())
   }
 
   repairs = search.best_repairs(pasted)
@@ -84,7 +84,7 @@ pub fn diagnose(pasted: Str) -> List<Finding> {
   }
 
   repairs.map(found => {
-    flag: Flag? = if has_loss_mark(pasted) { :replaced } else { flags.flag_of(found.text) }
+    flag: Flag? = if has_lost_character(pasted) { :replaced } else { flags.flag_of(found.text) }
     Finding { pasted, repair: found, flag, doubt: doubt_about(found, repairs) }
   })
 }

@@ -39,13 +39,13 @@ test "plain ASCII with no escapes is never repaired" (bytes: List<Ascii>) {
   expect diagnose(text).all(found => found.repair is none)
 }
 
-test "the mark of a lost character is flagged however it's spelled, and whatever is beside it" {
-  mark = each(characters.replacement, characters.substitute)
-  (code, percent) = (Int(u32(mark)), "{mark}".percent_encode())
+test "a lost character is flagged however it's spelled, and whatever is beside it" {
+  lost = each(characters.replacement, characters.substitute)
+  (code, percent) = (Int(u32(lost)), "{lost}".percent_encode())
   rest = each("", " Muñoz", " MuÃ±oz", " Mu&ntilde;oz", "%20Mu%C3%B1oz", " M?ller", " RÃos")
   setting = each("", "<br>", `{"a":"`, `C:\ `, "https://example.com/", "example.com/a ")
   for spelled in [
-    "{mark}",
+    "{lost}",
     "&#{code};",
     "&#x{code.hex(2)};",
     "&amp;#{code};",
@@ -89,7 +89,7 @@ test "no letter is invented for a garbled name that has lost its invisible chara
   }
 }
 
-test "a formula is marked whichever of its signs were escaped" {
+test "a formula is doubted whichever of its signs were escaped" {
   chars = "{each("=", "+", "-", "@", " =")}SUM(A1|B1)".char_list()
   picks = each(1..16)  // A bit for each of the four signs.
   is_percent = each(true, false)
@@ -105,38 +105,38 @@ test "a formula is marked whichever of its signs were escaped" {
   expect diagnose(pasted).first()?.doubt == :formula
 }
 
-fn unmarked_repairs(pasted: Str) -> List<Text> {
+fn undoubted_repairs(pasted: Str) -> List<Text> {
   diagnose(pasted).filter(found => found.doubt is none).filter_map(found => found.repair?.text)
 }
 
-test "no healthy word in capitals is offered a repair without a mark" {
+test "no healthy word in capitals is offered a repair without a doubt" {
   set_time_limit(120s)
   page = CodePage.all[each(0..CodePage.all.size)]
   capitals = List.filled_by(128, at => page.char_of(u8(128 + at))).filter(unicode.is_upper)
   for first in capitals {
     for second in capitals + "’…™®\u{a0}".char_list() {
       for word in ["PE{first}{second}", "PE{first}{second}S"] {
-        // The mark is for a single layer, and a Cyrillic "В" among Latin letters can pass for two.
+        // The doubt is for a single layer, and a Cyrillic "В" among Latin letters can pass for two.
         if first == 'В' and diagnose(word).all(found => found.chain().size == 2) { continue }
-        expect unmarked_repairs(word) == []
+        expect undoubted_repairs(word) == []
       }
     }
   }
 }
 
-test "no percentage that's written in the Turkish way is offered a repair without a mark" {
+test "no percentage that's written in the Turkish way is offered a repair without a doubt" {
   before = each("", "KDV ", "KDV\u{a0}", "%25 ve\n")
-  for percent in 10..100 { expect unmarked_repairs("{before}%{percent} indirim") == [] }
+  for percent in 10..100 { expect undoubted_repairs("{before}%{percent} indirim") == [] }
 }
 
-test "no garbled name that has lost a byte gains a letter of another script without a mark" {
+test "no garbled name that has lost a byte gains a letter of another script without a doubt" {
   set_time_limit(120s)
   for first in "ăąčéłóřșțüž".char_list() {
     for second in "ăąčéłóřșțüž".char_list() {
       for lost in 0..4 {
         var bytes = "Ciuva{first}{second}".bytes.list()
         _ = bytes.remove(5 + lost)
-        for text in unmarked_repairs(CodePage.windows_1252.decode(bytes)) {
+        for text in undoubted_repairs(CodePage.windows_1252.decode(bytes)) {
           next = text.char_list()[5]
           expect not unicode.is_letter(next) or unicode.script(next) is :latin | :common
         }
@@ -145,14 +145,14 @@ test "no garbled name that has lost a byte gains a letter of another script with
   }
 }
 
-// Returns what the cell is offered, and its mark.
+// Returns what the cell is offered, and its doubt.
 fn offer(pasted: Str) -> (Text, Doubt?) {
   found = diagnose(pasted)[0]
   expect found.repair is not none
   (found.best_text(), found.doubt)
 }
 
-test "a repair of what could be capitals or a percentage is offered, with a mark" {
+test "a repair of what could be capitals or a percentage is offered, with a doubt" {
   (pasted, repaired) = each(
     ("UMEÅ’S", "UMEŒS"),
     ("NESCAFÉ™", "NESCAFə"),
@@ -167,7 +167,7 @@ test "a repair of what could be capitals or a percentage is offered, with a mark
   expect offer(pasted) == (repaired, some(Doubt.maybe_healthy))
 }
 
-test "a repair has no mark if any of what it changes is plainly damage" {
+test "a repair has no doubt if any of what it changes is plainly damage" {
   (pasted, repaired) = each(
     ("JosÃ©", "José"),
     ("JOSÃ‰", "JOSÉ"),
@@ -189,14 +189,14 @@ test "a repair has no mark if any of what it changes is plainly damage" {
   expect offer(pasted) == (repaired, none)
 }
 
-test "misread bytes that give another script straight after a small letter are marked" {
+test "misread bytes that give another script straight after a small letter are doubted" {
   expect offer("CiuvaÈ™Ä") == ("Ciuva骀", some(Doubt.mixed_scripts))
   pasted = garbled("Google合同会社", :windows_1252, each(1, 2))
   expect offer(each(pasted, pasted.percent_encode()))
     == ("Google合同会社", some(Doubt.mixed_scripts))
 }
 
-test "no other meeting of scripts is marked" {
+test "no other meeting of scripts is doubted" {
   expect offer("CiuvaÈ™") == ("Ciuvaș", none)
   expect offer("Google合同会社".percent_encode()) == ("Google合同会社", none)
   name = each(

@@ -1,5 +1,5 @@
 // Finds damage that no repair can undo. A flag only points at it, and never changes any text.
-import ./characters { Stretch, char_at, has_loss_mark, kind_of, replacement, substitute }
+import ./characters { Stretch, char_at, has_lost_character, kind_of, replacement, substitute }
 import ./code_page { CodePage }
 import ./escapes { Scheme }
 import ./plausibility
@@ -19,7 +19,7 @@ pub table Flag  | label: Str                      | is_loss: Bool {
 pub fn flag_of(text: Str) -> Flag? {
   claim if text.contains("\u{fffd}") or text.contains("\u{1a}") { result == :replaced }
 
-  if has_loss_mark(text) or escapes.hides_a_loss_deeper(text) { return :replaced }
+  if has_lost_character(text) or escapes.hides_a_loss_deeper(text) { return :replaced }
   seen = find_signs(text)
   if not seen.is_empty() {
     return spread_over(text, seen).filter_map(flag => flag).min_by(flag => Int(flag))
@@ -95,8 +95,8 @@ fn find_each(text: Str, is_wanted: fn([Char], Size) -> Bool) -> List<Stretch> {
 }
 
 fn find_lost_characters(text: Str) -> List<Stretch> {
-  escaped = escapes.find_loss_marks(text)
-  if not has_loss_mark(text) { return escaped }
+  escaped = escapes.find_lost_characters(text)
+  if not has_lost_character(text) { return escaped }
   escaped + find_each(text, (chars, at) => chars[at] == replacement or chars[at] == substitute)
 }
 

@@ -1,6 +1,6 @@
 // One list, read and split in one way, together with what the person has chosen about it. They're
 // one value so that no part can be replaced without the others.
-import ./characters { has_loss_mark }
+import ./characters { has_lost_character }
 import ./choices { Choices }
 import ./file_text { Source }
 import ./repair { Chain }
@@ -25,10 +25,10 @@ pub type Job {
   claim every method except [set_corrections_approved, remove_correction] {
     @chosen.approves_corrections == old @chosen.approves_corrections
   }
-  // No correction has the mark of a lost character, and each one can be written.
+  // No correction has a lost character, and each one can be written.
   claim every index, typed in @chosen.corrections {
     index < @surveyed.sheet.cells.size
-      and not has_loss_mark(typed)
+      and not has_lost_character(typed)
       and rewrite(@surveyed.sheet, index, typed) is not none
   }
   // An approval doesn't outlast the corrections that it was given for.
@@ -88,7 +88,7 @@ spec fn Job.is_equal_cell(self, index: Size, other: Size) -> Bool {
     and @chosen.corrections.get(other) is none
 }
 
-pub type Refusal = has_loss_mark | would_move_cells(index: Size)
+pub type Refusal = has_lost_character | would_move_cells(index: Size)
 
 // Gives the cell a correction, and perhaps its equal cells too. If it's refused, none of them gets
 // it.
@@ -105,7 +105,7 @@ pub fn Job.correct(edit self, index: Size, typed: Str, with_equal_cells: Bool) -
   }
 
   // Nothing is refused without cause, and the cell that's named is the first that can't take it.
-  claim (result == :has_loss_mark) == (typed.contains("\u{fffd}") or typed.contains("\u{1a}"))
+  claim (result == :has_lost_character) == (typed.contains("\u{fffd}") or typed.contains("\u{1a}"))
   claim if result is some(:would_move_cells(named)) {
     before.is_given(named, index, with_equal_cells)
       and rewrite(@surveyed.sheet, named, typed) is none
@@ -116,7 +116,7 @@ pub fn Job.correct(edit self, index: Size, typed: Str, with_equal_cells: Bool) -
       }
   }
 
-  if has_loss_mark(typed) { return :has_loss_mark }
+  if has_lost_character(typed) { return :has_lost_character }
   var cells: List<Size> = if with_equal_cells { @equal_cells(index) } else { [] }
   cells.push(index)
   if first_unwritable(@surveyed.sheet, cells, typed) is some(first) {

@@ -32,10 +32,10 @@ test "the first cell that can't take a correction is named, whichever was opened
   expect job.chosen.corrections.is_empty()
 }
 
-test "the mark of a lost character is refused, even if it's what was pasted" {
+test "a lost character is refused, even if it's what was pasted" {
   lost = each("K\u{fffd}ln", "K\u{1a}ln")
   var job = job_of(lost, :line)
-  expect job.correct(0, lost, false) == :has_loss_mark and job.chosen.corrections.is_empty()
+  expect job.correct(0, lost, false) == :has_lost_character and job.chosen.corrections.is_empty()
 }
 
 const hazards = [`"`, "a", "&amp", ";", "\n", "\r", "\t", ""]

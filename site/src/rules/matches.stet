@@ -1,5 +1,5 @@
 // Finds what a cell with lost characters may have said, among the other cells in its column.
-import ./characters { is_ascii }
+import ./characters { is_ascii, is_placeholder }
 import ./choices { Choices }
 import ./survey { Survey }
 
@@ -16,7 +16,7 @@ pub fn find(survey: Survey, chosen: Choices, index: Size) -> List<Match> {
   claim every found in result { is_in_column(survey, chosen, index, found.text) }
 
   damaged = chosen.best_text(survey, index).char_list()
-  if not damaged.any(is_mark) { return [] }
+  if not damaged.any(is_placeholder) { return [] }
   var counts = Map<Text, Int>()
   for other in survey.sheet.column_of(index) {
     invariant every text, _ in counts { is_in_column(survey, chosen, index, text) }
@@ -40,21 +40,19 @@ spec fn is_in_column(survey: Survey, chosen: Choices, index: Size, text: Str) ->
   }
 }
 
-fn is_mark(char: Char) -> Bool { char is '?' | '\u{fffd}' | '\u{1a}' }
-
-// Whether `whole` is `damaged` with characters outside ASCII for each run of marks: at least one,
-// and at most as many as the run has.
+// Whether `whole` is `damaged` with characters outside ASCII for each run of placeholders: at least
+// one, and at most as many as the run has.
 fn fits(damaged: [Char], whole: [Char]) -> Bool {
   // An accent that survived beside a run can be lined up in several ways, so this keeps each place
   // in `whole` that `damaged` could have reached so far, in order.
   var places: List<Size> = [0]
   for at, char in damaged {
-    may_skip = is_mark(char) and at > 0 and is_mark(damaged[at - 1])
+    may_skip = is_placeholder(char) and at > 0 and is_placeholder(damaged[at - 1])
     var reached = List<Size>()
     for place in places {
       if may_skip and reached.last() != place { reached.push(place) }
       next = whole.get(place) else continue
-      is_match = if is_mark(char) { not is_ascii(next) } else { next == char }
+      is_match = if is_placeholder(char) { not is_ascii(next) } else { next == char }
       if is_match { reached.push(place + 1) }
     }
 

@@ -4,7 +4,7 @@ fn matches_of(pasted: Str, index: Size, chosen: Choices = Choices {}) -> List<Te
   find(Survey(Sheet(pasted, :comma)), chosen, index).map(found => "{found.text} {found.cells}")
 }
 
-test "each run of marks stands for at least one character, and no more than it has" {
+test "each run of placeholders stands for at least one character, and no more than it has" {
   list = "Jos??\nJosÃ©\n??d?\nŁódź\n?d?\nK?ln\nK\u{fffd}ln\n"
   expect matches_of(list, 0) == ["José 1"] and matches_of(list, 2) == ["Łódź 1"]
   expect matches_of(list, each(1, 4, 5)).is_empty()
@@ -18,14 +18,14 @@ test "the five commonest are kept, and a tie goes to the first row" {
   expect matches_of(list, 3) == ["Mül 3", "Múl 2", "Möl 2", "Mál 1", "Mél 1"]
 }
 
-test "a flagged cell is no match until it's corrected, and a cell with no mark has none" {
+test "a flagged cell is no match until it's corrected, and a cell with no placeholder has none" {
   list = "D?az\nDÃaz\nDíaz\nDíaz"
   expect matches_of(list, 0) == ["Díaz 2"] and matches_of(list, 2).is_empty()
   corrected = Choices { corrections: Map.of_pairs([(1, "Díaz"), (3, "Diaz")]) }
   expect matches_of(list, 0, chosen: corrected) == ["Díaz 2"]
 }
 
-// Tries every length for the first run of marks.
+// Tries every length for the first run of placeholders.
 fn fits_slowly(damaged: [Char], whole: [Char]) -> Bool {
   first = damaged.first() else return whole.is_empty()
   if first != '?' {

@@ -1,12 +1,10 @@
 // The gate that every repair passes through. The search may propose what it likes, since the only
 // way to make a Repair is to show that it's exact.
-import ./characters
+import ./characters { placeholders }
 import ./damage { Damage, Layer }
 
 // The kinds of damage on a cell, in the order that they come off.
 pub type Chain = List<Damage>
-
-const loss_marks: List<Char> = ['?', characters.replacement, characters.substitute]
 
 pub type Repair {
   pub readonly pasted: Text,
@@ -15,8 +13,8 @@ pub type Repair {
 }
   // Doing the damage again gives back exactly what was pasted.
   claim damage.replay(@layers, @text) == @pasted
-  // A mark that stands for a lost character is never replaced by a guess.
-  claim every mark in loss_marks { count_of(mark, @text) >= count_of(mark, @pasted) }
+  // The placeholder of a lost character is never replaced by a guess.
+  claim every char in placeholders { count_of(char, @text) >= count_of(char, @pasted) }
 
 pub fn Repair.checked(pasted: Str, take layers: List<Layer>, take text: Text) -> Repair? {
   claim if result is some(repair) { repair.pasted == pasted and repair.text == text }
@@ -25,10 +23,10 @@ pub fn Repair.checked(pasted: Str, take layers: List<Layer>, take text: Text) ->
   // Nothing is refused that keeps both rules.
   claim result is not none
     or damage.replay(layers, text) != pasted
-    or any mark in loss_marks { count_of(mark, text) < count_of(mark, pasted) }
+    or any char in placeholders { count_of(char, text) < count_of(char, pasted) }
 
   if damage.replay(layers, text) != pasted { return none }
-  if loss_marks.any(mark => count_of(mark, text) < count_of(mark, pasted)) { return none }
+  if placeholders.any(char => count_of(char, text) < count_of(char, pasted)) { return none }
   Repair { pasted, layers, text }
 }
 
@@ -52,4 +50,4 @@ pub fn chain_label(chain: [Damage]) -> Text {
   parts.join(" over ")
 }
 
-fn count_of(mark: Char, text: Str) -> Int { text.count("{mark}") }
+fn count_of(char: Char, text: Str) -> Int { text.count("{char}") }

@@ -172,7 +172,7 @@ test "no more is excused than a repair's own oddness" {
   }
 }
 
-test "no repair trades two healthy characters for a stray mark, even under real damage" {
+test "no repair trades two healthy characters for a stray accent, even under real damage" {
   set_time_limit(120s)
   start = each("", "V", "SL", "T")
   for first in "ÁÄÅČÉĚÌÍÑÓÖŘŠÚÜÝŽ".chars {

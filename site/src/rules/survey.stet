@@ -18,7 +18,9 @@ pub type Scan {
   }
   claim @cells_done <= @sheet.cells.size
   claim every index in 0..@cells_done {
-    if has_loss_mark(@sheet, index) { @options.get(index) is some(tied) and not tied.is_empty() }
+    if has_lost_character(@sheet, index) {
+      @options.get(index) is some(tied) and not tied.is_empty()
+    }
   }
   claim every index, _ in @options { index < @cells_done }
   claim every index in 0..@cells_done { is_diagnosed(@sheet, index, @options.get(index)) }
@@ -28,8 +30,8 @@ spec fn is_diagnosed(list: Sheet, index: Int, options: List<Finding>?) -> Bool {
   if options is some(found) { found == tied and not tied.is_empty() } else { tied.is_empty() }
 }
 
-spec fn has_loss_mark(list: Sheet, index: Int) -> Bool {
-  characters.has_loss_mark(list.cells[index].value())
+spec fn has_lost_character(list: Sheet, index: Int) -> Bool {
+  characters.has_lost_character(list.cells[index].value())
 }
 
 pub fn Scan.new(take sheet: Sheet) -> Scan { Scan { sheet } }
@@ -40,7 +42,7 @@ pub fn Scan.advance(edit self, count: Size) {
   end = min(@cells_done + count, @sheet.cells.size)
   for index in @cells_done..end {
     invariant every earlier in 0..index {
-      if has_loss_mark(@sheet, earlier) {
+      if has_lost_character(@sheet, earlier) {
         @options.get(earlier) is some(tied) and not tied.is_empty()
       }
     }
@@ -73,9 +75,9 @@ pub type Survey { pub readonly sheet: Sheet, pub readonly findings: Map<Size, Fi
       item.is_quoted or not item.raw.has(';') or not short_rows.is_in_a_short_row(@sheet, index)
     }
   }
-  // No cell with the mark of a lost character goes without a finding, and so without its flag.
+  // No cell with a lost character goes without a finding, and so without its flag.
   claim every index in 0..@sheet.cells.size {
-    if has_loss_mark(@sheet, index) { @findings.has(index) }
+    if has_lost_character(@sheet, index) { @findings.has(index) }
   }
   // Every cell was examined, and gets what was found for it.
   claim every index in 0..@sheet.cells.size { is_settled(@sheet, index, @findings.get(index)) }

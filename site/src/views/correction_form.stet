@@ -85,7 +85,7 @@ pub view Pick(text: Str, edit typed: Text) {
 
 fn explain(refusal: Refusal) -> Text {
   match refusal {
-    :has_loss_mark =>
+    :has_lost_character =>
       "Not saved. It still has \u{fffd} or the substitute character (SUB), so type what was lost."
     :would_move_cells(index) => {
       cause = if session.surveyed.sheet.follows_an_open_quote[index] {

@@ -108,7 +108,7 @@ test "a name that lost a byte between two migrations, or its no-break space, is 
   expect tab.texts(css(".problem")) == ["Part of a character lost"; 4]
 }
 
-test "an escaped mark of a lost character is flagged in markup and JSON, and left as it is" {
+test "a lost character that's escaped is flagged in markup and JSON, and left as it is" {
   cells = [`<b>M&#65533;ller</b>`, `<b>M&#26;ller</b>`, `{"name":"M\ufffdller"}`]
   tab = review(cells.join("\n"))
   expect tab.texts(css("h1")) == ["Nothing here can be repaired exactly"]

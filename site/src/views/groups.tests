@@ -115,7 +115,7 @@ test "a garbled š or ń among capitals isn't called healthy" {
   expect exported(tab) == "šIMON\nGDAńSK"
 }
 
-test "a repair that brings a dead formula to life is marked, and shown first" {
+test "a repair that brings a dead formula to life is doubted, and shown first" {
   tab = review("Al%20Li\n=HYPERLINK%28%22x%22%29")
   expect tab.texts(css(".tone-mended")) == [`=HYPERLINK("x")`, "Al Li"]
   expect tab.texts(css(".group .badge")) == ["May run as a formula"]
@@ -127,7 +127,7 @@ test "a repair that gives an invisible character shows that it's there" {
   expect tab.texts(css(".tile.mended")) == ["202A", "LF"]
 }
 
-test "a healthy name that's offered a repair is marked, shown first, and can be left out" {
+test "a healthy name that's offered a repair is doubted, shown first, and can be left out" {
   tab = review("JosÃ©\nRenÃ©e\nZoÃ«\nKÃ¶ln\nMÃ¡laga\nNoÃ«l\nNESCAFÉ™\n")
   expect tab.texts(css(".counts")) == ["7 cells · 1 to look at closely"]
   expect tab.texts(css(".tone-garbled"))[0] == "NESCAFÉ™"
@@ -137,7 +137,7 @@ test "a healthy name that's offered a repair is marked, shown first, and can be 
   expect exported(tab) == "José\nRenée\nZoë\nKöln\nMálaga\nNoël\nNESCAFÉ™\n"
 }
 
-test "a repair that makes a Chinese character of what's left of a name is marked" {
+test "a repair that makes a Chinese character of what's left of a name is doubted" {
   tab = review("CiuvaÈ™Ä")
   expect tab.texts(css(".tone-mended")) == ["Ciuva骀"]
   expect tab.texts(css(".group .badge")) == ["Mixes scripts"]

@@ -1,5 +1,5 @@
 // Draws cells with their damage marked, and with names for the characters that can't be seen.
-import ../rules/characters { has_loss_mark }
+import ../rules/characters { has_lost_character }
 import ../rules/repair { Repair }
 import ../rules/tracing { Span }
 
@@ -12,7 +12,7 @@ pub view MarkedText(spans: List<Span>, tone: Tone) {
   <bdi class="cell-text tone-{tone.name}">
     for at, span in spans[..min(spans.size, max_spans)] key at {
       if span.is_marked {
-        <mark class.tone-flagged={has_loss_mark(span.text)}><Visible text={span.text}/></mark>
+        <mark class.tone-flagged={has_lost_character(span.text)}><Visible text={span.text}/></mark>
       } else {
         {span.text}
       }
