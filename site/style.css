@@ -53,7 +53,7 @@ h1 { font-weight: 600; letter-spacing: -0.02em; line-height: 1.1; outline: none;
 
 .scanning { align-items: center; justify-items: center; margin: 20vh auto; }
 
-/* Marked text */
+/* Highlighted text */
 .cell-text { white-space: pre-wrap; overflow-wrap: anywhere; }
 
 .cell-text mark {

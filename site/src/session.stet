@@ -4,6 +4,7 @@ import widgets/dialog
 import ./rules/cell { Separator }
 import ./rules/encoding { Encoding }
 import ./rules/file_text { Decoding, Source }
+import ./rules/hidden
 import ./rules/job { Job, Refusal }
 import ./rules/repair { Chain }
 import ./rules/saving { Misfit }
@@ -42,7 +43,7 @@ live has_choices =
 pub live column_names = List.filled_by(@surveyed.sheet.column_count(), column => {
   is_named = @has_header and column < @surveyed.sheet.cells_in_row(0).size
   name = if is_named { @chosen.value_of(@surveyed, column) } else { "" }
-  if name.is_blank() { "Column {column + 1}" } else { name.replace("\u{1a}", "[SUB]") }
+  if name.is_blank() { "Column {column + 1}" } else { hidden.in_a_label(name) }
 })
 
 // The page's claims name this function, so its claim stops it from drifting from the proved export.

@@ -47,12 +47,13 @@ fn fits(damaged: [Char], whole: [Char]) -> Bool {
   // in `whole` that `damaged` could have reached so far, in order.
   var places: List<Size> = [0]
   for at, char in damaged {
-    may_skip = is_placeholder(char) and at > 0 and is_placeholder(damaged[at - 1])
+    is_lost = is_placeholder(char)
+    may_skip = is_lost and at > 0 and is_placeholder(damaged[at - 1])
     var reached = List<Size>()
     for place in places {
       if may_skip and reached.last() != place { reached.push(place) }
       next = whole.get(place) else continue
-      is_match = if is_placeholder(char) { not is_ascii(next) } else { next == char }
+      is_match = if is_lost { not is_ascii(next) } else { next == char }
       if is_match { reached.push(place + 1) }
     }
 

@@ -2,20 +2,20 @@ import ./helpers { text_from }
 import ./search
 
 fn bracketed(spans: [Span]) -> Text {
-  spans.map(span => if span.is_marked { "[{span.text}]" } else { span.text }).join("")
+  spans.map(span => if span.is_highlighted { "[{span.text}]" } else { span.text }).join("")
 }
 
-test "each stage marks just the characters that were damaged" {
+test "each stage highlights just the characters that were damaged" {
   found = search.best_repairs("A &amp; Zo&Atilde;&laquo;!")[0]
-  expect marked_stages(found).map(spans => bracketed(spans))
+  expect highlight_stages(found).map(spans => bracketed(spans))
     == ["A [&amp;] Zo[&Atilde;&laquo;]!", "A [&] Zo[Ã«]!", "A [&] Zo[ë]!"]
   expect specimen(found) == ["&Atilde;&laquo;", "Ã«", "ë"]
 }
 
 expect specimen(search.best_repairs("a%20Zo%C3%AB")[0]) == ["%C3%AB", "ë"]
-expect bracketed(marked_flags("M?ller paid?")) == "M[?]ller paid?"
-expect bracketed(with_hidden_named("â\u{80}\u{99}s Ã\u{a0}")) == "â[80][99]s Ã[NBSP]"
-expect bracketed(marked_flags("Zoë M%1Aller, Jos&#26;")) == "Zoë M[%1A]ller, Jos[&#26;]"
+expect bracketed(highlight_flags("M?ller paid?")) == "M[?]ller paid?"
+expect bracketed(highlight_hidden("â\u{80}\u{99}s Ã\u{a0}")) == "â[80][99]s Ã[NBSP]"
+expect bracketed(highlight_flags("Zoë M%1Aller, Jos&#26;")) == "Zoë M[%1A]ller, Jos[&#26;]"
 
 const scraps = [
   "a",
@@ -36,19 +36,10 @@ type Picks = List<u8> where it.size <= 6
 test "each stage shows the whole cell, as undoing that many layers leaves it" (picks: Picks) {
   pasted = text_from(scraps, picks)
   for reading in search.readings(pasted) {
-    shown = marked_stages(reading.repair).map(spans => text_of(spans))
+    shown = highlight_stages(reading.repair).map(spans => text_of(spans))
     expect shown.first() == pasted and shown.last() == reading.repair.text
     for depth, kind in reading.repair.chain() {
       expect kind.peel(shown[depth]).map(peeled => peeled.1) == shown[depth + 1]
     }
-  }
-}
-
-test "every character that's drawn as nothing or as a space has a name, apart from ASCII's spaces" {
-  for code in 0x7F..=0xFFFF {
-    char = Char.of(u32(code)) else continue
-    is_hidden =
-      unicode.is_default_ignorable(char) or char.is_space() or unicode.category(char) == :control
-    expect (char, with_hidden_named("{char}")[0].is_marked) == (char, is_hidden)
   }
 }

@@ -3,14 +3,14 @@ import ../rules/job { Refusal }
 import ../rules/matches
 import ../rules/tracing
 import ../session
-import ./marked_text { MarkedText, Visible }
+import ./cell_text { CellText, Highlighted }
 
 pub view CorrectionForm(index: Size, edit typed: Text) {
   var with_equal_cells = false
   var refusal: Refusal? = none
   live equal_count = session.equal_cells(index).size
   live found = matches.find(session.surveyed, session.chosen, index)
-  live named = tracing.with_hidden_named(@typed)
+  live named = tracing.highlight_hidden(@typed)
 
   // A refusal is about what she tried to save, so it goes once that has changed.
   task forget_refusal {
@@ -38,10 +38,10 @@ pub view CorrectionForm(index: Size, edit typed: Text) {
         value={edit @typed}
       ></textarea>
     </label>
-    if @named.any(span => span.is_marked) {
+    if @named.any(span => span.is_highlighted) {
       <p class="hidden-named">
         <span class="muted">"With its hidden characters: "</span>
-        <MarkedText spans={@named} tone={:flagged}/>
+        <Highlighted spans={@named} tone={:flagged}/>
       </p>
     }
     if not @found.is_empty() {
@@ -79,7 +79,7 @@ pub view Pick(text: Str, edit typed: Text) {
   }
 
   <button type="button" class="small pick" on.click={fill_the_box()}>
-    <bdi class="cell-text"><Visible text={text}/></bdi>
+    <CellText text={text}/>
   </button>
 }
 

@@ -6,7 +6,7 @@ import ../rules/saving
 import ../rules/sheet { byte_order_mark }
 import ../session
 import ./cell_parts { CellPlace }
-import ./marked_text { Visible }
+import ./cell_text { Visible }
 
 const excel_tip = "Adds a byte order mark to the download, so that Excel doesn't garble it again."
 

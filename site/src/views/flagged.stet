@@ -4,7 +4,7 @@ import extra/data_table
 import ../rules/tracing
 import ../session
 import ./cell_parts { CellPlace }
-import ./marked_text { MarkedText }
+import ./cell_text { Highlighted }
 
 data FlaggedCell { index: Size, text: Text, problem: Text, has_repair: Bool }
 FlaggedCell is fields.Fields
@@ -62,7 +62,7 @@ pub view Flagged() {
         match field {
           "place" => <CellPlace index={flagged.index} id="flagged-{flagged.index}"/>
           "text" => <div>
-            <MarkedText spans={tracing.marked_flags(flagged.text)} tone={:flagged}/>
+            <Highlighted spans={tracing.highlight_flags(flagged.text)} tone={:flagged}/>
             if flagged.has_repair { <span class="muted">" (after its repair)"</span> }
           </div>
           else => <span class="problem">{flagged.problem}</span>

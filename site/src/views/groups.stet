@@ -5,10 +5,9 @@ import extra/data_table { Query }
 import ../rules/choices { corrected_label }
 import ../rules/repair
 import ../rules/survey { Group }
-import ../rules/tracing
 import ../session
 import ./cell_parts { CellPlace, Warnings }
-import ./marked_text { Correction, MarkedText, Specimen, Visible }
+import ./cell_text { After, Before, CellText, Correction, Specimen }
 
 pub view Groups() {
   <div class="groups" tabindex="-1">
@@ -26,74 +25,78 @@ pub view Groups() {
 
 view GroupCard(group: Group) {
   live label = repair.chain_label(group.chain)
-  live is_approved = session.chosen.approved.has(group.chain)
+  live samples = session.surveyed.in_sample_order(group.cells)
   live uncorrected = group.cells.filter(index => not session.corrections.has(index))
-  live corrected = group.cells.size - @uncorrected.size
-  live left_out = @uncorrected.count(index => session.chosen.skipped.has(index))
-  live to_check = @uncorrected.count(index => session.surveyed.needs_a_look(index))
+  live notes: List<(Int, Text)> = [
+    (@uncorrected.count(index => session.surveyed.needs_a_look(index)), "to look at closely"),
+    (@uncorrected.count(index => session.chosen.skipped.has(index)), "left out"),
+    (group.cells.size - @uncorrected.size, "corrected by hand"),
+  ]
 
-  <section class="group" class.is-approved={@is_approved} aria-label={@label}>
-    <header>
-      <div>
-        <h2>{@label}</h2>
-        <p class="counts">
-          {group.cells.size.with_noun("cell", "cells")}
-          if @to_check > 0 { " · {@to_check.with_commas()} to look at closely" }
-          if @left_out > 0 { " · {@left_out.with_commas()} left out" }
-          if @corrected > 0 { " · {@corrected.with_commas()} corrected by hand" }
-        </p>
-      </div>
-      <ApproveButton
-        label={@label}
-        is_approved={@is_approved}
-        on.change={session.set_approved(group.chain, value)}
-      />
-    </header>
+  <Card
+    label={@label}
+    cell_count={group.cells.size}
+    notes={@notes}
+    is_approved={session.chosen.approved.has(group.chain)}
+    on.approve={session.set_approved(group.chain, value)}
+  >
     if group.cells.first() is some(index)
         and session.surveyed.findings.get(index)?.repair is some(cure) {
       <Specimen cure={cure}/>
     }
-    <Samples cells={session.surveyed.in_sample_order(group.cells)} label={@label} choice="Include">
+    <Samples cells={@samples} label={@label} choice="Include">
       view sample_cell(index, field) { <SampleCell index={index} field={field}/> }
     </Samples>
-  </section>
+  </Card>
 }
 
 view CorrectionsCard() {
-  live is_approved = session.chosen.approves_corrections
-
-  <section
-    class="group"
-    class.is-approved={@is_approved}
-    aria-label={corrected_label}
+  // The card takes the focus when the row that had it is removed.
+  <Card
+    label={corrected_label}
+    cell_count={session.corrections.size}
+    is_approved={session.chosen.approves_corrections}
+    on.approve={session.set_corrections_approved(value)}
     tabindex="-1"
   >
-    <header>
-      <div>
-        <h2>{corrected_label}</h2>
-        <p class="counts">{session.corrections.size.with_noun("cell", "cells")}</p>
-      </div>
-      <ApproveButton
-        label={corrected_label}
-        is_approved={@is_approved}
-        on.change={session.set_corrections_approved(value)}
-      />
-    </header>
     <Samples cells={session.corrections.keys().sorted()} label={corrected_label} choice="Edit">
       view sample_cell(index, field) { <CorrectionCell index={index} field={field}/> }
     </Samples>
-  </section>
+  </Card>
 }
 
-view ApproveButton(label: Str, is_approved: Bool, on.change: Bool) {
-  <button
-    class="approve"
-    aria-label="Approve {label}"
-    aria-pressed={is_approved}
-    on.click={on.change(not is_approved)}
-  >
-    if is_approved { <Icon name={icons.check}/> "Approved" } else { "Approve" }
-  </button>
+// Each of the `notes` counts some of the card's cells, and is left out if there are none.
+view Card(
+  label: Str,
+  cell_count: Size,
+  notes: List<(Int, Text)> = [],
+  is_approved: Bool,
+  on.approve: Bool,
+  children: view(),
+  ...section,
+) {
+  <section class="group" class.is-approved={is_approved} aria-label={label} ...>
+    <header>
+      <div>
+        <h2>{label}</h2>
+        <p class="counts">
+          {cell_count.with_noun("cell", "cells")}
+          for (count, note) in notes key note {
+            if count > 0 { " · {count.with_commas()} {note}" }
+          }
+        </p>
+      </div>
+      <button
+        class="approve"
+        aria-label="Approve {label}"
+        aria-pressed={is_approved}
+        on.click={on.approve(not is_approved)}
+      >
+        if is_approved { <Icon name={icons.check}/> "Approved" } else { "Approve" }
+      </button>
+    </header>
+    children()
+  </section>
 }
 
 data Sample { index: Size }
@@ -133,9 +136,9 @@ view SampleCell(index: Size, field: Str) {
 
   match field {
     "place" => <CellPlace index={index}/>
-    "before" => <MarkedText spans={tracing.marked_stages(cure)[0]} tone={:garbled}/>
+    "before" => <Before cure={cure}/>
     "after" => <div class.is-overruled={is_corrected}>
-      <MarkedText spans={tracing.marked_stages(cure)[cure.layers.size]} tone={:mended}/>
+      <After cure={cure}/>
       if is_corrected {
         <span class="badge tone-corrected">{corrected_label}</span>
       } else {
@@ -157,9 +160,7 @@ view CorrectionCell(index: Size, field: Str) {
 
   match field {
     "place" => <CellPlace index={index}/>
-    "before" => <bdi class="cell-text">
-      <Visible text={session.surveyed.sheet.cells[index].value()}/>
-    </bdi>
+    "before" => <CellText text={session.surveyed.sheet.cells[index].value()}/>
     "after" => <Correction typed={typed}/>
     else => <div class="row-buttons">
       <button

@@ -9,9 +9,9 @@ import ../rules/repair { Repair }
 import ../rules/search
 import ../rules/tracing
 import ../session
+import ./cell_text { CellText, Highlighted, Visible }
 import ./correction_form { CorrectionForm, Pick }
 import ./layers { Layers, Score }
-import ./marked_text { MarkedText, Visible }
 
 pub view Inspector(index: Size) {
   var typed = session.chosen.best_text(session.surveyed, index)
@@ -33,7 +33,7 @@ pub view Inspector(index: Size) {
         <Working found={found}/>
       } else {
         <div class="stage">
-          <bdi class="cell-text"><Visible text={session.surveyed.sheet.cells[index].value()}/></bdi>
+          <CellText text={session.surveyed.sheet.cells[index].value()}/>
           <span class="muted">"No damage found"</span>
         </div>
       }
@@ -49,7 +49,7 @@ view Working(found: Finding) {
     <Replay cure={cure}/>
   } else {
     <div class="stage">
-      <MarkedText spans={tracing.marked_flags(found.pasted)} tone={:flagged}/>
+      <Highlighted spans={tracing.highlight_flags(found.pasted)} tone={:flagged}/>
     </div>
   }
   if found.doubt is some(doubt) { <p class="verdict tone-flagged"><b>"{doubt.label}."</b></p> }

@@ -3,18 +3,18 @@ import ../rules/plausibility
 import ../rules/repair { Repair }
 import ../rules/search
 import ../rules/tracing
-import ./marked_text { MarkedText }
+import ./cell_text { Highlighted }
 
 // A whole cell as each layer comes off it, with its score at every stage.
 pub view Layers(cure: Repair) {
   <ol class="layers">
-    for depth, spans in tracing.marked_stages(cure) key depth {
+    for depth, spans in tracing.highlight_stages(cure) key depth {
       <li>
         if cure.layers.get(depth - 1) is some(layer) {
           <p class="undo"><Icon name={icons.arrow_down}/>"Undo: {layer.damage().label()}"</p>
         }
         <div class="stage">
-          <MarkedText
+          <Highlighted
             spans={spans}
             tone={if depth == cure.layers.size { :mended } else { :garbled }}
           />

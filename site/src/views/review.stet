@@ -2,11 +2,11 @@ import widgets/tabs
 import ../rules/file_text { AmbiguousFile, ReadAs }
 import ../rules/tracing
 import ../session
+import ./cell_text { Highlighted }
 import ./export_bar { ExportBar }
 import ./flagged { Flagged }
 import ./groups { Groups }
 import ./inspector { Inspector }
-import ./marked_text { MarkedText }
 import ./settings { Settings }
 import ./whole_list { WholeList }
 
@@ -123,7 +123,7 @@ view DecodingChoice(file: AmbiguousFile) {
     <span class="muted">"Pick the one that makes these look right:"</span>
     <ul aria-label="Cells that depend on the code page">
       for at, text in @telling key at {
-        <li><MarkedText spans={tracing.with_hidden_named(text)} tone={:flagged}/></li>
+        <li><Highlighted spans={tracing.highlight_hidden(text)} tone={:flagged}/></li>
       }
     </ul>
   </div>

@@ -6,7 +6,7 @@ import ../rules/choices { corrected_label }
 import ../rules/finding { Finding }
 import ../rules/tracing
 import ../session
-import ./marked_text { Correction, MarkedText }
+import ./cell_text { After, Before, Correction, Highlighted }
 
 // The columns aren't known in advance, so `text` holds the whole row for the search to read.
 data ListRow { number: Size, text: Text }
@@ -67,13 +67,14 @@ view ListCell(index: Size) {
   if session.chosen.correction_for(index) is some(typed) {
     <Correction typed={typed}/>
   } else if session.corrections.has(index) {
-    <MarkedText
-      spans={tracing.marked_flags(session.surveyed.sheet.cells[index].value())}
+    <Highlighted
+      spans={tracing.highlight_flags(session.surveyed.sheet.cells[index].value())}
       tone={:garbled}
     />
   } else if session.surveyed.findings.get(index) is some(found) {
     <DamagedCell index={index} found={found}/>
   } else {
+    // Unlike CellText, this shows a healthy cell as she'd read it, with no character named.
     <bdi class="cell-text">{session.surveyed.sheet.cells[index].value()}</bdi>
   }
   <CorrectButton index={index}/>
@@ -100,11 +101,11 @@ view CorrectButton(index: Size) {
 
 view DamagedCell(index: Size, found: Finding) {
   if session.chosen.repair_for(session.surveyed, index) is some(cure) {
-    <MarkedText spans={tracing.marked_stages(cure)[cure.layers.size]} tone={:mended}/>
+    <After cure={cure}/>
   } else if found.repair is some(cure) {
-    <MarkedText spans={tracing.marked_stages(cure)[0]} tone={:garbled}/>
+    <Before cure={cure}/>
   } else {
-    <MarkedText spans={tracing.marked_flags(found.pasted)} tone={:flagged}/>
+    <Highlighted spans={tracing.highlight_flags(found.pasted)} tone={:flagged}/>
   }
   if found.flag is some(flag) {
     <span class="flag" role="img" aria-label={flag.label}><Icon name={icons.flag}/></span>

@@ -1,17 +1,18 @@
-// Draws cells with their damage marked, and with names for the characters that can't be seen.
+// Draws cells with their damage highlighted, and with names for the characters that can't be seen.
 import ../rules/characters { has_lost_character }
+import ../rules/hidden
 import ../rules/repair { Repair }
 import ../rules/tracing { Span }
 
 pub type Tone = garbled | mended | flagged
 
-// A whole document pasted as one line could have enough marks to freeze the page.
+// A whole document pasted as one line could have enough highlights to freeze the page.
 const max_spans = 200
 
-pub view MarkedText(spans: List<Span>, tone: Tone) {
+pub view Highlighted(spans: List<Span>, tone: Tone) {
   <bdi class="cell-text tone-{tone.name}">
     for at, span in spans[..min(spans.size, max_spans)] key at {
-      if span.is_marked {
+      if span.is_highlighted {
         <mark class.tone-flagged={has_lost_character(span.text)}><Visible text={span.text}/></mark>
       } else {
         {span.text}
@@ -21,7 +22,18 @@ pub view MarkedText(spans: List<Span>, tone: Tone) {
   </bdi>
 }
 
-// A correction is marked as a whole, so that any spaces at its ends can be seen.
+pub view Before(cure: Repair) {
+  <Highlighted spans={tracing.highlight_before(cure)} tone={:garbled}/>
+}
+
+pub view After(cure: Repair) {
+  <Highlighted spans={tracing.highlight_after(cure)} tone={:mended}/>
+}
+
+// A cell with nothing highlighted.
+pub view CellText(text: Str) { <bdi class="cell-text"><Visible text={text}/></bdi> }
+
+// A correction is highlighted as a whole, so that any spaces at its ends can be seen.
 pub view Correction(typed: Str) {
   <bdi class="cell-text tone-corrected">
     <mark>
@@ -34,9 +46,12 @@ pub view Correction(typed: Str) {
   </bdi>
 }
 
-pub view Visible(text: Str) {
-  for at, span in tracing.with_hidden_named(text) key at {
-    if span.is_marked { <span class="hidden-char">{span.text}</span> } else { {span.text} }
+pub view Visible(text: Str, names_spaces: Bool = false) {
+  for at, piece in hidden.pieces_of(text, names_spaces: names_spaces) key at {
+    match piece {
+      :shown(shown) => "{shown}"
+      :named(name) => <span class="hidden-char">{name}</span>
+    }
   }
 }
 
@@ -49,13 +64,7 @@ pub view Specimen(cure: Repair) {
           <span class="step">"Undo: {layer.damage().label()}"</span>
         }
         <bdi class="tile" class.mended={depth == cure.layers.size}>
-          match form {
-            " " => <span class="hidden-char">"SPACE"</span>
-            "\t" => <span class="hidden-char">"TAB"</span>
-            "\n" => <span class="hidden-char">"LF"</span>
-            "\r" => <span class="hidden-char">"CR"</span>
-            else => <Visible text={form}/>
-          }
+          <Visible text={form} names_spaces={true}/>
         </bdi>
       </li>
     }
