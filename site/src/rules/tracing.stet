@@ -54,7 +54,9 @@ pub fn highlight_stages(repair: Repair) -> List<List<Span>> {
 
 pub fn highlight_before(repair: Repair) -> List<Span> { highlight_stages(repair)[0] }
 
-pub fn highlight_after(repair: Repair) -> List<Span> { highlight_stages(repair)[repair.layers.size] }
+pub fn highlight_after(repair: Repair) -> List<Span> {
+  highlight_stages(repair)[repair.layers.size]
+}
 
 pub fn highlight_flags(text: Str) -> List<Span> {
   (chars, each_flag) = (text.char_list(), flags.by_character(text))
