@@ -12,6 +12,11 @@ pub table Scheme | label: Str          | opener: u8 {
   backslash      | "Backslash escapes" | '\\'
 }
 
+const openers = ascii_set_where(byte => Scheme.all.any(scheme => scheme.opener == byte))
+
+// Most cells have no escape of any kind, and this finds that out in one pass.
+fn has_an_opener(text: Str) -> Bool { text.bytes.find_in(openers) is not none }
+
 // How a character was written. Apart from a name, this doesn't say which character it was.
 pub type Spelling =
   | plain
@@ -92,6 +97,7 @@ pub fn Scheme.count_strays(self, text: Str) -> Size {
 // A lost character may stay escaped, as it does in "M%1Aller" or in markup. This
 // finds each such escape.
 pub fn find_lost_characters(text: Str) -> List<Stretch> {
+  if not has_an_opener(text) { return [] }
   var found = List<Stretch>()
   for scheme in Scheme.all {
     if not text.has(scheme.opener) { continue }
@@ -111,17 +117,18 @@ pub fn find_lost_characters(text: Str) -> List<Stretch> {
 
 // Whether there's such an escape under another layer of them, as in "&amp;#65533;".
 pub fn hides_a_loss_deeper(text: Str) -> Bool {
-  Scheme.all.any(
-    scheme => text.has(scheme.opener)
-      and not find_lost_characters(scheme.unescape(text).text).is_empty()
-  )
+  has_an_opener(text)
+    and Scheme.all.any(
+      scheme => text.has(scheme.opener)
+        and not find_lost_characters(scheme.unescape(text).text).is_empty()
+    )
 }
 
 // A field that's too short can cut its last escape off, as in "Jos&eac". This finds what's left of
 // one at the text's end, unless it's in a link.
 pub fn find_cut_off(text: Str) -> List<Stretch> {
+  if not has_an_opener(text) { return [] }
   for scheme in Scheme.all {
-    if not text.has(scheme.opener) { continue }
     (before, some(rest)) = text.cut_last(scheme.opener) else continue
     if scheme.is_cut_off(before, rest) and not ends_in_a_link(text) {
       return [Stretch { start: before.char_count(), end: text.char_count() }]
