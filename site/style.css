@@ -225,7 +225,9 @@ h1 { font-weight: 600; letter-spacing: -0.02em; line-height: 1.1; outline: none;
 .export label, .settings label, .read-as label {
   display: flex;
   align-items: center;
+  align-self: center;
   gap: 0.5rem;
+  margin-block: 0;
   font-weight: 400;
   white-space: nowrap;
 }
@@ -397,14 +399,6 @@ h1 { font-weight: 600; letter-spacing: -0.02em; line-height: 1.1; outline: none;
 .export p { margin: 0; font-weight: 600; }
 .export .file-options { column-gap: 1rem; }
 .export .waiting { display: flex; align-items: center; gap: 0.4rem; color: var(--flagged); }
-
-.export label, .settings label, .read-as label {
-  display: flex;
-  align-items: center;
-  align-self: center;
-  margin-block: 0;
-}
-
 .export input, .settings input { margin-block: 0; }
 
 .export .misfits { flex: 1 1 100%; min-width: 0; font-weight: 400; }
